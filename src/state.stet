@@ -1,0 +1,22 @@
+// The stored data, and the rules that every change to it has to pass.
+import server/saved_state { Tx }
+import server/store
+import ./messages { Message }
+
+pub type State {
+  pub messages: store.Table<Int, Message> = store.Table(),  // numbered from 1 as they arrive
+}
+
+pub State is store.Tables
+
+pub const database = saved_state.Database<State>.new()
+
+pub State is saved_state.Stored {
+  fn rules(before: State, after: State, edit tx: Tx) {
+    // A new table won't compile until it's listed here.
+    State { messages } = after
+
+    log_is_fixed = messages.all_old_rows(before.messages, _ => false)
+    tx.guard_rule("a message is never changed or removed", log_is_fixed)
+  }
+}
