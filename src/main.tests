@@ -20,6 +20,10 @@ fn gateway() -> TestClient {
   as_user("modem").with_header("authorization", "Bearer {gateway_token}")
 }
 
+fn coordinator() -> TestClient {
+  as_user("rina").with_header("authorization", "Bearer {coordinator_token}")
+}
+
 fn send(from: Str, text: Str) -> Reply {
   gateway().post("/messages", json.object().put("from", from).put("text", text).finish())
 }
@@ -36,5 +40,22 @@ test "messages are numbered as they arrive, and outlast a crash" {
 test "a stranger can't post a message" {
   with_server(() => {
     expect anonymous().post("/messages", `{"from":"017","text":"hello"}`).status() == 401
+  })
+}
+
+test "only a coordinator can read the messages, which are exactly as they were sent" {
+  with_server(() => {
+    texts: List<Text> = ["  আশ্রয়,, ১২০\n", "", "\u{0}\"<b>🌀"]
+    for text in texts { _ = send("017", text) }
+    _ = send("018", "another phone")
+
+    log = coordinator().get("/messages?from=017")
+    expect log.int_at("messages.size") == 3
+    for at, text in texts { expect log.text_at("messages.{2 - at}.text") == text }
+
+    first = coordinator().get("/messages?limit=3")
+    rest = coordinator().get("/messages?cursor={first.text_at("next")}")
+    expect first.int_at("messages.0.message") == 4 and rest.int_at("messages.0.message") == 1
+    expect gateway().get("/messages").status() == 403
   })
 }

@@ -1,11 +1,9 @@
 // The stored data, and the rules that every change to it has to pass.
 import server/saved_state { Tx }
 import server/store
-import ./messages { Message }
+import ./messages { Messages }
 
-pub type State {
-  pub messages: store.Table<Int, Message> = store.Table(),  // numbered from 1 as they arrive
-}
+pub type State { pub messages: Messages = store.Table() }
 
 pub State is store.Tables
 

@@ -1,5 +1,6 @@
 // These tests break each rule in `State.rules` on purpose. The routes never do, so nothing else
 // would notice if a rule were weakened.
+import ./messages { Message }
 
 fn message(text: Str) -> Message {
   Message { via: "gateway", from: "017", text, received_at: Moment.epoch() }
