@@ -1,0 +1,72 @@
+// Splits a message into words and numbers, and removes the differences that don't change its
+// meaning: case, the script of its digits, invisible characters and the choice of separators.
+import unicode
+
+// A run of letters in lower case, or a run of digits written as 0 to 9.
+pub data Word {
+  text: Text,
+  is_number: Bool,
+  gap: Text,  // the separators between this word and the one before
+}
+
+type CharKind = letter | digit | separator
+
+fn kind_of(c: Char) -> CharKind {
+  match unicode.category(c) {
+    :decimal_number => :digit
+    // Bengali vowel signs are marks. Signs such as ½ stay in a word, so that they aren't ignored.
+    :nonspacing_mark | :spacing_mark | :enclosing_mark | :letter_number | :other_number => :letter
+    else => if unicode.is_letter(c) { :letter } else { :separator }
+  }
+}
+
+// Phones differ in how they encode one Bengali letter, and in where they put invisible joiners.
+fn normalize(text: Str) -> Text {
+  var visible = ""
+  for c in text.replace("ত্\u{200d}", "ৎ").chars {
+    if c == '\u{200b}' {
+      visible.push(' ')  // A zero-width space still keeps two numbers apart.
+    } else if not unicode.is_default_ignorable(c) {
+      visible.push_char(c)
+    }
+  }
+
+  unicode.name_key(visible)
+}
+
+// A word ends at a separator, and where letters meet digits, as in "people120".
+pub fn split(text: Str) -> List<Word> {
+  var words = List<Word>(), gap = "", previous = CharKind.separator
+  for c in normalize(text).chars {
+    kind = kind_of(c)
+    if kind == :separator {
+      gap.push_char(c)
+    } else {
+      if kind != previous {
+        words.push(Word { text: "", is_number: kind == :digit, gap: replace(edit gap, "") })
+      }
+
+      edit word = words[words.size - 1]
+      if unicode.digit_value(c) is some(digit) {
+        word.text.add_int(digit)
+      } else {
+        word.text.push_char(c)
+      }
+    }
+
+    previous = kind
+  }
+
+  words
+}
+
+// Returns the word that `text` is, or none if it's several words or has none.
+pub fn only_word(text: Str) -> Word? {
+  words = split(text)
+  if words.size == 1 { words[0] } else { none }
+}
+
+// Returns none for a word of letters, or a number too large for an Int.
+pub fn Word.number(self) -> Int? {
+  if @is_number { @text.to_int() } else { none }
+}

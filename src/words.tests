@@ -1,0 +1,54 @@
+import sim
+
+fn texts(text: Str) -> Text { split(text).map(word => word.text).join("|") }
+
+test "any separators will do" {
+  expect texts("  SHELTER,,Kukri ;\n120*30#yes.") == "shelter|kukri|120|30|yes"
+  expect texts("people=120/children:30") == "people|120|children|30"
+  expect texts("p120c30") == "p|120|c|30"
+  expect texts("আশ্রয়।কুকরি।১২০") == texts("আশ্রয় কুকরি 120")
+  expect texts("") == "" and texts(" ,.🌀") == ""
+}
+
+test "Bengali and Western digits are the same, even in one number" {
+  expect texts("০১২৩৪৫৬৭৮৯ ১2০") == "0123456789|120"
+  expect split("১২০")[0].number() == 120
+}
+
+test "a Bengali word is whole, however a phone encodes it" {
+  expect split("কুকরি").size == 1
+  expect texts("আশ্র\u{9df}") == texts("আশ্র\u{9af}\u{9bc}")
+  expect texts("ভ\u{9cb}লা") == texts("ভ\u{9c7}\u{9be}লা")
+  expect texts("বিদ্যুত্\u{200d}") == texts("বিদ্যুৎ")
+  expect texts("কুক\u{200c}রি") == texts("কুকরি")
+}
+
+test "nothing that looks like two numbers becomes one" {
+  expect texts("12\u{200b}30") == "12|30"
+  expect texts("1½") == "1|½" and texts("10²") == "10|²"
+}
+
+test "a word remembers the separators before it" {
+  expect split("a 1,200, 3").map(word => word.gap).join("|") == "| |,|, "
+}
+
+test "a huge number isn't read as a smaller one" {
+  expect split("18446744073709551617")[0].number() is none
+}
+
+test "numbers read back, whatever separates them" (numbers: List<(u32, Bool)>) {
+  var text = ""
+  for (number, is_bengali) in numbers {
+    for digit in "{number}".chars {
+      text.push_char(if is_bengali { "০১২৩৪৫৬৭৮৯".char_list()[Int(digit) - 48] } else { digit })
+    }
+
+    text.add(sim.one_of([" ", ",", " ; ", "।", "\n", "--"]))
+  }
+
+  expect split(text).filter_map(word => word.number()) == numbers.map(((number, _)) => Int(number))
+}
+
+test "any text splits into words that aren't empty" (text: Text) {
+  expect split(text).all(word => not word.text.is_empty())
+}
