@@ -9,6 +9,7 @@ import server/config
 import server/http
 import server/saved_state
 import ./message_routes
+import ./shelter_routes
 import ./state { database }
 
 const gateway_role = 0
@@ -18,6 +19,7 @@ data Callers { coordinators: config.Tokens, gateways: config.Tokens }
 
 fn add_routes(edit router: http.Router<Text>) {
   message_routes.add_routes(edit router)
+  shelter_routes.add_routes(edit router)
   router.health("/healthz", () => true)
 }
 

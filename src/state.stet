@@ -2,8 +2,9 @@
 import server/saved_state { Tx }
 import server/store
 import ./messages { Messages }
+import ./shelters { Shelters }
 
-pub type State { pub messages: Messages = store.Table() }
+pub type State { pub messages: Messages = store.Table(), pub shelters: Shelters = store.Table() }
 
 pub State is store.Tables
 
@@ -12,7 +13,7 @@ pub const database = saved_state.Database<State>.new()
 pub State is saved_state.Stored {
   fn rules(before: State, after: State, edit tx: Tx) {
     // A new table won't compile until it's listed here.
-    State { messages } = after
+    State { messages, shelters: _ } = after
 
     log_is_fixed = messages.all_old_rows(before.messages, _ => false)
     tx.guard_rule("a message is never changed or removed", log_is_fixed)
