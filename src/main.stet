@@ -8,6 +8,7 @@ import server/auth
 import server/config
 import server/http
 import server/saved_state
+import ./form_routes
 import ./message_routes
 import ./shelter_routes
 import ./state { database }
@@ -18,6 +19,7 @@ const coordinator_role = 1
 data Callers { coordinators: config.Tokens, gateways: config.Tokens }
 
 fn add_routes(edit router: http.Router<Text>) {
+  form_routes.add_routes(edit router)
   message_routes.add_routes(edit router)
   shelter_routes.add_routes(edit router)
   router.health("/healthz", () => true)

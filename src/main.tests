@@ -74,3 +74,30 @@ test "only a coordinator can add or rename a shelter" {
     expect gateway().get("/shelters").status() == 403
   })
 }
+
+const shelter_form = """
+  \{
+    "aliases": ["SH", "আশ্রয়"],
+    "fields": [
+      \{"name": "place", "type": "shelter", "aliases": ["স্থান"]},
+      \{"name": "people", "type": "number", "aliases": ["p", "লোক"], "max": 5000},
+      \{"name": "children", "type": "number", "aliases": ["c", "শিশু"], "max": 5000},
+      \{"name": "water", "type": "choice", "required": false,
+        "options": [\{"name": "yes"}, \{"name": "no"}]}
+    ]
+  }
+  """
+
+test "only a coordinator can define a form, and its keywords are its own" {
+  with_server(() => {
+    expect coordinator().put("/forms/SHELTER", shelter_form).status() == 201
+    expect coordinator().put("/forms/shelter", shelter_form).status() == 200
+    expect coordinator().get("/forms").text_at("forms.0.fields.1.name") == "people"
+
+    expect coordinator().put("/forms/other", shelter_form).text_at("error") == "keyword_taken"
+    expect coordinator().put("/forms/form2", shelter_form).text_at("field") == "keyword"
+    expect coordinator().put("/forms/other", `{"fields":[]}`).text_at("field") == "fields"
+    expect gateway().put("/forms/shelter", shelter_form).status() == 403
+    expect gateway().get("/forms").status() == 403
+  })
+}

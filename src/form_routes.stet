@@ -1,0 +1,48 @@
+// The routes with which coordinators define forms.
+import error
+import json { Json }
+import server/http { Request, Response, Staff }
+import server/verbs { Verbs }
+import ./forms { BadForm, Field, Form, Label, Labels }
+import ./pages { PageQuery }
+import ./state { database }
+
+pub fn add_routes(edit router: http.Router<Text>) {
+  router.write("PUT /forms/:keyword", define)
+  router.read("GET /forms", list)
+}
+
+data Definition is Json { aliases: Labels = [], fields: List<Field> }
+data FormView is Json { keyword: Text, aliases: List<Label>, fields: List<Field> }
+data FormPage { forms: List<FormView>, next: Text? }
+FormPage is Json { writes_null = true }
+
+fn view(keyword: Str, form: Form) -> FormView {
+  FormView { keyword, aliases: form.aliases, fields: form.fields }
+}
+
+fn define(caller: Staff<Text>, request: Request, keyword: Str, definition: Definition) -> Response {
+  label = error.check_field("keyword", Label.of(keyword), "must be one word of 1 to 20 letters")
+  key = forms.normal_label(label)
+  form = forms.define(label, definition.aliases, definition.fields) catch BadForm(bad) {
+    fail error.with_field(error.bad_request(bad.mistake.reason), bad.path)
+  }
+
+  database.write(request, caller, (state, _) => {
+    if state.forms.has_conflict(key, form) {
+      fail error.conflict("another form has that keyword or alias", code: "keyword_taken")
+    }
+
+    is_new = not state.forms.has(key)
+    state.forms.put(key, copy form)
+    http.json_of(if is_new { 201 } else { 200 }, view(key, form))
+  })
+}
+
+fn list(_: Staff<Text>, request: Request, query: PageQuery) -> FormPage {
+  database.read(request, state => {
+    page = state.forms.all()
+      .page(query.cursor, query.limit, (keyword, form) => some(view(keyword, form)))
+    FormPage { forms: page.items, next: page.next }
+  })
+}

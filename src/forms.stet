@@ -1,0 +1,133 @@
+// The report forms that coordinators define.
+import error
+import json { Json }
+import server/store
+import ./words
+
+// A keyword, a field's name or an alias of one. It's short so that a question about it fits a
+// reply.
+pub type Label = Text
+  where it.size <= 200
+      and words.only_word(it) is some(word)
+      and not word.is_number
+      and word.text.utf16_size() <= 20, "must be one word of 1 to 20 letters"
+
+// An option of a choice, which may also be a number, as in 1 for yes.
+pub type OptionWord = Text
+  where it.size <= 200 and words.only_word(it) is some(word) and word.text.utf16_size() <= 20,
+    "must be one word or number of 1 to 20 characters"
+
+pub type Labels = List<Label> where it.size <= 10, "can't have more than 10 words"
+pub type OptionWords = List<OptionWord> where it.size <= 10, "can't have more than 10 words"
+pub type Amount = Int where 0 <= it <= 999_999_999
+
+// A low default keeps "120,100" from also being read as 120100.
+const default_max = 99_999
+
+pub type Kind = shelter | number | choice
+
+pub data Option is Json { name: OptionWord, aliases: OptionWords = [] }
+
+pub data Field {
+  name: Label,
+  aliases: Labels = [],
+  kind: Kind,
+  is_required: Bool = true,
+  min: Amount? = none,
+  max: Amount? = none,
+  options: List<Option> = [],
+}
+
+pub Field is Json {
+  kind as "type"
+  is_required as "required"
+}
+
+// Its words are as `words.split` writes them. Only `define` makes one, so it has exactly one
+// shelter field, and no two of its fields share a label.
+pub type Form {
+  pub readonly aliases: List<Label>,
+  pub readonly fields: List<Field>,  // in the order that they're written without labels
+}
+
+pub Form is store.Row
+
+pub data FormIndexes { keyword: store.Index<Text> }
+
+pub FormIndexes is store.Indexes<Text, Form> {
+  fn add_keys(edit self, keyword: Text, form: Form) {
+    @keyword.add_unique(keyword)
+    for alias in form.aliases { @keyword.add_unique(alias) }
+  }
+}
+
+pub type Forms = store.Table<Text, Form, store.InMemory, FormIndexes>  // by keyword
+
+// `path` says which part of the definition is wrong.
+pub data BadForm { path: Text, mistake: Mistake }
+
+pub table Mistake   | reason: error.Sentence {
+  field_count       | "must have 1 to 20 fields"
+  no_single_shelter | "must have exactly one field of type shelter, which is required"
+  repeated_word     | "has a word that's used twice"
+  not_a_number      | "has a min or a max, but isn't a number"
+  empty_range       | "has a min that's over its max"
+  option_count      | "must have 1 to 20 options if it's a choice, and otherwise none"
+}
+
+pub fn define(keyword: Label, aliases: [Label], fields: [Field]) -> Form {
+  form = Form { aliases: aliases.map(normal_label), fields: fields.map(field => field.normal()) }
+  if has_repeat([normal_label(keyword)] + form.aliases) {
+    fail BadForm { path: "aliases", mistake: :repeated_word }
+  }
+
+  if not (1 <= fields.size <= 20) { fail BadForm { path: "fields", mistake: :field_count } }
+
+  shelter_fields = fields.filter(field => field.kind == :shelter)
+  if shelter_fields.size != 1 or not shelter_fields[0].is_required {
+    fail BadForm { path: "fields", mistake: :no_single_shelter }
+  }
+
+  if has_repeat(form.fields.flat_map(field => field.labels())) {
+    fail BadForm { path: "fields", mistake: :repeated_word }
+  }
+
+  for at, field in form.fields {
+    if field.mistake() is some(mistake) { fail BadForm { path: "fields[{at}]", mistake } }
+  }
+
+  form
+}
+
+fn Field.mistake(self) -> Mistake? {
+  if @kind != :number and (@min is not none or @max is not none) { return :not_a_number }
+  if @lowest() > @highest() { return :empty_range }
+  if (@kind == :choice) == @options.is_empty() or @options.size > 20 { return :option_count }
+  if has_repeat(@options.flat_map(option => option.words())) { return :repeated_word }
+  none
+}
+
+fn has_repeat(all: [Text]) -> Bool { Set.of(all).size < all.size }
+
+fn normal_word(text: Str) -> Text {
+  word = words.only_word(text) else panic("a label or an option is one word")
+  word.text
+}
+
+pub fn normal_label(label: Label) -> Label { normal_word(label) }
+
+fn Field.normal(self) -> Field {
+  options = @options.map(option => Option {
+    name: normal_word(option.name),
+    aliases: option.aliases.map<OptionWord>(alias => normal_word(alias)),
+  })
+
+  Field { ..self, name: normal_label(@name), aliases: @aliases.map(normal_label), options }
+}
+
+pub fn Field.lowest(self) -> Amount { @min else 0 }
+pub fn Field.highest(self) -> Amount { @max else default_max }
+
+// Its name, and then its aliases.
+pub fn Field.labels(self) -> List<Text> { ["{@name}"] + @aliases.map(alias => "{alias}") }
+pub fn Option.words(self) -> List<Text> { ["{@name}"] + @aliases.map(alias => "{alias}") }

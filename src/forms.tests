@@ -1,0 +1,50 @@
+const place = Field { name: "place", kind: :shelter }
+const people = Field { name: "people", kind: :number }
+
+fn mistake_in(fields: [Field]) -> Mistake? {
+  _ = define("shelter", [], fields) catch BadForm(bad) { return bad.mistake }
+  none
+}
+
+test "a form's words are saved as a message's are read" {
+  water = Field {
+    name: "Water",
+    aliases: [" W "],
+    kind: :choice,
+    options: [Option { name: "YES", aliases: ["১"] }],
+  }
+
+  form = define("Shelter", ["SH"], [place, water])
+  expect form.aliases == ["sh"]
+  expect form.fields[1].labels() == ["water", "w"]
+    and form.fields[1].options[0].words() == ["yes", "1"]
+}
+
+test "a label is one word of letters" {
+  expect Label.of("লোক") is not none
+  expect Label.of(each("", "under5", "two words", "12", "abcdefghijklmnopqrstu")) is none
+}
+
+test "a form is about exactly one shelter" {
+  expect mistake_in([place, people]) is none
+  expect mistake_in([]) == :field_count
+  expect mistake_in([people]) == :no_single_shelter
+  expect mistake_in([place, Field { ..place, name: "other" }]) == :no_single_shelter
+  expect mistake_in([Field { ..place, is_required: false }]) == :no_single_shelter
+}
+
+test "no word means two things" {
+  expect mistake_in([Field { ..place, aliases: ["p"] }, Field { ..people, aliases: ["P"] }])
+    == :repeated_word
+  options: List<Option> = [Option { name: "yes", aliases: ["1"] }, Option { name: "১" }]
+  expect mistake_in([place, Field { name: "water", kind: :choice, options }]) == :repeated_word
+  expect define("shelter", ["SHELTER"], [place]) fails BadForm { path: "aliases", .. }
+}
+
+test "a field's settings have to suit its type" {
+  expect mistake_in([Field { ..place, max: 5 }]) == :not_a_number
+  expect mistake_in([place, Field { ..people, min: 6, max: 5 }]) == :empty_range
+  expect mistake_in([place, Field { ..people, kind: :choice }]) == :option_count
+  expect mistake_in([place, Field { ..people, options: [Option { name: "many" }] }])
+    == :option_count
+}
