@@ -12,19 +12,30 @@ pub fn add_routes(edit router: http.Router<Text>) {
   router.read("GET /forms", list)
 }
 
-data Definition is Json { aliases: Labels = [], fields: List<Field> }
-data FormView is Json { keyword: Text, aliases: List<Label>, fields: List<Field> }
+type CheckText = Text where it.size <= 1000
+
+data Definition is Json { aliases: Labels = [], fields: List<Field>, checks: List<CheckText> = [] }
+
+data FormView is Json {
+  keyword: Text,
+  aliases: List<Label>,
+  fields: List<Field>,
+  checks: List<Text>,
+}
+
 data FormPage { forms: List<FormView>, next: Text? }
 FormPage is Json { writes_null = true }
 
 fn view(keyword: Str, form: Form) -> FormView {
-  FormView { keyword, aliases: form.aliases, fields: form.fields }
+  checks = form.checks.map(check => check.text())
+  FormView { keyword, aliases: form.aliases, fields: form.fields, checks }
 }
 
 fn define(caller: Staff<Text>, request: Request, keyword: Str, definition: Definition) -> Response {
   label = error.check_field("keyword", Label.of(keyword), "must be one word of 1 to 20 letters")
   key = forms.normal_label(label)
-  form = forms.define(label, definition.aliases, definition.fields) catch BadForm(bad) {
+  checks = definition.checks.map(check => "{check}")
+  form = forms.define(label, definition.aliases, definition.fields, checks) catch BadForm(bad) {
     fail error.with_field(error.bad_request(bad.mistake.reason), bad.path)
   }
 

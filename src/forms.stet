@@ -2,6 +2,8 @@
 import error
 import json { Json }
 import server/store
+import ./checks { Check }
+import ./values { Amount, Value, Values }
 import ./words
 
 // A keyword, a field's name or an alias of one. It's short so that a question about it fits a
@@ -19,7 +21,6 @@ pub type OptionWord = Text
 
 pub type Labels = List<Label> where it.size <= 10, "can't have more than 10 words"
 pub type OptionWords = List<OptionWord> where it.size <= 10, "can't have more than 10 words"
-pub type Amount = Int where 0 <= it <= 999_999_999
 
 // A low default keeps "120,100" from also being read as 120100.
 const default_max = 99_999
@@ -48,6 +49,7 @@ pub Field is Json {
 pub type Form {
   pub readonly aliases: List<Label>,
   pub readonly fields: List<Field>,  // in the order that they're written without labels
+  pub readonly checks: List<Check>,
 }
 
 pub Form is store.Row
@@ -73,10 +75,18 @@ pub table Mistake   | reason: error.Sentence {
   not_a_number      | "has a min or a max, but isn't a number"
   empty_range       | "has a min that's over its max"
   option_count      | "must have 1 to 20 options if it's a choice, and otherwise none"
+  check_count       | "can't have more than 20 checks"
+  bad_check         | "must compare two sums by <=, >= or =, as in men + women <= people"
+  unknown_field     | "has a name that isn't one of the form's number fields"
 }
 
-pub fn define(keyword: Label, aliases: [Label], fields: [Field]) -> Form {
-  form = Form { aliases: aliases.map(normal_label), fields: fields.map(field => field.normal()) }
+pub fn define(keyword: Label, aliases: [Label], fields: [Field], written_checks: [Text]) -> Form {
+  var form = Form {
+    checks: [],
+    aliases: aliases.map(normal_label),
+    fields: fields.map(field => field.normal()),
+  }
+
   if has_repeat([normal_label(keyword)] + form.aliases) {
     fail BadForm { path: "aliases", mistake: :repeated_word }
   }
@@ -94,6 +104,19 @@ pub fn define(keyword: Label, aliases: [Label], fields: [Field]) -> Form {
 
   for at, field in form.fields {
     if field.mistake() is some(mistake) { fail BadForm { path: "fields[{at}]", mistake } }
+  }
+
+  if written_checks.size > 20 { fail BadForm { path: "checks", mistake: :check_count } }
+  for at, text in written_checks {
+    path = "checks[{at}]"
+    check = checks.parse(text) else fail BadForm { path, mistake: :bad_check }
+    for term in check.left + check.right {
+      if term is :field(name) and form.field(name)?.kind != :number {
+        fail BadForm { path, mistake: :unknown_field }
+      }
+    }
+
+    form.checks.push(check)
   }
 
   form
@@ -131,3 +154,38 @@ pub fn Field.highest(self) -> Amount { @max else default_max }
 // Its name, and then its aliases.
 pub fn Field.labels(self) -> List<Text> { ["{@name}"] + @aliases.map(alias => "{alias}") }
 pub fn Option.words(self) -> List<Text> { ["{@name}"] + @aliases.map(alias => "{alias}") }
+
+pub fn Form.field(self, name: Str) -> read Field? {
+  @fields.first_where(field => field.name == name)
+}
+
+// Why a report can't be saved yet. A field is given by its name.
+pub type Problem = not_allowed(Text) | broken(Check) | missing(Text)
+
+// Returns the first thing that's wrong with a report. What's missing comes last, so that it's only
+// asked for once the rest makes sense.
+pub fn Form.problem(self, values: Values) -> Problem? {
+  for field in @fields {
+    if values.get(field.name) is some(value) and not field.allows(value) {
+      return :not_allowed(field.name)
+    }
+  }
+
+  for check in @checks {
+    if check.is_broken_by(values) { return :broken(check) }
+  }
+
+  for field in @fields {
+    if field.is_required and not values.has(field.name) { return :missing(field.name) }
+  }
+
+  none
+}
+
+pub fn Field.allows(self, value: Value) -> Bool {
+  match value {
+    :shelter(_) => @kind == :shelter
+    :number(amount) => @kind == :number and @lowest() <= amount <= @highest()
+    :option(name) => @options.any(option => option.name == name)
+  }
+}

@@ -2,7 +2,7 @@ const place = Field { name: "place", kind: :shelter }
 const people = Field { name: "people", kind: :number }
 
 fn mistake_in(fields: [Field]) -> Mistake? {
-  _ = define("shelter", [], fields) catch BadForm(bad) { return bad.mistake }
+  _ = define("shelter", [], fields, []) catch BadForm(bad) { return bad.mistake }
   none
 }
 
@@ -14,7 +14,7 @@ test "a form's words are saved as a message's are read" {
     options: [Option { name: "YES", aliases: ["১"] }],
   }
 
-  form = define("Shelter", ["SH"], [place, water])
+  form = define("Shelter", ["SH"], [place, water], [])
   expect form.aliases == ["sh"]
   expect form.fields[1].labels() == ["water", "w"]
     and form.fields[1].options[0].words() == ["yes", "1"]
@@ -38,7 +38,7 @@ test "no word means two things" {
     == :repeated_word
   options: List<Option> = [Option { name: "yes", aliases: ["1"] }, Option { name: "১" }]
   expect mistake_in([place, Field { name: "water", kind: :choice, options }]) == :repeated_word
-  expect define("shelter", ["SHELTER"], [place]) fails BadForm { path: "aliases", .. }
+  expect define("shelter", ["SHELTER"], [place], []) fails BadForm { path: "aliases", .. }
 }
 
 test "a field's settings have to suit its type" {
@@ -47,4 +47,31 @@ test "a field's settings have to suit its type" {
   expect mistake_in([place, Field { ..people, kind: :choice }]) == :option_count
   expect mistake_in([place, Field { ..people, options: [Option { name: "many" }] }])
     == :option_count
+}
+
+test "a check can only name the form's number fields" {
+  check = each("place <= people", "people <= capacity")
+  expect define("shelter", [], [place, people], [check]) fails BadForm {
+    path: "checks[0]",
+    mistake: :unknown_field,
+  }
+}
+
+test "a report needs its required fields, in range and passing the checks" {
+  children = Field { ..people, name: "children", is_required: false }
+  form = define(
+    "shelter",
+    [],
+    [place, Field { ..people, min: 1, max: 500 }, children],
+    ["children <= people"],
+  )
+  var given = Values()
+  given["people"] = :number(each(0, 501))
+  expect form.problem(given) == :not_allowed("people")
+  given["people"] = :number(each(1, 500))
+  expect form.problem(given) == :missing("place")
+  given["place"] = :shelter("B1")
+  expect form.problem(given) is none
+  given["children"] = :number(501)
+  expect form.problem(given) is some(:broken(_))
 }

@@ -84,7 +84,8 @@ const shelter_form = """
       \{"name": "children", "type": "number", "aliases": ["c", "শিশু"], "max": 5000},
       \{"name": "water", "type": "choice", "required": false,
         "options": [\{"name": "yes"}, \{"name": "no"}]}
-    ]
+    ],
+    "checks": ["children <= people"]
   }
   """
 
@@ -93,6 +94,7 @@ test "only a coordinator can define a form, and its keywords are its own" {
     expect coordinator().put("/forms/SHELTER", shelter_form).status() == 201
     expect coordinator().put("/forms/shelter", shelter_form).status() == 200
     expect coordinator().get("/forms").text_at("forms.0.fields.1.name") == "people"
+    expect coordinator().get("/forms").text_at("forms.0.checks.0") == "children <= people"
 
     expect coordinator().put("/forms/other", shelter_form).text_at("error") == "keyword_taken"
     expect coordinator().put("/forms/form2", shelter_form).text_at("field") == "keyword"

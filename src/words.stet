@@ -20,6 +20,8 @@ fn kind_of(c: Char) -> CharKind {
   }
 }
 
+pub fn is_separator(c: Char) -> Bool { kind_of(c) == :separator }
+
 // Phones differ in how they encode one Bengali letter, and in where they put invisible joiners.
 fn normalize(text: Str) -> Text {
   var visible = ""

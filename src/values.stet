@@ -1,0 +1,8 @@
+// What a report says.
+
+pub type Amount = Int where 0 <= it <= 999_999_999
+
+// A shelter is its code, and an option is its name.
+pub type Value = shelter(Text) | number(Amount) | option(Text)
+
+pub type Values = Map<Text, Value>  // by the field's name
