@@ -1,5 +1,39 @@
 // The sample data that several tests share.
+import ./forms { Field, Form, Option }
 import ./shelters { Shelter, Shelters }
+import ./values { Values }
+
+pub fn sample_form() -> Form {
+  yes_or_no: List<Option> = [
+    Option { name: "yes", aliases: ["y", "হ্যাঁ"] },
+    Option { name: "no", aliases: ["না"] },
+  ]
+  fields: List<Field> = [
+    Field { name: "place", aliases: ["স্থান"], kind: :shelter },
+    Field { name: "people", aliases: ["p", "লোক"], kind: :number, max: 5000 },
+    Field { name: "children", aliases: ["c", "শিশু"], kind: :number, max: 5000 },
+    Field {
+      name: "water",
+      aliases: ["পানি"],
+      kind: :choice,
+      is_required: false,
+      options: yes_or_no,
+    },
+  ]
+
+  forms.define("shelter", ["sh", "আশ্রয়"], fields, ["children <= people"])
+}
+
+// Shows values in the order of the form's fields, with a - for each that's left out.
+pub fn show(form: Form, values: Values) -> Text {
+  shown = form.fields.map(field => match values.get(field.name) {
+    some(:shelter(text)) | some(:option(text)) => text
+    some(:number(amount)) => "{amount}"
+    none => "-"
+  })
+
+  shown.join(" ")
+}
 
 pub fn sample_shelters() -> Shelters {
   var shelters = Shelters()

@@ -1,0 +1,128 @@
+// Finds every way to read some words as the fields of a form. Choosing among them is left to
+// choosing.stet, so nothing here may prefer one.
+import ./forms { Field, Form }
+import ./shelters { Match, Shelters }
+import ./values { Amount, Value, Values }
+import ./words { Word }
+
+// `values` has just the fields that the words give.
+pub data Reading { values: Values, typos: Int }
+
+pub type Unreadable =
+  | unknown_shelter(Text)  // the word where a shelter should begin
+  | unexpected(Text)       // the furthest word that a reading got stuck at
+  | too_many_readings
+
+// Other changes wait while a message is read, so a search gives up after this much work. Real
+// messages take a few dozen steps and one or two lookups.
+const most_steps = 2000
+const most_lookups = 8
+
+// Every word has to be used, as a label or in a value. Values without labels fill the fields that
+// are named in `unlabeled`, in order. There's at least one reading unless this fails.
+pub fn find(form: Form, shelters: Shelters, words: [Word], unlabeled: [Text]) -> List<Reading>
+    fails Unreadable {
+  var search = Search { form, shelters, words, unlabeled }
+  search.go_on(0, Reading { values: Values(), typos: 0 })
+  if not search.found.is_empty() { return search.found }
+
+  stuck = words[search.furthest].text
+  is_shelter = search.lookups.get(search.furthest)?.is_empty() == true
+  fail if is_shelter { Unreadable.unknown_shelter(stuck) } else { Unreadable.unexpected(stuck) }
+}
+
+type Search {
+  form: read Form,
+  shelters: read Shelters,
+  words: [Word],
+  unlabeled: [Text],
+  found: List<Reading> = [],
+  furthest: Int = 0,
+  steps: Int = 0,
+  lookups: Map<Int, List<Match>> = Map(),  // by the word that they start at
+}
+
+// Tries each way to read one more field, from the word at `at`.
+fn Search.go_on(edit self, at: Int, so_far: Reading) fails Unreadable {
+  @steps += 1
+  if @steps > most_steps { fail Unreadable.too_many_readings }
+  if at == @words.size { return @found.push(so_far) }
+  @furthest = max(@furthest, at)
+
+  form = @form
+  for field in form.fields {
+    if so_far.values.has(field.name) { continue }
+    if at + 1 < @words.size and field.labels().has(@words[at].text) {
+      @try_field(field, at + 1, so_far)
+    }
+
+    if @is_next(field, so_far.values) { @try_field(field, at, so_far) }
+  }
+}
+
+// Once a label has skipped ahead, a bare value could be for a skipped field or for a later one. So
+// it's only accepted if it's the shelter.
+fn Search.is_next(self, field: Field, given: Values) -> Bool {
+  next = @unlabeled.find_where(name => not given.has(name)) else return false
+  @unlabeled[next] == field.name
+    and (field.kind == :shelter or not @unlabeled[next..].any(name => given.has(name)))
+}
+
+fn Search.try_field(edit self, field: Field, at: Int, so_far: Reading) fails Unreadable {
+  @furthest = max(@furthest, at)
+  spans = match field.kind {
+    :shelter => @shelters_at(at)
+    :number => numbers_in(@words[at..], field.highest())
+    :choice => options_for(field, @words[at])
+  }
+
+  for span in spans {
+    var values = copy so_far.values
+    values[field.name] = span.value
+    @go_on(at + span.word_count, Reading { values, typos: so_far.typos + span.typos })
+  }
+}
+
+// One way to read the next few words as a value.
+data Span { value: Value, word_count: Int = 1, typos: Int = 0 }
+
+fn Search.shelters_at(edit self, at: Int) -> List<Span> fails Unreadable {
+  if not @lookups.has(at) {
+    if @lookups.size == most_lookups { fail Unreadable.too_many_readings }
+    @lookups[at] = shelters.matches(@shelters, @words[at..])
+  }
+
+  @lookups[at].map(found => Span {
+    value: :shelter(found.code),
+    word_count: found.word_count,
+    typos: found.typos,
+  })
+}
+
+fn options_for(field: Field, word: Word) -> List<Span> {
+  field.options
+    .filter(option => option.words().has(word.text))
+    .map(option => Span { value: :option(option.name) })
+}
+
+// A comma may separate two numbers, or group the digits of one, as in 1,200 or 1,20,000. The second
+// is only a reading if the field allows such a number.
+fn numbers_in(words: [Word], highest: Amount) -> List<Span> {
+  number = words[0].number() else return []
+  var total = Amount.of(number) else return []
+  var spans: List<Span> = [Span { value: :number(total) }]
+  if words[0].text.size > 3 or words[0].text.starts_with("0") { return spans }
+
+  for at, word in words[1..] {
+    if word.gap != "," or word.text.size is not 2..=3 { break }
+    group = word.number() else break
+    grouped = total * 10.pow(word.text.size) + group
+    if grouped > highest { break }
+    total = grouped
+    if word.text.size == 3 {
+      spans.push(Span { value: :number(total), word_count: at + 2 })
+    }
+  }
+
+  spans
+}

@@ -1,0 +1,78 @@
+import sim
+import ./samples { sample_form, sample_shelters, show }
+
+fn read_as(form: Form, text: Str) -> Text {
+  order = form.fields.map(field => "{field.name}")
+  find(form, sample_shelters(), words.split(text), order)
+    .map(each => show(form, each.values))
+    .join(" or ")
+}
+
+fn read(text: Str) -> Text { read_as(sample_form(), text) }
+
+test "fields are in order, or labeled, or both" {
+  text = each(
+    "monpura 120 30 yes",
+    "water y c30 place manpura p=120",
+    "monpura 120 water yes c 30",
+    "monpura people 120 30 yes",
+    "c 30 p 120 monpura yes",
+    "মনপুরা, লোক ১২০; শিশু ৩০। পানি হ্যাঁ",
+  )
+  expect read(text) == "B2 120 30 yes"
+}
+
+test "a reading may leave fields out" {
+  expect read("") == "- - - -"
+  expect read("monpura c 30") == "B2 - 30 -"
+}
+
+test "no word is ignored" {
+  expect read("monpura 120 30 yes 4") fails Unreadable.unexpected("4")
+  expect read("monpura 120 kids 30") fails Unreadable.unexpected("kids")
+  expect read("monpura 120 children") fails Unreadable.unexpected("children")
+  expect read("monpura p 120 p 130") fails Unreadable.unexpected("p")
+  expect read("monpura 1000000000") fails Unreadable.unexpected("1000000000")
+  expect read("dhaka 120 30") fails Unreadable.unknown_shelter("dhaka")
+}
+
+test "a bare number isn't given to a field that a label skipped" {
+  expect read("monpura c 30 120") fails Unreadable.unexpected("120")
+}
+
+test "all the readings are found" {
+  expect read("rakpur 120 30") == "B3 120 30 - or B4 120 30 -"
+  expect read("hatiya 2 1") == "H1 2 1 - or H2 1 - -"
+  expect read("monpura 1,200") == "B2 1 200 - or B2 1200 - -"
+}
+
+test "a comma groups digits only where it could" {
+  expect read("monpura 1,200 300") == "B2 1200 300 -"
+  expect read("monpura 120,100") == "B2 120 100 -"
+  expect read("monpura 1, 200") == "B2 1 200 -" and read("monpura 12,30") == "B2 12 30 -"
+
+  place = Field { name: "place", kind: :shelter }
+  stock =
+    forms.define("stock", [], [place, Field { name: "rice", kind: :number, max: 9_999_999 }], [])
+  expect read_as(stock, each("monpura ১২,৩৪,৫৬৭", "monpura 1,234,567")) == "B2 1234567"
+}
+
+test "a search with too many readings gives up" {
+  var fields: List<Field> = [Field { name: "place", kind: :shelter }]
+  for letter in "abcdefghijklmnopqrs".chars {
+    fields.push(Field { name: "{letter}", kind: :number, max: 999_999_999 })
+  }
+
+  form = forms.define("many", [], fields, [])
+  expect read_as(form, "monpura " + "100,".repeat(30)) fails Unreadable.too_many_readings
+}
+
+type Count = Int where 0 <= it <= 5000
+
+test "what the volunteer meant is always one of the readings" (people: Count, children: Count) {
+  (code, name) =
+    sim.one_of([("H1", "Hatiya"), ("H2", "hatia 2"), ("B3", "Rakpur"), ("B1", "চরকুকরি")])
+  gap = sim.one_of([" ", ",", ".", " ; "])
+  written = sim.one_of(["{people}", people.with_commas(), "p{people}"])
+  expect read("{name}{gap}{written}{gap}{children}").contains("{code} {people} {children} -")
+}
