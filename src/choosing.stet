@@ -1,0 +1,22 @@
+// Decides which of a message's readings are the best, and never breaks a tie.
+
+// `is_broken` is true if a value is out of range or fails a check. Leaving out a field doesn't
+// count against a reading, or "Hatiya 2 50" would be filed under Hatiya whenever a number was
+// forgotten.
+pub data Candidate<T> { meaning: T, typos: Int, is_broken: Bool }
+
+// Spelling comes first, so that a mistake in the numbers never moves a report to another shelter.
+fn Candidate.is_better_than(self, other: Candidate<T>) -> Bool {
+  @typos < other.typos or (@typos == other.typos and not @is_broken and other.is_broken)
+}
+
+// Returns each meaning that no reading beats, once.
+pub fn best<T: Equal + Copy + Owned>(candidates: [Candidate<T>]) -> List<T> {
+  var meanings = List<T>()
+  for candidate in candidates {
+    is_beaten = candidates.any(other => other.is_better_than(candidate))
+    if not is_beaten and not meanings.has(candidate.meaning) { meanings.push(candidate.meaning) }
+  }
+
+  meanings
+}

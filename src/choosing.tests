@@ -1,0 +1,19 @@
+fn reading(meaning: Int, typos: Int, is_broken: Bool = false) -> Candidate<Int> {
+  Candidate { meaning, typos, is_broken }
+}
+
+test "fewer typos win, and then a reading that passes the checks" {
+  expect best([reading(1, 1), reading(2, 0)]) == [2]
+  expect best([reading(1, 0, is_broken: true), reading(2, 0)]) == [2]
+  expect best([reading(1, 0, is_broken: true), reading(2, 1)]) == [1]
+}
+
+test "a tie is kept, unless both readings mean the same" {
+  expect best([reading(1, 1), reading(2, 2), reading(3, 1)]) == [1, 3]
+  expect best([reading(1, 1), reading(1, 1)]) == [1]
+}
+
+test "the order of the readings decides nothing" (candidates: List<Candidate<Bool>>) {
+  expect Set.of(best(candidates)) == Set.of(best(candidates.reversed()))
+  expect best(candidates).is_empty() == candidates.is_empty()
+}
