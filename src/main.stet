@@ -9,7 +9,8 @@ import server/config
 import server/http
 import server/saved_state
 import ./form_routes
-import ./message_routes
+import ./message_routes { ReplyLength }
+import ./replies
 import ./shelter_routes
 import ./state { database }
 
@@ -43,12 +44,14 @@ fn main() {
     gateways: config.tokens_from_env("GATEWAY_TOKENS"),
   }
 
+  limit = settings.int("REPLY_LENGTH", min: replies.lowest_limit) else 160
+
   // A body has room for the longest text message, of 255 parts, with every character escaped.
   http_config = http.Config { max_body: 256 << 10, staff_role: coordinator_role }
 
   // Check the settings first, since opening the data may upgrade it, and that can't be undone.
   http_config.validate(host)
-  with saved_state.Store = database.open() {
+  with saved_state.Store = database.open(), settings.Given = settings.give(ReplyLength { limit }) {
     cores.each(config.core_count(port), _ => {
       http.serve(
         host,

@@ -103,3 +103,24 @@ test "only a coordinator can define a form, and its keywords are its own" {
     expect gateway().get("/forms").status() == 403
   })
 }
+
+fn define_samples() {
+  expect coordinator().put("/forms/shelter", shelter_form).status() == 201
+  for (code, name) in [("B1", "Char Kukri"), ("B3", "Rampur"), ("B4", "Rajpur")] {
+    expect coordinator().put("/shelters/{code}", json.object().put("name", name).finish()).status()
+      == 201
+  }
+}
+
+test "a reply fits the length that's configured" {
+  with_server(() => {
+    define_samples()
+    expect send("017", "hello").text_at("outcome") == "refused"
+    text = "sh {"z".repeat(30)}"
+    expect send("017", text).text_at("reply").contains("zzz")
+    start(["REPLY_LENGTH=70"])
+    expect send("017", text).text_at("reply")
+      == "Not saved: unknown shelter. Send it again with its code."
+    expect send("017", "sh rampur 5 1").text_at("outcome") == "saved"
+  })
+}

@@ -1,9 +1,12 @@
 // The routes for text messages.
 import json { Json }
+import settings
 import server/http { Request, Response, SignedIn, Staff }
 import server/verbs { Verbs }
-import ./messages { Message, Phone }
+import ./inbox
+import ./messages { Incoming, Message, Outcome, Phone }
 import ./pages { PageQuery }
+import ./replies { Limit }
 import ./state { database }
 
 pub fn add_routes(edit router: http.Router<Text>) {
@@ -14,26 +17,36 @@ pub fn add_routes(edit router: http.Router<Text>) {
 }
 
 data Posted is Json { from: Phone, text: Text }
-data Receipt is Json { message: Int }
+pub data ReplyLength { limit: Limit }
 
 fn receive(caller: SignedIn<Text>, request: Request, posted: Posted) -> Response {
+  limit = settings.Given<ReplyLength>.get().limit
   database.write(request, caller, (state, tx) => {
-    number = state.messages.size() + 1
-    message = Message { via: tx.user_id, from: posted.from, text: posted.text, received_at: tx.now }
-    state.messages.insert(number, message)
-    http.json_of(200, Receipt { message: number })
+    incoming = Incoming { via: tx.user_id, from: posted.from, text: posted.text }
+    http.json_of(200, inbox.receive(edit state, incoming, tx.now, limit))
   })
 }
 
 data Filter is http.Query { from: Phone? }
 
-data MessageView { message: Int, via: Text, from: Text, text: Text, received_at: Moment }
+data MessageView {
+  message: Int,
+  via: Text,
+  from: Text,
+  text: Text,
+  received_at: Moment,
+  outcome: Outcome,
+  report: Int?,
+  reply: Text,
+}
+
 data MessagePage { messages: List<MessageView>, next: Text? }
 MessagePage is Json { writes_null = true }
 
 fn view(number: Int, message: Message) -> MessageView {
-  Message { via, from, text, received_at } = message
-  MessageView { message: number, via, from, text, received_at }
+  Message { incoming, received_at, outcome, report, reply } = message
+  Incoming { via, from, text } = incoming
+  MessageView { message: number, via, from, text, received_at, outcome, report, reply }
 }
 
 // Lists messages, newest first.

@@ -1,14 +1,17 @@
 // These tests break each rule in `State.rules` on purpose. The routes never do, so nothing else
 // would notice if a rule were weakened.
-import ./messages { Message }
+import ./messages { Incoming, Message }
+import ./samples { sample_form, sample_shelters }
 
 fn message(text: Str) -> Message {
-  Message { via: "gateway", from: "017", text, received_at: Moment.epoch() }
+  incoming = Incoming { via: "gateway", from: "017", text }
+  Message { incoming, received_at: Moment.epoch(), outcome: :refused, report: none, reply: "" }
 }
 
-// Returns whether the rules allow this edit of a State that has one message.
+// Returns whether the rules allow this edit of a State that has the samples and one message.
 fn is_allowed(make_edit: fn(edit State)) -> Bool {
-  var before = State {}
+  var before = State { shelters: sample_shelters() }
+  before.forms.put("shelter", sample_form())
   before.messages.insert(1, message("hello"))
   var after = copy before, tx = saved_state.fake_tx("gateway", Moment.epoch())
   make_edit(edit after)
@@ -20,4 +23,9 @@ test "a message is never changed or removed" {
   expect is_allowed(state => state.messages.insert(2, message("again")))
   expect not is_allowed(state => state.messages.put(1, message("changed")))
   expect not is_allowed(state => state.messages.remove(1))
+}
+
+test "a form or a shelter is never removed" {
+  expect not is_allowed(state => state.forms.remove("shelter"))
+  expect not is_allowed(state => state.shelters.remove("B1"))
 }

@@ -6,3 +6,11 @@ pub type Amount = Int where 0 <= it <= 999_999_999
 pub type Value = shelter(Text) | number(Amount) | option(Text)
 
 pub type Values = Map<Text, Value>  // by the field's name
+
+pub fn shelter_in(values: Values) -> Text? {
+  for _, value in values {
+    if value is :shelter(code) { return code }
+  }
+
+  none
+}

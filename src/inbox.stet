@@ -1,0 +1,36 @@
+// Takes in one message: keeps it, carries out what it means, and words the reply.
+import json { Json }
+import ./dialog { Decision, Turn }
+import ./messages { Incoming, Message, Outcome }
+import ./replies { Limit, Writer }
+import ./reports { Stamp }
+import ./state { State }
+import ./words
+
+pub data Receipt { message: Int, outcome: Outcome, report: Int?, reply: Text }
+pub Receipt is Json { writes_null = true }
+
+pub fn receive(edit state: State, incoming: Incoming, now: Moment, limit: Limit) -> Receipt {
+  number = state.messages.size() + 1
+  stamp = Stamp { sent_at: now, message: number }
+  said = words.split(incoming.text)
+  decision = Turn { state, from: incoming.from, stamp, words: said }.decide()
+
+  var report: Int? = none
+  if decision is :save(save) {
+    state.reports.put((incoming.from, save.number), save.report)
+    report = save.number
+  }
+
+  reply = Writer { state }.word(decision).fit(limit)
+  outcome = outcome_of(decision)
+  state.messages.insert(number, Message { incoming, received_at: now, outcome, report, reply })
+  Receipt { message: number, outcome, report, reply }
+}
+
+fn outcome_of(decision: Decision) -> Outcome {
+  match decision {
+    :save(_) => :saved
+    :mend(_, _) | :unclear | :unreadable(_) | :unknown_keyword => :refused
+  }
+}

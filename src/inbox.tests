@@ -1,0 +1,55 @@
+// Whole exchanges with volunteers, without the server around them.
+import ./samples { sample_form, sample_shelters, show }
+import ./shelters { Shelter }
+
+type Desk { state: State, now: Moment = Moment.from_seconds(1_800_000_000), limit: Limit = 160 }
+
+fn Desk.new() -> Desk {
+  var state = State { shelters: sample_shelters() }
+  state.forms.put("shelter", sample_form())
+  Desk { state }
+}
+
+// Sends a message a minute after the last, and returns the reply.
+fn Desk.send(edit self, text: Str, from: Str = "017") -> Text {
+  @now += 1m
+  receive(edit @state, Incoming { via: "modem", from, text }, @now, @limit).reply
+}
+
+test "a report is saved and read back" {
+  var desk = Desk()
+  expect desk.send("SH,,kukrii ১২০;30 y")
+    == "OK #1 SHELTER Char Kukri (B1), people 120, children 30, water yes"
+  expect desk.send("shelter c5 p9 b2") == "OK #2 SHELTER Monpura (B2), people 9, children 5"
+  expect desk.send("shelter b2 7 1", from: "018").starts_with("OK #1")
+}
+
+test "a message that can't be saved is told why" {
+  var desk = Desk()
+  expect desk.send(each("", "hello")) == "Not saved. Begin with a keyword: SHELTER"
+  expect desk.send("sh dhaka 1 1")
+    == `Not saved: no shelter like "dhaka". Send it again with its code.`
+  expect desk.send("sh b1 1 kids 1")
+    == `Not saved: didn't expect "kids". Send it again with labels.`
+  expect desk.state.reports.size() == 0 and desk.state.messages.size() == 3
+}
+
+test "a report that's incomplete, wrong or ambiguous isn't saved" {
+  var desk = Desk()
+  expect desk.send(each("sh b1 120", "sh b1 5001 1", "sh b1 10 11", "sh rakpur 10 1"))
+    .starts_with("Not saved")
+  expect desk.state.reports.size() == 0
+}
+
+test "a reply that's too long is worded more briefly, and never cut" {
+  var desk = Desk()
+  desk.limit = 70
+  for size in [30, 60] {
+    desk.state.shelters.put("L{size}", Shelter("L{size}", "a".repeat(size), []))
+  }
+
+  expect desk.send("sh L30 1200 300") == "OK #1 {"a".repeat(30)} (L30), 1200, 300, -"
+  expect desk.send("sh L60 1300 300") == "OK #2 L60, 1300, 300, -"
+  expect desk.send("sh {"z".repeat(90)}")
+    == "Not saved: unknown shelter. Send it again with its code."
+}

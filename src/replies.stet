@@ -1,0 +1,119 @@
+// Words the replies. A reply is never cut to fit, since half a number reads as another number. Each
+// has several wordings instead, and the first that fits is sent.
+import ./dialog { Decision, Draft, Save }
+import ./forms { Form, Problem }
+import ./state { State }
+import ./reports { Report }
+import ./values { Value, Values, shelter_in }
+
+// Lengths are in UTF-16 units, as a text message in Bengali counts them. One such message holds 70.
+pub const lowest_limit = 70
+pub type Limit = Int where lowest_limit <= it
+pub type Brief = Text where it.utf16_size() <= lowest_limit
+
+pub data Wordings { preferred: List<Text> = [], last_resort: Brief }
+
+pub fn Wordings.fit(self, limit: Limit) -> Text {
+  for wording in @preferred {
+    if wording.utf16_size() <= limit { return wording }
+  }
+
+  @last_resort
+}
+
+// How much a wording says about a report.
+table Detail | has_labels: Bool | has_name: Bool {
+  full       | true             | true
+  unlabeled  | false            | true
+  coded      | false            | false
+}
+
+pub data Writer { state: read State }
+
+pub fn Writer.word(self, decision: Decision) -> Wordings {
+  match decision {
+    :save(save) => @confirmation(save)
+    :mend(draft, problem) => @question(draft, problem)
+    :unclear => Wordings {
+      last_resort: "Not saved: unclear. Send it again with the shelter's code and labels.",
+    }
+    :unreadable(:too_many_readings) => @word(:unclear)
+    :unreadable(:unknown_shelter(word)) => Wordings {
+      preferred: ["Not saved: no shelter like \"{word}\". Send it again with its code."],
+      last_resort: "Not saved: unknown shelter. Send it again with its code.",
+    }
+    :unreadable(:unexpected(word)) => Wordings {
+      preferred: ["Not saved: didn't expect \"{word}\". Send it again with labels."],
+      last_resort: "Not saved: not understood. Send it again with labels.",
+    }
+    :unknown_keyword => {
+      keywords = @state.forms.all().limit(10).keys().map(keyword => keyword.upper_ascii())
+      Wordings {
+        preferred: if keywords.is_empty() {
+          []
+        } else {
+          ["Not saved. Begin with a keyword: {keywords.join(", ")}"]
+        },
+        last_resort: "Not saved. Begin with the form's keyword.",
+      }
+    }
+  }
+}
+
+fn Writer.confirmation(self, save: Save) -> Wordings {
+  Report { form, shelter, values, .. } = save.report
+  status = "OK #{save.number}"
+  whole = Detail.all.map(detail => "{status} {@summary(form, values, detail)}")
+  bare = [Detail.full, Detail.coded].map(detail => "{status} {@shelter(shelter, detail)}")
+  Wordings { preferred: whole + bare, last_resort: "OK" }
+}
+
+fn Writer.question(self, draft: Draft, problem: Problem) -> Wordings {
+  asked = match problem {
+    :missing(name) => "Missing {name}."
+    :not_allowed(name) => "Wrong {name}."
+    :broken(check) => "Need {check.text()}."
+  }
+
+  Wordings {
+    preferred: [
+      "Not saved: {@summary(draft.form, draft.values, :full)}. {asked}",
+      "Not saved. {asked}",
+    ],
+    last_resort: "Not saved: the numbers don't agree. Send it again.",
+  }
+}
+
+// The shelter comes first, and then the other fields in order.
+fn Writer.summary(self, keyword: Str, values: Values, detail: Detail) -> Text {
+  var parts = List<Text>()
+  if shelter_in(values) is some(code) { parts.push(@shelter(code, detail)) }
+  for field in @state.form(keyword).fields {
+    if field.kind == :shelter { continue }
+    match values.get(field.name) {
+      some(value) if detail.has_labels => parts.push("{field.name} {@value(value, detail)}")
+      some(value) => parts.push(@value(value, detail))
+      none => if not detail.has_labels { parts.push("-") }
+    }
+  }
+
+  if not detail.has_labels { return parts.join(", ") }
+  if parts.is_empty() {
+    keyword.upper_ascii()
+  } else {
+    "{keyword.upper_ascii()} {parts.join(", ")}"
+  }
+}
+
+fn Writer.value(self, value: Value, detail: Detail) -> Text {
+  match value {
+    :shelter(code) => @shelter(code, detail)
+    :number(amount) => "{amount}"
+    :option(name) => name
+  }
+}
+
+// Two shelters may have one name, so the code is always there.
+fn Writer.shelter(self, code: Str, detail: Detail) -> Text {
+  if detail.has_name { "{@state.shelter(code).name} ({code})" } else { code }
+}
