@@ -5,6 +5,7 @@ import server/http { Request, Response, Staff }
 import server/verbs { Verbs }
 import ./forms { BadForm, Field, Form, Label, Labels }
 import ./pages { PageQuery }
+import ./reports
 import ./state { database }
 
 pub fn add_routes(edit router: http.Router<Text>) {
@@ -42,6 +43,15 @@ fn define(caller: Staff<Text>, request: Request, keyword: Str, definition: Defin
   database.write(request, caller, (state, _) => {
     if state.forms.has_conflict(key, form) {
       fail error.conflict("another form has that keyword or alias", code: "keyword_taken")
+    }
+
+    if state.forms.get(key) is some(earlier)
+        and reports.has_any(state.reports, key)
+        and not form.can_replace(earlier) {
+      fail error.conflict(
+        "a form that has reports has to keep its fields, their types and their options",
+        code: "form_in_use",
+      )
     }
 
     is_new = not state.forms.has(key)

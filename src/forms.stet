@@ -189,3 +189,12 @@ pub fn Field.allows(self, value: Value) -> Bool {
     :option(name) => @options.any(option => option.name == name)
   }
 }
+
+// Whether reports that were saved under `earlier` mean the same under this form.
+pub fn Form.can_replace(self, earlier: Form) -> Bool {
+  earlier.fields.all(
+    was => @field(was.name) is some(now)
+      and now.kind == was.kind
+      and was.options.all(option => now.allows(:option(option.name)))
+  )
+}

@@ -11,6 +11,7 @@ import server/saved_state
 import ./form_routes
 import ./message_routes { ReplyLength }
 import ./replies
+import ./report_routes
 import ./shelter_routes
 import ./state { database }
 
@@ -22,6 +23,7 @@ data Callers { coordinators: config.Tokens, gateways: config.Tokens }
 fn add_routes(edit router: http.Router<Text>) {
   form_routes.add_routes(edit router)
   message_routes.add_routes(edit router)
+  report_routes.add_routes(edit router)
   shelter_routes.add_routes(edit router)
   router.health("/healthz", () => true)
 }

@@ -1,6 +1,6 @@
 // These tests run the real server on a simulated network, disk and clock.
 import json
-import server/scenarios { Reply, TestClient, anonymous, as_user, kill, start }
+import server/scenarios { Reply, TestClient, anonymous, as_user, kill, start, wait }
 
 with scenarios
 
@@ -122,5 +122,56 @@ test "a reply fits the length that's configured" {
     expect send("017", text).text_at("reply")
       == "Not saved: unknown shelter. Send it again with its code."
     expect send("017", "sh rampur 5 1").text_at("outcome") == "saved"
+  })
+}
+
+fn people() -> Int {
+  coordinator().get("/forms/shelter/totals").int_at("numbers.people")
+}
+
+test "the totals count each shelter's last report" {
+  with_server(() => {
+    define_samples()
+    _ = send("017", "sh char kukri 100 10 no")
+    _ = send("017", "sh rampur 50 5 no")
+    _ = send("018", "sh b1 120 30 yes")
+    expect coordinator().get("/forms/SH/totals").body
+      == `{"shelters":3,"shelters_reporting":2,"numbers":{"people":170,"children":35},"choices":{"water":{"yes":1,"no":1}}}`
+
+    listed = coordinator().get("/forms/shelter/reports")
+    expect listed.text_at("shelters.0.report.from") == "018"
+    expect listed.json_at("shelters.0.report.values")
+      == `{"place":"B1","people":120,"children":30,"water":"yes"}`
+    expect listed.json_at("shelters.2") == `{"code":"B4","name":"Rajpur","report":null}`
+
+    path = each("totals", "reports")
+    expect gateway().get("/forms/shelter/{path}").status() == 403
+    expect coordinator().get("/forms/other/{path}").status() == 404
+  })
+}
+
+test "an earlier storm's reports can be left out" {
+  with_server(() => {
+    define_samples()
+    _ = send("017", "sh b1 100 10")
+    wait(48h)
+    _ = send("018", "sh b3 50 5")
+    since = "since=2027-03-02T00:00:00Z"
+    expect coordinator().get("/forms/shelter/totals?{since}").int_at("numbers.people") == 50
+    expect coordinator().get("/forms/shelter/reports?{since}").json_at("shelters.0.report")
+      == "null"
+    expect people() == 150
+  })
+}
+
+test "a form that has reports can't lose what they say" {
+  with_server(() => {
+    define_samples()
+    changed = each(shelter_form.replace("water", "food"), shelter_form.replace("yes", "ok"))
+    expect coordinator().put("/forms/shelter", changed).status() == 200
+    expect coordinator().put("/forms/shelter", shelter_form).status() == 200
+    _ = send("017", "sh b1 100 10")
+    expect coordinator().put("/forms/shelter", changed).text_at("error") == "form_in_use"
+    expect coordinator().put("/forms/shelter", shelter_form.replace("5000", "9000")).status() == 200
   })
 }

@@ -20,3 +20,18 @@ pub ReportIndexes is store.Indexes<(Text, Int), Report> {
 // A report's key is its sender's phone and a number. Each phone's are numbered from 1, so that the
 // number is short enough to type.
 pub type Reports = store.Table<(Text, Int), Report, store.InMemory, ReportIndexes>
+
+pub data Filed { from: Text, number: Int, report: Report }
+
+// Returns the one report that counts for a shelter, which is the last that was sent. If even that
+// was sent before `since`, none counts.
+pub fn current(reports: Reports, form: Str, shelter: Str, since: Moment? = none) -> Filed? {
+  latest = reports.all_by(it => it.shelter).under((form, shelter)).reversed().limit(1).to_list()
+  ((from, number), report) = try latest.first()
+  if since is some(start) and report.stamp.sent_at < start { return none }
+  Filed { from, number, report }
+}
+
+pub fn has_any(reports: Reports, form: Str) -> Bool {
+  not reports.all_by(it => it.shelter).under(form).limit(1).keys().is_empty()
+}

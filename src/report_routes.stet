@@ -1,0 +1,88 @@
+// The routes with which coordinators read the reports.
+import error
+import json { Json, RawJson }
+import server/http { Request, Staff }
+import server/verbs { Verbs }
+import ./forms { Form }
+import ./pages { PageQuery }
+import ./reports { Filed }
+import ./state { database, State }
+import ./totals
+import ./words
+
+pub fn add_routes(edit router: http.Router<Text>) {
+  router.read("GET /forms/:keyword/totals", show_totals)
+  router.read("GET /forms/:keyword/reports", list)
+}
+
+fn find_form(state: State, keyword: Str) -> (Text, Form) {
+  word = error.found(words.only_word(keyword))
+  error.found(state.forms.find(it => it.keyword, word.text))
+}
+
+// `since` leaves out an earlier storm's reports.
+data Period is http.Query { since: Moment? }
+
+data Totals is Json {
+  shelters: Int,
+  shelters_reporting: Int,
+  numbers: Map<Text, Int>,
+  choices: Map<Text, Map<Text, Int>>,  // how many shelters chose each option
+}
+
+fn show_totals(_: Staff<Text>, request: Request, keyword: Str, period: Period) -> Totals {
+  database.read(request, state => {
+    (key, form) = find_form(state, keyword)
+    counted = totals.counted(state, key, period.since)
+    var numbers = Map<Text, Int>(), choices = Map<Text, Map<Text, Int>>()
+    for field in form.fields {
+      match field.kind {
+        :shelter => {}
+        :number => numbers[field.name] = totals.sum(counted, field.name)
+        :choice => choices[field.name] = Map.of(
+          field.options,
+          option => ("{option.name}", totals.count_choosing(counted, field.name, option.name)),
+        )
+      }
+    }
+
+    Totals { shelters: state.shelters.size(), shelters_reporting: counted.size, numbers, choices }
+  })
+}
+
+data ReportView { from: Text, number: Int, sent_at: Moment, values: Map<Text, RawJson> }
+data ShelterReport { code: Text, name: Text, report: ReportView? }
+ShelterReport is Json { writes_null = true }
+data ReportPage { shelters: List<ShelterReport>, next: Text? }
+ReportPage is Json { writes_null = true }
+
+fn view(filed: Filed) -> ReportView {
+  var values = Map<Text, RawJson>()
+  for name, value in filed.report.values {
+    values[name] = match value {
+      :shelter(text) | :option(text) => json.encode_raw(text)
+      :number(amount) => json.encode_raw(amount)
+    }
+  }
+
+  ReportView { from: filed.from, number: filed.number, sent_at: filed.report.stamp.sent_at, values }
+}
+
+// Lists every shelter with the report that counts for it, so that a silent one stands out.
+fn list(
+  _: Staff<Text>,
+  request: Request,
+  keyword: Str,
+  period: Period,
+  query: PageQuery,
+) -> ReportPage {
+  database.read(request, state => {
+    (key, _) = find_form(state, keyword)
+    page = state.shelters.all().page(query.cursor, query.limit, (code, shelter) => {
+      report = reports.current(state.reports, key, code, period.since).map(filed => view(filed))
+      some(ShelterReport { code, name: shelter.name, report })
+    })
+
+    ReportPage { shelters: page.items, next: page.next }
+  })
+}

@@ -1,0 +1,26 @@
+// Adds up a form's reports. No total is stored, so a resend or a correction has none to get wrong.
+import ./reports { Report }
+import ./state { State }
+
+// Returns each shelter's current report, leaving out those that were sent before `since`.
+pub fn counted(state: State, form: Str, since: Moment?) -> List<Report> {
+  var found = List<Report>()
+  for code in state.shelters.all().keys() {
+    filed = reports.current(state.reports, form, code, since) else continue
+    found.push(filed.report)
+  }
+
+  found
+}
+
+pub fn sum(counted: [Report], field: Str) -> Int {
+  counted.sum(report => if report.values.get(field) is some(:number(amount)) {
+    Int(amount)
+  } else {
+    0
+  })
+}
+
+pub fn count_choosing(counted: [Report], field: Str, option: Str) -> Int {
+  counted.count(report => report.values.get(field) is some(:option(name)) and name == option)
+}
