@@ -1,14 +1,12 @@
 // Decides what a message means, and what to do about it. Nothing here changes the State.
 import ./choosing { Candidate }
+import ./conversations { Conversation, Draft, Focus }
 import ./forms { Form, Problem }
 import ./readings { Unreadable }
 import ./reports { Report, Stamp }
 import ./state { State }
 import ./values { Values }
 import ./words { Word }
-
-// A report that isn't saved yet.
-pub data Draft { form: Text, values: Values, stamp: Stamp }
 
 pub type Decision =
   | save(Save)
@@ -20,16 +18,58 @@ pub type Decision =
 pub data Save { number: Int, report: Report }
 
 // One message, and all that its meaning depends on.
-pub data Turn { state: read State, from: Str, stamp: Stamp, words: [Word] }
+pub data Turn {
+  state: read State,
+  from: Str,
+  conversation: read Conversation,
+  stamp: Stamp,
+  words: [Word],
+}
 
 pub fn Turn.decide(self) -> Decision {
-  candidates = @as_report() catch Unreadable(why) { return :unreadable(why) }
-  match choosing.best(candidates) {
-    [] => :unknown_keyword
+  // One message can be both a report and an answer, if a keyword is also a label or a name.
+  answers = @as_answer()
+  as_report = @as_report() catch Unreadable(why) {
+    if answers.is_empty() { return :unreadable(why) }
+    []
+  }
+
+  match choosing.best(as_report + answers) {
+    [] => @ask_again() else :unknown_keyword
     [draft] => @settle(draft)
     else => :unclear
   }
 }
+
+// What the next message will be about.
+pub fn Turn.focus_after(self, decision: Decision) -> Focus {
+  match decision {
+    :mend(draft, _) => :draft(draft)
+    :save(_) | :unclear | :unreadable(_) | :unknown_keyword => :nothing
+  }
+}
+
+// Returns none if no question is open.
+fn Turn.ask_again(self) -> Decision? {
+  match @conversation.focus {
+    :nothing => none
+    :draft(draft) => @settle(draft)
+  }
+}
+
+// An answer may label any fields, or give the one that was asked for without its label.
+fn Turn.as_answer(self) -> List<Candidate<Draft>> {
+  :draft(draft) = @conversation.focus else return []
+  asked: List<Text> = match @state.form(draft.form).problem(draft.values) {
+    // The same words again may be the answer to the question before, resent.
+    some(:missing(name) | :not_allowed(name)) if not @is_resent() => [name]
+    else => []
+  }
+
+  @fill(draft, @words, asked) catch Unreadable(_) { [] }
+}
+
+fn Turn.is_resent(self) -> Bool { words.join(@words) == @conversation.last_words }
 
 // Returns no readings if the message doesn't begin with a keyword.
 fn Turn.as_report(self) -> List<Candidate<Draft>> {
@@ -45,6 +85,9 @@ fn Turn.fill(self, draft: Draft, words: [Word], unlabeled: [Text]) -> List<Candi
   readings.find(form, @state.shelters, words, unlabeled).map(reading => {
     var filled = copy draft
     for name, value in reading.values { filled.values[name] = value }
+
+    // The form may have lost a field since the draft was begun.
+    filled.values.retain((name, _) => form.field(name) is not none)
     is_broken = form.problem(filled.values) is some(:not_allowed(_) | :broken(_))
     Candidate { meaning: filled, typos: reading.typos, is_broken }
   })

@@ -1,5 +1,6 @@
 // Takes in one message: keeps it, carries out what it means, and words the reply.
 import json { Json }
+import ./conversations { Conversation }
 import ./dialog { Decision, Turn }
 import ./messages { Incoming, Message, Outcome }
 import ./replies { Limit, Writer }
@@ -14,7 +15,11 @@ pub fn receive(edit state: State, incoming: Incoming, now: Moment, limit: Limit)
   number = state.messages.size() + 1
   stamp = Stamp { sent_at: now, message: number }
   said = words.split(incoming.text)
-  decision = Turn { state, from: incoming.from, stamp, words: said }.decide()
+  conversation = state.conversations.get(incoming.from) else Conversation {}
+  turn = Turn { state, from: incoming.from, conversation, stamp, words: said }
+  decision = turn.decide()
+  focus = turn.focus_after(decision)
+  state.conversations.put(incoming.from, Conversation { focus, last_words: words.join(said) })
 
   var report: Int? = none
   if decision is :save(save) {
@@ -31,6 +36,7 @@ pub fn receive(edit state: State, incoming: Incoming, now: Moment, limit: Limit)
 fn outcome_of(decision: Decision) -> Outcome {
   match decision {
     :save(_) => :saved
-    :mend(_, _) | :unclear | :unreadable(_) | :unknown_keyword => :refused
+    :mend(_, _) => :asked
+    :unclear | :unreadable(_) | :unknown_keyword => :refused
   }
 }

@@ -1,6 +1,7 @@
 // Whole exchanges with volunteers, without the server around them.
 import ./samples { sample_form, sample_shelters, show }
 import ./shelters { Shelter }
+import ./totals
 
 type Desk { state: State, now: Moment = Moment.from_seconds(1_800_000_000), limit: Limit = 160 }
 
@@ -14,6 +15,12 @@ fn Desk.new() -> Desk {
 fn Desk.send(edit self, text: Str, from: Str = "017") -> Text {
   @now += 1m
   receive(edit @state, Incoming { via: "modem", from, text }, @now, @limit).reply
+}
+
+// Shows the reports that count.
+fn Desk.counted(self) -> Text {
+  counted = totals.counted(@state, "shelter", since: none)
+  counted.map(report => show(@state.form("shelter"), report.values)).join("; ")
 }
 
 test "a report is saved and read back" {
@@ -52,4 +59,39 @@ test "a reply that's too long is worded more briefly, and never cut" {
   expect desk.send("sh L60 1300 300") == "OK #2 L60, 1300, 300, -"
   expect desk.send("sh {"z".repeat(90)}")
     == "Not saved: unknown shelter. Send it again with its code."
+}
+
+test "what's missing is asked for, one field at a time" {
+  var desk = Desk()
+  expect desk.send("sh") == "Not saved yet: SHELTER. Missing place. Reply: place (name or code)"
+  expect desk.send("manpura")
+    == "Not saved yet: SHELTER Monpura (B2). Missing people. Reply: people (0 to 5000)"
+  expect desk.send("১২০").contains("Missing children") and desk.counted() == ""
+  expect desk.send("c 30").starts_with("OK #1") and desk.counted() == "B2 120 30 -"
+}
+
+test "a wrong number is asked about, and the rest is kept" {
+  var desk = Desk()
+  expect desk.send("sh b2 12000 300 no").ends_with("Wrong people. Reply: people (0 to 5000)")
+  expect desk.send("120").contains("people 120, children 300, water no. Need children <= people.")
+
+  // A bare number could be for either side of the check.
+  expect desk.send("30").contains("Need children <= people") and desk.counted() == ""
+  expect desk.send("children 30").starts_with("OK") and desk.counted() == "B2 120 30 no"
+}
+
+test "a resent answer isn't taken for the answer to the next question" {
+  var desk = Desk()
+  _ = desk.send("sh b2")
+  for _ in 0..3 { expect desk.send("20").contains("Missing children") }
+  expect desk.send("children 20").starts_with("OK") and desk.counted() == "B2 20 20 -"
+}
+
+test "a question is for one phone, and its next report ends it" {
+  var desk = Desk()
+  _ = desk.send("sh b2 120")
+  expect desk.send("30", from: "018").starts_with("Not saved. Begin")
+  expect desk.send("what?").contains("Missing children")
+  _ = desk.send("sh dhaka 50")
+  expect desk.send("30").starts_with("Not saved. Begin") and desk.counted() == ""
 }

@@ -1,6 +1,7 @@
 // Words the replies. A reply is never cut to fit, since half a number reads as another number. Each
 // has several wordings instead, and the first that fits is sent.
-import ./dialog { Decision, Draft, Save }
+import ./conversations { Draft }
+import ./dialog { Decision, Save }
 import ./forms { Form, Problem }
 import ./state { State }
 import ./reports { Report }
@@ -69,18 +70,26 @@ fn Writer.confirmation(self, save: Save) -> Wordings {
 }
 
 fn Writer.question(self, draft: Draft, problem: Problem) -> Wordings {
-  asked = match problem {
-    :missing(name) => "Missing {name}."
-    :not_allowed(name) => "Wrong {name}."
-    :broken(check) => "Need {check.text()}."
+  form = @state.form(draft.form)
+  (reason, request) = match problem {
+    :missing(name) => ("Missing {name}.", "Reply: {name} {@expected(form, name)}")
+    :not_allowed(name) => ("Wrong {name}.", "Reply: {name} {@expected(form, name)}")
+    :broken(check) => ("Need {check.text()}.", "Reply with a label and its right number")
   }
 
-  Wordings {
-    preferred: [
-      "Not saved: {@summary(draft.form, draft.values, :full)}. {asked}",
-      "Not saved. {asked}",
-    ],
-    last_resort: "Not saved: the numbers don't agree. Send it again.",
+  var preferred = Detail.all.map(
+    detail => "Not saved yet: {@summary(draft.form, draft.values, detail)}. {reason} {request}"
+  )
+  preferred += ["Not saved. {reason} {request}", "Not saved. {reason}"]
+  Wordings { preferred, last_resort: "Not saved: the numbers don't agree. Send it again." }
+}
+
+fn Writer.expected(self, form: Form, name: Str) -> Text {
+  field = form.field(name) else panic("a problem names one of the form's fields")
+  match field.kind {
+    :shelter => "(name or code)"
+    :number => "({field.lowest()} to {field.highest()})"
+    :choice => "({field.options.map(option => "{option.name}").join("/")})"
   }
 }
 

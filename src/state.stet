@@ -1,6 +1,7 @@
 // The stored data, and the rules that every change to it has to pass.
 import server/saved_state { Tx }
 import server/store
+import ./conversations { Conversations }
 import ./forms { Form, Forms }
 import ./messages { Messages }
 import ./reports { Reports }
@@ -11,6 +12,7 @@ pub type State {
   pub shelters: Shelters = store.Table(),
   pub messages: Messages = store.Table(),
   pub reports: Reports = store.Table(),
+  pub conversations: Conversations = store.Table(),
 }
 
 pub State is store.Tables
@@ -28,7 +30,7 @@ pub fn State.shelter(self, code: Str) -> Shelter {
 pub State is saved_state.Stored {
   fn rules(before: State, after: State, edit tx: Tx) {
     // A new table won't compile until it's listed here.
-    State { forms, shelters, messages, reports: _ } = after
+    State { forms, shelters, messages, reports: _, conversations: _ } = after
 
     log_is_fixed = messages.all_old_rows(before.messages, _ => false)
     tx.guard_rule("a message is never changed or removed", log_is_fixed)

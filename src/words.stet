@@ -68,6 +68,8 @@ pub fn only_word(text: Str) -> Word? {
   if words.size == 1 { words[0] } else { none }
 }
 
+pub fn join(words: [Word]) -> Text { words.map(word => word.text).join(" ") }
+
 // Returns none for a word of letters, or a number too large for an Int.
 pub fn Word.number(self) -> Int? {
   if @is_number { @text.to_int() } else { none }

@@ -1,0 +1,19 @@
+// What's remembered about each phone from one message to the next.
+import server/store
+import ./reports { Stamp }
+import ./values { Values }
+
+// A report that isn't saved yet.
+pub data Draft { form: Text, values: Values, stamp: Stamp }
+
+// What a message without a keyword is about.
+pub type Focus =
+  | nothing
+  | draft(Draft)  // The volunteer has been asked to mend it.
+
+pub data Conversation {
+  focus: Focus = :nothing,
+  last_words: Text = "",  // of the last message, to recognize a resent answer
+}
+
+pub type Conversations = store.Table<Text, Conversation>  // by phone
