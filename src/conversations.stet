@@ -6,10 +6,14 @@ import ./values { Values }
 // A report that isn't saved yet.
 pub data Draft { form: Text, values: Values, stamp: Stamp }
 
+// The volunteer picks a draft by its number. They're numbered from `first`.
+pub data Choices { first: Int, drafts: List<Draft> }
+
 // What a message without a keyword is about.
 pub type Focus =
   | nothing
   | draft(Draft)  // The volunteer has been asked to mend it.
+  | choices(Choices)
 
 pub data Conversation {
   focus: Focus = :nothing,

@@ -1,6 +1,6 @@
 // Decides what a message means, and what to do about it. Nothing here changes the State.
 import ./choosing { Candidate }
-import ./conversations { Conversation, Draft, Focus }
+import ./conversations { Choices, Conversation, Draft, Focus }
 import ./forms { Form, Problem }
 import ./readings { Unreadable }
 import ./reports { Report, Stamp }
@@ -11,7 +11,7 @@ import ./words { Word }
 pub type Decision =
   | save(Save)
   | mend(Draft, Problem)
-  | unclear
+  | choose(Choices)
   | unreadable(Unreadable)
   | unknown_keyword
 
@@ -27,6 +27,11 @@ pub data Turn {
 }
 
 pub fn Turn.decide(self) -> Decision {
+  if @conversation.focus is :choices(choices) {
+    if @is_resent() { return :choose(choices) }
+    if @picked(choices) is some(draft) { return @settle(draft) }
+  }
+
   // One message can be both a report and an answer, if a keyword is also a label or a name.
   answers = @as_answer()
   as_report = @as_report() catch Unreadable(why) {
@@ -34,18 +39,33 @@ pub fn Turn.decide(self) -> Decision {
     []
   }
 
-  match choosing.best(as_report + answers) {
-    [] => @ask_again() else :unknown_keyword
-    [draft] => @settle(draft)
-    else => :unclear
-  }
+  best = choosing.best(as_report + answers)
+  if best.is_empty() { return @ask_again() else :unknown_keyword }
+  if best.size > 1 or words.has_doubtful_number(@words) { return @offer(best) }
+  @settle(best[0])
+}
+
+// The numbers skip any that could arrive as the answer to the question before, late or resent.
+fn Turn.offer(self, drafts: [Draft]) -> Decision {
+  var first = if @conversation.focus is :choices(open) { open.first + open.drafts.size } else { 1 }
+  if @lone_number() is some(number) and first <= number < first + drafts.size { first = number + 1 }
+  :choose(Choices { first, drafts: copy drafts })
+}
+
+fn Turn.picked(self, choices: Choices) -> read Draft? {
+  choices.drafts.get(try @lone_number() - choices.first)
+}
+
+fn Turn.lone_number(self) -> Int? {
+  if @words is [word] { word.number() } else { none }
 }
 
 // What the next message will be about.
 pub fn Turn.focus_after(self, decision: Decision) -> Focus {
   match decision {
     :mend(draft, _) => :draft(draft)
-    :save(_) | :unclear | :unreadable(_) | :unknown_keyword => :nothing
+    :choose(choices) => :choices(choices)
+    :save(_) | :unreadable(_) | :unknown_keyword => :nothing
   }
 }
 
@@ -54,6 +74,7 @@ fn Turn.ask_again(self) -> Decision? {
   match @conversation.focus {
     :nothing => none
     :draft(draft) => @settle(draft)
+    :choices(choices) => :choose(choices)
   }
 }
 

@@ -18,7 +18,17 @@ pub fn receive(edit state: State, incoming: Incoming, now: Moment, limit: Limit)
   conversation = state.conversations.get(incoming.from) else Conversation {}
   turn = Turn { state, from: incoming.from, conversation, stamp, words: said }
   decision = turn.decide()
-  focus = turn.focus_after(decision)
+  var focus = turn.focus_after(decision), outcome = outcome_of(decision)
+
+  wordings = Writer { state }.word(decision)
+  reply = wordings.fit(limit)
+
+  // Nobody can pick from choices that they weren't shown.
+  if decision is :choose(_) and reply == wordings.last_resort {
+    focus = :nothing
+    outcome = :refused
+  }
+
   state.conversations.put(incoming.from, Conversation { focus, last_words: words.join(said) })
 
   var report: Int? = none
@@ -27,8 +37,6 @@ pub fn receive(edit state: State, incoming: Incoming, now: Moment, limit: Limit)
     report = save.number
   }
 
-  reply = Writer { state }.word(decision).fit(limit)
-  outcome = outcome_of(decision)
   state.messages.insert(number, Message { incoming, received_at: now, outcome, report, reply })
   Receipt { message: number, outcome, report, reply }
 }
@@ -36,7 +44,7 @@ pub fn receive(edit state: State, incoming: Incoming, now: Moment, limit: Limit)
 fn outcome_of(decision: Decision) -> Outcome {
   match decision {
     :save(_) => :saved
-    :mend(_, _) => :asked
-    :unclear | :unreadable(_) | :unknown_keyword => :refused
+    :mend(_, _) | :choose(_) => :asked
+    :unreadable(_) | :unknown_keyword => :refused
   }
 }

@@ -95,3 +95,60 @@ test "a question is for one phone, and its next report ends it" {
   _ = desk.send("sh dhaka 50")
   expect desk.send("30").starts_with("Not saved. Begin") and desk.counted() == ""
 }
+
+const menu = "Not saved yet. Reply with the number of what you meant:"
+
+test "a name that's as close to two shelters is asked about" {
+  var desk = Desk()
+  expect desk.send("sh rakpur 120 30") == "{menu}\n1) Rampur (B3)\n2) Rajpur (B4)"
+  expect desk.send(each("0", "3", "yes", "1 2", "sh rakpur 120 30")).ends_with("2) Rajpur (B4)")
+  expect desk.counted() == ""
+  expect desk.send("২").starts_with("OK") and desk.counted() == "B4 120 30 -"
+}
+
+test "two shelters with one name are told apart by their codes" {
+  var desk = Desk()
+  desk.state.shelters.put("K9", Shelter("K9", "Monpura", []))
+  expect desk.send("sh monpura 9 1") == "{menu}\n1) Monpura (B2)\n2) Monpura (K9)"
+}
+
+test "a number that may belong to the name is asked about" {
+  var desk = Desk()
+  expect desk.send("sh hatiya 2 1")
+    == "{menu}\n1) Hatiya (H1), people 2, children 1\n2) Hatiya 2 (H2), people 1, children -"
+
+  // Here one reading fails the check, so they aren't equally good.
+  expect desk.send("sh hatiya 2 50").contains("Hatiya 2 (H2), people 50. Missing children")
+}
+
+test "a decimal isn't quietly read as two numbers" {
+  var desk = Desk()
+  expect desk.send("sh b2 12.5") == "{menu}\n1) SHELTER Monpura (B2), people 12, children 5"
+  expect desk.counted() == ""
+  expect desk.send("1").starts_with("OK") and desk.counted() == "B2 12 5 -"
+}
+
+test "an answer to one question can't pick from the next" {
+  var desk = Desk()
+  _ = desk.send("sh rakpur 120 30")
+  expect desk.send("sh hatiya 2 1").contains("3) Hatiya (H1)")
+  expect desk.send("1").contains("3) Hatiya (H1)") and desk.counted() == ""
+}
+
+test "a message that's both an answer and a report is asked about" {
+  var desk = Desk()
+  desk.state.shelters.put("S1", Shelter("S1", "Shelter Monpura", []))
+  _ = desk.send("sh p 120 c 30")
+  expect desk.send("shelter monpura").starts_with(menu) and desk.counted() == ""
+}
+
+test "choices that don't all fit aren't offered" {
+  var desk = Desk()
+  desk.limit = 70
+  for n in 1..=12 {
+    desk.state.shelters.put("S{n}", Shelter("S{n}", "School", []))
+  }
+
+  expect desk.send("sh school 9 1").starts_with("Not saved: unclear")
+  expect desk.send("1").starts_with("Not saved") and desk.counted() == ""
+}

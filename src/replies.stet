@@ -1,11 +1,11 @@
 // Words the replies. A reply is never cut to fit, since half a number reads as another number. Each
 // has several wordings instead, and the first that fits is sent.
-import ./conversations { Draft }
+import ./conversations { Choices, Draft }
 import ./dialog { Decision, Save }
-import ./forms { Form, Problem }
+import ./forms { Field, Form, Problem }
 import ./state { State }
 import ./reports { Report }
-import ./values { Value, Values, shelter_in }
+import ./values { Value, Values }
 
 // Lengths are in UTF-16 units, as a text message in Bengali counts them. One such message holds 70.
 pub const lowest_limit = 70
@@ -29,16 +29,16 @@ table Detail | has_labels: Bool | has_name: Bool {
   coded      | false            | false
 }
 
+const unclear: Brief = "Not saved: unclear. Send it again with the shelter's code and labels."
+
 pub data Writer { state: read State }
 
 pub fn Writer.word(self, decision: Decision) -> Wordings {
   match decision {
     :save(save) => @confirmation(save)
     :mend(draft, problem) => @question(draft, problem)
-    :unclear => Wordings {
-      last_resort: "Not saved: unclear. Send it again with the shelter's code and labels.",
-    }
-    :unreadable(:too_many_readings) => @word(:unclear)
+    :choose(choices) => @menu(choices)
+    :unreadable(:too_many_readings) => Wordings { last_resort: unclear }
     :unreadable(:unknown_shelter(word)) => Wordings {
       preferred: ["Not saved: no shelter like \"{word}\". Send it again with its code."],
       last_resort: "Not saved: unknown shelter. Send it again with its code.",
@@ -93,25 +93,47 @@ fn Writer.expected(self, form: Form, name: Str) -> Text {
   }
 }
 
-// The shelter comes first, and then the other fields in order.
-fn Writer.summary(self, keyword: Str, values: Values, detail: Detail) -> Text {
-  var parts = List<Text>()
-  if shelter_in(values) is some(code) { parts.push(@shelter(code, detail)) }
-  for field in @state.form(keyword).fields {
-    if field.kind == :shelter { continue }
-    match values.get(field.name) {
-      some(value) if detail.has_labels => parts.push("{field.name} {@value(value, detail)}")
-      some(value) => parts.push(@value(value, detail))
-      none => if not detail.has_labels { parts.push("-") }
+// Either every choice is shown, or none is.
+fn Writer.menu(self, choices: Choices) -> Wordings {
+  var preferred = List<Text>()
+  for detail in Detail.all {
+    var lines = ""
+    for at, draft in choices.drafts {
+      lines.add("\n{choices.first + at}) {@difference(draft, choices.drafts, detail)}")
     }
+
+    preferred += ["Not saved yet. Reply with the number of what you meant:{lines}", "Which?{lines}"]
   }
 
-  if not detail.has_labels { return parts.join(", ") }
-  if parts.is_empty() {
-    keyword.upper_ascii()
+  Wordings { preferred, last_resort: unclear }
+}
+
+// Shows what sets a draft apart from the others.
+fn Writer.difference(self, draft: Draft, all: [Draft], detail: Detail) -> Text {
+  if all.any(other => other.form != draft.form) { return @summary(draft.form, draft.values, :full) }
+  fields = @state.form(draft.form).fields
+    .filter(field => all.any(other => other.values.get(field.name) != draft.values.get(field.name)))
+  if fields.is_empty() {
+    @summary(draft.form, draft.values, detail)
   } else {
-    "{keyword.upper_ascii()} {parts.join(", ")}"
+    @list(fields, draft.values, detail)
   }
+}
+
+fn Writer.summary(self, keyword: Str, values: Values, detail: Detail) -> Text {
+  fields = @state.form(keyword).fields
+  if not detail.has_labels { return @list(fields, values, detail) }
+  given = fields.filter(field => values.has(field.name))
+  "{keyword.upper_ascii()} {@list(given, values, detail)}".trim_end()
+}
+
+fn Writer.list(self, fields: [Field], values: Values, detail: Detail) -> Text {
+  parts = fields.map(field => {
+    value: Text = if values.get(field.name) is some(given) { @value(given, detail) } else { "-" }
+    if detail.has_labels and field.kind != :shelter { "{field.name} {value}" } else { value }
+  })
+
+  parts.join(", ")
 }
 
 fn Writer.value(self, value: Value, detail: Detail) -> Text {

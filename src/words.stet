@@ -74,3 +74,18 @@ pub fn join(words: [Word]) -> Text { words.map(word => word.text).join(" ") }
 pub fn Word.number(self) -> Int? {
   if @is_number { @text.to_int() } else { none }
 }
+
+// Whether some digits may be a decimal or have a sign, as in "12.5" or "people -5". Fields hold
+// neither, but reading the point or the sign as a separator would be a guess.
+pub fn has_doubtful_number(words: [Word]) -> Bool {
+  for at, word in words {
+    if not word.is_number { continue }
+    if [" -", " +", "=-", "=+"].any(sign => word.gap.ends_with(sign)) { return true }
+
+    // More points beside it show that they're separators.
+    is_fraction = word.gap == "." and at > 0 and words[at - 1].is_number
+    if is_fraction and words[at - 1].gap != "." and words.get(at + 1)?.gap != "." { return true }
+  }
+
+  false
+}

@@ -52,3 +52,10 @@ test "numbers read back, whatever separates them" (numbers: List<(u32, Bool)>) {
 test "any text splits into words that aren't empty" (text: Text) {
   expect split(text).all(word => not word.text.is_empty())
 }
+
+test "a decimal or a sign is doubtful, but a run of points or dashes isn't" {
+  expect has_doubtful_number(split(each("a 12.5", "a ১২.৫ 3.5", "a -5", "a=+5")))
+  expect not has_doubtful_number(
+    split(each("a.12.5", "a 1.2.3", "a 12. 5", "a-5-6", "a - 5", "a:-5"))
+  )
+}
