@@ -3,8 +3,13 @@ import server/store
 import ./reports { Stamp }
 import ./values { Values }
 
-// A report that isn't saved yet.
-pub data Draft { form: Text, values: Values, stamp: Stamp }
+// A report or a correction that isn't saved yet. A correction has all of its report's values, with
+// the changes made, and its report's stamp.
+pub data Draft { form: Text, values: Values, stamp: Stamp, intent: Intent = :report }
+
+pub type Intent =
+  | report
+  | correction(Int)  // of the sender's report with this number
 
 // The volunteer picks a draft by its number. They're numbered from `first`.
 pub data Choices { first: Int, drafts: List<Draft> }
@@ -12,6 +17,7 @@ pub data Choices { first: Int, drafts: List<Draft> }
 // What a message without a keyword is about.
 pub type Focus =
   | nothing
+  | report(Int)   // It has been saved, and can be corrected.
   | draft(Draft)  // The volunteer has been asked to mend it.
   | choices(Choices)
 

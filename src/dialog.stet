@@ -14,8 +14,10 @@ pub type Decision =
   | choose(Choices)
   | unreadable(Unreadable)
   | unknown_keyword
+  | bad_correction(Focus)  // with what it was meant to correct, if that's known
 
-pub data Save { number: Int, report: Report }
+pub type SaveKind = new | correction
+pub data Save { kind: SaveKind, number: Int, report: Report }
 
 // One message, and all that its meaning depends on.
 pub data Turn {
@@ -32,6 +34,10 @@ pub fn Turn.decide(self) -> Decision {
     if @picked(choices) is some(draft) { return @settle(draft) }
   }
 
+  if @words.first() is some(first) and forms.is_fix_word(first.text) {
+    return @correct(@words[1..])
+  }
+
   // One message can be both a report and an answer, if a keyword is also a label or a name.
   answers = @as_answer()
   as_report = @as_report() catch Unreadable(why) {
@@ -39,8 +45,45 @@ pub fn Turn.decide(self) -> Decision {
     []
   }
 
-  best = choosing.best(as_report + answers)
-  if best.is_empty() { return @ask_again() else :unknown_keyword }
+  candidates = as_report + answers
+  if candidates.is_empty() { return @ask_again() else :unknown_keyword }
+  @weigh(candidates)
+}
+
+// Reads what follows FIX: the report's number, unless it's the one in focus, and labeled values.
+fn Turn.correct(self, words: [Word]) -> Decision {
+  (focus, changes) = if words.size > 1 and words[0].number() is some(number) {
+    (Focus.report(number), words[1..])
+  } else {
+    (@conversation.focus, words)
+  }
+
+  draft = match focus {
+    :nothing => return :bad_correction(:nothing)
+    :choices(choices) => return :choose(choices)
+    :draft(open) => open
+    :report(number) => {
+      saved = @state.reports.get((@from, number)) else return :bad_correction(:nothing)
+      Draft {
+        form: saved.form,
+        values: saved.values,
+        stamp: saved.stamp,
+        intent: :correction(number),
+      }
+    }
+  }
+
+  if changes.is_empty() { return :bad_correction(focus) }
+  candidates = @fill(draft, changes, unlabeled: []) catch Unreadable(_) {
+    return :bad_correction(focus)
+  }
+
+  @weigh(candidates)
+}
+
+// Goes ahead only if one reading is better than all the others.
+fn Turn.weigh(self, candidates: [Candidate<Draft>]) -> Decision {
+  best = choosing.best(candidates)
   if best.size > 1 or words.has_doubtful_number(@words) { return @offer(best) }
   @settle(best[0])
 }
@@ -60,19 +103,22 @@ fn Turn.lone_number(self) -> Int? {
   if @words is [word] { word.number() } else { none }
 }
 
-// What the next message will be about.
-pub fn Turn.focus_after(self, decision: Decision) -> Focus {
-  match decision {
+// What the next message will be about. A message that wasn't understood may have been a new report,
+// so a FIX after it mustn't change the report before.
+pub fn Decision.focus(self) -> Focus {
+  match self {
+    :save(save) => :report(save.number)
+    :bad_correction(focus) => focus
     :mend(draft, _) => :draft(draft)
     :choose(choices) => :choices(choices)
-    :save(_) | :unreadable(_) | :unknown_keyword => :nothing
+    :unreadable(_) | :unknown_keyword => :nothing
   }
 }
 
 // Returns none if no question is open.
 fn Turn.ask_again(self) -> Decision? {
   match @conversation.focus {
-    :nothing => none
+    :nothing | :report(_) => none
     :draft(draft) => @settle(draft)
     :choices(choices) => :choose(choices)
   }
@@ -107,8 +153,6 @@ fn Turn.fill(self, draft: Draft, words: [Word], unlabeled: [Text]) -> List<Candi
     var filled = copy draft
     for name, value in reading.values { filled.values[name] = value }
 
-    // The form may have lost a field since the draft was begun.
-    filled.values.retain((name, _) => form.field(name) is not none)
     is_broken = form.problem(filled.values) is some(:not_allowed(_) | :broken(_))
     Candidate { meaning: filled, typos: reading.typos, is_broken }
   })
@@ -116,9 +160,19 @@ fn Turn.fill(self, draft: Draft, words: [Word], unlabeled: [Text]) -> List<Candi
 
 // Saves a draft whose meaning is clear, unless something is wrong with it.
 fn Turn.settle(self, draft: Draft) -> Decision {
-  if @state.form(draft.form).problem(draft.values) is some(problem) { return :mend(draft, problem) }
+  form = @state.form(draft.form)
+  if form.problem(draft.values) is some(problem) { return :mend(draft, problem) }
 
   shelter = values.shelter_in(draft.values) else panic("every form requires a shelter")
-  report = Report { form: draft.form, shelter, values: draft.values, stamp: draft.stamp }
-  :save(Save { number: @state.reports.count_under(@from) + 1, report })
+  report = Report {
+    form: draft.form,
+    shelter,
+    values: form.own_values(draft.values),
+    stamp: draft.stamp,
+  }
+
+  match draft.intent {
+    :report => :save(Save { kind: :new, number: @state.reports.count_under(@from) + 1, report })
+    :correction(number) => :save(Save { kind: :correction, number, report })
+  }
 }

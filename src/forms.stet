@@ -25,6 +25,9 @@ pub type OptionWords = List<OptionWord> where it.size <= 10, "can't have more th
 // A low default keeps "120,100" from also being read as 120100.
 const default_max = 99_999
 
+// These begin a correction, so no form can have one as its keyword.
+pub fn is_fix_word(word: Str) -> Bool { word is "fix" | "সংশোধন" }
+
 pub type Kind = shelter | number | choice
 
 pub data Option is Json { name: OptionWord, aliases: OptionWords = [] }
@@ -72,6 +75,7 @@ pub table Mistake   | reason: error.Sentence {
   field_count       | "must have 1 to 20 fields"
   no_single_shelter | "must have exactly one field of type shelter, which is required"
   repeated_word     | "has a word that's used twice"
+  reserved_word     | "can't be a word that begins a correction"
   not_a_number      | "has a min or a max, but isn't a number"
   empty_range       | "has a min that's over its max"
   option_count      | "must have 1 to 20 options if it's a choice, and otherwise none"
@@ -85,6 +89,14 @@ pub fn define(keyword: Label, aliases: [Label], fields: [Field], written_checks:
     checks: [],
     aliases: aliases.map(normal_label),
     fields: fields.map(field => field.normal()),
+  }
+
+  if is_fix_word(normal_label(keyword)) {
+    fail BadForm { path: "keyword", mistake: :reserved_word }
+  }
+
+  if form.aliases.any(alias => is_fix_word(alias)) {
+    fail BadForm { path: "aliases", mistake: :reserved_word }
   }
 
   if has_repeat([normal_label(keyword)] + form.aliases) {
@@ -197,4 +209,11 @@ pub fn Form.can_replace(self, earlier: Form) -> Bool {
       and now.kind == was.kind
       and was.options.all(option => now.allows(:option(option.name)))
   )
+}
+
+// Leaves out the values of any fields that the form has lost since they were read.
+pub fn Form.own_values(self, values: Values) -> Values {
+  var kept = copy values
+  kept.retain((name, _) => @field(name) is not none)
+  kept
 }

@@ -75,3 +75,8 @@ test "a report needs its required fields, in range and passing the checks" {
   given["children"] = :number(501)
   expect form.problem(given) is some(:broken(_))
 }
+
+test "FIX isn't any form's keyword" {
+  expect define("Fix", [], [place], []) fails BadForm { mistake: :reserved_word, .. }
+  expect define("shelter", ["সংশোধন"], [place], []) fails BadForm { mistake: :reserved_word, .. }
+}

@@ -16,11 +16,16 @@ pub fn receive(edit state: State, incoming: Incoming, now: Moment, limit: Limit)
   stamp = Stamp { sent_at: now, message: number }
   said = words.split(incoming.text)
   conversation = state.conversations.get(incoming.from) else Conversation {}
-  turn = Turn { state, from: incoming.from, conversation, stamp, words: said }
-  decision = turn.decide()
-  var focus = turn.focus_after(decision), outcome = outcome_of(decision)
+  decision = Turn { state, from: incoming.from, conversation, stamp, words: said }.decide()
+  var report: Int? = none
+  if decision is :save(save) {
+    state.reports.put((incoming.from, save.number), save.report)
+    report = save.number
+  }
 
-  wordings = Writer { state }.word(decision)
+  var focus = decision.focus(), outcome = outcome_of(decision)
+
+  wordings = Writer { state, to: incoming.from }.word(decision)
   reply = wordings.fit(limit)
 
   // Nobody can pick from choices that they weren't shown.
@@ -31,20 +36,17 @@ pub fn receive(edit state: State, incoming: Incoming, now: Moment, limit: Limit)
 
   state.conversations.put(incoming.from, Conversation { focus, last_words: words.join(said) })
 
-  var report: Int? = none
-  if decision is :save(save) {
-    state.reports.put((incoming.from, save.number), save.report)
-    report = save.number
-  }
-
   state.messages.insert(number, Message { incoming, received_at: now, outcome, report, reply })
   Receipt { message: number, outcome, report, reply }
 }
 
 fn outcome_of(decision: Decision) -> Outcome {
   match decision {
-    :save(_) => :saved
+    :save(save) => match save.kind {
+      :new => :saved
+      :correction => :corrected
+    }
     :mend(_, _) | :choose(_) => :asked
-    :unreadable(_) | :unknown_keyword => :refused
+    :unreadable(_) | :unknown_keyword | :bad_correction(_) => :refused
   }
 }

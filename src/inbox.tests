@@ -152,3 +152,66 @@ test "choices that don't all fit aren't offered" {
   expect desk.send("sh school 9 1").starts_with("Not saved: unclear")
   expect desk.send("1").starts_with("Not saved") and desk.counted() == ""
 }
+
+test "a correction changes only the fields that it names" {
+  var desk = Desk()
+  _ = desk.send("sh b2 120 30 yes")
+  expect desk.send(each("FIX people 130", "সংশোধন লোক ১৩০", "fix #1 p130")).starts_with("Fixed #1")
+  expect desk.counted() == "B2 130 30 yes" and desk.state.reports.size() == 1
+}
+
+test "a correction has to pass the checks, and can be mended too" {
+  var desk = Desk()
+  _ = desk.send("sh b2 120 30")
+  expect desk.send("fix c 130").contains("Need children <= people")
+    and desk.counted() == "B2 120 30 -"
+  expect desk.send("fix p 200").starts_with("Fixed #1") and desk.counted() == "B2 200 130 -"
+}
+
+test "a correction needs labels" {
+  var desk = Desk()
+  _ = desk.send("sh b2 120 30")
+  expect desk.send(each("fix", "fix 130", "fix kukri p 130", "fix peple 130"))
+    .starts_with("Not changed")
+  expect desk.send("fix c 1").starts_with("Fixed") and desk.counted() == "B2 120 1 -"
+}
+
+test "a correction is for the sender's last message, unless it has a number" {
+  var desk = Desk()
+  _ = desk.send("sh b1 100 10")
+  _ = desk.send("sh b2 20 30")
+  expect desk.send("fix p 200").starts_with("OK #2")
+  expect desk.send("fix 1 peple 110").starts_with("Not changed")
+  expect desk.send("fix people 110").starts_with("Fixed #1")
+  expect desk.counted() == "B1 110 10 -; B2 200 30 -"
+}
+
+test "a correction of a message that wasn't understood leaves the report before alone" {
+  var desk = Desk()
+  _ = desk.send("sh b1 100 10")
+  _ = desk.send(each("shltr b2 50 5", "sh dhaka 50 5", "sh rakpur 50 5"))
+  expect desk.send("fix people 55").starts_with("Not ") and desk.counted() == "B1 100 10 -"
+}
+
+test "nobody can correct another phone's report" {
+  var desk = Desk()
+  _ = desk.send("sh b1 100 10")
+  expect desk.send(each("fix p 55", "fix 1 p 55"), from: "018").starts_with("Not changed")
+  expect desk.counted() == "B1 100 10 -"
+}
+
+test "a corrected report doesn't displace a newer one" {
+  var desk = Desk()
+  _ = desk.send("sh b1 100 10")
+  _ = desk.send("sh b1 150 10", from: "018")
+  expect desk.send("fix p 110").starts_with("Fixed #1, but a newer report counts:")
+  expect desk.counted() == "B1 150 10 -"
+}
+
+test "correcting the shelter moves the report, and the one that it hid counts again" {
+  var desk = Desk()
+  _ = desk.send("sh b1 100 10", from: "018")
+  _ = desk.send("sh b1 50 5")
+  expect desk.send("fix place rakpur").starts_with(menu)
+  expect desk.send("1").starts_with("Fixed #1") and desk.counted() == "B1 100 10 -; B3 50 5 -"
+}

@@ -31,7 +31,7 @@ table Detail | has_labels: Bool | has_name: Bool {
 
 const unclear: Brief = "Not saved: unclear. Send it again with the shelter's code and labels."
 
-pub data Writer { state: read State }
+pub data Writer { state: read State, to: Str }
 
 pub fn Writer.word(self, decision: Decision) -> Wordings {
   match decision {
@@ -46,6 +46,12 @@ pub fn Writer.word(self, decision: Decision) -> Wordings {
     :unreadable(:unexpected(word)) => Wordings {
       preferred: ["Not saved: didn't expect \"{word}\". Send it again with labels."],
       last_resort: "Not saved: not understood. Send it again with labels.",
+    }
+    :bad_correction(:nothing) => Wordings {
+      last_resort: "Not changed. Send FIX, the report's number, a label and its value.",
+    }
+    :bad_correction(_) => Wordings {
+      last_resort: "Not changed: not understood. Send FIX, a label and its value.",
     }
     :unknown_keyword => {
       keywords = @state.forms.all().limit(10).keys().map(keyword => keyword.upper_ascii())
@@ -63,7 +69,20 @@ pub fn Writer.word(self, decision: Decision) -> Wordings {
 
 fn Writer.confirmation(self, save: Save) -> Wordings {
   Report { form, shelter, values, .. } = save.report
-  status = "OK #{save.number}"
+  done = match save.kind {
+    :new => "OK"
+    :correction => "Fixed"
+  }
+
+  is_current = reports.current(@state.reports, form, shelter) is some(filed)
+    and filed.from == @to
+    and filed.number == save.number
+  status = if is_current {
+    "{done} #{save.number}"
+  } else {
+    "{done} #{save.number}, but a newer report counts:"
+  }
+
   whole = Detail.all.map(detail => "{status} {@summary(form, values, detail)}")
   bare = [Detail.full, Detail.coded].map(detail => "{status} {@shelter(shelter, detail)}")
   Wordings { preferred: whole + bare, last_resort: "OK" }
