@@ -9,10 +9,15 @@ pub data Draft { form: Text, values: Values, stamp: Stamp, intent: Intent = :rep
 
 pub type Intent =
   | report
-  | correction(Int)  // of the sender's report with this number
+  | new_report   // The sender has said that it isn't an earlier one again.
+  | resend(Int)  // of the sender's report with this number
+  | correction(Int)
 
 // The volunteer picks a draft by its number. They're numbered from `first`.
-pub data Choices { first: Int, drafts: List<Draft> }
+pub data Choices { topic: Topic, first: Int, drafts: List<Draft> }
+
+// All but `reading` are questions about a report, whose two drafts are for yes and for no.
+pub type Topic = reading | is_resend_of(Int) | is_correction_of(Int)
 
 // What a message without a keyword is about.
 pub type Focus =

@@ -1,8 +1,9 @@
 // Decides what a message means, and what to do about it. Nothing here changes the State.
 import ./choosing { Candidate }
-import ./conversations { Choices, Conversation, Draft, Focus }
+import ./conversations { Choices, Conversation, Draft, Focus, Topic }
 import ./forms { Form, Problem }
 import ./readings { Unreadable }
+import ./repeats
 import ./reports { Report, Stamp }
 import ./state { State }
 import ./values { Values }
@@ -16,7 +17,7 @@ pub type Decision =
   | unknown_keyword
   | bad_correction(Focus)  // with what it was meant to correct, if that's known
 
-pub type SaveKind = new | correction
+pub type SaveKind = new | resend | correction
 pub data Save { kind: SaveKind, number: Int, report: Report }
 
 // One message, and all that its meaning depends on.
@@ -46,7 +47,7 @@ pub fn Turn.decide(self) -> Decision {
   }
 
   candidates = as_report + answers
-  if candidates.is_empty() { return @ask_again() else :unknown_keyword }
+  if candidates.is_empty() { return @reply_again() else :unknown_keyword }
   @weigh(candidates)
 }
 
@@ -84,15 +85,15 @@ fn Turn.correct(self, words: [Word]) -> Decision {
 // Goes ahead only if one reading is better than all the others.
 fn Turn.weigh(self, candidates: [Candidate<Draft>]) -> Decision {
   best = choosing.best(candidates)
-  if best.size > 1 or words.has_doubtful_number(@words) { return @offer(best) }
+  if best.size > 1 or words.has_doubtful_number(@words) { return @offer(:reading, best) }
   @settle(best[0])
 }
 
 // The numbers skip any that could arrive as the answer to the question before, late or resent.
-fn Turn.offer(self, drafts: [Draft]) -> Decision {
+fn Turn.offer(self, topic: Topic, drafts: [Draft]) -> Decision {
   var first = if @conversation.focus is :choices(open) { open.first + open.drafts.size } else { 1 }
   if @lone_number() is some(number) and first <= number < first + drafts.size { first = number + 1 }
-  :choose(Choices { first, drafts: copy drafts })
+  :choose(Choices { topic, first, drafts: copy drafts })
 }
 
 fn Turn.picked(self, choices: Choices) -> read Draft? {
@@ -115,10 +116,11 @@ pub fn Decision.focus(self) -> Focus {
   }
 }
 
-// Returns none if no question is open.
-fn Turn.ask_again(self) -> Decision? {
+// Repeats the open question, or the confirmation of an answer that has been resent.
+fn Turn.reply_again(self) -> Decision? {
   match @conversation.focus {
-    :nothing | :report(_) => none
+    :nothing => none
+    :report(number) => if @is_resent() { @repeat(number) } else { none }
     :draft(draft) => @settle(draft)
     :choices(choices) => :choose(choices)
   }
@@ -172,7 +174,39 @@ fn Turn.settle(self, draft: Draft) -> Decision {
   }
 
   match draft.intent {
-    :report => :save(Save { kind: :new, number: @state.reports.count_under(@from) + 1, report })
-    :correction(number) => :save(Save { kind: :correction, number, report })
+    :report => @file(draft, report)
+    :new_report => @add(report)
+    :resend(number) => @repeat(number)
+    :correction(number) => {
+      saved = @state.report(@from, number)
+      corrected = Report { ..saved.corrected(shelter, report.values), stamp: report.stamp }
+      :save(Save { kind: :correction, number, report: corrected })
+    }
   }
+}
+
+// Saves a report, but asks first if that could count the same people twice or undo a correction.
+fn Turn.file(self, draft: Draft, report: Report) -> Decision {
+  as_new = Draft { ..draft, intent: :new_report }
+  match repeats.likeness(report, reports.sent_by(@state.reports, @from, report.form)) {
+    none => @add(report)
+    some(:same(number)) => {
+      saved = @state.report(@from, number)
+      stamp = if saved.stamp < report.stamp { report.stamp } else { saved.stamp }
+      :save(Save { kind: :resend, number, report: Report { ..saved, stamp } })
+    }
+    some(:as_before_correction(number)) =>
+      @offer(:is_resend_of(number), [Draft { ..draft, intent: :resend(number) }, as_new])
+    some(:same_but_for_shelter(number)) =>
+      @offer(:is_correction_of(number), [Draft { ..draft, intent: :correction(number) }, as_new])
+  }
+}
+
+fn Turn.add(self, report: Report) -> Decision {
+  :save(Save { kind: :new, number: @state.reports.count_under(@from) + 1, report })
+}
+
+// Confirms a report again, as it stands.
+fn Turn.repeat(self, number: Int) -> Decision {
+  :save(Save { kind: :resend, number, report: @state.report(@from, number) })
 }

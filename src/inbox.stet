@@ -44,6 +44,7 @@ fn outcome_of(decision: Decision) -> Outcome {
   match decision {
     :save(save) => match save.kind {
       :new => :saved
+      :resend => :repeated
       :correction => :corrected
     }
     :mend(_, _) | :choose(_) => :asked

@@ -215,3 +215,48 @@ test "correcting the shelter moves the report, and the one that it hid counts ag
   expect desk.send("fix place rakpur").starts_with(menu)
   expect desk.send("1").starts_with("Fixed #1") and desk.counted() == "B1 100 10 -; B3 50 5 -"
 }
+
+test "a resent report is the same report" {
+  var desk = Desk()
+  _ = desk.send("sh b1 120 30")
+  expect desk.send(each("sh b1 120 30", "shelter kukri c৩০ p১২০")).starts_with("Already have #1")
+  _ = desk.send("fix place b2")
+  expect desk.counted() == "B2 120 30 -"
+}
+
+test "going back to earlier numbers isn't a resend" {
+  var desk = Desk()
+  for people in [120, 130, 120] { expect desk.send("sh b1 {people} 30").starts_with("OK") }
+  expect desk.counted() == "B1 120 30 -"
+}
+
+test "a resent answer is confirmed again" {
+  var desk = Desk()
+  _ = desk.send("sh rakpur 120 30")
+  expect desk.send("1").starts_with("OK #1") and desk.send("1").starts_with("Already have #1")
+}
+
+test "a report that's resent after its correction is asked about" {
+  var desk = Desk()
+  _ = desk.send("sh b1 120 30")
+  _ = desk.send("fix place b2 p 130")
+  expect desk.send("sh b1 120 30")
+    == "Is this a resend of #1, which is now SHELTER Monpura (B2), people 130, children 30? Reply 1 for yes, 2 for no."
+  expect desk.counted() == "B2 130 30 -"
+
+  (answer, counted) = each(("1", "B2 130 30 -"), ("2", "B1 120 30 -; B2 130 30 -"))
+  _ = desk.send(answer)
+  expect desk.counted() == counted
+}
+
+test "the same numbers for another shelter are asked about, unless they're all 0" {
+  var desk = Desk()
+  _ = desk.send("sh b1 120 30")
+  expect desk.send("sh b2 120 30")
+    == "#1 has the same numbers for Char Kukri (B1). Was that the wrong shelter? Reply 1 for yes, 2 for no."
+
+  (answer, counted) = each(("1", "B2 120 30 -"), ("2", "B1 120 30 -; B2 120 30 -"))
+  _ = desk.send(answer)
+  expect desk.counted() == counted
+  for code in ["b3", "b4"] { expect desk.send("sh {code} 0 0").starts_with("OK") }
+}

@@ -9,7 +9,7 @@ pub data Incoming {
   text: Text,  // exactly as it arrived
 }
 
-pub type Outcome = saved | corrected | asked | refused
+pub type Outcome = saved | repeated | corrected | asked | refused
 
 pub data Message {
   incoming: Incoming,

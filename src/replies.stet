@@ -37,7 +37,19 @@ pub fn Writer.word(self, decision: Decision) -> Wordings {
   match decision {
     :save(save) => @confirmation(save)
     :mend(draft, problem) => @question(draft, problem)
-    :choose(choices) => @menu(choices)
+    :choose(choices) => match choices.topic {
+      :reading => @menu(choices)
+      :is_resend_of(number) => @yes_or_no(
+        choices,
+        detail => "Is this a resend of #{number}, which is now {@saved(number, detail)}?",
+        "Is this a resend of #{number}?",
+      )
+      :is_correction_of(number) => @yes_or_no(
+        choices,
+        detail => "#{number} has the same numbers for {@shelter(@state.report(@to, number).shelter, detail)}. Was that the wrong shelter?",
+        "Was #{number} for the wrong shelter?",
+      )
+    }
     :unreadable(:too_many_readings) => Wordings { last_resort: unclear }
     :unreadable(:unknown_shelter(word)) => Wordings {
       preferred: ["Not saved: no shelter like \"{word}\". Send it again with its code."],
@@ -71,6 +83,7 @@ fn Writer.confirmation(self, save: Save) -> Wordings {
   Report { form, shelter, values, .. } = save.report
   done = match save.kind {
     :new => "OK"
+    :resend => "Already have"
     :correction => "Fixed"
   }
 
@@ -125,6 +138,23 @@ fn Writer.menu(self, choices: Choices) -> Wordings {
   }
 
   Wordings { preferred, last_resort: unclear }
+}
+
+fn Writer.yes_or_no(
+  self,
+  choices: Choices,
+  question: fn(Detail) -> Text,
+  briefly: Str,
+) -> Wordings {
+  questions = Detail.all.map(detail => question(detail)) + ["{briefly}"]
+  preferred =
+    questions.map(each => "{each} Reply {choices.first} for yes, {choices.first + 1} for no.")
+  Wordings { preferred, last_resort: unclear }
+}
+
+fn Writer.saved(self, number: Int, detail: Detail) -> Text {
+  report = @state.report(@to, number)
+  @summary(report.form, report.values, detail)
 }
 
 // Shows what sets a draft apart from the others.

@@ -7,7 +7,21 @@ import ./values { Values }
 pub data Stamp { sent_at: Moment, message: Int }
 pub Stamp is Ordered
 
-pub data Report { form: Text, shelter: Text, values: Values, stamp: Stamp }
+pub data Report {
+  form: Text,
+  shelter: Text,
+  values: Values,
+  stamp: Stamp,
+  earlier: List<Values> = [],  // what it said before each correction, to recognize a late resend
+}
+
+// A report is saved whole at each correction, so it can't grow forever.
+const most_remembered = 100
+
+pub fn Report.corrected(self, shelter: Str, values: Values) -> Report {
+  earlier = @earlier.filter(version => version != @values) + [@values]
+  Report { ..self, shelter, values, earlier: copy earlier.last_items(most_remembered) }
+}
 
 pub data ReportIndexes { shelter: store.Index<(Text, Text, Stamp)> }
 
@@ -34,4 +48,18 @@ pub fn current(reports: Reports, form: Str, shelter: Str, since: Moment? = none)
 
 pub fn has_any(reports: Reports, form: Str) -> Bool {
   not reports.all_by(it => it.shelter).under(form).limit(1).keys().is_empty()
+}
+
+// Returns one phone's reports on a form, from the last that was sent to the first.
+pub fn sent_by(reports: Reports, from: Str, form: Str) -> List<Filed> {
+  var own = List<Filed>()
+  for row in reports.all().under(from) {
+    if row.value().form == form {
+      own.push(Filed { from, number: row.key().1, report: row.value() })
+    }
+  }
+
+  own.sort_by(filed => (filed.report.stamp.sent_at, filed.report.stamp.message))
+  own.reverse()
+  own
 }

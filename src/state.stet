@@ -4,7 +4,7 @@ import server/store
 import ./conversations { Conversations }
 import ./forms { Form, Forms }
 import ./messages { Messages }
-import ./reports { Reports }
+import ./reports { Report, Reports }
 import ./shelters { Shelter, Shelters }
 
 pub type State {
@@ -25,6 +25,10 @@ pub fn State.form(self, keyword: Str) -> Form {
 
 pub fn State.shelter(self, code: Str) -> Shelter {
   @shelters.get(code) else panic("a shelter is never removed")
+}
+
+pub fn State.report(self, from: Str, number: Int) -> Report {
+  @reports.get((from, number)) else panic("a report is never removed")
 }
 
 pub State is saved_state.Stored {

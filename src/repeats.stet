@@ -1,0 +1,46 @@
+// Recognizes a report that may be about people whom its sender has already reported.
+import ./reports { Filed, Report }
+import ./values { Values }
+
+// How a report is like an earlier one, which is given by its number.
+pub type Likeness =
+  | same(Int)  // It says just what the sender last said about that shelter.
+  | as_before_correction(Int)
+  | same_but_for_shelter(Int)  // It may be a second shelter's, or correct the first one's name.
+
+// `own` has the sender's reports on the same form, newest first.
+pub fn likeness(report: Report, own: [Filed]) -> Likeness? {
+  var seen = Set<Text>(), latest = Set<Int>()
+  for filed in own {
+    if seen.add(filed.report.shelter) { latest.add(filed.number) }
+  }
+
+  for filed in own {
+    if latest.has(filed.number) and filed.report.values == report.values {
+      return :same(filed.number)
+    }
+  }
+
+  for filed in own {
+    is_moved = filed.report.shelter != report.shelter
+    if (is_moved or latest.has(filed.number)) and filed.report.earlier.has(report.values) {
+      return :as_before_correction(filed.number)
+    }
+  }
+
+  // Many shelters are empty before a storm, and then there's nobody to count twice.
+  if not report.values.any((_, value) => value is :number(amount) and amount > 0) { return none }
+  for filed in own {
+    if latest.has(filed.number) and figures(filed.report.values) == figures(report.values) {
+      return :same_but_for_shelter(filed.number)
+    }
+  }
+
+  none
+}
+
+fn figures(values: Values) -> Values {
+  var kept = copy values
+  kept.retain((_, value) => value is not :shelter(_))
+  kept
+}
