@@ -12,12 +12,14 @@ pub type Intent =
   | new_report   // The sender has said that it isn't an earlier one again.
   | resend(Int)  // of the sender's report with this number
   | correction(Int)
+  // a correction of the shelter, once the sender has been asked
+  | move(number: Int, takes_others: Bool)
 
 // The volunteer picks a draft by its number. They're numbered from `first`.
 pub data Choices { topic: Topic, first: Int, drafts: List<Draft> }
 
 // All but `reading` are questions about a report, whose two drafts are for yes and for no.
-pub type Topic = reading | is_resend_of(Int) | is_correction_of(Int)
+pub type Topic = reading | is_resend_of(Int) | is_correction_of(Int) | were_others_wrong(Text)
 
 // What a message without a keyword is about.
 pub type Focus =

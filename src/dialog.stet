@@ -4,7 +4,7 @@ import ./conversations { Choices, Conversation, Draft, Focus, Topic }
 import ./forms { Form, Problem }
 import ./readings { Unreadable }
 import ./repeats
-import ./reports { Report, Stamp }
+import ./reports { Filed, Report, Stamp }
 import ./state { State }
 import ./values { Values }
 import ./words { Word }
@@ -18,7 +18,13 @@ pub type Decision =
   | bad_correction(Focus)  // with what it was meant to correct, if that's known
 
 pub type SaveKind = new | resend | correction
-pub data Save { kind: SaveKind, number: Int, report: Report }
+
+pub data Save {
+  kind: SaveKind,
+  number: Int,
+  report: Report,
+  moved: List<(Int, Report)> = [],  // the sender's other reports that go to the same shelter
+}
 
 // One message, and all that its meaning depends on.
 pub data Turn {
@@ -178,11 +184,43 @@ fn Turn.settle(self, draft: Draft) -> Decision {
     :new_report => @add(report)
     :resend(number) => @repeat(number)
     :correction(number) => {
-      saved = @state.report(@from, number)
-      corrected = Report { ..saved.corrected(shelter, report.values), stamp: report.stamp }
-      :save(Save { kind: :correction, number, report: corrected })
+      // Moving a report uncovers the one before it. If that's the sender's too, it may be right, or
+      // be the same people under the same wrong name.
+      if @left_behind(number, shelter).is_empty() { return @amend(number, report, along: []) }
+      moves =
+        [true, false].map(takes_others => Draft { ..draft, intent: :move(number, takes_others) })
+      @offer(:were_others_wrong(@state.report(@from, number).shelter), moves)
     }
+    :move(number, takes_others) =>
+      @amend(number, report, along: if takes_others { @left_behind(number, shelter) } else { [] })
   }
+}
+
+// Returns the sender's other reports for the shelter that this one would leave.
+fn Turn.left_behind(self, number: Int, new_shelter: Str) -> List<Filed> {
+  saved = @state.report(@from, number)
+  if saved.shelter == new_shelter { return [] }
+  own = reports.sent_by(@state.reports, @from, saved.form)
+  own.filter(filed => filed.number != number and filed.report.shelter == saved.shelter)
+}
+
+fn Turn.amend(self, number: Int, report: Report, along: [Filed]) -> Decision {
+  corrected = @state.report(@from, number).corrected(report.shelter, report.values)
+  moved = along.map(
+    filed => (
+      filed.number,
+      filed.report.corrected(
+        report.shelter,
+        values.with_shelter(filed.report.values, report.shelter),
+      ),
+    )
+  )
+  :save(Save {
+    kind: :correction,
+    number,
+    report: Report { ..corrected, stamp: report.stamp },
+    moved,
+  })
 }
 
 // Saves a report, but asks first if that could count the same people twice or undo a correction.

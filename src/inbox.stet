@@ -20,6 +20,7 @@ pub fn receive(edit state: State, incoming: Incoming, now: Moment, limit: Limit)
   var report: Int? = none
   if decision is :save(save) {
     state.reports.put((incoming.from, save.number), save.report)
+    for (other, moved) in save.moved { state.reports.put((incoming.from, other), moved) }
     report = save.number
   }
 

@@ -1,4 +1,5 @@
 // Whole exchanges with volunteers, without the server around them.
+import sim
 import ./samples { sample_form, sample_shelters, show }
 import ./shelters { Shelter }
 import ./totals
@@ -259,4 +260,53 @@ test "the same numbers for another shelter are asked about, unless they're all 0
   _ = desk.send(answer)
   expect desk.counted() == counted
   for code in ["b3", "b4"] { expect desk.send("sh {code} 0 0").starts_with("OK") }
+}
+
+test "moving a report asks about the sender's others for the same shelter" {
+  var desk = Desk()
+  _ = desk.send("sh b1 120 30")
+  _ = desk.send("sh b1 125 30")
+  expect desk.send("fix place b2")
+    .starts_with("Were your other reports for Char Kukri (B1) also for the wrong shelter?")
+  expect desk.counted() == "B1 125 30 -"
+
+  (answer, counted) = each(("1", "B2 125 30 -"), ("2", "B1 120 30 -; B2 125 30 -"))
+  expect desk.send(answer).starts_with("Fixed #2") and desk.counted() == counted
+}
+
+type Place = b1 | b2 | b3
+type People = Int where 1 <= it <= 3
+
+type Step =
+  | update(People)  // a whole report, under the name that the last confirmation had
+  | restate(Place)  // the numbers of the last confirmation, under another name
+  | fix_people(People)
+  | fix_place(Place)
+  | resend(u8)  // any earlier message but an answer
+
+// The volunteer is at one shelter throughout, so the true answer to every question is yes.
+test "however one shelter's report is resent or corrected, its people are counted once" (
+  steps: List<Step>,
+) {
+  var desk = Desk(), sent: List<Text> = ["sh b1 1 0"]
+  _ = desk.send(sent[0])
+  for step in steps {
+    [current] = totals.counted(desk.state, "shelter", since: none) else panic("not counted once")
+    text = match step {
+      :update(people) => "sh {current.shelter} {people} 0"
+      :restate(place) => "sh {place.name} {totals.sum([current], "people")} 0"
+      :fix_people(people) => "fix people {people}"
+      :fix_place(place) => "fix place {place.name}"
+      :resend(which) => sent[which % sent.size]
+    }
+
+    sent.push(text)
+    var reply = desk.send(text)
+    while desk.state.conversations.get("017")?.focus is some(:choices(choices)) {
+      reply = desk.send("{choices.first}")
+    }
+
+    expect not reply.starts_with("Not")
+    expect totals.counted(desk.state, "shelter", since: none).size == 1
+  }
 }

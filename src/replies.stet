@@ -39,6 +39,11 @@ pub fn Writer.word(self, decision: Decision) -> Wordings {
     :mend(draft, problem) => @question(draft, problem)
     :choose(choices) => match choices.topic {
       :reading => @menu(choices)
+      :were_others_wrong(code) => @yes_or_no(
+        choices,
+        detail => "Were your other reports for {@shelter(code, detail)} also for the wrong shelter?",
+        "Move your other {code} reports too?",
+      )
       :is_resend_of(number) => @yes_or_no(
         choices,
         detail => "Is this a resend of #{number}, which is now {@saved(number, detail)}?",

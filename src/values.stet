@@ -14,3 +14,12 @@ pub fn shelter_in(values: Values) -> Text? {
 
   none
 }
+
+pub fn with_shelter(values: Values, code: Str) -> Values {
+  var changed = Values()
+  for name, value in values {
+    changed[name] = if value is :shelter(_) { :shelter(code) } else { value }
+  }
+
+  changed
+}
