@@ -31,6 +31,7 @@ pub type Focus =
 pub data Conversation {
   focus: Focus = :nothing,
   last_words: Text = "",  // of the last message, to recognize a resent answer
+  last_sent_at: Moment? = none,
 }
 
 pub type Conversations = store.Table<Text, Conversation>  // by phone

@@ -1,6 +1,6 @@
 // Decides what a message means, and what to do about it. Nothing here changes the State.
 import ./choosing { Candidate }
-import ./conversations { Choices, Conversation, Draft, Focus, Topic }
+import ./conversations { Choices, Conversation, Draft, Focus, Intent, Topic }
 import ./forms { Form, Problem }
 import ./readings { Unreadable }
 import ./repeats
@@ -15,6 +15,7 @@ pub type Decision =
   | choose(Choices)
   | unreadable(Unreadable)
   | unknown_keyword
+  | late(Focus)            // with the focus that it leaves as it was
   | bad_correction(Focus)  // with what it was meant to correct, if that's known
 
 pub type SaveKind = new | resend | correction
@@ -35,7 +36,14 @@ pub data Turn {
   words: [Word],
 }
 
+// Whether a later message from the same phone has overtaken this one.
+pub fn Turn.is_late(self) -> Bool {
+  @conversation.last_sent_at is some(last) and @stamp.sent_at < last
+}
+
 pub fn Turn.decide(self) -> Decision {
+  if @is_late() { return @decide_late() }
+
   if @conversation.focus is :choices(choices) {
     if @is_resent() { return :choose(choices) }
     if @picked(choices) is some(draft) { return @settle(draft) }
@@ -55,6 +63,13 @@ pub fn Turn.decide(self) -> Decision {
   candidates = as_report + answers
   if candidates.is_empty() { return @reply_again() else :unknown_keyword }
   @weigh(candidates)
+}
+
+// A late report can still take its place in time. A late correction or answer was about something
+// that may have changed since.
+fn Turn.decide_late(self) -> Decision {
+  candidates = @as_report() catch Unreadable(why) { return :unreadable(why) }
+  if candidates.is_empty() { :late(@conversation.focus) } else { @weigh(candidates) }
 }
 
 // Reads what follows FIX: the report's number, unless it's the one in focus, and labeled values.
@@ -112,10 +127,11 @@ fn Turn.lone_number(self) -> Int? {
 
 // What the next message will be about. A message that wasn't understood may have been a new report,
 // so a FIX after it mustn't change the report before.
-pub fn Decision.focus(self) -> Focus {
-  match self {
-    :save(save) => :report(save.number)
-    :bad_correction(focus) => focus
+pub fn Turn.focus_after(self, decision: Decision) -> Focus {
+  match decision {
+    // After a late report, a FIX could be for the last one sent or the last one confirmed.
+    :save(save) => if @is_late() { :nothing } else { :report(save.number) }
+    :bad_correction(focus) | :late(focus) => focus
     :mend(draft, _) => :draft(draft)
     :choose(choices) => :choices(choices)
     :unreadable(_) | :unknown_keyword => :nothing
@@ -187,9 +203,8 @@ fn Turn.settle(self, draft: Draft) -> Decision {
       // Moving a report uncovers the one before it. If that's the sender's too, it may be right, or
       // be the same people under the same wrong name.
       if @left_behind(number, shelter).is_empty() { return @amend(number, report, along: []) }
-      moves =
-        [true, false].map(takes_others => Draft { ..draft, intent: :move(number, takes_others) })
-      @offer(:were_others_wrong(@state.report(@from, number).shelter), moves)
+      topic = Topic.were_others_wrong(@state.report(@from, number).shelter)
+      @ask(topic, draft, yes: :move(number, true), no: :move(number, false))
     }
     :move(number, takes_others) =>
       @amend(number, report, along: if takes_others { @left_behind(number, shelter) } else { [] })
@@ -225,7 +240,6 @@ fn Turn.amend(self, number: Int, report: Report, along: [Filed]) -> Decision {
 
 // Saves a report, but asks first if that could count the same people twice or undo a correction.
 fn Turn.file(self, draft: Draft, report: Report) -> Decision {
-  as_new = Draft { ..draft, intent: :new_report }
   match repeats.likeness(report, reports.sent_by(@state.reports, @from, report.form)) {
     none => @add(report)
     some(:same(number)) => {
@@ -233,11 +247,21 @@ fn Turn.file(self, draft: Draft, report: Report) -> Decision {
       stamp = if saved.stamp < report.stamp { report.stamp } else { saved.stamp }
       :save(Save { kind: :resend, number, report: Report { ..saved, stamp } })
     }
-    some(:as_before_correction(number)) =>
-      @offer(:is_resend_of(number), [Draft { ..draft, intent: :resend(number) }, as_new])
-    some(:same_but_for_shelter(number)) =>
-      @offer(:is_correction_of(number), [Draft { ..draft, intent: :correction(number) }, as_new])
+    some(:as_before_correction(number)) => @ask_if_resent(draft, number)
+    some(:same_but_for_shelter(number)) => {
+      // If they arrived out of order, it's the saved report that may correct this one.
+      if draft.stamp < @state.report(@from, number).stamp { return @ask_if_resent(draft, number) }
+      @ask(:is_correction_of(number), draft, yes: :correction(number), no: :new_report)
+    }
   }
+}
+
+fn Turn.ask_if_resent(self, draft: Draft, number: Int) -> Decision {
+  @ask(:is_resend_of(number), draft, yes: :resend(number), no: :new_report)
+}
+
+fn Turn.ask(self, topic: Topic, draft: Draft, yes: Intent, no: Intent) -> Decision {
+  @offer(topic, [Draft { ..draft, intent: yes }, Draft { ..draft, intent: no }])
 }
 
 fn Turn.add(self, report: Report) -> Decision {

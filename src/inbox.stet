@@ -3,7 +3,7 @@ import json { Json }
 import ./conversations { Conversation }
 import ./dialog { Decision, Turn }
 import ./messages { Incoming, Message, Outcome }
-import ./replies { Limit, Writer }
+import ./replies { Limit, Wordings, Writer }
 import ./reports { Stamp }
 import ./state { State }
 import ./words
@@ -12,11 +12,24 @@ pub data Receipt { message: Int, outcome: Outcome, report: Int?, reply: Text }
 pub Receipt is Json { writes_null = true }
 
 pub fn receive(edit state: State, incoming: Incoming, now: Moment, limit: Limit) -> Receipt {
+  if messages.find_posted(state.messages, incoming) is some((number, posted)) {
+    // The limit may have been lowered since.
+    reply = Wordings { preferred: [posted.reply], last_resort: "Already received." }.fit(limit)
+    return Receipt { message: number, outcome: posted.outcome, report: posted.report, reply }
+  }
+
   number = state.messages.size() + 1
-  stamp = Stamp { sent_at: now, message: number }
-  said = words.split(incoming.text)
   conversation = state.conversations.get(incoming.from) else Conversation {}
-  decision = Turn { state, from: incoming.from, conversation, stamp, words: said }.decide()
+  stamp = Stamp { sent_at: time_sent(incoming, conversation, now), message: number }
+  said = words.split(incoming.text)
+  turn = Turn { state, from: incoming.from, conversation, stamp, words: said }
+  decision = turn.decide()
+  var next = Conversation {
+    focus: turn.focus_after(decision),
+    last_words: if decision is :late(_) { conversation.last_words } else { words.join(said) },
+    last_sent_at: if turn.is_late() { conversation.last_sent_at } else { stamp.sent_at },
+  }
+
   var report: Int? = none
   if decision is :save(save) {
     state.reports.put((incoming.from, save.number), save.report)
@@ -24,21 +37,30 @@ pub fn receive(edit state: State, incoming: Incoming, now: Moment, limit: Limit)
     report = save.number
   }
 
-  var focus = decision.focus(), outcome = outcome_of(decision)
-
+  var outcome = outcome_of(decision)
   wordings = Writer { state, to: incoming.from }.word(decision)
   reply = wordings.fit(limit)
 
   // Nobody can pick from choices that they weren't shown.
   if decision is :choose(_) and reply == wordings.last_resort {
-    focus = :nothing
+    next.focus = :nothing
     outcome = :refused
   }
 
-  state.conversations.put(incoming.from, Conversation { focus, last_words: words.join(said) })
+  state.conversations.put(incoming.from, next)
 
   state.messages.insert(number, Message { incoming, received_at: now, outcome, report, reply })
   Receipt { message: number, outcome, report, reply }
+}
+
+// A time in the future would keep every later report from counting, so it's taken as now. Without a
+// time, a message is never late, even if the clock has been set back.
+fn time_sent(incoming: Incoming, conversation: Conversation, now: Moment) -> Moment {
+  if incoming.sent_at is some(given) {
+    min(given, now)
+  } else {
+    max(now, conversation.last_sent_at else now)
+  }
 }
 
 fn outcome_of(decision: Decision) -> Outcome {
@@ -49,6 +71,6 @@ fn outcome_of(decision: Decision) -> Outcome {
       :correction => :corrected
     }
     :mend(_, _) | :choose(_) => :asked
-    :unreadable(_) | :unknown_keyword | :bad_correction(_) => :refused
+    :unreadable(_) | :unknown_keyword | :bad_correction(_) | :late(_) => :refused
   }
 }

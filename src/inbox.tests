@@ -18,6 +18,12 @@ fn Desk.send(edit self, text: Str, from: Str = "017") -> Text {
   receive(edit @state, Incoming { via: "modem", from, text }, @now, @limit).reply
 }
 
+// Sends a message that the gateway says was sent at another time.
+fn Desk.send_dated(edit self, text: Str, sent_at: Moment) -> Text {
+  @now += 1m
+  receive(edit @state, Incoming { via: "modem", from: "017", text, sent_at }, @now, @limit).reply
+}
+
 // Shows the reports that count.
 fn Desk.counted(self) -> Text {
   counted = totals.counted(@state, "shelter", since: none)
@@ -309,4 +315,59 @@ test "however one shelter's report is resent or corrected, its people are counte
     expect not reply.starts_with("Not")
     expect totals.counted(desk.state, "shelter", since: none).size == 1
   }
+}
+
+test "a report that comes late doesn't displace a newer one" {
+  var desk = Desk()
+  _ = desk.send("sh b1 150 10")
+  expect desk.send_dated("sh b1 100 10", desk.now - 1h)
+    .starts_with("OK #2, but a newer report counts")
+  expect desk.send("fix p 160").starts_with("Not changed") and desk.counted() == "B1 150 10 -"
+  expect desk.send("fix 1 p 160").starts_with("Fixed #1 ") and desk.counted() == "B1 160 10 -"
+}
+
+test "a correction that comes late changes nothing" {
+  var desk = Desk()
+  _ = desk.send("sh b1 100 10")
+  _ = desk.send("fix p 130")
+  expect desk.send_dated("fix p 120", desk.now - 30s).starts_with("A message came late")
+  expect desk.send("fix c 1").starts_with("Fixed") and desk.counted() == "B1 130 1 -"
+}
+
+test "a report that comes after its own correction is asked about" {
+  var desk = Desk()
+  _ = desk.send("sh b2 100 10")
+  expect desk.send_dated("sh b1 100 10", desk.now - 1m).starts_with("Is this a resend of #1")
+  expect desk.send("1").starts_with("Already have") and desk.counted() == "B2 100 10 -"
+}
+
+test "a wrong clock doesn't keep later reports from counting" {
+  var desk = Desk()
+  _ = desk.send_dated("sh b1 100 10", desk.now + 9000h)
+  _ = desk.send("sh b1 120 10", from: "018")
+  expect desk.counted() == "B1 120 10 -"
+  desk.now -= 1h
+  expect desk.send("sh b1 130 10", from: "018").starts_with("OK #2 ")
+    and desk.counted() == "B1 130 10 -"
+}
+
+test "a message that's posted again gets its first reply, if that still fits" {
+  var desk = Desk()
+  first = Incoming { via: "modem", from: "017", id: "7", text: "sh b1 120" }
+  receipt = receive(edit desk.state, first, desk.now, 160)
+  _ = desk.send("30")
+  expect receive(edit desk.state, first, desk.now, 160) == receipt
+  expect receive(edit desk.state, first, desk.now, 70).reply == "Already received."
+  expect desk.state.messages.size() == 2
+
+  reused_id = Incoming { ..first, text: "fix p 130" }
+  expect receive(edit desk.state, reused_id, desk.now, 160).outcome == :corrected
+}
+
+test "a late report's question can be answered as the one before was" {
+  var desk = Desk()
+  _ = desk.send("sh rakpur 9 1")
+  _ = desk.send("1")
+  expect desk.send_dated("sh hatiya 2 1", desk.now - 1h).starts_with(menu)
+  expect desk.send("1").starts_with("OK #2")
 }

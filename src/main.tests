@@ -1,5 +1,6 @@
 // These tests run the real server on a simulated network, disk and clock.
 import json
+import tasks
 import server/scenarios { Reply, TestClient, anonymous, as_user, kill, start, wait }
 
 with scenarios
@@ -173,5 +174,59 @@ test "a form that has reports can't lose what they say" {
     _ = send("017", "sh b1 100 10")
     expect coordinator().put("/forms/shelter", changed).text_at("error") == "form_in_use"
     expect coordinator().put("/forms/shelter", shelter_form.replace("5000", "9000")).status() == 200
+  })
+}
+
+fn send_with_id(id: Int, from: Str, text: Str) -> Reply {
+  body = json.object().put("id", "m{id}").put("from", from).put("text", text).put("network", "gp")
+  gateway().post("/messages", body.finish())
+}
+
+test "whatever fails, an acknowledged message is kept, and a retry isn't counted again" {
+  with_server(() => {
+    define_samples()
+    texts = ["sh b1 100 10", "sh b3 50 5"]
+    replies = simulate(() => tasks.map_index(2, i => send_with_id(i, "01{i}", texts[i])))
+
+    log = coordinator().get("/messages")
+    for i, reply in replies {
+      if reply.end is :status(200) { expect log.contains(texts[i]) }
+    }
+
+    for i, text in texts {
+      expect send_with_id(i, "01{i}", text).text_at("reply").starts_with("OK #1")
+    }
+
+    expect coordinator().get("/messages").int_at("messages.size") == 2 and people() == 150
+  })
+}
+
+test "a report, its resend, a retry and a colleague's report may all arrive at once" {
+  with_server(() => {
+    define_samples()
+    posts = [(1, "017"), (1, "017"), (2, "017"), (3, "018")]
+    replies = simulate(
+      only: [],
+      () => tasks.map_index(4, i => send_with_id(posts[i].0, posts[i].1, "sh b1 100 10")),
+    )
+    expect replies[0].body == replies[1].body
+    expect replies[1..].count(reply => reply.text_at("outcome") == "repeated") == 1
+    expect people() == 100
+  })
+}
+
+test "a question outlasts a crash, and the gateway's time is the report's" {
+  with_server(() => {
+    define_samples()
+    asked = gateway().post(
+      "/messages",
+      `{"from":"017","text":"sh rakpur 9 1","sent_at":"2027-03-01T12:00:00+06:00"}`,
+    )
+    expect asked.text_at("outcome") == "asked"
+    kill()
+    start([])
+    expect send("017", "2").int_at("report") == 1
+    expect coordinator().get("/forms/shelter/reports").text_at("shelters.2.report.sent_at")
+      == "2027-03-01T06:00:00.000Z"
   })
 }

@@ -4,7 +4,7 @@ import settings
 import server/http { Request, Response, SignedIn, Staff }
 import server/verbs { Verbs }
 import ./inbox
-import ./messages { Incoming, Message, Outcome, Phone }
+import ./messages { GatewayId, Incoming, Message, Outcome, Phone }
 import ./pages { PageQuery }
 import ./replies { Limit }
 import ./state { database }
@@ -16,13 +16,14 @@ pub fn add_routes(edit router: http.Router<Text>) {
   router.read("GET /messages", list)
 }
 
-data Posted is Json { from: Phone, text: Text }
+data Posted is Json { from: Phone, text: Text, id: GatewayId?, sent_at: Moment? }
 pub data ReplyLength { limit: Limit }
 
 fn receive(caller: SignedIn<Text>, request: Request, posted: Posted) -> Response {
   limit = settings.Given<ReplyLength>.get().limit
   database.write(request, caller, (state, tx) => {
-    incoming = Incoming { via: tx.user_id, from: posted.from, text: posted.text }
+    Posted { from, text, id, sent_at } = posted
+    incoming = Incoming { via: tx.user_id, from, text, id, sent_at }
     http.json_of(200, inbox.receive(edit state, incoming, tx.now, limit))
   })
 }
@@ -34,6 +35,8 @@ data MessageView {
   via: Text,
   from: Text,
   text: Text,
+  id: GatewayId?,
+  sent_at: Moment?,
   received_at: Moment,
   outcome: Outcome,
   report: Int?,
@@ -45,8 +48,8 @@ MessagePage is Json { writes_null = true }
 
 fn view(number: Int, message: Message) -> MessageView {
   Message { incoming, received_at, outcome, report, reply } = message
-  Incoming { via, from, text } = incoming
-  MessageView { message: number, via, from, text, received_at, outcome, report, reply }
+  Incoming { via, from, text, id, sent_at } = incoming
+  MessageView { message: number, via, from, text, id, sent_at, received_at, outcome, report, reply }
 }
 
 // Lists messages, newest first.

@@ -2,11 +2,14 @@
 import server/store
 
 pub type Phone = Text where 1 <= it.size <= 64
+pub type GatewayId = Text where 1 <= it.size <= 200
 
 pub data Incoming {
   via: Text,  // the name of the caller who posted it
   from: Phone,
   text: Text,  // exactly as it arrived
+  id: GatewayId? = none,
+  sent_at: Moment? = none,  // by the gateway's word
 }
 
 pub type Outcome = saved | repeated | corrected | asked | refused
@@ -19,11 +22,26 @@ pub data Message {
   reply: Text,
 }
 
-pub data MessageIndexes { from: store.Index<Text> }
+pub data MessageIndexes { from: store.Index<Text>, id: store.Index<(Text, Text)> }
 
 pub MessageIndexes is store.Indexes<Int, Message> {
-  fn add_keys(edit self, _number: Int, message: Message) { @from.add(message.incoming.from) }
+  fn add_keys(edit self, _number: Int, message: Message) {
+    Incoming { from, id, .. } = message.incoming
+    @from.add(from)
+    if id is some(given) { @id.add((from, given)) }
+  }
 }
 
 // Messages are numbered from 1 as they arrive.
 pub type Messages = store.Table<Int, Message, store.InMemory, MessageIndexes>
+
+// Finds the message that a gateway is posting again. One that only shares its id is a new message,
+// since some gateways reuse them.
+pub fn find_posted(messages: Messages, incoming: Incoming) -> (Int, Message)? {
+  id = try incoming.id
+  for row in messages.all_with_key(it => it.id, (incoming.from, id)) {
+    if row.value().incoming == incoming { return (row.key(), row.value()) }
+  }
+
+  none
+}

@@ -70,6 +70,9 @@ pub fn Writer.word(self, decision: Decision) -> Wordings {
     :bad_correction(_) => Wordings {
       last_resort: "Not changed: not understood. Send FIX, a label and its value.",
     }
+    :late(_) => Wordings {
+      last_resort: "A message came late and wasn't used. Send it again if it's still true.",
+    }
     :unknown_keyword => {
       keywords = @state.forms.all().limit(10).keys().map(keyword => keyword.upper_ascii())
       Wordings {
