@@ -18,8 +18,13 @@ pub type Intent =
 // The volunteer picks a draft by its number. They're numbered from `first`.
 pub data Choices { topic: Topic, first: Int, drafts: List<Draft> }
 
-// All but `reading` are questions about a report, whose two drafts are for yes and for no.
-pub type Topic = reading | is_resend_of(Int) | is_correction_of(Int) | were_others_wrong(Text)
+// The last three are questions about a report, whose two drafts are for yes and for no.
+pub type Topic =
+  | reading
+  | doubtful_number
+  | is_resend_of(Int)
+  | is_correction_of(Int)
+  | were_others_wrong(Text)
 
 // What a message without a keyword is about.
 pub type Focus =

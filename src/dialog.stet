@@ -106,7 +106,8 @@ fn Turn.correct(self, words: [Word]) -> Decision {
 // Goes ahead only if one reading is better than all the others.
 fn Turn.weigh(self, candidates: [Candidate<Draft>]) -> Decision {
   best = choosing.best(candidates)
-  if best.size > 1 or words.has_doubtful_number(@words) { return @offer(:reading, best) }
+  if words.has_doubtful_number(@words) { return @offer(:doubtful_number, best) }
+  if best.size > 1 { return @offer(:reading, best) }
   @settle(best[0])
 }
 

@@ -371,3 +371,8 @@ test "a late report's question can be answered as the one before was" {
   expect desk.send_dated("sh hatiya 2 1", desk.now - 1h).starts_with(menu)
   expect desk.send("1").starts_with("OK #2")
 }
+
+test "a doubtful number is shown even if the shelter is in doubt too" {
+  var desk = Desk()
+  expect desk.send("sh rakpur 12.5").ends_with("2) SHELTER Rajpur (B4), people 12, children 5")
+}

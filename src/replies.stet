@@ -38,7 +38,9 @@ pub fn Writer.word(self, decision: Decision) -> Wordings {
     :save(save) => @confirmation(save)
     :mend(draft, problem) => @question(draft, problem)
     :choose(choices) => match choices.topic {
-      :reading => @menu(choices)
+      :reading => @menu(choices, (draft, detail) => @difference(draft, choices.drafts, detail))
+      :doubtful_number =>
+        @menu(choices, (draft, detail) => @summary(draft.form, draft.values, detail))
       :were_others_wrong(code) => @yes_or_no(
         choices,
         detail => "Were your other reports for {@shelter(code, detail)} also for the wrong shelter?",
@@ -134,13 +136,11 @@ fn Writer.expected(self, form: Form, name: Str) -> Text {
 }
 
 // Either every choice is shown, or none is.
-fn Writer.menu(self, choices: Choices) -> Wordings {
+fn Writer.menu(self, choices: Choices, show: fn(Draft, Detail) -> Text) -> Wordings {
   var preferred = List<Text>()
   for detail in Detail.all {
     var lines = ""
-    for at, draft in choices.drafts {
-      lines.add("\n{choices.first + at}) {@difference(draft, choices.drafts, detail)}")
-    }
+    for at, draft in choices.drafts { lines.add("\n{choices.first + at}) {show(draft, detail)}") }
 
     preferred += ["Not saved yet. Reply with the number of what you meant:{lines}", "Which?{lines}"]
   }
