@@ -1,5 +1,6 @@
 // What's remembered about each phone from one message to the next.
 import server/store
+import ./language { Language }
 import ./reports { Stamp }
 import ./values { Values }
 
@@ -37,6 +38,7 @@ pub data Conversation {
   focus: Focus = :nothing,
   last_words: Text = "",  // of the last message, to recognize a resent answer
   last_sent_at: Moment? = none,
+  language: Language = :english,  // of the last message that had letters
 }
 
 pub type Conversations = store.Table<Text, Conversation>  // by phone

@@ -2,8 +2,10 @@
 import json { Json }
 import ./conversations { Conversation }
 import ./dialog { Decision, Turn }
+import ./fitting { Limit }
+import ./language
 import ./messages { Incoming, Message, Outcome }
-import ./replies { Limit, Wordings, Writer }
+import ./replies { Notice, Writer }
 import ./reports { Stamp }
 import ./state { State }
 import ./words
@@ -12,14 +14,15 @@ pub data Receipt { message: Int, outcome: Outcome, report: Int?, reply: Text }
 pub Receipt is Json { writes_null = true }
 
 pub fn receive(edit state: State, incoming: Incoming, now: Moment, limit: Limit) -> Receipt {
+  conversation = state.conversations.get(incoming.from) else Conversation {}
+  spoken = language.of(incoming.text) else conversation.language
   if messages.find_posted(state.messages, incoming) is some((number, posted)) {
     // The limit may have been lowered since.
-    reply = Wordings { preferred: [posted.reply], last_resort: "Already received." }.fit(limit)
+    reply = Notice.already_received.after([posted.reply], spoken).fit(limit)
     return Receipt { message: number, outcome: posted.outcome, report: posted.report, reply }
   }
 
   number = state.messages.size() + 1
-  conversation = state.conversations.get(incoming.from) else Conversation {}
   stamp = Stamp { sent_at: time_sent(incoming, conversation, now), message: number }
   said = words.split(incoming.text)
   turn = Turn { state, from: incoming.from, conversation, stamp, words: said }
@@ -28,6 +31,7 @@ pub fn receive(edit state: State, incoming: Incoming, now: Moment, limit: Limit)
     focus: turn.focus_after(decision),
     last_words: if decision is :late(_) { conversation.last_words } else { words.join(said) },
     last_sent_at: if turn.is_late() { conversation.last_sent_at } else { stamp.sent_at },
+    language: spoken,
   }
 
   var report: Int? = none
@@ -38,7 +42,7 @@ pub fn receive(edit state: State, incoming: Incoming, now: Moment, limit: Limit)
   }
 
   var outcome = outcome_of(decision)
-  wordings = Writer { state, to: incoming.from }.word(decision)
+  wordings = Writer { state, to: incoming.from, language: spoken }.word(decision)
   reply = wordings.fit(limit)
 
   // Nobody can pick from choices that they weren't shown.

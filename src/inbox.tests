@@ -163,7 +163,12 @@ test "choices that don't all fit aren't offered" {
 test "a correction changes only the fields that it names" {
   var desk = Desk()
   _ = desk.send("sh b2 120 30 yes")
-  expect desk.send(each("FIX people 130", "সংশোধন লোক ১৩০", "fix #1 p130")).starts_with("Fixed #1")
+  (text, reply) = each(
+    ("FIX people 130", "Fixed #1"),
+    ("fix #1 p130", "Fixed #1"),
+    ("সংশোধন লোক ১৩০", "সংশোধন হয়েছে #১"),
+  )
+  expect desk.send(text).starts_with(reply)
   expect desk.counted() == "B2 130 30 yes" and desk.state.reports.size() == 1
 }
 
@@ -375,4 +380,32 @@ test "a late report's question can be answered as the one before was" {
 test "a doubtful number is shown even if the shelter is in doubt too" {
   var desk = Desk()
   expect desk.send("sh rakpur 12.5").ends_with("2) SHELTER Rajpur (B4), people 12, children 5")
+}
+
+test "a volunteer who writes Bengali is answered in it" {
+  var desk = Desk()
+  expect desk.send("আশ্রয় মনপূরা ১২০")
+    == "এখনও জমা হয়নি: আশ্রয় মনপুরা (B2), লোক ১২০। শিশু বাকি। লিখুন: শিশু (০ থেকে ৫০০০)"
+  expect desk.send("30") == "জমা হয়েছে #১ আশ্রয় মনপুরা (B2), লোক ১২০, শিশু ৩০"
+  expect desk.send("fix water no").ends_with("water no")
+}
+
+test "at the lowest limit, every question can still be answered in either language" {
+  var desk = Desk()
+  desk.limit = 70
+  (sh, fix) = each(("sh", "fix place"), ("আশ্রয়", "সংশোধন স্থান"))
+  desk.state.shelters.put("ABCDEFGHIJ", Shelter("ABCDEFGHIJ", "x".repeat(80), []))
+  _ = desk.send("{sh} abcdefghij 8 1")
+  _ = desk.send("{sh} abcdefghij 9 1")
+  for text in [
+    "{fix} b1",
+    "{sh} abcdefghij 9 1",
+    "{sh} b2 9 1",
+    "{sh} rakpur 7 1",
+    "{sh} b1 12.5",
+  ] {
+    expect desk.send(text).utf16_size() <= 70
+    expect desk.state.conversations.get("017")?.focus is some(:choices(_))
+    _ = desk.send("1")
+  }
 }

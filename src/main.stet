@@ -8,9 +8,9 @@ import server/auth
 import server/config
 import server/http
 import server/saved_state
+import ./fitting
 import ./form_routes
 import ./message_routes { ReplyLength }
-import ./replies
 import ./report_routes
 import ./shelter_routes
 import ./state { database }
@@ -46,7 +46,7 @@ fn main() {
     gateways: config.tokens_from_env("GATEWAY_TOKENS"),
   }
 
-  limit = settings.int("REPLY_LENGTH", min: replies.lowest_limit) else 160
+  limit = settings.int("REPLY_LENGTH", min: fitting.lowest_limit) else 160
 
   // A body has room for the longest text message, of 255 parts, with every character escaped.
   http_config = http.Config { max_body: 256 << 10, staff_role: coordinator_role }

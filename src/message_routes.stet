@@ -3,10 +3,10 @@ import json { Json }
 import settings
 import server/http { Request, Response, SignedIn, Staff }
 import server/verbs { Verbs }
+import ./fitting { Limit }
 import ./inbox
 import ./messages { GatewayId, Incoming, Message, Outcome, Phone }
 import ./pages { PageQuery }
-import ./replies { Limit }
 import ./state { database }
 
 pub fn add_routes(edit router: http.Router<Text>) {

@@ -1,207 +1,220 @@
-// Words the replies. A reply is never cut to fit, since half a number reads as another number. Each
-// has several wordings instead, and the first that fits is sent.
+// Words the reply to each decision, from the fullest wording to the briefest.
+import ./checks { Check }
 import ./conversations { Choices, Draft }
+import ./describing { Describer, Detail }
 import ./dialog { Decision, Save }
+import ./fitting { Brief, Wordings }
 import ./forms { Field, Form, Problem }
-import ./state { State }
+import ./language { Language }
 import ./reports { Report }
-import ./values { Value, Values }
+import ./state { State }
 
-// Lengths are in UTF-16 units, as a text message in Bengali counts them. One such message holds 70.
-pub const lowest_limit = 70
-pub type Limit = Int where lowest_limit <= it
-pub type Brief = Text where it.utf16_size() <= lowest_limit
-
-pub data Wordings { preferred: List<Text> = [], last_resort: Brief }
-
-pub fn Wordings.fit(self, limit: Limit) -> Text {
-  for wording in @preferred {
-    if wording.utf16_size() <= limit { return wording }
-  }
-
-  @last_resort
+// The replies that fit any limit.
+pub table Notice   | english: Brief                              | bengali: Brief {
+  saved            | "OK"                                        | "জমা হয়েছে"
+  already_received | "Already received."                         | "আগেই পাওয়া গেছে।"
+  wrong_numbers    | "Not saved: the numbers don't agree. Send it again." | "জমা হয়নি: সংখ্যা মিলছে না। আবার পাঠান।"
+  unclear          | "Not saved: unclear. Send it again with the shelter's code and labels." | "জমা হয়নি: অস্পষ্ট। কেন্দ্রের কোড ও ঘরের নামসহ আবার পাঠান।"
+  unknown_shelter  | "Not saved: unknown shelter. Send it again with its code." | "জমা হয়নি: কেন্দ্র পাওয়া যায়নি। কোডসহ আবার পাঠান।"
+  unexpected       | "Not saved: not understood. Send it again with labels." | "জমা হয়নি: বোঝা যায়নি। ঘরের নামসহ আবার পাঠান।"
+  unknown_keyword  | "Not saved. Begin with the form's keyword." | "জমা হয়নি। শুরুতে ফর্মের নাম লিখুন।"
+  unknown_report   | "Not changed. Send FIX, the report's number, a label and its value." | "বদলায়নি। লিখুন: সংশোধন, রিপোর্ট নম্বর, ঘরের নাম ও মান।"
+  bad_correction   | "Not changed: not understood. Send FIX, a label and its value." | "বদলায়নি: বোঝা যায়নি। লিখুন: সংশোধন, ঘরের নাম ও মান।"
+  late             | "A message came late and wasn't used. Send it again if it's still true." | "একটি বার্তা দেরিতে আসায় নেওয়া হয়নি। দরকার হলে আবার পাঠান।"
 }
 
-// How much a wording says about a report.
-table Detail | has_labels: Bool | has_name: Bool {
-  full       | true             | true
-  unlabeled  | false            | true
-  coded      | false            | false
+pub fn Notice.after(self, take preferred: List<Text>, language: Language) -> Wordings {
+  Wordings { preferred, last_resort: if language == :bengali { @bengali } else { @english } }
 }
 
-const unclear: Brief = "Not saved: unclear. Send it again with the shelter's code and labels."
-
-pub data Writer { state: read State, to: Str }
+pub data Writer { state: read State, to: Str, language: Language }
 
 pub fn Writer.word(self, decision: Decision) -> Wordings {
-  match decision {
-    :save(save) => @confirmation(save)
-    :mend(draft, problem) => @question(draft, problem)
-    :choose(choices) => match choices.topic {
-      :reading => @menu(choices, (draft, detail) => @difference(draft, choices.drafts, detail))
-      :doubtful_number =>
-        @menu(choices, (draft, detail) => @summary(draft.form, draft.values, detail))
-      :were_others_wrong(code) => @yes_or_no(
-        choices,
-        detail => "Were your other reports for {@shelter(code, detail)} also for the wrong shelter?",
-        "Move your other {code} reports too?",
-      )
-      :is_resend_of(number) => @yes_or_no(
-        choices,
-        detail => "Is this a resend of #{number}, which is now {@saved(number, detail)}?",
-        "Is this a resend of #{number}?",
-      )
-      :is_correction_of(number) => @yes_or_no(
-        choices,
-        detail => "#{number} has the same numbers for {@shelter(@state.report(@to, number).shelter, detail)}. Was that the wrong shelter?",
-        "Was #{number} for the wrong shelter?",
-      )
-    }
-    :unreadable(:too_many_readings) => Wordings { last_resort: unclear }
-    :unreadable(:unknown_shelter(word)) => Wordings {
-      preferred: ["Not saved: no shelter like \"{word}\". Send it again with its code."],
-      last_resort: "Not saved: unknown shelter. Send it again with its code.",
-    }
-    :unreadable(:unexpected(word)) => Wordings {
-      preferred: ["Not saved: didn't expect \"{word}\". Send it again with labels."],
-      last_resort: "Not saved: not understood. Send it again with labels.",
-    }
-    :bad_correction(:nothing) => Wordings {
-      last_resort: "Not changed. Send FIX, the report's number, a label and its value.",
-    }
-    :bad_correction(_) => Wordings {
-      last_resort: "Not changed: not understood. Send FIX, a label and its value.",
-    }
-    :late(_) => Wordings {
-      last_resort: "A message came late and wasn't used. Send it again if it's still true.",
-    }
-    :unknown_keyword => {
-      keywords = @state.forms.all().limit(10).keys().map(keyword => keyword.upper_ascii())
-      Wordings {
-        preferred: if keywords.is_empty() {
-          []
-        } else {
-          ["Not saved. Begin with a keyword: {keywords.join(", ")}"]
-        },
-        last_resort: "Not saved. Begin with the form's keyword.",
-      }
-    }
+  (preferred, notice): (List<Text>, Notice) = match decision {
+    :save(save) => (@confirmation(save), :saved)
+    :mend(draft, problem) => (@question(draft, problem), :wrong_numbers)
+    :choose(choices) => (@choices(choices), :unclear)
+    :unreadable(:too_many_readings) => ([], :unclear)
+    :unreadable(:unknown_shelter(word)) => ([@no_shelter_like(word)], :unknown_shelter)
+    :unreadable(:unexpected(word)) => ([@did_not_expect(word)], :unexpected)
+    :unknown_keyword => (@keywords(), :unknown_keyword)
+    :bad_correction(:nothing) => ([], :unknown_report)
+    :bad_correction(_) => ([], :bad_correction)
+    :late(_) => ([], :late)
   }
+
+  notice.after(preferred, @language)
 }
 
-fn Writer.confirmation(self, save: Save) -> Wordings {
+fn Writer.say(self, english: Str, bengali: Str) -> Text {
+  if @language == :bengali { bengali } else { english }
+}
+
+fn Writer.describer(self, detail: Detail) -> Describer {
+  Describer { state: @state, language: @language, detail }
+}
+
+fn Writer.in_each_detail(self, write: fn(Describer) -> Text) -> List<Text> {
+  Detail.all.map(detail => write(@describer(detail)))
+}
+
+fn Writer.tag(self, report_number: Int) -> Text { "#{@language.digits(report_number)}" }
+
+fn Writer.confirmation(self, save: Save) -> List<Text> {
   Report { form, shelter, values, .. } = save.report
-  done = match save.kind {
-    :new => "OK"
-    :resend => "Already have"
-    :correction => "Fixed"
+  var status = match save.kind {
+    :new => @say("OK", "জমা হয়েছে")
+    :resend => @say("Already have", "আগেই জমা আছে")
+    :correction => @say("Fixed", "সংশোধন হয়েছে")
   }
 
-  is_current = reports.current(@state.reports, form, shelter) is some(filed)
-    and filed.from == @to
-    and filed.number == save.number
-  status = if is_current {
-    "{done} #{save.number}"
-  } else {
-    "{done} #{save.number}, but a newer report counts:"
+  status += " {@tag(save.number)}"
+  current = reports.current(@state.reports, form, shelter)
+  if not (current is some(filed) and filed.from == @to and filed.number == save.number) {
+    status += @say(", but a newer report counts:", ", তবে আরও নতুন রিপোর্ট গণ্য হবে:")
   }
 
-  whole = Detail.all.map(detail => "{status} {@summary(form, values, detail)}")
-  bare = [Detail.full, Detail.coded].map(detail => "{status} {@shelter(shelter, detail)}")
-  Wordings { preferred: whole + bare, last_resort: "OK" }
+  @in_each_detail(it => "{status} {it.summary(form, values)}")
+    + @in_each_detail(it => "{status} {it.shelter(shelter)}")
 }
 
-fn Writer.question(self, draft: Draft, problem: Problem) -> Wordings {
+fn Writer.question(self, draft: Draft, problem: Problem) -> List<Text> {
   form = @state.form(draft.form)
   (reason, request) = match problem {
-    :missing(name) => ("Missing {name}.", "Reply: {name} {@expected(form, name)}")
-    :not_allowed(name) => ("Wrong {name}.", "Reply: {name} {@expected(form, name)}")
-    :broken(check) => ("Need {check.text()}.", "Reply with a label and its right number")
+    :missing(name) =>
+      (@say("Missing {@label(form, name)}.", "{@label(form, name)} বাকি।"), @request(form, name))
+    :not_allowed(name) =>
+      (@say("Wrong {@label(form, name)}.", "{@label(form, name)} ভুল।"), @request(form, name))
+    :broken(check) => (
+      @say("Need {@check(form, check)}.", "{@check(form, check)} হতে হবে।"),
+      @say("Reply with a label and its right number", "ঘরের নাম ও সঠিক সংখ্যা লিখুন"),
+    )
   }
 
-  var preferred = Detail.all.map(
-    detail => "Not saved yet: {@summary(draft.form, draft.values, detail)}. {reason} {request}"
-  )
-  preferred += ["Not saved. {reason} {request}", "Not saved. {reason}"]
-  Wordings { preferred, last_resort: "Not saved: the numbers don't agree. Send it again." }
+  in_full = @in_each_detail(it => {
+    summary = it.summary(draft.form, draft.values)
+    "{@say("Not saved yet: {summary}.", "এখনও জমা হয়নি: {summary}।")} {reason} {request}"
+  })
+
+  not_saved = @say("Not saved.", "জমা হয়নি।")
+  in_full + ["{not_saved} {reason} {request}", "{not_saved} {reason}"]
 }
 
-fn Writer.expected(self, form: Form, name: Str) -> Text {
-  field = form.field(name) else panic("a problem names one of the form's fields")
-  match field.kind {
-    :shelter => "(name or code)"
-    :number => "({field.lowest()} to {field.highest()})"
-    :choice => "({field.options.map(option => "{option.name}").join("/")})"
+fn field_of(form: Form, name: Str) -> read Field {
+  form.field(name) else panic("a problem names one of the form's fields")
+}
+
+fn Writer.label(self, form: Form, name: Str) -> Text {
+  @language.pick(field_of(form, name).labels())
+}
+
+fn Writer.request(self, form: Form, name: Str) -> Text {
+  field = field_of(form, name)
+  expected = match field.kind {
+    :shelter => @say("name or code", "নাম বা কোড")
+    :number =>
+      "{@language.digits(field.lowest())} {@say("to", "থেকে")} {@language.digits(field.highest())}"
+    :choice => field.options.map(option => @language.pick(option.words())).join("/")
+  }
+
+  "{@say("Reply", "লিখুন")}: {@label(form, name)} ({expected})"
+}
+
+fn Writer.check(self, form: Form, check: Check) -> Text {
+  check.write(term => match term {
+    :field(name) => @label(form, name)
+    :constant(amount) => @language.digits(amount)
+  })
+}
+
+fn Writer.choices(self, choices: Choices) -> List<Text> {
+  match choices.topic {
+    :reading => @menu(choices, (it, draft) => it.difference(draft, choices.drafts))
+    :doubtful_number => @menu(choices, (it, draft) => it.summary(draft.form, draft.values))
+    :is_resend_of(number) => @yes_or_no(choices.first, @is_resend_of(number))
+    :is_correction_of(number) => @yes_or_no(choices.first, @is_correction_of(number))
+    :were_others_wrong(code) => @yes_or_no(choices.first, @were_others_wrong(code))
   }
 }
 
 // Either every choice is shown, or none is.
-fn Writer.menu(self, choices: Choices, show: fn(Draft, Detail) -> Text) -> Wordings {
-  var preferred = List<Text>()
-  for detail in Detail.all {
+fn Writer.menu(self, choices: Choices, show: fn(Describer, Draft) -> Text) -> List<Text> {
+  heading = @say(
+    "Not saved yet. Reply with the number of what you meant:",
+    "এখনও জমা হয়নি। সঠিকটির নম্বর লিখুন:",
+  )
+  menus = @in_each_detail(it => {
     var lines = ""
-    for at, draft in choices.drafts { lines.add("\n{choices.first + at}) {show(draft, detail)}") }
+    for at, draft in choices.drafts {
+      lines += "\n{@language.digits(choices.first + at)}) {show(it, draft)}"
+    }
 
-    preferred += ["Not saved yet. Reply with the number of what you meant:{lines}", "Which?{lines}"]
-  }
-
-  Wordings { preferred, last_resort: unclear }
-}
-
-fn Writer.yes_or_no(
-  self,
-  choices: Choices,
-  question: fn(Detail) -> Text,
-  briefly: Str,
-) -> Wordings {
-  questions = Detail.all.map(detail => question(detail)) + ["{briefly}"]
-  preferred =
-    questions.map(each => "{each} Reply {choices.first} for yes, {choices.first + 1} for no.")
-  Wordings { preferred, last_resort: unclear }
-}
-
-fn Writer.saved(self, number: Int, detail: Detail) -> Text {
-  report = @state.report(@to, number)
-  @summary(report.form, report.values, detail)
-}
-
-// Shows what sets a draft apart from the others.
-fn Writer.difference(self, draft: Draft, all: [Draft], detail: Detail) -> Text {
-  if all.any(other => other.form != draft.form) { return @summary(draft.form, draft.values, :full) }
-  fields = @state.form(draft.form).fields
-    .filter(field => all.any(other => other.values.get(field.name) != draft.values.get(field.name)))
-  if fields.is_empty() {
-    @summary(draft.form, draft.values, detail)
-  } else {
-    @list(fields, draft.values, detail)
-  }
-}
-
-fn Writer.summary(self, keyword: Str, values: Values, detail: Detail) -> Text {
-  fields = @state.form(keyword).fields
-  if not detail.has_labels { return @list(fields, values, detail) }
-  given = fields.filter(field => values.has(field.name))
-  "{keyword.upper_ascii()} {@list(given, values, detail)}".trim_end()
-}
-
-fn Writer.list(self, fields: [Field], values: Values, detail: Detail) -> Text {
-  parts = fields.map(field => {
-    value: Text = if values.get(field.name) is some(given) { @value(given, detail) } else { "-" }
-    if detail.has_labels and field.kind != :shelter { "{field.name} {value}" } else { value }
+    lines
   })
 
-  parts.join(", ")
+  menus.flat_map(lines => [heading + lines, @say("Which?", "কোনটি?") + lines])
 }
 
-fn Writer.value(self, value: Value, detail: Detail) -> Text {
-  match value {
-    :shelter(code) => @shelter(code, detail)
-    :number(amount) => "{amount}"
-    :option(name) => name
-  }
+fn Writer.yes_or_no(self, first: Int, questions: [Text]) -> List<Text> {
+  (yes, no) = (@language.digits(first), @language.digits(first + 1))
+  how = @say("Reply {yes} for yes, {no} for no.", "হ্যাঁ হলে {yes}, না হলে {no} লিখুন।")
+  questions.map(question => "{question} {how}")
 }
 
-// Two shelters may have one name, so the code is always there.
-fn Writer.shelter(self, code: Str, detail: Detail) -> Text {
-  if detail.has_name { "{@state.shelter(code).name} ({code})" } else { code }
+fn Writer.is_resend_of(self, number: Int) -> List<Text> {
+  (tag, report) = (@tag(number), @state.report(@to, number))
+  in_full = @in_each_detail(it => {
+    now = it.summary(report.form, report.values)
+    @say(
+      "Is this a resend of {tag}, which is now {now}?",
+      "{tag} এখন: {now}। এটাই কি আবার পাঠিয়েছেন?",
+    )
+  })
+
+  in_full + [@say("Is this a resend of {tag}?", "{tag} কি আবার পাঠিয়েছেন?")]
+}
+
+fn Writer.is_correction_of(self, number: Int) -> List<Text> {
+  tag = @tag(number)
+  in_full = @in_each_detail(it => {
+    shelter = it.shelter(@state.report(@to, number).shelter)
+    @say(
+      "{tag} has the same numbers for {shelter}. Was that the wrong shelter?",
+      "{tag}-এ {shelter}-এর সংখ্যা একই। ওই কেন্দ্রের নাম কি ভুল ছিল?",
+    )
+  })
+
+  in_full + [@say("Was {tag} for the wrong shelter?", "{tag}-এ কেন্দ্র কি ভুল ছিল?")]
+}
+
+fn Writer.were_others_wrong(self, code: Str) -> List<Text> {
+  in_full = @in_each_detail(
+    it => @say(
+      "Were your other reports for {it.shelter(code)} also for the wrong shelter?",
+      "{it.shelter(code)}-এর জন্য আপনার অন্য রিপোর্টেও কি কেন্দ্র ভুল ছিল?",
+    )
+  )
+
+  in_full + [@say("Move your other {code} reports too?", "{code}-এর অন্যগুলোও সরাব?")]
+}
+
+fn Writer.no_shelter_like(self, word: Str) -> Text {
+  @say(
+    "Not saved: no shelter like \"{word}\". Send it again with its code.",
+    "জমা হয়নি: \"{word}\" নামে কেন্দ্র নেই। কোডসহ আবার পাঠান।",
+  )
+}
+
+fn Writer.did_not_expect(self, word: Str) -> Text {
+  @say(
+    "Not saved: didn't expect \"{word}\". Send it again with labels.",
+    "জমা হয়নি: \"{word}\" বোঝা যায়নি। ঘরের নামসহ আবার পাঠান।",
+  )
+}
+
+// A few keywords are a reminder, but a long list of them isn't.
+fn Writer.keywords(self) -> List<Text> {
+  if @state.forms.size() is not 1..=10 { return [] }
+  all = @state.forms.all().keys().map(keyword => @describer(:full).keyword(keyword)).join(", ")
+  [@say("Not saved. Begin with a keyword: {all}", "জমা হয়নি। শুরুতে ফর্মের নাম লিখুন: {all}")]
 }

@@ -1,0 +1,17 @@
+// Fits a reply to the configured length. It's never cut, since half a number reads as another
+// number. Each reply has several wordings instead, and the first that fits is sent.
+
+// Lengths are in UTF-16 units, as a text message in Bengali counts them. One such message holds 70.
+pub const lowest_limit = 70
+pub type Limit = Int where lowest_limit <= it
+pub type Brief = Text where it.utf16_size() <= lowest_limit
+
+pub data Wordings { preferred: List<Text> = [], last_resort: Brief }
+
+pub fn Wordings.fit(self, limit: Limit) -> Text {
+  for wording in @preferred {
+    if wording.utf16_size() <= limit { return wording }
+  }
+
+  @last_resort
+}
