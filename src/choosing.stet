@@ -10,8 +10,22 @@ fn Candidate.is_better_than(self, other: Candidate<T>) -> Bool {
   @typos < other.typos or (@typos == other.typos and not @is_broken and other.is_broken)
 }
 
+pub spec fn beats<T>(a: Candidate<T>, b: Candidate<T>) -> Bool {
+  if a.typos != b.typos { a.typos < b.typos } else { b.is_broken and not a.is_broken }
+}
+
 // Returns each meaning that no reading beats, once.
 pub fn best<T: Equal + Copy + Owned>(candidates: [Candidate<T>]) -> List<T> {
+  claim every candidate in candidates {
+    result.has(candidate.meaning) or any other in candidates { beats(other, candidate) }
+  }
+
+  claim every meaning in result {
+    any candidate in candidates {
+      candidate.meaning == meaning and every other in candidates { not beats(other, candidate) }
+    }
+  }
+
   var meanings = List<T>()
   for candidate in candidates {
     is_beaten = candidates.any(other => other.is_better_than(candidate))

@@ -105,6 +105,14 @@ fn Turn.correct(self, words: [Word]) -> Decision {
 
 // Goes ahead only if one reading is better than all the others.
 fn Turn.weigh(self, candidates: [Candidate<Draft>]) -> Decision {
+  // If two different readings are both unbeaten, the volunteer is asked.
+  claim every a in candidates, b in candidates {
+    if a.meaning != b.meaning
+        and candidates.all(other => not choosing.beats(other, a) and not choosing.beats(other, b)) {
+      result is :choose(_)
+    }
+  }
+
   best = choosing.best(candidates)
   if words.has_doubtful_number(@words) { return @offer(:doubtful_number, best) }
   if best.size > 1 { return @offer(:reading, best) }
@@ -185,6 +193,10 @@ fn Turn.fill(self, draft: Draft, words: [Word], unlabeled: [Text]) -> List<Candi
 
 // Saves a draft whose meaning is clear, unless something is wrong with it.
 fn Turn.settle(self, draft: Draft) -> Decision {
+  claim if result is :save(_) {
+    @state.forms.row(draft.form) is some(form) and form.accepts(draft.values)
+  }
+
   form = @state.form(draft.form)
   if form.problem(draft.values) is some(problem) { return :mend(draft, problem) }
 

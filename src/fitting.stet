@@ -9,6 +9,15 @@ pub type Brief = Text where it.utf16_size() <= lowest_limit
 pub data Wordings { preferred: List<Text> = [], last_resort: Brief }
 
 pub fn Wordings.fit(self, limit: Limit) -> Text {
+  claim result.utf16_size() <= limit
+
+  // A wording is sent whole, and the last resort only if no other fits.
+  claim if @preferred.any(wording => wording.utf16_size() <= limit) {
+    @preferred.has(result)
+  } else {
+    result == @last_resort
+  }
+
   for wording in @preferred {
     if wording.utf16_size() <= limit { return wording }
   }

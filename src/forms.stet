@@ -174,9 +174,17 @@ pub fn Form.field(self, name: Str) -> read Field? {
 // Why a report can't be saved yet. A field is given by its name.
 pub type Problem = not_allowed(Text) | broken(Check) | missing(Text)
 
+pub spec fn Form.accepts(self, values: Values) -> Bool {
+  @checks.all(check => not check.is_broken_by(values)) and @fields.all(field => {
+    if values.get(field.name) is some(value) { field.allows(value) } else { not field.is_required }
+  })
+}
+
 // Returns the first thing that's wrong with a report. What's missing comes last, so that it's only
 // asked for once the rest makes sense.
 pub fn Form.problem(self, values: Values) -> Problem? {
+  claim (result is none) == @accepts(values)
+
   for field in @fields {
     if values.get(field.name) is some(value) and not field.allows(value) {
       return :not_allowed(field.name)

@@ -14,6 +14,23 @@ pub data Receipt { message: Int, outcome: Outcome, report: Int?, reply: Text }
 pub Receipt is Json { writes_null = true }
 
 pub fn receive(edit state: State, incoming: Incoming, now: Moment, limit: Limit) -> Receipt {
+  claim result.reply.utf16_size() <= limit
+
+  // The text is in the log exactly as it came, whether or not it was understood.
+  claim state.messages.row(result.message) is some(kept)
+    and kept.incoming.text == incoming.text
+    and kept.incoming.from == incoming.from
+
+  // A message that's asked about or refused changes no report.
+  claim if result.outcome is :asked | :refused { identical(state.reports, old state.reports) }
+
+  // No message changes another phone's report.
+  claim every phone: Text, number: Int {
+    if phone != incoming.from {
+      identical(state.reports.row((phone, number)), (old state).reports.row((phone, number)))
+    }
+  }
+
   conversation = state.conversations.get(incoming.from) else Conversation {}
   spoken = language.of(incoming.text) else conversation.language
   if messages.find_posted(state.messages, incoming) is some((number, posted)) {

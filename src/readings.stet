@@ -43,6 +43,7 @@ type Search {
 }
 
 // Tries each way to read one more field, from the word at `at`.
+// allow(may-not-terminate): Each level fills another of a form's fields, which are 20 at most.
 fn Search.go_on(edit self, at: Int, so_far: Reading) fails Unreadable {
   @steps += 1
   if @steps > most_steps { fail Unreadable.too_many_readings }

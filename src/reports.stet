@@ -40,6 +40,21 @@ pub data Filed { from: Text, number: Int, report: Report }
 // Returns the one report that counts for a shelter, which is the last that was sent. If even that
 // was sent before `since`, none counts.
 pub fn current(reports: Reports, form: Str, shelter: Str, since: Moment? = none) -> Filed? {
+  claim if result is some(filed) {
+    filed.report.form == form and filed.report.shelter == shelter
+  }
+
+  // No report for the shelter was sent later, and none is overlooked.
+  claim every key: (Text, Int) {
+    if reports.row(key) is some(other) and other.form == form and other.shelter == shelter {
+      if result is some(filed) {
+        other.stamp.sent_at <= filed.report.stamp.sent_at
+      } else {
+        since is some(start) and other.stamp.sent_at < start
+      }
+    }
+  }
+
   latest = reports.all_by(it => it.shelter).under((form, shelter)).reversed().limit(1).to_list()
   ((from, number), report) = try latest.first()
   if since is some(start) and report.stamp.sent_at < start { return none }

@@ -47,6 +47,7 @@ pub fn Spelling.typos_in(self, typed: Spelling) -> Int? {
 
 // A typo adds, drops or replaces a letter, or swaps two neighbors. This tries each of those at the
 // first difference, which is quicker than a table of distances when so few are allowed.
+// allow(may-not-terminate): Each level uses up a typo, and two at most are allowed.
 fn is_within(name: [Char], typed: [Char], typos: Int) -> Bool {
   if (name.size - typed.size).abs() > typos { return false }
   var same = 0

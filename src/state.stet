@@ -34,13 +34,19 @@ pub fn State.report(self, from: Str, number: Int) -> Report {
 pub State is saved_state.Stored {
   fn rules(before: State, after: State, edit tx: Tx) {
     // A new table won't compile until it's listed here.
-    State { forms, shelters, messages, reports: _, conversations: _ } = after
+    State { forms, shelters, messages, reports, conversations: _ } = after
 
     log_is_fixed = messages.all_old_rows(before.messages, _ => false)
-    tx.guard_rule("a message is never changed or removed", log_is_fixed)
+    kept_log = tx.keeps_rule("a message is never changed or removed", log_is_fixed)
+    proved require kept_log
 
     forms_stay = forms.all_changes(before.forms, (_, _, form) => form is not none)
     shelters_stay = shelters.all_changes(before.shelters, (_, _, shelter) => shelter is not none)
-    tx.guard_rule("a form or a shelter is never removed", forms_stay and shelters_stay)
+    reports_stay = reports.all_changes(before.reports, (_, _, report) => report is not none)
+    kept_rows = tx.keeps_rule(
+      "a form, a shelter or a report is never removed",
+      forms_stay and shelters_stay and reports_stay,
+    )
+    proved require kept_rows
   }
 }

@@ -4,8 +4,18 @@ import ./state { State }
 
 // Returns each shelter's current report, leaving out those that were sent before `since`.
 pub fn counted(state: State, form: Str, since: Moment?) -> List<Report> {
+  // No shelter is counted twice.
+  claim every i in 0..result.size, j in 0..i { result[i].shelter != result[j].shelter }
+
+  codes = state.shelters.all().keys()
   var found = List<Report>()
-  for code in state.shelters.all().keys() {
+  for done, code in codes {
+    invariant every i in 0..found.size, later in done..codes.size {
+      found[i].shelter != codes[later]
+    }
+
+    invariant every i in 0..found.size, j in 0..i { found[i].shelter != found[j].shelter }
+
     filed = reports.current(state.reports, form, code, since) else continue
     found.push(filed.report)
   }
