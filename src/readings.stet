@@ -15,7 +15,7 @@ pub type Unreadable =
 
 // Other changes wait while a message is read, so a search gives up after this much work. Real
 // messages take a few dozen steps and one or two lookups.
-const most_steps = 2000
+const most_steps = 500
 const most_lookups = 8
 
 // Every word has to be used, as a label or in a value. Values without labels fill the fields that

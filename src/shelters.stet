@@ -52,8 +52,10 @@ pub fn matches(shelters: Shelters, words: [Word]) -> List<Match> {
       // A further word is part of the name only if it brings the name closer. Otherwise a short
       // word after it, such as a label, could pass for a typo.
       var fewest = most_typos + 1
-      for at, start in starts {
-        if name.typos_in(start) is some(typos) and typos < fewest {
+      near = starts.partition_point(start => start.letters.size < name.letters.size - most_typos)
+      for at in near..starts.size {
+        if starts[at].letters.size > name.letters.size + most_typos { break }
+        if name.typos_in(starts[at]) is some(typos) and typos < fewest {
           fewest = typos
           found.push(Match { code: row.key(), word_count: at + 1, typos })
         }

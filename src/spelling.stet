@@ -37,7 +37,7 @@ table allowed_typos(letter_count: Int) -> Int {
 // be exact, since Ward 12 isn't a misspelling of Ward 13.
 pub fn Spelling.typos_in(self, typed: Spelling) -> Int? {
   allowed = allowed_typos(@letters.size - @numbers.size)
-  if not is_within(@letters, typed.letters, allowed) or @numbers != typed.numbers { return none }
+  if @numbers != typed.numbers or not is_within(@letters, typed.letters, allowed) { return none }
   for typos in 0..allowed {
     if is_within(@letters, typed.letters, typos) { return typos }
   }
