@@ -200,14 +200,9 @@ fn Turn.settle(self, draft: Draft) -> Decision {
   form = @state.form(draft.form)
   if form.problem(draft.values) is some(problem) { return :mend(draft, problem) }
 
-  shelter = values.shelter_in(draft.values) else panic("every form requires a shelter")
-  report = Report {
-    form: draft.form,
-    shelter,
-    values: form.own_values(draft.values),
-    stamp: draft.stamp,
-  }
-
+  kept = form.own_values(draft.values)
+  shelter = values.shelter_in(kept) else panic("every form requires a shelter")
+  report = Report { form: draft.form, shelter, values: kept, stamp: draft.stamp }
   match draft.intent {
     :report => @file(draft, report)
     :new_report => @add(report)

@@ -1,5 +1,6 @@
 // Whole exchanges with volunteers, without the server around them.
 import sim
+import ./forms { Field }
 import ./samples { sample_form, sample_shelters, show }
 import ./shelters { Shelter }
 import ./totals
@@ -408,4 +409,16 @@ test "at the lowest limit, every question can still be answered in either langua
     expect desk.state.conversations.get("017")?.focus is some(:choices(_))
     _ = desk.send("1")
   }
+}
+
+test "a draft doesn't keep a field that its form has since lost" {
+  var desk = Desk()
+  _ = desk.send("sh b1 120")
+  fields: List<Field> = [
+    Field { name: "site", kind: :shelter },
+    Field { name: "people", kind: :number },
+  ]
+  desk.state.forms.put("shelter", forms.define("shelter", [], fields, []))
+  expect desk.send("b2").starts_with("OK")
+  expect desk.state.report("017", 1).shelter == "B2" and desk.counted() == "B2 120"
 }
