@@ -4,6 +4,7 @@ import ./forms { Field }
 import ./samples { sample_form, sample_shelters, show }
 import ./shelters { Shelter }
 import ./totals
+import ./values { Value }
 
 type Desk { state: State, now: Moment = Moment.from_seconds(1_800_000_000), limit: Limit = 160 }
 
@@ -421,4 +422,51 @@ test "a draft doesn't keep a field that its form has since lost" {
   desk.state.forms.put("shelter", forms.define("shelter", [], fields, []))
   expect desk.send("b2").starts_with("OK")
   expect desk.state.report("017", 1).shelter == "B2" and desk.counted() == "B2 120"
+}
+
+const openings: List<Text> = [
+  "sh b1", "sh rakpur", "sh hatiya", "আশ্রয় মনপুরা", "sh", "fix", "fix 1", "fix place", "", "",
+]
+
+const pieces: List<Text> = ["1", "2", "৩", "200", "6000", "p", "c", "yes", "b2", "rakpur", "huh"]
+
+// Drawn apart from the text, so that most messages make some sense.
+data Post { opening: u8, pieces: [u8; 3], piece_count: u8, is_from_other: Bool, is_late: Bool }
+
+fn Post.text(self) -> Text {
+  var text = openings[@opening % openings.size]
+  for piece in @pieces[..@piece_count % 4] {
+    text += sim.one_of([" ", " ", ",", "."]) + pieces[piece % pieces.size]
+  }
+
+  text
+}
+
+test "whatever is sent, only sound reports are saved, and a saved one is confirmed" (
+  posts: List<Post>,
+) {
+  var desk = Desk()
+  for post in posts {
+    desk.now += 1m
+    from = if post.is_from_other { "018" } else { "017" }
+    sent_at = if post.is_late { desk.now - 3m } else { desk.now }
+    receipt = receive(
+      edit desk.state,
+      Incoming { via: "modem", from, text: post.text(), sent_at },
+      desk.now,
+      70,
+    )
+    expect (receipt.report is none) == (receipt.outcome is :asked | :refused)
+    if receipt.report is some(number) {
+      expect receipt.reply.contains(desk.state.report(from, number).shelter)
+    }
+  }
+
+  for report in desk.state.reports.all().values() {
+    (people, children) = (totals.sum([report], "people"), totals.sum([report], "children"))
+    expect report.values.has("people")
+      and report.values.has("children")
+      and children <= people <= 5000
+    expect report.values.get("place") == Value.shelter(report.shelter)
+  }
 }

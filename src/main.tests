@@ -1,6 +1,8 @@
 // These tests run the real server on a simulated network, disk and clock.
 import json
 import tasks
+import server/access_test { Customer }
+import server/request_search
 import server/scenarios { Reply, TestClient, anonymous, as_user, kill, start, wait }
 
 with scenarios
@@ -229,4 +231,15 @@ test "a question outlasts a crash, and the gateway's time is the report's" {
     expect coordinator().get("/forms/shelter/reports").text_at("shelters.2.report.sent_at")
       == "2027-03-01T06:00:00.000Z"
   })
+}
+
+fn set_up(_name: Str) -> Customer {
+  _ = coordinator().put("/forms/shelter", shelter_form)
+  _ = coordinator().put("/shelters/B1", `{"name":"Char Kukri"}`)
+  for text in ["sh b1 120", "30", "fix people 130"] { _ = send("017", text) }
+  Customer { people: [coordinator(), gateway()] }
+}
+
+test "no sequence of requests breaks a rule or gets a 500" (seed: request_search.Seed) {
+  request_search.run(with_server, seed, set_up)
 }
