@@ -243,3 +243,13 @@ fn set_up(_name: Str) -> Customer {
 test "no sequence of requests breaks a rule or gets a 500" (seed: request_search.Seed) {
   request_search.run(with_server, seed, set_up)
 }
+
+test "a coordinator can list the messages that weren't understood" {
+  with_server(() => {
+    define_samples()
+    for text in ["roof gone send help", "sh b1 100 10"] { _ = send("017", text) }
+    log = coordinator().get("/messages?outcome=refused{each("", "&from=017")}")
+    expect log.int_at("messages.size") == 1
+      and log.text_at("messages.0.text") == "roof gone send help"
+  })
+}

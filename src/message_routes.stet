@@ -28,7 +28,7 @@ fn receive(caller: SignedIn<Text>, request: Request, posted: Posted) -> Response
   })
 }
 
-data Filter is http.Query { from: Phone? }
+data Filter is http.Query { from: Phone?, outcome: Outcome? }
 
 data MessageView {
   message: Int,
@@ -52,18 +52,19 @@ fn view(number: Int, message: Message) -> MessageView {
   MessageView { message: number, via, from, text, id, sent_at, received_at, outcome, report, reply }
 }
 
+fn Filter.view(self, number: Int, message: Message) -> MessageView? {
+  if @outcome is none or @outcome == message.outcome { view(number, message) } else { none }
+}
+
 // Lists messages, newest first.
 fn list(_: Staff<Text>, request: Request, filter: Filter, query: PageQuery) -> MessagePage {
   database.read(request, state => {
     page = if filter.from is some(from) {
-      state.messages
-        .all_with_key(it => it.from, from)
-        .reversed()
-        .page(query.cursor, query.limit, (number, message) => some(view(number, message)))
+      rows = state.messages.all_with_key(it => it.from, from).reversed()
+      rows.page(query.cursor, query.limit, (number, message) => filter.view(number, message))
     } else {
-      state.messages.all()
-        .reversed()
-        .page(query.cursor, query.limit, (number, message) => some(view(number, message)))
+      rows = state.messages.all().reversed()
+      rows.page(query.cursor, query.limit, (number, message) => filter.view(number, message))
     }
 
     MessagePage { messages: page.items, next: page.next }
