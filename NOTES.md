@@ -1,8 +1,10 @@
 # Notes
 
 ## Open questions
-- **May any phone report?** The brief has no list of volunteers, so any number that the gateway passes on may.
-- **Are two reports about one shelter two groups of people?** They're taken to be the same people, so the one that was sent last counts, whoever sent it.
+- **May any phone report?** The brief has no list of volunteers, so any number that the gateway passes on may. A false report is put right by a newer one.
+- **Are two reports about one shelter two groups of people?** They're taken to be the same people, so the one that was sent last counts, whoever sent it. Totals are never added across forms.
+- **Is a report under another shelter's name a correction?** If all its other values match the sender's last report for a shelter, the sender is asked. If they differ too, it's taken as a second shelter's, and only `FIX` moves the first.
+- **Is the Bengali right for these volunteers?** No native speaker has read the replies in src/replies.stet.
 
 ## Rules that must always hold
 1. My shelter's occupants are counted once, however often my report is resent or corrected.
@@ -12,3 +14,32 @@
 5. A report is saved only if it's complete and passes its form's checks.
 6. My correction changes only the fields that I name, and only in my own reports.
 7. Only coordinators can define forms and shelters, or read what was sent.
+
+## Reading a message
+- Every word has to be a keyword, a label or a value. There's no free text, and one stray word refuses the message.
+- A label comes before its value. A value without one fills the first empty field, but once a label has skipped ahead, only the shelter may go without.
+- Only shelter names may be misspelled: by one typo from 4 letters, and by two from 8. A code, or a number in a name, has to be exact.
+- The reading with fewer typos is better, and then one that passes the ranges and checks. Being complete doesn't make a reading better.
+- `1,200` is read both as one number and as two, if the field allows 1200.
+- What looks like a decimal or a signed number, as in `12.5` or `people -5`, has to be confirmed.
+- A message with hundreds of readings, or whose choices don't all fit in a reply, is refused as unclear.
+- If a field in a check is left out, the check fails only if no amount would pass it.
+
+## Questions and corrections
+- A phone has one open question, which doesn't expire. Its next report ends it.
+- Choices are numbered on from those of the question just before, so that a late answer can't pick from the wrong one.
+- An answer that repeats the message before needs its label, since it may be a resend.
+- `FIX` without a number is for the report that the last message was about. After a message that wasn't understood, or a late report, it needs the number.
+- A correction keeps its report's time, so it doesn't displace a newer report. It can't empty a field.
+- Correcting the shelter makes the report before it count again. If the sender has other reports there, they're asked whether to move those too.
+- A report that matches the sender's last for that shelter is the same report, with a later time. If it matches one as it was before any of its last 100 corrections, the sender is asked whether it's a resend.
+- The same numbers for a second shelter aren't asked about if they're all 0.
+- A reply is in Bengali if the last message that had letters had a Bengali one, and otherwise in English.
+
+## Gateways and coordinators
+- A post is a retry if its caller, `id`, `from`, `text` and `sent_at` all match an earlier one's.
+- A `sent_at` in the future is taken as now. A correction or an answer that a later message overtook isn't used, and its sender is told. One that overtakes its own report applies to the report before.
+- Phone numbers are compared as they're written, so a gateway has to keep to one format.
+- A coordinator may post a message too, as for a report that was phoned in. The log says who posted each.
+- A keyword or a label is one word of up to 20 letters, and an option may also be a number. A shelter's code has up to 10 letters and digits, and its name up to 80.
+- Forms and shelters can be redefined, but not removed. A form that has reports has to keep its fields, their types and their options.
