@@ -2,14 +2,28 @@
 import ./reports { Report }
 import ./state { State }
 
+spec fn is_latest(state: State, form: Str, report: Report) -> Bool {
+  report.form == form and every key: (Text, Int) {
+    if state.reports.row(key) is some(other)
+        and other.form == form
+        and other.shelter == report.shelter {
+      other.stamp.sent_at <= report.stamp.sent_at
+    }
+  }
+}
+
 // Returns each shelter's current report, leaving out those that were sent before `since`.
 pub fn counted(state: State, form: Str, since: Moment?) -> List<Report> {
   // No shelter is counted twice.
   claim every i in 0..result.size, j in 0..i { result[i].shelter != result[j].shelter }
 
+  // Nor is a report that a later one has replaced.
+  claim every report in result { is_latest(state, form, report) }
+
   codes = state.shelters.all().keys()
   var found = List<Report>()
   for done, code in codes {
+    invariant every report in found { is_latest(state, form, report) }
     invariant every i in 0..found.size, later in done..codes.size {
       found[i].shelter != codes[later]
     }
