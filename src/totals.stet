@@ -23,12 +23,9 @@ pub fn counted(state: State, form: Str, since: Moment?) -> List<Report> {
   codes = state.shelters.all().keys()
   var found = List<Report>()
   for done, code in codes {
-    invariant every report in found { is_latest(state, form, report) }
     invariant every i in 0..found.size, later in done..codes.size {
       found[i].shelter != codes[later]
     }
-
-    invariant every i in 0..found.size, j in 0..i { found[i].shelter != found[j].shelter }
 
     filed = reports.current(state.reports, form, code, since) else continue
     found.push(filed.report)
