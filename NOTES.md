@@ -19,6 +19,7 @@
 - Every word has to be a keyword, a label or a value. There's no free text, and one stray word refuses the message.
 - A label comes before its value. A value without one fills the first empty field, but once a label has skipped ahead, only the shelter may go without.
 - Only shelter names may be misspelled: by one typo from 4 letters, and by two from 8. A code, or a number in a name, has to be exact.
+- A further word counts as part of a name only if it leaves fewer typos.
 - The reading with fewer typos is better, and then one that passes the ranges and checks. Being complete doesn't make a reading better.
 - `1,200` is read both as one number and as two, if the field allows 1200.
 - What looks like a decimal or a signed number, as in `12.5` or `people -5`, has to be confirmed.

@@ -1,5 +1,8 @@
 import sim
-import ./samples { sample_form, sample_shelters, show }
+import ./plain_reader
+import ./samples {
+  confusing_form, confusing_pieces, confusing_shelters, sample_form, sample_shelters, show,
+}
 
 fn read_as(form: Form, text: Str) -> Text {
   order = form.fields.map(field => "{field.name}")
@@ -75,4 +78,56 @@ test "what the volunteer meant is always one of the readings" (people: Count, ch
   gap = sim.one_of([" ", ",", ".", " ; "])
   written = sim.one_of(["{people}", people.with_commas(), "p{people}"])
   expect read("{name}{gap}{written}{gap}{children}").contains("{code} {people} {children} -")
+}
+
+test "a search that needs too many lookups gives up" {
+  // The shelter could begin after any word, since its label is also every field's option.
+  var fields = List<Field>()
+  for letter in "abcdefghijklmnopqrs".chars {
+    fields.push(Field { name: "{letter}", kind: :choice, options: [forms.Option { name: "at" }] })
+  }
+
+  form = forms.define("many", [], fields + [Field { name: "at", kind: :shelter }], [])
+  expect read_as(form, "at ".repeat(8) + "monpura").ends_with("B2")
+  expect read_as(form, "at ".repeat(9) + "monpura") fails Unreadable.too_many_readings
+}
+
+fn expect_plain_readings(form: Form, shelters: Shelters, text: Str, unlabeled: [Text]) {
+  said = words.split(text)
+  expected = plain_reader.read(form, shelters, said, unlabeled)
+    .map(((values, typos)) => "{text}: {show(form, values)} with {typos} typos")
+  found = find(form, shelters, said, unlabeled) catch Unreadable(_) { [] }
+  expect found.map(each => "{text}: {show(form, each.values)} with {each.typos} typos").sorted()
+    == expected.sorted()
+}
+
+test "every short message has just the readings that the plain reader finds" {
+  set_time_limit(120s)
+  (form, shelters) = (confusing_form(each(0..4)), confusing_shelters())
+  order = form.fields.map(field => "{field.name}")
+  var texts: List<Text> = [""]
+  for _ in 0..3 {
+    texts = texts.flat_map(text => confusing_pieces.map(piece => text + piece))
+    for text in texts { expect_plain_readings(form, shelters, text, order) }
+  }
+}
+
+// These are whole fields, so that most of the longer messages can be read.
+const phrases: List<Text> = [
+  " rakpur", " rampur 2", " rampur c", " at rajpur", " p1", " c", " 1", " 2", " 1,200", ",200",
+  " p 2", " c 1", " c 1,200", " w 1", " w c", " yes",
+]
+
+type Phrases = List<u8> where it.size <= 4
+
+test "a report, an answer or a correction has just the readings that the plain reader finds" (
+  shift: u8,
+  drawn: Phrases,
+) {
+  (form, shelters) = (confusing_form(shift), confusing_shelters())
+  text = drawn.map(at => phrases[at % phrases.size]).join("")
+  order = form.fields.map(field => "{field.name}")
+  expect_plain_readings(form, shelters, text, order)
+  expect_plain_readings(form, shelters, text, order[..1])
+  expect_plain_readings(form, shelters, text, [])
 }

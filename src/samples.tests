@@ -45,3 +45,31 @@ pub fn sample_shelters() -> Shelters {
   shelters.put("H2", Shelter("H2", "Hatiya 2", []))
   shelters
 }
+
+// Its words can be mistaken for each other: a label is also an option or a shelter's code, and an
+// option is also a number. The fields are turned round by `shift` places.
+pub fn confusing_form(shift: Size) -> Form {
+  options: List<Option> = [Option { name: "yes", aliases: ["1"] }, Option { name: "c" }]
+  fields: List<Field> = [
+    Field { name: "place", aliases: ["at"], kind: :shelter },
+    Field { name: "people", aliases: ["p"], kind: :number, max: 5000 },
+    Field { name: "children", aliases: ["c"], kind: :number, is_required: false, max: 1000 },
+    Field { name: "water", aliases: ["w"], kind: :choice, is_required: false, options },
+  ]
+
+  forms.define("shelter", ["sh"], fields[shift % 4..] + fields[..shift % 4], ["children <= people"])
+}
+
+pub fn confusing_shelters() -> Shelters {
+  var shelters = Shelters()
+  for (code, name) in [("P1", "Rampur"), ("C", "Rajpur"), ("2", "Rampur 2"), ("R", "Rampur C")] {
+    shelters.put(code, Shelter(code, name, []))
+  }
+
+  shelters
+}
+
+// What a message for those is made of. Each begins with its separator.
+pub const confusing_pieces: List<Text> = [
+  " rakpur", " rampur", " 1", " 2", ",200", " p", " c", " w", " at", " yes",
+]

@@ -1,3 +1,5 @@
+import arrays
+import ./plain_reader
 import ./samples { sample_shelters }
 
 // Shows each match as its code, its number of words and its number of typos.
@@ -28,4 +30,63 @@ test "every shelter that the words could mean is found" {
 test "a stray word after a name doesn't pass for a typo" {
   expect found("monpura x 120") == "B2:1:0"
   expect found("monpur a 120") == "B2:1:1 B2:2:0"
+}
+
+// Names of two letters are often within a typo or two of each other.
+type Piece = a | b | ab | abba | space | one
+type Pieces = List<Piece> where it.size <= 6
+
+fn text_of(pieces: [Piece]) -> Text {
+  pieces
+    .map(piece => match piece {
+      :space => " "
+      :one => "1"
+      else => piece.name
+    })
+    .join("")
+}
+
+type Typo = swap(u8) | drop(u8) | add(u8, Piece)
+type Typos = List<Typo> where it.size <= 3
+
+test "a misspelled name matches just the shelters that the plain reader finds" (
+  names: [Pieces; 3],
+  typos: Typos,
+  rest: Pieces,
+) {
+  [name, alias, rival] = arrays.map(names, pieces => "a{text_of(pieces)}")
+  var shelters = Shelters()
+  shelters.put("A1", Shelter("A1", name, [alias]))
+  shelters.put("AB", Shelter("AB", rival, []))
+
+  var typed = copy name
+  for typo in typos {
+    if typed.size < 2 { break }
+    typed = match typo {
+      :swap(n) => {
+        at = n % (typed.size - 1)
+        "{typed[..at]}{typed[at + 1..at + 2]}{typed[at..at + 1]}{typed[at + 2..]}"
+      }
+      :drop(n) => "{typed[..n % typed.size]}{typed[n % typed.size + 1..]}"
+      :add(n, piece) => "{typed[..n % typed.size]}{text_of([piece])}{typed[n % typed.size..]}"
+    }
+  }
+
+  said = words.split("{typed} {text_of(rest)}")
+  var expected = List<(Text, Int, Int)>()
+  for size in 1..=said.size {
+    for (code, count) in plain_reader.shelters_named(shelters, said[..size]) {
+      expected.push((code, size, count))
+    }
+  }
+
+  expect matches(shelters, said).map(each => (each.code, Int(each.word_count), each.typos)).sorted()
+    == expected.sorted()
+}
+
+test "the longest name is found with two letters too many" {
+  var shelters = Shelters()
+  shelters.put("L", Shelter("L", "a".repeat(80), []))
+  expect matches(shelters, words.split("a".repeat(82)))
+    == [Match { code: "L", word_count: 1, typos: 2 }]
 }

@@ -1,0 +1,144 @@
+// A slow and obvious reader, written from "Reading a message" in NOTES.md. It tries every way to
+// cut a message into runs of words, so it can't lose a rival reading as a search could. It shares
+// only `words.split` with the real one, and has to stay that way.
+import ./forms { Field, Form }
+import ./shelters { Shelters }
+import ./values { Amount, Value, Values }
+import ./words { Word }
+
+// The textbook table for the optimal string alignment distance.
+pub fn distance(a: [Char], b: [Char]) -> Int {
+  var table = List.filled(a.size + 1, List.filled(b.size + 1, 0))
+  for i in 0..=a.size {
+    for j in 0..=b.size {
+      if i == 0 or j == 0 {
+        table[i][j] = i + j
+        continue
+      }
+
+      replaced = table[i - 1][j - 1] + if a[i - 1] == b[j - 1] { 0 } else { 1 }
+      var best = min(replaced, min(table[i - 1][j], table[i][j - 1]) + 1)
+      if i > 1 and j > 1 and a[i - 1] == b[j - 2] and a[i - 2] == b[j - 1] {
+        best = min(best, table[i - 2][j - 2] + 1)
+      }
+
+      table[i][j] = best
+    }
+  }
+
+  table[a.size][b.size]
+}
+
+fn letters(run: [Word]) -> List<Char> {
+  run.map(word => if word.is_number { "#" } else { word.text }).join("").char_list()
+}
+
+fn numbers(run: [Word]) -> List<Int> { run.filter_map(word => word.number()) }
+
+fn typos(name: [Word], run: [Word]) -> Int? {
+  size = letters(name).count(letter => letter != '#')
+  allowed = if size >= 8 { 2 } else if size >= 4 { 1 } else { 0 }
+  found = distance(letters(name), letters(run))
+  if numbers(name) == numbers(run) and found <= allowed { found } else { none }
+}
+
+// Returns each shelter that the whole of `run` could name, with the number of typos.
+pub fn shelters_named(shelters: Shelters, run: [Word]) -> List<(Text, Int)> {
+  var named = List<(Text, Int)>()
+  for (code, shelter) in shelters.all().to_list() {
+    if typos(words.split(code), run) == 0 { named.push((code, 0)) }
+    for written in [shelter.name] + shelter.aliases {
+      name = words.split(written)
+      found = typos(name, run) else continue
+      needs_every_word = every size in 1..run.size { (typos(name, run[..size]) else 9) > found }
+      if needs_every_word { named.push((code, found)) }
+    }
+  }
+
+  named
+}
+
+fn amount(run: [Word], highest: Int) -> Amount? {
+  if not run.all(word => word.is_number) { return none }
+  total = try Amount.of(try run.map(word => word.text).join("").to_int())
+  if run.size == 1 { return total }
+
+  is_grouped = run[0].text.size <= 3
+    and not run[0].text.starts_with("0")
+    and run[1..].all(word => word.gap == "," and word.text.size is 2 | 3)
+    and run[run.size - 1].text.size == 3
+  if is_grouped and total <= highest { total } else { none }
+}
+
+// Returns each value that the whole of `run` could give a field, with the number of typos.
+fn values_of(field: Field, shelters: Shelters, run: [Word]) -> List<(Value, Int)> {
+  match field.kind {
+    :shelter => shelters_named(shelters, run).map(((code, typos)) => (Value.shelter(code), typos))
+    :number => if amount(run, field.max else 99_999) is some(n) { [(:number(n), 0)] } else { [] }
+    :choice => field.options
+      .filter(
+        option => run is [word]
+          and (option.name == word.text or option.aliases.any(alias => alias == word.text))
+      )
+      .map(option => (Value.option(option.name), 0))
+  }
+}
+
+// A run of words, read as one field.
+data Part { field: Text, is_labeled: Bool, value: Value, typos: Int }
+
+fn parts_of(form: Form, shelters: Shelters, run: [Word]) -> List<Part> {
+  var parts = List<Part>()
+  for field in form.fields {
+    for (value, typos) in values_of(field, shelters, run) {
+      parts.push(Part { field: field.name, is_labeled: false, value, typos })
+    }
+
+    is_label = field.name == run[0].text or field.aliases.any(alias => alias == run[0].text)
+    if not is_label or run.size == 1 { continue }
+    for (value, typos) in values_of(field, shelters, run[1..]) {
+      parts.push(Part { field: field.name, is_labeled: true, value, typos })
+    }
+  }
+
+  parts
+}
+
+fn is_in_order(parts: [Part], unlabeled: [Text]) -> Bool {
+  every at in 0..parts.size {
+    (part, filled) = (parts[at], parts[..at].map(before => before.field))
+    empty = unlabeled.filter(name => not filled.has(name))
+    has_skipped = empty != unlabeled.last_items(empty.size)
+    not filled.has(part.field)
+      and (part.is_labeled
+        or (empty.first() == part.field and (part.value is :shelter(_) or not has_skipped)))
+  }
+}
+
+// Returns the values and the number of typos of every reading.
+pub fn read(
+  form: Form,
+  shelters: Shelters,
+  words: [Word],
+  unlabeled: [Text],
+) -> List<(Values, Int)> {
+  // `cuts[n]` has every way to read the first n words as parts, in any order.
+  var cuts: List<List<List<Part>>> = [[[]]]
+  for end in 1..=words.size {
+    var ways = List<List<Part>>()
+    for start in 0..end {
+      if cuts[start].is_empty() { continue }
+      for part in parts_of(form, shelters, words[start..end]) {
+        for before in cuts[start] {
+          if before.size < form.fields.size { ways.push(before + [part]) }
+        }
+      }
+    }
+
+    cuts.push(ways)
+  }
+
+  cuts[words.size]
+    .filter(parts => is_in_order(parts, unlabeled))
+    .map(parts => (Map.of(parts, part => (part.field, part.value)), parts.sum(part => part.typos)))
+}
