@@ -54,9 +54,14 @@ pub fn Turn.decide(self) -> Decision {
   }
 
   // One message can be both a report and an answer, if a keyword is also a label or a name.
-  answers = @as_answer()
+  // A search that gave up may have missed a rival, so the other kind of reading can't go ahead.
+  answers = @as_answer() catch Unreadable(why) {
+    if why is :too_many_readings { return :unreadable(why) }
+    []
+  }
+
   as_report = @as_report() catch Unreadable(why) {
-    if answers.is_empty() { return :unreadable(why) }
+    if why is :too_many_readings or answers.is_empty() { return :unreadable(why) }
     []
   }
 
@@ -166,7 +171,7 @@ fn Turn.as_answer(self) -> List<Candidate<Draft>> {
     else => []
   }
 
-  @fill(draft, @words, asked) catch Unreadable(_) { [] }
+  @fill(draft, @words, asked)
 }
 
 fn Turn.is_resent(self) -> Bool { words.join(@words) == @conversation.last_words }

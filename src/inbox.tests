@@ -470,3 +470,34 @@ test "whatever is sent, only sound reports are saved, and a saved one is confirm
     expect report.values.get("place") == Value.shelter(report.shelter)
   }
 }
+
+test "a message with too many readings of one kind isn't taken for the other kind" {
+  var desk = Desk(), fields: List<Field> = [Field { name: "place", kind: :shelter }]
+  for letter in "abcdefghijklmnopqrs".chars {
+    fields.push(Field { name: "{letter}", kind: :number, max: 999_999_999 })
+  }
+
+  // As a report it has hundreds of readings, and as an answer it's the name of one shelter.
+  text = "many monpura " + "100,".repeat(30)
+  desk.state.forms.put("many", forms.define("many", [], fields, []))
+  desk.state.shelters.put("M1", Shelter("M1", text, []))
+  _ = desk.send("sh p 120 c 30")
+  expect desk.send(text).starts_with("Not saved: unclear") and desk.counted() == ""
+}
+
+test "an answer with too many readings isn't taken for a report" {
+  var desk = Desk(), fields: List<Field> = [Field { name: "place", kind: :shelter }]
+  var text = "sh"
+  for letter in "abcdefghij".chars {
+    fields.push(Field { name: "{letter}", kind: :number, max: 999_999_999 })
+    text += " {letter} 1"
+  }
+
+  // As a report it's for the shelter below. As an answer it begins with any of 50 called Sh.
+  desk.state.forms.put("many", forms.define("many", [], fields, []))
+  desk.state.forms.put("shelter", forms.define("shelter", ["sh"], fields[..1], []))
+  desk.state.shelters.put("M1", Shelter("M1", text[3..], []))
+  for n in 1..=50 { desk.state.shelters.put("S{n}", Shelter("S{n}", "Sh", [])) }
+  _ = desk.send("many")
+  expect desk.send(text).starts_with("Not saved: unclear") and desk.counted() == ""
+}
