@@ -80,12 +80,21 @@ pub fn Word.number(self) -> Int? {
 pub fn has_doubtful_number(words: [Word]) -> Bool {
   for at, word in words {
     if not word.is_number { continue }
-    if [" -", " +", "=-", "=+"].any(sign => word.gap.ends_with(sign)) { return true }
+    if ends_with_sign(word.gap) { return true }
 
     // More points beside it show that they're separators.
-    is_fraction = word.gap == "." and at > 0 and words[at - 1].is_number
-    if is_fraction and words[at - 1].gap != "." and words.get(at + 1)?.gap != "." { return true }
+    is_fraction = word.gap is "." | "\u{ff0e}" and at > 0 and words[at - 1].is_number
+    if is_fraction and words[at - 1].gap != word.gap and words.get(at + 1)?.gap != word.gap {
+      return true
+    }
   }
 
   false
+}
+
+// Besides - and +, there's the true minus and their full-width forms.
+fn ends_with_sign(gap: Str) -> Bool {
+  gap.char_list().last_items(2) is [before, sign]
+    and (before == '=' or before.is_space())
+    and sign is '-' | '+' | '\u{2212}' | '\u{ff0d}' | '\u{ff0b}'
 }

@@ -59,3 +59,8 @@ test "a decimal or a sign is doubtful, but a run of points or dashes isn't" {
     split(each("a.12.5", "a 1.2.3", "a 12. 5", "a-5-6", "a - 5", "a:-5"))
   )
 }
+
+test "a sign or a point is doubtful however a phone writes it" {
+  text = each("a \u{2212}5", "a\n-5", "a\u{a0}+5", "a \u{ff0d}5", "a 12\u{ff0e}5")
+  expect has_doubtful_number(split(text))
+}
