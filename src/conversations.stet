@@ -15,6 +15,7 @@ pub type Intent =
   | correction(Int)
   // a correction of the shelter, once the sender has been asked
   | move(number: Int, takes_others: Bool)
+  | renamed(Text)  // a late report that named this shelter, and was meant for another
 
 // The volunteer picks a draft by its number. They're numbered from `first`.
 pub data Choices { topic: Topic, first: Int, drafts: List<Draft> }

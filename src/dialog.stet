@@ -210,6 +210,9 @@ fn Turn.settle(self, draft: Draft) -> Decision {
   report = Report { form: draft.form, shelter, values: kept, stamp: draft.stamp }
   match draft.intent {
     :report => @file(draft, report)
+    // What was written is remembered, so that another copy of it is known for a resend.
+    :renamed(written) =>
+      @file(draft, Report { ..report, earlier: [values.with_shelter(kept, written)] })
     :new_report => @add(report)
     :resend(number) => @repeat(number)
     :correction(number) => {
@@ -253,8 +256,19 @@ fn Turn.amend(self, number: Int, report: Report, along: [Filed]) -> Decision {
 
 // Saves a report, but asks first if that could count the same people twice or undo a correction.
 fn Turn.file(self, draft: Draft, report: Report) -> Decision {
-  match repeats.likeness(report, reports.sent_by(@state.reports, @from, report.form)) {
-    none => @add(report)
+  own = reports.sent_by(@state.reports, @from, report.form)
+  match repeats.likeness(report, own) {
+    none => {
+      if not @is_late() { return @add(report) }
+      shelter = repeats.other_name(report, own) else return @add(report)
+      renamed = Draft {
+        ..draft,
+        values: values.with_shelter(draft.values, shelter),
+        intent: :renamed(report.shelter),
+      }
+
+      @offer(:reading, [renamed, Draft { ..draft, intent: :new_report }])
+    }
     some(:same(number)) => {
       saved = @state.report(@from, number)
       stamp = if saved.stamp < report.stamp { report.stamp } else { saved.stamp }

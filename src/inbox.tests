@@ -1,36 +1,10 @@
 // Whole exchanges with volunteers, without the server around them.
 import sim
+import ./desks { Desk }
 import ./forms { Field }
-import ./samples { sample_form, sample_shelters, show }
 import ./shelters { Shelter }
 import ./totals
 import ./values { Value }
-
-type Desk { state: State, now: Moment = Moment.from_seconds(1_800_000_000), limit: Limit = 160 }
-
-fn Desk.new() -> Desk {
-  var state = State { shelters: sample_shelters() }
-  state.forms.put("shelter", sample_form())
-  Desk { state }
-}
-
-// Sends a message a minute after the last, and returns the reply.
-fn Desk.send(edit self, text: Str, from: Str = "017") -> Text {
-  @now += 1m
-  receive(edit @state, Incoming { via: "modem", from, text }, @now, @limit).reply
-}
-
-// Sends a message that the gateway says was sent at another time.
-fn Desk.send_dated(edit self, text: Str, sent_at: Moment) -> Text {
-  @now += 1m
-  receive(edit @state, Incoming { via: "modem", from: "017", text, sent_at }, @now, @limit).reply
-}
-
-// Shows the reports that count.
-fn Desk.counted(self) -> Text {
-  counted = totals.counted(@state, "shelter", since: none)
-  counted.map(report => show(@state.form("shelter"), report.values)).join("; ")
-}
 
 test "a report is saved and read back" {
   var desk = Desk()
@@ -346,6 +320,38 @@ test "a report that comes after its own correction is asked about" {
   _ = desk.send("sh b2 100 10")
   expect desk.send_dated("sh b1 100 10", desk.now - 1m).starts_with("Is this a resend of #1")
   expect desk.send("1").starts_with("Already have") and desk.counted() == "B2 100 10 -"
+}
+
+test "a report that a correction of its shelter overtook is asked about" {
+  var desk = Desk()
+  _ = desk.send("sh b1 100 10")
+  _ = desk.send("fix place b2")
+  expect desk.send_dated("sh b1 120 10", desk.now - 30s)
+    == "{menu}\n1) Monpura (B2)\n2) Char Kukri (B1)"
+  expect desk.counted() == "B2 100 10 -"
+
+  (answer, counted) = each(("1", "B2 120 10 -"), ("2", "B1 120 10 -; B2 100 10 -"))
+  expect desk.send(answer).starts_with("OK #2") and desk.counted() == counted
+}
+
+test "a second copy of a late report doesn't undo what has been put right since" {
+  var desk = Desk()
+  _ = desk.send("sh b1 100 10")
+  _ = desk.send("fix place b2")
+  sent_at = desk.now - 30s
+  _ = desk.send_dated("sh b1 120 10", sent_at)
+  _ = desk.send("1")
+  _ = desk.send(each("hello", "fix 2 p 125"))
+  expect desk.send_dated("sh b1 120 10", sent_at).starts_with("Is this a resend of #2")
+}
+
+test "a late report is asked about if another shelter's once had its numbers" {
+  var desk = Desk()
+  _ = desk.send("sh b2 100 10")
+  _ = desk.send(each("fix p 130", "sh b2 130 10"))
+  expect desk.send_dated("sh b1 100 10", desk.now - 1h).starts_with(menu)
+  expect desk.counted() == "B2 130 10 -"
+  expect desk.send_dated("sh b3 50 5", desk.now - 1h).starts_with("OK")
 }
 
 test "a wrong clock doesn't keep later reports from counting" {

@@ -28,8 +28,7 @@ pub fn likeness(report: Report, own: [Filed]) -> Likeness? {
     }
   }
 
-  // Many shelters are empty before a storm, and then there's nobody to count twice.
-  if not report.values.any((_, value) => value is :number(amount) and amount > 0) { return none }
+  if not counts_anyone(report.values) { return none }
   for filed in own {
     if latest.has(filed.number) and figures(filed.report.values) == figures(report.values) {
       return :same_but_for_shelter(filed.number)
@@ -37,6 +36,27 @@ pub fn likeness(report: Report, own: [Filed]) -> Likeness? {
   }
 
   none
+}
+
+// A late report may have been overtaken by a change to its shelter's name. Returns the other
+// shelter of a report that has at some time had this one's shelter, or its numbers.
+pub fn other_name(late: Report, own: [Filed]) -> Text? {
+  for filed in own {
+    if filed.report.shelter == late.shelter { continue }
+    for version in filed.report.earlier + [filed.report.values] {
+      has_its_numbers = counts_anyone(version) and figures(version) == figures(late.values)
+      if has_its_numbers or values.shelter_in(version) == late.shelter {
+        return filed.report.shelter
+      }
+    }
+  }
+
+  none
+}
+
+// Many shelters are empty before a storm, and then there's nobody to count twice.
+fn counts_anyone(values: Values) -> Bool {
+  values.any((_, value) => value is :number(amount) and amount > 0)
 }
 
 fn figures(values: Values) -> Values {

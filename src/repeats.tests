@@ -1,0 +1,146 @@
+// Whether anyone is counted twice, judged from where the volunteers really are.
+import ./desks { Desk }
+import ./inbox { Receipt }
+import ./messages { Incoming, Outcome }
+import ./totals
+
+type People = Int where 1 <= it <= 3
+
+// A volunteer has two names for their shelter, and may think better of either.
+type Writing =
+  | update(People)  // a whole report, under the name that counts now
+  | restate         // the numbers that count now, under the other name
+  | fix_people(People)
+  | fix_place
+
+type Event =
+  | send(Writing)
+  | delay(Writing, List<Writing>)  // The others are sent after it, and overtake it.
+  | duplicate(u8)                  // The network delivers an earlier message again.
+  | retry(u8)                      // The gateway posts an earlier message again.
+
+data Count { shelter: Text, people: Int }
+
+// `count` is what the volunteer wants counted.
+data Letter { incoming: Incoming, writing: Writing, count: Count }
+
+type Volunteer { phone: Text, names: List<Text>, posted: List<(Incoming, Receipt)> = [] }
+
+// Their shelter has to be counted under exactly one of its names.
+fn Volunteer.report(self, desk: Desk) -> Filed {
+  found = @names.filter_map(code => reports.current(desk.state.reports, "shelter", code))
+  expect found.size == 1
+  found[0]
+}
+
+fn Volunteer.count(self, desk: Desk) -> Count {
+  report = @report(desk).report
+  Count { shelter: report.shelter, people: totals.sum([report], "people") }
+}
+
+fn Volunteer.dated(self, edit desk: Desk, text: Str) -> Incoming {
+  desk.now += 1m
+  Incoming { via: "modem", from: @phone, text, id: "{desk.now}", sent_at: desk.now }
+}
+
+fn Volunteer.write(self, edit desk: Desk, writing: Writing) -> Letter {
+  (number, now) = (@report(desk).number, @count(desk))
+  other = if now.shelter == @names[0] { @names[1] } else { @names[0] }
+  (text, count): (Text, Count) = match writing {
+    :update(people) => ("sh {now.shelter} {people} 1", Count { ..now, people })
+    :restate => ("sh {other} {now.people} 1", Count { ..now, shelter: other })
+    :fix_people(people) => ("fix {number} people {people}", Count { ..now, people })
+    :fix_place => ("fix {number} place {other}", Count { ..now, shelter: other })
+  }
+
+  Letter { incoming: @dated(edit desk, text), writing, count }
+}
+
+// The volunteer is at one shelter throughout, so the true answer to a question is the first, except
+// that an update that they've just written isn't a resend.
+fn Volunteer.deliver(
+  edit self,
+  edit desk: Desk,
+  incoming: Incoming,
+  is_news: Bool = false,
+) -> Outcome {
+  var receipt = desk.post(incoming)
+  @posted.push((incoming, receipt))
+  for _ in 0..3 {
+    choices = desk.choices(@phone) else break
+    pick = choices.first + if is_news and choices.topic is :is_resend_of(_) { 1 } else { 0 }
+    receipt = desk.post(@dated(edit desk, "{pick}"))
+  }
+
+  expect receipt.outcome != :asked
+  receipt.outcome
+}
+
+fn Volunteer.send(edit self, edit desk: Desk, writing: Writing) {
+  (before, letter) = (@count(desk), @write(edit desk, writing))
+  outcome = @deliver(edit desk, letter.incoming, is_news: writing is :update(_))
+  expect outcome != :refused
+  is_called_resend = writing is :restate and outcome == :repeated
+  expect @count(desk) == if is_called_resend { before } else { letter.count }
+}
+
+// An old message changes the count only if it's a whole report that isn't called a resend, and was
+// sent after the one that counts.
+fn Volunteer.deliver_late(edit self, edit desk: Desk, incoming: Incoming) -> Outcome {
+  (before, as_of) = (@count(desk), @report(desk).report.stamp.sent_at)
+  outcome = @deliver(edit desk, incoming)
+  is_newer = incoming.sent_at is some(sent_at) and sent_at > as_of
+  if incoming.text.words().list() is ["sh", _, people, _] and is_newer and outcome != :repeated {
+    expect @count(desk).people == people.to_int()
+  } else {
+    expect @count(desk) == before
+  }
+
+  outcome
+}
+
+fn Volunteer.act(edit self, edit desk: Desk, event: Event) {
+  match event {
+    :send(writing) => @send(edit desk, writing)
+    :delay(writing, others) => {
+      if others.is_empty() { return @send(edit desk, writing) }
+      letter = @write(edit desk, writing)
+      for other in others.first_items(3) { @send(edit desk, other) }
+
+      outcome = @deliver_late(edit desk, letter.incoming)
+      expect (outcome == :refused) == (writing is :fix_people(_) | :fix_place)
+    }
+    :duplicate(which) => {
+      (incoming, _) = @posted[which % @posted.size]
+      _ = @deliver_late(edit desk, Incoming { ..incoming, id: "{desk.now} again" })
+    }
+    :retry(which) => {
+      (before, (incoming, receipt)) = (@count(desk), @posted[which % @posted.size])
+      expect desk.post(incoming) == receipt and @count(desk) == before
+    }
+  }
+}
+
+test "whatever the network does, two shelters' people are counted once, with the right numbers" (
+  events: List<(Bool, Event)>,
+) {
+  var desk = Desk()
+  var volunteers = [
+    Volunteer { phone: "017", names: ["B1", "B2"] },
+    Volunteer { phone: "018", names: ["B3", "B4"] },
+  ]
+  for edit volunteer in volunteers {
+    _ = volunteer.deliver(edit desk, volunteer.dated(edit desk, "sh {volunteer.names[0]} 1 1"))
+  }
+
+  for (is_second, event) in events {
+    (acting, other) = if is_second { (1, 0) } else { (0, 1) }
+    others = volunteers[other].count(desk)
+    volunteers[acting].act(edit desk, event)
+
+    counted = totals.counted(desk.state, "shelter", since: none)
+    expect volunteers[other].count(desk) == others
+    expect totals.sum(counted, "people") == volunteers[acting].count(desk).people + others.people
+    expect totals.sum(counted, "children") == 2
+  }
+}
