@@ -1,0 +1,214 @@
+// Compares the service with a plain list of reports, which follows "Questions and corrections" in
+// NOTES.md. Here phones share shelters, and may answer either way.
+import ./desks { Desk }
+import ./inbox { Receipt }
+import ./messages { Incoming, Outcome }
+import ./samples { sample_form, show }
+
+type Place = b1 | b2 | b3
+type People = Int where 0 <= it <= 2
+type Water = yes | no
+
+data Said { place: Place, people: People, water: Water? }
+
+fn Said.text(self) -> Text {
+  "{@place.name.upper_ascii()} {@people} 0 {@water?.name else "-"}"
+}
+
+fn Said.has_numbers_of(self, other: Said) -> Bool {
+  @people > 0 and @people == other.people and @water == other.water
+}
+
+// When it was sent, and then when it arrived.
+type Time = (Moment, Moment)
+
+data Kept { from: Text, number: Int, said: Said, time: Time, earlier: List<Said> = [] }
+
+// Besides the reports, it has the message's sender, their answer to any question, and how many they
+// are asked.
+type Model { kept: List<Kept> = [], from: Text = "", answer: Bool = true, questions: Int = 0 }
+
+fn Model.ask(edit self) -> Bool {
+  @questions += 1
+  @answer
+}
+
+// Returns the positions of the sender's reports, newest first.
+fn Model.own(self) -> List<Int> {
+  all = List.filled_by(@kept.size, at => Int(at))
+  all.filter(at => @kept[at].from == @from).sorted_by(at => @kept[at].time).reversed()
+}
+
+fn Model.is_last(self, at: Int) -> Bool {
+  @own().first_where(other => @kept[other].said.place == @kept[at].said.place) == at
+}
+
+fn Model.add(edit self, said: Said, time: Time, earlier: [Said] = []) -> (Outcome, Int) {
+  number = @own().size + 1
+  @kept.push(Kept { from: @from, number, said, time, earlier: copy earlier })
+  (:saved, number)
+}
+
+fn Model.change(edit self, at: Int, said: Said) {
+  edit kept = @kept[at]
+  kept.earlier.push(kept.said)
+  kept.said = said
+}
+
+fn Model.correct(edit self, at: Int, said: Said) -> (Outcome, Int) {
+  was = @kept[at].said.place
+  others = @own().filter(other => other != at and @kept[other].said.place == was)
+  if said.place != was and not others.is_empty() and @ask() {
+    for other in others {
+      @change(other, Said { ..@kept[other].said, place: said.place })
+    }
+  }
+
+  @change(at, said)
+  (:corrected, @kept[at].number)
+}
+
+fn Model.resend_or_add(edit self, at: Int, said: Said, time: Time) -> (Outcome, Int) {
+  if @ask() { (:repeated, @kept[at].number) } else { @add(said, time) }
+}
+
+// Returns none if the report is like none of the sender's.
+fn Model.repeat(edit self, said: Said, time: Time) -> (Outcome, Int)? {
+  if @own().first_where(at => @is_last(at) and @kept[at].said == said) is some(at) {
+    if @kept[at].time < time { @kept[at].time = time }
+    return (:repeated, @kept[at].number)
+  }
+
+  for at in @own() {
+    is_undone = @is_last(at) or @kept[at].said.place != said.place
+    if is_undone and @kept[at].earlier.has(said) { return @resend_or_add(at, said, time) }
+  }
+
+  at = try @own().first_where(each => @is_last(each) and @kept[each].said.has_numbers_of(said))
+  if time < @kept[at].time { return @resend_or_add(at, said, time) }
+  if not @ask() { return @add(said, time) }
+  @kept[at].time = time
+  @correct(at, said)
+}
+
+fn Model.report(edit self, said: Said, time: Time, is_late: Bool) -> (Outcome, Int) {
+  if @repeat(said, time) is some(result) { return result }
+  for at in @own() {
+    place = @kept[at].said.place
+    versions = @kept[at].earlier + [@kept[at].said]
+    is_alike = versions.any(was => was.place == said.place or was.has_numbers_of(said))
+    if is_late and place != said.place and is_alike {
+      if not @ask() { break }
+      renamed = Said { ..said, place }
+      return @repeat(renamed, time) else @add(renamed, time, earlier: [said])
+    }
+  }
+
+  @add(said, time)
+}
+
+fn Model.counted(self, since: Moment) -> List<Said> {
+  Place.all.filter_map(place => {
+    last = try @kept.filter(kept => kept.said.place == place).max_by(kept => kept.time)
+    if last.time.0 >= since { last.said } else { none }
+  })
+}
+
+data Fix { number: Bool?, place: Place?, people: People?, water: Water? }
+type Act = report(Said) | fix(Fix) | retry(u8)
+type Minutes = Int where 0 <= it <= 12
+data Step { act: Act, is_from_other: Bool, delay: Minutes?, answer: Bool }
+
+fn Fix.text(self) -> Text {
+  var text = "fix"
+  if @number is some(is_second) {
+    text += if is_second { " 2" } else { " 1" }
+  }
+
+  if @water is some(water) { text += " water {water.name}" }
+  if @place is some(place) { text += " place {place.name}" }
+  if @people is some(people) { text += " people {people}" }
+  text
+}
+
+// `focus` is the number of the report that a FIX without one is for.
+data Phone { last_sent_at: Moment = Moment.epoch(), focus: Int? = none }
+
+fn Model.fix(edit self, fix: Fix, edit phone: Phone) -> (Outcome, Int)? {
+  is_empty = fix.place is none and fix.people is none and fix.water is none
+  if fix.number is some(is_second) and not is_empty {
+    phone.focus = if is_second { 2 } else { 1 }
+  }
+
+  at = @own().first_where(each => @kept[each].number == phone.focus) else {
+    phone.focus = none
+    return none
+  }
+
+  if is_empty { return none }
+  was = @kept[at].said
+  @correct(at, Said {
+    place: fix.place else was.place,
+    people: fix.people else was.people,
+    water: fix.water else was.water,
+  })
+}
+
+fn expect_same_reports(desk: Desk, model: Model) {
+  form = sample_form()
+  expect desk.state.reports.size() == model.kept.size
+  for kept in model.kept {
+    report = desk.state.report(kept.from, kept.number)
+    expect show(form, report.values) == kept.said.text() and report.stamp.sent_at == kept.time.0
+  }
+
+  for since in [Moment.epoch(), desk.now - 5m] {
+    (found, expected) = (counted(desk.state, "shelter", since), model.counted(since))
+    expect found.map(report => show(form, report.values)) == expected.map(said => said.text())
+    expect sum(found, "people") == expected.sum(said => Int(said.people))
+    expect count_choosing(found, "water", "no") == expected.count(said => said.water == :no)
+  }
+}
+
+test "reports, corrections, late messages and retries agree with a plain list" (steps: List<Step>) {
+  var desk = Desk(), model = Model {}, phones = Map<Text, Phone>()
+  var posted = List<(Incoming, Receipt)>()
+  for id, step in steps {
+    from = if step.is_from_other { "018" } else { "017" }
+    edit phone = phones.get_or_insert(from, Phone {})
+    sent_at = desk.now - 1m * (step.delay else 0)
+    is_late = sent_at < phone.last_sent_at
+    model = Model { kept: model.kept, from, answer: step.answer }
+
+    (text, expected): (Text, (Outcome, Int)?) = match step.act {
+      :report(said) =>
+        ("sh {said.text().trim_suffix("-")}", model.report(said, (sent_at, desk.now), is_late))
+      :fix(fix) => (fix.text(), if is_late { none } else { model.fix(fix, edit phone) })
+      :retry(which) => {
+        (incoming, receipt) = posted.get(which % max(posted.size, 1)) else continue
+        expect desk.post(incoming) == receipt
+        expect_same_reports(desk, model)
+        continue
+      }
+    }
+
+    incoming = Incoming { via: "modem", from, text, id: "{id}", sent_at }
+    var receipt = desk.post(incoming)
+    posted.push((incoming, receipt))
+    if not is_late { phone.last_sent_at = sent_at }
+    for _ in 0..model.questions {
+      expect receipt.outcome == :asked
+      choices = desk.choices(from) else panic("the question has no choices")
+      pick = choices.first + if step.answer { 0 } else { 1 }
+      receipt = desk.post(Incoming { via: "modem", from, text: "{pick}" })
+      phone.last_sent_at = desk.now
+    }
+
+    expect receipt.outcome == (expected?.0 else :refused) and receipt.report == expected?.1
+    if expected is some((_, number)) {
+      phone.focus = if is_late and model.questions == 0 { none } else { number }
+    }
+
+    expect_same_reports(desk, model)
+  }
+}
