@@ -14,6 +14,17 @@ pub spec fn beats<T>(a: Candidate<T>, b: Candidate<T>) -> Bool {
   if a.typos != b.typos { a.typos < b.typos } else { b.is_broken and not a.is_broken }
 }
 
+pub spec fn is_unbeaten<T>(candidate: Candidate<T>, all: [Candidate<T>]) -> Bool {
+  every other in all { not beats(other, candidate) }
+}
+
+// Whether two different readings are equally good, and none is better.
+pub spec fn has_tie<T: Equal>(all: [Candidate<T>]) -> Bool {
+  any a in all, b in all {
+    a.meaning != b.meaning and is_unbeaten(a, all) and is_unbeaten(b, all)
+  }
+}
+
 // Returns each meaning that no reading beats, once.
 pub fn best<T: Equal + Copy + Owned>(candidates: [Candidate<T>]) -> List<T> {
   claim every candidate in candidates {

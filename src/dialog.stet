@@ -2,6 +2,7 @@
 import ./choosing { Candidate }
 import ./conversations { Choices, Conversation, Draft, Focus, Intent, Topic }
 import ./forms { Form, Problem }
+import ./messages { Incoming }
 import ./readings { Unreadable }
 import ./repeats
 import ./reports { Filed, Report, Stamp }
@@ -30,10 +31,27 @@ pub data Save {
 // One message, and all that its meaning depends on.
 pub data Turn {
   state: read State,
-  from: Str,
-  conversation: read Conversation,
+  from: Text,
+  conversation: Conversation,
   stamp: Stamp,
-  words: [Word],
+  words: List<Word>,
+}
+
+pub fn Turn.new(state: State, incoming: Incoming, now: Moment) -> Turn {
+  conversation = state.conversations.get(incoming.from) else Conversation {}
+  sent_at = time_sent(incoming, conversation, now)
+  stamp = Stamp { sent_at, message: state.messages.size() + 1 }
+  Turn { state, from: incoming.from, conversation, stamp, words: words.split(incoming.text) }
+}
+
+// A time in the future would keep every later report from counting, so it's taken as now. Without a
+// time, a message is never late, even if the clock has been set back.
+fn time_sent(incoming: Incoming, conversation: Conversation, now: Moment) -> Moment {
+  if incoming.sent_at is some(given) {
+    min(given, now)
+  } else {
+    max(now, conversation.last_sent_at else now)
+  }
 }
 
 // Whether a later message from the same phone has overtaken this one.
@@ -42,81 +60,86 @@ pub fn Turn.is_late(self) -> Bool {
 }
 
 pub fn Turn.decide(self) -> Decision {
-  if @is_late() { return @decide_late() }
+  claim if @candidates() returns found and choosing.has_tie(found) { result is :choose(_) }
 
-  if @conversation.focus is :choices(choices) {
-    if @is_resent() { return :choose(choices) }
-    if @picked(choices) is some(draft) { return @settle(draft) }
+  if @conversation.focus is :choices(choices) and @is_resent() and not @is_late() {
+    return :choose(choices)
   }
 
-  if @words.first() is some(first) and forms.is_fix_word(first.text) {
-    return @correct(@words[1..])
+  candidates = @candidates() catch Unreadable(why) {
+    return if @fix() is some(fix) { :bad_correction(fix.focus) } else { :unreadable(why) }
   }
 
-  // One message can be both a report and an answer, if a keyword is also a label or a name.
-  // A search that gave up may have missed a rival, so the other kind of reading can't go ahead.
+  if not candidates.is_empty() { return @weigh(candidates) }
+  if @is_late() { return :late(@conversation.focus) }
+  fix = @fix() else return @follow_up() else :unknown_keyword
+  if fix.focus is :choices(choices) { :choose(choices) } else { :bad_correction(fix.focus) }
+}
+
+// Returns every reading of the message, as a report, an answer or a correction.
+pub fn Turn.candidates(self) -> List<Candidate<Draft>> {
+  // Being readable as a report hides no answer, nor the other way round.
+  claim if succeeds
+      and not @is_late()
+      and @fix() is none
+      and @as_report() returns as_report
+      and @as_answer() returns answers {
+    identical(result, as_report + answers)
+  }
+
+  // A late report can still take its place in time. A late correction or answer was about something
+  // that may have changed since.
+  if @is_late() { return @as_report() }
+  if @fix() is some(fix) { return @as_correction(fix) }
+
+  // One message can be both a report and an answer, if a keyword is also a label or a name. A
+  // search that gave up may have missed a rival, so the other kind of reading can't go ahead.
   answers = @as_answer() catch Unreadable(why) {
-    if why is :too_many_readings { return :unreadable(why) }
+    if why is :too_many_readings { fail why }
     []
   }
 
   as_report = @as_report() catch Unreadable(why) {
-    if why is :too_many_readings or answers.is_empty() { return :unreadable(why) }
+    if why is :too_many_readings or answers.is_empty() { fail why }
     []
   }
 
-  candidates = as_report + answers
-  if candidates.is_empty() { return @reply_again() else :unknown_keyword }
-  @weigh(candidates)
+  as_report + answers
 }
 
-// A late report can still take its place in time. A late correction or answer was about something
-// that may have changed since.
-fn Turn.decide_late(self) -> Decision {
-  candidates = @as_report() catch Unreadable(why) { return :unreadable(why) }
-  if candidates.is_empty() { :late(@conversation.focus) } else { @weigh(candidates) }
-}
+// What a FIX is meant to correct, and its labeled values.
+data Fix { focus: Focus, changes: [Word] }
 
-// Reads what follows FIX: the report's number, unless it's the one in focus, and labeled values.
-fn Turn.correct(self, words: [Word]) -> Decision {
-  (focus, changes) = if words.size > 1 and words[0].number() is some(number) {
-    (Focus.report(number), words[1..])
+// Reads what follows FIX: the report's number, unless it's the one in focus, and the changes.
+fn Turn.fix(self) -> Fix? {
+  if not forms.is_fix_word((try @words.first()).text) { return none }
+  fix = if @words.size > 2 and @words[1].number() is some(number) {
+    Fix { focus: :report(number), changes: @words[2..] }
   } else {
-    (@conversation.focus, words)
+    Fix { focus: @conversation.focus, changes: @words[1..] }
   }
 
-  draft = match focus {
-    :nothing => return :bad_correction(:nothing)
-    :choices(choices) => return :choose(choices)
+  is_unknown = fix.focus is :report(number) and not @state.reports.has((@from, number))
+  if is_unknown { Fix { ..fix, focus: :nothing } } else { fix }
+}
+
+fn Turn.as_correction(self, fix: Fix) -> List<Candidate<Draft>> {
+  if fix.changes.is_empty() { return [] }
+  draft = match fix.focus {
+    :nothing | :choices(_) => return []
     :draft(open) => open
     :report(number) => {
-      saved = @state.reports.get((@from, number)) else return :bad_correction(:nothing)
-      Draft {
-        form: saved.form,
-        values: saved.values,
-        stamp: saved.stamp,
-        intent: :correction(number),
-      }
+      Report { form, values, stamp, .. } = @state.report(@from, number)
+      Draft { form, values, stamp, intent: :correction(number) }
     }
   }
 
-  if changes.is_empty() { return :bad_correction(focus) }
-  candidates = @fill(draft, changes, unlabeled: []) catch Unreadable(_) {
-    return :bad_correction(focus)
-  }
-
-  @weigh(candidates)
+  @fill(draft, fix.changes, unlabeled: [])
 }
 
 // Goes ahead only if one reading is better than all the others.
 fn Turn.weigh(self, candidates: [Candidate<Draft>]) -> Decision {
-  // If two different readings are both unbeaten, the volunteer is asked.
-  claim every a in candidates, b in candidates {
-    if a.meaning != b.meaning
-        and candidates.all(other => not choosing.beats(other, a) and not choosing.beats(other, b)) {
-      result is :choose(_)
-    }
-  }
+  claim if choosing.has_tie(candidates) { result is :choose(_) }
 
   best = choosing.best(candidates)
   if words.has_doubtful_number(@words) { return @offer(:doubtful_number, best) }
@@ -152,13 +175,18 @@ pub fn Turn.focus_after(self, decision: Decision) -> Focus {
   }
 }
 
-// Repeats the open question, or the confirmation of an answer that has been resent.
-fn Turn.reply_again(self) -> Decision? {
+// For a message that has no readings. It may pick a choice, and otherwise gets the open question
+// again, or the confirmation of an answer that has been resent.
+fn Turn.follow_up(self) -> Decision? {
   match @conversation.focus {
     :nothing => none
     :report(number) => if @is_resent() { @repeat(number) } else { none }
     :draft(draft) => @settle(draft)
-    :choices(choices) => :choose(choices)
+    :choices(choices) => if @picked(choices) is some(draft) {
+      @settle(draft)
+    } else {
+      :choose(choices)
+    }
   }
 }
 

@@ -1,12 +1,12 @@
 // Takes in one message: keeps it, carries out what it means, and words the reply.
 import json { Json }
+import ./choosing
 import ./conversations { Conversation }
 import ./dialog { Decision, Turn }
 import ./fitting { Limit }
 import ./language
 import ./messages { Incoming, Message, Outcome }
 import ./replies { Notice, Writer }
-import ./reports { Stamp }
 import ./state { State }
 import ./words
 
@@ -31,7 +31,13 @@ pub fn receive(edit state: State, incoming: Incoming, now: Moment, limit: Limit)
     }
   }
 
-  conversation = state.conversations.get(incoming.from) else Conversation {}
+  // A message with two equally good readings saves neither.
+  claim if Turn(old state, incoming, now).candidates() returns found and choosing.has_tie(found) {
+    identical(state.reports, old state.reports)
+  }
+
+  turn = Turn(state, incoming, now)
+  conversation = turn.conversation
   spoken = language.of(incoming.text) else conversation.language
   if messages.find_posted(state.messages, incoming) is some((number, posted)) {
     // The limit may have been lowered since.
@@ -39,15 +45,12 @@ pub fn receive(edit state: State, incoming: Incoming, now: Moment, limit: Limit)
     return Receipt { message: number, outcome: posted.outcome, report: posted.report, reply }
   }
 
-  number = state.messages.size() + 1
-  stamp = Stamp { sent_at: time_sent(incoming, conversation, now), message: number }
-  said = words.split(incoming.text)
-  turn = Turn { state, from: incoming.from, conversation, stamp, words: said }
+  (number, sent_at) = (turn.stamp.message, turn.stamp.sent_at)
   decision = turn.decide()
   var next = Conversation {
     focus: turn.focus_after(decision),
-    last_words: if decision is :late(_) { conversation.last_words } else { words.join(said) },
-    last_sent_at: if turn.is_late() { conversation.last_sent_at } else { stamp.sent_at },
+    last_words: if decision is :late(_) { conversation.last_words } else { words.join(turn.words) },
+    last_sent_at: if turn.is_late() { conversation.last_sent_at } else { sent_at },
     language: spoken,
   }
 
@@ -72,16 +75,6 @@ pub fn receive(edit state: State, incoming: Incoming, now: Moment, limit: Limit)
 
   state.messages.insert(number, Message { incoming, received_at: now, outcome, report, reply })
   Receipt { message: number, outcome, report, reply }
-}
-
-// A time in the future would keep every later report from counting, so it's taken as now. Without a
-// time, a message is never late, even if the clock has been set back.
-fn time_sent(incoming: Incoming, conversation: Conversation, now: Moment) -> Moment {
-  if incoming.sent_at is some(given) {
-    min(given, now)
-  } else {
-    max(now, conversation.last_sent_at else now)
-  }
 }
 
 fn outcome_of(decision: Decision) -> Outcome {

@@ -2,9 +2,11 @@
 import sim
 import ./desks { Desk }
 import ./forms { Field }
+import ./plain_reader
+import ./samples { confusing_form, confusing_phrases, confusing_shelters, show }
 import ./shelters { Shelter }
 import ./totals
-import ./values { Value }
+import ./values { Value, Values }
 
 test "a report is saved and read back" {
   var desk = Desk()
@@ -506,4 +508,69 @@ test "an answer with too many readings isn't taken for a report" {
   for n in 1..=50 { desk.state.shelters.put("S{n}", Shelter("S{n}", "Sh", [])) }
   _ = desk.send("many")
   expect desk.send(text).starts_with("Not saved: unclear") and desk.counted() == ""
+}
+
+// Returns the readings that no other beats, by the rule in NOTES.md and the limits of
+// `confusing_form`. Each is `given` with what the text adds.
+fn best_readings(desk: Desk, given: Values, text: Str, unlabeled: [Text]) -> Set<Text> {
+  form = desk.state.form("shelter")
+  all = plain_reader.read(form, desk.state.shelters, words.split(text), unlabeled)
+  ranked = all.map(((added, typos)) => {
+    var filled = copy given
+    for name, value in added { filled[name] = value }
+    (people, children) =
+      (amount_of(filled, "people") else 5000, amount_of(filled, "children") else 0)
+    ((typos, people > 5000 or children > min(people, 1000)), show(form, filled))
+  })
+
+  best = ranked.map(each => each.0).min()
+  Set.of(ranked.filter(each => each.0 == best).map(each => each.1))
+}
+
+fn amount_of(given: Values, name: Str) -> Int? {
+  if given.get(name) is some(:number(amount)) { amount } else { none }
+}
+
+// Returns what the service has taken the last message to mean.
+fn understood(desk: Desk, receipt: Receipt) -> Set<Text> {
+  if receipt.outcome == :refused { return Set() }
+  meanings: List<Values> = match desk.state.conversations.get("017")?.focus else :nothing {
+    :nothing => []
+    :report(number) => [desk.state.report("017", number).values]
+    :draft(draft) => [draft.values]
+    :choices(choices) => choices.drafts.map(draft => draft.values)
+  }
+
+  Set.of(meanings.map(each => show(desk.state.form("shelter"), each)))
+}
+
+test "a report or a correction is saved only with its one best reading, and a tie offers them all" {
+  set_time_limit(120s)
+  var start = Desk { state: State { shelters: confusing_shelters() }, limit: 1000 }
+  form = confusing_form(each(0..4))
+  start.state.forms.put("shelter", form)
+  is_correction = each(false, true)
+  if is_correction { expect start.send("sh at r p 2 c 1 w yes").starts_with("OK") }
+  (opening, given, unlabeled): (Text, Values, List<Text>) = if is_correction {
+    ("fix 1", start.state.report("017", 1).values, [])
+  } else {
+    ("sh", Values(), form.fields.map(field => "{field.name}"))
+  }
+
+  var ties = 0, saves = 0
+  for first in confusing_phrases {
+    for second in confusing_phrases {
+      var desk = copy start
+      expected = best_readings(desk, given, first + second, unlabeled)
+      receipt = desk.post(Incoming { via: "modem", from: "017", text: opening + first + second })
+      expect understood(desk, receipt) == expected
+      if receipt.report is not none { saves += 1 }
+      if expected.size > 1 {
+        expect receipt.outcome == :asked
+        ties += 1
+      }
+    }
+  }
+
+  expect ties > 0 and saves > 0
 }

@@ -1,7 +1,8 @@
 import sim
 import ./plain_reader
 import ./samples {
-  confusing_form, confusing_pieces, confusing_shelters, sample_form, sample_shelters, show,
+  confusing_form, confusing_phrases, confusing_pieces, confusing_shelters, sample_form,
+  sample_shelters, show,
 }
 
 fn read_as(form: Form, text: Str) -> Text {
@@ -112,12 +113,6 @@ test "every short message has just the readings that the plain reader finds" {
   }
 }
 
-// These are whole fields, so that most of the longer messages can be read.
-const phrases: List<Text> = [
-  " rakpur", " rampur 2", " rampur c", " at rajpur", " p1", " c", " 1", " 2", " 1,200", ",200",
-  " p 2", " c 1", " c 1,200", " w 1", " w c", " yes",
-]
-
 type Phrases = List<u8> where it.size <= 4
 
 test "a report, an answer or a correction has just the readings that the plain reader finds" (
@@ -125,7 +120,7 @@ test "a report, an answer or a correction has just the readings that the plain r
   drawn: Phrases,
 ) {
   (form, shelters) = (confusing_form(shift), confusing_shelters())
-  text = drawn.map(at => phrases[at % phrases.size]).join("")
+  text = drawn.map(at => confusing_phrases[at % confusing_phrases.size]).join("")
   order = form.fields.map(field => "{field.name}")
   expect_plain_readings(form, shelters, text, order)
   expect_plain_readings(form, shelters, text, order[..1])
