@@ -44,8 +44,32 @@ pub fn Check.text(self) -> Text {
   })
 }
 
+spec fn is_left_out(term: Term, values: Values) -> Bool {
+  term is :field(name) and values.get(name) is not some(:number(_))
+}
+
+spec fn given_total(terms: [Term], values: Values) -> Int {
+  terms.sum(term => match term {
+    :constant(amount) => Int(amount)
+    :field(name) => if values.get(name) is some(:number(amount)) { Int(amount) } else { 0 }
+  })
+}
+
+// The two sums compare as the check says, or a field that's left out could make up the difference.
+pub spec fn Check.passes(self, values: Values) -> Bool {
+  (left, right) = (given_total(@left, values), given_total(@right, values))
+  left == right
+    or if left < right {
+      @comparison == :at_most or @left.any(term => is_left_out(term, values))
+    } else {
+      @comparison == :at_least or @right.any(term => is_left_out(term, values))
+    }
+}
+
 // A field that's left out could be any amount, so a check is broken only if none would mend it.
 pub fn Check.is_broken_by(self, values: Values) -> Bool {
+  claim result == not @passes(values)
+
   match @comparison {
     :at_most => surely_exceeds(@left, @right, values)
     :at_least => surely_exceeds(@right, @left, values)

@@ -59,7 +59,15 @@ pub fn Turn.is_late(self) -> Bool {
   @conversation.last_sent_at is some(last) and @stamp.sent_at < last
 }
 
+pub spec fn Turn.is_sound(self, decision: Decision) -> Bool {
+  if decision is :save(save) {
+    @state.may_save(@from, save.number, save.report)
+      and every (number, report) in save.moved { @state.may_save(@from, number, report) }
+  }
+}
+
 pub fn Turn.decide(self) -> Decision {
+  claim @is_sound(result)
   claim if @candidates() returns found and choosing.has_tie(found) { result is :choose(_) }
 
   if @conversation.focus is :choices(choices) and @is_resent() and not @is_late() {
@@ -227,13 +235,15 @@ fn Turn.fill(self, draft: Draft, words: [Word], unlabeled: [Text]) -> List<Candi
 // Saves a draft whose meaning is clear, unless something is wrong with it.
 fn Turn.settle(self, draft: Draft) -> Decision {
   claim if result is :save(_) {
-    @state.forms.row(draft.form) is some(form) and form.accepts(draft.values)
+    @state.forms.row(draft.form) is some(form) and form.accepts(form.own_values(draft.values))
   }
 
-  form = @state.form(draft.form)
-  if form.problem(draft.values) is some(problem) { return :mend(draft, problem) }
+  claim @is_sound(result)
 
+  form = @state.form(draft.form)
   kept = form.own_values(draft.values)
+  if form.problem(kept) is some(problem) { return :mend(draft, problem) }
+
   shelter = values.shelter_in(kept) else panic("every form requires a shelter")
   report = Report { form: draft.form, shelter, values: kept, stamp: draft.stamp }
   match draft.intent {
@@ -264,6 +274,8 @@ fn Turn.left_behind(self, number: Int, new_shelter: Str) -> List<Filed> {
 }
 
 fn Turn.amend(self, number: Int, report: Report, along: [Filed]) -> Decision {
+  require @state.report(@from, number).form == report.form
+
   corrected = @state.report(@from, number).corrected(report.shelter, report.values)
   moved = along.map(
     filed => (
@@ -320,7 +332,9 @@ fn Turn.ask(self, topic: Topic, draft: Draft, yes: Intent, no: Intent) -> Decisi
 }
 
 fn Turn.add(self, report: Report) -> Decision {
-  :save(Save { kind: :new, number: @state.reports.count_under(@from) + 1, report })
+  number = @state.reports.count_under(@from) + 1
+  if @state.reports.has((@from, number)) { panic("a phone's reports are numbered without gaps") }
+  :save(Save { kind: :new, number, report })
 }
 
 // Confirms a report again, as it stands.

@@ -54,6 +54,10 @@ pub type Form {
   pub readonly fields: List<Field>,  // in the order that they're written without labels
   pub readonly checks: List<Check>,
 }
+  // allow(slow-guard): A form has 20 fields at most.
+  claim every i in 0..@fields.size, j in 0..i {
+    @fields[i].kind != :shelter or @fields[j].kind != :shelter
+  }
 
 pub Form is store.Row
 
@@ -175,8 +179,11 @@ pub fn Form.field(self, name: Str) -> read Field? {
 pub type Problem = not_allowed(Text) | broken(Check) | missing(Text)
 
 pub spec fn Form.accepts(self, values: Values) -> Bool {
-  @checks.all(check => not check.is_broken_by(values)) and @fields.all(field => {
-    if values.get(field.name) is some(value) { field.allows(value) } else { not field.is_required }
+  @checks.all(check => check.passes(values)) and @fields.all(field => match values.get(field.name) {
+    none => not field.is_required
+    some(:shelter(_)) => field.kind == :shelter
+    some(:number(n)) => field.kind == :number and (field.min else 0) <= n <= (field.max else 99_999)
+    some(:option(name)) => any option in field.options { option.name == name }
   })
 }
 

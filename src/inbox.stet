@@ -36,6 +36,13 @@ pub fn receive(edit state: State, incoming: Incoming, now: Moment, limit: Limit)
     identical(state.reports, old state.reports)
   }
 
+  claim identical(state.forms, old state.forms)
+  claim every phone: Text, number: Int {
+    identical(state.reports.row((phone, number)), (old state).reports.row((phone, number)))
+      or (state.reports.row((phone, number)) is some(report)
+        and (old state).may_save(phone, number, report))
+  }
+
   turn = Turn(state, incoming, now)
   conversation = turn.conversation
   spoken = language.of(incoming.text) else conversation.language

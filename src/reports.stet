@@ -15,6 +15,20 @@ pub data Report {
   earlier: List<Values> = [],  // what it said before each correction, to recognize a late resend
 }
 
+pub spec fn Report.names_its_shelter(self) -> Bool {
+  (any _, value in @values { value is :shelter(_) }) and every _, value in @values {
+    if value is :shelter(code) { code == @shelter }
+  }
+}
+
+// Whether its values name the shelter that it's counted for, and no other.
+pub fn Report.is_well_filed(self) -> Bool {
+  claim result == @names_its_shelter()
+
+  @values.any((_, value) => value is :shelter(_))
+    and not @values.any((_, value) => value is :shelter(code) and code != @shelter)
+}
+
 // A report is saved whole at each correction, so it can't grow forever.
 const most_remembered = 100
 
@@ -67,6 +81,12 @@ pub fn has_any(reports: Reports, form: Str) -> Bool {
 
 // Returns one phone's reports on a form, from the last that was sent to the first.
 pub fn sent_by(reports: Reports, from: Str, form: Str) -> List<Filed> {
+  claim every filed in result {
+    filed.report.form == form
+      and reports.row((from, filed.number)) is some(saved)
+      and identical(saved, filed.report)
+  }
+
   var own = List<Filed>()
   for row in reports.all().under(from) {
     if row.value().form == form {

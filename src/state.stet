@@ -6,6 +6,7 @@ import ./forms { Form, Forms }
 import ./messages { Messages }
 import ./reports { Report, Reports }
 import ./shelters { Shelter, Shelters }
+import ./values
 
 pub type State {
   pub forms: Forms = store.Table(),
@@ -31,6 +32,18 @@ pub fn State.report(self, from: Str, number: Int) -> Report {
   @reports.get((from, number)) else panic("a report is never removed")
 }
 
+// What the rules below ask of a report that takes this key.
+pub spec fn State.may_save(self, from: Str, number: Int, now: Report) -> Bool {
+  is_accepted = @forms.row(now.form) is some(form) and form.accepts(now.values)
+  if @reports.row((from, number)) is some(was) {
+    was.form == now.form
+      and (is_accepted or values.agree_but_for_shelter(was.values, now.values))
+      and (now.names_its_shelter() or not was.names_its_shelter())
+  } else {
+    is_accepted and now.names_its_shelter()
+  }
+}
+
 pub State is saved_state.Stored {
   fn rules(before: State, after: State, edit tx: Tx) {
     // A new table won't compile until it's listed here.
@@ -48,5 +61,35 @@ pub State is saved_state.Stored {
       forms_stay and shelters_stay and reports_stay,
     )
     proved require kept_rows
+
+    only_sound = reports.all_changes(before.reports, (_, was, now) => {
+      now is none or (now is some(report) and is_sound(forms, was, report))
+    })
+
+    kept_sound = tx.keeps_rule("a report is saved only if its form accepts it", only_sound)
+    proved require kept_sound
+
+    well_filed = reports.all_changes(before.reports, (_, was, now) => {
+      now?.is_well_filed() != false or was?.is_well_filed() == false
+    })
+
+    kept_filing = tx.keeps_rule("a report is filed under the shelter that it names", well_filed)
+    proved require kept_filing
+
+    // The totals only look at the listed shelters.
+    is_listed =
+      reports.all_new_values(before.reports, report => report.shelter, code => shelters.has(code))
+    tx.guard_rule("a report is for a listed shelter", is_listed)
   }
+}
+
+// A form may have become stricter since a report was saved. That report can still be resent, or
+// moved along with another.
+fn is_sound(forms: Forms, was: Report?, now: Report) -> Bool {
+  if was is some(before) {
+    if before.form != now.form { return false }
+    if values.differ_only_in_shelter(before.values, now.values) { return true }
+  }
+
+  forms.get(now.form) is some(form) and form.problem(now.values) is none
 }

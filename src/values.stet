@@ -16,10 +16,33 @@ pub fn shelter_in(values: Values) -> Text? {
 }
 
 pub fn with_shelter(values: Values, code: Str) -> Values {
+  claim every name: Text {
+    if values.get(name) is some(:shelter(_)) {
+      result.get(name) is some(:shelter(now)) and now == code
+    } else {
+      result.get(name) == values.get(name)
+    }
+  }
+
   var changed = Values()
   for name, value in values {
     changed[name] = if value is :shelter(_) { :shelter(code) } else { value }
   }
 
   changed
+}
+
+pub spec fn agree_but_for_shelter(a: Values, b: Values) -> Bool {
+  every name: Text {
+    a.get(name) == b.get(name)
+      or (a.get(name) is some(:shelter(_)) and b.get(name) is some(:shelter(_)))
+  }
+}
+
+pub fn differ_only_in_shelter(a: Values, b: Values) -> Bool {
+  claim result == agree_but_for_shelter(a, b)
+
+  b.all((name, _) => a.has(name)) and a.all((name, value) => {
+    b.get(name) == value or (value is :shelter(_) and b.get(name) is some(:shelter(_)))
+  })
 }
