@@ -24,6 +24,13 @@ pub fn receive(edit state: State, incoming: Incoming, now: Moment, limit: Limit)
   // A message that's asked about or refused changes no report.
   claim if result.outcome is :asked | :refused { identical(state.reports, old state.reports) }
 
+  // Nor does a retry, and any other message is the next in the log.
+  claim if (old state).messages.has(result.message) {
+    identical(state, old state)
+  } else {
+    result.message == (old state).messages.size() + 1
+  }
+
   // No message changes another phone's report.
   claim every phone: Text, number: Int {
     if phone != incoming.from {

@@ -4,7 +4,7 @@ import server/store
 import ./conversations { Conversations }
 import ./forms { Form, Forms }
 import ./messages { Messages }
-import ./reports { Report, Reports }
+import ./reports { Report, Reports, has_any }
 import ./shelters { Shelter, Shelters }
 import ./values
 
@@ -75,6 +75,26 @@ pub State is saved_state.Stored {
 
     kept_filing = tx.keeps_rule("a report is filed under the shelter that it names", well_filed)
     proved require kept_filing
+
+    next = before.messages.size() + 1
+    by_sender = reports.all_changes(before.reports, ((from, _), _, _) => {
+      not before.messages.has(next)
+        and messages.get(next) is some(new)
+        and new.incoming.from == from
+    })
+
+    kept_sender = tx.keeps_rule("a report changes only by a new message from its phone", by_sender)
+    proved require kept_sender
+
+    // Otherwise a correction would drop the fields that its form had lost.
+    fields_stay = forms.all_changes(before.forms, (keyword, was, now) => {
+      was is none
+        or not has_any(before.reports, keyword)
+        or (was is some(earlier) and now?.can_replace(earlier) == true)
+    })
+
+    kept_fields = tx.keeps_rule("a form that has reports keeps its fields", fields_stay)
+    proved require kept_fields
 
     // The totals only look at the listed shelters.
     is_listed =

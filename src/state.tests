@@ -1,5 +1,6 @@
 // These tests break each rule in `State.rules` on purpose. The routes never do, so nothing else
 // would notice if a rule were weakened.
+import ./forms { Field }
 import ./messages { Incoming, Message }
 import ./reports { Report, Stamp }
 import ./samples { sample_form, sample_shelters }
@@ -77,4 +78,28 @@ test "a report is filed under the shelter that it names, which is listed" {
   var for_two = report("B1", 100, 10)
   for_two.values["site"] = :shelter("B2")
   expect not can_save(number, for_two)
+}
+
+test "a report changes only by a new message from its phone" {
+  number = each(1, 2)
+  expect not is_allowed(state => state.reports.put(("017", number), report("B1", 50, 5)))
+  expect not is_allowed(state => {
+    state.messages.insert(2, message("report"))
+    state.reports.put(("018", number), report("B1", 50, 5))
+  })
+}
+
+fn can_redefine(fields: [Field]) -> Bool {
+  is_allowed(state => state.forms.put("shelter", forms.define("shelter", [], fields, [])))
+}
+
+test "a form that has reports keeps its fields" {
+  fields = sample_form().fields
+  extra = Field { name: "cattle", kind: :number }
+  expect can_redefine(fields + [extra])
+  expect not can_redefine(fields[..3])
+  expect not can_redefine(fields[..3] + [Field { ..extra, name: "water" }])
+  expect not can_redefine(
+    fields[..3] + [Field { ..fields[3], options: copy fields[3].options[..1] }]
+  )
 }
