@@ -7,7 +7,7 @@ import ./forms { Form }
 import ./pages { PageQuery }
 import ./reports { Filed }
 import ./state { database, State }
-import ./totals
+import ./totals { Totals }
 import ./words
 
 pub fn add_routes(edit router: http.Router<Text>) {
@@ -23,30 +23,10 @@ fn find_form(state: State, keyword: Str) -> (Text, Form) {
 // `since` leaves out an earlier storm's reports.
 data Period is http.Query { since: Moment? }
 
-data Totals is Json {
-  shelters: Int,
-  shelters_reporting: Int,
-  numbers: Map<Text, Int>,
-  choices: Map<Text, Map<Text, Int>>,  // how many shelters chose each option
-}
-
 fn show_totals(_: Staff<Text>, request: Request, keyword: Str, period: Period) -> Totals {
   database.read(request, state => {
     (key, form) = find_form(state, keyword)
-    counted = totals.counted(state, key, period.since)
-    var numbers = Map<Text, Int>(), choices = Map<Text, Map<Text, Int>>()
-    for field in form.fields {
-      match field.kind {
-        :shelter => {}
-        :number => numbers[field.name] = totals.sum(counted, field.name)
-        :choice => choices[field.name] = Map.of(
-          field.options,
-          option => ("{option.name}", totals.count_choosing(counted, field.name, option.name)),
-        )
-      }
-    }
-
-    Totals { shelters: state.shelters.size(), shelters_reporting: counted.size, numbers, choices }
+    totals.add_up(state, key, form, period.since)
   })
 }
 

@@ -51,20 +51,32 @@ pub type Reports = store.Table<(Text, Int), Report, store.InMemory, ReportIndexe
 
 pub data Filed { from: Text, number: Int, report: Report }
 
+pub spec fn is_later(a: Stamp, b: Stamp) -> Bool {
+  a.sent_at > b.sent_at or (a.sent_at == b.sent_at and a.message > b.message)
+}
+
+pub spec fn is_in_period(report: Report, since: Moment?) -> Bool {
+  if since is some(start) { start <= report.stamp.sent_at }
+}
+
 // Returns the one report that counts for a shelter, which is the last that was sent. If even that
 // was sent before `since`, none counts.
 pub fn current(reports: Reports, form: Str, shelter: Str, since: Moment? = none) -> Filed? {
   claim if result is some(filed) {
-    filed.report.form == form and filed.report.shelter == shelter
+    filed.report.form == form
+      and filed.report.shelter == shelter
+      and reports.row((filed.from, filed.number)) is some(saved)
+      and identical(saved, filed.report)
+      and is_in_period(filed.report, since)
   }
 
   // No report for the shelter was sent later, and none is overlooked.
   claim every key: (Text, Int) {
     if reports.row(key) is some(other) and other.form == form and other.shelter == shelter {
       if result is some(filed) {
-        other.stamp.sent_at <= filed.report.stamp.sent_at
+        not is_later(other.stamp, filed.report.stamp)
       } else {
-        since is some(start) and other.stamp.sent_at < start
+        not is_in_period(other, since)
       }
     }
   }
