@@ -1,4 +1,6 @@
 // Decides what a message means, and what to do about it. Nothing here changes the State.
+part promises
+
 import ./choosing { Candidate }
 import ./conversations { Choices, Conversation, Draft, Focus, Intent, Topic }
 import ./forms { Form, Problem }
@@ -59,16 +61,12 @@ pub fn Turn.is_late(self) -> Bool {
   @conversation.last_sent_at is some(last) and @stamp.sent_at < last
 }
 
-pub spec fn Turn.is_sound(self, decision: Decision) -> Bool {
-  if decision is :save(save) {
-    @state.may_save(@from, save.number, save.report)
-      and every (number, report) in save.moved { @state.may_save(@from, number, report) }
-  }
-}
-
 pub fn Turn.decide(self) -> Decision {
   claim @is_sound(result)
   claim if @candidates() returns found and choosing.has_tie(found) { result is :choose(_) }
+  claim every draft: Draft {
+    if @clearly_means(draft) and @is_valid(draft) { @carries_out(draft, result) }
+  }
 
   if @conversation.focus is :choices(choices) and @is_resent() and not @is_late() {
     return :choose(choices)
@@ -239,6 +237,7 @@ fn Turn.settle(self, draft: Draft) -> Decision {
   }
 
   claim @is_sound(result)
+  claim if @is_valid(draft) { @carries_out(draft, result) }
 
   form = @state.form(draft.form)
   kept = form.own_values(draft.values)
@@ -246,6 +245,7 @@ fn Turn.settle(self, draft: Draft) -> Decision {
 
   shelter = values.shelter_in(kept) else panic("every form requires a shelter")
   report = Report { form: draft.form, shelter, values: kept, stamp: draft.stamp }
+  prove @is_acceptable(report) by { form.names_one_shelter(kept, shelter) }
   match draft.intent {
     :report => @file(draft, report)
     // What was written is remembered, so that another copy of it is known for a resend.
@@ -267,6 +267,8 @@ fn Turn.settle(self, draft: Draft) -> Decision {
 
 // Returns the sender's other reports for the shelter that this one would leave.
 fn Turn.left_behind(self, number: Int, new_shelter: Str) -> List<Filed> {
+  claim @are_others(number, result)
+
   saved = @state.report(@from, number)
   if saved.shelter == new_shelter { return [] }
   own = reports.sent_by(@state.reports, @from, saved.form)
@@ -275,6 +277,13 @@ fn Turn.left_behind(self, number: Int, new_shelter: Str) -> List<Filed> {
 
 fn Turn.amend(self, number: Int, report: Report, along: [Filed]) -> Decision {
   require @state.report(@from, number).form == report.form
+  proved require @is_acceptable(report) and @are_others(number, along)
+
+  claim @is_sound(result)
+  claim result is :save(save)
+    and save.number == number
+    and save.report.form == report.form
+    and identical(save.report.values, report.values)
 
   corrected = @state.report(@from, number).corrected(report.shelter, report.values)
   moved = along.map(
@@ -296,6 +305,13 @@ fn Turn.amend(self, number: Int, report: Report, along: [Filed]) -> Decision {
 
 // Saves a report, but asks first if that could count the same people twice or undo a correction.
 fn Turn.file(self, draft: Draft, report: Report) -> Decision {
+  claim if @is_acceptable(report) { @is_sound(result) }
+  claim if result is :save(save) {
+    save.report.form == report.form and save.report.values == report.values
+  } else {
+    result is :choose(_) and @has_reported_on(report.form)
+  }
+
   own = reports.sent_by(@state.reports, @from, report.form)
   match repeats.likeness(report, own) {
     none => {

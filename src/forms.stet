@@ -178,6 +178,10 @@ pub fn Form.field(self, name: Str) -> read Field? {
 // Why a report can't be saved yet. A field is given by its name.
 pub type Problem = not_allowed(Text) | broken(Check) | missing(Text)
 
+pub spec fn Form.has_field(self, name: Str) -> Bool {
+  any field in @fields { field.name == name }
+}
+
 pub spec fn Form.accepts(self, values: Values) -> Bool {
   @checks.all(check => check.passes(values)) and @fields.all(field => match values.get(field.name) {
     none => not field.is_required
@@ -228,7 +232,21 @@ pub fn Form.can_replace(self, earlier: Form) -> Bool {
 
 // Leaves out the values of any fields that the form has lost since they were read.
 pub fn Form.own_values(self, values: Values) -> Values {
+  claim every name: Text {
+    if @has_field(name) { result.get(name) == values.get(name) } else { not result.has(name) }
+  }
+
   var kept = copy values
   kept.retain((name, _) => @field(name) is not none)
   kept
+}
+
+// A form has one field that takes a shelter, so a report that it accepts can't name two.
+pub proof fn Form.names_one_shelter(self, values: Values, shelter: Str) {
+  require @accepts(values), every name, _ in values { @has_field(name) }
+  require any _, value in values { value is :shelter(code) and code == shelter }
+
+  claim every _, value in values {
+    if value is :shelter(code) { code == shelter }
+  }
 }

@@ -1,7 +1,7 @@
 // Takes in one message: keeps it, carries out what it means, and words the reply.
 import json { Json }
 import ./choosing
-import ./conversations { Conversation }
+import ./conversations { Conversation, Draft }
 import ./dialog { Decision, Turn }
 import ./fitting { Limit }
 import ./language
@@ -43,6 +43,22 @@ pub fn receive(edit state: State, incoming: Incoming, now: Moment, limit: Limit)
     identical(state.reports, old state.reports)
   }
 
+  // A clear and valid message is saved as it was read, unless that could count people twice.
+  claim if Turn(old state, incoming, now) returns asked
+      and messages.find_posted((old state).messages, incoming) is none {
+    every draft: Draft {
+      if asked.clearly_means(draft) and asked.is_valid(draft) {
+        if result.report is some(number) {
+          state.reports.row((incoming.from, number)) is some(saved)
+            and asked.is_saved_as(draft, number, saved)
+        } else {
+          asked.may_count_twice(draft)
+        }
+      }
+    }
+  }
+
+  // These let `State.rules` be proved.
   claim identical(state.forms, old state.forms)
   claim every phone: Text, number: Int {
     identical(state.reports.row((phone, number)), (old state).reports.row((phone, number)))

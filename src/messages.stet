@@ -38,6 +38,15 @@ pub type Messages = store.Table<Int, Message, store.InMemory, MessageIndexes>
 // Finds the message that a gateway is posting again. One that only shares its id is a new message,
 // since some gateways reuse them.
 pub fn find_posted(messages: Messages, incoming: Incoming) -> (Int, Message)? {
+  claim if result is some((number, posted)) {
+    incoming.id is not none
+      and posted.incoming == incoming
+      and messages.row(number) is some(kept)
+      and identical(kept, posted)
+  } else {
+    incoming.id is none or every number: Int { messages.row(number)?.incoming != incoming }
+  }
+
   id = try incoming.id
   for row in messages.all_with_key(it => it.id, (incoming.from, id)) {
     if row.value().incoming == incoming { return (row.key(), row.value()) }

@@ -10,6 +10,15 @@ pub type Likeness =
 
 // `own` has the sender's reports on the same form, newest first.
 pub fn likeness(report: Report, own: [Filed]) -> Likeness? {
+  claim if own.is_empty() { result is none }
+
+  // Only a report that says the same is taken for a resend without a question.
+  claim if result is some(:same(number)) {
+    any filed in own {
+      filed.number == number and filed.report.values == report.values
+    }
+  }
+
   var seen = Set<Text>(), latest = Set<Int>()
   for filed in own {
     if seen.add(filed.report.shelter) { latest.add(filed.number) }
@@ -41,6 +50,8 @@ pub fn likeness(report: Report, own: [Filed]) -> Likeness? {
 // A late report may have been overtaken by a change to its shelter's name. Returns the other
 // shelter of a report that has at some time had this one's shelter, or its numbers.
 pub fn other_name(late: Report, own: [Filed]) -> Text? {
+  claim if own.is_empty() { result is none }
+
   for filed in own {
     if filed.report.shelter == late.shelter { continue }
     for version in filed.report.earlier + [filed.report.values] {

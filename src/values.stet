@@ -8,6 +8,10 @@ pub type Value = shelter(Text) | number(Amount) | option(Text)
 pub type Values = Map<Text, Value>  // by the field's name
 
 pub fn shelter_in(values: Values) -> Text? {
+  claim if result is some(found) {
+    any _, value in values { value is :shelter(code) and code == found }
+  }
+
   for _, value in values {
     if value is :shelter(code) { return code }
   }
