@@ -33,7 +33,8 @@ pub fn best<T: Equal + Copy + Owned>(candidates: [Candidate<T>]) -> List<T> {
 
   claim every meaning in result {
     any candidate in candidates {
-      candidate.meaning == meaning and every other in candidates { not beats(other, candidate) }
+      identical(candidate.meaning, meaning)
+        and every other in candidates { not beats(other, candidate) }
     }
   }
 

@@ -68,6 +68,10 @@ pub fn Turn.decide(self) -> Decision {
     if @clearly_means(draft) and @is_valid(draft) { @carries_out(draft, result) }
   }
 
+  claim every number: Int, name: Text {
+    if @corrects_without(number, name) { @decision_keeps(result, number, name) }
+  }
+
   if @conversation.focus is :choices(choices) and @is_resent() and not @is_late() {
     return :choose(choices)
   }
@@ -91,6 +95,12 @@ pub fn Turn.candidates(self) -> List<Candidate<Draft>> {
       and @as_report() returns as_report
       and @as_answer() returns answers {
     identical(result, as_report + answers)
+  }
+
+  claim every number: Int, name: Text {
+    if succeeds and @corrects_without(number, name) and not @repeats_question() {
+      every each in result { @draft_keeps(each.meaning, number, name) }
+    }
   }
 
   // A late report can still take its place in time. A late correction or answer was about something
@@ -146,6 +156,11 @@ fn Turn.as_correction(self, fix: Fix) -> List<Candidate<Draft>> {
 // Goes ahead only if one reading is better than all the others.
 fn Turn.weigh(self, candidates: [Candidate<Draft>]) -> Decision {
   claim if choosing.has_tie(candidates) { result is :choose(_) }
+  claim every number: Int, name: Text {
+    if @omits(number, name) and candidates.all(each => @draft_keeps(each.meaning, number, name)) {
+      @decision_keeps(result, number, name)
+    }
+  }
 
   best = choosing.best(candidates)
   if words.has_doubtful_number(@words) { return @offer(:doubtful_number, best) }
@@ -220,6 +235,16 @@ fn Turn.as_report(self) -> List<Candidate<Draft>> {
 
 // Returns each way that `words` could add to `draft`.
 fn Turn.fill(self, draft: Draft, words: [Word], unlabeled: [Text]) -> List<Candidate<Draft>> {
+  claim if succeeds and @state.forms.row(draft.form) is some(known) {
+    every each in result {
+      each.meaning.form == draft.form and each.meaning.intent == draft.intent and every name: Text {
+        unlabeled.has(name)
+          or known.is_labeled(name, words)
+          or each.meaning.values.get(name) == draft.values.get(name)
+      }
+    }
+  }
+
   form = @state.form(draft.form)
   readings.find(form, @state.shelters, words, unlabeled).map(reading => {
     var filled = copy draft
@@ -238,6 +263,11 @@ fn Turn.settle(self, draft: Draft) -> Decision {
 
   claim @is_sound(result)
   claim if @is_valid(draft) { @carries_out(draft, result) }
+  claim every number: Int, name: Text {
+    if @omits(number, name) and @draft_keeps(draft, number, name) {
+      @decision_keeps(result, number, name)
+    }
+  }
 
   form = @state.form(draft.form)
   kept = form.own_values(draft.values)
@@ -267,7 +297,7 @@ fn Turn.settle(self, draft: Draft) -> Decision {
 
 // Returns the sender's other reports for the shelter that this one would leave.
 fn Turn.left_behind(self, number: Int, new_shelter: Str) -> List<Filed> {
-  claim @are_others(number, result)
+  claim @are_own(result)
 
   saved = @state.report(@from, number)
   if saved.shelter == new_shelter { return [] }
@@ -277,7 +307,7 @@ fn Turn.left_behind(self, number: Int, new_shelter: Str) -> List<Filed> {
 
 fn Turn.amend(self, number: Int, report: Report, along: [Filed]) -> Decision {
   require @state.report(@from, number).form == report.form
-  proved require @is_acceptable(report) and @are_others(number, along)
+  proved require @is_acceptable(report) and @are_own(along)
 
   claim @is_sound(result)
   claim result is :save(save)

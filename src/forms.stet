@@ -4,7 +4,7 @@ import json { Json }
 import server/store
 import ./checks { Check }
 import ./values { Amount, Value, Values }
-import ./words
+import ./words { Word }
 
 // A keyword, a field's name or an alias of one. It's short so that a question about it fits a
 // reply.
@@ -168,7 +168,12 @@ pub fn Field.lowest(self) -> Amount { @min else 0 }
 pub fn Field.highest(self) -> Amount { @max else default_max }
 
 // Its name, and then its aliases.
-pub fn Field.labels(self) -> List<Text> { ["{@name}"] + @aliases.map(alias => "{alias}") }
+pub fn Field.labels(self) -> List<Text> {
+  claim every label in result { @has_label(label) }
+
+  ["{@name}"] + @aliases.map(alias => "{alias}")
+}
+
 pub fn Option.words(self) -> List<Text> { ["{@name}"] + @aliases.map(alias => "{alias}") }
 
 pub fn Form.field(self, name: Str) -> read Field? {
@@ -182,19 +187,41 @@ pub spec fn Form.has_field(self, name: Str) -> Bool {
   any field in @fields { field.name == name }
 }
 
+pub spec fn Field.accepts(self, value: Value?) -> Bool {
+  match value {
+    none => not @is_required
+    some(:shelter(_)) => @kind == :shelter
+    some(:number(amount)) => @kind == :number and (@min else 0) <= amount <= (@max else 99_999)
+    some(:option(name)) => any option in @options { option.name == name }
+  }
+}
+
 pub spec fn Form.accepts(self, values: Values) -> Bool {
-  @checks.all(check => check.passes(values)) and @fields.all(field => match values.get(field.name) {
-    none => not field.is_required
-    some(:shelter(_)) => field.kind == :shelter
-    some(:number(n)) => field.kind == :number and (field.min else 0) <= n <= (field.max else 99_999)
-    some(:option(name)) => any option in field.options { option.name == name }
-  })
+  @checks.all(check => check.passes(values))
+    and @fields.all(field => field.accepts(values.get(field.name)))
+}
+
+// Whether the field with this name is missing or has a value that it doesn't allow.
+pub spec fn Form.objects_to(self, name: Str, value: Value?) -> Bool {
+  any field in @fields { field.name == name and not field.accepts(value) }
+}
+
+// Whether one of the words is a label of the field with this name.
+pub spec fn Form.is_labeled(self, name: Str, said: [Word]) -> Bool {
+  any field in @fields, word in said { field.name == name and field.has_label(word.text) }
+}
+
+pub spec fn Field.has_label(self, word: Str) -> Bool {
+  @name == word or any alias in @aliases { alias == word }
 }
 
 // Returns the first thing that's wrong with a report. What's missing comes last, so that it's only
 // asked for once the rest makes sense.
 pub fn Form.problem(self, values: Values) -> Problem? {
   claim (result is none) == @accepts(values)
+  claim if result is some(:missing(name) | :not_allowed(name)) {
+    @objects_to(name, values.get(name))
+  }
 
   for field in @fields {
     if values.get(field.name) is some(value) and not field.allows(value) {

@@ -8,10 +8,15 @@ import ./language
 import ./messages { Incoming, Message, Outcome }
 import ./replies { Notice, Writer }
 import ./state { State }
+import ./values { Value }
 import ./words
 
 pub data Receipt { message: Int, outcome: Outcome, report: Int?, reply: Text }
 pub Receipt is Json { writes_null = true }
+
+spec fn value_of(state: State, from: Str, number: Int, name: Str) -> Value? {
+  if state.reports.row((from, number)) is some(report) { report.values.get(name) } else { none }
+}
 
 pub fn receive(edit state: State, incoming: Incoming, now: Moment, limit: Limit) -> Receipt {
   claim result.reply.utf16_size() <= limit
@@ -58,6 +63,32 @@ pub fn receive(edit state: State, incoming: Incoming, now: Moment, limit: Limit)
     }
   }
 
+  // A correction leaves each field that it doesn't name as it is, and so does any question that it
+  // leaves open. So the same goes for the answer, however many messages that takes.
+  claim if Turn(old state, incoming, now) returns asked
+      and messages.find_posted((old state).messages, incoming) is none {
+    every number: Int, name: Text {
+      if asked.corrects_without(number, name) {
+        (result.report is none or result.report == number)
+          and value_of(state, incoming.from, number, name)
+            == value_of(old state, incoming.from, number, name)
+          and state.conversations.row(incoming.from) is some(next)
+          and asked.focus_keeps(next.focus, number, name)
+      }
+    }
+  }
+
+  // Apart from the report that's confirmed, none is added, and none changes but for its shelter.
+  claim every number: Int {
+    result.report == number
+      or if (old state).reports.row((incoming.from, number)) is some(was) {
+        state.reports.row((incoming.from, number)) is some(kept)
+          and values.agree_but_for_shelter(was.values, kept.values)
+      } else {
+        state.reports.row((incoming.from, number)) is none
+      }
+  }
+
   // These let `State.rules` be proved.
   claim identical(state.forms, old state.forms)
   claim every phone: Text, number: Int {
@@ -86,8 +117,8 @@ pub fn receive(edit state: State, incoming: Incoming, now: Moment, limit: Limit)
 
   var report: Int? = none
   if decision is :save(save) {
-    state.reports.put((incoming.from, save.number), save.report)
     for (other, moved) in save.moved { state.reports.put((incoming.from, other), moved) }
+    state.reports.put((incoming.from, save.number), save.report)
     report = save.number
   }
 

@@ -1,11 +1,14 @@
 // The terms that the claims about a message use. None of this runs.
 part of dialog
 
-// Whether the rules about stored reports allow all that a decision saves.
+// Whether the rules about stored reports allow all that a decision saves, and the reports that go
+// along with it only change their shelter.
 pub spec fn Turn.is_sound(self, decision: Decision) -> Bool {
   if decision is :save(save) {
     @state.may_save(@from, save.number, save.report) and every (number, report) in save.moved {
-      number != save.number and @state.may_save(@from, number, report)
+      @state.may_save(@from, number, report)
+        and @state.reports.row((@from, number)) is some(was)
+        and values.agree_but_for_shelter(was.values, report.values)
     }
   }
 }
@@ -16,14 +19,16 @@ spec fn Turn.is_acceptable(self, report: Report) -> Bool {
     and report.names_its_shelter()
 }
 
-// Whether `draft` is the message's one best reading, with no number in doubt. A message that
-// repeats the one that has just been given choices isn't clear, since it gets them again.
+// Whether it's the same as the message that has just been given choices, and so gets them again.
+spec fn Turn.repeats_question(self) -> Bool { @conversation.focus is :choices(_) and @is_resent() }
+
+// Whether `draft` is the message's one best reading, with no number in doubt.
 pub spec fn Turn.clearly_means(self, draft: Draft) -> Bool {
   @candidates() returns found
     and choosing.best(found) is [only]
     and identical(only, draft)
     and not words.has_doubtful_number(@words)
-    and (@conversation.focus is not :choices(_) or not @is_resent())
+    and not @repeats_question()
 }
 
 // Whether a draft is a report or a correction that its form accepts.
@@ -68,11 +73,62 @@ spec fn Turn.carries_out(self, draft: Draft, decision: Decision) -> Bool {
   }
 }
 
-// Whether these are the sender's saved reports, other than the one with this number.
-spec fn Turn.are_others(self, number: Int, all: [Filed]) -> Bool {
+spec fn Turn.are_own(self, all: [Filed]) -> Bool {
   every filed in all {
-    filed.number != number
-      and @state.reports.row((@from, filed.number)) is some(saved)
-      and identical(saved, filed.report)
+    @state.reports.row((@from, filed.number)) is some(saved) and identical(saved, filed.report)
   }
+}
+
+// Whether a draft corrects the report with this number, and leaves the field `name` as it's saved.
+spec fn Turn.draft_keeps(self, draft: Draft, number: Int, name: Str) -> Bool {
+  draft.intent is :correction(meant) | :move(meant, _)
+    and meant == number
+    and @state.reports.row((@from, number)) is some(saved)
+    and draft.form == saved.form
+    and draft.values.get(name) == saved.values.get(name)
+}
+
+// The same for whatever a phone's next message may go on with.
+pub spec fn Turn.focus_keeps(self, focus: Focus, number: Int, name: Str) -> Bool {
+  match focus {
+    :nothing => true
+    :report(meant) => meant == number
+    :draft(draft) => @draft_keeps(draft, number, name)
+    :choices(choices) => every draft in choices.drafts { @draft_keeps(draft, number, name) }
+  }
+}
+
+spec fn Turn.decision_keeps(self, decision: Decision, number: Int, name: Str) -> Bool {
+  match decision {
+    :save(save) => save.number == number
+      and @state.reports.row((@from, number)) is some(saved)
+      and save.report.values.get(name) == saved.values.get(name)
+    :mend(draft, _) => @draft_keeps(draft, number, name)
+    :choose(choices) => @focus_keeps(:choices(choices), number, name)
+    :late(focus) | :bad_correction(focus) => @focus_keeps(focus, number, name)
+    :unreadable(_) | :unknown_keyword => true
+  }
+}
+
+// Whether the message has no label for a field of this report, and its form has no cause to ask for
+// that field.
+spec fn Turn.omits(self, number: Int, name: Str) -> Bool {
+  @state.reports.row((@from, number)) is some(saved)
+    and @state.forms.row(saved.form) is some(form)
+    and form.has_field(name)
+    and not form.objects_to(name, saved.values.get(name))
+    and not form.is_labeled(name, @words)
+}
+
+// Whether the message begins or goes on with a correction of this report, in which the field `name`
+// hasn't been named so far.
+pub spec fn Turn.corrects_without(self, number: Int, name: Str) -> Bool {
+  is_about_it = if @fix() is some(fix) and not @repeats_question() {
+    @focus_keeps(fix.focus, number, name)
+  } else {
+    @focus_keeps(@conversation.focus, number, name)
+  }
+
+  is_no_report = @fix() is not none or if @as_report() returns found { found.is_empty() }
+  not @is_late() and is_about_it and is_no_report and @omits(number, name)
 }

@@ -8,6 +8,11 @@ import ./words { Word }
 // `values` has just the fields that the words give.
 pub data Reading { values: Values, typos: Int }
 
+// Whether it only has fields that the words label, or that need no label.
+pub spec fn Reading.is_named_by(self, form: Form, words: [Word], unlabeled: [Text]) -> Bool {
+  every name, _ in @values { unlabeled.has(name) or form.is_labeled(name, words) }
+}
+
 pub type Unreadable =
   | unknown_shelter(Text)  // the word where a shelter should begin
   | unexpected(Text)       // the furthest word that a reading got stuck at
@@ -22,6 +27,10 @@ const most_lookups = 8
 // are named in `unlabeled`, in order. There's at least one reading unless this fails.
 pub fn find(form: Form, shelters: Shelters, words: [Word], unlabeled: [Text]) -> List<Reading>
     fails Unreadable {
+  claim if succeeds {
+    every reading in result { reading.is_named_by(form, words, unlabeled) }
+  }
+
   var search = Search { form, shelters, words, unlabeled }
   search.go_on(0, Reading { values: Values(), typos: 0 })
   if not search.found.is_empty() { return search.found }
@@ -42,9 +51,25 @@ type Search {
   lookups: Map<Int, List<Match>> = Map(),  // by the word that they start at
 }
 
+// Whether it's still the same search as `before`, and all that it has found since is named.
+spec fn Search.follows(self, before: Search) -> Bool {
+  identical(@form, before.form)
+    and identical(@words, before.words)
+    and identical(@unlabeled, before.unlabeled)
+    and if before.found.all(each => before.names(each)) { @found.all(each => @names(each)) }
+}
+
+spec fn Search.names(self, reading: Reading) -> Bool {
+  reading.is_named_by(@form, @words, @unlabeled)
+}
+
 // Tries each way to read one more field, from the word at `at`.
 // allow(may-not-terminate): Each level fills another of a form's fields, which are 20 at most.
 fn Search.go_on(edit self, at: Int, so_far: Reading) fails Unreadable {
+  proved require @names(so_far)
+
+  claim @follows(old self)
+
   @steps += 1
   if @steps > most_steps { fail Unreadable.too_many_readings }
   if at == @words.size { return @found.push(so_far) }
@@ -70,6 +95,11 @@ fn Search.is_next(self, field: Field, given: Values) -> Bool {
 }
 
 fn Search.try_field(edit self, field: Field, at: Int, so_far: Reading) fails Unreadable {
+  proved require @names(so_far)
+    and (@unlabeled.has(field.name) or @form.is_labeled(field.name, @words))
+
+  claim @follows(old self)
+
   @furthest = max(@furthest, at)
   spans = match field.kind {
     :shelter => @shelters_at(at)
