@@ -89,8 +89,10 @@ pub fn receive(edit state: State, incoming: Incoming, now: Moment, limit: Limit)
       }
   }
 
-  // These let `State.rules` be proved.
-  claim identical(state.forms, old state.forms)
+  // A gateway can't define anything by posting a message.
+  claim identical(state.forms, old state.forms) and identical(state.shelters, old state.shelters)
+
+  // This lets `State.rules` be proved.
   claim every phone: Text, number: Int {
     identical(state.reports.row((phone, number)), (old state).reports.row((phone, number)))
       or (state.reports.row((phone, number)) is some(report)

@@ -21,6 +21,14 @@ const coordinator_role = 1
 data Callers { coordinators: config.Tokens, gateways: config.Tokens }
 
 fn add_routes(edit router: http.Router<Text>) {
+  // Every route is for coordinators, apart from posting a message, which still takes a token, and
+  // the health check.
+  claim before http.Router.adds(_, route, _) {
+    route.entry is :staff
+      or (route.text == "POST /messages" and route.entry is :credential)
+      or (route.text == "GET /healthz" and not route.writes)
+  }
+
   form_routes.add_routes(edit router)
   message_routes.add_routes(edit router)
   report_routes.add_routes(edit router)

@@ -4,6 +4,7 @@ import tasks
 import server/access_test { Customer }
 import server/request_search
 import server/scenarios { Reply, TestClient, anonymous, as_user, kill, start, wait }
+import server/two_worlds
 
 with scenarios
 
@@ -252,4 +253,51 @@ test "a coordinator can list the messages that weren't understood" {
     expect log.int_at("messages.size") == 1
       and log.text_at("messages.0.text") == "roof gone send help"
   })
+}
+
+test "a token that's in both lists is only a gateway's, and an unknown one is nobody's" {
+  with_server(() => {
+    start(["COORDINATOR_TOKENS=rina:{gateway_token}"])
+    expect gateway().get("/messages").status() == 403 and send("017", "hello").status() == 200
+    expect coordinator().get("/messages").status() == 401
+    expect coordinator().post("/messages", `{"from":"017","text":"hello"}`).status() == 401
+  })
+}
+
+test "the log says who posted a message, whatever the post says" {
+  with_server(() => {
+    body = `{"from":"017","text":"hello","id":"1","via":"other"}`
+    expect coordinator().post("/messages", body).int_at("message") == 1
+    expect gateway().post("/messages", body).int_at("message") == 2
+    log = coordinator().get("/messages")
+    expect log.text_at("messages.0.via") == "modem" and log.text_at("messages.1.via") == "rina"
+  })
+}
+
+fn phone_in(text: Str) -> Reply {
+  coordinator().post("/messages", json.object().put("from", "019").put("text", text).finish())
+}
+
+// A gateway speaks for every phone, and gets that phone's replies. So it only posts for another.
+test "neither a stranger nor another phone can tell what a message said" {
+  set_time_limit(120s)
+  other = each("sh b1 777 66 yes", "sh rakpur 777 66", "roof gone")
+  two_worlds.run(
+    with_server,
+    worlds => {
+      define_samples()
+      _ = worlds.secretly_either(
+        owner: coordinator(),
+        outsiders: [gateway(), anonymous()],
+        () => phone_in("sh b1 100 10"),
+        () => phone_in(other),
+      )
+
+      wait(1m)
+      for text in ["1", "fix 1 p 5", "sh b1 100 10", "sh b3 100 10", "1", "fix p 777", "huh"] {
+        _ = send("017", text)
+      }
+    },
+    except: ["POST /messages"],
+  )
 }
