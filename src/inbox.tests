@@ -1,7 +1,7 @@
 // Whole exchanges with volunteers, without the server around them.
 import sim
 import ./desks { Desk }
-import ./forms { Field }
+import ./forms { Field, Label }
 import ./plain_reader
 import ./samples { confusing_form, confusing_phrases, confusing_shelters, show }
 import ./shelters { Shelter }
@@ -508,6 +508,73 @@ test "an answer with too many readings isn't taken for a report" {
   for n in 1..=50 { desk.state.shelters.put("S{n}", Shelter("S{n}", "Sh", [])) }
   _ = desk.send("many")
   expect desk.send(text).starts_with("Not saved: unclear") and desk.counted() == ""
+}
+
+test "a number that leads to a question can't also answer it" {
+  var desk = Desk()
+  _ = desk.send("sh b1 120 1")
+  _ = desk.send("sh b2 120")
+  expect desk.send("1").ends_with("Reply 2 for yes, 3 for no.")
+  _ = desk.send("huh")
+  expect desk.send("1").ends_with("Reply 2 for yes, 3 for no.") and desk.counted() == "B1 120 1 -"
+}
+
+test "a late message doesn't hide that an answer was resent" {
+  var desk = Desk()
+  _ = desk.send("sh b2")
+  _ = desk.send("20")
+  _ = desk.send_dated("huh", desk.now - 1h)
+  expect desk.send("20").contains("Missing children")
+}
+
+test "a report that's resent 100 corrections later is still asked about" {
+  var desk = Desk()
+  _ = desk.send("sh b1 120 30")
+  _ = desk.send("fix place b2")
+  for people in 201..300 { _ = desk.send("fix p {people}") }
+  expect desk.send("sh b1 120 30").starts_with("Is this a resend of #1")
+}
+
+test "a correction that takes several questions changes only what was named" {
+  var desk = Desk()
+  _ = desk.send("sh b1 100 10 no")
+  _ = desk.send("sh b1 120 30 yes")
+  for text in ["fix place rakpur p 6000", "2", "huh", "20", "c 15"] {
+    expect not desk.send(text).starts_with("Fixed") and desk.counted() == "B1 120 30 yes"
+  }
+
+  expect desk.send("2").starts_with("Fixed #2") and desk.counted() == "B1 100 10 no; B4 20 15 yes"
+}
+
+test "a form that has become stricter asks about a correction, but lets older reports move along" {
+  var desk = Desk()
+  _ = desk.send("sh b1 120 30")
+  _ = desk.send("sh b1 125 30")
+  fields = desk.state.form("shelter").fields.map(field => Field { ..field, is_required: true })
+  desk.state.forms.put("shelter", forms.define("shelter", [], fields, []))
+  expect desk.send("fix place b2").ends_with("Missing water. Reply: water (yes/no)")
+  _ = desk.send("no")
+  expect desk.send("1").starts_with("Fixed #2") and desk.counted() == "B2 125 30 no"
+}
+
+fn add_second_form(edit desk: Desk, keyword: Label) {
+  desk.state.forms.put(keyword, forms.define(keyword, [], desk.state.form("shelter").fields, []))
+}
+
+test "reports on different forms have nothing to do with each other" {
+  var desk = Desk()
+  add_second_form(edit desk, "sick")
+  _ = desk.send("sh b1 120 30")
+  expect desk.send("sick b1 120 30").starts_with("OK #2 SICK")
+  expect desk.send("fix place b2 p 5").starts_with("Fixed #2") and desk.counted() == "B1 120 30 -"
+}
+
+test "choices on different forms say which is which" {
+  var desk = Desk()
+  add_second_form(edit desk, "place")
+  _ = desk.send("sh p 120 c 30")
+  expect desk.send("place b2")
+    == "{menu}\n1) PLACE Monpura (B2)\n2) SHELTER Monpura (B2), people 120, children 30"
 }
 
 // Returns the readings that no other beats, by the rule in NOTES.md and the limits of

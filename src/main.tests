@@ -129,6 +129,16 @@ test "a reply fits the length that's configured" {
   })
 }
 
+test "a reply has up to 160 units by default" {
+  with_server(() => {
+    define_samples()
+
+    // The reply that quotes the word has 59 more.
+    expect send("017", "sh {"z".repeat(101)}").text_at("reply").size == 160
+    expect send("017", "sh {"z".repeat(102)}").text_at("reply").contains("unknown shelter")
+  })
+}
+
 fn people() -> Int {
   coordinator().get("/forms/shelter/totals").int_at("numbers.people")
 }

@@ -123,6 +123,6 @@ test "a report, an answer or a correction has just the readings that the plain r
   text = drawn.map(at => confusing_phrases[at % confusing_phrases.size]).join("")
   order = form.fields.map(field => "{field.name}")
   expect_plain_readings(form, shelters, text, order)
-  expect_plain_readings(form, shelters, text, order[..1])
+  for asked in order { expect_plain_readings(form, shelters, text, [asked]) }
   expect_plain_readings(form, shelters, text, [])
 }

@@ -62,9 +62,10 @@ pub fn confusing_form(shift: Size) -> Form {
 
 pub fn confusing_shelters() -> Shelters {
   var shelters = Shelters()
-  for (code, name) in [("P1", "Rampur"), ("C", "Rajpur"), ("2", "Rampur 2"), ("R", "Rampur C")] {
-    shelters.put(code, Shelter(code, name, []))
-  }
+  shelters.put("P1", Shelter("P1", "Rampur", []))
+  shelters.put("C", Shelter("C", "Rajpur", []))
+  shelters.put("2", Shelter("2", "Rampur 2", []))
+  shelters.put("R", Shelter("R", "Rampur C", ["At Rajpur"]))
 
   shelters
 }
