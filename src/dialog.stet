@@ -275,6 +275,8 @@ fn Turn.settle(self, draft: Draft) -> Decision {
 
   shelter = values.shelter_in(kept) else panic("every form requires a shelter")
   report = Report { form: draft.form, shelter, values: kept, stamp: draft.stamp }
+
+  // `shelter` is the first that was found, and the form leaves no room for a second.
   prove @is_acceptable(report) by { form.names_one_shelter(kept, shelter) }
   match draft.intent {
     :report => @file(draft, report)

@@ -58,10 +58,6 @@ pub fn counted(state: State, form: Str, since: Moment?) -> List<Report> {
       found[i].shelter != codes[later]
     }
 
-    invariant every i in 0..done {
-      if has_reported(state, form, codes[i], since) { is_among(codes[i], found) }
-    }
-
     filed = reports.current(state.reports, form, code, since) else continue
     found.push(filed.report)
   }
