@@ -4,6 +4,8 @@
 - **May any phone report?** The brief has no list of volunteers, so any number that the gateway passes on may. A false report is put right by a newer one.
 - **Are two reports about one shelter two groups of people?** They're taken to be the same people, so the one that was sent last counts, whoever sent it. Totals are never added across forms.
 - **Is a report under another shelter's name a correction?** If all its other values match the sender's last report for a shelter, the sender is asked. If they differ too, it's taken as a second shelter's, and only `FIX` moves the first.
+- **May a gateway see reports?** It speaks for every phone and gets their replies, so its token can read or correct any report by posting a `FIX` from that phone. That's taken to be within rule 7.
+- **Should a post that's refused with a 400 be kept?** It isn't, even if its only fault is a bad `sent_at` or half of a surrogate pair in its text. The gateway has to mend it and post it again.
 - **Is the Bengali right for these volunteers?** No native speaker has read the replies in src/replies.stet.
 
 ## Rules that must always hold
@@ -23,6 +25,7 @@
 - The reading with fewer typos is better, and then one that passes the ranges and checks. Being complete doesn't make a reading better.
 - `1,200` is read both as one number and as two, if the field allows 1200.
 - What looks like a decimal or a signed number, as in `12.5` or `people -5`, has to be confirmed.
+- A message that begins with `FIX` is always a correction, even if that's also a label or a name.
 - A message with hundreds of readings, or whose choices don't all fit in a reply, is refused as unclear.
 - If a field in a check is left out, the check fails only if no amount would pass it.
 
@@ -31,7 +34,7 @@
 - Choices are numbered on from those of the question just before, so that a late answer can't pick from the wrong one.
 - An answer that repeats the message before needs its label, since it may be a resend.
 - `FIX` without a number is for the report that the last message was about. After a message that wasn't understood, or a late report, it needs the number.
-- A correction keeps its report's time, so it doesn't displace a newer report. It can't empty a field.
+- A correction keeps its report's time, so it doesn't displace a newer report. It can't empty a field. A whole report that corrects another's shelter gives it the new time.
 - Correcting the shelter makes the report before it count again. If the sender has other reports there, they're asked whether to move those too.
 - A report that matches the sender's last for that shelter is the same report, with a later time. If it matches one as it was before any of its last 100 corrections, the sender is asked whether it's a resend.
 - If a report comes late, and one of the sender's for another shelter has ever had its shelter or its numbers, they're asked which shelter it's for.
@@ -44,4 +47,4 @@
 - Phone numbers are compared as they're written, so a gateway has to keep to one format.
 - A coordinator may post a message too, as for a report that was phoned in. The log says who posted each.
 - A keyword or a label is one word of up to 20 letters, and an option may also be a number. A shelter's code has up to 10 letters and digits, and its name up to 80.
-- Forms and shelters can be redefined, but not removed. A form that has reports has to keep its fields, their types and their options.
+- Forms and shelters can be redefined, but not removed. A form that has reports has to keep its fields, their types and their options. If it becomes stricter, they still count, and a correction of one has to meet the new form.
