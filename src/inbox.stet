@@ -29,8 +29,8 @@ pub fn receive(edit state: State, incoming: Incoming, now: Moment, limit: Limit)
   // A message that's asked about or refused changes no report.
   claim if result.outcome is :asked | :refused { identical(state.reports, old state.reports) }
 
-  // Nor does a retry, and any other message is the next in the log.
-  claim if (old state).messages.has(result.message) {
+  // A retry changes nothing at all, and any other message is the next in the log.
+  claim if messages.find_posted((old state).messages, incoming) is not none {
     identical(state, old state)
   } else {
     result.message == (old state).messages.size() + 1
