@@ -1,4 +1,3 @@
-import arrays
 import ./plain_reader
 import ./samples { sample_shelters }
 
@@ -54,7 +53,7 @@ test "a misspelled name matches just the shelters that the plain reader finds" (
   typos: Typos,
   rest: Pieces,
 ) {
-  [name, alias, rival] = arrays.map(names, pieces => "a{text_of(pieces)}")
+  (name, alias, rival) = ("a{text_of(names[0])}", "a{text_of(names[1])}", "a{text_of(names[2])}")
   var shelters = Shelters()
   shelters.put("A1", Shelter("A1", name, [alias]))
   shelters.put("AB", Shelter("AB", rival, []))
