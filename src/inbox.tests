@@ -336,6 +336,16 @@ test "a report that a correction of its shelter overtook is asked about" {
   expect desk.send(answer).starts_with("OK #2") and desk.counted() == counted
 }
 
+test "a late report is still asked which shelter it's for after another question" {
+  var desk = Desk()
+  _ = desk.send("sh b3 100 10")
+  _ = desk.send("fix p 110")
+  _ = desk.send("fix place b2")
+  (text, answer) = each(("sh b3 120", "10"), ("sh rakpur 120 10", "1"), ("sh b3 100 10", "2"))
+  _ = desk.send_dated(text, desk.now - 30s)
+  expect desk.send(answer).contains(") Monpura (B2)\n") and desk.counted() == "B2 110 10 -"
+}
+
 test "a second copy of a late report doesn't undo what has been put right since" {
   var desk = Desk()
   _ = desk.send("sh b1 100 10")
