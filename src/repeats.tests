@@ -6,10 +6,13 @@ import ./totals
 
 type People = Int where 1 <= it <= 3
 
+// An update may leave out the children, or look like a decimal, and then needs a question.
+type Style = clear | incomplete | doubtful
+
 // A volunteer has two names for their shelter, and may think better of either.
 type Writing =
-  | update(People)  // a whole report, under the name that counts now
-  | restate         // the numbers that count now, under the other name
+  | update(People, Style)  // a new report, under the name that counts now
+  | restate                // the numbers that count now, under the other name
   | fix_people(People)
   | fix_place
 
@@ -47,7 +50,15 @@ fn Volunteer.write(self, edit desk: Desk, writing: Writing) -> Letter {
   (number, now) = (@report(desk).number, @count(desk))
   other = if now.shelter == @names[0] { @names[1] } else { @names[0] }
   (text, count): (Text, Count) = match writing {
-    :update(people) => ("sh {now.shelter} {people} 1", Count { ..now, people })
+    :update(people, style) => {
+      children = match style {
+        :clear => " 1"
+        :incomplete => ""
+        :doubtful => ".1"
+      }
+
+      ("sh {now.shelter} {people}{children}", Count { ..now, people })
+    }
     :restate => ("sh {other} {now.people} 1", Count { ..now, shelter: other })
     :fix_people(people) => ("fix {number} people {people}", Count { ..now, people })
     :fix_place => ("fix {number} place {other}", Count { ..now, shelter: other })
@@ -57,7 +68,7 @@ fn Volunteer.write(self, edit desk: Desk, writing: Writing) -> Letter {
 }
 
 // The volunteer is at one shelter throughout, so the true answer to a question is the first, except
-// that an update that they've just written isn't a resend.
+// that an update that's arriving for the first time isn't a resend.
 fn Volunteer.deliver(
   edit self,
   edit desk: Desk,
@@ -66,10 +77,15 @@ fn Volunteer.deliver(
 ) -> Outcome {
   var receipt = desk.post(incoming)
   @posted.push((incoming, receipt))
-  for _ in 0..3 {
-    choices = desk.choices(@phone) else break
-    pick = choices.first + if is_news and choices.topic is :is_resend_of(_) { 1 } else { 0 }
-    receipt = desk.post(@dated(edit desk, "{pick}"))
+  for _ in 0..5 {
+    if receipt.outcome != :asked { break }
+    answer = if desk.choices(@phone) is some(choices) {
+      "{choices.first + if is_news and choices.topic is :is_resend_of(_) { 1 } else { 0 }}"
+    } else {
+      "children 1"
+    }
+
+    receipt = desk.post(@dated(edit desk, answer))
   }
 
   expect receipt.outcome != :asked
@@ -78,7 +94,7 @@ fn Volunteer.deliver(
 
 fn Volunteer.send(edit self, edit desk: Desk, writing: Writing) {
   (before, letter) = (@count(desk), @write(edit desk, writing))
-  outcome = @deliver(edit desk, letter.incoming, is_news: writing is :update(_))
+  outcome = @deliver(edit desk, letter.incoming, is_news: writing is :update(_, _))
   expect outcome != :refused
   is_called_resend = writing is :restate and outcome == :repeated
   expect @count(desk) == if is_called_resend { before } else { letter.count }
@@ -86,11 +102,17 @@ fn Volunteer.send(edit self, edit desk: Desk, writing: Writing) {
 
 // An old message changes the count only if it's a whole report that isn't called a resend, and was
 // sent after the one that counts.
-fn Volunteer.deliver_late(edit self, edit desk: Desk, incoming: Incoming) -> Outcome {
+fn Volunteer.deliver_late(
+  edit self,
+  edit desk: Desk,
+  incoming: Incoming,
+  is_news: Bool = false,
+) -> Outcome {
   (before, as_of) = (@count(desk), @report(desk).report.stamp.sent_at)
-  outcome = @deliver(edit desk, incoming)
+  outcome = @deliver(edit desk, incoming, is_news)
   is_newer = incoming.sent_at is some(sent_at) and sent_at > as_of
-  if incoming.text.words().list() is ["sh", _, people, _] and is_newer and outcome != :repeated {
+  said = incoming.text.replace(".", " ")
+  if said.words().list() is ["sh", _, people, ..] and is_newer and outcome != :repeated {
     expect @count(desk).people == people.to_int()
   } else {
     expect @count(desk) == before
@@ -107,7 +129,7 @@ fn Volunteer.act(edit self, edit desk: Desk, event: Event) {
       letter = @write(edit desk, writing)
       for other in others.first_items(3) { @send(edit desk, other) }
 
-      outcome = @deliver_late(edit desk, letter.incoming)
+      outcome = @deliver_late(edit desk, letter.incoming, is_news: writing is :update(_, _))
       expect (outcome == :refused) == (writing is :fix_people(_) | :fix_place)
     }
     :duplicate(which) => {
