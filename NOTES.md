@@ -37,7 +37,7 @@
 - A correction keeps its report's time, so it doesn't displace a newer report. It can't empty a field. A whole report that corrects another's shelter gives it the new time.
 - Correcting the shelter makes the report before it count again. If the sender has other reports there, they're asked whether to move those too.
 - A report that matches the sender's last for that shelter is the same report, with a later time. If it matches one as it was before any of its last 100 corrections, the sender is asked whether it's a resend.
-- If a report comes late, and one of the sender's for another shelter has ever had its shelter or its numbers, they're asked which shelter it's for.
+- If a report comes late, and one of the sender's for another shelter has ever had its shelter or its numbers, they're asked which shelter it's for, after any other question about it.
 - The same numbers for a second shelter aren't asked about if they're all 0.
 - A reply is in Bengali if the last message that had letters had a Bengali one, and otherwise in English.
 

@@ -6,7 +6,13 @@ import ./values { Values }
 
 // A report or a correction that isn't saved yet. A correction has all of its report's values, with
 // the changes made, and its report's stamp.
-pub data Draft { form: Text, values: Values, stamp: Stamp, intent: Intent = :report }
+pub data Draft {
+  form: Text,
+  values: Values,
+  stamp: Stamp,
+  intent: Intent = :report,
+  may_be_renamed: Bool = false,  // It came late, and its sender hasn't confirmed the shelter since.
+}
 
 pub type Intent =
   | report

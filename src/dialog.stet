@@ -229,7 +229,7 @@ fn Turn.is_resent(self) -> Bool { words.join(@words) == @conversation.last_words
 fn Turn.as_report(self) -> List<Candidate<Draft>> {
   first = @words.first() else return []
   (keyword, form) = @state.forms.find(it => it.keyword, first.text) else return []
-  blank = Draft { form: keyword, values: Values(), stamp: @stamp }
+  blank = Draft { form: keyword, values: Values(), stamp: @stamp, may_be_renamed: @is_late() }
   @fill(blank, @words[1..], form.fields.map(field => "{field.name}"))
 }
 
@@ -283,7 +283,7 @@ fn Turn.settle(self, draft: Draft) -> Decision {
     // What was written is remembered, so that another copy of it is known for a resend.
     :renamed(written) =>
       @file(draft, Report { ..report, earlier: [values.with_shelter(kept, written)] })
-    :new_report => @add(report)
+    :new_report => @add_unless_renamed(draft, report)
     :resend(number) => @repeat(number)
     :correction(number) => {
       // Moving a report uncovers the one before it. If that's the sender's too, it may be right, or
@@ -346,17 +346,7 @@ fn Turn.file(self, draft: Draft, report: Report) -> Decision {
 
   own = reports.sent_by(@state.reports, @from, report.form)
   match repeats.likeness(report, own) {
-    none => {
-      if not @is_late() { return @add(report) }
-      shelter = repeats.other_name(report, own) else return @add(report)
-      renamed = Draft {
-        ..draft,
-        values: values.with_shelter(draft.values, shelter),
-        intent: :renamed(report.shelter),
-      }
-
-      @offer(:reading, [renamed, Draft { ..draft, intent: :new_report }])
-    }
+    none => @add_unless_renamed(draft, report)
     some(:same(number)) => {
       saved = @state.report(@from, number)
       stamp = if saved.stamp < report.stamp { report.stamp } else { saved.stamp }
@@ -369,6 +359,21 @@ fn Turn.file(self, draft: Draft, report: Report) -> Decision {
       @ask(:is_correction_of(number), draft, yes: :correction(number), no: :new_report)
     }
   }
+}
+
+// Saves a new report, but asks first if a change to its shelter's name may have overtaken it.
+fn Turn.add_unless_renamed(self, draft: Draft, report: Report) -> Decision {
+  if not draft.may_be_renamed { return @add(report) }
+  own = reports.sent_by(@state.reports, @from, report.form)
+  shelter = repeats.other_name(report, own) else return @add(report)
+  as_written = Draft { ..draft, intent: :new_report, may_be_renamed: false }
+  renamed = Draft {
+    ..as_written,
+    values: values.with_shelter(draft.values, shelter),
+    intent: :renamed(report.shelter),
+  }
+
+  @offer(:reading, [renamed, as_written])
 }
 
 fn Turn.ask_if_resent(self, draft: Draft, number: Int) -> Decision {

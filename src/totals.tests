@@ -68,11 +68,11 @@ fn Model.correct(edit self, at: Int, said: Said) -> (Outcome, Int) {
   (:corrected, @kept[at].number)
 }
 
-fn Model.resend_or_add(edit self, at: Int, said: Said, time: Time) -> (Outcome, Int) {
-  if @ask() { (:repeated, @kept[at].number) } else { @add(said, time) }
+fn Model.resend(edit self, at: Int) -> (Outcome, Int)? {
+  if @ask() { (:repeated, @kept[at].number) } else { none }
 }
 
-// Returns none if the report is like none of the sender's.
+// Returns none if the report is like none of the sender's, or they say that it's new.
 fn Model.repeat(edit self, said: Said, time: Time) -> (Outcome, Int)? {
   if @own().first_where(at => @is_last(at) and @kept[at].said == said) is some(at) {
     if @kept[at].time < time { @kept[at].time = time }
@@ -81,12 +81,12 @@ fn Model.repeat(edit self, said: Said, time: Time) -> (Outcome, Int)? {
 
   for at in @own() {
     is_undone = @is_last(at) or @kept[at].said.place != said.place
-    if is_undone and @kept[at].earlier.has(said) { return @resend_or_add(at, said, time) }
+    if is_undone and @kept[at].earlier.has(said) { return @resend(at) }
   }
 
   at = try @own().first_where(each => @is_last(each) and @kept[each].said.has_numbers_of(said))
-  if time < @kept[at].time { return @resend_or_add(at, said, time) }
-  if not @ask() { return @add(said, time) }
+  if time < @kept[at].time { return @resend(at) }
+  if not @ask() { return none }
   @kept[at].time = time
   @correct(at, said)
 }
