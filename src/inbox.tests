@@ -183,6 +183,32 @@ test "a correction of a message that wasn't understood leaves the report before 
   expect desk.send("fix people 55").starts_with("Not ") and desk.counted() == "B1 100 10 -"
 }
 
+test "a correction that wasn't understood doesn't go to another report when it's tried again" {
+  var desk = Desk()
+  _ = desk.send("sh b1 100 10")
+  _ = desk.send("sh b2 50 5")
+  expect desk.send(each("fix kukri people 110", "fix 1")).contains("the report's number")
+  expect desk.send("fix people 110").starts_with("Not changed")
+  expect desk.counted() == "B1 100 10 -; B2 50 5 -"
+}
+
+test "a correction that came late doesn't go to another report when it's tried again" {
+  var desk = Desk()
+  _ = desk.send("sh b1 100 10")
+  _ = desk.send("sh b2 130 10")
+  expect desk.send_dated("fix place b2", desk.now - 30s).contains("the report's number")
+  expect desk.send("fix place b2").starts_with("Not changed")
+  expect desk.send("fix 1 place b2").starts_with("Fixed #1") and desk.counted() == "B2 130 10 -"
+}
+
+test "the sender of a late answer isn't told to send it again, to another question" {
+  var desk = Desk()
+  _ = desk.send("sh b1 120")
+  _ = desk.send("sh b2 50")
+  expect desk.send_dated("30", desk.now - 30s).contains("send the whole report")
+  expect desk.send("5").starts_with("OK") and desk.counted() == "B2 50 5 -"
+}
+
 test "nobody can correct another phone's report" {
   var desk = Desk()
   _ = desk.send("sh b1 100 10")
