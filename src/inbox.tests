@@ -209,6 +209,38 @@ test "the sender of a late answer isn't told to send it again, to another questi
   expect desk.send("5").starts_with("OK") and desk.counted() == "B2 50 5 -"
 }
 
+// They all mean the same, and only the first can be read.
+fn ways_to_fix(number: Int) -> List<Text> {
+  [
+    "fix {number} people 77",
+    "fix {number} peple 77",
+    "fix {number} 77",
+    "fix {number}",
+    "fix b{number} people 77",
+    "fix people 77 #{number}",
+    "fx {number} people 77",
+  ]
+}
+
+test "after any refusal, a FIX without a number changes the report that was meant, or none" {
+  var desk = Desk()
+  (meant, way, is_late) = (each(1..=3), each(0..ways_to_fix(1).size), each(false, true))
+  for number in 1..=3 { _ = desk.send("sh b{number} {number}0 1") }
+  _ = desk.send("fix {each(1..=3)} children 2")
+  text = ways_to_fix(meant)[way]
+
+  // A FIX may also be overtaken by a report that leaves a question open.
+  if is_late and text.starts_with("fix") and each(false, true) { _ = desk.send("sh b4 people 40") }
+  _ = if is_late { desk.send_dated(text, desk.now - 30s) } else { desk.send(text) }
+  for next in ["fix people 77", "1"] { _ = desk.send(next) }
+
+  for report in desk.state.reports.all().values() {
+    expect report.shelter == "B{meant}" or totals.sum([report], "people") != 77
+  }
+
+  expect desk.send(ways_to_fix(meant)[0]).starts_with("Fixed #{meant}")
+}
+
 test "nobody can correct another phone's report" {
   var desk = Desk()
   _ = desk.send("sh b1 100 10")
