@@ -30,10 +30,10 @@
 - If a field in a check is left out, the check fails only if no amount would pass it.
 
 ## Questions and corrections
-- A phone has one open question, which doesn't expire. Its next report ends it.
+- A phone has one open question, which doesn't expire. Its next report ends it, even one that comes late. A late `FIX` ends a question about a field, and no other late message does.
 - Choices are numbered on from those of the question just before, so that a late answer can't pick from the wrong one.
 - An answer that repeats the message before needs its label, since it may be a resend.
-- `FIX` without a number is for the report that the last message was about. After a message that wasn't understood, or a late report, it needs the number.
+- `FIX` without a number is for the report that the last message was about. After a message that wasn't understood or came late, it needs the number. The exceptions are a refused `FIX` that gave the number in time, and a refused `FIX` or a late answer from a phone with only one report.
 - A correction keeps its report's time, so it doesn't displace a newer report. It can't empty a field. A whole report that corrects another's shelter gives it the new time.
 - Correcting the shelter makes the report before it count again. If the sender has other reports there, they're asked whether to move those too.
 - A report that matches the sender's last for that shelter is the same report, with a later time. If it matches one as it was before any of its last 100 corrections, the sender is asked whether it's a resend.

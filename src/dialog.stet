@@ -18,7 +18,7 @@ pub type Decision =
   | choose(Choices)
   | unreadable(Unreadable)
   | unknown_keyword
-  | late(Focus)            // with the focus that it leaves as it was
+  | late(Focus)            // with the focus that it leaves
   | bad_correction(Focus)  // with what it was meant to correct, if that's known
 
 pub type SaveKind = new | resend | correction
@@ -77,13 +77,28 @@ pub fn Turn.decide(self) -> Decision {
   }
 
   candidates = @candidates() catch Unreadable(why) {
-    return if @fix() is some(fix) { :bad_correction(fix.focus) } else { :unreadable(why) }
+    return if @fix() is some(fix) { @refuse(fix) } else { :unreadable(why) }
   }
 
   if not candidates.is_empty() { return @weigh(candidates) }
-  if @is_late() { return :late(@conversation.focus) }
+  if @is_late() { return :late(@focus_after_late()) }
   fix = @fix() else return @follow_up() else :unknown_keyword
-  if fix.focus is :choices(choices) { :choose(choices) } else { :bad_correction(fix.focus) }
+  if fix.focus is :choices(choices) { :choose(choices) } else { @refuse(fix) }
+}
+
+fn Turn.refuse(self, fix: Fix) -> Decision {
+  :bad_correction(if fix.has_number { fix.focus } else { @unless_in_doubt(fix.focus) })
+}
+
+// A question stays open, unless the late message is a FIX, which would answer it if it were resent.
+fn Turn.focus_after_late(self) -> Focus {
+  if @conversation.focus is :draft(_) and @fix() is not none { return :nothing }
+  @unless_in_doubt(@conversation.focus)
+}
+
+// A message that's refused may have been about any of the sender's reports, and they'll try again.
+fn Turn.unless_in_doubt(self, focus: Focus) -> Focus {
+  if focus is :report(_) and @state.reports.count_under(@from) > 1 { :nothing } else { focus }
 }
 
 // Returns every reading of the message, as a report, an answer or a correction.
@@ -124,15 +139,15 @@ pub fn Turn.candidates(self) -> List<Candidate<Draft>> {
 }
 
 // What a FIX is meant to correct, and its labeled values.
-data Fix { focus: Focus, changes: [Word] }
+data Fix { focus: Focus, has_number: Bool, changes: [Word] }
 
 // Reads what follows FIX: the report's number, unless it's the one in focus, and the changes.
 fn Turn.fix(self) -> Fix? {
   if not forms.is_fix_word((try @words.first()).text) { return none }
   fix = if @words.size > 2 and @words[1].number() is some(number) {
-    Fix { focus: :report(number), changes: @words[2..] }
+    Fix { focus: :report(number), has_number: true, changes: @words[2..] }
   } else {
-    Fix { focus: @conversation.focus, changes: @words[1..] }
+    Fix { focus: @conversation.focus, has_number: false, changes: @words[1..] }
   }
 
   is_unknown = fix.focus is :report(number) and not @state.reports.has((@from, number))

@@ -20,7 +20,7 @@ pub table Notice   | english: Brief                              | bengali: Brie
   unknown_keyword  | "Not saved. Begin with the form's keyword." | "জমা হয়নি। শুরুতে ফর্মের নাম লিখুন।"
   unknown_report   | "Not changed. Send FIX, the report's number, a label and its value." | "বদলায়নি। লিখুন: সংশোধন, রিপোর্ট নম্বর, ঘরের নাম ও মান।"
   bad_correction   | "Not changed: not understood. Send FIX, a label and its value." | "বদলায়নি: বোঝা যায়নি। লিখুন: সংশোধন, ঘরের নাম ও মান।"
-  late             | "A message came late and wasn't used. Send it again if it's still true." | "একটি বার্তা দেরিতে আসায় নেওয়া হয়নি। দরকার হলে আবার পাঠান।"
+  late             | "Came late, not used. Send a whole report, or FIX with its number." | "দেরির বার্তা নেওয়া হয়নি। পুরো রিপোর্ট বা নম্বরসহ সংশোধন পাঠান।"
 }
 
 pub fn Notice.after(self, take preferred: List<Text>, language: Language) -> Wordings {
@@ -40,7 +40,7 @@ pub fn Writer.word(self, decision: Decision) -> Wordings {
     :unknown_keyword => (@keywords(), :unknown_keyword)
     :bad_correction(:nothing) => ([], :unknown_report)
     :bad_correction(_) => ([], :bad_correction)
-    :late(_) => ([], :late)
+    :late(_) => ([@came_late()], :late)
   }
 
   notice.after(preferred, @language)
@@ -209,6 +209,14 @@ fn Writer.did_not_expect(self, word: Str) -> Text {
   @say(
     "Not saved: didn't expect \"{word}\". Send it again with labels.",
     "জমা হয়নি: \"{word}\" বোঝা যায়নি। ঘরের নামসহ আবার পাঠান।",
+  )
+}
+
+// It mustn't ask for the same message again, which would now be about something else.
+fn Writer.came_late(self) -> Text {
+  @say(
+    "A message came late and wasn't used. If it's still true, send the whole report, or FIX with the report's number.",
+    "একটি বার্তা দেরিতে আসায় নেওয়া হয়নি। দরকার হলে পুরো রিপোর্ট, বা রিপোর্ট নম্বরসহ সংশোধন পাঠান।",
   )
 }
 

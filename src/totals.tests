@@ -207,6 +207,8 @@ test "reports, corrections, late messages and retries agree with a plain list" (
     expect receipt.outcome == (expected?.0 else :refused) and receipt.report == expected?.1
     if expected is some((_, number)) {
       phone.focus = if is_late and model.questions == 0 { none } else { number }
+    } else if model.own().size > 1 {
+      phone.focus = none
     }
 
     expect_same_reports(desk, model)
