@@ -500,6 +500,29 @@ test "a draft doesn't keep a field that its form has since lost" {
   expect desk.state.report("017", 1).shelter == "B2" and desk.counted() == "B2 120"
 }
 
+fn raise_limits(edit desk: Desk) {
+  fields = desk.state.form("shelter").fields
+    .map(field => if field.kind == :number { Field { ..field, max: 9000 } } else { field })
+  desk.state.forms.put("shelter", forms.define("shelter", ["sh"], fields, []))
+}
+
+test "an answer is for the field that was asked about, even if the form has changed since" {
+  var desk = Desk()
+  expect desk.send("sh b1 6000").contains("Wrong people")
+  raise_limits(edit desk)
+  expect desk.send("600").contains("people 600. Missing children")
+}
+
+test "a message that isn't understood doesn't save a draft that its form has come to accept" {
+  var desk = Desk()
+  expect desk.send("sh b1 6000 30").contains("Wrong people")
+  raise_limits(edit desk)
+  expect desk.send(each("60o", "cancel", "?"))
+    == "{menu}\n1) SHELTER Char Kukri (B1), people 6000, children 30"
+  expect desk.counted() == ""
+  expect desk.send("1").starts_with("OK") and desk.counted() == "B1 6000 30 -"
+}
+
 const openings: List<Text> = [
   "sh b1", "sh rakpur", "sh hatiya", "আশ্রয় মনপুরা", "sh", "fix", "fix 1", "fix place", "", "",
 ]
