@@ -523,6 +523,43 @@ test "a message that isn't understood doesn't save a draft that its form has com
   expect desk.send("1").starts_with("OK") and desk.counted() == "B1 6000 30 -"
 }
 
+data Setup { is_there: Bool, is_required: Bool, is_strict: Bool }
+
+fn define_numbers(edit desk: Desk, setups: [Setup; 3], is_reversed: Bool) {
+  var fields = List<Field>()
+  for at, name in ["men", "women", "children"] {
+    Setup { is_there, is_required, is_strict } = setups[at]
+    max = if is_strict { 10 } else { 100 }
+    if is_there { fields.push(Field { name, kind: :number, is_required, max }) }
+  }
+
+  if is_reversed { fields.reverse() }
+  fields.push(Field { name: "place", kind: :shelter })
+  desk.state.forms.put("shelter", forms.define("shelter", ["sh"], fields, []))
+}
+
+test "however a form is redefined, an answer goes to the field that the reply asked for, or to none" (
+  before: [Setup; 3],
+  after: [Setup; 3],
+  is_reversed: Bool,
+) {
+  var desk = Desk()
+  define_numbers(edit desk, before, is_reversed: false)
+  (_, request) =
+    desk.send(each("sh place b1", "sh 50 place b1", "sh 50 50 place b1")).cut_text("Reply: ")
+  (asked, _) = (request else return).cut(' ')
+  define_numbers(edit desk, after, is_reversed)
+
+  receipt = desk.post(Incoming { via: "modem", from: "017", text: "7" })
+  [meaning] = meanings(desk) else panic("it has one meaning")
+  answered = meaning.filter((_, value) => value == :number(7)).keys()
+  if desk.state.form("shelter").field(asked) is none {
+    expect answered.is_empty() and receipt.outcome == :asked
+  } else {
+    expect answered == [asked]
+  }
+}
+
 const openings: List<Text> = [
   "sh b1", "sh rakpur", "sh hatiya", "আশ্রয় মনপুরা", "sh", "fix", "fix 1", "fix place", "", "",
 ]
@@ -690,16 +727,18 @@ fn amount_of(given: Values, name: Str) -> Int? {
 }
 
 // Returns what the service has taken the last message to mean.
-fn understood(desk: Desk, receipt: Receipt) -> Set<Text> {
-  if receipt.outcome == :refused { return Set() }
-  meanings: List<Values> = match desk.state.conversations.get("017")?.focus else :nothing {
+fn meanings(desk: Desk) -> List<Values> {
+  match desk.state.conversations.get("017")?.focus else :nothing {
     :nothing => []
     :report(number) => [desk.state.report("017", number).values]
     :draft(draft) => [draft.values]
     :choices(choices) => choices.drafts.map(draft => draft.values)
   }
+}
 
-  Set.of(meanings.map(each => show(desk.state.form("shelter"), each)))
+fn understood(desk: Desk, receipt: Receipt) -> Set<Text> {
+  if receipt.outcome == :refused { return Set() }
+  Set.of(meanings(desk).map(each => show(desk.state.form("shelter"), each)))
 }
 
 test "a report or a correction is saved only with its one best reading, and a tie offers them all" {
