@@ -32,6 +32,7 @@
 ## Questions and corrections
 - A phone has one open question, which doesn't expire. Its next report ends it, even one that comes late. A late `FIX` ends a question about a field, and no other late message does.
 - Choices are numbered on from those of the question just before, so that a late answer can't pick from the wrong one.
+- An answer without a label is for the field that was asked about, even if the form has changed since. If the form has come to accept the report, a message that isn't understood gets it back to confirm.
 - An answer that repeats the message before needs its label, since it may be a resend.
 - `FIX` without a number is for the report that the last message was about. After a message that wasn't understood or came late, it needs the number. The exceptions are a refused `FIX` that gave the number in time, and a refused `FIX` or a late answer from a phone with only one report.
 - A correction keeps its report's time, so it doesn't displace a newer report. It can't empty a field. A whole report that corrects another's shelter gives it the new time.

@@ -11,6 +11,7 @@ pub data Draft {
   values: Values,
   stamp: Stamp,
   intent: Intent = :report,
+  asked: Text? = none,  // the field that the last question was about, since its form may change
   may_be_renamed: Bool = false,  // It came late, and its sender hasn't confirmed the shelter since.
 }
 

@@ -217,7 +217,11 @@ fn Turn.follow_up(self) -> Decision? {
   match @conversation.focus {
     :nothing => none
     :report(number) => if @is_resent() { @repeat(number) } else { none }
-    :draft(draft) => @settle(draft)
+    :draft(draft) => match @settle(draft) {
+      :mend(open, problem) => :mend(open, problem)
+      // Its form has come to accept it, but this message may have been meant to change it.
+      else => @offer(:reading, [draft])
+    }
     :choices(choices) => if @picked(choices) is some(draft) {
       @settle(draft)
     } else {
@@ -229,12 +233,10 @@ fn Turn.follow_up(self) -> Decision? {
 // An answer may label any fields, or give the one that was asked for without its label.
 fn Turn.as_answer(self) -> List<Candidate<Draft>> {
   :draft(draft) = @conversation.focus else return []
-  asked: List<Text> = match @state.form(draft.form).problem(draft.values) {
-    // The same words again may be the answer to the question before, resent.
-    some(:missing(name) | :not_allowed(name)) if not @is_resent() => [name]
-    else => []
-  }
+  if @words.is_empty() { return [] }
 
+  // The same words again may be the answer to the question before, resent.
+  asked: List<Text> = if draft.asked is some(name) and not @is_resent() { [name] } else { [] }
   @fill(draft, @words, asked)
 }
 
@@ -286,7 +288,9 @@ fn Turn.settle(self, draft: Draft) -> Decision {
 
   form = @state.form(draft.form)
   kept = form.own_values(draft.values)
-  if form.problem(kept) is some(problem) { return :mend(draft, problem) }
+  if form.problem(kept) is some(problem) {
+    return :mend(Draft { ..draft, asked: problem.field() }, problem)
+  }
 
   shelter = values.shelter_in(kept) else panic("every form requires a shelter")
   report = Report { form: draft.form, shelter, values: kept, stamp: draft.stamp }

@@ -183,6 +183,13 @@ pub fn Form.field(self, name: Str) -> read Field? {
 // Why a report can't be saved yet. A field is given by its name.
 pub type Problem = not_allowed(Text) | broken(Check) | missing(Text)
 
+pub fn Problem.field(self) -> Text? {
+  match self {
+    :not_allowed(name) | :missing(name) => name
+    :broken(_) => none
+  }
+}
+
 pub spec fn Form.has_field(self, name: Str) -> Bool {
   any field in @fields { field.name == name }
 }

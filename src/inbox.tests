@@ -496,7 +496,7 @@ test "a draft doesn't keep a field that its form has since lost" {
     Field { name: "people", kind: :number },
   ]
   desk.state.forms.put("shelter", forms.define("shelter", [], fields, []))
-  expect desk.send("b2").starts_with("OK")
+  expect desk.send("30").contains("Missing site") and desk.send("b2").starts_with("OK")
   expect desk.state.report("017", 1).shelter == "B2" and desk.counted() == "B2 120"
 }
 

@@ -93,7 +93,7 @@ pub spec fn Turn.focus_keeps(self, focus: Focus, number: Int, name: Str) -> Bool
   match focus {
     :nothing => true
     :report(meant) => meant == number
-    :draft(draft) => @draft_keeps(draft, number, name)
+    :draft(draft) => @draft_keeps(draft, number, name) and draft.asked != name
     :choices(choices) => every draft in choices.drafts { @draft_keeps(draft, number, name) }
   }
 }
@@ -103,7 +103,7 @@ spec fn Turn.decision_keeps(self, decision: Decision, number: Int, name: Str) ->
     :save(save) => save.number == number
       and @state.reports.row((@from, number)) is some(saved)
       and save.report.values.get(name) == saved.values.get(name)
-    :mend(draft, _) => @draft_keeps(draft, number, name)
+    :mend(draft, _) => @focus_keeps(:draft(draft), number, name)
     :choose(choices) => @focus_keeps(:choices(choices), number, name)
     :late(focus) | :bad_correction(focus) => @focus_keeps(focus, number, name)
     :unreadable(_) | :unknown_keyword => true
