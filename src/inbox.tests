@@ -113,6 +113,13 @@ test "a decimal isn't quietly read as two numbers" {
   expect desk.send("1").starts_with("OK") and desk.counted() == "B2 12 5 -"
 }
 
+test "an answer of -5 or .5 isn't quietly read as 5" {
+  var desk = Desk()
+  _ = desk.send("sh b2 12")
+  expect desk.send(each("-5", ".5")) == "{menu}\n1) SHELTER Monpura (B2), people 12, children 5"
+  expect desk.counted() == ""
+}
+
 test "an answer to one question can't pick from the next" {
   var desk = Desk()
   _ = desk.send("sh rakpur 120 30")
