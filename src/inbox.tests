@@ -120,6 +120,16 @@ test "an answer of -5 or .5 isn't quietly read as 5" {
   expect desk.counted() == ""
 }
 
+test "no report, answer or correction saves a signed or fractional number without a question" {
+  var desk = Desk()
+  _ = desk.send("sh b1 20 1")
+  _ = desk.send("sh b2 12")
+  gap = each(" ", "\n", ",", ";", "/", "=", " (", "।")
+  opening = each("", gap, "c{gap}", "sh b3 30{gap}", "fix 1 c{gap}")
+  mark = each("-", "+", "\u{2212}", "\u{2013}", "\u{2014}", ".", "-.")
+  expect desk.send("{opening}{mark}৫").starts_with(menu) and desk.counted() == "B1 20 1 -"
+}
+
 test "an answer to one question can't pick from the next" {
   var desk = Desk()
   _ = desk.send("sh rakpur 120 30")
