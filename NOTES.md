@@ -24,7 +24,7 @@
 - A further word counts as part of a name only if it leaves fewer typos.
 - The reading with fewer typos is better, and then one that passes the ranges and checks. Being complete doesn't make a reading better.
 - `1,200` is read both as one number and as two, if the field allows 1200.
-- What looks like a decimal or a signed number, as in `12.5` or `people -5`, has to be confirmed.
+- What looks like a decimal or a signed number, as in `12.5`, `.5` or `people -5`, has to be confirmed. In `people-5` and `people:-5`, the dash is a separator.
 - A message that begins with `FIX` is always a correction, even if that's also a label or a name.
 - A message with hundreds of readings, or whose choices don't all fit in a reply, is refused as unclear.
 - If a field in a check is left out, the check fails only if no amount would pass it.

@@ -75,12 +75,12 @@ pub fn Word.number(self) -> Int? {
   if @is_number { @text.to_int() } else { none }
 }
 
-// Whether some digits may be a decimal or have a sign, as in "12.5" or "people -5". Fields hold
-// neither, but reading the point or the sign as a separator would be a guess.
+// Whether some digits may be a decimal or have a sign, as in "12.5", ".5" or "people -5". Fields
+// hold neither, but reading the point or the sign as a separator would be a guess.
 pub fn has_doubtful_number(words: [Word]) -> Bool {
   for at, word in words {
     if not word.is_number { continue }
-    if ends_with_sign(word.gap) { return true }
+    if ends_with_mark(word.gap, is_first: at == 0) { return true }
 
     // More points beside it show that they're separators.
     is_fraction = word.gap is "." | "\u{ff0e}" and at > 0 and words[at - 1].is_number
@@ -92,9 +92,17 @@ pub fn has_doubtful_number(words: [Word]) -> Bool {
   false
 }
 
-// Besides - and +, there's the true minus and their full-width forms.
-fn ends_with_sign(gap: Str) -> Bool {
-  gap.char_list().last_items(2) is [before, sign]
-    and (before == '=' or before.is_space())
-    and sign is '-' | '+' | '\u{2212}' | '\u{ff0d}' | '\u{ff0b}'
+// Whether a gap ends with a sign or a point that belongs to the number after it. One that's alone
+// between two words is a separator, and so are a run of them and the ":-" that follows a label.
+fn ends_with_mark(gap: Str, is_first: Bool) -> Bool {
+  match gap.char_list().last_items(2) {
+    [mark] => is_first and is_mark(mark)
+    [before, mark] => is_mark(mark) and before != mark and not gap.ends_with(":-")
+    else => false
+  }
+}
+
+// Besides -, + and the point, there are dashes, the true minus and full-width forms.
+fn is_mark(c: Char) -> Bool {
+  c is '-' | '+' | '.' | '\u{2010}'..='\u{2015}' | '\u{2212}' | '\u{ff0b}' | '\u{ff0d}' | '\u{ff0e}'
 }
