@@ -113,6 +113,11 @@ test "a decimal isn't quietly read as two numbers" {
   expect desk.send("1").starts_with("OK") and desk.counted() == "B2 12 5 -"
 }
 
+test "6,000 people aren't saved as 6 because the form stops at 5000" {
+  var desk = Desk()
+  expect desk.send("sh b2 6,000").contains("people 6000. Wrong people") and desk.counted() == ""
+}
+
 test "an answer of -5 or .5 isn't quietly read as 5" {
   var desk = Desk()
   _ = desk.send("sh b2 12")
