@@ -118,6 +118,28 @@ test "6,000 people aren't saved as 6 because the form stops at 5000" {
   expect desk.send("sh b2 6,000").contains("people 6000. Wrong people") and desk.counted() == ""
 }
 
+type Thousands = Int where 1 <= it <= 999
+type Rest = Int where 0 <= it <= 99
+
+// Nobody writes a count of its own as 000 or 050, so the comma before it may well group digits.
+test "whatever a field's limit, a round number with a comma is saved whole or not at all" (
+  thousands: Thousands,
+  rest: Rest,
+) {
+  var desk = Desk()
+  fields: List<Field> = [
+    Field { name: "place", kind: :shelter },
+    Field { name: "people", kind: :number, max: each(500, 5000, 99_999) },
+    Field { name: "children", kind: :number, is_required: false },
+  ]
+  desk.state.forms.put("shelter", forms.define("shelter", ["sh"], fields, []))
+
+  people = thousands * 1000 + rest
+  written = each(people.with_commas(), "{people.with_commas()} 7")
+  expect desk.send("sh b1 {written}").contains("{people}")
+  expect desk.counted() == "" or desk.counted().starts_with("B1 {people} ")
+}
+
 test "an answer of -5 or .5 isn't quietly read as 5" {
   var desk = Desk()
   _ = desk.send("sh b2 12")
