@@ -23,7 +23,7 @@
 - Only shelter names may be misspelled: by one typo from 4 letters, and by two from 8. A code, or a number in a name, has to be exact.
 - A further word counts as part of a name only if it leaves fewer typos.
 - The reading with fewer typos is better, and then one that passes the ranges and checks. Being complete doesn't make a reading better.
-- `1,200` is read both as one number and as two, if the field allows 1200.
+- `1,200` is read both as one number and as two, if the field allows 1200. A number that's too large and has a 0 right after its last comma, such as `6,000`, is read only as one, and asked about. So is `120,030`.
 - What looks like a decimal or a signed number, as in `12.5`, `.5` or `people -5`, has to be confirmed. In `people-5` and `people:-5`, the dash is a separator.
 - A message that begins with `FIX` is always a correction, even if that's also a label or a name.
 - A message with hundreds of readings, or whose choices don't all fit in a reply, is refused as unclear.

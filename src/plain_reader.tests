@@ -58,23 +58,41 @@ pub fn shelters_named(shelters: Shelters, run: [Word]) -> List<(Text, Int)> {
   named
 }
 
-fn amount(run: [Word], highest: Int) -> Amount? {
+// Returns the number that the whole of `run` is, with or without commas.
+fn written_number(run: [Word]) -> Int? {
   if not run.all(word => word.is_number) { return none }
-  total = try Amount.of(try run.map(word => word.text).join("").to_int())
+  total = try run.map(word => word.text).join("").to_int()
   if run.size == 1 { return total }
 
   is_grouped = run[0].text.size <= 3
     and not run[0].text.starts_with("0")
     and run[1..].all(word => word.gap == "," and word.text.size is 2 | 3)
     and run[run.size - 1].text.size == 3
-  if is_grouped and total <= highest { total } else { none }
+  if is_grouped { total } else { none }
+}
+
+fn is_round(run: [Word]) -> Bool { run.size > 1 and run[run.size - 1].text.starts_with("0") }
+
+// `next` has the word after the run, if there is one.
+fn amount(run: [Word], next: [Word], highest: Int) -> Amount? {
+  longer = run + next
+  if not next.is_empty() and is_round(longer) and (written_number(longer) else 0) > highest {
+    return none
+  }
+
+  total = try Amount.of(try written_number(run))
+  if run.size == 1 or total <= highest or is_round(run) { total } else { none }
 }
 
 // Returns each value that the whole of `run` could give a field, with the number of typos.
-fn values_of(field: Field, shelters: Shelters, run: [Word]) -> List<(Value, Int)> {
+fn values_of(field: Field, shelters: Shelters, run: [Word], next: [Word]) -> List<(Value, Int)> {
   match field.kind {
     :shelter => shelters_named(shelters, run).map(((code, typos)) => (Value.shelter(code), typos))
-    :number => if amount(run, field.max else 99_999) is some(n) { [(:number(n), 0)] } else { [] }
+    :number => if amount(run, next, field.max else 99_999) is some(n) {
+      [(:number(n), 0)]
+    } else {
+      []
+    }
     :choice => field.options
       .filter(
         option => run is [word]
@@ -87,16 +105,16 @@ fn values_of(field: Field, shelters: Shelters, run: [Word]) -> List<(Value, Int)
 // A run of words, read as one field.
 data Part { field: Text, is_labeled: Bool, value: Value, typos: Int }
 
-fn parts_of(form: Form, shelters: Shelters, run: [Word]) -> List<Part> {
+fn parts_of(form: Form, shelters: Shelters, run: [Word], next: [Word]) -> List<Part> {
   var parts = List<Part>()
   for field in form.fields {
-    for (value, typos) in values_of(field, shelters, run) {
+    for (value, typos) in values_of(field, shelters, run, next) {
       parts.push(Part { field: field.name, is_labeled: false, value, typos })
     }
 
     is_label = field.name == run[0].text or field.aliases.any(alias => alias == run[0].text)
     if not is_label or run.size == 1 { continue }
-    for (value, typos) in values_of(field, shelters, run[1..]) {
+    for (value, typos) in values_of(field, shelters, run[1..], next) {
       parts.push(Part { field: field.name, is_labeled: true, value, typos })
     }
   }
@@ -128,7 +146,7 @@ pub fn read(
     var ways = List<List<Part>>()
     for start in 0..end {
       if cuts[start].is_empty() { continue }
-      for part in parts_of(form, shelters, words[start..end]) {
+      for part in parts_of(form, shelters, words[start..end], words[end..].first_items(1)) {
         for before in cuts[start] {
           if before.size < form.fields.size { ways.push(before + [part]) }
         }

@@ -137,7 +137,8 @@ fn options_for(field: Field, word: Word) -> List<Span> {
 }
 
 // A comma may separate two numbers, or group the digits of one, as in 1,200 or 1,20,000. The second
-// is only a reading if the field allows such a number.
+// is only a reading if the field allows such a number, or it's round, as 6,000 is. A round number
+// that's too large mustn't pass for two small ones.
 fn numbers_in(words: [Word], highest: Amount) -> List<Span> {
   number = words[0].number() else return []
   var total = Amount.of(number) else return []
@@ -148,9 +149,11 @@ fn numbers_in(words: [Word], highest: Amount) -> List<Span> {
     if word.gap != "," or word.text.size is not 2..=3 { break }
     group = word.number() else break
     grouped = total * 10.pow(word.text.size) + group
-    if grouped > highest { break }
-    total = grouped
-    if word.text.size == 3 {
+    is_round = word.text.size == 3 and group < 100
+    if is_round and grouped > highest { spans.retain(span => span.word_count != at + 1) }
+
+    total = Amount.of(grouped) else break
+    if is_round or (word.text.size == 3 and total <= highest) {
       spans.push(Span { value: :number(total), word_count: at + 2 })
     }
   }

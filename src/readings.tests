@@ -61,6 +61,12 @@ test "a comma groups digits only where it could" {
   expect read_as(stock, each("monpura ১২,৩৪,৫৬৭", "monpura 1,234,567")) == "B2 1234567"
 }
 
+test "a round number that's too large isn't also read as two" {
+  expect read("monpura 6,000") == "B2 6000 - -" and read("monpura 100,6,050") == "B2 100 6050 -"
+  expect read("monpura 1,20,000") == "B2 1 20000 - or B2 120000 - -"
+  expect read("monpura 1,000") == "B2 1 0 - or B2 1000 - -"
+}
+
 test "a search with too many readings gives up" {
   var fields: List<Field> = [Field { name: "place", kind: :shelter }]
   for letter in "abcdefghijklmnopqrs".chars {

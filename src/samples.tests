@@ -72,7 +72,7 @@ pub fn confusing_shelters() -> Shelters {
 
 // What a message for those is made of. Each begins with its separator.
 pub const confusing_pieces: List<Text> = [
-  " rakpur", " rampur", " 1", " 2", ",200", " p", " c", " w", " at", " yes",
+  " rakpur", " rampur", " 1", " 2", ",200", ",000", " p", " c", " w", " at", " yes",
 ]
 
 // These are whole fields, so that most of the longer messages can be read.
