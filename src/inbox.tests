@@ -140,6 +140,12 @@ test "whatever a field's limit, a round number with a comma is saved whole or no
   expect desk.counted() == "" or desk.counted().starts_with("B1 {people} ")
 }
 
+test "a message that's rewritten with a comma for its point is read afresh" {
+  var desk = Desk()
+  expect desk.send("sh b2 1.200").starts_with(menu)
+  expect desk.send("sh b2 1,200").contains("people 1200. Missing children")
+}
+
 test "an answer of -5 or .5 isn't quietly read as 5" {
   var desk = Desk()
   _ = desk.send("sh b2 12")
