@@ -146,6 +146,17 @@ test "a message that's rewritten with a comma for its point is read afresh" {
   expect desk.send("sh b2 1,200").contains("people 1200. Missing children")
 }
 
+test "a report means the same after a question about its words with other separators" {
+  gaps = [" ", ",", ", ", ".", " -", "-"]
+  var fresh = Desk(), desk = Desk()
+  shelter = each("b2", "rakpur")
+  _ = desk.send("sh {shelter} 1{each(gaps)}200")
+
+  text = "sh {shelter} 1{each(gaps)}200"
+  expect desk.send(text).starts_with(menu) == fresh.send(text).starts_with(menu)
+  expect meanings(desk) == meanings(fresh)
+}
+
 test "an answer of -5 or .5 isn't quietly read as 5" {
   var desk = Desk()
   _ = desk.send("sh b2 12")
