@@ -68,7 +68,17 @@ pub fn only_word(text: Str) -> Word? {
   if words.size == 1 { words[0] } else { none }
 }
 
-pub fn join(words: [Word]) -> Text { words.map(word => word.text).join(" ") }
+// Writes out a message so as to compare it with another. What's before a number is kept, since it
+// can change how that's read.
+pub fn join(words: [Word]) -> Text {
+  words
+    .map(word => if word.is_number and not word.gap.is_blank() {
+      word.gap + word.text
+    } else {
+      word.text
+    })
+    .join(" ")
+}
 
 // Returns none for a word of letters, or a number too large for an Int.
 pub fn Word.number(self) -> Int? {
