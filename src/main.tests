@@ -64,6 +64,15 @@ test "only a coordinator can read the messages, which are exactly as they were s
   })
 }
 
+test "a message that was cut inside an emoji is still read and kept" {
+  with_server(() => {
+    define_samples()
+    body = `{"from":"017","text":"sh b1 100 10 \ud83c"}`
+    expect gateway().post("/messages", body).status() == 200 and people() == 100
+    expect coordinator().get("/messages").text_at("messages.0.text") == "sh b1 100 10 \u{fffd}"
+  })
+}
+
 test "only a coordinator can add or rename a shelter" {
   with_server(() => {
     expect coordinator().put("/shelters/b1", `{"name":"Kukri"}`).status() == 201
