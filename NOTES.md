@@ -5,7 +5,7 @@
 - **Are two reports about one shelter two groups of people?** They're taken to be the same people, so the one that was sent last counts, whoever sent it. Totals are never added across forms.
 - **Is a report under another shelter's name a correction?** If all its other values match the sender's last report for a shelter, the sender is asked. If they differ too, it's taken as a second shelter's, and only `FIX` moves the first.
 - **May a gateway see reports?** It speaks for every phone and gets their replies, so its token can read or correct any report by posting a `FIX` from that phone. That's taken to be within rule 7.
-- **Should a post that's refused with a 400 be kept?** It isn't, even if its only fault is a bad `sent_at` or half of a surrogate pair in its text. The gateway has to mend it and post it again.
+- **Should a post that's refused with a 400 be kept?** It isn't, if it's not JSON in UTF-8, has no `from`, or has a bad `id` or `sent_at`, even an empty one. Those are the gateway's faults, and it has to post it again. The alternative is to ignore a bad `id` or `sent_at`, and quietly lose what they protect against.
 - **Is the Bengali right for these volunteers?** No native speaker has read the replies in src/replies.stet.
 
 ## Rules that must always hold
@@ -45,6 +45,7 @@
 ## Gateways and coordinators
 - A post is a retry if its caller, `id`, `from`, `text` and `sent_at` all match an earlier one's.
 - A `sent_at` in the future is taken as now. A correction or an answer that a later message overtook isn't used, and its sender is told. One that overtakes its own report applies to the report before.
+- Half of a surrogate pair, as when an emoji is cut in two, is kept as U+FFFD. That's the one exception to rule 4.
 - Phone numbers are compared as they're written, so a gateway has to keep to one format.
 - A coordinator may post a message too, as for a report that was phoned in. The log says who posted each.
 - A keyword or a label is one word of up to 20 letters, and an option may also be a number. A shelter's code has up to 10 letters and digits, and its name up to 80.

@@ -73,6 +73,14 @@ test "a message that was cut inside an emoji is still read and kept" {
   })
 }
 
+test "a post needs a text" {
+  with_server(() => {
+    rest = each("", `,"text":null`, `,"text":5`, `,"text":["a"]`)
+    reply = gateway().post("/messages", `{"from":"017"` + rest + `}`)
+    expect reply.status() == 400 and reply.text_at("field") == "text"
+  })
+}
+
 test "only a coordinator can add or rename a shelter" {
   with_server(() => {
     expect coordinator().put("/shelters/b1", `{"name":"Kukri"}`).status() == 201

@@ -1,5 +1,6 @@
 // The routes for text messages.
-import json { Json }
+import error
+import json { Json, RawJson }
 import settings
 import server/http { Request, Response, SignedIn, Staff }
 import server/verbs { Verbs }
@@ -16,13 +17,16 @@ pub fn add_routes(edit router: http.Router<Text>) {
   router.read("GET /messages", list)
 }
 
-data Posted is Json { from: Phone, text: Text, id: GatewayId?, sent_at: Moment? }
+// A Text would refuse half of a surrogate pair, which is what's left when a phone cuts an emoji.
+// Decoding it later makes that U+FFFD.
+data Posted is Json { from: Phone, text: RawJson, id: GatewayId?, sent_at: Moment? }
 pub data ReplyLength { limit: Limit }
 
 fn receive(caller: SignedIn<Text>, request: Request, posted: Posted) -> Response {
   limit = settings.Given<ReplyLength>.get().limit
+  text = error.check_field("text", json.try_decode<Text>(posted.text.text()), "must be a string")
   database.write(request, caller, (state, tx) => {
-    Posted { from, text, id, sent_at } = posted
+    Posted { from, id, sent_at, text: _ } = posted
     incoming = Incoming { via: tx.user_id, from, text, id, sent_at }
     http.json_of(200, inbox.receive(edit state, incoming, tx.now, limit))
   })
