@@ -99,8 +99,27 @@ pub fn sent_by(reports: Reports, from: Str, form: Str) -> List<Filed> {
       and identical(saved, filed.report)
   }
 
+  // None is overlooked, or a resend of it would be taken for a new report.
+  claim every number: Int {
+    if reports.row((from, number))?.form == form {
+      any filed in result { filed.number == number }
+    }
+  }
+
   var own = List<Filed>()
   for row in reports.all().under(from) {
+    invariant every filed in own {
+      filed.report.form == form
+        and reports.row((from, filed.number)) is some(saved)
+        and identical(saved, filed.report)
+    }
+
+    invariant every number: Int {
+      if reports.row((from, number))?.form == form {
+        _rest.rows_left().has((from, number)) or any filed in own { filed.number == number }
+      }
+    }
+
     if row.value().form == form {
       own.push(Filed { from, number: row.key().1, report: row.value() })
     }
