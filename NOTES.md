@@ -3,10 +3,13 @@
 ## Open questions
 - **May any phone report?** The brief has no list of volunteers, so any number that the gateway passes on may. A false report is put right by a newer one.
 - **Are two reports about one shelter two groups of people?** They're taken to be the same people, so the one that was sent last counts, whoever sent it. Totals are never added across forms.
-- **Is a report under another shelter's name a correction?** If all its other values match the sender's last report for a shelter, the sender is asked. If they differ too, it's taken as a second shelter's, and only `FIX` moves the first.
-- **May a gateway see reports?** It speaks for every phone and gets their replies, so its token can read or correct any report by posting a `FIX` from that phone. That's taken to be within rule 7.
+- **Is a report under another shelter's name a correction?** If all its other values match the sender's last report for a shelter, the sender is asked. If they differ too, even by one optional field, it's taken as a second shelter's, and the people are counted twice until `FIX` moves the first. The alternative is to ask whenever a phone names a new shelter, which costs a message each time.
+- **May a gateway see reports?** It speaks for every phone and gets their replies, so its token can read or correct any report by posting a `FIX` from that phone. That's taken to be within rule 7, since nothing else says who sent a message.
 - **Should a post that's refused with a 400 be kept?** It isn't, if it's not JSON in UTF-8, has no `from`, or has a bad `id` or `sent_at`, even an empty one. Those are the gateway's faults, and it has to post it again. The alternative is to ignore a bad `id` or `sent_at`, and quietly lose what they protect against.
-- **Is the Bengali right for these volunteers?** No native speaker has read the replies in src/replies.stet.
+- **Should `FIX` always need the report's number?** Without one, a `FIX` that overtakes its own report changes the report before, which may be another shelter's. So does one that's resent by hand after a newer report. The reply names the shelter, but nothing undoes the change. Requiring the number would end that, and make every correction longer.
+- **Is `6,200` two numbers if the field stops at 5000?** It's saved as 6 and 200 if the form's checks allow that. Asking would also stop every `120,100`.
+- **Can a gateway's clock be trusted?** A `sent_at` in the past is believed, however old. If a modem's clock is reset, its reports don't displace earlier ones, and its corrections are refused as late. The alternative is a limit on a message's age.
+- **Is the Bengali right for these volunteers?** No native speaker has read the replies in src/replies.stet. If their phones type `৷` (U+09F7) for the full stop `।`, it should become a separator. It's now read as a letter, which usually refuses the message.
 
 ## Rules that must always hold
 1. My shelter's occupants are counted once, however often my report is resent or corrected.
@@ -34,7 +37,7 @@
 - Choices are numbered on from those of the question just before, so that a late answer can't pick from the wrong one.
 - An answer without a label is for the field that was asked about, even if the form has changed since. If the form has come to accept the report, a message that isn't understood gets it back to confirm.
 - An answer that repeats the message before needs its label, since it may be a resend.
-- `FIX` without a number is for the report that the last message was about. After a message that wasn't understood or came late, it needs the number. The exceptions are a refused `FIX` that gave the number in time, and a refused `FIX` or a late answer from a phone with only one report.
+- `FIX` without a number is for the report that the last message was about. After a message that wasn't understood or came late, it needs the number. It doesn't after a `FIX` that came on time and had a number before its fields. Nor does a phone with only one report, after a refused `FIX` or a late answer.
 - A correction keeps its report's time, so it doesn't displace a newer report. It can't empty a field. A whole report that corrects another's shelter gives it the new time.
 - Correcting the shelter makes the report before it count again. If the sender has other reports there, they're asked whether to move those too.
 - A report that matches the sender's last for that shelter is the same report, with a later time. If it matches one as it was before any of its last 100 corrections, the sender is asked whether it's a resend.
@@ -44,7 +47,7 @@
 
 ## Gateways and coordinators
 - A post is a retry if its caller, `id`, `from`, `text` and `sent_at` all match an earlier one's.
-- A `sent_at` in the future is taken as now. A correction or an answer that a later message overtook isn't used, and its sender is told. One that overtakes its own report applies to the report before.
+- A `sent_at` in the future is taken as now. A correction or an answer that a later message overtook isn't used, and its sender is told.
 - Half of a surrogate pair, as when an emoji is cut in two, is kept as U+FFFD. That's the one exception to rule 4.
 - Phone numbers are compared as they're written, so a gateway has to keep to one format.
 - A coordinator may post a message too, as for a report that was phoned in. The log says who posted each.
