@@ -476,6 +476,16 @@ test "a second copy of a late report doesn't undo what has been put right since"
   expect desk.send_dated("sh b1 120 10", sent_at).starts_with("Is this a resend of #2")
 }
 
+test "a second copy of a renamed report is known even if the first was said to be no resend" {
+  var desk = Desk()
+  for text in ["sh b1 100 10", "fix p 120", "fix place b2", "fix place b1"] { _ = desk.send(text) }
+  sent_at = desk.now - 30s
+  expect desk.send_dated("sh b2 100 10", sent_at).contains("1) Char Kukri (B1)")
+  expect desk.send("1").starts_with("Is this a resend of #1")
+    and desk.send("4").starts_with("OK #2")
+  expect desk.send_dated("sh b2 100 10", sent_at).starts_with("Is this a resend of #2")
+}
+
 test "a late report is asked about if another shelter's once had its numbers" {
   var desk = Desk()
   _ = desk.send("sh b2 100 10")
