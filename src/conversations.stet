@@ -22,7 +22,12 @@ pub type Intent =
   | correction(Int)
   // a correction of the shelter, once the sender has been asked
   | move(number: Int, takes_others: Bool)
-  | renamed(Text)  // a late report that named this shelter, and was meant for another
+  | renamed(Text)      // a late report that named this shelter, and was meant for another
+  | new_renamed(Text)  // the same, once the sender has said that it isn't an earlier one again
+
+pub fn Intent.as_new(self) -> Intent {
+  if self is :renamed(written) { :new_renamed(written) } else { :new_report }
+}
 
 // The volunteer picks a draft by its number. They're numbered from `first`.
 pub data Choices { topic: Topic, first: Int, drafts: List<Draft> }

@@ -296,12 +296,11 @@ fn Turn.settle(self, draft: Draft) -> Decision {
   report = Report { form: draft.form, shelter, values: kept, stamp: draft.stamp }
 
   // `shelter` is the first that was found, and the form leaves no room for a second.
-  prove @is_acceptable(report) by { form.names_one_shelter(kept, shelter) }
+  prove @is_acceptable(report) by { form.names_one_shelter(report.values, shelter) }
   match draft.intent {
     :report => @file(draft, report)
-    // What was written is remembered, so that another copy of it is known for a resend.
-    :renamed(written) =>
-      @file(draft, Report { ..report, earlier: [values.with_shelter(kept, written)] })
+    :renamed(written) => @file(draft, report.renamed_from(written))
+    :new_renamed(written) => @add(report.renamed_from(written))
     :new_report => @add_unless_renamed(draft, report)
     :resend(number) => @repeat(number)
     :correction(number) => {
@@ -375,13 +374,20 @@ fn Turn.file(self, draft: Draft, report: Report) -> Decision {
     some(:same_but_for_shelter(number)) => {
       // If they arrived out of order, it's the saved report that may correct this one.
       if draft.stamp < @state.report(@from, number).stamp { return @ask_if_resent(draft, number) }
-      @ask(:is_correction_of(number), draft, yes: :correction(number), no: :new_report)
+      @ask(:is_correction_of(number), draft, yes: :correction(number), no: draft.intent.as_new())
     }
   }
 }
 
 // Saves a new report, but asks first if a change to its shelter's name may have overtaken it.
 fn Turn.add_unless_renamed(self, draft: Draft, report: Report) -> Decision {
+  claim if @is_acceptable(report) { @is_sound(result) }
+  claim if result is :save(save) {
+    identical(save.report, report)
+  } else {
+    result is :choose(_) and @has_reported_on(report.form)
+  }
+
   if not draft.may_be_renamed { return @add(report) }
   own = reports.sent_by(@state.reports, @from, report.form)
   shelter = repeats.other_name(report, own) else return @add(report)
@@ -396,7 +402,7 @@ fn Turn.add_unless_renamed(self, draft: Draft, report: Report) -> Decision {
 }
 
 fn Turn.ask_if_resent(self, draft: Draft, number: Int) -> Decision {
-  @ask(:is_resend_of(number), draft, yes: :resend(number), no: :new_report)
+  @ask(:is_resend_of(number), draft, yes: :resend(number), no: draft.intent.as_new())
 }
 
 fn Turn.ask(self, topic: Topic, draft: Draft, yes: Intent, no: Intent) -> Decision {

@@ -37,6 +37,11 @@ pub fn Report.corrected(self, shelter: Str, values: Values) -> Report {
   Report { ..self, shelter, values, earlier: copy earlier.last_items(most_remembered) }
 }
 
+// Remembers the shelter that a new report first named, so that another copy is known for a resend.
+pub fn Report.renamed_from(self, written: Str) -> Report {
+  Report { ..self, earlier: [values.with_shelter(@values, written)] }
+}
+
 pub data ReportIndexes { shelter: store.Index<(Text, Text, Stamp)> }
 
 pub ReportIndexes is store.Indexes<(Text, Int), Report> {
