@@ -328,3 +328,42 @@ test "neither a stranger nor another phone can tell what a message said" {
     except: ["POST /messages"],
   )
 }
+
+fn with_three_shelters(scene: fn()) {
+  with_server(() => {
+    expect coordinator().put("/forms/shelter", shelter_form).status() == 201
+    for (code, body) in [
+      ("H", `{"name":"Hatia"}`),
+      ("K", `{"name":"Kukri"}`),
+      ("R", `{"name":"Rampur","aliases":["রামপুর"]}`),
+    ] {
+      expect coordinator().put("/shelters/{code}", body).status() == 201
+    }
+
+    scene()
+  })
+}
+
+fn outcome(from: Str, text: Str) -> Text { send(from, text).text_at("outcome") }
+
+test "a report that's sent again with the right shelter and one more choice is counted once" {
+  with_three_shelters(() => {
+    _ = send("A", "SH Hatia 200 30")
+    expect outcome("A", "SH Kukri 200 30 yes") == "asked" and people() == 200
+    expect send("A", "1").int_at("report") == 1 and people() == 200
+
+    listed = coordinator().get("/forms/shelter/reports")
+    expect listed.json_at("shelters.0") == `{"code":"H","name":"Hatia","report":null}`
+    expect listed.json_at("shelters.1.report.values")
+      == `{"place":"K","people":200,"children":30,"water":"yes"}`
+  })
+}
+
+test "two shelters may have the same numbers, and empty ones aren't asked about" {
+  with_three_shelters(() => {
+    _ = send("A", "SH Hatia 200 30 yes")
+    expect outcome("A", "SH Kukri 200 30 no") == "asked"
+    expect outcome("A", "2") == "saved" and people() == 400
+    for text in ["SH Hatia 0 0", "SH Rampur 0 0 yes"] { expect outcome("B", text) == "saved" }
+  })
+}
