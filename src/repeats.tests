@@ -3,6 +3,8 @@ import ./desks { Desk }
 import ./inbox { Receipt }
 import ./messages { Incoming, Outcome }
 import ./totals
+import ./values { Amount }
+import ./forms { Field }
 
 type People = Int where 1 <= it <= 3
 
@@ -164,5 +166,65 @@ test "whatever the network does, two shelters' people are counted once, with the
     expect volunteers[other].count(desk) == others
     expect totals.sum(counted, "people") == volunteers[acting].count(desk).people + others.people
     expect totals.sum(counted, "children") == 2
+  }
+}
+
+type Water = yes | no
+
+// Any of these may be left out of a report.
+data Figures { men: Amount?, women: Amount?, water: Water? }
+
+fn Figures.text(self) -> Text {
+  var text = ""
+  if @men is some(men) { text += " men {men}" }
+  if @women is some(women) { text += " women {women}" }
+  if @water is some(water) { text += " water {water.name}" }
+  text
+}
+
+fn desk_for_figures() -> Desk {
+  var desk = Desk()
+  place = Field { name: "place", kind: :shelter }
+  numbers = ["men", "women"].map(name => Field { name, kind: :number, is_required: false })
+  water = desk.state.form("shelter").fields[3]
+  desk.state.forms.put("shelter", forms.define("shelter", ["sh"], [place] + numbers + [water], []))
+  desk
+}
+
+fn any_figures() -> Figures {
+  Figures { men: each(none, 0, 1), women: each(none, 0, 1), water: each(none, Water.yes, Water.no) }
+}
+
+fn may_be_same_people(a: Figures, b: Figures) -> Bool {
+  in_both = [(a.men, b.men), (a.women, b.women)].filter(((x, y)) => x is not none and y is not none)
+  in_both.all(((x, y)) => x == y) and in_both.any(((x, _)) => x != 0)
+}
+
+test "whatever else two reports give or leave out, the same people aren't counted under two names" {
+  var desk = desk_for_figures(), alone = desk_for_figures()
+  (wrong, right) = (any_figures(), any_figures())
+  _ = desk.send("sh b1{wrong.text()}")
+  reply = desk.send("sh b2{right.text()}")
+  if may_be_same_people(wrong, right) {
+    expect reply.contains("Was that the wrong shelter?") and desk.send("1").starts_with("Fixed #1")
+    _ = alone.send("sh b2{right.text()}")
+    expect desk.counted() == alone.counted()
+  } else {
+    expect reply.starts_with("OK #2")
+  }
+}
+
+test "the same people aren't counted twice if the report with the wrong name comes late" {
+  var desk = desk_for_figures()
+  (wrong, right) = (any_figures(), any_figures())
+  _ = desk.send("sh b2{right.text()}")
+  if each(false, true) { _ = desk.send("sh b2 men 7 women 7") }
+  counted = desk.counted()
+
+  reply = desk.send_dated("sh b1{wrong.text()}", desk.now - 1h)
+  expect reply.starts_with("OK") != may_be_same_people(wrong, right)
+  if desk.choices("017") is not none {
+    _ = desk.send("1")
+    expect desk.choices("017") is none and desk.counted() == counted
   }
 }

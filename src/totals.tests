@@ -15,9 +15,7 @@ fn Said.text(self) -> Text {
   "{@place.name.upper_ascii()} {@people} 0 {@water?.name else "-"}"
 }
 
-fn Said.has_numbers_of(self, other: Said) -> Bool {
-  @people > 0 and @people == other.people and @water == other.water
-}
+fn Said.has_numbers_of(self, other: Said) -> Bool { @people > 0 and @people == other.people }
 
 // When it was sent, and then when it arrived.
 type Time = (Moment, Moment)
@@ -84,7 +82,8 @@ fn Model.repeat(edit self, said: Said, time: Time) -> (Outcome, Int)? {
     if is_undone and @kept[at].earlier.has(said) { return @resend(at) }
   }
 
-  at = try @own().first_where(each => @is_last(each) and @kept[each].said.has_numbers_of(said))
+  elsewhere = @own().filter(each => @is_last(each) and @kept[each].said.place != said.place)
+  at = try elsewhere.first_where(each => @kept[each].said.has_numbers_of(said))
   if time < @kept[at].time { return @resend(at) }
   if not @ask() { return none }
   @kept[at].time = time
