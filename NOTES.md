@@ -3,7 +3,6 @@
 ## Open questions
 - **May any phone report?** The brief has no list of volunteers, so any number that the gateway passes on may. A false report is put right by a newer one.
 - **Are two reports about one shelter two groups of people?** They're taken to be the same people, so the one that was sent last counts, whoever sent it. Totals are never added across forms.
-- **Is a report under another shelter's name a correction?** If all its other values match the sender's last report for a shelter, the sender is asked. If they differ too, even by one optional field, it's taken as a second shelter's, and the people are counted twice until `FIX` moves the first. The alternative is to ask whenever a phone names a new shelter, which costs a message each time.
 - **May a gateway see reports?** It speaks for every phone and gets their replies, so its token can read or correct any report by posting a `FIX` from that phone. That's taken to be within rule 7, since nothing else says who sent a message.
 - **Should a post that's refused with a 400 be kept?** It isn't, if it's not JSON in UTF-8, has no `from`, or has a bad `id` or `sent_at`, even an empty one. Those are the gateway's faults, and it has to post it again. The alternative is to ignore a bad `id` or `sent_at`, and quietly lose what they protect against.
 - **Should `FIX` always need the report's number?** Without one, a `FIX` that overtakes its own report changes the report before, which may be another shelter's. So does one that's resent by hand after a newer report. The reply names the shelter, but nothing undoes the change. Requiring the number would end that, and make every correction longer.
@@ -38,11 +37,12 @@
 - An answer without a label is for the field that was asked about, even if the form has changed since. If the form has come to accept the report, a message that isn't understood gets it back to confirm.
 - An answer that repeats the message before needs its label, since it may be a resend.
 - `FIX` without a number is for the report that the last message was about. After a message that wasn't understood or came late, it needs the number. It doesn't after a `FIX` that came on time and had a number before its fields. Nor does a phone with only one report, after a refused `FIX` or a late answer.
-- A correction keeps its report's time, so it doesn't displace a newer report. It can't empty a field. A whole report that corrects another's shelter gives it the new time.
+- A `FIX` keeps its report's time, so it doesn't displace a newer report. It can't empty a field.
 - Correcting the shelter makes the report before it count again. If the sender has other reports there, they're asked whether to move those too.
 - A report that matches the sender's last for that shelter is the same report, with a later time. If it matches one as it was before any of its last 100 corrections, the sender is asked whether it's a resend.
-- If a report comes late, and one of the sender's for another shelter has ever had its shelter or its numbers, they're asked which shelter it's for, after any other question about it.
-- The same numbers for a second shelter aren't asked about if they're all 0.
+- Two reports have the same numbers if every number that both give is the same and one of those is above 0, whatever their choices say. If a report has the same numbers as the sender's last for another shelter, they're asked whether that named the wrong shelter. Different numbers under another name are a second shelter's.
+- On yes, the earlier report becomes what the new message says, and takes its time. That's a whole report and speaks for every field, so an optional one that it leaves out is emptied.
+- If a report comes late, and one of the sender's for another shelter has ever had its shelter or the same numbers, they're asked which shelter it's for, after any other question about it.
 - A reply is in Bengali if the last message that had letters had a Bengali one, and otherwise in English.
 
 ## Gateways and coordinators

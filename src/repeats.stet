@@ -37,9 +37,9 @@ pub fn likeness(report: Report, own: [Filed]) -> Likeness? {
     }
   }
 
-  if not counts_anyone(report.values) { return none }
   for filed in own {
-    if latest.has(filed.number) and figures(filed.report.values) == figures(report.values) {
+    if filed.report.shelter == report.shelter { continue }
+    if latest.has(filed.number) and have_same_numbers(filed.report.values, report.values) {
       return :same_but_for_shelter(filed.number)
     }
   }
@@ -55,8 +55,7 @@ pub fn other_name(late: Report, own: [Filed]) -> Text? {
   for filed in own {
     if filed.report.shelter == late.shelter { continue }
     for version in filed.report.earlier + [filed.report.values] {
-      has_its_numbers = counts_anyone(version) and figures(version) == figures(late.values)
-      if has_its_numbers or values.shelter_in(version) == late.shelter {
+      if have_same_numbers(version, late.values) or values.shelter_in(version) == late.shelter {
         return filed.report.shelter
       }
     }
@@ -65,13 +64,16 @@ pub fn other_name(late: Report, own: [Filed]) -> Text? {
   none
 }
 
-// Many shelters are empty before a storm, and then there's nobody to count twice.
-fn counts_anyone(values: Values) -> Bool {
-  values.any((_, value) => value is :number(amount) and amount > 0)
-}
+// Whether every number that both give is the same, and one of those is above 0. Many shelters are
+// empty before a storm, and then there's nobody to count twice.
+fn have_same_numbers(a: Values, b: Values) -> Bool {
+  var counts_anyone = false
+  for name, value in a {
+    if value is :number(amount) and b.get(name) is some(:number(other)) {
+      if amount != other { return false }
+      if amount > 0 { counts_anyone = true }
+    }
+  }
 
-fn figures(values: Values) -> Values {
-  var kept = copy values
-  kept.retain((_, value) => value is not :shelter(_))
-  kept
+  counts_anyone
 }
