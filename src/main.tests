@@ -367,3 +367,37 @@ test "two shelters may have the same numbers, and empty ones aren't asked about"
     for text in ["SH Hatia 0 0", "SH Rampur 0 0 yes"] { expect outcome("B", text) == "saved" }
   })
 }
+
+test "a resend doesn't wipe out a colleague's newer count, unless it's said to be a new one" {
+  with_three_shelters(() => {
+    _ = send("A", "SH Rampur 300 30")
+    _ = send("B", "SH Rampur 500 50")
+    asked = send("A", "SH Rampur 300 30")
+    expect asked.text_at("outcome") == "asked" and people() == 500
+    expect asked.text_at("reply")
+      == "Is this a resend of #1, which is now SHELTER Rampur (R), people 300, children 30? Reply 1 for yes, 2 for no."
+
+    (answer, expected, reply, total) = each(
+      ("1", "repeated", "Already have #1, but a newer report counts:", 500),
+      ("2", "saved", "OK #2 SHELTER", 300),
+    )
+    answered = send("A", answer)
+    expect answered.text_at("outcome") == expected and answered.text_at("reply").starts_with(reply)
+    expect people() == total
+  })
+}
+
+fn send_dated(from: Str, text: Str, sent_at: Str) -> Reply {
+  body = json.object().put("from", from).put("text", text).put("sent_at", sent_at)
+  gateway().post("/messages", body.finish())
+}
+
+test "a resend that was sent before a colleague's count needs no question" {
+  with_three_shelters(() => {
+    _ = send_dated("A", "SH Rampur 300 30", "{Clock.now() - 30m}")
+    _ = send_dated("B", "SH Rampur 500 50", "{Clock.now() - 10m}")
+    expect send_dated("A", "SH Rampur 300 30", "{Clock.now() - 20m}").text_at("outcome")
+      == "repeated"
+    expect people() == 500
+  })
+}
