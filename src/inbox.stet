@@ -10,6 +10,7 @@ import ./replies { Notice, Writer }
 import ./state { State }
 import ./values { Value }
 import ./words
+import ./reports
 
 pub data Receipt { message: Int, outcome: Outcome, report: Int?, reply: Text }
 pub Receipt is Json { writes_null = true }
@@ -61,6 +62,17 @@ pub fn receive(edit state: State, incoming: Incoming, now: Moment, limit: Limit)
         }
       }
     }
+  }
+
+  // A resend doesn't overtake the report that counts, if that's another phone's and says otherwise.
+  claim if result.outcome == :repeated
+      and result.report is some(number)
+      and state.reports.row((incoming.from, number)) is some(resent)
+      and reports.current((old state).reports, resent.form, resent.shelter) returns found
+      and found is some(counted)
+      and counted.from != incoming.from
+      and counted.report.values != resent.values {
+    not reports.is_later(resent.stamp, counted.report.stamp)
   }
 
   // A correction leaves each field that it doesn't name as it is, and so does any question that it

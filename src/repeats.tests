@@ -228,3 +228,48 @@ test "the same people aren't counted twice if the report with the wrong name com
     expect desk.choices("017") is none and desk.counted() == counted
   }
 }
+
+// A report may need its shelter picked or its children asked for, and the network may delay it.
+data Visit { phone: Phone, people: People, style: Spelled, delay: Minutes, is_fixed: Bool }
+type Phone = a | b | c
+type Spelled = clearly | ambiguously | incompletely
+type Minutes = Int where 0 <= it <= 5
+
+fn Visit.text(self) -> Text {
+  match @style {
+    :clearly => "sh rampur {@people} 0"
+    :ambiguously => "sh rakpur {@people} 0"
+    :incompletely => "sh rampur {@people}"
+  }
+}
+
+// Nobody says that a report is new, since the first answer to "Is this a resend?" is yes.
+fn Visit.send(self, edit desk: Desk) -> Receipt {
+  from = @phone.name
+  var receipt =
+    desk.post(Incoming { via: "modem", from, text: @text(), sent_at: desk.now - 1m * @delay })
+  for _ in 0..3 {
+    if receipt.outcome != :asked { break }
+    text = if desk.choices(from) is some(choices) { "{choices.first}" } else { "children 0" }
+    receipt = desk.post(Incoming { via: "modem", from, text })
+  }
+
+  receipt
+}
+
+test "whichever of a phone's reports it sends again, another phone's count stands" (
+  visits: List<Visit>,
+) {
+  var desk = Desk(), said = Set<(Text, Int)>()
+  for visit in visits {
+    from = visit.phone.name
+    before = reports.current(desk.state.reports, "shelter", "B3")
+    number = visit.send(edit desk).report else panic("a report is confirmed")
+    is_resend = not said.add((from, visit.people))
+    if is_resend and before is some(counted) and counted.from != from {
+      expect desk.counted() == "B3 {totals.sum([counted.report], "people")} 0 -"
+    }
+
+    if visit.is_fixed { _ = desk.send("fix {number} people 9", from) }
+  }
+}

@@ -70,8 +70,22 @@ fn Model.resend(edit self, at: Int) -> (Outcome, Int)? {
   if @ask() { (:repeated, @kept[at].number) } else { none }
 }
 
+fn Model.counting(self, place: Place) -> Kept? {
+  @kept.filter(kept => kept.said.place == place).max_by(kept => kept.time)
+}
+
 // Returns none if the report is like none of the sender's, or they say that it's new.
 fn Model.repeat(edit self, said: Said, time: Time) -> (Outcome, Int)? {
+  if @counting(said.place) is some(last)
+      and last.from != @from
+      and last.said != said
+      and last.time < time {
+    for at in @own() {
+      versions = @kept[at].earlier + [@kept[at].said]
+      if @kept[at].said.place == said.place and versions.has(said) { return @resend(at) }
+    }
+  }
+
   if @own().first_where(at => @is_last(at) and @kept[at].said == said) is some(at) {
     if @kept[at].time < time { @kept[at].time = time }
     return (:repeated, @kept[at].number)
@@ -108,7 +122,7 @@ fn Model.report(edit self, said: Said, time: Time, is_late: Bool) -> (Outcome, I
 
 fn Model.counted(self, since: Moment) -> List<Said> {
   Place.all.filter_map(place => {
-    last = try @kept.filter(kept => kept.said.place == place).max_by(kept => kept.time)
+    last = try @counting(place)
     if last.time.0 >= since { last.said } else { none }
   })
 }
