@@ -18,6 +18,7 @@
 5. A report is saved only if it's complete and passes its form's checks.
 6. My correction changes only the fields that I name, and only in my own reports.
 7. Only coordinators can define forms and shelters, or read what was sent.
+8. My resend never displaces another phone's different count unless I say that it's a new one.
 
 ## Reading a message
 - Every word has to be a keyword, a label or a value. There's no free text, and one stray word refuses the message.
@@ -40,6 +41,7 @@
 - A `FIX` keeps its report's time, so it doesn't displace a newer report. It can't empty a field.
 - Correcting the shelter makes the report before it count again. If the sender has other reports there, they're asked whether to move those too.
 - A report that matches the sender's last for that shelter is the same report, with a later time. If it matches one as it was before any of its last 100 corrections, the sender is asked whether it's a resend.
+- If a report would displace another phone's that has different values, and any of the sender's for that shelter says the same or once did, they're asked whether it's a resend, and shown nothing of the other. Yes changes nothing, and no saves it as a new report.
 - Two reports have the same numbers if every number that both give is the same and one of those is above 0, whatever their choices say. If a report has the same numbers as the sender's last for another shelter, they're asked whether that named the wrong shelter. Different numbers under another name are a second shelter's.
 - On yes, the earlier report becomes what the new message says, and takes its time. That's a whole report and speaks for every field, so an optional one that it leaves out is emptied.
 - If a report comes late, and one of the sender's for another shelter has ever had its shelter or the same numbers, they're asked which shelter it's for, after any other question about it.

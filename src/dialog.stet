@@ -62,7 +62,7 @@ pub fn Turn.is_late(self) -> Bool {
 }
 
 pub fn Turn.decide(self) -> Decision {
-  claim @is_sound(result)
+  claim @is_sound(result) and @spares_others(result)
   claim if @candidates() returns found and choosing.has_tie(found) { result is :choose(_) }
   claim every draft: Draft {
     if @clearly_means(draft) and @is_valid(draft) { @carries_out(draft, result) }
@@ -278,7 +278,7 @@ fn Turn.settle(self, draft: Draft) -> Decision {
     @state.forms.row(draft.form) is some(form) and form.accepts(form.own_values(draft.values))
   }
 
-  claim @is_sound(result)
+  claim @is_sound(result) and @spares_others(result)
   claim if @is_valid(draft) { @carries_out(draft, result) }
   claim every number: Int, name: Text {
     if @omits(number, name) and @draft_keeps(draft, number, name) {
@@ -353,9 +353,10 @@ fn Turn.amend(self, number: Int, report: Report, along: [Filed]) -> Decision {
   })
 }
 
-// Saves a report, but asks first if that could count the same people twice or undo a correction.
+// Saves a report, but asks first if that could count the same people twice, undo a correction or
+// put an old count in the place of another phone's.
 fn Turn.file(self, draft: Draft, report: Report) -> Decision {
-  claim if @is_acceptable(report) { @is_sound(result) }
+  claim if @is_acceptable(report) { @is_sound(result) and @spares_others(result) }
   claim if result is :save(save) {
     save.report.form == report.form and save.report.values == report.values
   } else {
@@ -363,10 +364,19 @@ fn Turn.file(self, draft: Draft, report: Report) -> Decision {
   }
 
   own = reports.sent_by(@state.reports, @from, report.form)
+  if @would_displace_another(report) and repeats.said_before(report, own) is some(number) {
+    return @ask_if_resent(draft, number)
+  }
+
   match repeats.likeness(report, own) {
     none => @add_unless_renamed(draft, report)
     some(:same(number)) => {
       saved = @state.report(@from, number)
+      prove saved.form == report.form and saved.values == report.values
+      prove if @is_acceptable(report) and saved.names_its_shelter() {
+        saved.shelter == report.shelter
+      }
+
       stamp = if saved.stamp < report.stamp { report.stamp } else { saved.stamp }
       :save(Save { kind: :resend, number, report: Report { ..saved, stamp } })
     }
@@ -377,6 +387,14 @@ fn Turn.file(self, draft: Draft, report: Report) -> Decision {
       @ask(:is_correction_of(number), draft, yes: :correction(number), no: draft.intent.as_new())
     }
   }
+}
+
+// Whether it would count in place of another phone's report that has different values.
+fn Turn.would_displace_another(self, report: Report) -> Bool {
+  reports.current(@state.reports, report.form, report.shelter) is some(counted)
+    and counted.from != @from
+    and counted.report.values != report.values
+    and counted.report.stamp < report.stamp
 }
 
 // Saves a new report, but asks first if a change to its shelter's name may have overtaken it.

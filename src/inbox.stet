@@ -68,6 +68,7 @@ pub fn receive(edit state: State, incoming: Incoming, now: Moment, limit: Limit)
   claim if result.outcome == :repeated
       and result.report is some(number)
       and state.reports.row((incoming.from, number)) is some(resent)
+      and resent.names_its_shelter()
       and reports.current((old state).reports, resent.form, resent.shelter) returns found
       and found is some(counted)
       and counted.from != incoming.from

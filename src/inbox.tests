@@ -339,6 +339,23 @@ test "going back to earlier numbers isn't a resend" {
   expect desk.counted() == "B1 120 30 -"
 }
 
+test "going back to earlier numbers is asked about if that would displace another phone's" {
+  var desk = Desk()
+  for people in [120, 130] { _ = desk.send("sh b1 {people} 30") }
+  _ = desk.send("sh b1 500 50", from: "018")
+  expect desk.send("sh b1 120 30").starts_with("Is this a resend of #1")
+
+  reports = desk.state.reports.all().to_list()
+  expect desk.send("1").starts_with("Already have #1, but a newer report counts")
+  expect desk.state.reports.all().to_list() == reports
+}
+
+test "a resend needs no question if the other phone said the same" {
+  var desk = Desk()
+  for from in ["017", "018"] { _ = desk.send("sh b1 120 30", from) }
+  expect desk.send("sh b1 120 30").starts_with("Already have #1 SHELTER")
+}
+
 test "a resent answer is confirmed again" {
   var desk = Desk()
   _ = desk.send("sh rakpur 120 30")

@@ -13,6 +13,19 @@ pub spec fn Turn.is_sound(self, decision: Decision) -> Bool {
   }
 }
 
+// Whether a resend stays behind the report that counts, if that's another phone's and differs.
+spec fn Turn.spares_others(self, decision: Decision) -> Bool {
+  if decision is :save(save)
+      and save.kind == :resend
+      and save.report.names_its_shelter()
+      and reports.current(@state.reports, save.report.form, save.report.shelter) returns found
+      and found is some(counted)
+      and counted.from != @from
+      and counted.report.values != save.report.values {
+    not reports.is_later(save.report.stamp, counted.report.stamp)
+  }
+}
+
 spec fn Turn.is_acceptable(self, report: Report) -> Bool {
   @state.forms.row(report.form) is some(form)
     and form.accepts(report.values)

@@ -47,6 +47,24 @@ pub fn likeness(report: Report, own: [Filed]) -> Likeness? {
   none
 }
 
+// Returns the newest of the sender's reports for the same shelter that says this, or once did.
+pub fn said_before(report: Report, own: [Filed]) -> Int? {
+  claim if result is some(number) {
+    any filed in own { filed.number == number }
+  } else {
+    every filed in own {
+      filed.report.shelter != report.shelter or filed.report.values != report.values
+    }
+  }
+
+  for filed in own {
+    says_it = filed.report.values == report.values or filed.report.earlier.has(report.values)
+    if says_it and filed.report.shelter == report.shelter { return filed.number }
+  }
+
+  none
+}
+
 // A late report may have been overtaken by a change to its shelter's name. Returns the other
 // shelter of a report that has at some time had this one's shelter, or its numbers.
 pub fn other_name(late: Report, own: [Filed]) -> Text? {
