@@ -401,3 +401,20 @@ test "a resend that was sent before a colleague's count needs no question" {
     expect people() == 500
   })
 }
+
+test "a resent FIX doesn't change the next shelter's report" {
+  with_three_shelters(() => {
+    _ = send("A", "SH Hatia 200 30")
+    expect outcome("A", "FIX people 210") == "corrected"
+    _ = send("A", "SH Kukri 80 10")
+    refused = send("A", "FIX people 210")
+    expect refused.text_at("outcome") == "refused" and people() == 290
+    expect refused.text_at("reply").contains("the report's number")
+    expect outcome("A", "FIX 2 people 85") == "corrected" and people() == 295
+
+    expect send("A", "SH Rampur 60").text_at("reply").contains("Missing children")
+    answered = send("A", "FIX children 5")
+    expect answered.text_at("outcome") == "saved" and answered.int_at("report") == 3
+    expect people() == 355
+  })
+}
