@@ -91,6 +91,16 @@ pub fn receive(edit state: State, incoming: Incoming, now: Moment, limit: Limit)
     }
   }
 
+  // A FIX that could be for several shelters changes no report, and opens no question that could.
+  claim if Turn(old state, incoming, now) returns asked
+      and messages.find_posted((old state).messages, incoming) is none
+      and asked.is_unaimed_fix()
+      and not asked.is_late() {
+    identical(state.reports, old state.reports)
+      and state.conversations.row(incoming.from) is some(next)
+      and (next.focus is :nothing or identical(next.focus, asked.conversation.focus))
+  }
+
   // Apart from the report that's confirmed, none is added, and none changes but for its shelter.
   claim every number: Int {
     result.report == number

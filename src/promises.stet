@@ -123,6 +123,16 @@ spec fn Turn.decision_keeps(self, decision: Decision, number: Int, name: Str) ->
   }
 }
 
+// Whether it's a FIX that has no number and answers no question about a field, from a phone whose
+// reports are for several shelters.
+pub spec fn Turn.is_unaimed_fix(self) -> Bool {
+  @words.first() is some(first)
+    and forms.is_fix_word(first.text)
+    and @words.get(1)?.number() is none
+    and @conversation.focus is not :draft(_)
+    and reports.spans_shelters(@state.reports, @from)
+}
+
 // Whether the message has no label for a field of this report, and its form has no cause to ask for
 // that field.
 spec fn Turn.omits(self, number: Int, name: Str) -> Bool {

@@ -96,6 +96,14 @@ pub fn has_any(reports: Reports, form: Str) -> Bool {
   not reports.all_by(it => it.shelter).under(form).limit(1).keys().is_empty()
 }
 
+pub spec fn spans_shelters(reports: Reports, from: Str) -> Bool {
+  any a: Int, b: Int {
+    reports.row((from, a)) is some(one)
+      and reports.row((from, b)) is some(other)
+      and one.shelter != other.shelter
+  }
+}
+
 // Returns one phone's reports on a form, from the last that was sent to the first.
 pub fn sent_by(reports: Reports, from: Str, form: Str) -> List<Filed> {
   claim every filed in result {

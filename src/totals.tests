@@ -153,6 +153,8 @@ fn Model.fix(edit self, fix: Fix, edit phone: Phone) -> (Outcome, Int)? {
     phone.focus = if is_second { 2 } else { 1 }
   }
 
+  places = Set.of(@own().map(each => @kept[each].said.place))
+  if fix.number is none and places.size > 1 { return none }
   at = @own().first_where(each => @kept[each].number == phone.focus) else {
     phone.focus = none
     return none
