@@ -5,7 +5,7 @@
 - **Are two reports about one shelter two groups of people?** They're taken to be the same people, so the one that was sent last counts, whoever sent it. Totals are never added across forms.
 - **May a gateway see reports?** It speaks for every phone and gets their replies, so its token can read or correct any report by posting a `FIX` from that phone. That's taken to be within rule 7, since nothing else says who sent a message.
 - **Should a post that's refused with a 400 be kept?** It isn't, if it's not JSON in UTF-8, has no `from`, or has a bad `id` or `sent_at`, even an empty one. Those are the gateway's faults, and it has to post it again. The alternative is to ignore a bad `id` or `sent_at`, and quietly lose what they protect against.
-- **Should `FIX` always need the report's number?** Without one, a `FIX` that overtakes its own report changes the report before, which may be another shelter's. So does one that's resent by hand after a newer report. The reply names the shelter, but nothing undoes the change. Requiring the number would end that, and make every correction longer.
+- **Should a `FIX` without a number be refused while numbered choices are open?** It changes nothing and gets the choices again, even from a phone with several shelters. The report in question has no number yet, so asking for one would send the volunteer to another shelter's.
 - **Is `6,200` two numbers if the field stops at 5000?** It's saved as 6 and 200 if the form's checks allow that. Asking would also stop every `120,100`.
 - **Can a gateway's clock be trusted?** A `sent_at` in the past is believed, however old. If a modem's clock is reset, its reports don't displace earlier ones, and its corrections are refused as late. The alternative is a limit on a message's age.
 - **Is the Bengali right for these volunteers?** No native speaker has read the replies in src/replies.stet. If their phones type `৷` (U+09F7) for the full stop `।`, it should become a separator. It's now read as a letter, which usually refuses the message.
@@ -19,6 +19,7 @@
 6. My correction changes only the fields that I name, and only in my own reports.
 7. Only coordinators can define forms and shelters, or read what was sent.
 8. My resend never displaces another phone's different count unless I say that it's a new one.
+9. Once I have reports for several shelters, no `FIX` starts a correction without the report's number.
 
 ## Reading a message
 - Every word has to be a keyword, a label or a value. There's no free text, and one stray word refuses the message.
@@ -37,7 +38,8 @@
 - Choices are numbered on from those of the question just before, so that a late answer can't pick from the wrong one.
 - An answer without a label is for the field that was asked about, even if the form has changed since. If the form has come to accept the report, a message that isn't understood gets it back to confirm.
 - An answer that repeats the message before needs its label, since it may be a resend.
-- `FIX` without a number is for the report that the last message was about. After a message that wasn't understood or came late, it needs the number. It doesn't after a `FIX` that came on time and had a number before its fields. Nor does a phone with only one report, after a refused `FIX` or a late answer.
+- A phone whose reports, on any form, are now for more than one shelter has to give the report's number after `FIX`. Without it the `FIX` is refused, and the reply asks for it. A `FIX` still answers an open question about a field.
+- From any other phone, `FIX` without a number is for the report that the last message was about. After a message that wasn't understood or came late, it needs the number. It doesn't after a `FIX` that came on time and had a number before its fields. Nor does a phone with only one report, after a refused `FIX` or a late answer.
 - A `FIX` keeps its report's time, so it doesn't displace a newer report. It can't empty a field.
 - Correcting the shelter makes the report before it count again. If the sender has other reports there, they're asked whether to move those too.
 - A report that matches the sender's last for that shelter is the same report, with a later time. If it matches one as it was before any of its last 100 corrections, the sender is asked whether it's a resend.

@@ -72,6 +72,14 @@ pub fn Turn.decide(self) -> Decision {
     if @corrects_without(number, name) { @decision_keeps(result, number, name) }
   }
 
+  claim if @is_unaimed_fix() and not @is_late() {
+    if @conversation.focus is :choices(open) {
+      result is :choose(again) and identical(again, open)
+    } else {
+      result is :bad_correction(:nothing)
+    }
+  }
+
   if @conversation.focus is :choices(choices) and @is_resent() and not @is_late() {
     return :choose(choices)
   }
@@ -87,8 +95,12 @@ pub fn Turn.decide(self) -> Decision {
 }
 
 fn Turn.refuse(self, fix: Fix) -> Decision {
-  :bad_correction(if fix.has_number { fix.focus } else { @unless_in_doubt(fix.focus) })
+  may_retry_short = fix.has_number and not @needs_number()
+  :bad_correction(if may_retry_short { fix.focus } else { @unless_in_doubt(fix.focus) })
 }
+
+// A FIX may be resent after the next report, or overtake its own, and its text doesn't show that.
+fn Turn.needs_number(self) -> Bool { reports.has_several_shelters(@state.reports, @from) }
 
 // A question stays open, unless the late message is a FIX, which would answer it if it were resent.
 fn Turn.focus_after_late(self) -> Focus {
@@ -150,7 +162,8 @@ fn Turn.fix(self) -> Fix? {
     Fix { focus: @conversation.focus, has_number: false, changes: @words[1..] }
   }
 
-  is_unknown = fix.focus is :report(number) and not @state.reports.has((@from, number))
+  is_unknown = fix.focus is :report(number)
+    and (not @state.reports.has((@from, number)) or (not fix.has_number and @needs_number()))
   if is_unknown { Fix { ..fix, focus: :nothing } } else { fix }
 }
 

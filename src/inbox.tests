@@ -230,11 +230,25 @@ test "a correction needs labels" {
 test "a correction is for the sender's last message, unless it has a number" {
   var desk = Desk()
   _ = desk.send("sh b1 100 10")
-  _ = desk.send("sh b2 20 30")
+  _ = desk.send("sh b1 20 30")
   expect desk.send("fix p 200").starts_with("OK #2")
   expect desk.send("fix 1 peple 110").starts_with("Not changed")
   expect desk.send("fix people 110").starts_with("Fixed #1")
-  expect desk.counted() == "B1 110 10 -; B2 200 30 -"
+  expect show(desk.state.form("shelter"), desk.state.report("017", 1).values) == "B1 110 10 -"
+  expect desk.counted() == "B1 200 30 -"
+}
+
+test "after a refused FIX, a phone with several reports for one shelter has to give the number" {
+  var desk = Desk()
+  _ = desk.send("sh b1 100 10")
+  _ = desk.send("sh b1 50 5")
+  _ = if each(false, true) {
+    desk.send_dated("fix p 110", desk.now - 30s)
+  } else {
+    desk.send("fix 1")
+  }
+
+  expect desk.send("fix p 110").contains("the report's number") and desk.counted() == "B1 50 5 -"
 }
 
 test "a correction of a message that wasn't understood leaves the report before alone" {
@@ -300,6 +314,40 @@ test "after any refusal, a FIX without a number changes the report that was mean
   }
 
   expect desk.send(ways_to_fix(meant)[0]).starts_with("Fixed #{meant}")
+}
+
+test "a phone with several shelters is asked for the number, whatever was wrong with its FIX" {
+  var desk = Desk()
+  add_second_form(edit desk, "sick")
+  _ = desk.send("sh b1 100 10")
+  _ = desk.send(each("sh b2 50 5", "sick b2 50 5"))
+  reports = desk.state.reports.all().to_list()
+  for text in [each("fix p 55", "fix peple 55", "fix 2 peple 55", "fix place b1"), "fix p 55"] {
+    expect desk.send(text) == "Not changed. Send FIX, the report's number, a label and its value."
+  }
+
+  expect desk.state.reports.all().to_list() == reports
+}
+
+test "a phone keeps the short FIX while its reports are for one shelter, on any form" {
+  var desk = Desk()
+  add_second_form(edit desk, "sick")
+  _ = desk.send("sh b3 9 1", from: "018")
+  _ = desk.send("sh b1 100 10")
+  _ = desk.send("sick b2 50 5")
+  expect desk.send("fix 2 place b1").starts_with("Fixed #2")
+  expect desk.send("fix p 55").starts_with("Fixed #2")
+}
+
+test "a FIX without a number goes on with a question, even from a phone with several shelters" {
+  var desk = Desk()
+  _ = desk.send("sh b1 100 10")
+  _ = desk.send("sh b2 50 5")
+  expect desk.send("fix 1 c 150").contains("Need children <= people")
+  expect desk.send("fix p 200").starts_with("Fixed #1")
+
+  question = desk.send("sh rakpur 7 1")
+  expect desk.send("fix p 8") == question and desk.counted() == "B1 200 150 -; B2 50 5 -"
 }
 
 test "nobody can correct another phone's report" {

@@ -104,6 +104,29 @@ pub spec fn spans_shelters(reports: Reports, from: Str) -> Bool {
   }
 }
 
+// Whether one phone's reports, on any form, are now for more than one shelter.
+pub fn has_several_shelters(reports: Reports, from: Str) -> Bool {
+  claim result == spans_shelters(reports, from)
+
+  var first: Text? = none
+  for row in reports.all().under(from) {
+    invariant if first is some(code) {
+      any number: Int { reports.row((from, number))?.shelter == code }
+    }
+
+    invariant every number: Int {
+      if reports.row((from, number)) is some(saved) {
+        _rest.rows_left().has((from, number)) or first == saved.shelter
+      }
+    }
+
+    if first is none { first = row.value().shelter }
+    if first != row.value().shelter { return true }
+  }
+
+  false
+}
+
 // Returns one phone's reports on a form, from the last that was sent to the first.
 pub fn sent_by(reports: Reports, from: Str, form: Str) -> List<Filed> {
   claim every filed in result {
