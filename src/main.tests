@@ -418,3 +418,21 @@ test "a resent FIX doesn't change the next shelter's report" {
     expect people() == 355
   })
 }
+
+test "a post with a bad sent_at is kept, and leaves the conversation as it was" {
+  with_three_shelters(() => {
+    expect outcome("A", "SH Rampur 120") == "asked"
+    post = `{"from":"A","text":"SH Hatia 5 1","id":"m2"`
+    refused = gateway().post("/messages", post + `,"sent_at":"2027-01-07 08:00"}`)
+    expect refused.status() == 400 and refused.text_at("field") == "sent_at"
+
+    kill()
+    start([])
+    log = coordinator().get("/messages?outcome=refused")
+    expect log.int_at("messages.size") == 1 and log.text_at("messages.0.text") == "SH Hatia 5 1"
+    expect log.text_at("messages.0.bad_field") == "sent_at" and log.text_at("messages.0.id") == "m2"
+
+    expect send("A", "30").text_at("reply") == "OK #1 SHELTER Rampur (R), people 120, children 30"
+    expect gateway().post("/messages", post + `}`).text_at("outcome") == "saved" and people() == 125
+  })
+}
