@@ -436,3 +436,72 @@ test "a post with a bad sent_at is kept, and leaves the conversation as it was" 
     expect gateway().post("/messages", post + `}`).text_at("outcome") == "saved" and people() == 125
   })
 }
+
+// Members of a post, each with whether it's good.
+const ids: List<(Text, Bool)> = [
+  ("", true),
+  (`"id":null,`, true),
+  (`"id":"m1",`, true),
+  (`"id":"",`, false),
+  (`"id":7,`, false),
+  (`"id":["m1"],`, false),
+  (`"id":"\ud83c",`, false),
+  (`"id":"m1","id":"m2",`, false),
+  (`"id":"` + "m".repeat(201) + `",`, false),
+]
+
+const times: List<(Text, Bool)> = [
+  ("", true),
+  (`"sent_at":null,`, true),
+  (`"sent_at":"2027-03-01T09:00:00Z",`, true),
+  (`"sent_at":"",`, false),
+  (`"sent_at":"2027-02-30T09:00:00Z",`, false),
+  (`"sent_at":1803891600,`, false),
+  (`"sent_at":{},`, false),
+  (`"sent_at":null,"sent_at":null,`, false),
+]
+
+test "every post's text is kept, whatever its id and sent_at, and a bad one changes nothing else" {
+  with_three_shelters(() => {
+    expect outcome("A", "SH Rampur 120") == "asked"
+    var logged = 1
+    for (id, is_good_id) in ids {
+      for (time, is_good_time) in times {
+        is_good = is_good_id and is_good_time
+        for _ in 0..2 {
+          logged += 1
+          (from, text) = if is_good { ("B", "hi {logged}") } else { ("A", "আশ্রয় Hatia 5 1") }
+          body = `{` + id + time + `"from":"` + from + `","text":"` + text + `"}`
+          reply = gateway().post("/messages", body)
+          log = coordinator().get("/messages?limit=1")
+          expect log.int_at("messages.0.message") == logged
+            and log.text_at("messages.0.text") == text
+          expect log.text_at("messages.0.from") == from and log.text_at("messages.0.via") == "modem"
+          if is_good {
+            expect reply.status() == 200 and not log.contains("bad_field")
+            continue
+          }
+
+          bad_field = if is_good_id { "sent_at" } else { "id" }
+          expect reply.status() == 400 and reply.text_at("field") == bad_field
+          expect log.text_at("messages.0.bad_field") == bad_field
+          expect log.text_at("messages.0.outcome") == "refused"
+          expect log.text_at("messages.0.reply") == ""
+        }
+      }
+    }
+
+    expect send("A", "30").text_at("reply").starts_with("OK #1") and people() == 120
+  })
+}
+
+test "a post isn't kept without a token, JSON, a phone and a text" {
+  with_server(() => {
+    bad = each(`{"id":"",`, `{"sent_at":"",`)
+    rest =
+      each(`"from":"A"}`, `"from":"A","text":5}`, `"from":"","text":"a"}`, `"from":"A","text":"a"`)
+    expect gateway().post("/messages", bad + rest).status() == 400
+    expect anonymous().post("/messages", bad + `"from":"A","text":"a"}`).status() == 401
+    expect coordinator().get("/messages").int_at("messages.size") == 0
+  })
+}
