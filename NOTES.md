@@ -4,7 +4,6 @@
 - **May any phone report?** The brief has no list of volunteers, so any number that the gateway passes on may. A false report is put right by a newer one.
 - **Are two reports about one shelter two groups of people?** They're taken to be the same people, so the one that was sent last counts, whoever sent it. Totals are never added across forms.
 - **May a gateway see reports?** It speaks for every phone and gets their replies, so its token can read or correct any report by posting a `FIX` from that phone. That's taken to be within rule 7, since nothing else says who sent a message.
-- **Should a post that's refused with a 400 be kept?** It isn't, if it's not JSON in UTF-8, has no `from`, or has a bad `id` or `sent_at`, even an empty one. Those are the gateway's faults, and it has to post it again. The alternative is to ignore a bad `id` or `sent_at`, and quietly lose what they protect against.
 - **Should a `FIX` without a number be refused while numbered choices are open?** It changes nothing and gets the choices again, even from a phone with several shelters. The report in question has no number yet, so asking for one would send the volunteer to another shelter's.
 - **Is `6,200` two numbers if the field stops at 5000?** It's saved as 6 and 200 if the form's checks allow that. Asking would also stop every `120,100`.
 - **Can a gateway's clock be trusted?** A `sent_at` in the past is believed, however old. If a modem's clock is reset, its reports don't displace earlier ones, and its corrections are refused as late. The alternative is a limit on a message's age.
@@ -20,6 +19,7 @@
 7. Only coordinators can define forms and shelters, or read what was sent.
 8. My resend never displaces another phone's different count unless I say that it's a new one.
 9. Once I have reports for several shelters, no `FIX` starts a correction without the report's number.
+10. Every text that a gateway posts from my phone is kept, whatever its `id` and `sent_at`.
 
 ## Reading a message
 - Every word has to be a keyword, a label or a value. There's no free text, and one stray word refuses the message.
@@ -51,6 +51,8 @@
 
 ## Gateways and coordinators
 - A post is a retry if its caller, `id`, `from`, `text` and `sent_at` all match an earlier one's.
+- A post with a bad `id` or `sent_at`, even an empty one, gets a 400, and is logged each time as `refused` with an empty reply. It changes no report and nothing in the phone's conversation, and a mended post is no retry of it. If both are bad, the first in the post is named.
+- A post that isn't JSON in UTF-8, or lacks a usable `from` or `text`, gets a 400 and isn't kept.
 - A `sent_at` in the future is taken as now. A correction or an answer that a later message overtook isn't used, and its sender is told.
 - Half of a surrogate pair, as when an emoji is cut in two, is kept as U+FFFD. That's the one exception to rule 4.
 - Phone numbers are compared as they're written, so a gateway has to keep to one format.

@@ -163,6 +163,21 @@ pub fn receive(edit state: State, incoming: Incoming, now: Moment, limit: Limit)
   Receipt { message: number, outcome, report, reply }
 }
 
+// Logs a post that has a bad field, without reading its text.
+pub fn keep_refused(edit state: State, incoming: Incoming, now: Moment) {
+  require incoming.bad_field is not none
+
+  claim state.messages.row((old state).messages.size() + 1) is some(kept)
+    and kept.incoming == incoming
+    and kept.outcome == :refused
+    and kept.reply == ""
+
+  claim identical(state, State { ..old state, messages: state.messages })
+
+  message = Message { incoming, received_at: now, outcome: :refused, report: none, reply: "" }
+  state.messages.insert(state.messages.size() + 1, message)
+}
+
 fn outcome_of(decision: Decision) -> Outcome {
   match decision {
     :save(save) => match save.kind {

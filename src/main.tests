@@ -495,6 +495,31 @@ test "every post's text is kept, whatever its id and sent_at, and a bad one chan
   })
 }
 
+test "a bad post is kept if it begins with a byte-order mark and is cut inside an emoji" {
+  with_server(() => {
+    body = "\u{feff}" + `{"id":"","from":"A","text":"hi \ud83c","sent_at":"2027-03-01T08:00:00Z"}`
+    expect gateway().post("/messages", body).status() == 400
+    log = coordinator().get("/messages")
+    expect log.text_at("messages.0.text") == "hi \u{fffd}"
+    expect log.text_at("messages.0.sent_at") == "2027-03-01T08:00:00.000Z"
+  })
+}
+
+test "bad posts and good ones may arrive at once, and a 400 means that the text is kept" {
+  with_server(() => {
+    replies = simulate(() => tasks.map_index(4, i => {
+      id = if i % 2 == 0 { "" } else { "m{i}" }
+      body = json.object().put("id", id).put("from", "A").put("text", "text {i}")
+      gateway().post("/messages", body.finish())
+    }))
+
+    log = coordinator().get("/messages")
+    for i, reply in replies {
+      if reply.end is :status(200 | 400) { expect log.contains("text {i}") }
+    }
+  })
+}
+
 test "a post isn't kept without a token, JSON, a phone and a text" {
   with_server(() => {
     bad = each(`{"id":"",`, `{"sent_at":"",`)

@@ -4,12 +4,16 @@ import server/store
 pub type Phone = Text where 1 <= it.size <= 64
 pub type GatewayId = Text where 1 <= it.size <= 200
 
+// The fields of a post that can be wrong without its text being lost.
+pub type BadField = id | sent_at
+
 pub data Incoming {
   via: Text,  // the name of the caller who posted it
   from: Phone,
   text: Text,  // exactly as it arrived
   id: GatewayId? = none,
-  sent_at: Moment? = none,  // by the gateway's word
+  sent_at: Moment? = none,      // by the gateway's word
+  bad_field: BadField? = none,  // It's part of the post, so that a mended one is no retry of it.
 }
 
 pub type Outcome = saved | repeated | corrected | asked | refused
