@@ -530,3 +530,19 @@ test "a post isn't kept without a token, JSON, a phone and a text" {
     expect coordinator().get("/messages").int_at("messages.size") == 0
   })
 }
+
+test "a modem whose clock has been reset doesn't freeze the count" {
+  with_three_shelters(() => {
+    _ = send("A", "SH Rampur 120 30")
+    _ = send_dated("A", "SH Rampur 480 90", "2000-01-01T00:00:07Z")
+    recent = coordinator().get("/forms/shelter/totals?since={Clock.now() - 1h}")
+    expect people() == 480 and recent.int_at("numbers.people") == 480
+    expect coordinator().get("/messages").text_at("messages.0.sent_at")
+      == "2000-01-01T00:00:07.000Z"
+
+    fixed = send_dated("A", "FIX people 490", "2000-01-01T00:01:07Z")
+    expect fixed.text_at("outcome") == "corrected"
+    _ = send_dated("B", "SH Rampur 10 1", "{Clock.now() - 364 * 24h}")
+    expect people() == 490
+  })
+}
