@@ -40,6 +40,14 @@ pub data Turn {
 }
 
 pub fn Turn.new(state: State, incoming: Incoming, now: Moment) -> Turn {
+  // However wrong a gateway's clock is, no message is dated over a year before its arrival.
+  claim now - 365 * 24h <= result.stamp.sent_at
+
+  // A time within that year is believed, and any other is taken as now.
+  claim if incoming.sent_at is some(given) {
+    result.stamp.sent_at == if now - 365 * 24h <= given <= now { given } else { now }
+  }
+
   conversation = state.conversations.get(incoming.from) else Conversation {}
   sent_at = time_sent(incoming, conversation, now)
   stamp = Stamp { sent_at, message: state.messages.size() + 1 }

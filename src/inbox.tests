@@ -570,6 +570,15 @@ test "a wrong clock doesn't keep later reports from counting" {
     and desk.counted() == "B1 130 10 -"
 }
 
+test "a time is believed for 365 days, and no longer" {
+  var desk = Desk()
+  _ = desk.send("sh b1 100 10", from: "018")
+  arrival = desk.now + 1m
+  (age, counted) = each((8760h, "B1 100 10 -"), (8760h + 1ms, "B1 120 10 -"))
+  _ = desk.send_dated("sh b1 120 10", arrival - age)
+  expect desk.counted() == counted
+}
+
 test "a message that's posted again gets its first reply, if that still fits" {
   var desk = Desk()
   first = Incoming { via: "modem", from: "017", id: "7", text: "sh b1 120" }
