@@ -6,7 +6,6 @@
 - **May a gateway see reports?** It speaks for every phone and gets their replies, so its token can read or correct any report by posting a `FIX` from that phone. That's taken to be within rule 7, since nothing else says who sent a message.
 - **Should a `FIX` without a number be refused while numbered choices are open?** It changes nothing and gets the choices again, even from a phone with several shelters. The report in question has no number yet, so asking for one would send the volunteer to another shelter's.
 - **Is `6,200` two numbers if the field stops at 5000?** It's saved as 6 and 200 if the form's checks allow that. Asking would also stop every `120,100`.
-- **Can a gateway's clock be trusted?** A `sent_at` in the past is believed, however old. If a modem's clock is reset, its reports don't displace earlier ones, and its corrections are refused as late. The alternative is a limit on a message's age.
 - **Is the Bengali right for these volunteers?** No native speaker has read the replies in src/replies.stet. If their phones type `৷` (U+09F7) for the full stop `।`, it should become a separator. It's now read as a letter, which usually refuses the message.
 
 ## Rules that must always hold
@@ -53,7 +52,7 @@
 - A post is a retry if its caller, `id`, `from`, `text` and `sent_at` all match an earlier one's.
 - A post with a bad `id` or `sent_at`, even an empty one, gets a 400, and is logged each time as `refused` with an empty reply. It changes no report and nothing in the phone's conversation, and a mended post is no retry of it. If both are bad, the first in the post is named.
 - A post that isn't JSON in UTF-8, or lacks a usable `from` or `text`, gets a 400 and isn't kept.
-- A `sent_at` in the future is taken as now. A correction or an answer that a later message overtook isn't used, and its sender is told.
+- A correction or an answer that a later message overtook isn't used, and its sender is told.
 - Half of a surrogate pair, as when an emoji is cut in two, is kept as U+FFFD. That's the one exception to rule 4.
 - Phone numbers are compared as they're written, so a gateway has to keep to one format.
 - A coordinator may post a message too, as for a report that was phoned in. The log says who posted each.

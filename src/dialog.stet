@@ -54,11 +54,14 @@ pub fn Turn.new(state: State, incoming: Incoming, now: Moment) -> Turn {
   Turn { state, from: incoming.from, conversation, stamp, words: words.split(incoming.text) }
 }
 
-// A time in the future would keep every later report from counting, so it's taken as now. Without a
-// time, a message is never late, even if the clock has been set back.
+const longest_delay = 365 * 24h
+
+// A time in the future would keep every later report from counting, and one from a clock that has
+// been reset would keep this one from counting, so both are taken as now. Without a time, a message
+// is never late, even if the clock has been set back.
 fn time_sent(incoming: Incoming, conversation: Conversation, now: Moment) -> Moment {
   if incoming.sent_at is some(given) {
-    min(given, now)
+    if now - given > longest_delay { now } else { min(given, now) }
   } else {
     max(now, conversation.last_sent_at else now)
   }
