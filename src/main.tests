@@ -546,3 +546,13 @@ test "a modem whose clock has been reset doesn't freeze the count" {
     expect people() == 490
   })
 }
+
+test "a report may end its numbers with the sign that looks like a Bengali full stop" {
+  with_three_shelters(() => {
+    text = "আশ্রয় রামপুর ১২০\u{9f7} ৩০\u{9f7}"
+    expect outcome("A", text) == "saved"
+    expect coordinator().get("/forms/shelter/reports").json_at("shelters.2.report.values")
+      == `{"place":"R","people":120,"children":30}`
+    expect coordinator().get("/messages").text_at("messages.0.text") == text
+  })
+}
