@@ -1,4 +1,5 @@
 import sim
+import ./checks
 
 fn texts(text: Str) -> Text { split(text).map(word => word.text).join("|") }
 
@@ -63,4 +64,22 @@ test "a decimal or a sign is doubtful, but a run of points or dashes isn't" {
 test "a sign or a point is doubtful however a phone writes it" {
   text = each("a \u{2212}5", "a\n-5", "a\u{a0}+5", "a \u{ff0d}5", "a 12\u{ff0e}5")
   expect has_doubtful_number(split(text))
+}
+
+type Piece = stop | letter | digit | point | dash | space
+
+test "U+09F7 is read just as the Bengali full stop is, wherever it stands" (pieces: List<Piece>) {
+  written = pieces.map(piece => match piece {
+    :stop => "।"
+    :letter => "ক"
+    :digit => "৫"
+    :point => "."
+    :dash => "-"
+    :space => " "
+  })
+
+  text = written.join("")
+  lookalike = text.replace("।", "\u{9f7}")
+  expect split(lookalike) == split(text)
+  expect checks.parse("{lookalike} <= 5") == checks.parse("{text} <= 5")
 }
