@@ -6,7 +6,6 @@
 - **May a gateway see reports?** It speaks for every phone and gets their replies, so its token can read or correct any report by posting a `FIX` from that phone. That's taken to be within rule 7, since nothing else says who sent a message.
 - **Should a `FIX` without a number be refused while numbered choices are open?** It changes nothing and gets the choices again, even from a phone with several shelters. The report in question has no number yet, so asking for one would send the volunteer to another shelter's.
 - **Is `6,200` two numbers if the field stops at 5000?** It's saved as 6 and 200 if the form's checks allow that. Asking would also stop every `120,100`.
-- **Is the Bengali right for these volunteers?** No native speaker has read the replies in src/replies.stet. If their phones type `৷` (U+09F7) for the full stop `।`, it should become a separator. It's now read as a letter, which usually refuses the message.
 
 ## Rules that must always hold
 1. My shelter's occupants are counted once, however often my report is resent or corrected.
@@ -22,6 +21,7 @@
 
 ## Reading a message
 - Every word has to be a keyword, a label or a value. There's no free text, and one stray word refuses the message.
+- `৷` (U+09F7) is read as the full stop `।`. A form may still have it inside a keyword, a label or an option, as a saved one may anywhere in them, but no message can then match that word.
 - A label comes before its value. A value without one fills the first empty field, but once a label has skipped ahead, only the shelter may go without.
 - Only shelter names may be misspelled: by one typo from 4 letters, and by two from 8. A code, or a number in a name, has to be exact.
 - A further word counts as part of a name only if it leaves fewer typos.

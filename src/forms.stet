@@ -148,7 +148,9 @@ fn Field.mistake(self) -> Mistake? {
 
 fn has_repeat(all: [Text]) -> Bool { Set.of(all).size < all.size }
 
+// Writes a word as it's read in a message. Only U+09F7 can make that more or less than one word.
 fn normal_word(text: Str) -> Text {
+  if words.split(text) is [as_read] { return as_read.text }
   word = words.only_word(text) else panic("a label or an option is one word")
   word.text
 }

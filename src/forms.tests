@@ -80,3 +80,8 @@ test "FIX isn't any form's keyword" {
   expect define("Fix", [], [place], []) fails BadForm { mistake: :reserved_word, .. }
   expect define("shelter", ["সংশোধন"], [place], []) fails BadForm { mistake: :reserved_word, .. }
 }
+
+test "a word that an earlier release saved with U+09F7 can still be read" {
+  word = each("ক\u{9f7}খ", "\u{9f7}", "ক\u{9f7}")
+  expect Label.of(word) is not none and OptionWord.of(word) is not none
+}

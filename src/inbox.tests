@@ -621,6 +621,19 @@ test "a volunteer who writes Bengali is answered in it" {
   expect desk.send("fix water no").ends_with("water no")
 }
 
+test "a shelter's name or a label may end with either full stop, whichever the volunteer types" {
+  var desk = Desk()
+  (defined, typed) = (each("।", "\u{9f7}"), each("", "।", "\u{9f7}"))
+  fields: List<Field> = [
+    Field { name: "place", kind: :shelter },
+    Field { name: "লোক{defined}", kind: :number },
+  ]
+  desk.state.forms.put("shelter", forms.define("shelter", ["sh{defined}"], fields, []))
+  desk.state.shelters.put("C1", Shelter("C1", "চর{defined}", []))
+  _ = desk.send("sh{typed} চর{typed} লোক{typed} ৫")
+  expect desk.counted() == "C1 5"
+}
+
 test "at the lowest limit, every question can still be answered in either language" {
   var desk = Desk()
   desk.limit = 70

@@ -23,7 +23,24 @@ pub type Shelter {
   spellings: List<Spelling>,
 }
 
-pub Shelter is store.Row
+pub Shelter is store.Row {
+  version = 2
+  fn upgrade(take old: ShelterV1) -> Shelter {
+    ShelterV1 { name, aliases, code_spelling, spellings: _ } = take old
+    spellings = ([name] + aliases).map(each => spell(each))
+    Shelter { name, aliases, code_spelling, spellings }
+  }
+}
+
+// Its spellings have U+09F7 as a letter.
+data ShelterV1 {
+  name: Text,
+  aliases: List<Text>,
+  code_spelling: Spelling,
+  spellings: List<Spelling>,
+}
+
+pub ShelterV1 is store.Row
 
 pub type Shelters = store.Table<Text, Shelter>  // by code
 

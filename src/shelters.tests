@@ -89,3 +89,15 @@ test "the longest name is found with two letters too many" {
   expect matches(shelters, words.split("a".repeat(82)))
     == [Match { code: "L", word_count: 1, typos: 2 }]
 }
+
+test "a shelter that was saved with U+09F7 as a letter is spelled again" {
+  as_saved = Spelling { letters: "চর\u{9f7}".char_list() }
+  saved = ShelterV1 {
+    name: "চর\u{9f7}",
+    aliases: ["Char"],
+    code_spelling: spell("C1"),
+    spellings: [as_saved, spell("Char")],
+  }
+
+  expect Shelter.upgrade(saved) == Shelter("C1", "চর\u{9f7}", ["Char"])
+}

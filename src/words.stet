@@ -20,7 +20,10 @@ fn kind_of(c: Char) -> CharKind {
   }
 }
 
-pub fn is_separator(c: Char) -> Bool { kind_of(c) == :separator }
+// Some phones type this currency sign for the Bengali full stop, which looks the same.
+const false_stop: Char = '\u{9f7}'
+
+pub fn is_separator(c: Char) -> Bool { c == false_stop or kind_of(c) == :separator }
 
 // Phones differ in how they encode one Bengali letter, and in where they put invisible joiners.
 fn normalize(text: Str) -> Text {
@@ -37,7 +40,9 @@ fn normalize(text: Str) -> Text {
 }
 
 // A word ends at a separator, and where letters meet digits, as in "people120".
-pub fn split(text: Str) -> List<Word> {
+pub fn split(text: Str) -> List<Word> { split_as_written(text.replace("{false_stop}", "।")) }
+
+fn split_as_written(text: Str) -> List<Word> {
   var words = List<Word>(), gap = "", previous = CharKind.separator
   for c in normalize(text).chars {
     kind = kind_of(c)
@@ -62,9 +67,10 @@ pub fn split(text: Str) -> List<Word> {
   words
 }
 
-// Returns the word that `text` is, or none if it's several words or has none.
+// Returns the word that `text` is, or none if it's several words or has none. It takes a
+// `false_stop` for a letter, since a saved form whose words didn't pass this couldn't be opened.
 pub fn only_word(text: Str) -> Word? {
-  words = split(text)
+  words = split_as_written(text)
   if words.size == 1 { words[0] } else { none }
 }
 
