@@ -1,11 +1,8 @@
 # Notes
 
 ## Open questions
-- **May any phone report?** The brief has no list of volunteers, so any number that the gateway passes on may. A false report is put right by a newer one.
-- **Are two reports about one shelter two groups of people?** They're taken to be the same people, so the one that was sent last counts, whoever sent it. Totals are never added across forms.
-- **May a gateway see reports?** It speaks for every phone and gets their replies, so its token can read or correct any report by posting a `FIX` from that phone. That's taken to be within rule 7, since nothing else says who sent a message.
 - **Should a `FIX` without a number be refused while numbered choices are open?** It changes nothing and gets the choices again, even from a phone with several shelters. The report in question has no number yet, so asking for one would send the volunteer to another shelter's.
-- **Is `6,200` two numbers if the field stops at 5000?** It's saved as 6 and 200 if the form's checks allow that. Asking would also stop every `120,100`.
+- **Should a resend give its report a later time?** It does whenever no different count from another phone is in its way. So it still hides one that was sent before it but arrives after it, and a later `FIX` of another phone's report that had the same values. That phone is told that a newer report counts. The alternative is to keep the first time, and then `?since=` would drop a shelter whose count is confirmed but unchanged.
 
 ## Rules that must always hold
 1. My shelter's occupants are counted once, however often my report is resent or corrected.
@@ -26,13 +23,14 @@
 - Only shelter names may be misspelled: by one typo from 4 letters, and by two from 8. A code, or a number in a name, has to be exact.
 - A further word counts as part of a name only if it leaves fewer typos.
 - The reading with fewer typos is better, and then one that passes the ranges and checks. Being complete doesn't make a reading better.
-- `1,200` is read both as one number and as two, if the field allows 1200. A number that's too large and has a 0 right after its last comma, such as `6,000`, is read only as one, and asked about. So is `120,030`.
+- `1,200` is read both as one number and as two, if the field allows 1200. A number that's too large and has a 0 right after its last comma, such as `6,000`, is read only as one, and asked about. So is `120,030`. But `6,200` may be two numbers where 6200 is too large.
 - What looks like a decimal or a signed number, as in `12.5`, `.5` or `people -5`, has to be confirmed. In `people-5` and `people:-5`, the dash is a separator.
 - A message that begins with `FIX` is always a correction, even if that's also a label or a name.
 - A message with hundreds of readings, or whose choices don't all fit in a reply, is refused as unclear.
 - If a field in a check is left out, the check fails only if no amount would pass it.
 
 ## Questions and corrections
+- Reports about one shelter are about the same people, so the last one sent counts, whoever sent it. Totals are never added across forms.
 - A phone has one open question, which doesn't expire. Its next report ends it, even one that comes late. A late `FIX` ends a question about a field, and no other late message does.
 - Choices are numbered on from those of the question just before, so that a late answer can't pick from the wrong one.
 - An answer without a label is for the field that was asked about, even if the form has changed since. If the form has come to accept the report, a message that isn't understood gets it back to confirm.
@@ -49,6 +47,8 @@
 - A reply is in Bengali if the last message that had letters had a Bengali one, and otherwise in English.
 
 ## Gateways and coordinators
+- Any phone may report. A false report is put right by a newer one.
+- A gateway speaks for every phone and gets their replies, so its token can read or correct any report by posting a `FIX` from that phone. That's within rule 7.
 - A post is a retry if its caller, `id`, `from`, `text` and `sent_at` all match an earlier one's.
 - A post with a bad `id` or `sent_at`, even an empty one, gets a 400, and is logged each time as `refused` with an empty reply. It changes no report and nothing in the phone's conversation, and a mended post is no retry of it. If both are bad, the first in the post is named.
 - A post that isn't JSON in UTF-8, or lacks a usable `from` or `text`, gets a 400 and isn't kept.
