@@ -303,7 +303,7 @@ fn Turn.settle(self, draft: Draft) -> Decision {
   }
 
   claim @is_sound(result) and @spares_others(result)
-  claim if @is_valid(draft) { @carries_out(draft, result) }
+  claim if @is_valid(draft) { @carries_out(draft, result) } by { cases draft.intent }
   claim every number: Int, name: Text {
     if @omits(number, name) and @draft_keeps(draft, number, name) {
       @decision_keeps(result, number, name)
@@ -321,6 +321,10 @@ fn Turn.settle(self, draft: Draft) -> Decision {
 
   // `shelter` is the first that was found, and the form leaves no room for a second.
   prove @is_acceptable(report) by { form.names_one_shelter(report.values, shelter) }
+  prove every field in form.fields {
+    report.values.get(field.name) == draft.values.get(field.name)
+  }
+
   match draft.intent {
     :report => @file(draft, report)
     :renamed(written) => @file(draft, report.renamed_from(written))

@@ -142,7 +142,25 @@ pub fn receive(edit state: State, incoming: Incoming, now: Moment, limit: Limit)
 
   var report: Int? = none
   if decision is :save(save) {
-    for (other, moved) in save.moved { state.reports.put((incoming.from, other), moved) }
+    for (other, moved) in save.moved {
+      invariant every phone: Text, each: Int {
+        identical(state.reports.row((phone, each)), (old state).reports.row((phone, each)))
+          or (state.reports.row((phone, each)) is some(changed)
+            and (old state).may_save(phone, each, changed))
+      }
+
+      invariant every each: Int {
+        if (old state).reports.row((incoming.from, each)) is some(was) {
+          state.reports.row((incoming.from, each)) is some(kept)
+            and values.agree_but_for_shelter(was.values, kept.values)
+        } else {
+          state.reports.row((incoming.from, each)) is none
+        }
+      }
+
+      state.reports.put((incoming.from, other), moved)
+    }
+
     state.reports.put((incoming.from, save.number), save.report)
     report = save.number
   }
