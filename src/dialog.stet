@@ -303,6 +303,8 @@ fn Turn.settle(self, draft: Draft) -> Decision {
   }
 
   claim @is_sound(result) and @spares_others(result)
+
+  // A report and a correction take different paths, which are much quicker to prove one at a time.
   claim if @is_valid(draft) { @carries_out(draft, result) } by { cases draft.intent }
   claim every number: Int, name: Text {
     if @omits(number, name) and @draft_keeps(draft, number, name) {
