@@ -1,8 +1,7 @@
 # Notes
 
 ## Open questions
-- **Should a `FIX` without a number be refused while numbered choices are open?** It changes nothing and gets the choices again, even from a phone with several shelters. The report in question has no number yet, so asking for one would send the volunteer to another shelter's.
-- **Should a resend give its report a later time?** It does whenever no different count from another phone is in its way. So it still hides one that was sent before it but arrives after it, and a later `FIX` of another phone's report that had the same values. That phone is told that a newer report counts. The alternative is to keep the first time, and then `?since=` would drop a shelter whose count is confirmed but unchanged.
+- **Should a tie be refused if only some of its readings lack a required field, and its note has a number and no label?** `SH Rampur 1,000 need 5 boats` is complete as 1 and 0, but not as 1000. Rule 2 says to ask, so both are offered with the note. Picking 1000 confirms the note, and the children are then asked for.
 
 ## Rules that must always hold
 1. My shelter's occupants are counted once, however often my report is resent or corrected.
@@ -15,19 +14,34 @@
 8. My resend never displaces another phone's different count unless I say that it's a new one.
 9. Once I have reports for several shelters, no `FIX` starts a correction without the report's number.
 10. Every text that a gateway posts from my phone is kept, whatever its `id` and `sent_at`.
+11. None of my numbers goes into a note unless I labeled the note or confirmed it.
+12. My saved note stays on the coordinators' list, exactly as I wrote it, until I replace it.
 
 ## Reading a message
-- Every word has to be a keyword, a label or a value. There's no free text, and one stray word refuses the message.
+- Every word has to be a keyword, a label, a value, a unit or part of the note. One stray word refuses the message.
 - `৷` (U+09F7) is read as the full stop `।`. A form may still have it inside a keyword, a label or an option, as a saved one may anywhere in them, but no message can then match that word.
-- A label comes before its value. A value without one fills the first empty field, but once a label has skipped ahead, only the shelter may go without.
+- A label comes before its value. It may follow a number or an option instead, once the message or the report that it answers for has named the shelter, but never in a `FIX`.
+- A value without a label fills the first empty field other than the note. Once a label has skipped ahead, only the shelter and the note may go without.
+- One of a field's units may come straight after its number, in any message, and so before a label that follows. It changes nothing.
 - Only shelter names may be misspelled: by one typo from 4 letters, and by two from 8. A code, or a number in a name, has to be exact.
 - A further word counts as part of a name only if it leaves fewer typos.
-- The reading with fewer typos is better, and then one that passes the ranges and checks. Being complete doesn't make a reading better.
+- A terse reading, which has no unit, no note and no label after its value, beats any other. After that the one with fewer words in its note is better, then one with fewer typos, and then one that passes the ranges and checks. Being complete doesn't make a reading better.
 - `1,200` is read both as one number and as two, if the field allows 1200. A number that's too large and has a 0 right after its last comma, such as `6,000`, is read only as one, and asked about. So is `120,030`. But `6,200` may be two numbers where 6200 is too large.
-- What looks like a decimal or a signed number, as in `12.5`, `.5` or `people -5`, has to be confirmed. In `people-5` and `people:-5`, the dash is a separator.
+- What looks like a decimal or a signed number, as in `12.5`, `.5` or `people -5`, has to be confirmed, unless it's in a labeled note. In `people-5` and `people:-5`, the dash is a separator.
 - A message that begins with `FIX` is always a correction, even if that's also a label or a name.
 - A message with hundreds of readings, or whose choices don't all fit in a reply, is refused as unclear.
 - If a field in a check is left out, the check fails only if no amount would pass it.
+
+## The note
+- A note is the message from the note's first word to the end, exactly as written, less trailing spaces. Here and below, a line break or any other white space is a space.
+- If a best reading's note has over 1,000 characters (Unicode code points), the message is refused, and the reply asks for a shorter note. If that was an answer, its question stays open.
+- After the note's label, in any message, everything is the note. A label that no word follows is an ordinary word.
+- In a report that has named its shelter, the note may go without its label, though not straight after that name. Such a note has a letter, and doesn't begin with any field's unit.
+- If such a note has a number, even one like `½`, the sender has to confirm it. If every best reading also lacks a required field, the message is refused.
+- If nothing but spaces is between such a note and an optional value without a label, or that value's unit, the sender is asked whether the note begins with the value. They aren't if the value is straight after the shelter's name, where no note can begin.
+- A confirmation is worded as if there were no note, and then ends with as many of the note's words as fit, and `...` for the rest, if even that fits. A note is only cut at a space, or at a comma, a semicolon or a full stop that follows no digit.
+- Choices show how their notes begin if those differ, or if a number is in doubt. They're worded more briefly to make room, and a note's length never keeps them from being shown. Other questions leave the note out.
+- When reports are compared, the note is a value like any other, and two notes are the same if their words are. So a resend keeps the first wording, but a `FIX` with the note's label replaces it.
 
 ## Questions and corrections
 - Reports about one shelter are about the same people, so the last one sent counts, whoever sent it. Totals are never added across forms.
@@ -36,13 +50,15 @@
 - An answer without a label is for the field that was asked about, even if the form has changed since. If the form has come to accept the report, a message that isn't understood gets it back to confirm.
 - An answer that repeats the message before needs its label, since it may be a resend.
 - A phone whose reports, on any form, are now for more than one shelter has to give the report's number after `FIX`. Without it the `FIX` is refused, and the reply asks for it. A `FIX` still answers an open question about a field.
+- A `FIX` without a number, sent while numbered choices are open, changes nothing and gets the choices again, from any phone.
 - From any other phone, `FIX` without a number is for the report that the last message was about. After a message that wasn't understood or came late, it needs the number. It doesn't after a `FIX` that came on time and had a number before its fields. Nor does a phone with only one report, after a refused `FIX` or a late answer.
 - A `FIX` keeps its report's time, so it doesn't displace a newer report. It can't empty a field.
 - Correcting the shelter makes the report before it count again. If the sender has other reports there, they're asked whether to move those too.
 - A report that matches the sender's last for that shelter is the same report, with a later time. If it matches one as it was before any of its last 100 corrections, the sender is asked whether it's a resend.
+- A resend gets that later time whenever no different count from another phone is in its way. So it hides one that was sent before it but arrives after it, and a later `FIX` of another phone's report that had the same values. That phone is told that a newer report counts.
 - If a report would displace another phone's that has different values, and any of the sender's for that shelter says the same or once did, they're asked whether it's a resend, and shown nothing of the other. Yes changes nothing, and no saves it as a new report.
 - Two reports have the same numbers if every number that both give is the same and one of those is above 0, whatever their choices say. If a report has the same numbers as the sender's last for another shelter, they're asked whether that named the wrong shelter. Different numbers under another name are a second shelter's.
-- On yes, the earlier report becomes what the new message says, and takes its time. That's a whole report and speaks for every field, so an optional one that it leaves out is emptied.
+- On yes, the earlier report becomes what the new message says, and takes its time. That's a whole report and speaks for every field, so an optional one that it leaves out is emptied. But the note is kept unless the new message has one, and a copy of that message is then asked about as a resend.
 - If a report comes late, and one of the sender's for another shelter has ever had its shelter or the same numbers, they're asked which shelter it's for, after any other question about it.
 - A reply is in Bengali if the last message that had letters had a Bengali one, and otherwise in English.
 
@@ -56,5 +72,5 @@
 - Half of a surrogate pair, as when an emoji is cut in two, is kept as U+FFFD. That's the one exception to rule 4.
 - Phone numbers are compared as they're written, so a gateway has to keep to one format.
 - A coordinator may post a message too, as for a report that was phoned in. The log says who posted each.
-- A keyword or a label is one word of up to 20 letters, and an option may also be a number. A shelter's code has up to 10 letters and digits, and its name up to 80.
-- Forms and shelters can be redefined, but not removed. A form that has reports has to keep its fields, their types and their options. If it becomes stricter, they still count, and a correction of one has to meet the new form.
+- A keyword, a label or a unit is one word of up to 20 letters, and an option may also be a number. A shelter's code has up to 10 letters and digits, and its name up to 80.
+- Forms and shelters can be redefined, but not removed. A form that has reports has to keep its fields, their types and their options, and may gain units and a note. If it becomes stricter, they still count, and a correction of one has to meet the new form.
