@@ -3,14 +3,16 @@
 // `is_broken` is true if a value is out of range or fails a check. Leaving out a field doesn't
 // count against a reading, or "Hatiya 2 50" would be filed under Hatiya whenever a number was
 // forgotten.
-pub data Candidate<T> { meaning: T, typos: Int, is_broken: Bool }
+pub data Candidate<T> { meaning: T, is_wordy: Bool = false, typos: Int, is_broken: Bool }
 
-// Spelling comes first, so that a mistake in the numbers never moves a report to another shelter.
+// Spelling comes before the checks, so that a mistake in the numbers never moves a report to
+// another shelter.
 fn Candidate.is_better_than(self, other: Candidate<T>) -> Bool {
-  @typos < other.typos or (@typos == other.typos and not @is_broken and other.is_broken)
+  (@is_wordy, @typos, @is_broken) < (other.is_wordy, other.typos, other.is_broken)
 }
 
 pub spec fn beats<T>(a: Candidate<T>, b: Candidate<T>) -> Bool {
+  if a.is_wordy != b.is_wordy { return b.is_wordy }
   if a.typos != b.typos { a.typos < b.typos } else { b.is_broken and not a.is_broken }
 }
 

@@ -17,3 +17,8 @@ test "the order of the readings decides nothing" (candidates: List<Candidate<Boo
   expect Set.of(best(candidates)) == Set.of(best(candidates.reversed()))
   expect best(candidates).is_empty() == candidates.is_empty()
 }
+
+test "a terse reading wins, however many typos it has" {
+  wordy = Candidate { ..reading(1, 0), is_wordy: true }
+  expect best([wordy, reading(2, 2, is_broken: true)]) == [2]
+}

@@ -5,7 +5,7 @@ import ./choosing { Candidate }
 import ./conversations { Choices, Conversation, Draft, Focus, Intent, Topic }
 import ./forms { Form, Problem }
 import ./messages { Incoming }
-import ./readings { Unreadable }
+import ./readings { LabelsAfter, Unreadable }
 import ./repeats
 import ./reports { Filed, Report, Stamp }
 import ./state { State }
@@ -148,17 +148,23 @@ pub fn Turn.candidates(self) -> List<Candidate<Draft>> {
 
   // One message can be both a report and an answer, if a keyword is also a label or a name. A
   // search that gave up may have missed a rival, so the other kind of reading can't go ahead.
+  var obstacle: Unreadable? = none
   answers = @as_answer() catch Unreadable(why) {
     if why is :too_many_readings { fail why }
+    if why.hides_wordy_reading() { obstacle = why }
     []
   }
 
   as_report = @as_report() catch Unreadable(why) {
     if why is :too_many_readings or answers.is_empty() { fail why }
+    if why.hides_wordy_reading() { obstacle = why }
     []
   }
 
-  as_report + answers
+  // A wordy reading is no rival to a terse one.
+  all = as_report + answers
+  if obstacle is some(why) and all.all(each => each.is_wordy) { fail why }
+  all
 }
 
 // What a FIX is meant to correct, and its labeled values.
@@ -189,7 +195,7 @@ fn Turn.as_correction(self, fix: Fix) -> List<Candidate<Draft>> {
     }
   }
 
-  @fill(draft, fix.changes, unlabeled: [])
+  @fill(draft, fix.changes, unlabeled: [], labels_after: :nowhere)
 }
 
 // Goes ahead only if one reading is better than all the others.
@@ -261,7 +267,8 @@ fn Turn.as_answer(self) -> List<Candidate<Draft>> {
 
   // The same words again may be the answer to the question before, resent.
   asked: List<Text> = if draft.asked is some(name) and not @is_resent() { [name] } else { [] }
-  @fill(draft, @words, asked)
+  has_shelter = values.shelter_in(draft.values) is not none
+  @fill(draft, @words, asked, if has_shelter { :anywhere } else { :once_shelter_is_named })
 }
 
 fn Turn.is_resent(self) -> Bool { words.join(@words) == @conversation.last_words }
@@ -271,11 +278,17 @@ fn Turn.as_report(self) -> List<Candidate<Draft>> {
   first = @words.first() else return []
   (keyword, form) = @state.forms.find(it => it.keyword, first.text) else return []
   blank = Draft { form: keyword, values: Values(), stamp: @stamp, may_be_renamed: @is_late() }
-  @fill(blank, @words[1..], form.fields.map(field => "{field.name}"))
+  @fill(blank, @words[1..], form.fields.map(field => "{field.name}"), :once_shelter_is_named)
 }
 
 // Returns each way that `words` could add to `draft`.
-fn Turn.fill(self, draft: Draft, words: [Word], unlabeled: [Text]) -> List<Candidate<Draft>> {
+fn Turn.fill(
+  self,
+  draft: Draft,
+  words: [Word],
+  unlabeled: [Text],
+  labels_after: LabelsAfter,
+) -> List<Candidate<Draft>> {
   claim if succeeds and @state.forms.row(draft.form) is some(known) {
     every each in result {
       each.meaning.form == draft.form and each.meaning.intent == draft.intent and every name: Text {
@@ -287,12 +300,12 @@ fn Turn.fill(self, draft: Draft, words: [Word], unlabeled: [Text]) -> List<Candi
   }
 
   form = @state.form(draft.form)
-  readings.find(form, @state.shelters, words, unlabeled).map(reading => {
+  readings.find(form, @state.shelters, words, unlabeled, labels_after).map(reading => {
     var filled = copy draft
     for name, value in reading.values { filled.values[name] = value }
 
     is_broken = form.problem(filled.values) is some(:not_allowed(_) | :broken(_))
-    Candidate { meaning: filled, typos: reading.typos, is_broken }
+    Candidate { meaning: filled, is_wordy: reading.is_wordy, typos: reading.typos, is_broken }
   })
 }
 

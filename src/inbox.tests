@@ -2,7 +2,7 @@
 import sim
 import ./desks { Desk }
 import ./forms { Field, Label }
-import ./plain_reader
+import ./plain_reader { Sent }
 import ./samples { confusing_form, confusing_phrases, confusing_shelters, show }
 import ./shelters { Shelter }
 import ./totals
@@ -63,6 +63,22 @@ test "a wrong number is asked about, and the rest is kept" {
   // A bare number could be for either side of the check.
   expect desk.send("30").contains("Need children <= people") and desk.counted() == ""
   expect desk.send("children 30").starts_with("OK") and desk.counted() == "B2 120 30 no"
+}
+
+test "an answer's label may follow its value, once the shelter is known" {
+  var desk = Desk()
+  _ = desk.send("sh")
+  expect desk.send("120 people")
+    == "Not saved yet: SHELTER. Missing place. Reply: place (name or code)"
+  expect desk.send("monpura 120 people").contains("Missing children")
+  expect desk.send("no water 30c").starts_with("OK") and desk.counted() == "B2 120 30 no"
+}
+
+test "a label can't follow its value in a FIX, even one that answers a question" {
+  var desk = Desk()
+  _ = desk.send(each("sh b2 120 30", "sh b2 120"))
+  expect desk.send(each("fix no water", "fix 1 60 people", "fix 60 people"))
+    .starts_with("Not changed")
 }
 
 test "a resent answer isn't taken for the answer to the next question" {
@@ -804,6 +820,27 @@ test "an answer with too many readings isn't taken for a report" {
   expect desk.send(text).starts_with("Not saved: unclear") and desk.counted() == ""
 }
 
+test "a terse answer beats a wordy report" {
+  var desk = Desk()
+  desk.state.shelters.put("S1", Shelter("S1", "Shelter Monpura 9 People", []))
+  _ = desk.send("sh p 120 c 30")
+  expect desk.send("shelter monpura 9 people").starts_with("OK") and desk.counted() == "S1 120 30 -"
+}
+
+test "too many wordy readings as a report hold up a wordy answer, but not a terse one" {
+  var desk = Desk(), fields: List<Field> = [Field { name: "place", kind: :shelter }]
+  for letter in "abcdefghijklmnopqrs".chars {
+    fields.push(Field { name: "{letter}", kind: :number, max: 999_999_999 })
+  }
+
+  text = "many monpura 1 a " + "100,".repeat(30)
+  desk.state.forms.put("many", forms.define("many", [], fields, []))
+  desk.state.shelters.put("M1", Shelter("M1", text, []))
+  _ = desk.send("sh p 120 c 30")
+  (rest, reply) = each(("", "OK #1"), (" no water", "Not saved: unclear"))
+  expect desk.send(text + rest).starts_with(reply)
+}
+
 test "a number that leads to a question can't also answer it" {
   var desk = Desk()
   _ = desk.send("sh b1 120 1")
@@ -873,9 +910,9 @@ test "choices on different forms say which is which" {
 
 // Returns the readings that no other beats, by the rule in NOTES.md and the limits of
 // `confusing_form`. Each is `given` with what the text adds.
-fn best_readings(desk: Desk, given: Values, text: Str, unlabeled: [Text]) -> Set<Text> {
+fn best_readings(desk: Desk, given: Values, text: Str, unlabeled: [Text], sent: Sent) -> Set<Text> {
   form = desk.state.form("shelter")
-  all = plain_reader.read(form, desk.state.shelters, words.split(text), unlabeled)
+  all = plain_reader.read(form, desk.state.shelters, words.split(text), unlabeled, sent)
   ranked = all.map(((added, typos)) => {
     var filled = copy given
     for name, value in added { filled[name] = value }
@@ -914,17 +951,17 @@ test "a report or a correction is saved only with its one best reading, and a ti
   start.state.forms.put("shelter", form)
   is_correction = each(false, true)
   if is_correction { expect start.send("sh at r p 2 c 1 w yes").starts_with("OK") }
-  (opening, given, unlabeled): (Text, Values, List<Text>) = if is_correction {
-    ("fix 1", start.state.report("017", 1).values, [])
+  (opening, given, unlabeled, sent): (Text, Values, List<Text>, Sent) = if is_correction {
+    ("fix 1", start.state.report("017", 1).values, [], :fix)
   } else {
-    ("sh", Values(), form.fields.map(field => "{field.name}"))
+    ("sh", Values(), form.fields.map(field => "{field.name}"), :report)
   }
 
   var ties = 0, saves = 0
   for first in confusing_phrases {
     for second in confusing_phrases {
       var desk = copy start
-      expected = best_readings(desk, given, first + second, unlabeled)
+      expected = best_readings(desk, given, first + second, unlabeled, sent)
       receipt = desk.post(Incoming { via: "modem", from: "017", text: opening + first + second })
       expect understood(desk, receipt) == expected
       if receipt.report is not none { saves += 1 }

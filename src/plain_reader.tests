@@ -102,20 +102,37 @@ fn values_of(field: Field, shelters: Shelters, run: [Word], next: [Word]) -> Lis
   }
 }
 
+// An answer is `early` if its report has no shelter yet.
+pub type Sent = report | early_answer | answer | fix
+
+type Labeled = before | after | nowhere
+
 // A run of words, read as one field.
-data Part { field: Text, is_labeled: Bool, value: Value, typos: Int }
+data Part { field: Text, labeled: Labeled, value: Value, typos: Int }
+
+fn is_label(field: Field, word: Word) -> Bool {
+  field.name == word.text or field.aliases.any(alias => alias == word.text)
+}
 
 fn parts_of(form: Form, shelters: Shelters, run: [Word], next: [Word]) -> List<Part> {
   var parts = List<Part>()
   for field in form.fields {
     for (value, typos) in values_of(field, shelters, run, next) {
-      parts.push(Part { field: field.name, is_labeled: false, value, typos })
+      parts.push(Part { field: field.name, labeled: :nowhere, value, typos })
     }
 
-    is_label = field.name == run[0].text or field.aliases.any(alias => alias == run[0].text)
-    if not is_label or run.size == 1 { continue }
-    for (value, typos) in values_of(field, shelters, run[1..], next) {
-      parts.push(Part { field: field.name, is_labeled: true, value, typos })
+    if run.size == 1 { continue }
+    if is_label(field, run[0]) {
+      for (value, typos) in values_of(field, shelters, run[1..], next) {
+        parts.push(Part { field: field.name, labeled: :before, value, typos })
+      }
+    }
+
+    last = run.size - 1
+    if is_label(field, run[last]) and field.kind is :number | :choice {
+      for (value, typos) in values_of(field, shelters, run[..last], run[last..]) {
+        parts.push(Part { field: field.name, labeled: :after, value, typos })
+      }
     }
   }
 
@@ -128,17 +145,28 @@ fn is_in_order(parts: [Part], unlabeled: [Text]) -> Bool {
     empty = unlabeled.filter(name => not filled.has(name))
     has_skipped = empty != unlabeled.last_items(empty.size)
     not filled.has(part.field)
-      and (part.is_labeled
+      and (part.labeled != :nowhere
         or (empty.first() == part.field and (part.value is :shelter(_) or not has_skipped)))
   }
 }
 
-// Returns the values and the number of typos of every reading.
+fn has_labels_in_place(parts: [Part], sent: Sent) -> Bool {
+  every at in 0..parts.size {
+    is_known = sent == :answer or parts[..at].any(before => before.value is :shelter(_))
+    parts[at].labeled != :after or (is_known and sent != :fix)
+  }
+}
+
+fn is_terse(parts: [Part]) -> Bool { parts.all(part => part.labeled != :after) }
+
+// Returns the values and the number of typos of every reading, or of the terse ones if there are
+// any.
 pub fn read(
   form: Form,
   shelters: Shelters,
   words: [Word],
   unlabeled: [Text],
+  sent: Sent,
 ) -> List<(Values, Int)> {
   // `cuts[n]` has every way to read the first n words as parts, in any order.
   var cuts: List<List<List<Part>>> = [[[]]]
@@ -156,7 +184,10 @@ pub fn read(
     cuts.push(ways)
   }
 
-  cuts[words.size]
-    .filter(parts => is_in_order(parts, unlabeled))
+  all = cuts[words.size].filter(
+    parts => is_in_order(parts, unlabeled) and has_labels_in_place(parts, sent)
+  )
+  all
+    .filter(parts => is_terse(parts) or not all.any(other => is_terse(other)))
     .map(parts => (Map.of(parts, part => (part.field, part.value)), parts.sum(part => part.typos)))
 }

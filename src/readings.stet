@@ -1,12 +1,18 @@
-// Finds every way to read some words as the fields of a form. Choosing among them is left to
-// choosing.stet, so nothing here may prefer one.
+// Finds every terse way to read some words as the fields of a form, or if there's none, every wordy
+// way. Choosing among them is left to choosing.stet, so nothing else here may prefer one.
 import ./forms { Field, Form }
 import ./shelters { Match, Shelters }
 import ./values { Amount, Value, Values }
 import ./words { Word }
 
-// `values` has just the fields that the words give.
-pub data Reading { values: Values, typos: Int }
+pub data Reading {
+  values: Values,  // just the fields that the words give
+  typos: Int = 0,
+  is_wordy: Bool = false,  // It has a label after its value.
+}
+
+// Where a label may follow its number or option.
+pub type LabelsAfter = nowhere | once_shelter_is_named | anywhere
 
 // Whether it only has fields that the words label, or that need no label.
 pub spec fn Reading.is_named_by(self, form: Form, words: [Word], unlabeled: [Text]) -> Bool {
@@ -17,6 +23,10 @@ pub type Unreadable =
   | unknown_shelter(Text)  // the word where a shelter should begin
   | unexpected(Text)       // the furthest word that a reading got stuck at
   | too_many_readings
+  | too_many_wordy_readings  // and no terse one
+
+// Whether the words may have a wordy reading, even though none was returned.
+pub fn Unreadable.hides_wordy_reading(self) -> Bool { self is :too_many_wordy_readings }
 
 // Other changes wait while a message is read, so a search gives up after this much work. Real
 // messages take a few dozen steps and one or two lookups.
@@ -25,14 +35,27 @@ const most_lookups = 8
 
 // Every word has to be used, as a label or in a value. Values without labels fill the fields that
 // are named in `unlabeled`, in order. There's at least one reading unless this fails.
-pub fn find(form: Form, shelters: Shelters, words: [Word], unlabeled: [Text]) -> List<Reading>
-    fails Unreadable {
+pub fn find(
+  form: Form,
+  shelters: Shelters,
+  words: [Word],
+  unlabeled: [Text],
+  labels_after: LabelsAfter,
+) -> List<Reading> fails Unreadable {
   claim if succeeds {
     every reading in result { reading.is_named_by(form, words, unlabeled) }
   }
 
-  var search = Search { form, shelters, words, unlabeled }
-  search.go_on(0, Reading { values: Values(), typos: 0 })
+  var search = Search { form, shelters, words, unlabeled, labels_after }
+  search.go_on(0, Reading { values: Values() })
+  if not search.found.is_empty() { return search.found }
+
+  // This comes second, so that its extra work can't get a terse message refused.
+  search.steps = 0
+  search.go_on(0, Reading { values: Values(), is_wordy: true }) catch Unreadable(_) {
+    fail Unreadable.too_many_wordy_readings
+  }
+
   if not search.found.is_empty() { return search.found }
 
   stuck = words[search.furthest].text
@@ -45,6 +68,7 @@ type Search {
   shelters: read Shelters,
   words: [Word],
   unlabeled: [Text],
+  labels_after: LabelsAfter,
   found: List<Reading> = [],
   furthest: Int = 0,
   steps: Int = 0,
@@ -79,10 +103,19 @@ fn Search.go_on(edit self, at: Int, so_far: Reading) fails Unreadable {
   for field in form.fields {
     if so_far.values.has(field.name) { continue }
     if at + 1 < @words.size and field.labels().has(@words[at].text) {
-      @try_field(field, at + 1, so_far)
+      @try_field(field, at + 1, so_far, label: :before)
     }
 
-    if @is_next(field, so_far.values) { @try_field(field, at, so_far) }
+    if @is_next(field, so_far.values) { @try_field(field, at, so_far, label: :left_out) }
+    if @may_label_follow(field, so_far) { @try_field(field, at, so_far, label: :after) }
+  }
+}
+
+fn Search.may_label_follow(self, field: Field, so_far: Reading) -> Bool {
+  so_far.is_wordy and field.kind != :shelter and match @labels_after {
+    :nowhere => false
+    :once_shelter_is_named => values.shelter_in(so_far.values) is not none
+    :anywhere => true
   }
 }
 
@@ -94,9 +127,16 @@ fn Search.is_next(self, field: Field, given: Values) -> Bool {
     and (field.kind == :shelter or not @unlabeled[next..].any(name => given.has(name)))
 }
 
-fn Search.try_field(edit self, field: Field, at: Int, so_far: Reading) fails Unreadable {
-  proved require @names(so_far)
-    and (@unlabeled.has(field.name) or @form.is_labeled(field.name, @words))
+type LabelPlace = before | after | left_out
+
+// Tries each way to read a value from the word at `at`.
+fn Search.try_field(edit self, field: Field, at: Int, so_far: Reading, label: LabelPlace)
+    fails Unreadable {
+  proved require @names(so_far) and match label {
+    :before => @form.is_labeled(field.name, @words)
+    :after => any known in @form.fields { identical(known, field) }
+    :left_out => @unlabeled.has(field.name)
+  }
 
   claim @follows(old self)
 
@@ -108,9 +148,15 @@ fn Search.try_field(edit self, field: Field, at: Int, so_far: Reading) fails Unr
   }
 
   for span in spans {
-    var values = copy so_far.values
-    values[field.name] = span.value
-    @go_on(at + span.word_count, Reading { values, typos: so_far.typos + span.typos })
+    var end = at + span.word_count
+    if label == :after {
+      if end == @words.size or not field.labels().has(@words[end].text) { continue }
+      end += 1
+    }
+
+    var longer = Reading { ..so_far, typos: so_far.typos + span.typos }
+    longer.values[field.name] = span.value
+    @go_on(end, longer)
   }
 }
 

@@ -1,5 +1,5 @@
 import sim
-import ./plain_reader
+import ./plain_reader { Sent }
 import ./samples {
   confusing_form, confusing_phrases, confusing_pieces, confusing_shelters, sample_form,
   sample_shelters, show,
@@ -7,7 +7,7 @@ import ./samples {
 
 fn read_as(form: Form, text: Str) -> Text {
   order = form.fields.map(field => "{field.name}")
-  find(form, sample_shelters(), words.split(text), order)
+  find(form, sample_shelters(), words.split(text), order, :once_shelter_is_named)
     .map(each => show(form, each.values))
     .join(" or ")
 }
@@ -26,6 +26,22 @@ test "fields are in order, or labeled, or both" {
   expect read(text) == "B2 120 30 yes"
 }
 
+test "a label may follow its number or option, once the shelter is named" {
+  text = each(
+    "monpura 120 people 30 children no water",
+    "monpura no water 30c 120p",
+    "p120 monpura 30c no",
+  )
+  expect read(text) == "B2 120 30 no"
+  expect read("monpura 120 children") == "B2 - 120 -"
+  expect read(each("120 people monpura", "monpura place 120")) fails Unreadable(_)
+}
+
+test "a message that has a terse reading has no other" {
+  expect read("monpura 120 children 30") == "B2 120 30 -"
+  expect read("hatiya 2 children 30") == "H1 2 30 - or H2 - 30 -"
+}
+
 test "a reading may leave fields out" {
   expect read("") == "- - - -"
   expect read("monpura c 30") == "B2 - 30 -"
@@ -34,7 +50,7 @@ test "a reading may leave fields out" {
 test "no word is ignored" {
   expect read("monpura 120 30 yes 4") fails Unreadable.unexpected("4")
   expect read("monpura 120 kids 30") fails Unreadable.unexpected("kids")
-  expect read("monpura 120 children") fails Unreadable.unexpected("children")
+  expect read("monpura 120 30 water") fails Unreadable.unexpected("water")
   expect read("monpura p 120 p 130") fails Unreadable.unexpected("p")
   expect read("monpura 1000000000") fails Unreadable.unexpected("1000000000")
   expect read("dhaka 120 30") fails Unreadable.unknown_shelter("dhaka")
@@ -99,11 +115,17 @@ test "a search that needs too many lookups gives up" {
   expect read_as(form, "at ".repeat(9) + "monpura") fails Unreadable.too_many_readings
 }
 
-fn expect_plain_readings(form: Form, shelters: Shelters, text: Str, unlabeled: [Text]) {
+fn expect_plain_readings(form: Form, shelters: Shelters, text: Str, unlabeled: [Text], sent: Sent) {
   said = words.split(text)
-  expected = plain_reader.read(form, shelters, said, unlabeled)
+  labels_after: LabelsAfter = match sent {
+    :report | :early_answer => :once_shelter_is_named
+    :answer => :anywhere
+    :fix => :nowhere
+  }
+
+  expected = plain_reader.read(form, shelters, said, unlabeled, sent)
     .map(((values, typos)) => "{text}: {show(form, values)} with {typos} typos")
-  found = find(form, shelters, said, unlabeled) catch Unreadable(_) { [] }
+  found = find(form, shelters, said, unlabeled, labels_after) catch Unreadable(_) { [] }
   expect found.map(each => "{text}: {show(form, each.values)} with {each.typos} typos").sorted()
     == expected.sorted()
 }
@@ -115,7 +137,7 @@ test "every short message has just the readings that the plain reader finds" {
   var texts: List<Text> = [""]
   for _ in 0..3 {
     texts = texts.flat_map(text => confusing_pieces.map(piece => text + piece))
-    for text in texts { expect_plain_readings(form, shelters, text, order) }
+    for text in texts { expect_plain_readings(form, shelters, text, order, :report) }
   }
 }
 
@@ -128,7 +150,12 @@ test "a report, an answer or a correction has just the readings that the plain r
   (form, shelters) = (confusing_form(shift), confusing_shelters())
   text = drawn.map(at => confusing_phrases[at % confusing_phrases.size]).join("")
   order = form.fields.map(field => "{field.name}")
-  expect_plain_readings(form, shelters, text, order)
-  for asked in order { expect_plain_readings(form, shelters, text, [asked]) }
-  expect_plain_readings(form, shelters, text, [])
+  expect_plain_readings(form, shelters, text, order, :report)
+  for asked in order {
+    for sent in [Sent.early_answer, Sent.answer] {
+      expect_plain_readings(form, shelters, text, [asked], sent)
+    }
+  }
+
+  expect_plain_readings(form, shelters, text, [], :fix)
 }

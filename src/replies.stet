@@ -34,7 +34,7 @@ pub fn Writer.word(self, decision: Decision) -> Wordings {
     :save(save) => (@confirmation(save), :saved)
     :mend(draft, problem) => (@question(draft, problem), :wrong_numbers)
     :choose(choices) => (@choices(choices), :unclear)
-    :unreadable(:too_many_readings) => ([], :unclear)
+    :unreadable(:too_many_readings | :too_many_wordy_readings) => ([], :unclear)
     :unreadable(:unknown_shelter(word)) => ([@no_shelter_like(word)], :unknown_shelter)
     :unreadable(:unexpected(word)) => ([@did_not_expect(word)], :unexpected)
     :unknown_keyword => (@keywords(), :unknown_keyword)

@@ -78,5 +78,5 @@ pub const confusing_pieces: List<Text> = [
 // These are whole fields, so that most of the longer messages can be read.
 pub const confusing_phrases: List<Text> = [
   " rakpur", " rampur 2", " rampur c", " at rajpur", " at rakpur", " p1", " c", " 1", " 2",
-  " 1,200", ",200", " p 2", " c 1", " c 1,200", " w 1", " w c", " yes",
+  " 1,200", ",200", " p 2", " c 1", " c 1,200", " w 1", " w c", " yes", " 2p", " 1 w",
 ]
