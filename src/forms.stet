@@ -6,8 +6,8 @@ import ./checks { Check }
 import ./values { Amount, Value, Values }
 import ./words { Word }
 
-// A keyword, a field's name or an alias of one. It's short so that a question about it fits a
-// reply.
+// A keyword, a field's name, an alias of one or a unit. It's short so that a question about it fits
+// a reply.
 pub type Label = Text
   where it.size <= 200
       and words.only_word(it) is some(word)
@@ -40,6 +40,7 @@ pub data Field {
   min: Amount? = none,
   max: Amount? = none,
   options: List<Option> = [],
+  units: Labels = [],  // words that may follow its number, and change nothing
 }
 
 pub Field is Json {
@@ -80,7 +81,8 @@ pub table Mistake   | reason: error.Sentence {
   no_single_shelter | "must have exactly one field of type shelter, which is required"
   repeated_word     | "has a word that's used twice"
   reserved_word     | "can't be a word that begins a correction"
-  not_a_number      | "has a min or a max, but isn't a number"
+  not_a_number      | "has a min, a max or units, but isn't a number"
+  unit_in_use       | "has a unit that's also a label or an option"
   empty_range       | "has a min that's over its max"
   option_count      | "must have 1 to 20 options if it's a choice, and otherwise none"
   check_count       | "can't have more than 20 checks"
@@ -118,8 +120,11 @@ pub fn define(keyword: Label, aliases: [Label], fields: [Field], written_checks:
     fail BadForm { path: "fields", mistake: :repeated_word }
   }
 
+  in_use = form.fields.flat_map(field => field.labels() + field.options.flat_map(it => it.words()))
   for at, field in form.fields {
-    if field.mistake() is some(mistake) { fail BadForm { path: "fields[{at}]", mistake } }
+    path = "fields[{at}]"
+    if field.mistake() is some(mistake) { fail BadForm { path, mistake } }
+    if in_use.any(word => field.has_unit(word)) { fail BadForm { path, mistake: :unit_in_use } }
   }
 
   if written_checks.size > 20 { fail BadForm { path: "checks", mistake: :check_count } }
@@ -139,7 +144,8 @@ pub fn define(keyword: Label, aliases: [Label], fields: [Field], written_checks:
 }
 
 fn Field.mistake(self) -> Mistake? {
-  if @kind != :number and (@min is not none or @max is not none) { return :not_a_number }
+  is_for_numbers = @min is not none or @max is not none or not @units.is_empty()
+  if is_for_numbers and @kind != :number { return :not_a_number }
   if @lowest() > @highest() { return :empty_range }
   if (@kind == :choice) == @options.is_empty() or @options.size > 20 { return :option_count }
   if has_repeat(@options.flat_map(option => option.words())) { return :repeated_word }
@@ -163,7 +169,13 @@ fn Field.normal(self) -> Field {
     aliases: option.aliases.map<OptionWord>(alias => normal_word(alias)),
   })
 
-  Field { ..self, name: normal_label(@name), aliases: @aliases.map(normal_label), options }
+  Field {
+    ..self,
+    name: normal_label(@name),
+    aliases: @aliases.map(normal_label),
+    options,
+    units: @units.map(normal_label),
+  }
 }
 
 pub fn Field.lowest(self) -> Amount { @min else 0 }
@@ -175,6 +187,8 @@ pub fn Field.labels(self) -> List<Text> {
 
   ["{@name}"] + @aliases.map(alias => "{alias}")
 }
+
+pub fn Field.has_unit(self, word: Str) -> Bool { @units.any(unit => unit == word) }
 
 pub fn Option.words(self) -> List<Text> { ["{@name}"] + @aliases.map(alias => "{alias}") }
 

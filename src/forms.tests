@@ -49,6 +49,16 @@ test "a field's settings have to suit its type" {
     == :option_count
 }
 
+test "only numbers have units, which they may share, but not with a label or an option" {
+  water = Field { name: "water", kind: :choice, options: [Option { name: "yes", aliases: ["y"] }] }
+  counted = Field { ..people, aliases: ["p"], units: ["jon"] }
+  expect mistake_in([place, counted, Field { ..counted, name: "men", aliases: [] }]) is none
+  expect mistake_in([place, Field { ..water, units: ["litre"] }]) == :not_a_number
+
+  taken = Field { ..counted, units: ["jon", each("P", "place", "water", "yes", "Y")] }
+  expect mistake_in([place, taken, water]) == :unit_in_use
+}
+
 test "a check can only name the form's number fields" {
   check = each("place <= people", "people <= capacity")
   expect define("shelter", [], [place, people], [check]) fails BadForm {

@@ -81,6 +81,13 @@ test "a label can't follow its value in a FIX, even one that answers a question"
     .starts_with("Not changed")
 }
 
+test "a unit may follow its number in a report, an answer or a correction" {
+  var desk = Desk()
+  expect desk.send("sh b2 120 jon").contains("Missing children")
+  expect desk.send("৩০ জন").starts_with("জমা হয়েছে #১")
+  expect desk.send("fix people 130 JON").starts_with("Fixed") and desk.counted() == "B2 130 30 -"
+}
+
 test "a resent answer isn't taken for the answer to the next question" {
   var desk = Desk()
   _ = desk.send("sh b2")

@@ -108,31 +108,45 @@ pub type Sent = report | early_answer | answer | fix
 type Labeled = before | after | nowhere
 
 // A run of words, read as one field.
-data Part { field: Text, labeled: Labeled, value: Value, typos: Int }
+data Part { field: Text, labeled: Labeled, value: Value, typos: Int, has_unit: Bool }
 
 fn is_label(field: Field, word: Word) -> Bool {
   field.name == word.text or field.aliases.any(alias => alias == word.text)
 }
 
+fn is_unit(field: Field, word: Word) -> Bool { field.units.any(unit => unit == word.text) }
+
+// Returns each way that the whole of `run` is a field's value, with or without a unit.
+fn bare_parts(
+  field: Field,
+  shelters: Shelters,
+  run: [Word],
+  next: [Word],
+  labeled: Labeled,
+) -> List<Part> {
+  last = run.size - 1
+  has_unit = last > 0 and is_unit(field, run[last])
+  found = if has_unit {
+    values_of(field, shelters, run[..last], run[last..])
+  } else {
+    values_of(field, shelters, run, next)
+  }
+
+  found.map(((value, typos)) => Part { field: field.name, labeled, value, typos, has_unit })
+}
+
 fn parts_of(form: Form, shelters: Shelters, run: [Word], next: [Word]) -> List<Part> {
   var parts = List<Part>()
   for field in form.fields {
-    for (value, typos) in values_of(field, shelters, run, next) {
-      parts.push(Part { field: field.name, labeled: :nowhere, value, typos })
-    }
-
-    if run.size == 1 { continue }
-    if is_label(field, run[0]) {
-      for (value, typos) in values_of(field, shelters, run[1..], next) {
-        parts.push(Part { field: field.name, labeled: :before, value, typos })
-      }
-    }
-
+    parts += bare_parts(field, shelters, run, next, :nowhere)
     last = run.size - 1
+    if last == 0 { continue }
+    if is_label(field, run[0]) {
+      parts += bare_parts(field, shelters, run[1..], next, :before)
+    }
+
     if is_label(field, run[last]) and field.kind is :number | :choice {
-      for (value, typos) in values_of(field, shelters, run[..last], run[last..]) {
-        parts.push(Part { field: field.name, labeled: :after, value, typos })
-      }
+      parts += bare_parts(field, shelters, run[..last], run[last..], :after)
     }
   }
 
@@ -157,7 +171,9 @@ fn has_labels_in_place(parts: [Part], sent: Sent) -> Bool {
   }
 }
 
-fn is_terse(parts: [Part]) -> Bool { parts.all(part => part.labeled != :after) }
+fn is_terse(parts: [Part]) -> Bool {
+  parts.all(part => part.labeled != :after and not part.has_unit)
+}
 
 // Returns the values and the number of typos of every reading, or of the terse ones if there are
 // any.

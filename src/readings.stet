@@ -8,7 +8,7 @@ import ./words { Word }
 pub data Reading {
   values: Values,  // just the fields that the words give
   typos: Int = 0,
-  is_wordy: Bool = false,  // It has a label after its value.
+  is_wordy: Bool = false,  // It has a unit, or a label after its value.
 }
 
 // Where a label may follow its number or option.
@@ -33,8 +33,8 @@ pub fn Unreadable.hides_wordy_reading(self) -> Bool { self is :too_many_wordy_re
 const most_steps = 500
 const most_lookups = 8
 
-// Every word has to be used, as a label or in a value. Values without labels fill the fields that
-// are named in `unlabeled`, in order. There's at least one reading unless this fails.
+// Every word has to be used, as a label, a unit or in a value. Values without labels fill the
+// fields that are named in `unlabeled`, in order. There's at least one reading unless this fails.
 pub fn find(
   form: Form,
   shelters: Shelters,
@@ -141,12 +141,13 @@ fn Search.try_field(edit self, field: Field, at: Int, so_far: Reading, label: La
   claim @follows(old self)
 
   @furthest = max(@furthest, at)
-  spans = match field.kind {
-    :shelter => @shelters_at(at)
+  var spans = match field.kind {
+    :shelter => @shelters_at(at, so_far.is_wordy)
     :number => numbers_in(@words[at..], field.highest())
     :choice => options_for(field, @words[at])
   }
 
+  if so_far.is_wordy { spans += with_unit(spans, field, @words[at..]) }
   for span in spans {
     var end = at + span.word_count
     if label == :after {
@@ -163,9 +164,18 @@ fn Search.try_field(edit self, field: Field, at: Int, so_far: Reading, label: La
 // One way to read the next few words as a value.
 data Span { value: Value, word_count: Int = 1, typos: Int = 0 }
 
-fn Search.shelters_at(edit self, at: Int) -> List<Span> fails Unreadable {
+// Returns the spans that one of the field's units follows, each with that unit.
+fn with_unit(spans: [Span], field: Field, words: [Word]) -> List<Span> {
+  spans
+    .filter(span => words.get(span.word_count) is some(next) and field.has_unit(next.text))
+    .map(span => Span { ..span, word_count: span.word_count + 1 })
+}
+
+fn Search.shelters_at(edit self, at: Int, is_wordy: Bool) -> List<Span> fails Unreadable {
   if not @lookups.has(at) {
-    if @lookups.size == most_lookups { fail Unreadable.too_many_readings }
+    // A name could begin at a unit or after it.
+    most = if is_wordy { 2 * most_lookups } else { most_lookups }
+    if @lookups.size == most { fail Unreadable.too_many_readings }
     @lookups[at] = shelters.matches(@shelters, @words[at..])
   }
 

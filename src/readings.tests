@@ -37,6 +37,24 @@ test "a label may follow its number or option, once the shelter is named" {
   expect read(each("120 people monpura", "monpura place 120")) fails Unreadable(_)
 }
 
+test "one of a field's units may follow its number" {
+  text = each("monpura 120 jon 30 ti", "p 120jon c 30 jon monpura", "মনপুরা ৩০ জন শিশু ১২০ জন লোক")
+  expect read(text) == "B2 120 30 -"
+  expect read("monpura 1,200 jon") == "B2 1 200 - or B2 1200 - -"
+  wrong = each("monpura 120 ti", "monpura 120 jon jon", "monpura jon 120", "monpura 120 people jon")
+  expect read(wrong) fails Unreadable.unexpected(_)
+}
+
+test "units don't use up the lookups" {
+  var fields: List<Field> = [Field { name: "place", kind: :shelter }], text = ""
+  for letter in "abcdefg".chars {
+    fields.push(Field { name: "{letter}", kind: :number, units: ["kg"] })
+    text += "{letter} 1 kg "
+  }
+
+  expect read_as(forms.define("many", [], fields, []), text + "monpura") == "B2 1 1 1 1 1 1 1"
+}
+
 test "a message that has a terse reading has no other" {
   expect read("monpura 120 children 30") == "B2 120 30 -"
   expect read("hatiya 2 children 30") == "H1 2 30 - or H2 - 30 -"

@@ -10,8 +10,14 @@ pub fn sample_form() -> Form {
   ]
   fields: List<Field> = [
     Field { name: "place", aliases: ["স্থান"], kind: :shelter },
-    Field { name: "people", aliases: ["p", "লোক"], kind: :number, max: 5000 },
-    Field { name: "children", aliases: ["c", "শিশু"], kind: :number, max: 5000 },
+    Field { name: "people", aliases: ["p", "লোক"], kind: :number, max: 5000, units: ["jon", "জন"] },
+    Field {
+      name: "children",
+      aliases: ["c", "শিশু"],
+      kind: :number,
+      max: 5000,
+      units: ["jon", "জন", "ti"],
+    },
     Field {
       name: "water",
       aliases: ["পানি"],
@@ -46,13 +52,13 @@ pub fn sample_shelters() -> Shelters {
   shelters
 }
 
-// Its words can be mistaken for each other: a label is also an option or a shelter's code, and an
-// option is also a number. The fields are turned round by `shift` places.
+// Its words can be mistaken for each other: a label is also an option or a shelter's code, a unit
+// is a code, and an option is also a number. The fields are turned round by `shift` places.
 pub fn confusing_form(shift: Size) -> Form {
   options: List<Option> = [Option { name: "yes", aliases: ["1"] }, Option { name: "c" }]
   fields: List<Field> = [
     Field { name: "place", aliases: ["at"], kind: :shelter },
-    Field { name: "people", aliases: ["p"], kind: :number, max: 5000 },
+    Field { name: "people", aliases: ["p"], kind: :number, max: 5000, units: ["r"] },
     Field { name: "children", aliases: ["c"], kind: :number, is_required: false, max: 1000 },
     Field { name: "water", aliases: ["w"], kind: :choice, is_required: false, options },
   ]
@@ -72,11 +78,12 @@ pub fn confusing_shelters() -> Shelters {
 
 // What a message for those is made of. Each begins with its separator.
 pub const confusing_pieces: List<Text> = [
-  " rakpur", " rampur", " 1", " 2", ",200", ",000", " p", " c", " w", " at", " yes",
+  " rakpur", " rampur", " 1", " 2", ",200", ",000", " p", " c", " w", " at", " yes", " r",
 ]
 
 // These are whole fields, so that most of the longer messages can be read.
 pub const confusing_phrases: List<Text> = [
   " rakpur", " rampur 2", " rampur c", " at rajpur", " at rakpur", " p1", " c", " 1", " 2",
-  " 1,200", ",200", " p 2", " c 1", " c 1,200", " w 1", " w c", " yes", " 2p", " 1 w",
+  " 1,200", ",200", " p 2", " c 1", " c 1,200", " w 1", " w c", " yes", " 2p", " 1 w", " 2 r",
+  " r p",
 ]
