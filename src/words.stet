@@ -67,6 +67,24 @@ fn split_as_written(text: Str) -> List<Word> {
   words
 }
 
+// Returns the byte of `text` at which each of `split`'s words begins.
+pub fn starts(text: Str) -> List<Int> {
+  var found = List<Int>(), last: Char = ' ', previous = CharKind.separator
+  for (at, written) in unicode.char_indices(text) {
+    if written != '\u{200b}' and unicode.is_default_ignorable(written) { continue }
+
+    // A mark may join the sign before it, as a slash makes ≠ of =, and then begins no word.
+    for c in unicode.nfc("{last}{written}").chars {
+      kind = if is_separator(c) { CharKind.separator } else { kind_of(c) }
+      if kind != :separator and kind != previous { found.push(at) }
+      last = c
+      previous = kind
+    }
+  }
+
+  found
+}
+
 // Returns the word that `text` is, or none if it's several words or has none. It takes a
 // `false_stop` for a letter, since a saved form whose words didn't pass this couldn't be opened.
 pub fn only_word(text: Str) -> Word? {

@@ -83,3 +83,51 @@ test "U+09F7 is read just as the Bengali full stop is, wherever it stands" (piec
   expect split(lookalike) == split(text)
   expect checks.parse("{lookalike} <= 5") == checks.parse("{text} <= 5")
 }
+
+test "a word's start is found in the text as it was written" {
+  text = " Ünï, ১২০জন\u{9f7}\u{200d}ত্\u{200d}\u{200b}x"
+  expect starts(text).map(at => text[at..].char_list()[0]) == ['Ü', '১', 'জ', 'ত', 'x']
+}
+
+// A word starts at the character that adds it to those before.
+fn expect_starts_match(text: Str) {
+  found = starts(text)
+  expect found.size == split(text).size
+  for index, at in found {
+    end = at + text[at..].char_list()[0].utf8_size()
+    expect split(text[..at]).size == index and split(text[..end]).size == index + 1
+  }
+}
+
+// Each of these is dropped, joined to a neighbor or taken apart before a text is split.
+const shifty: List<Text> = [
+  "a",
+  "İ",
+  "5",
+  " ",
+  "=",
+  "¨",
+  "\u{338}",
+  "\u{341}",
+  "\u{316}",
+  "\u{2adc}",
+  "\u{ad}",
+  "\u{200b}",
+  "\u{200d}",
+  "ত্",
+  "\u{9c7}",
+  "\u{9be}",
+  "\u{9df}",
+  "\u{9f7}",
+  "\u{1100}",
+  "\u{1161}",
+]
+
+test "every word's start is found, however its characters are normalized" {
+  (first, second) = (each(shifty), each(shifty))
+  for third in shifty {
+    for fourth in ["", "a", "\u{338}"] { expect_starts_match(first + second + third + fourth) }
+  }
+}
+
+test "every word's start is found in any text" (text: Text) { expect_starts_match(text) }
