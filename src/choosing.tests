@@ -22,3 +22,8 @@ test "a terse reading wins, however many typos it has" {
   wordy = Candidate { ..reading(1, 0), is_wordy: true }
   expect best([wordy, reading(2, 2, is_broken: true)]) == [2]
 }
+
+test "fewer words in the note win, however many typos that takes" {
+  longer = Candidate { ..reading(1, 0), note_words: 2 }
+  expect best([longer, Candidate { ..reading(2, 2, is_broken: true), note_words: 1 }]) == [2]
+}

@@ -1,6 +1,7 @@
 // What's remembered about each phone from one message to the next.
 import server/store
 import ./language { Language }
+import ./notes { Wording }
 import ./reports { Stamp }
 import ./values { Values }
 
@@ -13,6 +14,7 @@ pub data Draft {
   intent: Intent = :report,
   asked: Text? = none,  // the field that the last question was about, since its form may change
   may_be_renamed: Bool = false,  // It came late, and its sender hasn't confirmed the shelter since.
+  note: Wording? = none,  // unless it has none, or leaves a saved report's as it is
 }
 
 pub type Intent =

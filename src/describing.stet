@@ -1,4 +1,5 @@
-// Writes out what a report says, for a reply.
+// Writes out what a report says, for a reply. The note is left out, since it gets what room is
+// left.
 import ./conversations { Draft }
 import ./forms { Field }
 import ./language { Language }
@@ -32,7 +33,7 @@ pub fn Describer.difference(self, draft: Draft, all: [Draft]) -> Text {
 }
 
 fn Describer.list(self, fields: [Field], values: Values) -> Text {
-  parts = fields.map(field => {
+  parts = fields.filter(field => field.kind != :note).map(field => {
     value: Text = if values.get(field.name) is some(given) { @value(field, given) } else { "-" }
     if @detail.has_labels and field.kind != :shelter {
       "{@language.pick(field.labels())} {value}"
@@ -53,6 +54,7 @@ fn Describer.value(self, field: Field, value: Value) -> Text {
       option = field.options.first_where(each => each.name == name) else return name
       @language.pick(option.words())
     }
+    :note(_) => "-"  // The field has changed its type since a draft was begun.
   }
 }
 

@@ -3,7 +3,7 @@ import ./conversations { Choices }
 import ./fitting { Limit }
 import ./inbox { Receipt }
 import ./messages { Incoming }
-import ./samples { sample_form, sample_shelters, show }
+import ./samples { sample_form, sample_shelters, show, with_note }
 import ./state { State }
 import ./totals
 
@@ -13,6 +13,17 @@ pub fn Desk.new() -> Desk {
   var state = State { shelters: sample_shelters() }
   state.forms.put("shelter", sample_form())
   Desk { state }
+}
+
+pub fn Desk.taking_notes() -> Desk {
+  var desk = Desk()
+  desk.state.forms.put("shelter", with_note(sample_form()))
+  desk
+}
+
+// Returns the wording of one report's note.
+pub fn Desk.note(self, number: Int = 1, from: Str = "017") -> Text? {
+  @state.report(from, number).note.map(note => "{note.text}")
 }
 
 // Sends a message a minute after the last, and returns the reply.

@@ -5,7 +5,8 @@ import ./choosing { Candidate }
 import ./conversations { Choices, Conversation, Draft, Focus, Intent, Topic }
 import ./forms { Form, Problem }
 import ./messages { Incoming }
-import ./readings { LabelsAfter, Unreadable }
+import ./notes { Note, Wording }
+import ./readings { LabelsAfter, Reading, Unreadable }
 import ./repeats
 import ./reports { Filed, Report, Stamp }
 import ./state { State }
@@ -20,6 +21,7 @@ pub type Decision =
   | unknown_keyword
   | late(Focus)            // with the focus that it leaves
   | bad_correction(Focus)  // with what it was meant to correct, if that's known
+  | long_note(Focus)       // with the focus that it leaves
 
 pub type SaveKind = new | resend | correction
 
@@ -36,6 +38,8 @@ pub data Turn {
   from: Text,
   conversation: Conversation,
   stamp: Stamp,
+  now: Moment,
+  text: Text,
   words: List<Word>,
 }
 
@@ -51,7 +55,8 @@ pub fn Turn.new(state: State, incoming: Incoming, now: Moment) -> Turn {
   conversation = state.conversations.get(incoming.from) else Conversation {}
   sent_at = time_sent(incoming, conversation, now)
   stamp = Stamp { sent_at, message: state.messages.size() + 1 }
-  Turn { state, from: incoming.from, conversation, stamp, words: words.split(incoming.text) }
+  Incoming { from, text, .. } = incoming
+  Turn { state, from, conversation, stamp, now, text, words: words.split(text) }
 }
 
 const longest_delay = 365 * 24h
@@ -96,18 +101,33 @@ pub fn Turn.decide(self) -> Decision {
   }
 
   candidates = @candidates() catch Unreadable(why) {
-    return if @fix() is some(fix) { @refuse(fix) } else { :unreadable(why) }
+    if why is :long_note { return :long_note(@focus_after_long_note()) }
+    return if @fix() is some(fix) {
+      :bad_correction(@focus_after_refused(fix))
+    } else {
+      :unreadable(why)
+    }
   }
 
   if not candidates.is_empty() { return @weigh(candidates) }
   if @is_late() { return :late(@focus_after_late()) }
   fix = @fix() else return @follow_up() else :unknown_keyword
-  if fix.focus is :choices(choices) { :choose(choices) } else { @refuse(fix) }
+  if fix.focus is :choices(choices) {
+    :choose(choices)
+  } else {
+    :bad_correction(@focus_after_refused(fix))
+  }
 }
 
-fn Turn.refuse(self, fix: Fix) -> Decision {
+fn Turn.focus_after_refused(self, fix: Fix) -> Focus {
   may_retry_short = fix.has_number and not @needs_number()
-  :bad_correction(if may_retry_short { fix.focus } else { @unless_in_doubt(fix.focus) })
+  if may_retry_short { fix.focus } else { @unless_in_doubt(fix.focus) }
+}
+
+// An answer's question stays open, so that it can be sent again with a shorter note.
+fn Turn.focus_after_long_note(self) -> Focus {
+  if @fix() is some(fix) { return @focus_after_refused(fix) }
+  if @named_form() is none { @conversation.focus } else { :nothing }
 }
 
 // A FIX may be resent after the next report, or overtake its own, and its text doesn't show that.
@@ -208,7 +228,10 @@ fn Turn.weigh(self, candidates: [Candidate<Draft>]) -> Decision {
   }
 
   best = choosing.best(candidates)
-  if words.has_doubtful_number(@words) { return @offer(:doubtful_number, best) }
+  if candidates.any(each => each.is_doubtful and best.has(each.meaning)) {
+    return @offer(:doubtful_number, best)
+  }
+
   if best.size > 1 { return @offer(:reading, best) }
   @settle(best[0])
 }
@@ -234,7 +257,7 @@ pub fn Turn.focus_after(self, decision: Decision) -> Focus {
   match decision {
     // After a late report, a FIX could be for the last one sent or the last one confirmed.
     :save(save) => if @is_late() { :nothing } else { :report(save.number) }
-    :bad_correction(focus) | :late(focus) => focus
+    :bad_correction(focus) | :late(focus) | :long_note(focus) => focus
     :mend(draft, _) => :draft(draft)
     :choose(choices) => :choices(choices)
     :unreadable(_) | :unknown_keyword => :nothing
@@ -273,19 +296,22 @@ fn Turn.as_answer(self) -> List<Candidate<Draft>> {
 
 fn Turn.is_resent(self) -> Bool { words.join(@words) == @conversation.last_words }
 
-// Returns no readings if the message doesn't begin with a keyword.
+// Returns the form whose keyword the message begins with.
+fn Turn.named_form(self) -> (Text, Form)? {
+  @state.forms.find(it => it.keyword, (try @words.first()).text)
+}
+
 fn Turn.as_report(self) -> List<Candidate<Draft>> {
-  first = @words.first() else return []
-  (keyword, form) = @state.forms.find(it => it.keyword, first.text) else return []
+  (keyword, form) = @named_form() else return []
   blank = Draft { form: keyword, values: Values(), stamp: @stamp, may_be_renamed: @is_late() }
   @fill(blank, @words[1..], form.fields.map(field => "{field.name}"), :once_shelter_is_named)
 }
 
-// Returns each way that `words` could add to `draft`.
+// Returns each way that the words `said`, which end the message, could add to `draft`.
 fn Turn.fill(
   self,
   draft: Draft,
-  words: [Word],
+  said: [Word],
   unlabeled: [Text],
   labels_after: LabelsAfter,
 ) -> List<Candidate<Draft>> {
@@ -293,19 +319,29 @@ fn Turn.fill(
     every each in result {
       each.meaning.form == draft.form and each.meaning.intent == draft.intent and every name: Text {
         unlabeled.has(name)
-          or known.is_labeled(name, words)
+          or known.is_labeled(name, said)
           or each.meaning.values.get(name) == draft.values.get(name)
       }
     }
   }
 
   form = @state.form(draft.form)
-  readings.find(form, @state.shelters, words, unlabeled, labels_after).map(reading => {
+  found = readings.find(form, @state.shelters, said, unlabeled, labels_after)
+  note_words = found[0].note_words()  // They all have as many.
+  is_doubtful = words.has_doubtful_number(@words, note_words)
+  starts = if note_words > 0 { words.starts(@text) } else { [] }
+  found.map(reading => {
     var filled = copy draft
     for name, value in reading.values { filled.values[name] = value }
+    if reading.note is some(note) {
+      first = @words.size - note.word_count
+      filled.note = notes.wording(@text, starts[first]) else fail Unreadable.long_note
+      filled.values[note.field] = notes.value(@words[first..])
+    }
 
     is_broken = form.problem(filled.values) is some(:not_allowed(_) | :broken(_))
-    Candidate { meaning: filled, is_wordy: reading.is_wordy, typos: reading.typos, is_broken }
+    Reading { is_wordy, typos, .. } = reading
+    Candidate { meaning: filled, is_wordy, note_words, typos, is_broken, is_doubtful }
   })
 }
 
@@ -332,7 +368,8 @@ fn Turn.settle(self, draft: Draft) -> Decision {
   }
 
   shelter = values.shelter_in(kept) else panic("every form requires a shelter")
-  report = Report { form: draft.form, shelter, values: kept, stamp: draft.stamp }
+  note = if values.has_note(kept) { draft.note.map(text => @noted(text)) } else { none }
+  report = Report { form: draft.form, shelter, values: kept, stamp: draft.stamp, note }
 
   // `shelter` is the first that was found, and the form leaves no room for a second.
   prove @is_acceptable(report) by { form.names_one_shelter(report.values, shelter) }
@@ -358,6 +395,18 @@ fn Turn.settle(self, draft: Draft) -> Decision {
   }
 }
 
+fn Turn.noted(self, text: Wording) -> Note {
+  Note { text, noted_at: @now, message: @stamp.message }
+}
+
+// A report keeps its note unless it's given another.
+fn Turn.corrected(self, saved: Report, shelter: Str, values: Values, wording: Wording?) -> Report {
+  corrected = saved.corrected(shelter, values)
+  text = (wording else saved.note?.text) else return corrected
+  if saved.note?.text == text and saved.shelter == shelter { return corrected }
+  Report { ..corrected, note: @noted(text) }
+}
+
 // Returns the sender's other reports for the shelter that this one would leave.
 fn Turn.left_behind(self, number: Int, new_shelter: Str) -> List<Filed> {
   claim @are_own(result)
@@ -378,16 +427,13 @@ fn Turn.amend(self, number: Int, report: Report, along: [Filed]) -> Decision {
     and save.report.form == report.form
     and identical(save.report.values, report.values)
 
-  corrected = @state.report(@from, number).corrected(report.shelter, report.values)
-  moved = along.map(
-    filed => (
-      filed.number,
-      filed.report.corrected(
-        report.shelter,
-        values.with_shelter(filed.report.values, report.shelter),
-      ),
-    )
-  )
+  saved = @state.report(@from, number)
+  corrected = @corrected(saved, report.shelter, report.values, report.note?.text)
+  moved = along.map(filed => {
+    there = values.with_shelter(filed.report.values, report.shelter)
+    (filed.number, @corrected(filed.report, report.shelter, there, wording: none))
+  })
+
   :save(Save {
     kind: :correction,
     number,

@@ -3,10 +3,11 @@ import error
 import json { Json }
 import server/http { Request, Response, Staff }
 import server/verbs { Verbs }
-import ./forms { BadForm, Field, Form, Label, Labels }
+import ./forms { BadForm, Field, Form, Kind, Label, Labels, Option }
 import ./pages { PageQuery }
 import ./reports
 import ./state { database }
+import ./values { Amount }
 
 pub fn add_routes(edit router: http.Router<Text>) {
   router.write("PUT /forms/:keyword", define)
@@ -15,7 +16,34 @@ pub fn add_routes(edit router: http.Router<Text>) {
 
 type CheckText = Text where it.size <= 1000
 
-data Definition is Json { aliases: Labels = [], fields: List<Field>, checks: List<CheckText> = [] }
+data Definition is Json {
+  aliases: Labels = [],
+  fields: List<FieldDefinition>,
+  checks: List<CheckText> = [],
+}
+
+// It isn't a Field, because what `required` is by default depends on the type.
+data FieldDefinition {
+  name: Label,
+  aliases: Labels = [],
+  kind: Kind,
+  required: Bool?,
+  min: Amount??,
+  max: Amount??,
+  options: List<Option> = [],
+  units: Labels = [],
+}
+
+FieldDefinition is Json {
+  kind as "type"
+  null_is_none = false
+}
+
+fn FieldDefinition.field(self) -> Field {
+  FieldDefinition { name, aliases, kind, required, min, max, options, units } = self
+  is_required = required else (kind != :note)
+  Field { name, aliases, kind, is_required, min: min else none, max: max else none, options, units }
+}
 
 data FormView is Json {
   keyword: Text,
@@ -36,7 +64,8 @@ fn define(caller: Staff<Text>, request: Request, keyword: Str, definition: Defin
   label = error.check_field("keyword", Label.of(keyword), "must be one word of 1 to 20 letters")
   key = forms.normal_label(label)
   checks = definition.checks.map(check => "{check}")
-  form = forms.define(label, definition.aliases, definition.fields, checks) catch BadForm(bad) {
+  fields = definition.fields.map(written => written.field())
+  form = forms.define(label, definition.aliases, fields, checks) catch BadForm(bad) {
     fail error.with_field(error.bad_request(bad.mistake.reason), bad.path)
   }
 

@@ -28,7 +28,7 @@ const default_max = 99_999
 // These begin a correction, so no form can have one as its keyword.
 pub fn is_fix_word(word: Str) -> Bool { word is "fix" | "সংশোধন" }
 
-pub type Kind = shelter | number | choice
+pub type Kind = shelter | number | choice | note
 
 pub data Option is Json { name: OptionWord, aliases: OptionWords = [] }
 
@@ -49,7 +49,7 @@ pub Field is Json {
 }
 
 // Its words are as `words.split` writes them. Only `define` makes one, so it has exactly one
-// shelter field, and no two of its fields share a label.
+// shelter field, at most one note, and no two fields that share a label.
 pub type Form {
   pub readonly aliases: List<Label>,
   pub readonly fields: List<Field>,  // in the order that they're written without labels
@@ -79,6 +79,7 @@ pub data BadForm { path: Text, mistake: Mistake }
 pub table Mistake   | reason: error.Sentence {
   field_count       | "must have 1 to 20 fields"
   no_single_shelter | "must have exactly one field of type shelter, which is required"
+  bad_note          | "can have only one field of type note, which can't be required"
   repeated_word     | "has a word that's used twice"
   reserved_word     | "can't be a word that begins a correction"
   not_a_number      | "has a min, a max or units, but isn't a number"
@@ -114,6 +115,11 @@ pub fn define(keyword: Label, aliases: [Label], fields: [Field], written_checks:
   shelter_fields = fields.filter(field => field.kind == :shelter)
   if shelter_fields.size != 1 or not shelter_fields[0].is_required {
     fail BadForm { path: "fields", mistake: :no_single_shelter }
+  }
+
+  note_fields = fields.filter(field => field.kind == :note)
+  if note_fields.size > 1 or note_fields.any(field => field.is_required) {
+    fail BadForm { path: "fields", mistake: :bad_note }
   }
 
   if has_repeat(form.fields.flat_map(field => field.labels())) {
@@ -216,6 +222,7 @@ pub spec fn Field.accepts(self, value: Value?) -> Bool {
     some(:shelter(_)) => @kind == :shelter
     some(:number(amount)) => @kind == :number and (@min else 0) <= amount <= (@max else 99_999)
     some(:option(name)) => any option in @options { option.name == name }
+    some(:note(_)) => @kind == :note
   }
 }
 
@@ -268,6 +275,7 @@ pub fn Field.allows(self, value: Value) -> Bool {
     :shelter(_) => @kind == :shelter
     :number(amount) => @kind == :number and @lowest() <= amount <= @highest()
     :option(name) => @options.any(option => option.name == name)
+    :note(_) => @kind == :note
   }
 }
 

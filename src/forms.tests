@@ -59,6 +59,13 @@ test "only numbers have units, which they may share, but not with a label or an 
   expect mistake_in([place, taken, water]) == :unit_in_use
 }
 
+test "a form may have one note, which isn't required" {
+  note = Field { name: "note", kind: :note, is_required: false }
+  expect mistake_in([place, note]) is none
+  expect mistake_in([place, note, Field { ..note, name: "other" }]) == :bad_note
+  expect mistake_in([place, Field { ..note, is_required: true }]) == :bad_note
+}
+
 test "a check can only name the form's number fields" {
   check = each("place <= people", "people <= capacity")
   expect define("shelter", [], [place, people], [check]) fails BadForm {

@@ -133,9 +133,10 @@ pub fn receive(edit state: State, incoming: Incoming, now: Moment, limit: Limit)
 
   (number, sent_at) = (turn.stamp.message, turn.stamp.sent_at)
   decision = turn.decide()
+  is_passed_over = decision is :late(_) | :long_note(:draft(_))
   var next = Conversation {
     focus: turn.focus_after(decision),
-    last_words: if decision is :late(_) { conversation.last_words } else { words.join(turn.words) },
+    last_words: if is_passed_over { conversation.last_words } else { words.join(turn.words) },
     last_sent_at: if turn.is_late() { conversation.last_sent_at } else { sent_at },
     language: spoken,
   }
@@ -204,6 +205,6 @@ fn outcome_of(decision: Decision) -> Outcome {
       :correction => :corrected
     }
     :mend(_, _) | :choose(_) => :asked
-    :unreadable(_) | :unknown_keyword | :bad_correction(_) | :late(_) => :refused
+    :unreadable(_) | :unknown_keyword | :bad_correction(_) | :late(_) | :long_note(_) => :refused
   }
 }

@@ -125,6 +125,24 @@ test "only a coordinator can define a form, and its keywords are its own" {
   })
 }
 
+test "a field is required unless it says otherwise or is a note, and only its limits may be null" {
+  with_server(() => {
+    place = `{"fields":[{"name":"at","type":"shelter"},`
+    defined = coordinator().put(
+      "/forms/a",
+      place + `{"name":"n","type":"number","max":null},{"name":"m","type":"note"}]}`,
+    )
+    expect defined.json_at("fields.1.required") == "true"
+      and defined.json_at("fields.2.required") == "false"
+    expect coordinator().put("/forms/a", `{"fields":` + defined.json_at("fields") + `}`).body
+      == defined.body
+    expect coordinator()
+        .put("/forms/a", place + `{"name":"n","type":"number","required":null}]}`)
+        .status()
+      == 400
+  })
+}
+
 fn define_samples() {
   expect coordinator().put("/forms/shelter", shelter_form).status() == 201
   for (code, name) in [("B1", "Char Kukri"), ("B3", "Rampur"), ("B4", "Rajpur")] {

@@ -99,6 +99,7 @@ fn values_of(field: Field, shelters: Shelters, run: [Word], next: [Word]) -> Lis
           and (option.name == word.text or option.aliases.any(alias => alias == word.text))
       )
       .map(option => (Value.option(option.name), 0))
+    :note => []
   }
 }
 

@@ -40,7 +40,7 @@ pub spec fn Turn.clearly_means(self, draft: Draft) -> Bool {
   @candidates() returns found
     and choosing.best(found) is [only]
     and identical(only, draft)
-    and not words.has_doubtful_number(@words)
+    and not found.any(each => each.is_doubtful and each.meaning == draft)
     and not @repeats_question()
 }
 
@@ -118,7 +118,7 @@ spec fn Turn.decision_keeps(self, decision: Decision, number: Int, name: Str) ->
       and save.report.values.get(name) == saved.values.get(name)
     :mend(draft, _) => @focus_keeps(:draft(draft), number, name)
     :choose(choices) => @focus_keeps(:choices(choices), number, name)
-    :late(focus) | :bad_correction(focus) => @focus_keeps(focus, number, name)
+    :late(focus) | :bad_correction(focus) | :long_note(focus) => @focus_keeps(focus, number, name)
     :unreadable(_) | :unknown_keyword => true
   }
 }

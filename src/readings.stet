@@ -1,22 +1,30 @@
 // Finds every terse way to read some words as the fields of a form, or if there's none, every wordy
-// way. Choosing among them is left to choosing.stet, so nothing else here may prefer one.
+// way that has the shortest note. Choosing among them is left to choosing.stet, so nothing else
+// here may prefer one.
 import ./forms { Field, Form }
 import ./shelters { Match, Shelters }
 import ./values { Amount, Value, Values }
 import ./words { Word }
 
 pub data Reading {
-  values: Values,  // just the fields that the words give
+  values: Values,  // just the fields that the words give, apart from the note
   typos: Int = 0,
-  is_wordy: Bool = false,  // It has a unit, or a label after its value.
+  is_wordy: Bool = false,  // It has a unit, a note, or a label after its value.
+  note: Tail? = none,
 }
+
+// The last words of a message, read as the note that's named `field`.
+pub data Tail { field: Text, word_count: Int }
+
+pub fn Reading.note_words(self) -> Int { @note?.word_count else 0 }
 
 // Where a label may follow its number or option.
 pub type LabelsAfter = nowhere | once_shelter_is_named | anywhere
 
 // Whether it only has fields that the words label, or that need no label.
 pub spec fn Reading.is_named_by(self, form: Form, words: [Word], unlabeled: [Text]) -> Bool {
-  every name, _ in @values { unlabeled.has(name) or form.is_labeled(name, words) }
+  (every name, _ in @values { unlabeled.has(name) or form.is_labeled(name, words) })
+    and if @note is some(note) { form.is_labeled(note.field, words) }
 }
 
 pub type Unreadable =
@@ -24,17 +32,21 @@ pub type Unreadable =
   | unexpected(Text)       // the furthest word that a reading got stuck at
   | too_many_readings
   | too_many_wordy_readings  // and no terse one
+  | long_note
 
 // Whether the words may have a wordy reading, even though none was returned.
-pub fn Unreadable.hides_wordy_reading(self) -> Bool { self is :too_many_wordy_readings }
+pub fn Unreadable.hides_wordy_reading(self) -> Bool {
+  self is :too_many_wordy_readings | :long_note
+}
 
 // Other changes wait while a message is read, so a search gives up after this much work. Real
 // messages take a few dozen steps and one or two lookups.
 const most_steps = 500
 const most_lookups = 8
 
-// Every word has to be used, as a label, a unit or in a value. Values without labels fill the
-// fields that are named in `unlabeled`, in order. There's at least one reading unless this fails.
+// Every word has to be used, as a label, a unit, or in a value or the note. Values without labels
+// fill the fields that are named in `unlabeled`, in order. There's at least one reading unless this
+// fails.
 pub fn find(
   form: Form,
   shelters: Shelters,
@@ -56,7 +68,9 @@ pub fn find(
     fail Unreadable.too_many_wordy_readings
   }
 
-  if not search.found.is_empty() { return search.found }
+  if search.found.map(reading => reading.note_words()).min() is some(fewest) {
+    return search.found.filter(reading => reading.note_words() == fewest)
+  }
 
   stuck = words[search.furthest].text
   is_shelter = search.lookups.get(search.furthest)?.is_empty() == true
@@ -101,6 +115,11 @@ fn Search.go_on(edit self, at: Int, so_far: Reading) fails Unreadable {
 
   form = @form
   for field in form.fields {
+    if field.kind == :note {
+      if so_far.is_wordy { @try_note(field, at, so_far) }
+      continue
+    }
+
     if so_far.values.has(field.name) { continue }
     if at + 1 < @words.size and field.labels().has(@words[at].text) {
       @try_field(field, at + 1, so_far, label: :before)
@@ -120,11 +139,24 @@ fn Search.may_label_follow(self, field: Field, so_far: Reading) -> Bool {
 }
 
 // Once a label has skipped ahead, a bare value could be for a skipped field or for a later one. So
-// it's only accepted if it's the shelter.
+// it's only accepted if it's the shelter. The note has no place in the order.
 fn Search.is_next(self, field: Field, given: Values) -> Bool {
-  next = @unlabeled.find_where(name => not given.has(name)) else return false
+  next = @unlabeled.find_where(name => not given.has(name) and @form.field(name)?.kind != :note)
+    else return false
   @unlabeled[next] == field.name
     and (field.kind == :shelter or not @unlabeled[next..].any(name => given.has(name)))
+}
+
+// Tries the rest of the words as the note.
+fn Search.try_note(edit self, field: Field, at: Int, so_far: Reading) {
+  proved require @names(so_far) and any known in @form.fields { identical(known, field) }
+
+  claim @follows(old self)
+
+  rest = @words[at..]
+  if rest.size > 1 and field.labels().has(rest[0].text) {
+    @found.push(Reading { ..so_far, note: Tail { field: field.name, word_count: rest.size - 1 } })
+  }
 }
 
 type LabelPlace = before | after | left_out
@@ -145,6 +177,7 @@ fn Search.try_field(edit self, field: Field, at: Int, so_far: Reading, label: La
     :shelter => @shelters_at(at, so_far.is_wordy)
     :number => numbers_in(@words[at..], field.highest())
     :choice => options_for(field, @words[at])
+    :note => panic("a note is read by try_note")
   }
 
   if so_far.is_wordy { spans += with_unit(spans, field, @words[at..]) }

@@ -17,6 +17,7 @@ pub table Notice   | english: Brief                              | bengali: Brie
   unclear          | "Not saved: unclear. Send it again with the shelter's code and labels." | "জমা হয়নি: অস্পষ্ট। কেন্দ্রের কোড ও ঘরের নামসহ আবার পাঠান।"
   unknown_shelter  | "Not saved: unknown shelter. Send it again with its code." | "জমা হয়নি: কেন্দ্র পাওয়া যায়নি। কোডসহ আবার পাঠান।"
   unexpected       | "Not saved: not understood. Send it again with labels." | "জমা হয়নি: বোঝা যায়নি। ঘরের নামসহ আবার পাঠান।"
+  long_note        | "Not saved: the note is too long. Send it again with a shorter note." | "জমা হয়নি: মন্তব্য বেশি লম্বা। ছোট করে আবার পাঠান।"
   unknown_keyword  | "Not saved. Begin with the form's keyword." | "জমা হয়নি। শুরুতে ফর্মের নাম লিখুন।"
   unknown_report   | "Not changed. Send FIX, the report's number, a label and its value." | "বদলায়নি। লিখুন: সংশোধন, রিপোর্ট নম্বর, ঘরের নাম ও মান।"
   bad_correction   | "Not changed: not understood. Send FIX, a label and its value." | "বদলায়নি: বোঝা যায়নি। লিখুন: সংশোধন, ঘরের নাম ও মান।"
@@ -37,6 +38,7 @@ pub fn Writer.word(self, decision: Decision) -> Wordings {
     :unreadable(:too_many_readings | :too_many_wordy_readings) => ([], :unclear)
     :unreadable(:unknown_shelter(word)) => ([@no_shelter_like(word)], :unknown_shelter)
     :unreadable(:unexpected(word)) => ([@did_not_expect(word)], :unexpected)
+    :unreadable(:long_note) | :long_note(_) => ([], :long_note)
     :unknown_keyword => (@keywords(), :unknown_keyword)
     :bad_correction(:nothing) => ([], :unknown_report)
     :bad_correction(_) => ([], :bad_correction)
@@ -115,6 +117,7 @@ fn Writer.request(self, form: Form, name: Str) -> Text {
     :number =>
       "{@language.digits(field.lowest())} {@say("to", "থেকে")} {@language.digits(field.highest())}"
     :choice => field.options.map(option => @language.pick(option.words())).join("/")
+    :note => @say("then your words", "তারপর আপনার কথা")
   }
 
   "{@say("Reply", "লিখুন")}: {@label(form, name)} ({expected})"

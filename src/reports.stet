@@ -1,5 +1,6 @@
 // The saved reports.
 import server/store
+import ./notes { Note }
 import ./values { Values }
 
 // Messages are delayed and overtake each other, so they're ordered by when they were sent. The
@@ -13,6 +14,7 @@ pub data Report {
   values: Values,
   stamp: Stamp,
   earlier: List<Values> = [],  // what it said before each correction, to recognize a late resend
+  note: Note? = none,
 }
 
 pub spec fn Report.names_its_shelter(self) -> Bool {

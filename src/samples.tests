@@ -30,10 +30,17 @@ pub fn sample_form() -> Form {
   forms.define("shelter", ["sh", "আশ্রয়"], fields, ["children <= people"])
 }
 
+// Adds a note to a form's fields, at the position `at`.
+pub fn with_note(form: Form, at: Int = 4) -> Form {
+  note = Field { name: "note", aliases: ["মন্তব্য"], kind: :note, is_required: false }
+  fields = form.fields[..at] + [note] + form.fields[at..]
+  forms.define("shelter", form.aliases, fields, form.checks.map(check => check.text()))
+}
+
 // Shows values in the order of the form's fields, with a - for each that's left out.
 pub fn show(form: Form, values: Values) -> Text {
   shown = form.fields.map(field => match values.get(field.name) {
-    some(:shelter(text)) | some(:option(text)) => text
+    some(:shelter(text) | :option(text) | :note(text)) => text
     some(:number(amount)) => "{amount}"
     none => "-"
   })

@@ -97,7 +97,7 @@ pub fn add_up(state: State, keyword: Str, form: Form, since: Moment?) -> Totals 
   // No number or choice of the form is left out.
   claim every field in form.fields {
     match field.kind {
-      :shelter => true
+      :shelter | :note => true
       :number => result.numbers.has(field.name)
       :choice => result.choices.has(field.name)
     }
@@ -107,7 +107,7 @@ pub fn add_up(state: State, keyword: Str, form: Form, since: Moment?) -> Totals 
   var numbers = Map<Text, Int>(), choices = Map<Text, Map<Text, Int>>()
   for field in form.fields {
     match field.kind {
-      :shelter => {}
+      :shelter | :note => {}
       :number => numbers[field.name] = sum(all, field.name)
       :choice => choices[field.name] = tally(all, field)
     }

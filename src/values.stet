@@ -2,8 +2,8 @@
 
 pub type Amount = Int where 0 <= it <= 999_999_999
 
-// A shelter is its code, and an option is its name.
-pub type Value = shelter(Text) | number(Amount) | option(Text)
+// A shelter is its code, an option is its name, and a note is its words as they're read.
+pub type Value = shelter(Text) | number(Amount) | option(Text) | note(Text)
 
 pub type Values = Map<Text, Value>  // by the field's name
 
@@ -18,6 +18,8 @@ pub fn shelter_in(values: Values) -> Text? {
 
   none
 }
+
+pub fn has_note(values: Values) -> Bool { values.any((_, value) => value is :note(_)) }
 
 pub fn with_shelter(values: Values, code: Str) -> Values {
   claim every name: Text {

@@ -110,9 +110,10 @@ pub fn Word.number(self) -> Int? {
 }
 
 // Whether some digits may be a decimal or have a sign, as in "12.5", ".5" or "people -5". Fields
-// hold neither, but reading the point or the sign as a separator would be a guess.
-pub fn has_doubtful_number(words: [Word]) -> Bool {
-  for at, word in words {
+// hold neither, but reading the point or the sign as a separator would be a guess. The last
+// `note_words` are kept as they're written, so they aren't doubted.
+pub fn has_doubtful_number(words: [Word], note_words: Int = 0) -> Bool {
+  for at, word in words[..words.size - note_words] {
     if not word.is_number { continue }
     if ends_with_mark(word.gap, is_first: at == 0) { return true }
 

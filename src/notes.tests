@@ -1,0 +1,84 @@
+// Whole exchanges with volunteers, on a form that has a note.
+import ./desks { Desk }
+import ./samples { sample_form, with_note }
+
+test "everything after the note's label is the note, exactly as it was written" {
+  var desk = Desk.taking_notes()
+  text = each("৩ Injured,  water 2.5 m!", "people -5\nnote yes", "12", "আশ্র\u{9df}\u{9f7} 🆘")
+  expect desk.send("sh b2 120 30 NOTE: {text} \u{a0}\n").contains("B2")
+  expect desk.note() == text and desk.counted().starts_with("B2 120 30 - ")
+}
+
+test "a number before the note is still doubted" {
+  var desk = Desk.taking_notes()
+  expect desk.send("sh b2 12.5 note rice").contains("1) ") and desk.counted() == ""
+  expect desk.send("1").starts_with("OK") and desk.note() == "rice"
+}
+
+test "a note outlasts a question, and an answer may give or replace it" {
+  var desk = Desk.taking_notes()
+  (report, answer) = each(
+    ("sh b2 120 note Rice", "30"),
+    ("sh b2 120", "30 note Rice"),
+    ("sh b2 120 note oil", "fix c 30 note Rice"),
+  )
+  expect desk.send(report).contains("Missing children")
+  expect desk.send(answer).starts_with("OK") and desk.note() == "Rice"
+}
+
+test "a note may be anywhere among a form's fields" {
+  var desk = Desk()
+  desk.state.forms.put("shelter", with_note(sample_form(), at: each(0..=4)))
+  expect desk.send("sh b2 120 30 yes")
+    == "OK #1 SHELTER Monpura (B2), people 120, children 30, water yes"
+  expect desk.send("sh b2 130 30 yes note rice").starts_with("OK #2") and desk.note(2) == "rice"
+}
+
+const too_long = "Not saved: the note is too long. Send it again with a shorter note."
+
+test "a note has up to 1,000 characters, and a message with more can be sent again shorter" {
+  var desk = Desk.taking_notes()
+  (before, opening) = each(("", "sh b2 120 30"), ("sh b2 120", "30"), ("sh b2 120 30", "fix"))
+  _ = desk.send(before)
+  counted = desk.counted()
+  longest = "a" + each("a", "é", "🌀").repeat(999)
+  expect desk.send("{opening} note {longest}!") == too_long and desk.counted() == counted
+  _ = desk.send("{opening} note {longest}  ")
+  expect desk.note() == longest
+}
+
+test "a report whose note is too long still ends the question before" {
+  var desk = Desk.taking_notes()
+  _ = desk.send("sh b2 120")
+  expect desk.send("sh b1 50 note {"a".repeat(1001)}") == too_long
+  expect desk.send("30").starts_with("Not saved. Begin") and desk.counted() == ""
+}
+
+test "a resend has the same words in its note, and keeps the first wording" {
+  var desk = Desk.taking_notes()
+  _ = desk.send("sh b2 120 30 note Need ৩ boats, NOW!")
+  saved = desk.state.report("017", 1).note
+  expect desk.send("sh b2 120 30 note need 3 boats now").starts_with("Already have #1")
+  expect desk.send(each("sh b2 120 30", "sh b2 120 30 note need 4 boats now")).starts_with("OK #2")
+  expect desk.state.report("017", 1).note == saved
+}
+
+test "only a FIX with the note's label replaces it" {
+  var desk = Desk.taking_notes()
+  _ = desk.send("sh b2 120 30 note Need rice")
+  for text in ["fix p 130", "fix place b1", "fix need oil", "fix p 140 need oil", "fix note"] {
+    _ = desk.send(text)
+    expect desk.note() == "Need rice"
+  }
+
+  text = each("NEED RICE!", "oil, p 5")
+  expect desk.send("fix note {text}").starts_with("Fixed #1")
+  expect desk.note() == text and desk.counted().starts_with("B1 130 30 - ")
+}
+
+test "a draft doesn't keep a note that its form has since lost" {
+  var desk = Desk.taking_notes()
+  _ = desk.send("sh b2 120 note rice")
+  desk.state.forms.put("shelter", sample_form())
+  expect desk.send("30").starts_with("OK") and desk.note() is none
+}
