@@ -28,6 +28,7 @@ pub fn Describer.difference(self, draft: Draft, all: [Draft]) -> Text {
   }
 
   fields = @state.form(draft.form).fields
+    .filter(field => field.kind != :note)
     .filter(field => all.any(other => other.values.get(field.name) != draft.values.get(field.name)))
   if fields.is_empty() { @summary(draft.form, draft.values) } else { @list(fields, draft.values) }
 }
@@ -56,6 +57,12 @@ fn Describer.value(self, field: Field, value: Value) -> Text {
     }
     :note(_) => "-"  // The field has changed its type since a draft was begun.
   }
+}
+
+// What goes between the other values and the note.
+pub fn Describer.before_note(self, keyword: Str) -> Text {
+  field = @state.form(keyword).fields.first_where(each => each.kind == :note) else return ": "
+  if @detail.has_labels { ", {@language.pick(field.labels())} " } else { ": " }
 }
 
 pub fn Describer.keyword(self, keyword: Str) -> Text {

@@ -167,7 +167,7 @@ pub fn receive(edit state: State, incoming: Incoming, now: Moment, limit: Limit)
   }
 
   var outcome = outcome_of(decision)
-  wordings = Writer { state, to: incoming.from, language: spoken }.word(decision)
+  wordings = Writer { state, to: incoming.from, language: spoken, limit }.word(decision)
   reply = wordings.fit(limit)
 
   // Nobody can pick from choices that they weren't shown.

@@ -82,3 +82,39 @@ test "a draft doesn't keep a note that its form has since lost" {
   desk.state.forms.put("shelter", sample_form())
   expect desk.send("30").starts_with("OK") and desk.note() is none
 }
+
+test "a confirmation ends with as many of the note's words as fit, and no number is cut" {
+  var desk = Desk.taking_notes()
+  plain = "OK #1 SHELTER Monpura (B2), people 1200, children 300, water yes"
+  (room, ending) = each(
+    (32, ", note rice,oil for 1,200 at 2.5"),
+    (31, ": rice,oil for 1,200 at 2.5"),
+    (26, ": rice,oil for 1,200 at..."),
+    (22, ": rice,oil for..."),
+    (12, ": rice..."),
+    (8, ": ..."),
+  )
+  desk.limit = plain.size + room
+  expect desk.send("sh b2 1200 300 yes note rice,oil for 1,200 at 2.5") == plain + ending
+}
+
+test "nothing else in a confirmation is shortened for its note, at any limit" {
+  var plain = Desk(), desk = Desk.taking_notes()
+  desk.limit = each(70..100)
+  plain.limit = desk.limit
+  report = each("sh b1 1200 300 yes", "আশ্রয় চর কুকরি ১২০০ ৩০০ হ্যাঁ")
+  note = each("need rice ".repeat(50), "x".repeat(1000))
+  (without, reply) = (plain.send(report), desk.send("{report} note {note}"))
+  expect reply.starts_with(without) and reply.utf16_size() <= desk.limit
+  expect if without.utf16_size() + 3 <= desk.limit {
+    reply.ends_with("...")
+  } else {
+    reply == without
+  }
+}
+
+test "a choice about a number shows its note on one line, and another choice leaves it out" {
+  var desk = Desk.taking_notes()
+  expect desk.send("sh rakpur 12 5 note rice").ends_with("1) Rampur (B3)\n2) Rajpur (B4)")
+  expect desk.send("sh b2 12.5 note rice\n2) oil").ends_with("children 5, note rice 2) oil")
+}

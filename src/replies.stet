@@ -1,11 +1,13 @@
 // Words the reply to each decision, from the fullest wording to the briefest.
+import unicode
 import ./checks { Check }
 import ./conversations { Choices, Draft }
 import ./describing { Describer, Detail }
 import ./dialog { Decision, Save }
-import ./fitting { Brief, Wordings }
+import ./fitting { Brief, Limit, Wordings }
 import ./forms { Field, Form, Problem }
 import ./language { Language }
+import ./notes
 import ./reports { Report }
 import ./state { State }
 
@@ -28,7 +30,7 @@ pub fn Notice.after(self, take preferred: List<Text>, language: Language) -> Wor
   Wordings { preferred, last_resort: if language == :bengali { @bengali } else { @english } }
 }
 
-pub data Writer { state: read State, to: Str, language: Language }
+pub data Writer { state: read State, to: Str, language: Language, limit: Limit }
 
 pub fn Writer.word(self, decision: Decision) -> Wordings {
   (preferred, notice): (List<Text>, Notice) = match decision {
@@ -76,8 +78,16 @@ fn Writer.confirmation(self, save: Save) -> List<Text> {
     status += @say(", but a newer report counts:", ", তবে আরও নতুন রিপোর্ট গণ্য হবে:")
   }
 
-  @in_each_detail(it => "{status} {it.summary(form, values)}")
+  plain = @in_each_detail(it => "{status} {it.summary(form, values)}")
     + @in_each_detail(it => "{status} {it.shelter(shelter)}")
+  note = save.report.note?.text else return plain
+
+  // The note only gets the room that's left, and gives up its label before any of its words.
+  labeled = @describer(:full).before_note(form) + note
+  plain.flat_map(start => [
+    start + labeled,
+    start + notes.excerpt(": ", note, @limit - start.utf16_size()),
+  ])
 }
 
 fn Writer.question(self, draft: Draft, problem: Problem) -> List<Text> {
@@ -146,16 +156,41 @@ fn Writer.menu(self, choices: Choices, show: fn(Describer, Draft) -> Text) -> Li
     "Not saved yet. Reply with the number of what you meant:",
     "এখনও জমা হয়নি। সঠিকটির নম্বর লিখুন:",
   )
-  menus = @in_each_detail(it => {
-    var lines = ""
-    for at, draft in choices.drafts {
-      lines += "\n{@language.digits(choices.first + at)}) {show(it, draft)}"
+  drafts = choices.drafts
+  shows_notes =
+    choices.topic == :doubtful_number or drafts.any(draft => draft.note != drafts[0].note)
+  var menus = List<Menu>()
+  for detail in Detail.all {
+    it = @describer(detail)
+    var lines = List<Line>()
+    for at, draft in drafts {
+      var line = Line { start: "\n{@language.digits(choices.first + at)}) {show(it, draft)}" }
+      if shows_notes and draft.note is some(note) {
+        line.lead = it.before_note(draft.form)
+        line.note = unicode.words(note).list().join(" ")
+      }
+
+      lines.push(line)
     }
 
-    lines
-  })
+    menus += [Menu { heading, lines }, Menu { heading: @say("Which?", "কোনটি?"), lines }]
+  }
 
-  menus.flat_map(lines => [heading + lines, @say("Which?", "কোনটি?") + lines])
+  // A briefer wording is better than one that leaves no room for how the notes begin.
+  to_number = menus[0].lines.map(line => notes.words_to_number(line.note)).max() else 0
+  leasts: List<Int> = if shows_notes { [max(to_number, 2), 2, 1, 0] } else { [0] }
+  leasts.flat_map(least => menus.map(menu => menu.text(@limit, least)))
+}
+
+data Line { start: Text, lead: Text = "", note: Text = "" }
+data Menu { heading: Text, lines: List<Line> }
+
+// The notes share the room that's left, but each has at least `least` words.
+fn Menu.text(self, limit: Limit, least: Int) -> Text {
+  room = limit - @heading.utf16_size() - @lines.sum(line => line.start.utf16_size())
+  share = max(room, 0) / @lines.size
+  @heading
+    + @lines.map(line => line.start + notes.excerpt(line.lead, line.note, share, least)).join("")
 }
 
 fn Writer.yes_or_no(self, first: Int, questions: [Text]) -> List<Text> {
