@@ -328,9 +328,9 @@ fn Turn.fill(
   form = @state.form(draft.form)
   found = readings.find(form, @state.shelters, said, unlabeled, labels_after)
   note_words = found[0].note_words()  // They all have as many.
-  is_doubtful = words.has_doubtful_number(@words, note_words)
+  has_doubt = words.has_doubtful_number(@words, note_words)
   starts = if note_words > 0 { words.starts(@text) } else { [] }
-  found.map(reading => {
+  candidates = found.map(reading => {
     var filled = copy draft
     for name, value in reading.values { filled.values[name] = value }
     if reading.note is some(note) {
@@ -340,9 +340,26 @@ fn Turn.fill(
     }
 
     is_broken = form.problem(filled.values) is some(:not_allowed(_) | :broken(_))
+    is_doubtful = has_doubt or @has_stray_number(reading)
     Reading { is_wordy, typos, .. } = reading
     Candidate { meaning: filled, is_wordy, note_words, typos, is_broken, is_doubtful }
   })
+
+  // Such a number is probably the missing field's, after a misspelled label.
+  if note_words > 0
+      and choosing.best(candidates).all(best => not form.is_complete(best.values))
+      and found.all(reading => @has_stray_number(reading)) {
+    fail Unreadable.unexpected(@words[@words.size - note_words].text)
+  }
+
+  candidates
+}
+
+// Whether a reading puts a number in a note that has no label.
+fn Turn.has_stray_number(self, reading: Reading) -> Bool {
+  reading.note is some(note)
+    and not note.is_labeled
+    and @words.last_items(note.word_count).any(word => word.has_numeral())
 }
 
 // Saves a draft whose meaning is clear, unless something is wrong with it.

@@ -202,6 +202,10 @@ pub fn Form.field(self, name: Str) -> read Field? {
   @fields.first_where(field => field.name == name)
 }
 
+pub fn Form.is_complete(self, values: Values) -> Bool {
+  @fields.all(field => not field.is_required or values.has(field.name))
+}
+
 // Why a report can't be saved yet. A field is given by its name.
 pub type Problem = not_allowed(Text) | broken(Check) | missing(Text)
 

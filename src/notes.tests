@@ -9,6 +9,78 @@ test "everything after the note's label is the note, exactly as it was written" 
   expect desk.note() == text and desk.counted().starts_with("B2 120 30 - ")
 }
 
+const menu = "Not saved yet. Reply with the number of what you meant:"
+
+test "a report's note may go without its label, after any value but the shelter" {
+  var desk = Desk.taking_notes()
+  opening = each(
+    "sh b2 120 30",
+    "sh c30 p120 b2 water no",
+    "sh b2 30c 120 jon people",
+    "sh b2 120 30 no water",
+  )
+  expect desk.send("{opening} Need medicine, URGENT!").starts_with("OK")
+  expect desk.note() == "Need medicine, URGENT!" and desk.counted().starts_with("B2 120 30 ")
+}
+
+test "a note without its label has a letter, and follows no name and begins with no unit" {
+  var desk = Desk.taking_notes()
+  text = each(
+    "sh p80 c10 kukri school",
+    "sh kukri, need rice",
+    "sh p80 c10 need rice",
+    "sh b1 80 10 5",
+    "sh b1 80 10 ½",
+    "sh b1 80 ti sick",
+    "sh b1 80 10 jon jon sick",
+  )
+  expect desk.send(text).starts_with("Not saved: ") and desk.counted() == ""
+}
+
+test "an answer's note needs its label" {
+  var desk = Desk.taking_notes()
+  _ = desk.send("sh b2 120")
+  expect desk.send(each("30 need rice", "30 children need rice")).contains("Missing children")
+}
+
+test "a number in a note without a label has to be confirmed" {
+  var desk = Desk.taking_notes()
+  note = each("3 injured", "need ৩ boats", "½ sack left", "roof gone note 3 hurt")
+  expect desk.send("sh b2 120 30 {note}")
+    == "{menu}\n1) SHELTER Monpura (B2), people 120, children 30, note {note}"
+  expect desk.counted() == ""
+  expect desk.send("1").starts_with("OK") and desk.note() == note
+}
+
+test "a note's number is shown even if that takes a briefer wording" {
+  var desk = Desk.taking_notes()
+  note = "the roof has gone and the school next door is flooded with 40"
+  expect desk.send("sh b2 120 30 {note}{" more".repeat(20)}").contains(note)
+}
+
+test "with a required field missing, such a number refuses the message, but a labeled one doesn't" {
+  var desk = Desk.taking_notes()
+  expect desk.send("sh {each("b1", "rakpur")} {each("80", "9000")} chidlren 10")
+    == `Not saved: didn't expect "chidlren". Send it again with labels.`
+  expect desk.send(each("sh b1 80 note chidlren 10", "sh b1 80 need rice"))
+    .contains("Missing children")
+}
+
+test "a tie is offered whole if one of its readings is complete" {
+  var desk = Desk.taking_notes()
+  expect desk.send("sh b2 1,000 need 5 boats")
+    .contains("2) SHELTER Monpura (B2), people 1000, note need 5")
+  expect desk.send("2").contains("Missing children")
+  expect desk.send("200").starts_with("OK") and desk.note() == "need 5 boats"
+}
+
+test "a required number is never given up to the note" {
+  var desk = Desk.taking_notes()
+  expect desk.send("sh b2 120 3 injured").starts_with("OK")
+    and desk.counted() == "B2 120 3 - injured"
+  expect desk.send("sh b2 120 300 injured").contains("Need children <= people")
+}
+
 test "a number before the note is still doubted" {
   var desk = Desk.taking_notes()
   expect desk.send("sh b2 12.5 note rice").contains("1) ") and desk.counted() == ""

@@ -14,7 +14,7 @@ pub data Reading {
 }
 
 // The last words of a message, read as the note that's named `field`.
-pub data Tail { field: Text, word_count: Int }
+pub data Tail { field: Text, word_count: Int, is_labeled: Bool }
 
 pub fn Reading.note_words(self) -> Int { @note?.word_count else 0 }
 
@@ -24,7 +24,9 @@ pub type LabelsAfter = nowhere | once_shelter_is_named | anywhere
 // Whether it only has fields that the words label, or that need no label.
 pub spec fn Reading.is_named_by(self, form: Form, words: [Word], unlabeled: [Text]) -> Bool {
   (every name, _ in @values { unlabeled.has(name) or form.is_labeled(name, words) })
-    and if @note is some(note) { form.is_labeled(note.field, words) }
+    and if @note is some(note) {
+      if note.is_labeled { form.is_labeled(note.field, words) } else { unlabeled.has(note.field) }
+    }
 }
 
 pub type Unreadable =
@@ -59,12 +61,13 @@ pub fn find(
   }
 
   var search = Search { form, shelters, words, unlabeled, labels_after }
-  search.go_on(0, Reading { values: Values() })
+  search.go_on(0, Reading { values: Values() }, :no_shelter)
   if not search.found.is_empty() { return search.found }
 
   // This comes second, so that its extra work can't get a terse message refused.
   search.steps = 0
-  search.go_on(0, Reading { values: Values(), is_wordy: true }) catch Unreadable(_) {
+  search.last_lettered = words.find_last_where(word => word.has_letter())
+  search.go_on(0, Reading { values: Values(), is_wordy: true }, :no_shelter) catch Unreadable(_) {
     fail Unreadable.too_many_wordy_readings
   }
 
@@ -86,6 +89,7 @@ type Search {
   found: List<Reading> = [],
   furthest: Int = 0,
   steps: Int = 0,
+  last_lettered: Int? = none,              // the last word that has a letter
   lookups: Map<Int, List<Match>> = Map(),  // by the word that they start at
 }
 
@@ -101,9 +105,12 @@ spec fn Search.names(self, reading: Reading) -> Bool {
   reading.is_named_by(@form, @words, @unlabeled)
 }
 
+// What a reading so far ends with, which says whether a note may follow without its label.
+type Ending = no_shelter | shelter | value
+
 // Tries each way to read one more field, from the word at `at`.
 // allow(may-not-terminate): Each level fills another of a form's fields, which are 20 at most.
-fn Search.go_on(edit self, at: Int, so_far: Reading) fails Unreadable {
+fn Search.go_on(edit self, at: Int, so_far: Reading, ending: Ending) fails Unreadable {
   proved require @names(so_far)
 
   claim @follows(old self)
@@ -116,17 +123,17 @@ fn Search.go_on(edit self, at: Int, so_far: Reading) fails Unreadable {
   form = @form
   for field in form.fields {
     if field.kind == :note {
-      if so_far.is_wordy { @try_note(field, at, so_far) }
+      if so_far.is_wordy { @try_note(field, at, so_far, ending) }
       continue
     }
 
     if so_far.values.has(field.name) { continue }
     if at + 1 < @words.size and field.labels().has(@words[at].text) {
-      @try_field(field, at + 1, so_far, label: :before)
+      @try_field(field, at + 1, so_far, ending, label: :before)
     }
 
-    if @is_next(field, so_far.values) { @try_field(field, at, so_far, label: :left_out) }
-    if @may_label_follow(field, so_far) { @try_field(field, at, so_far, label: :after) }
+    if @is_next(field, so_far.values) { @try_field(field, at, so_far, ending, label: :left_out) }
+    if @may_label_follow(field, so_far) { @try_field(field, at, so_far, ending, label: :after) }
   }
 }
 
@@ -148,22 +155,36 @@ fn Search.is_next(self, field: Field, given: Values) -> Bool {
 }
 
 // Tries the rest of the words as the note.
-fn Search.try_note(edit self, field: Field, at: Int, so_far: Reading) {
+fn Search.try_note(edit self, field: Field, at: Int, so_far: Reading, ending: Ending) {
   proved require @names(so_far) and any known in @form.fields { identical(known, field) }
 
   claim @follows(old self)
 
   rest = @words[at..]
   if rest.size > 1 and field.labels().has(rest[0].text) {
-    @found.push(Reading { ..so_far, note: Tail { field: field.name, word_count: rest.size - 1 } })
+    note = Tail { field: field.name, word_count: rest.size - 1, is_labeled: true }
+    return @found.push(Reading { ..so_far, note })
   }
+
+  // Straight after a shelter's name, it could be the rest of another's.
+  if not @unlabeled.has(field.name) or ending is :no_shelter | :shelter { return }
+  has_letter = @last_lettered is some(last) and at <= last
+  if not has_letter or @form.fields.any(each => each.has_unit(rest[0].text)) { return }
+  note = Tail { field: field.name, word_count: rest.size, is_labeled: false }
+  @found.push(Reading { ..so_far, note })
 }
 
 type LabelPlace = before | after | left_out
 
 // Tries each way to read a value from the word at `at`.
-fn Search.try_field(edit self, field: Field, at: Int, so_far: Reading, label: LabelPlace)
-    fails Unreadable {
+fn Search.try_field(
+  edit self,
+  field: Field,
+  at: Int,
+  so_far: Reading,
+  ending: Ending,
+  label: LabelPlace,
+) fails Unreadable {
   proved require @names(so_far) and match label {
     :before => @form.is_labeled(field.name, @words)
     :after => any known in @form.fields { identical(known, field) }
@@ -181,6 +202,11 @@ fn Search.try_field(edit self, field: Field, at: Int, so_far: Reading, label: La
   }
 
   if so_far.is_wordy { spans += with_unit(spans, field, @words[at..]) }
+  next: Ending = match ending {
+    :no_shelter => if field.kind == :shelter { :shelter } else { :no_shelter }
+    :shelter | :value => :value
+  }
+
   for span in spans {
     var end = at + span.word_count
     if label == :after {
@@ -190,7 +216,7 @@ fn Search.try_field(edit self, field: Field, at: Int, so_far: Reading, label: La
 
     var longer = Reading { ..so_far, typos: so_far.typos + span.typos }
     longer.values[field.name] = span.value
-    @go_on(end, longer)
+    @go_on(end, longer, next)
   }
 }
 

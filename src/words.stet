@@ -109,6 +109,13 @@ pub fn Word.number(self) -> Int? {
   if @is_number { @text.to_int() } else { none }
 }
 
+pub fn Word.has_letter(self) -> Bool { @text.chars.any(c => unicode.is_letter(c)) }
+
+// Unlike `is_number`, this counts signs such as ½.
+pub fn Word.has_numeral(self) -> Bool {
+  @is_number or @text.chars.any(c => unicode.category(c) is :letter_number | :other_number)
+}
+
 // Whether some digits may be a decimal or have a sign, as in "12.5", ".5" or "people -5". Fields
 // hold neither, but reading the point or the sign as a separator would be a guess. The last
 // `note_words` are kept as they're written, so they aren't doubted.
