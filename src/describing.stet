@@ -61,7 +61,7 @@ fn Describer.value(self, field: Field, value: Value) -> Text {
 
 // What goes between the other values and the note.
 pub fn Describer.before_note(self, keyword: Str) -> Text {
-  field = @state.form(keyword).fields.first_where(each => each.kind == :note) else return ": "
+  field = @state.form(keyword).note_field() else return ": "
   if @detail.has_labels { ", {@language.pick(field.labels())} " } else { ": " }
 }
 

@@ -294,7 +294,14 @@ fn Turn.as_answer(self) -> List<Candidate<Draft>> {
   @fill(draft, @words, asked, if has_shelter { :anywhere } else { :once_shelter_is_named })
 }
 
-fn Turn.is_resent(self) -> Bool { words.join(@words) == @conversation.last_words }
+fn Turn.is_resent(self) -> Bool { @gist() == @conversation.last_words }
+
+// Writes out the message so as to compare it with the next. Where a note may go without its label,
+// a comma before any word can change how it's read.
+pub fn Turn.gist(self) -> Text {
+  takes_note = @named_form() is some((_, form)) and form.note_field() is not none
+  words.join(@words, keeps_all_marks: takes_note)
+}
 
 // Returns the form whose keyword the message begins with.
 fn Turn.named_form(self) -> (Text, Form)? {
@@ -333,13 +340,14 @@ fn Turn.fill(
   candidates = found.map(reading => {
     var filled = copy draft
     for name, value in reading.values { filled.values[name] = value }
+    is_broken = form.problem(filled.values) is some(:not_allowed(_) | :broken(_))
     if reading.note is some(note) {
-      first = @words.size - note.word_count
+      if note.takes is some(loose) { filled.values.retain((name, _) => name != loose.field) }
+      first = @words.size - note.size()
       filled.note = notes.wording(@text, starts[first]) else fail Unreadable.long_note
       filled.values[note.field] = notes.value(@words[first..])
     }
 
-    is_broken = form.problem(filled.values) is some(:not_allowed(_) | :broken(_))
     is_doubtful = has_doubt or @has_stray_number(reading)
     Reading { is_wordy, typos, .. } = reading
     Candidate { meaning: filled, is_wordy, note_words, typos, is_broken, is_doubtful }
@@ -359,7 +367,7 @@ fn Turn.fill(
 fn Turn.has_stray_number(self, reading: Reading) -> Bool {
   reading.note is some(note)
     and not note.is_labeled
-    and @words.last_items(note.word_count).any(word => word.has_numeral())
+    and @words.last_items(note.size()).any(word => word.has_numeral())
 }
 
 // Saves a draft whose meaning is clear, unless something is wrong with it.

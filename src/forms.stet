@@ -202,6 +202,8 @@ pub fn Form.field(self, name: Str) -> read Field? {
   @fields.first_where(field => field.name == name)
 }
 
+pub fn Form.note_field(self) -> read Field? { @fields.first_where(field => field.kind == :note) }
+
 pub fn Form.is_complete(self, values: Values) -> Bool {
   @fields.all(field => not field.is_required or values.has(field.name))
 }

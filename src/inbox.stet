@@ -136,7 +136,7 @@ pub fn receive(edit state: State, incoming: Incoming, now: Moment, limit: Limit)
   is_passed_over = decision is :late(_) | :long_note(:draft(_))
   var next = Conversation {
     focus: turn.focus_after(decision),
-    last_words: if is_passed_over { conversation.last_words } else { words.join(turn.words) },
+    last_words: if is_passed_over { conversation.last_words } else { turn.gist() },
     last_sent_at: if turn.is_late() { conversation.last_sent_at } else { sent_at },
     language: spoken,
   }

@@ -1,5 +1,6 @@
 // Whole exchanges with volunteers, on a form that has a note.
 import ./desks { Desk }
+import ./forms { Field }
 import ./samples { sample_form, with_note }
 
 test "everything after the note's label is the note, exactly as it was written" {
@@ -79,6 +80,72 @@ test "a required number is never given up to the note" {
   expect desk.send("sh b2 120 3 injured").starts_with("OK")
     and desk.counted() == "B2 120 3 - injured"
   expect desk.send("sh b2 120 300 injured").contains("Need children <= people")
+}
+
+test "an optional value without a label may be the note's first word" {
+  var desk = Desk.taking_notes()
+  gap = each(" ", "\u{a0}", "\n ")
+  expect desk.send("sh b2 120 30 No{gap}medicine")
+    == "{menu}\n1) water no, note medicine\n2) water -, note No medicine"
+  expect desk.counted() == ""
+
+  (answer, water, note) = each(("1", "no", "medicine"), ("2", "-", "No{gap}medicine"))
+  expect desk.send(answer).starts_with("OK") and desk.note() == note
+  expect desk.counted().starts_with("B2 120 30 {water} ")
+}
+
+test "a mark or a label settles where the note begins, even straight after the question" {
+  var desk = Desk.taking_notes()
+  _ = desk.send("sh b2 120 30 no medicine")
+  ending = each(
+    "no, medicine",
+    "no\u{9f7} medicine",
+    "no note medicine",
+    "water no medicine",
+    "no water medicine",
+  )
+  expect desk.send("sh b2 120 30 {ending}").starts_with("OK")
+    and desk.counted() == "B2 120 30 no medicine"
+}
+
+fn desk_with(fields: [Field]) -> Desk {
+  var desk = Desk()
+  form = forms.define("shelter", ["sh"], [Field { name: "place", kind: :shelter }] + fields, [])
+  desk.state.forms.put("shelter", with_note(form, at: 1))
+  desk
+}
+
+const cows = Field { name: "cows", kind: :number, is_required: false, max: 2000, units: ["ti"] }
+
+test "an optional number may begin the note too, with its unit, and even if it's out of range" {
+  var desk = desk_with([Field { name: "people", kind: :number }, cows])
+  (written, amount) = each(("3 ", 3), ("3", 3), ("3 ti ", 3), ("1,200 ", 1200), ("9000 ", 9000))
+  reply = desk.send("sh b2 120 {written}lost")
+  expect reply.contains("cows {amount}, note lost\n2) ")
+    and reply.ends_with("120, note {written}lost")
+  expect desk.send("2").starts_with("OK") and desk.note() == "{written}lost"
+}
+
+test "an optional value that's straight after the shelter's name begins no note" {
+  var desk = desk_with([cows])
+  expect desk.send("sh b2 3 lost").starts_with("OK") and desk.counted() == "B2 lost 3"
+}
+
+test "choices show how their notes begin, however long those are" {
+  var desk = Desk.taking_notes()
+  desk.limit = 70 + 5 * each(0..=20)
+  (opening, no) = each(("sh b2", "no"), ("আশ্রয় মনপুরা", "না"))
+  reply = desk.send("{opening} 50 5 {no} {"need rice ".repeat(99)}")
+  expect reply.lines() is [_, first, second]
+    and first.contains("need rice")
+    and second.contains("{no} need")
+  expect desk.send("{opening} 50 5 {no} {"x".repeat(997)}").lines().size == 3
+  expect desk.choices("017")?.drafts.size == 2
+}
+
+test "a message is refused if either way to read it has too long a note" {
+  var desk = Desk.taking_notes()
+  expect desk.send("sh b2 50 5 no {"x".repeat(998)}") == too_long
 }
 
 test "a number before the note is still doubted" {

@@ -1,6 +1,7 @@
 // Finds every terse way to read some words as the fields of a form, or if there's none, every wordy
 // way that has the shortest note. Choosing among them is left to choosing.stet, so nothing else
 // here may prefer one.
+import unicode
 import ./forms { Field, Form }
 import ./shelters { Match, Shelters }
 import ./values { Amount, Value, Values }
@@ -14,7 +15,15 @@ pub data Reading {
 }
 
 // The last words of a message, read as the note that's named `field`.
-pub data Tail { field: Text, word_count: Int, is_labeled: Bool }
+pub data Tail { field: Text, word_count: Int, is_labeled: Bool, takes: Loose? = none }
+
+// An optional value without a label, and the number of words from its first to the last of all. If
+// a note takes it, the field is left out. But the reading is ranked as if it weren't, so that it
+// ties with the one that keeps the value.
+pub data Loose { field: Text, word_count: Int }
+
+// Includes the words of a value that it takes.
+pub fn Tail.size(self) -> Int { @takes?.word_count else @word_count }
 
 pub fn Reading.note_words(self) -> Int { @note?.word_count else 0 }
 
@@ -106,7 +115,7 @@ spec fn Search.names(self, reading: Reading) -> Bool {
 }
 
 // What a reading so far ends with, which says whether a note may follow without its label.
-type Ending = no_shelter | shelter | value
+type Ending = no_shelter | shelter | value | loose(Loose)
 
 // Tries each way to read one more field, from the word at `at`.
 // allow(may-not-terminate): Each level fills another of a form's fields, which are 20 at most.
@@ -172,6 +181,9 @@ fn Search.try_note(edit self, field: Field, at: Int, so_far: Reading, ending: En
   if not has_letter or @form.fields.any(each => each.has_unit(rest[0].text)) { return }
   note = Tail { field: field.name, word_count: rest.size, is_labeled: false }
   @found.push(Reading { ..so_far, note })
+  if ending is :loose(takes) and unicode.trim(rest[0].gap).is_empty() {
+    @found.push(Reading { ..so_far, note: Tail { ..note, takes } })
+  }
 }
 
 type LabelPlace = before | after | left_out
@@ -204,7 +216,12 @@ fn Search.try_field(
   if so_far.is_wordy { spans += with_unit(spans, field, @words[at..]) }
   next: Ending = match ending {
     :no_shelter => if field.kind == :shelter { :shelter } else { :no_shelter }
-    :shelter | :value => :value
+    :shelter => :value
+    :value | :loose(_) => if label == :left_out and not field.is_required {
+      :loose(Loose { field: field.name, word_count: @words.size - at })
+    } else {
+      :value
+    }
   }
 
   for span in spans {

@@ -176,10 +176,12 @@ fn Writer.menu(self, choices: Choices, show: fn(Describer, Draft) -> Text) -> Li
     menus += [Menu { heading, lines }, Menu { heading: @say("Which?", "কোনটি?"), lines }]
   }
 
-  // A briefer wording is better than one that leaves no room for how the notes begin.
+  if not shows_notes { return menus.map(menu => menu.text(@limit, least: 0)) }
+
+  // The long heading gives way to whole notes, and any detail to how they begin.
   to_number = menus[0].lines.map(line => notes.words_to_number(line.note)).max() else 0
-  leasts: List<Int> = if shows_notes { [max(to_number, 2), 2, 1, 0] } else { [0] }
-  leasts.flat_map(least => menus.map(menu => menu.text(@limit, least)))
+  menus[..2].map(menu => menu.text(@limit, least: Int.max_value()))
+    + [max(to_number, 2), 2, 1, 0].flat_map(least => menus.map(menu => menu.text(@limit, least)))
 }
 
 data Line { start: Text, lead: Text = "", note: Text = "" }

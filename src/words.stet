@@ -94,9 +94,9 @@ pub fn only_word(text: Str) -> Word? {
 
 // Writes out a message so as to compare it with another. What's before a number is kept, since it
 // can change how that's read.
-pub fn join(words: [Word]) -> Text {
+pub fn join(words: [Word], keeps_all_marks: Bool) -> Text {
   words
-    .map(word => if word.is_number and not word.gap.is_blank() {
+    .map(word => if (word.is_number or keeps_all_marks) and not word.gap.is_blank() {
       word.gap + word.text
     } else {
       word.text
