@@ -1,6 +1,6 @@
-// A slow and obvious reader, written from "Reading a message" in NOTES.md. It tries every way to
-// cut a message into runs of words, so it can't lose a rival reading as a search could. It shares
-// only `words.split` with the real one, and has to stay that way.
+// A slow and obvious reader, written from "Reading a message" and "The note" in NOTES.md. It tries
+// every way to cut a message into runs of words, so it can't lose a rival reading as a search
+// could. It shares only `words.split` with the real one, and has to stay that way.
 import ./forms { Field, Form }
 import ./shelters { Shelters }
 import ./values { Amount, Value, Values }
@@ -109,7 +109,14 @@ pub type Sent = report | early_answer | answer | fix
 type Labeled = before | after | nowhere
 
 // A run of words, read as one field.
-data Part { field: Text, labeled: Labeled, value: Value, typos: Int, has_unit: Bool }
+data Part {
+  field: Text,
+  labeled: Labeled,
+  value: Value,
+  typos: Int,
+  has_unit: Bool,
+  start: Int = 0,
+}
 
 fn is_label(field: Field, word: Word) -> Bool {
   field.name == word.text or field.aliases.any(alias => alias == word.text)
@@ -176,15 +183,14 @@ fn is_terse(parts: [Part]) -> Bool {
   parts.all(part => part.labeled != :after and not part.has_unit)
 }
 
-// Returns the values and the number of typos of every reading, or of the terse ones if there are
-// any.
-pub fn read(
+// Returns, for each n, every way to read the first n words as fields other than the note.
+fn openings(
   form: Form,
   shelters: Shelters,
   words: [Word],
   unlabeled: [Text],
   sent: Sent,
-) -> List<(Values, Int)> {
+) -> List<List<List<Part>>> {
   // `cuts[n]` has every way to read the first n words as parts, in any order.
   var cuts: List<List<List<Part>>> = [[[]]]
   for end in 1..=words.size {
@@ -193,7 +199,7 @@ pub fn read(
       if cuts[start].is_empty() { continue }
       for part in parts_of(form, shelters, words[start..end], words[end..].first_items(1)) {
         for before in cuts[start] {
-          if before.size < form.fields.size { ways.push(before + [part]) }
+          if before.size < form.fields.size { ways.push(before + [Part { ..part, start }]) }
         }
       }
     }
@@ -201,10 +207,69 @@ pub fn read(
     cuts.push(ways)
   }
 
-  all = cuts[words.size].filter(
-    parts => is_in_order(parts, unlabeled) and has_labels_in_place(parts, sent)
+  cuts.map(
+    ways => ways.filter(parts => is_in_order(parts, unlabeled) and has_labels_in_place(parts, sent))
   )
+}
+
+fn values_in(parts: [Part]) -> Values { Map.of(parts, part => (part.field, part.value)) }
+
+// Returns the values and the number of typos of every reading that has no note, or of the terse
+// ones if there are any.
+pub fn read(
+  form: Form,
+  shelters: Shelters,
+  words: [Word],
+  unlabeled: [Text],
+  sent: Sent,
+) -> List<(Values, Int)> {
+  all = openings(form, shelters, words, unlabeled, sent)[words.size]
   all
     .filter(parts => is_terse(parts) or not all.any(other => is_terse(other)))
-    .map(parts => (Map.of(parts, part => (part.field, part.value)), parts.sum(part => part.typos)))
+    .map(parts => (values_in(parts), parts.sum(part => part.typos)))
+}
+
+// A reading's other values, and the word that its note begins at.
+pub data Noted { values: Values, start: Int, is_labeled: Bool }
+
+// `or_else` is the other way to take it, which the sender has to be asked about.
+pub data WithNote { noted: Noted, typos: Int, or_else: Noted? = none }
+
+fn may_go_unlabeled(form: Form, before: [Part], note: [Word]) -> Bool {
+  before.any(part => part.value is :shelter(_))
+    and before[before.size - 1].value is not :shelter(_)
+    and note.any(word => not word.is_number)
+    and not form.fields.any(field => is_unit(field, note[0]))
+}
+
+// Returns every reading that has a note. `unlabeled` leaves the note out.
+pub fn read_with_note(
+  form: Form,
+  shelters: Shelters,
+  words: [Word],
+  unlabeled: [Text],
+  sent: Sent,
+) -> List<WithNote> {
+  var all = List<WithNote>()
+  for start, ways in openings(form, shelters, words, unlabeled, sent)[..words.size] {
+    is_labeled = start + 1 < words.size
+      and form.fields.any(field => field.kind == :note and is_label(field, words[start]))
+    for parts in ways {
+      (given, typos) = (values_in(parts), parts.sum(part => part.typos))
+      if is_labeled {
+        all.push(WithNote { noted: Noted { values: given, start: start + 1, is_labeled }, typos })
+      } else if sent == :report and may_go_unlabeled(form, parts, words[start..]) {
+        (earlier, last) = (parts[..parts.size - 1], parts[parts.size - 1])
+        is_unsure = last.labeled == :nowhere
+          and form.fields.any(field => field.name == last.field and not field.is_required)
+          and words[start].gap.is_blank()
+          and may_go_unlabeled(form, earlier, words[last.start..])
+        longer = Noted { values: values_in(earlier), start: last.start, is_labeled }
+        or_else = if is_unsure { some(longer) } else { none }
+        all.push(WithNote { noted: Noted { values: given, start, is_labeled }, typos, or_else })
+      }
+    }
+  }
+
+  all
 }
