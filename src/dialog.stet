@@ -453,7 +453,14 @@ fn Turn.amend(self, number: Int, report: Report, along: [Filed]) -> Decision {
     and identical(save.report.values, report.values)
 
   saved = @state.report(@from, number)
-  corrected = @corrected(saved, report.shelter, report.values, report.note?.text)
+  var corrected = @corrected(saved, report.shelter, report.values, report.note?.text)
+
+  // A whole report that's been given the saved one's note would come without it if it were resent.
+  is_whole = report.stamp != saved.stamp
+  if is_whole and report.note is none and saved.note is not none {
+    corrected = corrected.remembering(values.without_note(report.values))
+  }
+
   moved = along.map(filed => {
     there = values.with_shelter(filed.report.values, report.shelter)
     (filed.number, @corrected(filed.report, report.shelter, there, wording: none))
@@ -497,8 +504,15 @@ fn Turn.file(self, draft: Draft, report: Report) -> Decision {
     some(:as_before_correction(number)) => @ask_if_resent(draft, number)
     some(:same_but_for_shelter(number)) => {
       // If they arrived out of order, it's the saved report that may correct this one.
-      if draft.stamp < @state.report(@from, number).stamp { return @ask_if_resent(draft, number) }
-      @ask(:is_correction_of(number), draft, yes: :correction(number), no: draft.intent.as_new())
+      saved = @state.report(@from, number)
+      if draft.stamp < saved.stamp { return @ask_if_resent(draft, number) }
+      yes = Draft {
+        ..draft,
+        values: values.keeping_note(draft.values, saved.values),
+        intent: :correction(number),
+      }
+
+      @offer(:is_correction_of(number), [yes, Draft { ..draft, intent: draft.intent.as_new() }])
     }
   }
 }

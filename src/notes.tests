@@ -257,3 +257,26 @@ test "a choice about a number shows its note on one line, and another choice lea
   expect desk.send("sh rakpur 12 5 note rice").ends_with("1) Rampur (B3)\n2) Rajpur (B4)")
   expect desk.send("sh b2 12.5 note rice\n2) oil").ends_with("children 5, note rice 2) oil")
 }
+
+test "a report that named the wrong shelter keeps its note, unless the new message has one" {
+  var desk = Desk.taking_notes()
+  _ = desk.send("sh b1 200 30 yes, Need medicine!")
+  (ending, note) = each(("", "Need medicine!"), (" Roof leaks", "Roof leaks"))
+  expect desk.send("sh b2 200 30{ending}").contains("Was that the wrong shelter?")
+  expect desk.send("1") == "Fixed #1 SHELTER Monpura (B2), people 200, children 30, note {note}"
+  expect desk.send("sh b2 200 30 {note}").starts_with("Already have #1")
+}
+
+test "a second shelter with the same numbers doesn't get the first one's note" {
+  var desk = Desk.taking_notes()
+  for text in ["sh b1 200 30 need medicine", "sh b2 200 30", "2"] { _ = desk.send(text) }
+  expect desk.counted() == "B1 200 30 - need medicine; B2 200 30 - -" and desk.note(2) is none
+}
+
+test "a resend of the message that was given an earlier note doesn't displace another phone's count" {
+  var desk = Desk.taking_notes()
+  for text in ["sh b1 200 30 need medicine", "sh b2 200 30", "1"] { _ = desk.send(text) }
+  _ = desk.send("sh b2 500 50", from: "018")
+  expect desk.send("sh b2 200 30").starts_with("Is this a resend of #1")
+  expect desk.send("1").starts_with("Already have #1") and desk.counted() == "B2 500 50 - -"
+}

@@ -34,9 +34,13 @@ pub fn Report.is_well_filed(self) -> Bool {
 // A report is saved whole at each correction, so it can't grow forever.
 const most_remembered = 100
 
+pub fn Report.remembering(take self, said: Values) -> Report {
+  earlier = @earlier.filter(version => version != said) + [said]
+  Report { ..self, earlier: copy earlier.last_items(most_remembered) }
+}
+
 pub fn Report.corrected(self, shelter: Str, values: Values) -> Report {
-  earlier = @earlier.filter(version => version != @values) + [@values]
-  Report { ..self, shelter, values, earlier: copy earlier.last_items(most_remembered) }
+  Report { ..@remembering(@values), shelter, values }
 }
 
 // Remembers the shelter that a new report first named, so that another copy is known for a resend.

@@ -3,16 +3,23 @@
 import ./desks { Desk }
 import ./inbox { Receipt }
 import ./messages { Incoming, Outcome }
-import ./samples { sample_form, show }
+import ./samples { show }
 
 type Place = b1 | b2 | b3
 type People = Int where 0 <= it <= 2
 type Water = yes | no
 
-data Said { place: Place, people: People, water: Water? }
+type Need = rice | oil
+
+// `note` is what a note's words are, however they're written.
+data Said { place: Place, people: People, water: Water?, note: Need? }
 
 fn Said.text(self) -> Text {
-  "{@place.name.upper_ascii()} {@people} 0 {@water?.name else "-"}"
+  "{@place.name.upper_ascii()} {@people} 0 {@water?.name else "-"} {@note?.name else "-"}"
+}
+
+fn Need.wording(self, is_loud: Bool) -> Text {
+  if is_loud { "{@name.upper_ascii()}!" } else { @name }
 }
 
 fn Said.has_numbers_of(self, other: Said) -> Bool { @people > 0 and @people == other.people }
@@ -20,11 +27,26 @@ fn Said.has_numbers_of(self, other: Said) -> Bool { @people > 0 and @people == o
 // When it was sent, and then when it arrived.
 type Time = (Moment, Moment)
 
-data Kept { from: Text, number: Int, said: Said, time: Time, earlier: List<Said> = [] }
+data Kept {
+  from: Text,
+  number: Int,
+  said: Said,
+  time: Time,
+  earlier: List<Said> = [],
+  wording: Text?,
+  noted_in: Int,
+}
 
-// Besides the reports, it has the message's sender, their answer to any question, and how many they
-// are asked.
-type Model { kept: List<Kept> = [], from: Text = "", answer: Bool = true, questions: Int = 0 }
+// Besides the reports, it has the message's sender, its step, the wording of its note, their answer
+// to any question, and how many they are asked.
+type Model {
+  kept: List<Kept> = [],
+  from: Text = "",
+  step: Int = 0,
+  wording: Text? = none,
+  answer: Bool = true,
+  questions: Int = 0,
+}
 
 fn Model.ask(edit self) -> Bool {
   @questions += 1
@@ -43,13 +65,23 @@ fn Model.is_last(self, at: Int) -> Bool {
 
 fn Model.add(edit self, said: Said, time: Time, earlier: [Said] = []) -> (Outcome, Int) {
   number = @own().size + 1
-  @kept.push(Kept { from: @from, number, said, time, earlier: copy earlier })
+  @kept.push(Kept {
+    from: @from,
+    number,
+    said,
+    time,
+    earlier: copy earlier,
+    wording: @wording,
+    noted_in: @step,
+  })
+
   (:saved, number)
 }
 
 fn Model.change(edit self, at: Int, said: Said) {
   edit kept = @kept[at]
   kept.earlier.push(kept.said)
+  if said.place != kept.said.place { kept.noted_in = @step }
   kept.said = said
 }
 
@@ -63,6 +95,11 @@ fn Model.correct(edit self, at: Int, said: Said) -> (Outcome, Int) {
   }
 
   @change(at, said)
+  if @wording is not none and @wording != @kept[at].wording {
+    @kept[at].wording = @wording
+    @kept[at].noted_in = @step
+  }
+
   (:corrected, @kept[at].number)
 }
 
@@ -101,7 +138,10 @@ fn Model.repeat(edit self, said: Said, time: Time) -> (Outcome, Int)? {
   if time < @kept[at].time { return @resend(at) }
   if not @ask() { return none }
   @kept[at].time = time
-  @correct(at, said)
+  whole = Said { ..said, note: said.note else @kept[at].said.note }
+  result = @correct(at, whole)
+  if whole != said { @kept[at].earlier.push(said) }
+  result
 }
 
 fn Model.report(edit self, said: Said, time: Time, is_late: Bool) -> (Outcome, Int) {
@@ -127,10 +167,10 @@ fn Model.counted(self, since: Moment) -> List<Said> {
   })
 }
 
-data Fix { number: Bool?, place: Place?, people: People?, water: Water? }
+data Fix { number: Bool?, place: Place?, people: People?, water: Water?, note: Need? }
 type Act = report(Said) | fix(Fix) | retry(u8)
 type Minutes = Int where 0 <= it <= 12
-data Step { act: Act, is_from_other: Bool, delay: Minutes?, answer: Bool }
+data Step { act: Act, is_from_other: Bool, delay: Minutes?, answer: Bool, is_loud: Bool }
 
 fn Fix.text(self) -> Text {
   var text = "fix"
@@ -148,7 +188,7 @@ fn Fix.text(self) -> Text {
 data Phone { last_sent_at: Moment = Moment.epoch(), focus: Int? = none }
 
 fn Model.fix(edit self, fix: Fix, edit phone: Phone) -> (Outcome, Int)? {
-  is_empty = fix.place is none and fix.people is none and fix.water is none
+  is_empty = fix.place is none and fix.people is none and fix.water is none and fix.note is none
   if fix.number is some(is_second) and not is_empty {
     phone.focus = if is_second { 2 } else { 1 }
   }
@@ -166,15 +206,19 @@ fn Model.fix(edit self, fix: Fix, edit phone: Phone) -> (Outcome, Int)? {
     place: fix.place else was.place,
     people: fix.people else was.people,
     water: fix.water else was.water,
+    note: fix.note else was.note,
   })
 }
 
-fn expect_same_reports(desk: Desk, model: Model) {
-  form = sample_form()
+// `ends` has the time at which each step was saved.
+fn expect_same_reports(desk: Desk, model: Model, ends: Map<Int, Moment>) {
+  form = desk.state.form("shelter")
   expect desk.state.reports.size() == model.kept.size
   for kept in model.kept {
     report = desk.state.report(kept.from, kept.number)
     expect show(form, report.values) == kept.said.text() and report.stamp.sent_at == kept.time.0
+    expect desk.note(kept.number, kept.from) == kept.wording
+    if report.note is some(note) { expect note.noted_at == ends[kept.noted_in] }
   }
 
   for since in [Moment.epoch(), desk.now - 5m] {
@@ -186,23 +230,35 @@ fn expect_same_reports(desk: Desk, model: Model) {
 }
 
 test "reports, corrections, late messages and retries agree with a plain list" (steps: List<Step>) {
-  var desk = Desk(), model = Model {}, phones = Map<Text, Phone>()
-  var posted = List<(Incoming, Receipt)>()
+  var desk = Desk.taking_notes(), model = Model {}, phones = Map<Text, Phone>()
+  var posted = List<(Incoming, Receipt)>(), ends = Map<Int, Moment>()
   for id, step in steps {
     from = if step.is_from_other { "018" } else { "017" }
     edit phone = phones.get_or_insert(from, Phone {})
     sent_at = desk.now - 1m * (step.delay else 0)
     is_late = sent_at < phone.last_sent_at
-    model = Model { kept: model.kept, from, answer: step.answer }
+    note: Need? = match step.act {
+      :report(said) => said.note
+      :fix(fix) => fix.note
+      :retry(_) => none
+    }
+
+    wording = note.map(need => need.wording(step.is_loud))
+    model = Model { kept: model.kept, from, step: id, wording, answer: step.answer }
 
     (text, expected): (Text, (Outcome, Int)?) = match step.act {
-      :report(said) =>
-        ("sh {said.text().trim_suffix("-")}", model.report(said, (sent_at, desk.now), is_late))
-      :fix(fix) => (fix.text(), if is_late { none } else { model.fix(fix, edit phone) })
+      :report(said) => (
+        "sh {said.place.name} {said.people} 0 {said.water?.name else ""}, {wording else ""}",
+        model.report(said, (sent_at, desk.now), is_late),
+      )
+      :fix(fix) => (
+        fix.text() + if wording is some(written) { " note {written}" } else { "" },
+        if is_late { none } else { model.fix(fix, edit phone) },
+      )
       :retry(which) => {
         (incoming, receipt) = posted.get(which % max(posted.size, 1)) else continue
         expect desk.post(incoming) == receipt
-        expect_same_reports(desk, model)
+        expect_same_reports(desk, model, ends)
         continue
       }
     }
@@ -226,6 +282,7 @@ test "reports, corrections, late messages and retries agree with a plain list" (
       phone.focus = none
     }
 
-    expect_same_reports(desk, model)
+    ends[id] = desk.now
+    expect_same_reports(desk, model, ends)
   }
 }

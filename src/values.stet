@@ -21,6 +21,22 @@ pub fn shelter_in(values: Values) -> Text? {
 
 pub fn has_note(values: Values) -> Bool { values.any((_, value) => value is :note(_)) }
 
+pub fn without_note(values: Values) -> Values {
+  var kept = copy values
+  kept.retain((_, value) => value is not :note(_))
+  kept
+}
+
+// Adds the note that `earlier` has, unless there's one already.
+pub fn keeping_note(values: Values, earlier: Values) -> Values {
+  var kept = copy values
+  for name, value in earlier {
+    if value is :note(_) and not kept.has(name) { kept[name] = value }
+  }
+
+  kept
+}
+
 pub fn with_shelter(values: Values, code: Str) -> Values {
   claim every name: Text {
     if values.get(name) is some(:shelter(_)) {
