@@ -193,7 +193,7 @@ test "the totals count each shelter's last report" {
       == `{"place":"B1","people":120,"children":30,"water":"yes"}`
     expect listed.json_at("shelters.2") == `{"code":"B4","name":"Rajpur","report":null}`
 
-    path = each("totals", "reports")
+    path = each("totals", "reports", "notes")
     expect gateway().get("/forms/shelter/{path}").status() == 403
     expect coordinator().get("/forms/other/{path}").status() == 404
   })
@@ -280,9 +280,9 @@ test "a question outlasts a crash, and the gateway's time is the report's" {
 }
 
 fn set_up(_name: Str) -> Customer {
-  _ = coordinator().put("/forms/shelter", shelter_form)
+  _ = coordinator().put("/forms/shelter", note_form())
   _ = coordinator().put("/shelters/B1", `{"name":"Char Kukri"}`)
-  for text in ["sh b1 120", "30", "fix people 130"] { _ = send("017", text) }
+  for text in ["sh b1 120", "30", "fix people 130", "fix note need rice"] { _ = send("017", text) }
   Customer { people: [coordinator(), gateway()] }
 }
 
@@ -572,5 +572,102 @@ test "a report may end its numbers with the sign that looks like a Bengali full 
     expect coordinator().get("/forms/shelter/reports").json_at("shelters.2.report.values")
       == `{"place":"R","people":120,"children":30}`
     expect coordinator().get("/messages").text_at("messages.0.text") == text
+  })
+}
+
+fn note_form() -> Text {
+  shelter_form
+    .replace(`"max": 5000`, `"max": 5000, "units": ["jon", "জন"]`)
+    .replace(`"no"}]}`, `"no"}]}, {"name": "note", "type": "note", "aliases": ["মন্তব্য"]}`)
+}
+
+fn with_notes(scene: fn()) {
+  with_three_shelters(() => {
+    expect coordinator().put("/forms/shelter", note_form()).status() == 200
+    scene()
+  })
+}
+
+fn notes(query: Str = "") -> Reply { coordinator().get("/forms/shelter/notes{query}") }
+
+// Shows each entry's shelter and note.
+fn listed(page: Reply) -> List<Text> {
+  List.filled_by(
+    page.int_at("notes.size"),
+    at => "{page.text_at("notes.{at}.name")}: {page.text_at("notes.{at}.note")}",
+  )
+}
+
+test "a note is listed as it was first written, even once a newer report counts" {
+  with_notes(() => {
+    expect outcome("A", "SH Rampur 120 30 Need medicine, URGENT!") == "saved"
+    noted_at = coordinator().get("/messages").text_at("messages.0.received_at")
+    entry = `{"code":"R","name":"Rampur","from":"A","number":1,"note":"Need medicine, URGENT!",`
+      + `"counts":true,"noted_at":"`
+      + noted_at
+      + `"}`
+    wait(1m)
+    expect outcome("A", "sh rampur 120 30 need medicine urgent") == "repeated"
+    expect notes().body == `{"notes":[` + entry + `],"next":null}`
+    expect coordinator().get("/forms/shelter/reports").json_at("shelters.2.report.values")
+      == `{"place":"R","people":120,"children":30,"note":"Need medicine, URGENT!"}`
+    expect not coordinator().get("/forms/shelter/totals").body.contains("note")
+
+    _ = send("B", "SH Rampur 150 40")
+    for _ in 0..2 {
+      expect people() == 150 and notes().json_at("notes") == "[{entry.replace("true", "false")}]"
+      kill()
+      start([])
+    }
+  })
+}
+
+test "a note moves up the list when it or its shelter is changed" {
+  with_notes(() => {
+    _ = send("A", "SH Hatia 200 30 need medicine")
+    _ = send("B", "SH Rampur 10 1 roof leaks")
+    expect outcome("A", "SH Kukri 200 30") == "asked" and outcome("A", "1") == "corrected"
+    expect listed(notes()) == ["Kukri: need medicine", "Rampur: roof leaks"]
+
+    wait(1m)
+    between = Clock.now()
+    wait(1m)
+    expect outcome("B", "FIX মন্তব্য ডাক্তার দরকার") == "corrected" and people() == 210
+    expect outcome("A", "FIX children 31") == "corrected"
+    expect listed(notes()) == ["Rampur: ডাক্তার দরকার", "Kukri: need medicine"]
+    expect listed(notes("?since={between}")) == ["Rampur: ডাক্তার দরকার"]
+  })
+}
+
+test "the notes are paged by when they arrived, and each form has its own" {
+  with_notes(() => {
+    for keyword in ["a", "z"] {
+      expect coordinator().put("/forms/{keyword}", note_form().replace(`"SH", "আশ্রয়"`, "")).status()
+        == 201
+      expect outcome("C", "{keyword} Hatia 5 1 other") == "saved"
+    }
+
+    for at, note in ["one", "two", "three", "four"] {
+      _ = send_dated("{9 - at}", "SH Hatia 5 1 {note}", "{Clock.now() - 1h * at}")
+      wait(1s)
+    }
+
+    since = "since={notes().text_at("notes.2.noted_at")}"
+    first = notes("?{since}&limit=2")
+    expect listed(first) == ["Hatia: four", "Hatia: three"] and notes().int_at("notes.size") == 4
+    rest = notes("?{since}&limit=2&cursor={first.text_at("next")}")
+    expect listed(rest) == ["Hatia: two"] and rest.json_at("next") == "null"
+    expect coordinator().get("/forms/other/notes").status() == 404
+  })
+}
+
+test "whatever fails while notes arrive at once, an acknowledged one is listed, and only once" {
+  with_notes(() => {
+    texts = ["SH Rampur 100 10 Need rice!", "SH Rampur 50 5 note ৩ injured"]
+    replies = simulate(() => tasks.map_index(4, i => send_with_id(i, "01{i % 2}", texts[i % 2])))
+    for i, reply in replies {
+      note = ["Rampur: Need rice!", "Rampur: ৩ injured"][i % 2]
+      if reply.end is :status(200) { expect listed(notes()).count(each => each == note) == 1 }
+    }
   })
 }

@@ -73,8 +73,7 @@ fn Writer.confirmation(self, save: Save) -> List<Text> {
   }
 
   status += " {@tag(save.number)}"
-  current = reports.current(@state.reports, form, shelter)
-  if not (current is some(filed) and filed.from == @to and filed.number == save.number) {
+  if not reports.counts(@state.reports, @to, save.number, save.report) {
     status += @say(", but a newer report counts:", ", তবে আরও নতুন রিপোর্ট গণ্য হবে:")
   }
 

@@ -13,6 +13,7 @@ import ./words
 pub fn add_routes(edit router: http.Router<Text>) {
   router.read("GET /forms/:keyword/totals", show_totals)
   router.read("GET /forms/:keyword/reports", list)
+  router.read("GET /forms/:keyword/notes", list_notes)
 }
 
 fn find_form(state: State, keyword: Str) -> (Text, Form) {
@@ -65,5 +66,47 @@ fn list(
     })
 
     ReportPage { shelters: page.items, next: page.next }
+  })
+}
+
+data NoteView {
+  code: Text,
+  name: Text,
+  from: Text,
+  number: Int,
+  note: Text,
+  counts: Bool,
+  noted_at: Moment,
+}
+
+data NotePage { notes: List<NoteView>, next: Text? }
+NotePage is Json { writes_null = true }
+
+// Lists every report's note, newest first, since a newer count doesn't answer a call for help.
+fn list_notes(
+  _: Staff<Text>,
+  request: Request,
+  keyword: Str,
+  period: Period,
+  query: PageQuery,
+) -> NotePage {
+  database.read(request, state => {
+    (key, _) = find_form(state, keyword)
+    var rows = state.reports.all_by(it => it.noted).under(key)
+    if period.since is some(start) { rows = rows.from((key, start)) }
+    page = rows.reversed().page(query.cursor, query.limit, ((from, number), report) => {
+      note = report.note else panic("only a report with a note is in the index")
+      some(NoteView {
+        code: report.shelter,
+        name: state.shelter(report.shelter).name,
+        from,
+        number,
+        note: note.text,
+        counts: reports.counts(state.reports, from, number, report),
+        noted_at: note.noted_at,
+      })
+    })
+
+    NotePage { notes: page.items, next: page.next }
   })
 }

@@ -48,11 +48,15 @@ pub fn Report.renamed_from(self, written: Str) -> Report {
   Report { ..self, earlier: [values.with_shelter(@values, written)] }
 }
 
-pub data ReportIndexes { shelter: store.Index<(Text, Text, Stamp)> }
+pub data ReportIndexes {
+  shelter: store.Index<(Text, Text, Stamp)>,
+  noted: store.Index<(Text, Moment, Int)>,
+}
 
 pub ReportIndexes is store.Indexes<(Text, Int), Report> {
   fn add_keys(edit self, _key: (Text, Int), report: Report) {
     @shelter.add((report.form, report.shelter, report.stamp))
+    if report.note is some(note) { @noted.add((report.form, note.noted_at, note.message)) }
   }
 }
 
@@ -96,6 +100,12 @@ pub fn current(reports: Reports, form: Str, shelter: Str, since: Moment? = none)
   ((from, number), report) = try latest.first()
   if since is some(start) and report.stamp.sent_at < start { return none }
   Filed { from, number, report }
+}
+
+pub fn counts(reports: Reports, from: Str, number: Int, report: Report) -> Bool {
+  current(reports, report.form, report.shelter) is some(filed)
+    and filed.from == from
+    and filed.number == number
 }
 
 pub fn has_any(reports: Reports, form: Str) -> Bool {
