@@ -671,3 +671,112 @@ test "whatever fails while notes arrive at once, an acknowledged one is listed, 
     }
   })
 }
+
+// Returns the values that count for one of the three shelters.
+fn values_at(code: Str) -> Text {
+  at = "HKR".find_bytes(code) else panic("it's one of the three")
+  coordinator().get("/forms/shelter/reports").json_at("shelters.{at}.report.values")
+}
+
+test "reports in ordinary words are saved, but a FIX needs its label first" {
+  with_notes(() => {
+    expect outcome("A", "SH Rampur 120 people, 30 children, no water") == "saved"
+    expect values_at("R") == `{"place":"R","people":120,"children":30,"water":"no"}`
+    expect outcome("B", "আশ্রয় রামপুর ১৪০ জন লোক ৩৫ জন শিশু") == "saved"
+    expect values_at("R") == `{"place":"R","people":140,"children":35}`
+    expect outcome("C", "SH Hatia 9c 50p") == "saved"
+    expect values_at("H") == `{"place":"H","children":9,"people":50}`
+    expect listed(notes()).is_empty() and people() == 190
+
+    expect outcome("C", "FIX 60 people") == "refused"
+    expect outcome("C", "FIX 1 people 60 jon") == "corrected" and people() == 200
+  })
+}
+
+test "no medicine isn't saved as no water without a question" {
+  with_notes(() => {
+    asked = send("A", "SH Rampur 120 30 no medicine")
+    expect asked.text_at("outcome") == "asked" and people() == 0 and listed(notes()).is_empty()
+    expect asked.text_at("reply")
+      .ends_with("\n1) water no, note medicine\n2) water -, note no medicine")
+    expect outcome("A", "2") == "saved"
+    expect values_at("R") == `{"place":"R","people":120,"children":30,"note":"no medicine"}`
+
+    expect outcome("B", "SH Hatia 50 5 yes, roof leaks") == "saved"
+    expect values_at("H")
+      == `{"place":"H","people":50,"children":5,"water":"yes","note":"roof leaks"}`
+  })
+}
+
+test "a number goes into a note only after its label or a confirmation" {
+  with_notes(() => {
+    expect outcome("A", "SH Rampur 120 30 3 injured") == "asked" and outcome("A", "1") == "saved"
+    expect values_at("R") == `{"place":"R","people":120,"children":30,"note":"3 injured"}`
+    expect outcome("B", "SH Hatia 50 5 note ৩ injured, water 2.5 m") == "saved"
+    expect values_at("H")
+      == `{"place":"H","people":50,"children":5,"note":"৩ injured, water 2.5 m"}`
+    for text in ["SH Kukri 80 chidlren 10", "SH Kukri 80 10 5", "SH p80 c10 Kukri School"] {
+      expect outcome("C", text) == "refused"
+    }
+
+    expect people() == 170
+  })
+}
+
+test "a note outlasts a choice and a question" {
+  with_notes(() => {
+    expect send("A", "SH Rampur 1,000 need help")
+      .text_at("reply")
+      .ends_with("\n1) people 1, children 0\n2) people 1000, children -")
+    expect send("A", "2").text_at("reply").contains("Missing children")
+    expect outcome("A", "200 children") == "saved"
+    expect values_at("R") == `{"place":"R","people":1000,"note":"need help","children":200}`
+  })
+}
+
+test "a long note is saved whole at the shortest reply length, and too long a one is only logged" {
+  with_notes(() => {
+    start(["REPLY_LENGTH=70"])
+    long = List.filled(50, "need rice").join(" ")
+    saved = send("A", "SH Rampur 120 30 {long}")
+    expect saved.text_at("outcome") == "saved" and listed(notes()) == ["Rampur: {long}"]
+    expect saved.text_at("reply")
+      == "OK #1 SHELTER Rampur (R), people 120, children 30: need rice need..."
+
+    asked = send("B", "SH Hatia 50 5 no {long}")
+    expect asked.text_at("outcome") == "asked"
+    expect asked.text_at("reply")
+      == "Which?\n1) water no, note need rice...\n2) water -, note no need..."
+
+    text = "SH Kukri 80 10 note {"a".repeat(1001)}"
+    refused = send("C", text)
+    expect refused.text_at("outcome") == "refused" and refused.text_at("reply").contains("shorter")
+    expect coordinator().get("/messages?from=C").text_at("messages.0.text") == text
+  })
+}
+
+test "a definition that breaks the rules about units or the note gets a 400" {
+  with_server(() => {
+    (good, bad) = each(
+      (`{"name": "note",`, `{"name": "other", "type": "note"}, {"name": "note",`),
+      (`"type": "note"`, `"type": "note", "required": true`),
+      (`"type": "choice"`, `"type": "choice", "units": ["litre"]`),
+      (`"jon"`, `"p"`),
+      (`"jon"`, `"two words"`),
+      (`"jon"`, `"a","b","d","e","f","g","h","i","j","k"`),
+    )
+    expect coordinator().put("/forms/shelter", note_form().replace(good, bad)).status() == 400
+    expect coordinator().put("/forms/shelter", note_form()).status() == 201
+  })
+}
+
+test "a form that has reports may gain units and a note, but can't lose the note" {
+  with_three_shelters(() => {
+    expect outcome("A", "SH Rampur 120 people 30 children") == "saved"
+    expect outcome("B", "SH Hatia 50 5 need rice") == "refused" and listed(notes()).is_empty()
+    expect coordinator().put("/forms/shelter", note_form()).status() == 200
+    expect outcome("B", "SH Hatia 50 5 need rice") == "saved" and people() == 170
+    expect gateway().get("/forms/shelter/notes").status() == 403
+    expect coordinator().put("/forms/shelter", shelter_form).text_at("error") == "form_in_use"
+  })
+}
