@@ -1,6 +1,7 @@
 // Whole exchanges with volunteers, on a form that has a note.
 import ./desks { Desk }
 import ./forms { Field }
+import ./messages { Incoming }
 import ./samples { sample_form, with_note }
 
 test "everything after the note's label is the note, exactly as it was written" {
@@ -279,4 +280,60 @@ test "a resend of the message that was given an earlier note doesn't displace an
   _ = desk.send("sh b2 500 50", from: "018")
   expect desk.send("sh b2 200 30").starts_with("Is this a resend of #1")
   expect desk.send("1").starts_with("Already have #1") and desk.counted() == "B2 500 50 - -"
+}
+
+const openings: List<Text> = [
+  "sh b1 120 30", "sh b1 120 30", "sh b2 120 30", "sh rakpur 120 30", "sh b1 120", "fix", "fix 1",
+  "fix 1 place b2", "30", "",
+]
+
+const pieces: List<Text> = [" 3", ",000", " no", " c", " jon", " note", " Rice", " oil!", ".৫"]
+
+// A post may pick one of the open choices instead.
+data Post { opening: u8, pieces: [u8; 3], piece_count: u8, pick: u8?, is_late: Bool }
+
+fn Post.text(self) -> Text {
+  ending = @pieces[..@piece_count % 4].map(piece => pieces[piece % pieces.size]).join("")
+  openings[@opening % openings.size] + ending
+}
+
+test "whatever is sent, a note is what its sender wrote and meant, until they replace it" (
+  posts: List<Post>,
+) {
+  var desk = Desk.taking_notes(), notes = Map<Int, Text>()
+
+  // The messages since the last that was saved, and the choices that were picked in them.
+  var sent = List<Text>(), picked = List<Text>(), reply = ""
+  desk.limit = 1000
+  for post in posts {
+    var text = post.text()
+    if desk.choices("017") is some(choices) and post.pick is some(pick) {
+      text = "{choices.first + pick % choices.drafts.size}"
+      for line in reply.lines() {
+        if line.starts_with("{text}) ") { picked.push(line) }
+      }
+    }
+
+    sent.push(text)
+    sent_at = if post.is_late { desk.now - 2m } else { desk.now }
+    receipt = desk.post(Incoming { via: "modem", from: "017", text, sent_at })
+    if not receipt.reply.starts_with("A message came late") { reply = receipt.reply }
+    for number in 1..=desk.state.reports.size() {
+      if desk.note(number) == notes.get(number) { continue }
+      note = desk.note(number) else panic("a note is lost")
+      expect receipt.report == number and receipt.outcome != :repeated
+      expect sent.any(each => each.ends_with(note))
+      if note.chars.any(c => c is '0'..='9' | '৫') {
+        expect sent.any(each => each.cut_text("note").1?.ends_with(note) == true)
+          or picked.any(line => line.ends_with("note {note}"))
+      }
+
+      notes[number] = note
+    }
+
+    if receipt.report is not none {
+      sent.clear()
+      picked.clear()
+    }
+  }
 }
