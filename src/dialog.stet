@@ -338,11 +338,14 @@ fn Turn.fill(
   has_doubt = words.has_doubtful_number(@words, note_words)
   starts = if note_words > 0 { words.starts(@text) } else { [] }
   candidates = found.map(reading => {
-    var filled = copy draft
-    for name, value in reading.values { filled.values[name] = value }
-    is_broken = form.problem(filled.values) is some(:not_allowed(_) | :broken(_))
+    var filled = copy draft, ranked = copy draft.values
+    for name, value in reading.values {
+      ranked[name] = value
+      if reading.note?.takes?.field != name { filled.values[name] = value }
+    }
+
+    is_broken = form.problem(ranked) is some(:not_allowed(_) | :broken(_))
     if reading.note is some(note) {
-      if note.takes is some(loose) { filled.values.retain((name, _) => name != loose.field) }
       first = @words.size - note.size()
       filled.note = notes.wording(@text, starts[first]) else fail Unreadable.long_note
       filled.values[note.field] = notes.value(@words[first..])

@@ -204,6 +204,8 @@ pub fn Form.field(self, name: Str) -> read Field? {
 
 pub fn Form.note_field(self) -> read Field? { @fields.first_where(field => field.kind == :note) }
 
+pub fn Form.is_unit(self, word: Str) -> Bool { @fields.any(field => field.has_unit(word)) }
+
 pub fn Form.is_complete(self, values: Values) -> Bool {
   @fields.all(field => not field.is_required or values.has(field.name))
 }

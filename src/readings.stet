@@ -98,6 +98,7 @@ type Search {
   found: List<Reading> = [],
   furthest: Int = 0,
   steps: Int = 0,
+  lookup_count: Int = 0,
   last_lettered: Int? = none,              // the last word that has a letter
   lookups: Map<Int, List<Match>> = Map(),  // by the word that they start at
 }
@@ -178,7 +179,7 @@ fn Search.try_note(edit self, field: Field, at: Int, so_far: Reading, ending: En
   // Straight after a shelter's name, it could be the rest of another's.
   if not @unlabeled.has(field.name) or ending is :no_shelter | :shelter { return }
   has_letter = @last_lettered is some(last) and at <= last
-  if not has_letter or @form.fields.any(each => each.has_unit(rest[0].text)) { return }
+  if not has_letter or @form.is_unit(rest[0].text) { return }
   note = Tail { field: field.name, word_count: rest.size, is_labeled: false }
   @found.push(Reading { ..so_far, note })
   if ending is :loose(takes) and unicode.trim(rest[0].gap).is_empty() {
@@ -207,7 +208,7 @@ fn Search.try_field(
 
   @furthest = max(@furthest, at)
   var spans = match field.kind {
-    :shelter => @shelters_at(at, so_far.is_wordy)
+    :shelter => @shelters_at(at)
     :number => numbers_in(@words[at..], field.highest())
     :choice => options_for(field, @words[at])
     :note => panic("a note is read by try_note")
@@ -247,12 +248,15 @@ fn with_unit(spans: [Span], field: Field, words: [Word]) -> List<Span> {
     .map(span => Span { ..span, word_count: span.word_count + 1 })
 }
 
-fn Search.shelters_at(edit self, at: Int, is_wordy: Bool) -> List<Span> fails Unreadable {
+fn Search.shelters_at(edit self, at: Int) -> List<Span> fails Unreadable {
   if not @lookups.has(at) {
-    // A name could begin at a unit or after it.
-    most = if is_wordy { 2 * most_lookups } else { most_lookups }
-    if @lookups.size == most { fail Unreadable.too_many_readings }
-    @lookups[at] = shelters.matches(@shelters, @words[at..])
+    if @lookup_count == most_lookups { fail Unreadable.too_many_readings }
+    @lookup_count += 1
+
+    // A name could begin at a unit or after it. One lookup does both, so units don't use them up.
+    var runs: List<[Word]> = [@words[at..]]
+    if @form.is_unit(@words[at].text) { runs.push(@words[at + 1..]) }
+    for offset, found in shelters.matches(@shelters, runs) { @lookups[at + offset] = found }
   }
 
   @lookups[at].map(found => Span {

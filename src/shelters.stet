@@ -53,34 +53,38 @@ pub fn Shelter.new(code: Code, name: Name, aliases: Aliases) -> Shelter {
 // The first `word_count` words could be this shelter's code or one of its names.
 pub data Match { code: Text, word_count: Size, typos: Int }
 
-// Returns every way that `words` could begin with a shelter.
-pub fn matches(shelters: Shelters, words: [Word]) -> List<Match> {
-  starts = spell_starts(words)
-  var found = List<Match>()
+// Returns every way that each run of words could begin with a shelter. Most of the time goes on
+// reading the shelters, so a second run costs little.
+pub fn matches(shelters: Shelters, runs: [[Word]]) -> List<List<Match>> {
+  spelled = runs.map(run => spell_starts(run))
+  var found = List.filled(runs.size, List<Match>())
   for row in shelters.all() {
-    shelter = row.value()
-
-    // Codes are so alike that they have to be exact.
-    if starts.find(shelter.code_spelling) is some(at) {
-      found.push(Match { code: row.key(), word_count: at + 1, typos: 0 })
-    }
-
-    for name in shelter.spellings {
-      // A further word is part of the name only if it brings the name closer. Otherwise a short
-      // word after it, such as a label, could pass for a typo.
-      var fewest = most_typos + 1
-      near = starts.partition_point(start => start.letters.size < name.letters.size - most_typos)
-      for at in near..starts.size {
-        if starts[at].letters.size > name.letters.size + most_typos { break }
-        if name.typos_in(starts[at]) is some(typos) and typos < fewest {
-          fewest = typos
-          found.push(Match { code: row.key(), word_count: at + 1, typos })
-        }
-      }
-    }
+    (code, shelter) = (row.key(), row.value())
+    for at, starts in spelled { shelter.add_matches(code, starts, edit found[at]) }
   }
 
   found
+}
+
+fn Shelter.add_matches(self, code: Str, starts: [Spelling], edit found: List<Match>) {
+  // Codes are so alike that they have to be exact.
+  if starts.find(@code_spelling) is some(at) {
+    found.push(Match { code, word_count: at + 1, typos: 0 })
+  }
+
+  for name in @spellings {
+    // A further word is part of the name only if it brings the name closer. Otherwise a short word
+    // after it, such as a label, could pass for a typo.
+    var fewest = most_typos + 1
+    near = starts.partition_point(start => start.letters.size < name.letters.size - most_typos)
+    for at in near..starts.size {
+      if starts[at].letters.size > name.letters.size + most_typos { break }
+      if name.typos_in(starts[at]) is some(typos) and typos < fewest {
+        fewest = typos
+        found.push(Match { code, word_count: at + 1, typos })
+      }
+    }
+  }
 }
 
 // Spells the first word, then the first two, and so on, for as long as they could be a name.

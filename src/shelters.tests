@@ -3,7 +3,7 @@ import ./samples { sample_shelters }
 
 // Shows each match as its code, its number of words and its number of typos.
 fn found(text: Str) -> Text {
-  all = matches(sample_shelters(), words.split(text))
+  all = matches(sample_shelters(), [words.split(text)])[0]
   all.map(each => "{each.code}:{each.word_count}:{each.typos}").join(" ")
 }
 
@@ -18,7 +18,7 @@ test "a name may be misspelled, but a code may not" {
   expect found("manpura 120") == "B2:1:1"
   var shelters = Shelters()
   shelters.put("BHOLA", Shelter("BHOLA", "Town School", []))
-  expect matches(shelters, words.split("bhula")).is_empty()
+  expect matches(shelters, [words.split("bhula")])[0].is_empty()
 }
 
 test "every shelter that the words could mean is found" {
@@ -79,14 +79,16 @@ test "a misspelled name matches just the shelters that the plain reader finds" (
     }
   }
 
-  expect matches(shelters, said).map(each => (each.code, Int(each.word_count), each.typos)).sorted()
+  expect matches(shelters, [said])[0]
+      .map(each => (each.code, Int(each.word_count), each.typos))
+      .sorted()
     == expected.sorted()
 }
 
 test "the longest name is found with two letters too many" {
   var shelters = Shelters()
   shelters.put("L", Shelter("L", "a".repeat(80), []))
-  expect matches(shelters, words.split("a".repeat(82)))
+  expect matches(shelters, [words.split("a".repeat(82))])[0]
     == [Match { code: "L", word_count: 1, typos: 2 }]
 }
 

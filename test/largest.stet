@@ -10,12 +10,14 @@ import web
 const token: Literal = "a-token-for-this-test-only"
 const shelter_count = 20_000
 
-data Field { name: Text, kind: Text, required: Bool, max: Int? }
+data Field { name: Text, kind: Text, required: Bool, max: Int?, units: List<Text> = [] }
 Field is Json { kind as "type" }
 
 data Posted is Json { from: Text, text: Text }
 data Receipt is Json { outcome: Text, reply: Text }
 data Log is Json { messages: List<Posted> }
+data Note is Json { note: Text }
+data Notes is Json { notes: List<Note> }
 data Totals is Json { shelters: Int, numbers: Map<Text, Int> }
 
 // Starts the server, and waits until it says that it's ready.
@@ -54,6 +56,11 @@ fn define(api: web.Client) {
 
   fields.push(Field { name: "at", kind: "shelter", required: true, max: none })
   put(api, "/forms/big", json.object().put("fields", fields).finish())
+
+  // The same, but with units and a note, and its shelter first.
+  numbers = fields[..18].map(field => Field { ..field, units: ["jon"] })
+  note = Field { name: "note", kind: "note", required: false, max: none }
+  put(api, "/forms/aid", json.object().put("fields", [fields[19]] + numbers + [note]).finish())
   _ = tasks.map_index(16, worker => {
     for n in worker..shelter_count by 16 {
       aliases = List.filled_by(10, i => made_up_name(n * 11 + i + 1))
@@ -69,11 +76,16 @@ fn main() {
   var server = start()
   define(api)
 
+  longest_note = "ক🌀".repeat(500)
   cases: List<(Text, Text)> = [
     ("big {"999999999 ".repeat(19)}{made_up_name(77)[1..]}", "saved"),
     ("big {"100,".repeat(24)}{"a ".repeat(80)}", "refused"),
     ("big at {"a ".repeat(130_000)}", "refused"),
     ("big at {"ক ".repeat(65_000)}", "refused"),
+    ("aid s1 {"999999999 jon ".repeat(18)}{",".repeat(250_000)}{longest_note}", "saved"),
+    ("aid {"abcd".char_list().map(c => "{c} 1 jon ").join("")}{"x ".repeat(130_000)}", "refused"),
+    ("aid s1 {"100,".repeat(8)}1{" ".repeat(250_000)}help", "refused"),
+    ("aid s1 {"100,".repeat(8)}{"a ".repeat(130_000)}", "refused"),
   ]
 
   for at, (text, outcome) in cases {
@@ -87,6 +99,10 @@ fn main() {
   for at, (text, _) in cases {
     log = api.get_json<Log>("/messages?from=01{at}")
     if log.messages != [Posted { from: "01{at}", text }] { panic("message {at} is lost") }
+  }
+
+  if api.get_json<Notes>("/forms/aid/notes").notes != [Note { note: longest_note }] {
+    panic("the note is lost")
   }
 
   totals = api.get_json<Totals>("/forms/big/totals")
