@@ -36,6 +36,11 @@ pub spec fn has_tie<T: Equal>(all: [Candidate<T>]) -> Bool {
   }
 }
 
+// Whether one of the best readings has a number that the sender has to confirm.
+pub spec fn has_doubt<T>(all: [Candidate<T>]) -> Bool {
+  any each in all { each.is_doubtful and is_unbeaten(each, all) }
+}
+
 // Returns each meaning that no reading beats, once.
 pub fn best<T: Equal + Copy + Owned>(candidates: [Candidate<T>]) -> List<T> {
   claim every candidate in candidates {

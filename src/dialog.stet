@@ -79,7 +79,10 @@ pub fn Turn.is_late(self) -> Bool {
 
 pub fn Turn.decide(self) -> Decision {
   claim @is_sound(result) and @spares_others(result)
-  claim if @candidates() returns found and choosing.has_tie(found) { result is :choose(_) }
+  claim if @candidates() returns found and (choosing.has_tie(found) or choosing.has_doubt(found)) {
+    result is :choose(_)
+  }
+
   claim every draft: Draft {
     if @clearly_means(draft) and @is_valid(draft) { @carries_out(draft, result) }
   }
@@ -220,7 +223,7 @@ fn Turn.as_correction(self, fix: Fix) -> List<Candidate<Draft>> {
 
 // Goes ahead only if one reading is better than all the others.
 fn Turn.weigh(self, candidates: [Candidate<Draft>]) -> Decision {
-  claim if choosing.has_tie(candidates) { result is :choose(_) }
+  claim if choosing.has_tie(candidates) or choosing.has_doubt(candidates) { result is :choose(_) }
   claim every number: Int, name: Text {
     if @omits(number, name) and candidates.all(each => @draft_keeps(each.meaning, number, name)) {
       @decision_keeps(result, number, name)
@@ -323,13 +326,7 @@ fn Turn.fill(
   labels_after: LabelsAfter,
 ) -> List<Candidate<Draft>> {
   claim if succeeds and @state.forms.row(draft.form) is some(known) {
-    every each in result {
-      each.meaning.form == draft.form and each.meaning.intent == draft.intent and every name: Text {
-        unlabeled.has(name)
-          or known.is_labeled(name, said)
-          or each.meaning.values.get(name) == draft.values.get(name)
-      }
-    }
+    every each in result { adds_only_named(each.meaning, draft, known, said, unlabeled) }
   }
 
   form = @state.form(draft.form)
@@ -338,19 +335,8 @@ fn Turn.fill(
   has_doubt = words.has_doubtful_number(@words, note_words)
   starts = if note_words > 0 { words.starts(@text) } else { [] }
   candidates = found.map(reading => {
-    var filled = copy draft, ranked = copy draft.values
-    for name, value in reading.values {
-      ranked[name] = value
-      if reading.note?.takes?.field != name { filled.values[name] = value }
-    }
-
-    is_broken = form.problem(ranked) is some(:not_allowed(_) | :broken(_))
-    if reading.note is some(note) {
-      first = @words.size - note.size()
-      filled.note = notes.wording(@text, starts[first]) else fail Unreadable.long_note
-      filled.values[note.field] = notes.value(@words[first..])
-    }
-
+    filled = @with_reading(draft, reading, starts)
+    is_broken = form.problem(reading.laid_over(draft.values)) is some(:not_allowed(_) | :broken(_))
     is_doubtful = has_doubt or @has_stray_number(reading)
     Reading { is_wordy, typos, .. } = reading
     Candidate { meaning: filled, is_wordy, note_words, typos, is_broken, is_doubtful }
@@ -364,6 +350,33 @@ fn Turn.fill(
   }
 
   candidates
+}
+
+// `starts` has the byte at which each word begins.
+fn Turn.with_reading(self, draft: Draft, reading: Reading, starts: [Int]) -> Draft {
+  claim if succeeds {
+    result.form == draft.form
+      and result.intent == draft.intent
+      and (reading.note is not none or result.note == draft.note)
+      and every name: Text {
+        reading.values.has(name)
+          or reading.note?.field == name
+          or result.values.get(name) == draft.values.get(name)
+      }
+  }
+
+  var filled = copy draft
+  for name, value in reading.values {
+    if reading.note?.takes?.field != name { filled.values[name] = value }
+  }
+
+  if reading.note is some(note) {
+    first = @words.size - note.size()
+    filled.note = notes.wording(@text, starts[first]) else fail Unreadable.long_note
+    filled.values[note.field] = notes.value(@words[first..])
+  }
+
+  filled
 }
 
 // Whether a reading puts a number in a note that has no label.

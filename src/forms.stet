@@ -60,6 +60,11 @@ pub type Form {
     @fields[i].kind != :shelter or @fields[j].kind != :shelter
   }
 
+  // allow(slow-guard): A form has 20 fields at most.
+  claim every i in 0..@fields.size, j in 0..i {
+    @fields[i].kind != :note or @fields[j].kind != :note
+  }
+
 pub Form is store.Row
 
 pub data FormIndexes { keyword: store.Index<Text> }
@@ -222,6 +227,10 @@ pub fn Problem.field(self) -> Text? {
 
 pub spec fn Form.has_field(self, name: Str) -> Bool {
   any field in @fields { field.name == name }
+}
+
+pub spec fn Form.is_note(self, name: Str) -> Bool {
+  any field in @fields { field.name == name and field.kind == :note }
 }
 
 pub spec fn Field.accepts(self, value: Value?) -> Bool {

@@ -49,6 +49,20 @@ pub fn receive(edit state: State, incoming: Incoming, now: Moment, limit: Limit)
     identical(state.reports, old state.reports)
   }
 
+  // Nor is one saved before its sender has confirmed a doubtful number, such as one in a note that
+  // has no label.
+  claim if Turn(old state, incoming, now).candidates() returns found and choosing.has_doubt(found) {
+    identical(state.reports, old state.reports)
+  }
+
+  // A saved note stays exactly as it's written, unless this message corrects that very report.
+  claim every number: Int {
+    (result.outcome == :corrected and result.report == number)
+      or if state.reports.row((incoming.from, number)) is some(kept) {
+        (old state).keeps_wording(incoming.from, number, kept)
+      }
+  }
+
   // A clear and valid message is saved as it was read, unless that could count people twice.
   claim if Turn(old state, incoming, now) returns asked
       and messages.find_posted((old state).messages, incoming) is none {
@@ -85,6 +99,10 @@ pub fn receive(edit state: State, incoming: Incoming, now: Moment, limit: Limit)
         (result.report is none or result.report == number)
           and value_of(state, incoming.from, number, name)
             == value_of(old state, incoming.from, number, name)
+          and (if value_of(state, incoming.from, number, name) is some(:note(_)) {
+            state.reports.row((incoming.from, number)) is some(kept)
+              and (old state).keeps_wording(incoming.from, number, kept)
+          })
           and state.conversations.row(incoming.from) is some(next)
           and asked.focus_keeps(next.focus, number, name)
       }
@@ -154,6 +172,7 @@ pub fn receive(edit state: State, incoming: Incoming, now: Moment, limit: Limit)
         if (old state).reports.row((incoming.from, each)) is some(was) {
           state.reports.row((incoming.from, each)) is some(kept)
             and values.agree_but_for_shelter(was.values, kept.values)
+            and (old state).keeps_wording(incoming.from, each, kept)
         } else {
           state.reports.row((incoming.from, each)) is none
         }

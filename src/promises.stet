@@ -2,14 +2,17 @@
 part of dialog
 
 // Whether the rules about stored reports allow all that a decision saves, and the reports that go
-// along with it only change their shelter.
+// along with it only change their shelter. Only a correction rewords a note.
 pub spec fn Turn.is_sound(self, decision: Decision) -> Bool {
   if decision is :save(save) {
-    @state.may_save(@from, save.number, save.report) and every (number, report) in save.moved {
-      @state.may_save(@from, number, report)
-        and @state.reports.row((@from, number)) is some(was)
-        and values.agree_but_for_shelter(was.values, report.values)
-    }
+    @state.may_save(@from, save.number, save.report)
+      and (save.kind == :correction or @state.keeps_wording(@from, save.number, save.report))
+      and every (number, report) in save.moved {
+        @state.may_save(@from, number, report)
+          and @state.keeps_wording(@from, number, report)
+          and @state.reports.row((@from, number)) is some(was)
+          and values.agree_but_for_shelter(was.values, report.values)
+      }
   }
 }
 
@@ -99,6 +102,23 @@ spec fn Turn.draft_keeps(self, draft: Draft, number: Int, name: Str) -> Bool {
     and @state.reports.row((@from, number)) is some(saved)
     and draft.form == saved.form
     and draft.values.get(name) == saved.values.get(name)
+    and if saved.values.get(name) is some(:note(_)) { draft.note is none }
+}
+
+// Whether `filled` is `draft` but for fields that the words label, or that need no label.
+spec fn adds_only_named(
+  filled: Draft,
+  draft: Draft,
+  form: Form,
+  said: [Word],
+  unlabeled: [Text],
+) -> Bool {
+  filled.form == draft.form and filled.intent == draft.intent and every name: Text {
+    unlabeled.has(name)
+      or form.is_labeled(name, said)
+      or (filled.values.get(name) == draft.values.get(name)
+        and if form.is_note(name) { filled.note == draft.note })
+  }
 }
 
 // The same for whatever a phone's next message may go on with.
@@ -116,6 +136,9 @@ spec fn Turn.decision_keeps(self, decision: Decision, number: Int, name: Str) ->
     :save(save) => save.number == number
       and @state.reports.row((@from, number)) is some(saved)
       and save.report.values.get(name) == saved.values.get(name)
+      and if saved.values.get(name) is some(:note(_)) {
+        @state.keeps_wording(@from, number, save.report)
+      }
     :mend(draft, _) => @focus_keeps(:draft(draft), number, name)
     :choose(choices) => @focus_keeps(:choices(choices), number, name)
     :late(focus) | :bad_correction(focus) | :long_note(focus) => @focus_keeps(focus, number, name)

@@ -27,6 +27,12 @@ pub fn Tail.size(self) -> Int { @takes?.word_count else @word_count }
 
 pub fn Reading.note_words(self) -> Int { @note?.word_count else 0 }
 
+pub fn Reading.laid_over(self, earlier: Values) -> Values {
+  var all = copy earlier
+  for name, value in @values { all[name] = value }
+  all
+}
+
 // Where a label may follow its number or option.
 pub type LabelsAfter = nowhere | once_shelter_is_named | anywhere
 
@@ -34,7 +40,12 @@ pub type LabelsAfter = nowhere | once_shelter_is_named | anywhere
 pub spec fn Reading.is_named_by(self, form: Form, words: [Word], unlabeled: [Text]) -> Bool {
   (every name, _ in @values { unlabeled.has(name) or form.is_labeled(name, words) })
     and if @note is some(note) {
-      if note.is_labeled { form.is_labeled(note.field, words) } else { unlabeled.has(note.field) }
+      form.is_note(note.field)
+        and if note.is_labeled {
+          form.is_labeled(note.field, words)
+        } else {
+          unlabeled.has(note.field)
+        }
     }
 }
 
@@ -166,7 +177,9 @@ fn Search.is_next(self, field: Field, given: Values) -> Bool {
 
 // Tries the rest of the words as the note.
 fn Search.try_note(edit self, field: Field, at: Int, so_far: Reading, ending: Ending) {
-  proved require @names(so_far) and any known in @form.fields { identical(known, field) }
+  proved require @names(so_far)
+    and field.kind == :note
+    and any known in @form.fields { identical(known, field) }
 
   claim @follows(old self)
 

@@ -37,10 +37,18 @@ pub spec fn State.may_save(self, from: Str, number: Int, now: Report) -> Bool {
   is_accepted = @forms.row(now.form) is some(form) and form.accepts(now.values)
   if @reports.row((from, number)) is some(was) {
     was.form == now.form
+      and (was.note is none or now.note is not none)
       and (is_accepted or values.agree_but_for_shelter(was.values, now.values))
       and (now.names_its_shelter() or not was.names_its_shelter())
   } else {
     is_accepted and now.names_its_shelter()
+  }
+}
+
+// Whether a report that takes this key has any saved note there just as it's written.
+pub spec fn State.keeps_wording(self, from: Str, number: Int, now: Report) -> Bool {
+  if @reports.row((from, number)) is some(was) and was.note is some(note) {
+    now.note is some(kept) and kept.text == note.text
   }
 }
 
@@ -75,6 +83,13 @@ pub State is saved_state.Stored {
 
     kept_filing = tx.keeps_rule("a report is filed under the shelter that it names", well_filed)
     proved require kept_filing
+
+    notes_stay = reports.all_changes(before.reports, (_, was, now) => {
+      was?.note is none or now?.note is not none
+    })
+
+    kept_notes = tx.keeps_rule("a report never loses its note", notes_stay)
+    proved require kept_notes
 
     next = before.messages.size() + 1
     by_sender = reports.all_changes(before.reports, ((from, _), _, _) => {

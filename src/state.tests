@@ -2,6 +2,7 @@
 // would notice if a rule were weakened.
 import ./forms { Field }
 import ./messages { Incoming, Message }
+import ./notes { Note }
 import ./reports { Report, Stamp }
 import ./samples { sample_form, sample_shelters }
 import ./values { Amount, Values }
@@ -25,12 +26,12 @@ fn report(shelter: Str, people: Amount, children: Amount) -> Report {
 }
 
 // Returns whether the rules allow this edit of a State that has the samples, a message and a
-// report.
-fn is_allowed(make_edit: fn(edit State)) -> Bool {
+// report, which has `note`.
+fn is_allowed(make_edit: fn(edit State), note: Note? = none) -> Bool {
   var before = State { shelters: sample_shelters() }
   before.forms.put("shelter", sample_form())
   before.messages.insert(1, message("hello"))
-  before.reports.put(("017", 1), report("B1", 100, 10))
+  before.reports.put(("017", 1), Report { ..report("B1", 100, 10), note })
   var after = copy before, tx = saved_state.fake_tx("gateway", Moment.epoch())
   make_edit(edit after)
   saved_state.run_rules(before, after, edit tx)
@@ -50,11 +51,11 @@ test "a form, a shelter or a report is never removed" {
 }
 
 // Saves a report as a message from its phone would.
-fn can_save(number: Int, saved: Report) -> Bool {
+fn can_save(number: Int, saved: Report, note: Note? = none) -> Bool {
   is_allowed(state => {
     state.messages.insert(2, message("report"))
     state.reports.put(("017", number), saved)
-  })
+  }, note)
 }
 
 test "a report is saved only if its form accepts it" {
@@ -78,6 +79,12 @@ test "a report is filed under the shelter that it names, which is listed" {
   var for_two = report("B1", 100, 10)
   for_two.values["site"] = :shelter("B2")
   expect not can_save(number, for_two)
+}
+
+test "a report never loses its note" {
+  note = Note { text: "need rice", noted_at: Moment.epoch(), message: 1 }
+  expect can_save(1, Report { ..report("B1", 50, 5), note }, note)
+  expect not can_save(1, report("B1", 50, 5), note)
 }
 
 test "a report changes only by a new message from its phone" {
