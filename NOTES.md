@@ -2,6 +2,7 @@
 
 ## Open questions
 - **Should a tie be refused if only some of its readings lack a required field, and its note has a number and no label?** `SH Rampur 1,000 need 5 boats` is complete as 1 and 0, but not as 1000. Rule 2 says to ask, so both are offered with the note. Picking 1000 confirms the note, and the children are then asked for.
+- **Should a late report's note be saved if its sender says that it's a resend?** If `SH Kukri 200 30` overtakes `SH Hatia 200 30 need medicine`, they're asked whether the second is a resend of the first. Yes changes nothing, as for any other value, so that note is only in the log of messages.
 
 ## Rules that must always hold
 1. My shelter's occupants are counted once, however often my report is resent or corrected.
@@ -34,13 +35,13 @@
 
 ## The note
 - A note is the message from the note's first word to the end, exactly as written, less trailing spaces. Here and below, a line break or any other white space is a space.
-- If a best reading's note has over 1,000 characters (Unicode code points), the message is refused, and the reply asks for a shorter note. If that was an answer, its question stays open.
+- If the note, or either way to take it, has over 1,000 characters (Unicode code points), the message is refused, and the reply asks for a shorter note. If that was an answer, its question stays open.
 - After the note's label, in any message, everything is the note. A label that no word follows is an ordinary word.
 - In a report that has named its shelter, the note may go without its label, though not straight after that name. Such a note has a letter, and doesn't begin with any field's unit.
 - If such a note has a number, even one like `½`, the sender has to confirm it. If every best reading also lacks a required field, the message is refused.
 - If nothing but spaces is between such a note and an optional value without a label, or that value's unit, the sender is asked whether the note begins with the value. They aren't if the value is straight after the shelter's name, where no note can begin.
 - A confirmation is worded as if there were no note, and then ends with as many of the note's words as fit, and `...` for the rest, if even that fits. A note is only cut at a space, or at a comma, a semicolon or a full stop that follows no digit.
-- Choices show how their notes begin if those differ, or if a number is in doubt. They're worded more briefly to make room, and a note's length never keeps them from being shown. Other questions leave the note out.
+- Choices show how their notes begin if those differ, or if a number is in doubt, and then as far as the note's first number if they can. They're worded more briefly to make room, and a note's length never keeps them from being shown. Other questions leave the note out.
 - When reports are compared, the note is a value like any other, and two notes are the same if their words are. So a resend keeps the first wording, but a `FIX` with the note's label replaces it.
 
 ## Questions and corrections
