@@ -509,7 +509,6 @@ fn Turn.file(self, draft: Draft, report: Report) -> Decision {
     none => @add_unless_renamed(draft, report)
     some(:same(number)) => {
       saved = @state.report(@from, number)
-      prove saved.form == report.form and saved.values == report.values
       prove if @is_acceptable(report) and saved.names_its_shelter() {
         saved.shelter == report.shelter
       }
