@@ -1,8 +1,8 @@
 # Notes
 
 ## Open questions
-- **Should a tie be refused if only some of its readings lack a required field, and its note has a number and no label?** `SH Rampur 1,000 need 5 boats` is complete as 1 and 0, but not as 1000. Rule 2 says to ask, so both are offered with the note. Picking 1000 confirms the note, and the children are then asked for.
-- **Should a late report's note be saved if its sender says that it's a resend?** If `SH Kukri 200 30` overtakes `SH Hatia 200 30 need medicine`, they're asked whether the second is a resend of the first. Yes changes nothing, as for any other value, so that note is only in the log of messages.
+- **Should a yes or a no answer a question that has just replaced an unanswered one?** If two reports in a row are each asked about, a `yes` that was meant for the first question answers the second, where `1` would get the second again. The ticket makes no exception, so it's taken, unless its `sent_at` shows that it's late.
+- **Should a yes or a no that's also a form's keyword be taken as the answer?** If a form is called `N`, then `n` alone could also begin a report. Rule 2 says to ask, so it gets the question again, and the number or another of the words works.
 
 ## Rules that must always hold
 1. My shelter's occupants are counted once, however often my report is resent or corrected.
@@ -17,6 +17,8 @@
 10. Every text that a gateway posts from my phone is kept, whatever its `id` and `sent_at`.
 11. None of my numbers goes into a note unless I labeled the note or confirmed it.
 12. My saved note stays on the coordinators' list, exactly as I wrote it, until I replace it.
+13. A word that's taken as my answer does just what its number would have done.
+14. Every question tells me an answer that works.
 
 ## Reading a message
 - Every word has to be a keyword, a label, a value, a unit or part of the note. One stray word refuses the message.
@@ -38,7 +40,7 @@
 - If the note, or either way to take it, has over 1,000 characters (Unicode code points), the message is refused, and the reply asks for a shorter note. If that was an answer, its question stays open.
 - After the note's label, in any message, everything is the note. A label that no word follows is an ordinary word.
 - In a report that has named its shelter, the note may go without its label, though not straight after that name. Such a note has a letter, and doesn't begin with any field's unit.
-- If such a note has a number, even one like `½`, the sender has to confirm it. If every best reading also lacks a required field, the message is refused.
+- If such a note has a number, even one like `½`, the sender has to confirm it. If every best reading also lacks a required field, the message is refused. If only some do, they're all offered with the note, as for `SH Rampur 1,000 need 5 boats`.
 - If nothing but spaces is between such a note and an optional value without a label, or that value's unit, the sender is asked whether the note begins with the value. They aren't if the value is straight after the shelter's name, where no note can begin.
 - A confirmation is worded as if there were no note, and then ends with as many of the note's words as fit, and `...` for the rest, if even that fits. A note is only cut at a space, or at a comma, a semicolon or a full stop that follows no digit.
 - Choices show how their notes begin if those differ, or if a number is in doubt, and then as far as the note's first number if they can. They're worded more briefly to make room, and a note's length never keeps them from being shown. Other questions leave the note out.
@@ -48,6 +50,10 @@
 - Reports about one shelter are about the same people, so the last one sent counts, whoever sent it. Totals are never added across forms.
 - A phone has one open question, which doesn't expire. Its next report ends it, even one that comes late. A late `FIX` ends a question about a field, and no other late message does.
 - Choices are numbered on from those of the question just before, so that a late answer can't pick from the wrong one.
+- Yes is `yes`, `y`, `হ্যাঁ`, `হ্যা` or `জি`, and no is `no`, `n` or `না`, as the whole message and with no typo. Case, punctuation and the question's language don't matter.
+- Either word answers whether a report named the wrong shelter, whether it's a resend, and whether the sender's others were for the wrong shelter too. A yes also takes a choice that's the only one. A no there gets the question again, and so does either word for a list of several readings.
+- A yes or a no that repeats the message before gets the question again, since it may be a resend. So does one that's also a form's keyword, if it would have answered. Choices are always shown with their numbers, which work even then.
+- However short a question about a field is, it says what to reply. If a choice's options don't all fit, it gives the first few and `...`. If a check doesn't fit beside that, the reply asks for the report again.
 - An answer without a label is for the field that was asked about, even if the form has changed since. If the form has come to accept the report, a message that isn't understood gets it back to confirm.
 - An answer that repeats the message before needs its label, since it may be a resend.
 - A phone whose reports, on any form, are now for more than one shelter has to give the report's number after `FIX`. Without it the `FIX` is refused, and the reply asks for it. A `FIX` still answers an open question about a field.
@@ -61,6 +67,7 @@
 - Two reports have the same numbers if every number that both give is the same and one of those is above 0, whatever their choices say. If a report has the same numbers as the sender's last for another shelter, they're asked whether that named the wrong shelter. Different numbers under another name are a second shelter's.
 - On yes, the earlier report becomes what the new message says, and takes its time. That's a whole report and speaks for every field, so an optional one that it leaves out is emptied. But the note is kept unless the new message has one, and a copy of that message is then asked about as a resend.
 - If a report comes late, and one of the sender's for another shelter has ever had its shelter or the same numbers, they're asked which shelter it's for, after any other question about it.
+- A report that its sender calls a resend changes nothing, even if it came late with a note that the saved one lacks. That note is only in the log.
 - A reply is in Bengali if the last message that had letters had a Bengali one, and otherwise in English.
 
 ## Gateways and coordinators
