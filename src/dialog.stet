@@ -1,6 +1,7 @@
 // Decides what a message means, and what to do about it. Nothing here changes the State.
 part promises
 
+import ./answers
 import ./choosing { Candidate }
 import ./conversations { Choices, Conversation, Draft, Focus, Intent, Topic }
 import ./forms { Form, Problem }
@@ -99,6 +100,7 @@ pub fn Turn.decide(self) -> Decision {
     }
   }
 
+  // This also keeps a resent yes or no from answering the question that it led to.
   if @conversation.focus is :choices(choices) and @is_resent() and not @is_late() {
     return :choose(choices)
   }
@@ -154,8 +156,8 @@ pub fn Turn.candidates(self) -> List<Candidate<Draft>> {
       and not @is_late()
       and @fix() is none
       and @as_report() returns as_report
-      and @as_answer() returns answers {
-    identical(result, as_report + answers)
+      and @as_answer() returns as_answer {
+    identical(result, as_report + as_answer)
   }
 
   claim every number: Int, name: Text {
@@ -172,20 +174,20 @@ pub fn Turn.candidates(self) -> List<Candidate<Draft>> {
   // One message can be both a report and an answer, if a keyword is also a label or a name. A
   // search that gave up may have missed a rival, so the other kind of reading can't go ahead.
   var obstacle: Unreadable? = none
-  answers = @as_answer() catch Unreadable(why) {
+  as_answer = @as_answer() catch Unreadable(why) {
     if why is :too_many_readings { fail why }
     if why.hides_wordy_reading() { obstacle = why }
     []
   }
 
   as_report = @as_report() catch Unreadable(why) {
-    if why is :too_many_readings or answers.is_empty() { fail why }
+    if why is :too_many_readings or as_answer.is_empty() { fail why }
     if why.hides_wordy_reading() { obstacle = why }
     []
   }
 
   // A wordy reading is no rival to a terse one.
-  all = as_report + answers
+  all = as_report + as_answer
   if obstacle is some(why) and all.all(each => each.is_wordy) { fail why }
   all
 }
@@ -247,7 +249,14 @@ fn Turn.offer(self, topic: Topic, drafts: [Draft]) -> Decision {
 }
 
 fn Turn.picked(self, choices: Choices) -> read Draft? {
-  choices.drafts.get(try @lone_number() - choices.first)
+  if @lone_number() is some(number) { return choices.drafts.get(number - choices.first) }
+  choices.drafts.get(try @position_by_word())
+}
+
+// Returns the position of the open choice that the message stands for, if it's a yes or a no.
+fn Turn.position_by_word(self) -> Int? {
+  :choices(choices) = @conversation.focus else return none
+  (try answers.of(@words)).position_in(choices)
 }
 
 fn Turn.lone_number(self) -> Int? {

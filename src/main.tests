@@ -780,3 +780,68 @@ test "a form that has reports may gain units and a note, but can't lose the note
     expect coordinator().put("/forms/shelter", shelter_form).text_at("error") == "form_in_use"
   })
 }
+
+test "yes says that a report named the wrong shelter" {
+  with_notes(() => {
+    _ = send("A", "SH Hatia 200 30 need rice")
+    expect outcome("A", "SH Kukri 200 30") == "asked" and outcome("A", "Yes.") == "corrected"
+    expect people() == 200 and listed(notes()) == ["Kukri: need rice"]
+    expect values_at("K") == `{"place":"K","people":200,"children":30,"note":"need rice"}`
+  })
+}
+
+test "a question in Bengali is answered with a word, at the shortest reply length" {
+  with_notes(() => {
+    start(["REPLY_LENGTH=70"])
+    _ = send("A", "আশ্রয় Hatia ২০০ ৩০")
+    expect outcome("A", "আশ্রয় রামপুর ২০০ ৩০") == "asked"
+
+    (answer, expected, reply, total) =
+      each(("না।", "saved", "জমা হয়েছে #২", 400), ("হ্যাঁ", "corrected", "সংশোধন হয়েছে #১", 200))
+    answered = send("A", answer)
+    expect answered.text_at("outcome") == expected and answered.text_at("reply").starts_with(reply)
+    expect people() == total
+  })
+}
+
+test "a word says whether a report is a resend, even after a restart" {
+  with_notes(() => {
+    _ = send("A", "SH Rampur 300 30")
+    _ = send("B", "SH Rampur 500 50")
+    expect outcome("A", "SH Rampur 300 30") == "asked"
+    kill()
+    start([])
+    (answer, expected, total) = each(("y", "repeated", 500), ("N", "saved", 300))
+    expect outcome("A", answer) == expected and people() == total
+  })
+}
+
+test "a word says whether the sender's other reports move too" {
+  with_notes(() => {
+    for text in ["SH Hatia 100 10", "SH Hatia 200 30"] { _ = send("A", text) }
+    expect outcome("A", "FIX place Kukri") == "asked"
+    (answer, total) = each(("জি", 200), ("no", 300))
+    expect outcome("A", answer) == "corrected" and people() == total
+  })
+}
+
+test "what isn't just a yes or a no gets the question again, and the number still works" {
+  with_notes(() => {
+    for text in ["SH Hatia 200 30", "SH Kukri 200 30"] { _ = send("A", text) }
+    for text in ["yes no", "no water", "yse"] {
+      expect outcome("A", text) == "asked" and people() == 200
+    }
+
+    expect outcome("A", "2") == "saved" and people() == 400
+  })
+}
+
+test "when a field is asked about, a yes or a no has to be one of its options" {
+  with_three_shelters(() => {
+    form = note_form().replace(`"required": false`, `"required": true`)
+    expect coordinator().put("/forms/shelter", form).status() == 200
+    expect send("A", "SH Rampur 120 30").text_at("reply").contains("Missing water")
+    expect outcome("A", "না") == "asked" and outcome("A", "no") == "saved"
+    expect values_at("R") == `{"place":"R","people":120,"children":30,"water":"no"}`
+  })
+}
