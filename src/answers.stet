@@ -22,6 +22,6 @@ pub fn Answer.position_in(self, choices: Choices) -> Int? {
     } else {
       1
     }
-    :reading | :doubtful_number => none
+    :reading | :doubtful_number => if self == :yes and choices.drafts.size == 1 { 0 } else { none }
   }
 }

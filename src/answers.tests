@@ -85,3 +85,24 @@ test "the reply to a word is in that word's language" {
   (answer, reply) = each(("no", "OK #2"), ("না", "জমা হয়েছে #২"))
   expect desk.send(answer).starts_with(reply)
 }
+
+test "a yes confirms a doubtful number, but picks none of several readings" {
+  var desk = Desk()
+  list = desk.send(each("sh rakpur 12.5", "sh rakpur 12 5"))
+  for text in ["yes", "no"] { expect desk.send(text) == list }
+
+  only = desk.send("sh b2 12.5")
+  expect desk.send("no") == only and desk.counted() == ""
+  expect desk.send("yes").starts_with("OK #1") and desk.counted() == "B2 12 5 -"
+}
+
+test "a yes confirms a draft that its form has come to accept, unless it led to that question" {
+  var desk = Desk()
+  form = desk.state.form("shelter")
+  expect desk.send("sh b1 10 20").contains("Need children <= people")
+  desk.state.forms.put("shelter", forms.define("shelter", ["sh"], form.fields, []))
+
+  question = desk.send("জি")
+  expect desk.send("জি") == question and desk.counted() == ""
+  expect desk.send("yes").starts_with("OK #1") and desk.counted() == "B1 10 20 -"
+}

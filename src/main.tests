@@ -845,3 +845,21 @@ test "when a field is asked about, a yes or a no has to be one of its options" {
     expect values_at("R") == `{"place":"R","people":120,"children":30,"water":"no"}`
   })
 }
+
+test "a yes takes the only choice, and a no is no answer there" {
+  with_notes(() => {
+    expect outcome("A", "SH Rampur 120 30 3 injured") == "asked"
+    expect outcome("A", "no") == "asked" and people() == 0
+    expect outcome("A", "YES") == "saved"
+    expect values_at("R") == `{"place":"R","people":120,"children":30,"note":"3 injured"}`
+  })
+}
+
+test "neither word picks from two readings, or means anything without a question" {
+  with_notes(() => {
+    expect send("A", "SH Rampur 120 30 no medicine").text_at("reply").contains("\n2) ")
+    for text in ["no", "yes"] { expect outcome("A", text) == "asked" and people() == 0 }
+    expect outcome("B", "yes") == "refused" and outcome("A", "2") == "saved"
+    expect values_at("R") == `{"place":"R","people":120,"children":30,"note":"no medicine"}`
+  })
+}
