@@ -106,3 +106,27 @@ test "a yes confirms a draft that its form has come to accept, unless it led to 
   expect desk.send("জি") == question and desk.counted() == ""
   expect desk.send("yes").starts_with("OK #1") and desk.counted() == "B1 10 20 -"
 }
+
+fn add_form_called_n(edit desk: Desk) {
+  desk.state.forms.put("n", forms.define("n", [], desk.state.form("shelter").fields, []))
+}
+
+test "a word that could answer or begin a report does neither, and gets the question again" {
+  var desk = Desk()
+  add_form_called_n(edit desk)
+  _ = desk.send("sh b1 200 30")
+  question = desk.send("sh b2 200 30")
+  expect desk.send_dated("n", desk.now - 30s).starts_with("A message came late")
+  expect desk.send("n") == question and desk.counted() == "B1 200 30 -"
+  expect desk.send(each("2", "no")).starts_with("OK #2 SHELTER")
+}
+
+test "a keyword that's no answer still begins a report" {
+  var desk = Desk()
+  add_form_called_n(edit desk)
+  _ = desk.send("sh b1 200 30")
+  (before, text) =
+    each(("", "n"), ("sh b2 12.5", "n"), ("sh rakpur 9 1", "n"), ("sh b2 200 30", "n b3"))
+  _ = desk.send(before)
+  expect desk.send(text).starts_with("Not saved yet: N")
+}

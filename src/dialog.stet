@@ -250,6 +250,9 @@ fn Turn.offer(self, topic: Topic, drafts: [Draft]) -> Decision {
 
 fn Turn.picked(self, choices: Choices) -> read Draft? {
   if @lone_number() is some(number) { return choices.drafts.get(number - choices.first) }
+
+  // A word that's also a keyword may have been meant to begin a report.
+  if @named_form() is not none { return none }
   choices.drafts.get(try @position_by_word())
 }
 
@@ -322,6 +325,9 @@ fn Turn.named_form(self) -> (Text, Form)? {
 
 fn Turn.as_report(self) -> List<Candidate<Draft>> {
   (keyword, form) = @named_form() else return []
+
+  // A keyword that could also be the answer mustn't end the question, so it's taken as neither.
+  if @position_by_word() is not none { return [] }
   blank = Draft { form: keyword, values: Values(), stamp: @stamp, may_be_renamed: @is_late() }
   @fill(blank, @words[1..], form.fields.map(field => "{field.name}"), :once_shelter_is_named)
 }
