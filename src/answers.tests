@@ -1,4 +1,5 @@
 import ./desks { Desk }
+import ./messages { Incoming }
 import ./forms
 
 const yes_words: List<Text> = ["yes", "y", "হ্যাঁ", "হ্যা", "জি"]
@@ -129,4 +130,73 @@ test "a keyword that's no answer still begins a report" {
     each(("", "n"), ("sh b2 12.5", "n"), ("sh rakpur 9 1", "n"), ("sh b2 200 30", "n b3"))
   _ = desk.send(before)
   expect desk.send(text).starts_with("Not saved yet: N")
+}
+
+// Between them these lead to every kind of question, and to one after another.
+const texts: List<Text> = [
+  "sh b1 200 30",
+  "sh b1 100 10",
+  "sh b2 200 30 need rice",
+  "আশ্রয় b3 200 30",
+  "sh rakpur 200 30",
+  "sh b3 200.30",
+  "sh b1 200 30 3 injured",
+  "sh b2 100.10 no medicine",
+  "sh b2 200.",
+  "30",
+  "fix 1 place b2",
+  "fix 2 place b3",
+  "fix 2 p 100",
+  "huh",
+]
+
+// Each of `answers` is sent if choices are open, and picks one of all the words.
+data Step { text: u8, is_from_other: Bool, is_late: Bool, answers: [u8; 3], answer_count: u8 }
+
+// Returns the number that a reply gives for yes or for no, going by its wording alone.
+fn number_for(reply: Str, is_yes: Bool) -> Int? {
+  lines = reply.lines()
+  if lines.size > 1 {
+    return if is_yes and lines.size == 2 { words.split(lines[1])[0].number() } else { none }
+  }
+
+  numbers = words.split(reply).filter_map(word => word.number()).last_items(2)
+  numbers[if is_yes { 0 } else { 1 }]
+}
+
+test "a word does just what the number in its question would have done, or gets it again" (
+  steps: List<Step>,
+) {
+  var desk = Desk.taking_notes(), last = Map<Text, Text>()
+  desk.limit = each(70, 160)
+  for step in steps {
+    from = if step.is_from_other { "018" } else { "017" }
+    text = texts[step.text % texts.size]
+    sent_at = if step.is_late { desk.now - 3m } else { desk.now }
+    receipt = desk.post(Incoming { via: "modem", from, text, sent_at })
+
+    // A message that's refused as late doesn't hide that a word was resent.
+    if receipt.outcome != :refused { last[from] = text }
+    for pick in step.answers[..step.answer_count % 4] {
+      open = desk.choices(from) else break
+      word = (yes_words + no_words)[pick % 8]
+
+      // The twin has been shown the question again in the word's language, and sends the number.
+      var twin = copy desk, reminded = copy desk
+      question = reminded.send(if word.is_ascii() { "eh" } else { "কী" }, from)
+      twin.state.conversations = reminded.state.conversations
+
+      number = if word == last[from] { none } else { number_for(question, yes_words.has(word)) }
+      reply = desk.send(word, from)
+      if number is some(meant) {
+        expect reply == twin.send("{meant}", from) and desk.choices(from) != open
+      } else {
+        expect reply == question
+      }
+
+      expect desk.state.reports.all().to_list() == twin.state.reports.all().to_list()
+      expect desk.state.conversations.get(from)?.focus == twin.state.conversations.get(from)?.focus
+      last[from] = word
+    }
+  }
 }

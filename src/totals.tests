@@ -170,7 +170,15 @@ fn Model.counted(self, since: Moment) -> List<Said> {
 data Fix { number: Bool?, place: Place?, people: People?, water: Water?, note: Need? }
 type Act = report(Said) | fix(Fix) | retry(u8)
 type Minutes = Int where 0 <= it <= 12
-data Step { act: Act, is_from_other: Bool, delay: Minutes?, answer: Bool, is_loud: Bool }
+
+data Step {
+  act: Act,
+  is_from_other: Bool,
+  delay: Minutes?,
+  answer: Bool,
+  is_loud: Bool,
+  answers_in_words: Bool,
+}
 
 fn Fix.text(self) -> Text {
   var text = "fix"
@@ -267,11 +275,20 @@ test "reports, corrections, late messages and retries agree with a plain list" (
     var receipt = desk.post(incoming)
     posted.push((incoming, receipt))
     if not is_late { phone.last_sent_at = sent_at }
-    for _ in 0..model.questions {
+    for round in 0..model.questions {
       expect receipt.outcome == :asked
       choices = desk.choices(from) else panic("the question has no choices")
       pick = choices.first + if step.answer { 0 } else { 1 }
-      receipt = desk.post(Incoming { via: "modem", from, text: "{pick}" })
+
+      // Which shelter a late report is for is a list, and the same word twice may be a resend.
+      word = (if step.answer { ["yes", "জি"] } else { ["না", "n"] })[round % 2]
+      answer: Text = if step.answers_in_words and choices.topic != :reading {
+        word
+      } else {
+        "{pick}"
+      }
+
+      receipt = desk.post(Incoming { via: "modem", from, text: answer })
       phone.last_sent_at = desk.now
     }
 
