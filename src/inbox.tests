@@ -1,7 +1,7 @@
 // Whole exchanges with volunteers, without the server around them.
 import sim
 import ./desks { Desk }
-import ./forms { Field, Label }
+import ./forms { Field, Label, Option }
 import ./plain_reader { Noted, Sent }
 import ./samples { confusing_form, confusing_phrases, confusing_shelters, show, with_note }
 import ./shelters { Shelter }
@@ -676,6 +676,59 @@ test "at the lowest limit, every question can still be answered in either langua
     expect desk.state.conversations.get("017")?.focus is some(:choices(_))
     _ = desk.send("1")
   }
+}
+
+test "however little room there is, a question about a field gives an answer that works" {
+  var desk = Desk()
+  desk.limit = each(70, 160)
+  label = "q".repeat(each(5, 20))
+  options = "abcdefghijklmnopqrst".char_list().map(c => Option { name: "{c}".repeat(20) })
+  field = each(
+    Field { name: label, kind: :choice, options },
+    Field { name: label, kind: :number, min: 999_999_998, max: 999_999_999 },
+  )
+  fields: List<Field> = [Field { name: "place", kind: :shelter }, field]
+  desk.state.forms.put("shelter", forms.define("shelter", ["আশ্রয়"], fields, []))
+
+  (keyword, lead) = each(("shelter", "Reply: "), ("আশ্রয়", "লিখুন: "))
+  (_, request) = desk.send("{keyword} b1").cut_text(lead)
+  [shown_label, value, ..] = words.split(request else "") else panic("it doesn't say what to reply")
+  _ = desk.send("{shown_label.text} {value.text}")
+  expect desk.counted() == "B1 {value.text}"
+}
+
+test "options that don't all fit are shown as far as they do" {
+  var desk = Desk()
+  desk.limit = 70
+  options = ["boat", "cart", "helicopter", "rickshaw", "motorcycle", "ambulance"].map(
+    name => Option { name }
+  )
+  fields: List<Field> = [
+    Field { name: "place", kind: :shelter },
+    Field { name: "transport", kind: :choice, options },
+  ]
+  desk.state.forms.put("shelter", forms.define("shelter", ["sh"], fields, []))
+  expect desk.send("sh b1") == "Not saved. Reply: transport (boat/cart/helicopter/rickshaw/...)"
+}
+
+test "at the lowest limit, a question about a check still says what to reply" {
+  var desk = Desk()
+  desk.limit = 70
+  fields = desk.state.form("shelter").fields
+  (check, reply) = each(
+    ("children <= people", "Not saved. Need children <= people. Reply: label, right number"),
+    (
+      "children + children <= people",
+      "Need children+children <= people. Reply: label, right number",
+    ),
+    (
+      "children + children + 10000 <= people + 9999",
+      "Not saved: the numbers don't agree. Send it again.",
+    ),
+  )
+  desk.state.forms.put("shelter", forms.define("shelter", ["sh"], fields, [check]))
+  expect desk.send("sh b1 10 11") == reply
+  expect desk.send(each("people 30", "sh b1 30 11")).starts_with("OK")
 }
 
 test "a draft doesn't keep a field that its form has since lost" {

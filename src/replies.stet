@@ -89,26 +89,36 @@ fn Writer.confirmation(self, save: Save) -> List<Text> {
   ])
 }
 
+// Every wording says what to reply, so the reason or the status gives way before that does.
 fn Writer.question(self, draft: Draft, problem: Problem) -> List<Text> {
   form = @state.form(draft.form)
-  (reason, request) = match problem {
+  (reason, requests): (Text, List<Text>) = match problem {
     :missing(name) =>
-      (@say("Missing {@label(form, name)}.", "{@label(form, name)} বাকি।"), @request(form, name))
+      (@say("Missing {@label(form, name)}.", "{@label(form, name)} বাকি।"), @requests(form, name))
     :not_allowed(name) =>
-      (@say("Wrong {@label(form, name)}.", "{@label(form, name)} ভুল।"), @request(form, name))
+      (@say("Wrong {@label(form, name)}.", "{@label(form, name)} ভুল।"), @requests(form, name))
     :broken(check) => (
       @say("Need {@check(form, check)}.", "{@check(form, check)} হতে হবে।"),
-      @say("Reply with a label and its right number", "ঘরের নাম ও সঠিক সংখ্যা লিখুন"),
+      [
+        @say("Reply with a label and its right number", "ঘরের নাম ও সঠিক সংখ্যা লিখুন"),
+        @say("Reply: label, right number", "লিখুন: ঘর, সঠিক সংখ্যা"),
+      ],
     )
   }
 
   in_full = @in_each_detail(it => {
     summary = it.summary(draft.form, draft.values)
-    "{@say("Not saved yet: {summary}.", "এখনও জমা হয়নি: {summary}।")} {reason} {request}"
+    "{@say("Not saved yet: {summary}.", "এখনও জমা হয়নি: {summary}।")} {reason} {requests[0]}"
   })
 
   not_saved = @say("Not saved.", "জমা হয়নি।")
-  in_full + ["{not_saved} {reason} {request}", "{not_saved} {reason}"]
+  briefer: List<Text> = if problem is :broken(_) {
+    ["{not_saved} {reason} {requests[1]}", "{reason} {requests[1]}"]
+  } else {
+    requests.map(request => "{not_saved} {request}")
+  }
+
+  in_full + ["{not_saved} {reason} {requests[0]}"] + briefer
 }
 
 fn field_of(form: Form, name: Str) -> read Field {
@@ -119,17 +129,26 @@ fn Writer.label(self, form: Form, name: Str) -> Text {
   @language.pick(field_of(form, name).labels())
 }
 
-fn Writer.request(self, form: Form, name: Str) -> Text {
+// Returns the ways to ask for a field, from the fullest to the briefest.
+fn Writer.requests(self, form: Form, name: Str) -> List<Text> {
   field = field_of(form, name)
-  expected = match field.kind {
-    :shelter => @say("name or code", "নাম বা কোড")
-    :number =>
-      "{@language.digits(field.lowest())} {@say("to", "থেকে")} {@language.digits(field.highest())}"
-    :choice => field.options.map(option => @language.pick(option.words())).join("/")
-    :note => @say("then your words", "তারপর আপনার কথা")
+  expected: List<Text> = match field.kind {
+    :shelter => [@say("name or code", "নাম বা কোড")]
+    :number => [
+      "{@language.digits(field.lowest())} {@say("to", "থেকে")} {@language.digits(field.highest())}",
+    ]
+    :choice => shortened(field.options.map(option => @language.pick(option.words())))
+    :note => [@say("then your words", "তারপর আপনার কথা")]
   }
 
-  "{@say("Reply", "লিখুন")}: {@label(form, name)} ({expected})"
+  expected.map(each => "{@say("Reply", "লিখুন")}: {@label(form, name)} ({each})")
+}
+
+// Lists all of the options, and then one fewer each time, down to the first alone.
+fn shortened(options: [Text]) -> List<Text> {
+  var lists: List<Text> = [options.join("/")]
+  for count in reverse 1..options.size { lists.push("{options[..count].join("/")}/...") }
+  lists
 }
 
 fn Writer.check(self, form: Form, check: Check) -> Text {
