@@ -151,6 +151,12 @@ fn Turn.unless_in_doubt(self, focus: Focus) -> Focus {
 
 // Returns every reading of the message, as a report, an answer or a correction.
 pub fn Turn.candidates(self) -> List<Candidate<Draft>> {
+  claim if succeeds {
+    every each in result {
+      if each.is_doubtful { @may_doubt(each) }
+    }
+  }
+
   // Being readable as a report hides no answer, nor the other way round.
   claim if succeeds
       and not @is_late()
@@ -226,6 +232,12 @@ fn Turn.as_correction(self, fix: Fix) -> List<Candidate<Draft>> {
 // Goes ahead only if one reading is better than all the others.
 fn Turn.weigh(self, candidates: [Candidate<Draft>]) -> Decision {
   claim if choosing.has_tie(candidates) or choosing.has_doubt(candidates) { result is :choose(_) }
+  claim if choosing.best(candidates) is [only]
+      and not candidates.any(each => each.is_doubtful and each.meaning == only)
+      and @is_valid(only) {
+    @carries_out(only, result)
+  }
+
   claim every number: Int, name: Text {
     if @omits(number, name) and candidates.all(each => @draft_keeps(each.meaning, number, name)) {
       @decision_keeps(result, number, name)
@@ -344,17 +356,23 @@ fn Turn.fill(
     every each in result { adds_only_named(each.meaning, draft, known, said, unlabeled) }
   }
 
+  claim if succeeds {
+    every each in result {
+      if each.is_doubtful { @may_doubt(each) }
+    }
+  }
+
   form = @state.form(draft.form)
   found = readings.find(form, @state.shelters, said, unlabeled, labels_after)
   note_words = found[0].note_words()  // They all have as many.
-  has_doubt = words.has_doubtful_number(@words, note_words)
   starts = if note_words > 0 { words.starts(@text) } else { [] }
   candidates = found.map(reading => {
     filled = @with_reading(draft, reading, starts)
     is_broken = form.problem(reading.laid_over(draft.values)) is some(:not_allowed(_) | :broken(_))
-    is_doubtful = has_doubt or @has_stray_number(reading)
+    in_note = reading.note_words()
+    is_doubtful = words.has_doubtful_number(@words, in_note) or @has_stray_number(reading)
     Reading { is_wordy, typos, .. } = reading
-    Candidate { meaning: filled, is_wordy, note_words, typos, is_broken, is_doubtful }
+    Candidate { meaning: filled, is_wordy, note_words: in_note, typos, is_broken, is_doubtful }
   })
 
   // Such a number is probably the missing field's, after a misspelled label.
@@ -372,7 +390,7 @@ fn Turn.with_reading(self, draft: Draft, reading: Reading, starts: [Int]) -> Dra
   claim if succeeds {
     result.form == draft.form
       and result.intent == draft.intent
-      and (reading.note is not none or result.note == draft.note)
+      and (if reading.note is none { result.note == draft.note } else { result.note is not none })
       and every name: Text {
         reading.values.has(name)
           or reading.note?.field == name

@@ -38,12 +38,19 @@ spec fn Turn.is_acceptable(self, report: Report) -> Bool {
 // Whether it's the same as the message that has just been given choices, and so gets them again.
 spec fn Turn.repeats_question(self) -> Bool { @conversation.focus is :choices(_) and @is_resent() }
 
+// Whether a reading's number may be doubted. Unless the message has a note, that takes something in
+// its words that looks like a decimal or a signed number, however the reading is marked.
+spec fn Turn.may_doubt(self, reading: Candidate<Draft>) -> Bool {
+  has_note = reading.note_words > 0 and reading.meaning.note is not none
+  reading.is_doubtful and (has_note or words.has_doubtful_number(@words))
+}
+
 // Whether `draft` is the message's one best reading, with no number in doubt.
 pub spec fn Turn.clearly_means(self, draft: Draft) -> Bool {
   @candidates() returns found
     and choosing.best(found) is [only]
     and identical(only, draft)
-    and not found.any(each => each.is_doubtful and each.meaning == draft)
+    and not found.any(each => @may_doubt(each) and each.meaning == draft)
     and not @repeats_question()
 }
 

@@ -16,6 +16,7 @@ pub data Reading {
 
 // The last words of a message, read as the note that's named `field`.
 pub data Tail { field: Text, word_count: Int, is_labeled: Bool, takes: Loose? = none }
+  where word_count >= 1
 
 // An optional value without a label, and the number of words from its first to the last of all. If
 // a note takes it, the field is left out. But the reading is ranked as if it weren't, so that it
