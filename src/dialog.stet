@@ -100,6 +100,16 @@ pub fn Turn.decide(self) -> Decision {
     }
   }
 
+  claim if @conversation.focus is :choices(open) {
+    every at: Int {
+      if @picks(open, at) { @settles(open.drafts[at], result) }
+    }
+  }
+
+  claim if @conversation.focus is :choices(open) and @is_yes_or_no() and @would_be_guess(open) {
+    result is :choose(again) | :late(:choices(again)) and identical(again, open)
+  }
+
   // This also keeps a resent yes or no from answering the question that it led to.
   if @conversation.focus is :choices(choices) and @is_resent() and not @is_late() {
     return :choose(choices)

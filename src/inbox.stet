@@ -78,6 +78,31 @@ pub fn receive(edit state: State, incoming: Incoming, now: Moment, limit: Limit)
     }
   }
 
+  // A choice's number and a word for it both go ahead with that very choice.
+  claim if Turn(old state, incoming, now) returns asked
+      and messages.find_posted((old state).messages, incoming) is none
+      and asked.conversation.focus is :choices(open)
+      and asked.decide() returns decision {
+    every at: Int {
+      if asked.picks(open, at) {
+        asked.settles(open.drafts[at], decision)
+          and if decision is :save(save) {
+            result.report == save.number
+              and state.reports.row((incoming.from, save.number)) is some(saved)
+              and identical(saved, save.report)
+          }
+      }
+    }
+  }
+
+  // A yes or a no changes no report if it's late or resent, or if it doesn't say which reading.
+  claim if Turn(old state, incoming, now) returns asked
+      and asked.conversation.focus is :choices(open)
+      and asked.is_yes_or_no()
+      and asked.would_be_guess(open) {
+    identical(state.reports, old state.reports)
+  }
+
   // A resend doesn't overtake the report that counts, if that's another phone's and says otherwise.
   claim if result.outcome == :repeated
       and result.report is some(number)

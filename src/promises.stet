@@ -185,3 +185,43 @@ pub spec fn Turn.corrects_without(self, number: Int, name: Str) -> Bool {
   is_no_report = @fix() is not none or if @as_report() returns found { found.is_empty() }
   not @is_late() and is_about_it and is_no_report and @omits(number, name)
 }
+
+spec fn Turn.says_yes(self) -> Bool {
+  @words is [word] and word.text is "yes" | "y" | "হ্যাঁ" | "হ্যা" | "জি"
+}
+
+spec fn Turn.says_no(self) -> Bool { @words is [word] and word.text is "no" | "n" | "না" }
+
+// Whether the message is a yes or a no, and no form's keyword.
+pub spec fn Turn.is_yes_or_no(self) -> Bool {
+  (@says_yes() or @says_no()) and @named_form() is none
+}
+
+// Whether the message is the number of the choice at this position, or a word for that number.
+spec fn Turn.stands_for(self, choices: Choices, at: Int) -> Bool {
+  has_yes_and_no = choices.topic is :is_resend_of(_) | :is_correction_of(_) | :were_others_wrong(_)
+  (@words is [word] and word.number() == choices.first + at)
+    or (at == 0 and @says_yes() and (has_yes_and_no or choices.drafts.size == 1))
+    or (at == 1 and @says_no() and has_yes_and_no)
+}
+
+// Whether the message has to be taken as the open choice at this position.
+pub spec fn Turn.picks(self, choices: Choices, at: Int) -> Bool {
+  0 <= at < choices.drafts.size
+    and @stands_for(choices, at)
+    and @fix() is none
+    and @named_form() is none
+    and not @is_late()
+    and not @is_resent()
+}
+
+// Whether it's what comes of going ahead with a draft, however that was picked.
+pub spec fn Turn.settles(self, draft: Draft, decision: Decision) -> Bool {
+  identical(@settle(draft), decision)
+}
+
+// Whether a yes or a no may have been meant for another question, or doesn't say which reading.
+pub spec fn Turn.would_be_guess(self, choices: Choices) -> Bool {
+  is_list = choices.topic is :reading | :doubtful_number
+  @is_late() or @is_resent() or (is_list and (choices.drafts.size > 1 or @says_no()))
+}
