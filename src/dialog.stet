@@ -375,14 +375,14 @@ fn Turn.fill(
   form = @state.form(draft.form)
   found = readings.find(form, @state.shelters, said, unlabeled, labels_after)
   note_words = found[0].note_words()  // They all have as many.
+  has_doubt = words.has_doubtful_number(@words, note_words)
   starts = if note_words > 0 { words.starts(@text) } else { [] }
   candidates = found.map(reading => {
     filled = @with_reading(draft, reading, starts)
     is_broken = form.problem(reading.laid_over(draft.values)) is some(:not_allowed(_) | :broken(_))
-    in_note = reading.note_words()
-    is_doubtful = words.has_doubtful_number(@words, in_note) or @has_stray_number(reading)
+    is_doubtful = has_doubt or @has_stray_number(reading)
     Reading { is_wordy, typos, .. } = reading
-    Candidate { meaning: filled, is_wordy, note_words: in_note, typos, is_broken, is_doubtful }
+    Candidate { meaning: filled, is_wordy, note_words, typos, is_broken, is_doubtful }
   })
 
   // Such a number is probably the missing field's, after a misspelled label.

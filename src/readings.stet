@@ -81,15 +81,20 @@ pub fn find(
     every reading in result { reading.is_named_by(form, words, unlabeled) }
   }
 
+  claim if succeeds {
+    every a in result, b in result { a.note_words() == b.note_words() }
+  }
+
   var search = Search { form, shelters, words, unlabeled, labels_after }
   search.go_on(0, Reading { values: Values() }, :no_shelter)
-  if not search.found.is_empty() { return search.found }
 
   // This comes second, so that its extra work can't get a terse message refused.
-  search.steps = 0
-  search.last_lettered = words.find_last_where(word => word.has_letter())
-  search.go_on(0, Reading { values: Values(), is_wordy: true }, :no_shelter) catch Unreadable(_) {
-    fail Unreadable.too_many_wordy_readings
+  if search.found.is_empty() {
+    search.steps = 0
+    search.last_lettered = words.find_last_where(word => word.has_letter())
+    search.go_on(0, Reading { values: Values(), is_wordy: true }, :no_shelter) catch Unreadable(_) {
+      fail Unreadable.too_many_wordy_readings
+    }
   }
 
   if search.found.map(reading => reading.note_words()).min() is some(fewest) {
