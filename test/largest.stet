@@ -94,6 +94,17 @@ fn main() {
     if receipt.reply.utf16_size() > 160 { panic("reply {at} is too long") }
   }
 
+  // The last is a yes with all the punctuation that a post has room for.
+  for (text, outcome) in [
+    ("aid s2 5", "saved"),
+    ("aid s3 5", "asked"),
+    ("y ".repeat(130_000), "asked"),
+    ("{"!".repeat(130_000)}yes{".".repeat(130_000)}", "corrected"),
+  ] {
+    receipt = api.post_json<Receipt>("/messages", json.encode(Posted { from: "020", text }))
+    if receipt.outcome != outcome { panic("a message about a question wasn't {outcome}") }
+  }
+
   _ = exec.stop(server, :kill, 0s)
   server = start()
   for at, (text, _) in cases {
