@@ -863,3 +863,88 @@ test "neither word picks from two readings, or means anything without a question
     expect values_at("R") == `{"place":"R","people":120,"children":30,"note":"no medicine"}`
   })
 }
+
+// Each of these forms is `fields` after the shelter.
+fn define_form(keyword: Str, fields: [Text]) {
+  body = `{"fields":[{"name":"place","type":"shelter"},` + fields.join(",") + `]}`
+  expect coordinator().put("/forms/{keyword}", body).status() == 201
+}
+
+fn number_field(name: Str, is_required: Bool = false) -> Text {
+  json.object().put("name", name).put("type", "number").put("required", is_required).finish()
+}
+
+const note_field = `{"name":"note","type":"note"}`
+
+fn with_harm_and_aid(scene: fn()) {
+  with_notes(() => {
+    people = number_field("people", is_required: true)
+    define_form("harm", [people, number_field("injured"), number_field("dead"), note_field])
+    food =
+      `{"name":"food","type":"choice","required":false,"options":[{"name":"yes"},{"name":"no"}]}`
+    define_form("aid", [people, food, food.replace("food", "water"), note_field])
+    scene()
+  })
+}
+
+// Returns the report that counts for Rampur on one form.
+fn rampur_on(keyword: Str, part: Str = "report.values") -> Text {
+  coordinator().get("/forms/{keyword}/reports").json_at("shelters.2.{part}")
+}
+
+test "a label before a note is asked about if it could belong to the value on either side" {
+  with_harm_and_aid(() => {
+    (harm, aid) =
+      ("harm Rampur 120 people, 0 dead, 40 need food", "aid Rampur 120 yes water, no medicine")
+    (text, answer, saved) = each(
+      (harm, "1", `"injured":0,"dead":40,"note":"need food"}`),
+      (harm, "2", `"dead":0,"note":"40 need food"}`),
+      (aid, "1", `"food":"yes","water":"no","note":"medicine"}`),
+      (aid, "2", `"water":"yes","note":"no medicine"}`),
+    )
+    (keyword, _) = text.cut(' ')
+    expect outcome("A", text) == "asked" and rampur_on(keyword, "report") == "null"
+    expect outcome("A", answer) == "saved"
+    expect rampur_on(keyword) == `{"place":"R","people":120,` + saved
+  })
+}
+
+test "a label before a note needs no question if only one way is complete" {
+  with_harm_and_aid(() => {
+    (text, saved) = each(
+      ("harm Rampur people 120 dead 2 need food", `"dead":2`),
+      ("harm Rampur 120 dead 2 need food", `"dead":2`),
+      ("harm Rampur 120 people, 2 dead, 3 injured, need food", `"dead":2,"injured":3`),
+    )
+    expect outcome("A", text) == "saved"
+    expect rampur_on("harm") == `{"place":"R","people":120,` + saved + `,"note":"need food"}`
+  })
+}
+
+test "no medicine isn't saved as no water when it follows the shelter's name either" {
+  with_notes(() => {
+    expect outcome("A", "SH p120 c30 Rampur no medicine") == "asked" and people() == 0
+    (answer, saved) = each(("1", `"water":"no","note":"medicine"}`), ("2", `"note":"no medicine"}`))
+    expect outcome("A", answer) == "saved"
+    expect values_at("R") == `{"people":120,"children":30,"place":"R",` + saved
+  })
+}
+
+test "letters that touch a number begin a note only once that's confirmed" {
+  with_notes(() => {
+    (text, saved) = each(
+      ("SH Rampur 120 3o", `"people":120,"children":3,"note":"o"}`),
+      ("SH Rampur 1200 1k", `"people":1200,"children":1,"note":"k"}`),
+    )
+    expect outcome("A", text) == "asked" and people() == 0
+    expect outcome("A", "1") == "saved" and values_at("R") == `{"place":"R",` + saved
+  })
+}
+
+test "a label, a unit or a comma between a number and a note needs no question" {
+  with_notes(() => {
+    children = each("30c ", "30jon ", "30,", "children 30 ")
+    expect outcome("A", "SH Rampur 120 {children}need rice") == "saved"
+    expect values_at("R") == `{"place":"R","people":120,"children":30,"note":"need rice"}`
+  })
+}
