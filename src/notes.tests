@@ -1,8 +1,8 @@
 // Whole exchanges with volunteers, on a form that has a note.
 import ./desks { Desk }
-import ./forms { Field }
+import ./forms { Field, Option }
 import ./messages { Incoming }
-import ./samples { sample_form, with_note }
+import ./samples { sample_form, show, with_note }
 
 test "everything after the note's label is the note, exactly as it was written" {
   var desk = Desk.taking_notes()
@@ -130,6 +130,76 @@ test "an optional number may begin the note too, with its unit, and even if it's
 test "an optional value that's straight after the shelter's name begins no note" {
   var desk = desk_with([cows])
   expect desk.send("sh b2 3 lost").starts_with("OK") and desk.counted() == "B2 lost 3"
+}
+
+// A volunteer may leave a field out, or write it in any of three ways.
+type Style = left_out | bare | label_first | label_last
+
+// Returns each field, with the value that the volunteer means it to have.
+fn harm_fields() -> List<(Field, Text)> {
+  options: List<Option> = [Option { name: "yes" }, Option { name: "no" }]
+  [
+    (Field { name: "people", kind: :number }, "120"),
+    (Field { name: "injured", kind: :number, is_required: false }, "3"),
+    (Field { name: "dead", kind: :number, is_required: false }, "0"),
+    (Field { name: "food", kind: :choice, is_required: false, options }, "yes"),
+    (Field { name: "water", kind: :choice, is_required: false, options }, "yes"),
+  ]
+}
+
+// Returns a report and the values that it means, or none if NOTES.md rules out those styles.
+fn written_report(styles: [Style], is_shelter_last: Bool, gap: Str) -> (Text, Text)? {
+  var parts = List<Text>(), meant = List<Text>()
+  for at, (field, value) in harm_fields() {
+    style = styles[at]
+    if style == :bare and (is_shelter_last or meant.has("-")) { return none }
+    if (style == :label_last and is_shelter_last) or (style == :left_out and at == 0) {
+      return none
+    }
+
+    meant.push(if style == :left_out { "-" } else { value })
+    match style {
+      :left_out => {}
+      :bare => parts.push(value)
+      :label_first => parts.push("{field.name} {value}")
+      :label_last => parts.push("{value} {field.name}")
+    }
+  }
+
+  parts.insert(if is_shelter_last { parts.size } else { 0 }, "b2")
+  ("sh {parts.join(gap)}", meant.join(" "))
+}
+
+// Shows the report that's been saved, or else those that are offered.
+fn saved_or_offered(desk: Desk) -> List<Text> {
+  choices = desk.choices("017") else return if desk.counted() == "" { [] } else { [desk.counted()] }
+  choices.drafts.map(draft => show(desk.state.form("shelter"), draft.values))
+}
+
+test "however its fields are written, a report with a note is saved as it was meant, or that's offered" {
+  set_time_limit(120s)
+  var start = desk_with(harm_fields().map(((field, _)) => field))
+  start.limit = 1000
+  (is_shelter_last, gap) = each((false, " "), (false, ", "), (true, " "))
+  note = each("need rice", "40 need rice", "no medicine")
+  for ways in 0..4.pow(5) {
+    styles = List.filled_by(5, at => Style.all[ways / 4.pow(at) % 4])
+    (report, values) = written_report(styles, is_shelter_last, gap) else continue
+    var desk = copy start
+    _ = desk.send("{report}{gap}{note}")
+
+    // A note that's straight after the shelter's name may be refused instead.
+    found = saved_or_offered(desk)
+    expect found.has("B2 {note} {values}") or (is_shelter_last and found.is_empty())
+  }
+}
+
+test "a number that runs into stray letters is never saved without a question" {
+  var desk = desk_with(harm_fields().map(((field, _)) => field))
+  before = each("b2 ", "b2 people ", "b2 120 ", "b2 120 people dead ", "people 120 b2 ")
+  slip = each("3o", "1k", "২শ", "1,2OO", "3\u{200d}o")
+  _ = desk.send("sh {before}{slip}{each("", " need rice", ", 5 hurt")}")
+  expect desk.counted() == "" and desk.choices("017") is not none
 }
 
 test "choices show how their notes begin, however long those are" {
