@@ -19,6 +19,7 @@
 12. My saved note stays on the coordinators' list, exactly as I wrote it, until I replace it.
 13. A word that's taken as my answer does just what its number would have done.
 14. Every question tells me an answer that works.
+15. If the last label before my unlabeled note could belong to either of two values, and both ways are complete, I'm asked.
 
 ## Reading a message
 - Every word has to be a keyword, a label, a value, a unit or part of the note. One stray word refuses the message.
@@ -41,6 +42,7 @@
 - After the note's label, in any message, everything is the note. A label that no word follows is an ordinary word.
 - In a report that has named its shelter, the note may go without its label, though not straight after that name. Such a note has a letter, and doesn't begin with any field's unit.
 - If such a note has a number, even one like `½`, the sender has to confirm it. If every best reading also lacks a required field, the message is refused. If only some do, they're all offered with the note, as for `SH Rampur 1,000 need 5 boats`.
+- If the last label before such a note could belong to the value on either side of it, and both ways have every required field, the best readings of each way are offered. That holds even if one way fails a range or a check.
 - If nothing but spaces is between such a note and an optional value without a label, or that value's unit, the sender is asked whether the note begins with the value. They aren't if the value is straight after the shelter's name, where no note can begin.
 - A confirmation is worded as if there were no note, and then ends with as many of the note's words as fit, and `...` for the rest, if even that fits. A note is only cut at a space, or at a comma, a semicolon or a full stop that follows no digit.
 - Choices show how their notes begin if those differ, or if a number is in doubt, and then as far as the note's first number if they can. They're worded more briefly to make room, and a note's length never keeps them from being shown. Other questions leave the note out.

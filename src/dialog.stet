@@ -7,6 +7,7 @@ import ./conversations { Choices, Conversation, Draft, Focus, Intent, Topic }
 import ./forms { Form, Problem }
 import ./messages { Incoming }
 import ./notes { Note, Wording }
+import ./ranking
 import ./readings { LabelsAfter, Reading, Unreadable }
 import ./repeats
 import ./reports { Filed, Report, Stamp }
@@ -373,22 +374,22 @@ fn Turn.fill(
   }
 
   form = @state.form(draft.form)
-  found = readings.find(form, @state.shelters, said, unlabeled, labels_after)
-  note_words = found[0].note_words()  // They all have as many.
+  all = readings.find(form, @state.shelters, said, unlabeled, labels_after)
+  found = ranking.contenders(form, draft.values, all)
+  note_words = found[0].note_words  // They're all marked with as many.
   has_doubt = words.has_doubtful_number(@words, note_words)
   starts = if note_words > 0 { words.starts(@text) } else { [] }
-  candidates = found.map(reading => {
+  candidates = found.map(each => {
+    Candidate { meaning: reading, is_wordy, typos, is_broken, .. } = each
     filled = @with_reading(draft, reading, starts)
-    is_broken = form.problem(reading.laid_over(draft.values)) is some(:not_allowed(_) | :broken(_))
     is_doubtful = has_doubt or @has_stray_number(reading)
-    Reading { is_wordy, typos, .. } = reading
     Candidate { meaning: filled, is_wordy, note_words, typos, is_broken, is_doubtful }
   })
 
   // Such a number is probably the missing field's, after a misspelled label.
   if note_words > 0
       and choosing.best(candidates).all(best => not form.is_complete(best.values))
-      and found.all(reading => @has_stray_number(reading)) {
+      and found.all(each => @has_stray_number(each.meaning)) {
     fail Unreadable.unexpected(@words[@words.size - note_words].text)
   }
 

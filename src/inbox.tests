@@ -2,7 +2,7 @@
 import sim
 import ./desks { Desk }
 import ./forms { Field, Label, Option }
-import ./plain_reader { Noted, Sent }
+import ./plain_reader { Noted, Sent, WithNote }
 import ./samples { confusing_form, confusing_phrases, confusing_shelters, show, with_note }
 import ./shelters { Shelter }
 import ./totals
@@ -1044,7 +1044,17 @@ test "a report or a correction is saved only with its one best reading, and a ti
   expect ties > 0 and saves > 0
 }
 
-// Returns the readings with a note that no other beats, each with what the text adds to `given`.
+fn unbeaten(all: [WithNote], given: Values) -> List<WithNote> {
+  ranked = all.map(each => {
+    ((-each.noted.start, each.typos, is_broken(joined(given, each.noted.values))), each)
+  })
+
+  best = ranked.map(each => each.0).min()
+  ranked.filter(each => each.0 == best).map(each => each.1)
+}
+
+// Returns the readings with a note that no other beats, and the best that give the last label to
+// the value on its other side. Each has what the text adds to `given`.
 fn best_notes(
   desk: Desk,
   given: Values,
@@ -1059,11 +1069,16 @@ fn best_notes(
     unlabeled,
     sent,
   )
-  ranks =
-    all.map(each => (-each.noted.start, each.typos, is_broken(joined(given, each.noted.values))))
+  first = unbeaten(all, given)
+  turned = first
+    .filter(each => not each.noted.is_labeled and each.noted.values.has("people"))
+    .filter_map(each => each.last_label.map(((at, is_after)) => (at, not is_after)))
+  others = all.filter(
+    each => each.noted.values.has("people") and each.last_label is some(label) and turned.has(label)
+  )
+
   var best = List<Noted>()
-  for at, each in all {
-    if ranks[at] != ranks.min() { continue }
+  for each in first + unbeaten(others, given) {
     best.push(each.noted)
     if each.or_else is some(other) { best.push(other) }
   }

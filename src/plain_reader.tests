@@ -116,6 +116,7 @@ data Part {
   typos: Int,
   has_unit: Bool,
   start: Int = 0,
+  end: Int = 0,
 }
 
 fn is_label(field: Field, word: Word) -> Bool {
@@ -199,7 +200,7 @@ fn openings(
       if cuts[start].is_empty() { continue }
       for part in parts_of(form, shelters, words[start..end], words[end..].first_items(1)) {
         for before in cuts[start] {
-          if before.size < form.fields.size { ways.push(before + [Part { ..part, start }]) }
+          if before.size < form.fields.size { ways.push(before + [Part { ..part, start, end }]) }
         }
       }
     }
@@ -233,7 +234,13 @@ pub fn read(
 pub data Noted { values: Values, start: Int, is_labeled: Bool }
 
 // `or_else` is the other way to take it, which the sender has to be asked about.
-pub data WithNote { noted: Noted, typos: Int, or_else: Noted? = none }
+// `last_label` has that label's position, and whether it follows its value.
+pub data WithNote { noted: Noted, typos: Int, last_label: (Int, Bool)?, or_else: Noted? = none }
+
+fn last_label_in(parts: [Part]) -> (Int, Bool)? {
+  part = try parts.last_where(each => each.labeled != :nowhere)
+  if part.labeled == :after { (part.end - 1, true) } else { (part.start, false) }
+}
 
 fn may_go_unlabeled(form: Form, before: [Part], note: [Word]) -> Bool {
   before.any(part => part.value is :shelter(_))
@@ -256,8 +263,10 @@ pub fn read_with_note(
       and form.fields.any(field => field.kind == :note and is_label(field, words[start]))
     for parts in ways {
       (given, typos) = (values_in(parts), parts.sum(part => part.typos))
+      last_label = last_label_in(parts)
       if is_labeled {
-        all.push(WithNote { noted: Noted { values: given, start: start + 1, is_labeled }, typos })
+        noted = Noted { values: given, start: start + 1, is_labeled }
+        all.push(WithNote { noted, typos, last_label })
       } else if sent == :report and may_go_unlabeled(form, parts, words[start..]) {
         (earlier, last) = (parts[..parts.size - 1], parts[parts.size - 1])
         is_unsure = last.labeled == :nowhere
@@ -266,7 +275,8 @@ pub fn read_with_note(
           and may_go_unlabeled(form, earlier, words[last.start..])
         longer = Noted { values: values_in(earlier), start: last.start, is_labeled }
         or_else = if is_unsure { some(longer) } else { none }
-        all.push(WithNote { noted: Noted { values: given, start, is_labeled }, typos, or_else })
+        noted = Noted { values: given, start, is_labeled }
+        all.push(WithNote { noted, typos, last_label, or_else })
       }
     }
   }

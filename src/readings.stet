@@ -1,6 +1,5 @@
 // Finds every terse way to read some words as the fields of a form, or if there's none, every wordy
-// way that has the shortest note. Choosing among them is left to choosing.stet, so nothing else
-// here may prefer one.
+// way. Choosing among them is left to ranking.stet, so nothing else here may prefer one.
 import unicode
 import ./forms { Field, Form }
 import ./shelters { Match, Shelters }
@@ -12,7 +11,11 @@ pub data Reading {
   typos: Int = 0,
   is_wordy: Bool = false,  // It has a unit, a note, or a label after its value.
   note: Tail? = none,
+  last_label: Placed? = none,  // apart from the note's
 }
+
+// The position of a label among the words, and which side of its value it's on.
+pub data Placed { at: Int, is_after: Bool }
 
 // The last words of a message, read as the note that's named `field`.
 pub data Tail { field: Text, word_count: Int, is_labeled: Bool, takes: Loose? = none }
@@ -81,10 +84,6 @@ pub fn find(
     every reading in result { reading.is_named_by(form, words, unlabeled) }
   }
 
-  claim if succeeds {
-    every a in result, b in result { a.note_words() == b.note_words() }
-  }
-
   var search = Search { form, shelters, words, unlabeled, labels_after }
   search.go_on(0, Reading { values: Values() }, :no_shelter)
 
@@ -97,10 +96,7 @@ pub fn find(
     }
   }
 
-  if search.found.map(reading => reading.note_words()).min() is some(fewest) {
-    return search.found.filter(reading => reading.note_words() == fewest)
-  }
-
+  if not search.found.is_empty() { return search.found }
   stuck = words[search.furthest].text
   is_shelter = search.lookups.get(search.furthest)?.is_empty() == true
   fail if is_shelter { Unreadable.unknown_shelter(stuck) } else { Unreadable.unexpected(stuck) }
@@ -246,12 +242,15 @@ fn Search.try_field(
 
   for span in spans {
     var end = at + span.word_count
+    var last_label = so_far.last_label
+    if label == :before { last_label = Placed { at: at - 1, is_after: false } }
     if label == :after {
       if end == @words.size or not field.labels().has(@words[end].text) { continue }
+      last_label = Placed { at: end, is_after: true }
       end += 1
     }
 
-    var longer = Reading { ..so_far, typos: so_far.typos + span.typos }
+    var longer = Reading { ..so_far, typos: so_far.typos + span.typos, last_label }
     longer.values[field.name] = span.value
     @go_on(end, longer, next)
   }
