@@ -43,7 +43,7 @@
 - In a report that has named its shelter, the note may go without its label, though not straight after that name. Such a note has a letter, and doesn't begin with any field's unit.
 - If such a note has a number, even one like `½`, the sender has to confirm it. If every best reading also lacks a required field, the message is refused. If only some do, they're all offered with the note, as for `SH Rampur 1,000 need 5 boats`.
 - If the last label before such a note could belong to the value on either side of it, and both ways have every required field, the best readings of each way are offered. That holds even if one way fails a range or a check.
-- If nothing but spaces is between such a note and an optional value without a label, or that value's unit, the sender is asked whether the note begins with the value. They aren't if the value is straight after the shelter's name, where no note can begin.
+- If nothing but spaces is between such a note and an optional value without a label, or that value's unit, the sender is asked whether the note begins with the value. That's the only way for a note to begin straight after the shelter's name.
 - A confirmation is worded as if there were no note, and then ends with as many of the note's words as fit, and `...` for the rest, if even that fits. A note is only cut at a space, or at a comma, a semicolon or a full stop that follows no digit.
 - Choices show how their notes begin if those differ, or if a number is in doubt, and then as far as the note's first number if they can. They're worded more briefly to make room, and a note's length never keeps them from being shown. Other questions leave the note out.
 - When reports are compared, the note is a value like any other, and two notes are the same if their words are. So a resend keeps the first wording, but a `FIX` with the note's label replaces it.

@@ -127,9 +127,11 @@ test "an optional number may begin the note too, with its unit, and even if it's
   expect desk.send("2").starts_with("OK") and desk.note() == "{written}lost"
 }
 
-test "an optional value that's straight after the shelter's name begins no note" {
+test "an optional value may begin the note even straight after the shelter's name" {
   var desk = desk_with([cows])
-  expect desk.send("sh b2 3 lost").starts_with("OK") and desk.counted() == "B2 lost 3"
+  expect desk.send("sh b2 3 lost").starts_with(menu) and desk.counted() == ""
+  (answer, counted) = each(("1", "B2 lost 3"), ("2", "B2 3 lost -"))
+  expect desk.send(answer).starts_with("OK") and desk.counted() == counted
 }
 
 // A volunteer may leave a field out, or write it in any of three ways.

@@ -272,7 +272,6 @@ pub fn read_with_note(
         is_unsure = last.labeled == :nowhere
           and form.fields.any(field => field.name == last.field and not field.is_required)
           and words[start].gap.is_blank()
-          and may_go_unlabeled(form, earlier, words[last.start..])
         longer = Noted { values: values_in(earlier), start: last.start, is_labeled }
         or_else = if is_unsure { some(longer) } else { none }
         noted = Noted { values: given, start, is_labeled }

@@ -232,8 +232,7 @@ fn Search.try_field(
   if so_far.is_wordy { spans += with_unit(spans, field, @words[at..]) }
   next: Ending = match ending {
     :no_shelter => if field.kind == :shelter { :shelter } else { :no_shelter }
-    :shelter => :value
-    :value | :loose(_) => if label == :left_out and not field.is_required {
+    :shelter | :value | :loose(_) => if label == :left_out and not field.is_required {
       :loose(Loose { field: field.name, word_count: @words.size - at })
     } else {
       :value
