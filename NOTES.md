@@ -42,6 +42,7 @@
 - After the note's label, in any message, everything is the note. A label that no word follows is an ordinary word.
 - In a report that has named its shelter, the note may go without its label, though not straight after that name. Such a note has a letter, and doesn't begin with any field's unit.
 - If such a note has a number, even one like `½`, the sender has to confirm it. If every best reading also lacks a required field, the message is refused. If only some do, they're all offered with the note, as for `SH Rampur 1,000 need 5 boats`.
+- If such a note's first letter touches the number before it, as in `3o`, the sender has to confirm it, and is then asked for any field that's missing.
 - If the last label before such a note could belong to the value on either side of it, and both ways have every required field, the best readings of each way are offered. That holds even if one way fails a range or a check.
 - If nothing but spaces is between such a note and an optional value without a label, or that value's unit, the sender is asked whether the note begins with the value. That's the only way for a note to begin straight after the shelter's name.
 - A confirmation is worded as if there were no note, and then ends with as many of the note's words as fit, and `...` for the rest, if even that fits. A note is only cut at a space, or at a comma, a semicolon or a full stop that follows no digit.

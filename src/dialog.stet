@@ -335,7 +335,7 @@ fn Turn.as_answer(self) -> List<Candidate<Draft>> {
 fn Turn.is_resent(self) -> Bool { @gist() == @conversation.last_words }
 
 // Writes out the message so as to compare it with the next. Where a note may go without its label,
-// a comma before any word can change how it's read.
+// a comma before any word, or a space after a number, can change how it's read.
 pub fn Turn.gist(self) -> Text {
   takes_note = @named_form() is some((_, form)) and form.note_field() is not none
   words.join(@words, keeps_all_marks: takes_note)
@@ -382,7 +382,7 @@ fn Turn.fill(
   candidates = found.map(each => {
     Candidate { meaning: reading, is_wordy, typos, is_broken, .. } = each
     filled = @with_reading(draft, reading, starts)
-    is_doubtful = has_doubt or @has_stray_number(reading)
+    is_doubtful = has_doubt or @has_stray_number(reading) or @has_stray_letters(reading)
     Candidate { meaning: filled, is_wordy, note_words, typos, is_broken, is_doubtful }
   })
 
@@ -428,6 +428,13 @@ fn Turn.has_stray_number(self, reading: Reading) -> Bool {
   reading.note is some(note)
     and not note.is_labeled
     and @words.last_items(note.size()).any(word => word.has_numeral())
+}
+
+// Whether a reading begins a note that has no label with what may be the rest of a number.
+fn Turn.has_stray_letters(self, reading: Reading) -> Bool {
+  reading.note is some(note)
+    and not note.is_labeled
+    and words.touches_number(@words, @words.size - note.size())
 }
 
 // Saves a draft whose meaning is clear, unless something is wrong with it.

@@ -60,6 +60,13 @@ test "a note's number is shown even if that takes a briefer wording" {
   expect desk.send("sh b2 120 30 {note}{" more".repeat(20)}").contains(note)
 }
 
+test "a space settles that a note is no part of the number before, even straight after the question" {
+  var desk = Desk.taking_notes()
+  expect desk.send("sh b2 120 30need rice")
+    == "{menu}\n1) SHELTER Monpura (B2), people 120, children 30, note need rice"
+  expect desk.send("sh b2 120 30 need rice").starts_with("OK")
+}
+
 test "with a required field missing, such a number refuses the message, but a labeled one doesn't" {
   var desk = Desk.taking_notes()
   expect desk.send("sh {each("b1", "rakpur")} {each("80", "9000")} chidlren 10")

@@ -95,13 +95,19 @@ pub fn only_word(text: Str) -> Word? {
 // Writes out a message so as to compare it with another. What's before a number is kept, since it
 // can change how that's read.
 pub fn join(words: [Word], keeps_all_marks: Bool) -> Text {
-  words
-    .map(word => if (word.is_number or keeps_all_marks) and not word.gap.is_blank() {
-      word.gap + word.text
-    } else {
-      word.text
-    })
-    .join(" ")
+  var joined = ""
+  for at, word in words {
+    if at > 0 and not (keeps_all_marks and touches_number(words, at)) { joined += " " }
+    if (word.is_number or keeps_all_marks) and not word.gap.is_blank() { joined += word.gap }
+    joined += word.text
+  }
+
+  joined
+}
+
+// Whether nothing is between the word at `at` and a number before it, as in "3o".
+pub fn touches_number(words: [Word], at: Int) -> Bool {
+  at > 0 and words[at - 1].is_number and words[at].gap.is_empty()
 }
 
 // Returns none for a word of letters, or a number too large for an Int.
