@@ -948,3 +948,31 @@ test "a label, a unit or a comma between a number and a note needs no question" 
     expect values_at("R") == `{"place":"R","people":120,"children":30,"note":"need rice"}`
   })
 }
+
+test "a yes that's meant for the injured doesn't move another shelter's people" {
+  with_notes(() => {
+    expect outcome("A", "SH Hatia 200 30") == "saved"
+    expect outcome("A", "SH Rampur 50 5 3 injured") == "asked"
+    question = send("A", "SH Kukri 200 30").text_at("reply")
+    expect question.ends_with("Reply 2 for yes, 3 for no.")
+
+    again = send("A", "yes")
+    expect again.text_at("outcome") == "asked" and again.text_at("reply") == question
+    expect values_at("H") == `{"place":"H","people":200,"children":30}`
+    expect outcome("A", "3") == "saved" and people() == 400
+  })
+}
+
+test "a no that's meant for the question before doesn't displace another phone's count" {
+  with_notes(() => {
+    _ = send("A", "SH Rampur 300 30")
+    _ = send("B", "SH Rampur 500 50")
+    _ = send("A", "SH Hatia 200 30")
+    expect outcome("A", "SH Kukri 200 30") == "asked"
+    expect send("A", "SH Rampur 300 30").text_at("reply").ends_with("Reply 3 for yes, 4 for no.")
+    kill()
+    start([])
+    expect outcome("A", "no") == "asked" and people() == 700
+    expect outcome("A", "3") == "repeated" and people() == 700
+  })
+}
