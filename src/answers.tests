@@ -132,6 +132,51 @@ test "a keyword that's no answer still begins a report" {
   expect desk.send(text).starts_with("Not saved yet: N")
 }
 
+// Each of these is asked about, whichever of the others came before.
+const numbered: List<Text> = [
+  "sh b2 200 30",
+  "sh b3 300 30",
+  "sh b4 9 1 3 injured",
+  "fix 2 place b4",
+]
+
+const about_a_field: List<Text> = ["sh b4 9", "sh b4 9 10", "fix 1 p 6000"]
+
+fn desk_with_reports() -> Desk {
+  var desk = Desk.taking_notes()
+  for text in ["sh b1 100 10", "sh b1 200 30", "sh b3 300 30"] { _ = desk.send(text) }
+  _ = desk.send("sh b3 500 50", from: "018")
+  desk
+}
+
+test "whatever question is left unanswered, only its numbers answer the choices that replace it" {
+  var desk = desk_with_reports()
+  (first, second) = (each(numbered + about_a_field), each(numbered))
+  if first == second { return }
+  _ = desk.send(first)
+  question = desk.send(second)
+  reports = desk.state.reports.all().to_list()
+
+  // Sending it again doesn't make a word any clearer.
+  for text in ["yes", "no", second, "y", second, second, "n"] {
+    expect desk.send(text) == question and desk.state.reports.all().to_list() == reports
+  }
+
+  choices = desk.choices("017") else panic("the question is still open")
+  last = "{choices.first + choices.drafts.size - 1}"
+  expect desk.post(Incoming { via: "modem", from: "017", text: last }).report is not none
+}
+
+test "a message that's sent again and gets the same question replaces nothing" {
+  var desk = desk_with_reports()
+  text = each(numbered)
+  question = desk.send(text)
+  if each(false, true) { expect desk.send("huh") == question }
+  expect desk.send(text) == question
+  var twin = copy desk
+  expect desk.send("yes") == twin.send("1")
+}
+
 // Between them these lead to every kind of question, and to one after another.
 const texts: List<Text> = [
   "sh b1 200 30",
@@ -168,12 +213,18 @@ test "a word does just what the number in its question would have done, or gets 
   steps: List<Step>,
 ) {
   var desk = Desk.taking_notes(), last = Map<Text, Text>()
+
+  // Whether each phone's choices took the place of a question that it hadn't answered.
+  var has_skipped = Map<Text, Bool>()
   desk.limit = each(70, 160)
   for step in steps {
     from = if step.is_from_other { "018" } else { "017" }
     text = texts[step.text % texts.size]
     sent_at = if step.is_late { desk.now - 3m } else { desk.now }
+    was_asked = desk.state.conversations.get(from)?.focus is some(:draft(_) | :choices(_))
+    first = desk.choices(from)?.first
     receipt = desk.post(Incoming { via: "modem", from, text, sent_at })
+    if desk.choices(from)?.first != first { has_skipped[from] = was_asked and text != "30" }
 
     // A message that's refused as late doesn't hide that a word was resent.
     if receipt.outcome != :refused { last[from] = text }
@@ -186,10 +237,12 @@ test "a word does just what the number in its question would have done, or gets 
       question = reminded.send(if word.is_ascii() { "eh" } else { "কী" }, from)
       twin.state.conversations = reminded.state.conversations
 
-      number = if word == last[from] { none } else { number_for(question, yes_words.has(word)) }
+      is_unsure = word == last[from] or has_skipped[from]
+      number = if is_unsure { none } else { number_for(question, yes_words.has(word)) }
       reply = desk.send(word, from)
       if number is some(meant) {
         expect reply == twin.send("{meant}", from) and desk.choices(from) != open
+        has_skipped[from] = false
       } else {
         expect reply == question
       }
