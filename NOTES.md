@@ -1,8 +1,7 @@
 # Notes
 
 ## Open questions
-- **Should a yes or a no answer a question that has just replaced an unanswered one?** If two reports in a row are each asked about, a `yes` that was meant for the first question answers the second, where `1` would get the second again. The ticket makes no exception, so it's taken, unless its `sent_at` shows that it's late.
-- **Should a yes or a no that's also a form's keyword be taken as the answer?** If a form is called `N`, then `n` alone could also begin a report. Rule 2 says to ask, so it gets the question again, and the number or another of the words works.
+None.
 
 ## Rules that must always hold
 1. My shelter's occupants are counted once, however often my report is resent or corrected.
@@ -20,6 +19,7 @@
 13. A word that's taken as my answer does just what its number would have done.
 14. Every question tells me an answer that works.
 15. If the last label before my unlabeled note could belong to either of two values, and both ways are complete, I'm asked.
+16. My yes or no never answers a numbered question that replaced one I hadn't answered.
 
 ## Reading a message
 - Every word has to be a keyword, a label, a value, a unit or part of the note. One stray word refuses the message.
@@ -52,12 +52,13 @@
 ## Questions and corrections
 - Reports about one shelter are about the same people, so the last one sent counts, whoever sent it. Totals are never added across forms.
 - A phone has one open question, which doesn't expire. Its next report ends it, even one that comes late. A late `FIX` ends a question about a field, and no other late message does.
-- Choices are numbered on from those of the question just before, so that a late answer can't pick from the wrong one.
+- Choices are numbered on from those of the question just before, so that a late answer can't pick from the wrong one. A message that gets the very question that's open leaves its numbers as they are, and replaces nothing, even if it came late or after a stray message.
 - Yes is `yes`, `y`, `হ্যাঁ`, `হ্যা` or `জি`, and no is `no`, `n` or `না`, as the whole message and with no typo. Case, punctuation and the question's language don't matter.
 - Either word answers whether a report named the wrong shelter, whether it's a resend, and whether the sender's others were for the wrong shelter too. A yes also takes a choice that's the only one. A no there gets the question again, and so does either word for a list of several readings.
 - A yes or a no that repeats the message before gets the question again, since it may be a resend. So does one that's also a form's keyword, if it would have answered. Choices are always shown with their numbers, which work even then.
+- If choices take the place of any question that hasn't been answered, even one about a field, a yes or a no gets them again. A question that follows an answer replaces nothing, but a whole report or a `FIX` with a number is no answer. Choices that an older release left open take a word only if they're numbered from 1.
 - However short a question about a field is, it says what to reply. If a choice's options don't all fit, it gives the first few and `...`. If a check doesn't fit beside that, the reply asks for the report again.
-- An answer without a label is for the field that was asked about, even if the form has changed since. If the form has come to accept the report, a message that isn't understood gets it back to confirm.
+- An answer without a label is for the field that was asked about, even if the form has changed since. If the form has come to accept the report, a message that isn't understood gets it back to confirm, by its number.
 - An answer that repeats the message before needs its label, since it may be a resend.
 - A phone whose reports, on any form, are now for more than one shelter has to give the report's number after `FIX`. Without it the `FIX` is refused, and the reply asks for it. A `FIX` still answers an open question about a field.
 - A `FIX` without a number, sent while numbered choices are open, changes nothing and gets the choices again, from any phone.

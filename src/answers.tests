@@ -1,3 +1,4 @@
+import ./conversations
 import ./desks { Desk }
 import ./messages { Incoming }
 import ./forms
@@ -92,20 +93,21 @@ test "a yes confirms a doubtful number, but picks none of several readings" {
   list = desk.send(each("sh rakpur 12.5", "sh rakpur 12 5"))
   for text in ["yes", "no"] { expect desk.send(text) == list }
 
+  desk = Desk()
   only = desk.send("sh b2 12.5")
   expect desk.send("no") == only and desk.counted() == ""
   expect desk.send("yes").starts_with("OK #1") and desk.counted() == "B2 12 5 -"
 }
 
-test "a yes confirms a draft that its form has come to accept, unless it led to that question" {
+test "only its number confirms a draft that its form came to accept while it was asked about" {
   var desk = Desk()
   form = desk.state.form("shelter")
   expect desk.send("sh b1 10 20").contains("Need children <= people")
   desk.state.forms.put("shelter", forms.define("shelter", ["sh"], form.fields, []))
 
   question = desk.send("জি")
-  expect desk.send("জি") == question and desk.counted() == ""
-  expect desk.send("yes").starts_with("OK #1") and desk.counted() == "B1 10 20 -"
+  for word in ["জি", "হ্যাঁ"] { expect desk.send(word) == question and desk.counted() == "" }
+  expect desk.send("1").starts_with("জমা হয়েছে #১") and desk.counted() == "B1 10 20 -"
 }
 
 fn add_form_called_n(edit desk: Desk) {
@@ -165,6 +167,46 @@ test "whatever question is left unanswered, only its numbers answer the choices 
   choices = desk.choices("017") else panic("the question is still open")
   last = "{choices.first + choices.drafts.size - 1}"
   expect desk.post(Incoming { via: "modem", from: "017", text: last }).report is not none
+}
+
+test "a question that follows an answer takes a word, even if an earlier one was skipped" {
+  var desk = desk_with_reports()
+  _ = desk.send("sh b4 9 1 3 injured")
+  (report, answer) = each(("sh b2 200.30", "2"), ("sh b2 200", "30"), ("sh b2 200", "fix c 30"))
+  _ = desk.send(report)
+  expect desk.send(answer).contains("Was that the wrong shelter?")
+  expect desk.send("no").starts_with("OK #4")
+}
+
+test "a question takes a word after an answer that begins with a keyword" {
+  var desk = desk_with_reports()
+  desk.state.forms.put("c", forms.define("c", [], desk.state.form("shelter").fields, []))
+  _ = desk.send("sh b2 200")
+  expect desk.send("c 30").contains("Was that the wrong shelter?")
+  expect desk.send("no").starts_with("OK #4")
+}
+
+test "a question about a field takes a word, whatever it replaced" {
+  var desk = Desk()
+  fields =
+    desk.state.form("shelter").fields.map(field => forms.Field { ..field, is_required: true })
+  desk.state.forms.put("shelter", forms.define("shelter", ["sh"], fields, []))
+  _ = desk.send(each("sh b1 12.5 no", "sh b1 12"))
+  expect desk.send("sh b2 9 1").contains("Missing water") and desk.send("yes").starts_with("OK #1")
+}
+
+test "choices that an older release saved take a word only if they're numbered from 1" {
+  var desk = desk_with_reports()
+  is_second = each(false, true)
+  if is_second { _ = desk.send("sh b4 9 1 3 injured") }
+  _ = desk.send("sh b2 200 30")
+  choices = desk.choices("017") else panic("it's asked about")
+  older = conversations.Conversation {
+    focus: :choices(Choices { ..choices, is_replacement: none }),
+  }
+
+  desk.state.conversations.put("017", older)
+  expect desk.send("no").starts_with("OK #4") != is_second
 }
 
 test "a message that's sent again and gets the same question replaces nothing" {

@@ -32,7 +32,23 @@ pub fn Intent.as_new(self) -> Intent {
 }
 
 // The volunteer picks a draft by its number. They're numbered from `first`.
-pub data Choices { topic: Topic, first: Int, drafts: List<Draft> }
+pub data Choices {
+  topic: Topic,
+  first: Int,
+  drafts: List<Draft>,
+  is_replacement: Bool? = none,  // of a question that hadn't been answered
+}
+
+// A yes or a no doesn't show which question it's for. Choices that an older release saved don't say
+// whether they replaced any, and only their numbers show that they may have.
+pub fn Choices.takes_words(self) -> Bool { not (@is_replacement else (@first > 1)) }
+
+// Whether they ask just the same, of any copy of the message.
+pub fn Choices.are_about(self, topic: Topic, drafts: [Draft]) -> Bool {
+  @topic == topic and @drafts.map(meaning_of) == drafts.map(meaning_of)
+}
+
+fn meaning_of(draft: Draft) -> (Text, Values, Intent) { (draft.form, draft.values, draft.intent) }
 
 // The last three are questions about a report, whose two drafts are for yes and for no.
 pub type Topic =

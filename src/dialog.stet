@@ -264,18 +264,36 @@ fn Turn.weigh(self, candidates: [Candidate<Draft>]) -> Decision {
   @settle(best[0])
 }
 
-// The numbers skip any that could arrive as the answer to the question before, late or resent.
+// Unless it's the same question again, the numbers skip any that could arrive as the answer to the
+// question before, late or resent.
 fn Turn.offer(self, topic: Topic, drafts: [Draft]) -> Decision {
+  is_replacement = @skips_question(drafts)
+  if is_replacement and @conversation.focus is :choices(open) and open.are_about(topic, drafts) {
+    return :choose(Choices { ..open, drafts: copy drafts })
+  }
+
   var first = if @conversation.focus is :choices(open) { open.first + open.drafts.size } else { 1 }
   if @lone_number() is some(number) and first <= number < first + drafts.size { first = number + 1 }
-  :choose(Choices { topic, first, drafts: copy drafts })
+  :choose(Choices { topic, first, drafts: copy drafts, is_replacement })
+}
+
+// Whether a question is open, and the message that has led to `drafts` is no answer to it.
+fn Turn.skips_question(self, drafts: [Draft]) -> Bool {
+  match @conversation.focus {
+    :nothing | :report(_) => false
+    :choices(open) => @picked(open) is none
+
+    // An answer changes the open draft, where a report or a FIX with a number begins another.
+    :draft(open) =>
+      @fix()?.has_number == true or drafts.any(draft => draft == open or draft.stamp != open.stamp)
+  }
 }
 
 fn Turn.picked(self, choices: Choices) -> read Draft? {
   if @lone_number() is some(number) { return choices.drafts.get(number - choices.first) }
 
   // A word that's also a keyword may have been meant to begin a report.
-  if @named_form() is not none { return none }
+  if @named_form() is not none or not choices.takes_words() { return none }
   choices.drafts.get(try @position_by_word())
 }
 

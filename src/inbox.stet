@@ -95,7 +95,8 @@ pub fn receive(edit state: State, incoming: Incoming, now: Moment, limit: Limit)
     }
   }
 
-  // A yes or a no changes no report if it's late or resent, or if it doesn't say which reading.
+  // A yes or a no changes no report if it's late or resent, if its question replaced one that
+  // hadn't been answered, or if it doesn't say which reading.
   claim if Turn(old state, incoming, now) returns asked
       and asked.conversation.focus is :choices(open)
       and asked.is_yes_or_no()

@@ -624,12 +624,12 @@ test "a late report's question can be answered as the one before was" {
   expect desk.send("1").starts_with("OK #2")
 }
 
-test "a late copy of a report that has been asked about is asked about afresh" {
+test "a late copy of a report that has been asked about gets the same choices" {
   var desk = Desk()
-  _ = desk.send("sh rakpur 9 1")
-  expect desk.send_dated("sh rakpur 9 1", desk.now - 1h).ends_with("4) Rajpur (B4)")
-  expect desk.send("2").ends_with("4) Rajpur (B4)") and desk.counted() == ""
-  expect desk.send("4").starts_with("OK #1") and desk.counted() == "B4 9 1 -"
+  question = desk.send("sh rakpur 9 1")
+  expect desk.send_dated("sh rakpur 9 1", desk.now - 1h) == question
+  expect desk.send("4") == question and desk.counted() == ""
+  expect desk.send("2").starts_with("OK #1") and desk.counted() == "B4 9 1 -"
 }
 
 test "a doubtful number is shown even if the shelter is in doubt too" {

@@ -201,8 +201,11 @@ pub spec fn Turn.is_yes_or_no(self) -> Bool {
 spec fn Turn.stands_for(self, choices: Choices, at: Int) -> Bool {
   has_yes_and_no = choices.topic is :is_resend_of(_) | :is_correction_of(_) | :were_others_wrong(_)
   (@words is [word] and word.number() == choices.first + at)
-    or (at == 0 and @says_yes() and (has_yes_and_no or choices.drafts.size == 1))
-    or (at == 1 and @says_no() and has_yes_and_no)
+    or (choices.takes_words()
+      and at == 0
+      and @says_yes()
+      and (has_yes_and_no or choices.drafts.size == 1))
+    or (choices.takes_words() and at == 1 and @says_no() and has_yes_and_no)
 }
 
 // Whether the message has to be taken as the open choice at this position.
@@ -223,5 +226,8 @@ pub spec fn Turn.settles(self, draft: Draft, decision: Decision) -> Bool {
 // Whether a yes or a no may have been meant for another question, or doesn't say which reading.
 pub spec fn Turn.would_be_guess(self, choices: Choices) -> Bool {
   is_list = choices.topic is :reading | :doubtful_number
-  @is_late() or @is_resent() or (is_list and (choices.drafts.size > 1 or @says_no()))
+  @is_late()
+    or @is_resent()
+    or choices.is_replacement == true
+    or (is_list and (choices.drafts.size > 1 or @says_no()))
 }
