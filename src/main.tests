@@ -976,3 +976,38 @@ test "a no that's meant for the question before doesn't displace another phone's
     expect outcome("A", "3") == "repeated" and people() == 700
   })
 }
+
+test "a report that's sent again and called new counts over another phone's from in between" {
+  with_notes(() => {
+    _ = send("A", "SH Rampur 300 30")
+    _ = send("B", "SH Rampur 500 50")
+    question = send("A", "SH Rampur 300 30").text_at("reply")
+    _ = send("B", "SH Rampur 600 50")
+    wait(24h)
+    expect send("A", "SH Rampur 300 30").text_at("reply") == question and people() == 600
+
+    (answer, expected, total) = each(("no", "saved", 300), ("yes", "repeated", 600))
+    expect outcome("A", answer) == expected and people() == total
+  })
+}
+
+test "a report that's sent again is in today's totals, unless another phone's count is in the way" {
+  with_notes(() => {
+    expect coordinator().put("/shelters/R2", `{"name":"Rajpur"}`).status() == 201
+    question = send_dated("A", "SH Rakpur 120 30", "{Clock.now() - 72h}").text_at("reply")
+    expect question.ends_with("1) Rampur (R)\n2) Rajpur (R2)")
+    is_in_the_way = each(false, true)
+    if is_in_the_way {
+      _ = send_dated("B", "SH Rampur 500 50", "{Clock.now() - 48h}")
+    }
+
+    expect send_dated("A", "SH Rakpur 120 30", "{Clock.now() - 5m}").text_at("reply") == question
+
+    answered = send("A", "1")
+    expect answered.text_at("outcome") == "saved"
+    expect answered.text_at("reply").contains("a newer report counts") == is_in_the_way
+    today = coordinator().get("/forms/shelter/totals?since={Clock.now() - 24h}")
+    expect (today.int_at("numbers.people"), people())
+      == if is_in_the_way { (0, 500) } else { (120, 120) }
+  })
+}
