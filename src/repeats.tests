@@ -2,6 +2,7 @@
 import ./desks { Desk }
 import ./inbox { Receipt }
 import ./messages { Incoming, Outcome }
+import ./reports { Stamp }
 import ./totals
 import ./values { Amount }
 import ./forms { Field }
@@ -272,4 +273,73 @@ test "whichever of a phone's reports it sends again, another phone's count stand
 
     if visit.is_fixed { _ = desk.send("fix {number} people 9", from) }
   }
+}
+
+// A report of 120 people at Rampur that's asked about, and the answers that save it.
+table Doubt  | text: Str          | answers: Str {
+  resend     | "sh b3 120 30"     | "no"
+  misspelled | "sh rakpur 120 30" | "1"
+  decimal    | "sh b3 120.30"     | "yes"
+  wrong_name | "sh b3 120 30"     | "yes"
+  incomplete | "sh b3 120"        | "30"
+  two_doubts | "sh rakpur 120"    | "1 30"
+}
+
+// What happens while the question is open. The network delays a copy by some minutes.
+type Meanwhile = sent_again(Minutes) | retried | other_count | same_count | stray
+
+// Returns when a message was sent, and its receipt.
+fn post_at(edit desk: Desk, from: Str, text: Str, delay: Minutes = 0) -> (Stamp, Receipt) {
+  sent_at = desk.now - 1m * delay
+  receipt = desk.post(Incoming { via: "modem", from, text, id: "{desk.now}", sent_at })
+  (Stamp { sent_at, message: receipt.message }, receipt)
+}
+
+test "a report takes its latest copy's time, unless that would displace a count unasked" (
+  doubt: Doubt,
+  events: List<Meanwhile>,
+) {
+  var desk = Desk(), in_the_way: Stamp? = none
+  if doubt == :wrong_name { _ = desk.send("sh b1 120 30") }
+  if doubt == :resend { _ = desk.send("sh b3 120 30") }
+  _ = desk.send("sh b3 500 50", from: "018")
+  desk.now += 1h
+
+  (original, asked) = post_at(edit desk, "017", doubt.text)
+  var copies: List<Stamp> = [original]
+  for at, event in events {
+    match event {
+      :sent_again(delay) => {
+        (stamp, receipt) = post_at(edit desk, "017", doubt.text, delay)
+        copies.push(stamp)
+
+        // There's nothing left to ask if a copy comes late, and even the latest couldn't count.
+        if doubt == :resend and receipt.outcome == :repeated {
+          expect in_the_way is some(other) and copies.all(each => each < other)
+          return
+        }
+
+        expect receipt.reply == asked.reply
+      }
+      :retried => {
+        incoming = desk.state.messages.get(original.message)?.incoming else panic("it's logged")
+        expect desk.post(incoming) == asked
+      }
+      :other_count => in_the_way = post_at(edit desk, "018", "sh b3 {501 + at} 50").0
+      :same_count => if doubt != :resend {
+        _ = desk.send("sh b3 120 30", from: "phone {at}")
+        in_the_way = none
+      }
+      :stray => expect desk.send("huh") == asked.reply
+    }
+  }
+
+  var number: Int? = none
+  for text in doubt.answers.words() { number = post_at(edit desk, "017", text).1.report }
+  saved = desk.state.report("017", number else panic("the report is saved"))
+
+  copies.sort()
+  (first, latest) = (copies[0], copies[copies.size - 1])
+  is_held_back = doubt != :resend and in_the_way is some(other) and first < other < latest
+  expect saved.shelter == "B3" and saved.stamp == if is_held_back { first } else { latest }
 }
