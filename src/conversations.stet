@@ -15,6 +15,21 @@ pub data Draft {
   asked: Text? = none,  // the field that the last question was about, since its form may change
   may_be_renamed: Bool = false,  // It came late, and its sender hasn't confirmed the shelter since.
   note: Wording? = none,  // unless it has none, or leaves a saved report's as it is
+  resent: Stamp? = none,  // of its latest copy, if it has several. `stamp` is then its first's.
+}
+
+pub fn Draft.latest(self) -> Stamp {
+  if @resent is some(stamp) and @stamp < stamp { stamp } else { @stamp }
+}
+
+// Records another copy of a report, which may have been sent before those that have arrived.
+pub fn Draft.also_sent(take self, stamp: Stamp) -> Draft {
+  first = if stamp < @stamp { stamp } else { @stamp }
+  Draft { ..self, stamp: first, resent: if @latest() < stamp { stamp } else { @latest() } }
+}
+
+pub fn Draft.as_copy_of(take self, other: Draft) -> Draft {
+  @also_sent(other.stamp).also_sent(other.latest())
 }
 
 pub type Intent =
@@ -42,6 +57,11 @@ pub data Choices {
 // A yes or a no doesn't show which question it's for. Choices that an older release saved don't say
 // whether they replaced any, and only their numbers show that they may have.
 pub fn Choices.takes_words(self) -> Bool { not (@is_replacement else (@first > 1)) }
+
+// A report that's said to be new is as new as its latest copy, whatever has been reported since.
+pub fn Choices.once_picked(self, draft: Draft) -> Draft {
+  if @topic is :is_resend_of(_) { Draft { ..draft, stamp: draft.latest() } } else { draft }
+}
 
 // Whether they ask just the same, of any copy of the message.
 pub fn Choices.are_about(self, topic: Topic, drafts: [Draft]) -> Bool {

@@ -103,7 +103,7 @@ pub fn Turn.decide(self) -> Decision {
 
   claim if @conversation.focus is :choices(open) {
     every at: Int {
-      if @picks(open, at) { @settles(open.drafts[at], result) }
+      if @picks(open, at) { @settles(open, at, result) }
     }
   }
 
@@ -113,7 +113,14 @@ pub fn Turn.decide(self) -> Decision {
 
   // This also keeps a resent yes or no from answering the question that it led to.
   if @conversation.focus is :choices(choices) and @is_resent() and not @is_late() {
-    return :choose(choices)
+    original = @original() else return :choose(choices)
+    drafts = choices.drafts.map(draft => if draft.stamp == original.stamp {
+      draft.also_sent(@stamp)
+    } else {
+      draft
+    })
+
+    return :choose(Choices { ..choices, drafts })
   }
 
   candidates = @candidates() catch Unreadable(why) {
@@ -269,7 +276,9 @@ fn Turn.weigh(self, candidates: [Candidate<Draft>]) -> Decision {
 fn Turn.offer(self, topic: Topic, drafts: [Draft]) -> Decision {
   is_replacement = @skips_question(drafts)
   if is_replacement and @conversation.focus is :choices(open) and open.are_about(topic, drafts) {
-    return :choose(Choices { ..open, drafts: copy drafts })
+    is_report = @fix() is none
+    again = drafts.map(draft => if is_report { draft.as_copy_of(open.drafts[0]) } else { draft })
+    return :choose(Choices { ..open, drafts: again })
   }
 
   var first = if @conversation.focus is :choices(open) { open.first + open.drafts.size } else { 1 }
@@ -284,8 +293,9 @@ fn Turn.skips_question(self, drafts: [Draft]) -> Bool {
     :choices(open) => @picked(open) is none
 
     // An answer changes the open draft, where a report or a FIX with a number begins another.
-    :draft(open) =>
-      @fix()?.has_number == true or drafts.any(draft => draft == open or draft.stamp != open.stamp)
+    :draft(open) => @is_late()
+      or @fix()?.has_number == true
+      or drafts.any(draft => draft == open or draft.latest() != open.latest())
   }
 }
 
@@ -332,7 +342,7 @@ fn Turn.follow_up(self) -> Decision? {
       else => @offer(:reading, [draft])
     }
     :choices(choices) => if @picked(choices) is some(draft) {
-      @settle(draft)
+      @settle(choices.once_picked(draft))
     } else {
       :choose(choices)
     }
@@ -354,9 +364,30 @@ fn Turn.is_resent(self) -> Bool { @gist() == @conversation.last_words }
 
 // Writes out the message so as to compare it with the next. Where a note may go without its label,
 // a comma before any word, or a space after a number, can change how it's read.
-pub fn Turn.gist(self) -> Text {
+pub fn Turn.gist(self) -> Text { @gist_of(@words) }
+
+fn Turn.gist_of(self, said: [Word]) -> Text {
   takes_note = @named_form() is some((_, form)) and form.note_field() is not none
-  words.join(@words, keeps_all_marks: takes_note)
+  words.join(said, keeps_all_marks: takes_note)
+}
+
+// Returns the report that the open question is about, if the message is a copy of it.
+fn Turn.original(self) -> Draft? {
+  if @named_form() is none or @fix() is not none { return none }
+  draft = match @conversation.focus {
+    :nothing | :report(_) => return none
+    :draft(open) => open
+    :choices(open) => try open.drafts.first()
+  }
+
+  // A FIX has the stamp of the report that it corrects, and is no copy of that.
+  if draft.intent is :correction(number) | :move(number, _)
+      and @state.report(@from, number).stamp == draft.stamp {
+    return none
+  }
+
+  first = @state.messages.get(draft.stamp.message) else panic("a message is never removed")
+  if @gist_of(words.split(first.incoming.text)) == @gist() { draft } else { none }
 }
 
 // Returns the form whose keyword the message begins with.
@@ -369,7 +400,8 @@ fn Turn.as_report(self) -> List<Candidate<Draft>> {
 
   // A keyword that could also be the answer mustn't end the question, so it's taken as neither.
   if @position_by_word() is not none { return [] }
-  blank = Draft { form: keyword, values: Values(), stamp: @stamp, may_be_renamed: @is_late() }
+  var blank = Draft { form: keyword, values: Values(), stamp: @stamp, may_be_renamed: @is_late() }
+  if @original() is some(original) { blank = blank.as_copy_of(original) }
   @fill(blank, @words[1..], form.fields.map(field => "{field.name}"), :once_shelter_is_named)
 }
 
@@ -479,7 +511,8 @@ fn Turn.settle(self, draft: Draft) -> Decision {
 
   shelter = values.shelter_in(kept) else panic("every form requires a shelter")
   note = if values.has_note(kept) { draft.note.map(text => @noted(text)) } else { none }
-  report = Report { form: draft.form, shelter, values: kept, stamp: draft.stamp, note }
+  report =
+    @dated(Report { form: draft.form, shelter, values: kept, stamp: draft.stamp, note }, draft)
 
   // `shelter` is the first that was found, and the form leaves no room for a second.
   prove @is_acceptable(report) by { form.names_one_shelter(report.values, shelter) }
@@ -503,6 +536,13 @@ fn Turn.settle(self, draft: Draft) -> Decision {
     :move(number, takes_others) =>
       @amend(number, report, along: if takes_others { @left_behind(number, shelter) } else { [] })
   }
+}
+
+// A report takes the time of its latest copy, unless only that would displace another's count.
+fn Turn.dated(self, report: Report, draft: Draft) -> Report {
+  is_held_back = @would_displace_another(report, draft.latest())
+    and not @would_displace_another(report, draft.stamp)
+  Report { ..report, stamp: if is_held_back { draft.stamp } else { draft.latest() } }
 }
 
 fn Turn.noted(self, text: Wording) -> Note {
@@ -562,6 +602,8 @@ fn Turn.amend(self, number: Int, report: Report, along: [Filed]) -> Decision {
 // Saves a report, but asks first if that could count the same people twice, undo a correction or
 // put an old count in the place of another phone's.
 fn Turn.file(self, draft: Draft, report: Report) -> Decision {
+  proved require not reports.is_later(report.stamp, draft.latest())
+
   claim if @is_acceptable(report) { @is_sound(result) and @spares_others(result) }
   claim if result is :save(save) {
     save.report.form == report.form and save.report.values == report.values
@@ -570,7 +612,8 @@ fn Turn.file(self, draft: Draft, report: Report) -> Decision {
   }
 
   own = reports.sent_by(@state.reports, @from, report.form)
-  if @would_displace_another(report) and repeats.said_before(report, own) is some(number) {
+  if @would_displace_another(report, draft.latest())
+      and repeats.said_before(report, own) is some(number) {
     return @ask_if_resent(draft, number)
   }
 
@@ -601,12 +644,13 @@ fn Turn.file(self, draft: Draft, report: Report) -> Decision {
   }
 }
 
-// Whether it would count in place of another phone's report that has different values.
-fn Turn.would_displace_another(self, report: Report) -> Bool {
+// Whether, at this time, it would count in place of another phone's report that has different
+// values.
+fn Turn.would_displace_another(self, report: Report, stamp: Stamp) -> Bool {
   reports.current(@state.reports, report.form, report.shelter) is some(counted)
     and counted.from != @from
     and counted.report.values != report.values
-    and counted.report.stamp < report.stamp
+    and counted.report.stamp < stamp
 }
 
 // Saves a new report, but asks first if a change to its shelter's name may have overtaken it.

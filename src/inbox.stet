@@ -85,7 +85,7 @@ pub fn receive(edit state: State, incoming: Incoming, now: Moment, limit: Limit)
       and asked.decide() returns decision {
     every at: Int {
       if asked.picks(open, at) {
-        asked.settles(open.drafts[at], decision)
+        asked.settles(open, at, decision)
           and if decision is :save(save) {
             result.report == save.number
               and state.reports.row((incoming.from, save.number)) is some(saved)

@@ -218,9 +218,10 @@ pub spec fn Turn.picks(self, choices: Choices, at: Int) -> Bool {
     and not @is_resent()
 }
 
-// Whether it's what comes of going ahead with a draft, however that was picked.
-pub spec fn Turn.settles(self, draft: Draft, decision: Decision) -> Bool {
-  identical(@settle(draft), decision)
+// Whether it's what comes of going ahead with the choice at this position, however that was picked.
+pub spec fn Turn.settles(self, choices: Choices, at: Int, decision: Decision) -> Bool {
+  0 <= at < choices.drafts.size
+    and identical(@settle(choices.once_picked(choices.drafts[at])), decision)
 }
 
 // Whether a yes or a no may have been meant for another question, or doesn't say which reading.

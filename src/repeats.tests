@@ -343,3 +343,41 @@ test "a report takes its latest copy's time, unless that would displace a count 
   is_held_back = doubt != :resend and in_the_way is some(other) and first < other < latest
   expect saved.shelter == "B3" and saved.stamp == if is_held_back { first } else { latest }
 }
+
+test "a report's copies are remembered when it's sent again after one of its questions" {
+  var desk = Desk()
+  _ = desk.send("sh rakpur 120")
+  _ = desk.send("sh b3 500 50", from: "018")
+  expect desk.send("1").contains("Missing children")
+  expect desk.send("sh rakpur 120").ends_with("2) Rajpur (B4)")
+  _ = desk.send("1")
+  expect desk.send("30").starts_with("OK #1, but a newer") and desk.counted() == "B3 500 50 -"
+}
+
+test "a report in other words that gets the same question is a copy too" {
+  var desk = Desk()
+  question = desk.send("sh rakpur 120 30")
+  latest = desk.now
+  expect desk.send_dated("shelter c30 p120 rakpur", latest - 72h) == question
+  expect desk.send("1").starts_with("OK #1") and desk.state.report("017", 1).stamp.sent_at == latest
+}
+
+test "a FIX that's sent again still keeps its report's time" {
+  var desk = Desk()
+  _ = desk.send("sh b1 120 30")
+  stamp = desk.state.report("017", 1).stamp
+  for text in ["fix 1 place rakpur", "fix 1 place rakpur", "huh", "fix 1 place rakpur"] {
+    expect desk.send(text).ends_with("2) Rajpur (B4)")
+  }
+
+  expect desk.send("1").starts_with("Fixed #1") and desk.state.report("017", 1).stamp == stamp
+}
+
+test "a resend that ends a question about a FIX has its own time" {
+  var desk = Desk()
+  _ = desk.send("sh b1 120 30")
+  _ = desk.send("fix place b2")
+  expect desk.send("fix p 6000").contains("Wrong people")
+  expect desk.send("sh b1 120 30").starts_with("Is this a resend")
+  expect desk.choices("017")?.drafts.all(draft => draft.stamp.sent_at == desk.now) == true
+}
