@@ -1011,3 +1011,26 @@ test "a report that's sent again is in today's totals, unless another phone's co
       == if is_in_the_way { (0, 500) } else { (120, 120) }
   })
 }
+
+test "a number in lakhs that's too large is asked about as one number" {
+  with_notes(() => {
+    cash: List<Text> = [number_field("taka", is_required: true), number_field("families")]
+    define_form("cash", cash)
+    define_form("relief", cash + [number_field("tents")])
+    for text in [
+      "cash Rampur 1,50,000",
+      "cash Rampur taka 1,50,000",
+      "cash Rampur ১,৫০,০০০",
+      "relief Rampur 1,20,000",
+      "relief Rampur 1,00,000",
+      "relief Rampur 1,000,000",
+    ] {
+      asked = send("A", text)
+      expect asked.text_at("outcome") == "asked" and asked.text_at("reply").contains("Wrong taka")
+      expect rampur_on(text.cut(' ').0, "report") == "null"
+    }
+
+    expect outcome("A", "relief Rampur 900,50,20") == "saved"
+    expect rampur_on("relief") == `{"place":"R","taka":900,"families":50,"tents":20}`
+  })
+}
