@@ -164,6 +164,46 @@ test "whatever a field's limit, a round number with a comma is saved whole or no
   expect desk.counted() == "" or desk.counted().starts_with("B1 {people} ")
 }
 
+// Writes the last three digits as one group, and those before them in groups of `size`.
+fn grouped(digits: Str, size: Int) -> Text {
+  var written = ""
+  for at, digit in digits.bytes {
+    left = digits.size - at
+    if at > 0 and left >= 3 and (left - 3) % size == 0 { written += "," }
+    written.push_char(Char(digit))
+  }
+
+  written
+}
+
+type ManyThousands = Int where 1 <= it <= 999_999_999_999
+
+test "a round number that's too large is asked about whole, in lakhs or in thousands" (
+  thousands: ManyThousands,
+  rest: Rest,
+) {
+  var desk = Desk()
+  max = each(500, 99_999, 999_999_999)
+  others = "vwxyz".char_list().map(c => Field { name: "{c}", kind: :number, is_required: false })
+  fields: List<Field> = [
+    Field { name: "place", kind: :shelter },
+    Field { name: "taka", kind: :number, max },
+  ]
+  desk.state.forms.put("shelter", forms.define("shelter", ["sh"], fields + others, []))
+
+  // Each of these has one digit fewer, down to a number that the field allows.
+  var lead = Int(thousands)
+  while lead > 0 and lead * 1000 + rest > max {
+    written = grouped("{lead * 1000 + rest}", sim.one_of([2, 3]))
+    for text in [written, "taka {written}", "{written} taka", "{written} 7"] {
+      expect desk.send("sh b1 {text}").contains("Wrong taka") and desk.counted() == ""
+      expect meanings(desk) is [only] and only.size == if text.ends_with(" 7") { 3 } else { 2 }
+    }
+
+    lead /= 10
+  }
+}
+
 test "a message that's rewritten with a comma for its point is read afresh" {
   var desk = Desk()
   expect desk.send("sh b2 1.200").starts_with(menu)
