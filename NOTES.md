@@ -1,7 +1,8 @@
 # Notes
 
 ## Open questions
-None.
+- **Is `150,50,000` in lakhs?** It could as well be 150 and 50,000, and is usually written `1,50,50,000`. So it may still be read as two numbers.
+- **Should `6,000 children` be asked about where only the people may be 6000?** On such a form it's still read as 6 people and 0 children, since a number is judged by the field that it begins in. The ticket asks only that lakhs be read as `150,000` is.
 
 ## Rules that must always hold
 1. My shelter's occupants are counted once, however often my report is resent or corrected.
@@ -31,7 +32,8 @@ None.
 - Only shelter names may be misspelled: by one typo from 4 letters, and by two from 8. A code, or a number in a name, has to be exact.
 - A further word counts as part of a name only if it leaves fewer typos.
 - A terse reading, which has no unit, no note and no label after its value, beats any other. After that the one with fewer words in its note is better, then one with fewer typos, and then one that passes the ranges and checks. Being complete doesn't make a reading better.
-- `1,200` is read both as one number and as two, if the field allows 1200. A number that's too large and has a 0 right after its last comma, such as `6,000`, is read only as one, and asked about. So is `120,030`. But `6,200` may be two numbers where 6200 is too large.
+- `1,200` is read both as one number and as two, if the field allows 1200. But `6,200` may be two numbers where 6200 is too large.
+- A number that's too large for the field that it begins in, is grouped in lakhs or thousands, and has a 0 right after its last comma is read only as one, and asked about. That goes for `6,000`, `120,030`, `1,50,000` and `100,00,000`, and up to 18 digits. Other groups, such as `500,12,000`, may be several numbers.
 - What looks like a decimal or a signed number, as in `12.5`, `.5` or `people -5`, has to be confirmed, unless it's in a labeled note. In `people-5` and `people:-5`, the dash is a separator.
 - A message that begins with `FIX` is always a correction, even if that's also a label or a name.
 - A message with hundreds of readings, or whose choices don't all fit in a reply, is refused as unclear.

@@ -56,6 +56,7 @@ fn Describer.value(self, field: Field, value: Value) -> Text {
       @language.pick(option.words())
     }
     :note(_) => "-"  // The field has changed its type since a draft was begun.
+    :too_large => "?"
   }
 }
 

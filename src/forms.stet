@@ -240,6 +240,7 @@ pub spec fn Field.accepts(self, value: Value?) -> Bool {
     some(:number(amount)) => @kind == :number and (@min else 0) <= amount <= (@max else 99_999)
     some(:option(name)) => any option in @options { option.name == name }
     some(:note(_)) => @kind == :note
+    some(:too_large) => false
   }
 }
 
@@ -293,6 +294,7 @@ pub fn Field.allows(self, value: Value) -> Bool {
     :number(amount) => @kind == :number and @lowest() <= amount <= @highest()
     :option(name) => @options.any(option => option.name == name)
     :note(_) => @kind == :note
+    :too_large => false
   }
 }
 

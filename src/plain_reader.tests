@@ -73,23 +73,32 @@ fn written_number(run: [Word]) -> Int? {
 
 fn is_round(run: [Word]) -> Bool { run.size > 1 and run[run.size - 1].text.starts_with("0") }
 
-// `next` has the word after the run, if there is one.
-fn amount(run: [Word], next: [Word], highest: Int) -> Amount? {
-  longer = run + next
-  if not next.is_empty() and is_round(longer) and (written_number(longer) else 0) > highest {
-    return none
+fn is_grouped_as_usual(run: [Word]) -> Bool {
+  sizes = run.map(word => "{word.text.size}").join("")
+  (lead, middle) = (sizes[..1], sizes[1..sizes.size - 1])
+  not middle.has('2') or (not middle.has('3') and (lead != "3" or run[1].text.starts_with("0")))
+}
+
+// `next` has the words after the run.
+fn amount(run: [Word], next: [Word], highest: Int) -> Value? {
+  for more in 1..=next.size {
+    longer = run + next[..more]
+    is_too_large = is_round(longer) and (written_number(longer) else 0) > highest
+    if is_too_large and (more == 1 or is_grouped_as_usual(longer)) { return none }
   }
 
-  total = try Amount.of(try written_number(run))
-  if run.size == 1 or total <= highest or is_round(run) { total } else { none }
+  total = try written_number(run)
+  if run.size > 1 and total > highest and not is_round(run) { return none }
+  if Amount.of(total) is some(fitting) { return :number(fitting) }
+  if run.size > 1 { :too_large } else { none }
 }
 
 // Returns each value that the whole of `run` could give a field, with the number of typos.
 fn values_of(field: Field, shelters: Shelters, run: [Word], next: [Word]) -> List<(Value, Int)> {
   match field.kind {
     :shelter => shelters_named(shelters, run).map(((code, typos)) => (Value.shelter(code), typos))
-    :number => if amount(run, next, field.max else 99_999) is some(n) {
-      [(:number(n), 0)]
+    :number => if amount(run, next, field.max else 99_999) is some(value) {
+      [(value, 0)]
     } else {
       []
     }
@@ -198,7 +207,7 @@ fn openings(
     var ways = List<List<Part>>()
     for start in 0..end {
       if cuts[start].is_empty() { continue }
-      for part in parts_of(form, shelters, words[start..end], words[end..].first_items(1)) {
+      for part in parts_of(form, shelters, words[start..end], words[end..]) {
         for before in cuts[start] {
           if before.size < form.fields.size { ways.push(before + [Part { ..part, start, end }]) }
         }

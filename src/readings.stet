@@ -291,25 +291,36 @@ fn options_for(field: Field, word: Word) -> List<Span> {
 
 // A comma may separate two numbers, or group the digits of one, as in 1,200 or 1,20,000. The second
 // is only a reading if the field allows such a number, or it's round, as 6,000 is. A round number
-// that's too large mustn't pass for two small ones.
+// that's too large mustn't pass for several small ones.
 fn numbers_in(words: [Word], highest: Amount) -> List<Span> {
-  number = words[0].number() else return []
-  var total = Amount.of(number) else return []
-  var spans: List<Span> = [Span { value: :number(total) }]
+  var total = words[0].number() else return []
+  var spans: List<Span> = [Span { value: :number(Amount.of(total) else return []) }]
   if words[0].text.size > 3 or words[0].text.starts_with("0") { return spans }
 
   for at, word in words[1..] {
     if word.gap != "," or word.text.size is not 2..=3 { break }
     group = word.number() else break
-    grouped = total * 10.pow(word.text.size) + group
+    total = total.checked_mul(10.pow(word.text.size))?.checked_add(group) else break
     is_round = word.text.size == 3 and group < 100
-    if is_round and grouped > highest { spans.retain(span => span.word_count != at + 1) }
+    if is_round and total > highest {
+      is_one_number = is_in_lakhs_or_thousands(words[..at + 2])
+      spans.retain(span => not is_one_number and span.word_count != at + 1)
+    }
 
-    total = Amount.of(grouped) else break
     if is_round or (word.text.size == 3 and total <= highest) {
-      spans.push(Span { value: :number(total), word_count: at + 2 })
+      value: Value = if Amount.of(total) is some(amount) { :number(amount) } else { :too_large }
+      spans.push(Span { value, word_count: at + 2 })
     }
   }
 
   spans
+}
+
+// Other groups may well be several numbers, as 500,12,000 may. But no number begins with a 0, so
+// 100,00,000 is a hundred lakhs.
+fn is_in_lakhs_or_thousands(groups: [Word]) -> Bool {
+  middle = groups[1..groups.size - 1]
+  has_lakhs = groups[0].text.size <= 2 or groups[1].text.starts_with("0")
+  middle.all(group => group.text.size == 3)
+    or (has_lakhs and middle.all(group => group.text.size == 2))
 }

@@ -97,8 +97,27 @@ test "a comma groups digits only where it could" {
 
 test "a round number that's too large isn't also read as two" {
   expect read("monpura 6,000") == "B2 6000 - -" and read("monpura 100,6,050") == "B2 100 6050 -"
-  expect read("monpura 1,20,000") == "B2 1 20000 - or B2 120000 - -"
+  expect read("monpura 1,20,000") == "B2 120000 - -"
+  expect read("monpura 100,00,000") == "B2 10000000 - -"
+  expect read("monpura 1,00,00,00,000") == "B2 ? - -"
   expect read("monpura 1,000") == "B2 1 0 - or B2 1000 - -"
+}
+
+test "groups that are neither lakhs nor thousands may still be two numbers" {
+  expect read("monpura 500,12,000") == "B2 500 12000 - or B2 50012000 - -"
+  expect read("monpura 1,200,12,000") == "B2 1 20012000 - or B2 1200 12000 - or B2 120012000 - -"
+}
+
+test "digits and commas have just the readings that the plain reader finds" {
+  (form, shelters) = (confusing_form(0), confusing_shelters())
+  groups = ["", ",00", ",20", ",000", ",200"]
+  opening = "p1 {each("1", "120")}{each(groups)}{each(groups)}"
+  for third in groups {
+    for fourth in groups {
+      order = form.fields.map(field => "{field.name}")
+      expect_plain_readings(form, shelters, opening + third + fourth, order, :report)
+    }
+  }
 }
 
 test "a search with too many readings gives up" {

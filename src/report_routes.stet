@@ -44,6 +44,7 @@ fn view(filed: Filed) -> ReportView {
       :shelter(text) | :option(text) => json.encode_raw(text)
       :number(amount) => json.encode_raw(amount)
       :note(_) => json.encode_raw(filed.report.note?.text else panic("a note has its wording"))
+      :too_large => panic("no form accepts such a number")
     }
   }
 

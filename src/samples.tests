@@ -42,6 +42,7 @@ pub fn show(form: Form, values: Values) -> Text {
   shown = form.fields.map(field => match values.get(field.name) {
     some(:shelter(text) | :option(text) | :note(text)) => text
     some(:number(amount)) => "{amount}"
+    some(:too_large) => "?"
     none => "-"
   })
 

@@ -2,8 +2,9 @@
 
 pub type Amount = Int where 0 <= it <= 999_999_999
 
-// A shelter is its code, an option is its name, and a note is its words as they're read.
-pub type Value = shelter(Text) | number(Amount) | option(Text) | note(Text)
+// A shelter is its code, an option is its name, and a note is its words as they're read. A number
+// that's `too_large` for an Amount is only ever asked about, since no field allows it.
+pub type Value = shelter(Text) | number(Amount) | option(Text) | note(Text) | too_large
 
 pub type Values = Map<Text, Value>  // by the field's name
 
