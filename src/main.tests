@@ -1034,3 +1034,28 @@ test "a number in lakhs that's too large is asked about as one number" {
     expect rampur_on("relief") == `{"place":"R","taka":900,"families":50,"tents":20}`
   })
 }
+
+test "a note keeps the point or the sign of the number that it begins with" {
+  with_notes(() => {
+    (ending, note) = each(
+      ("note .5 m of water", ".5 m of water"),
+      ("note:.5 m of water", ".5 m of water"),
+      ("note <5 bags left", "<5 bags left"),
+      ("note -2 degrees", "-2 degrees"),
+      ("note-5 boats", "5 boats"),
+      ("note:-5 boats", "5 boats"),
+      ("note - 5 boats", "5 boats"),
+    )
+    expect outcome("A", "SH Rampur 120 30 {ending}") == "saved"
+    expect listed(notes()) == ["Rampur: {note}"]
+  })
+}
+
+test "half a meter is offered and saved as half a meter, without the note's label" {
+  with_notes(() => {
+    asked = send("A", "SH Rampur 120 30 .5 m of water")
+    expect asked.text_at("outcome") == "asked"
+    expect asked.text_at("reply").ends_with("children 30, note .5 m of water")
+    expect outcome("A", "1") == "saved" and listed(notes()) == ["Rampur: .5 m of water"]
+  })
+}
