@@ -11,6 +11,75 @@ test "everything after the note's label is the note, exactly as it was written" 
   expect desk.note() == text and desk.counted().starts_with("B2 120 30 - ")
 }
 
+const signs: List<Text> = [
+  "",
+  ".",
+  "-",
+  "+",
+  "<",
+  ">",
+  "<=",
+  "≥",
+  "~",
+  "±",
+  "-.",
+  "<.",
+  "<-",
+  "+/-",
+  "< ",
+  "> -",
+  "৳",
+  "\u{2212}",
+  "\u{ff0e}",
+  ".\u{200e}",
+  "<\u{338}",
+]
+
+test "a note that begins with a number is saved as it's written, wherever it's given" {
+  note = "{each(signs)}{each("5", "৫", "½")} m left"
+  for gap in [" ", ": ", ":- ", ", ", " - ", "\n", " = ", "\u{200b}"] {
+    for messages in [
+      ["sh b2 120 30 note{gap}{note}", "huh"],
+      ["sh b2 120 30{gap}{note}", "1"],
+      ["sh b2 120", "30 note{gap}{note}"],
+      ["sh b2 120 30 note 5 m left", "fix note{gap}{note}"],
+    ] {
+      var desk = Desk.taking_notes()
+      for text in messages { _ = desk.send(text) }
+      expect desk.note() == note
+    }
+  }
+}
+
+test "a separator before a note's number is no part of the note" {
+  var desk = Desk.taking_notes()
+  (gap, kept) = each(
+    (".", ""),
+    ("-", ""),
+    ("\u{2013}", ""),
+    ("\u{200d}-", ""),
+    (":-", ""),
+    ("=", ""),
+    ("|", ""),
+    ("...", ""),
+    (" --", ""),
+    (". ", ""),
+    ("-.", "."),
+    (":-.", "."),
+    ("=-", "-"),
+    ("+", "+"),
+    ("<", "<"),
+  )
+  _ = desk.send("sh b2 120 30 note{gap}5 boats")
+  expect desk.note() == "{kept}5 boats"
+}
+
+test "a note that begins with a letter keeps no sign" {
+  var desk = Desk.taking_notes()
+  _ = desk.send("sh b2 120 30 note {each(signs)}rice")
+  expect desk.note() == "rice"
+}
+
 const menu = "Not saved yet. Reply with the number of what you meant:"
 
 test "a report's note may go without its label, after any value but the shelter" {
@@ -132,6 +201,13 @@ test "an optional number may begin the note too, with its unit, and even if it's
   expect reply.contains("cows {amount}, note lost\n2) ")
     and reply.ends_with("120, note {written}lost")
   expect desk.send("2").starts_with("OK") and desk.note() == "{written}lost"
+}
+
+test "a number's sign is part of the note, and no mark that settles where it begins" {
+  var desk = desk_with([Field { name: "people", kind: :number }, cows])
+  ending = each("<5 lost", "3 <5 years old")
+  expect desk.send("sh b2 120 {ending}").ends_with("120, note {ending}")
+  expect desk.send("2").starts_with("OK") and desk.note() == ending
 }
 
 test "an optional value may begin the note even straight after the shelter's name" {
