@@ -3,6 +3,7 @@
 ## Open questions
 - **Is `150,50,000` in lakhs?** It could as well be 150 and 50,000, and is usually written `1,50,50,000`. So it may still be read as two numbers.
 - **Should `6,000 children` be asked about where only the people may be 6000?** On such a form it's still read as 6 people and 0 children, since a number is judged by the field that it begins in. The ticket asks only that lakhs be read as `150,000` is.
+- **Is a report with the note `.5 m` a resend of one with `5 m`?** Two notes are the same if their words are, and the ticket doesn't change that. So it is, and the first wording stays. A `FIX` with the note's label replaces it.
 
 ## Rules that must always hold
 1. My shelter's occupants are counted once, however often my report is resent or corrected.
@@ -41,6 +42,7 @@
 
 ## The note
 - A note is the message from the note's first word to the end, exactly as written, less trailing spaces. Here and below, a line break or any other white space is a space.
+- If that first word is a number, the note begins with the point and signs that touch it. Those are dashes, and mathematical and currency signs. One that's never a separator may also stand apart, as in `< 5`. These are separators: a dash or a point that touches the word before, `:-`, a run such as `--` or `...`, and an `=`, a `/` or a `|` that follows no sign.
 - If the note, or either way to take it, has over 1,000 characters (Unicode code points), the message is refused, and the reply asks for a shorter note. If that was an answer, its question stays open.
 - After the note's label, in any message, everything is the note. A label that no word follows is an ordinary word.
 - In a report that has named its shelter, the note may go without its label, though not straight after that name. Such a note has a letter, and doesn't begin with any field's unit.

@@ -428,7 +428,7 @@ fn Turn.fill(
   found = ranking.contenders(form, draft.values, all)
   note_words = found[0].note_words  // They're all marked with as many.
   has_doubt = words.has_doubtful_number(@words, note_words)
-  starts = if note_words > 0 { words.starts(@text) } else { [] }
+  starts = if note_words > 0 { notes.starts(@text, @words) } else { [] }
   candidates = found.map(each => {
     Candidate { meaning: reading, is_wordy, typos, is_broken, .. } = each
     filled = @with_reading(draft, reading, starts)
@@ -446,7 +446,7 @@ fn Turn.fill(
   candidates
 }
 
-// `starts` has the byte at which each word begins.
+// `starts` has the byte at which a note would begin, for each word.
 fn Turn.with_reading(self, draft: Draft, reading: Reading, starts: [Int]) -> Draft {
   claim if succeeds {
     result.form == draft.form

@@ -197,7 +197,7 @@ fn Search.try_note(edit self, field: Field, at: Int, so_far: Reading, ending: En
   if not has_letter or @form.is_unit(rest[0].text) { return }
   note = Tail { field: field.name, word_count: rest.size, is_labeled: false }
   @found.push(Reading { ..so_far, note })
-  if ending is :loose(takes) and unicode.trim(rest[0].gap).is_empty() {
+  if ending is :loose(takes) and unicode.trim(rest[0].split_gap().0).is_empty() {
     @found.push(Reading { ..so_far, note: Tail { ..note, takes } })
   }
 }

@@ -118,8 +118,10 @@ pub fn Word.number(self) -> Int? {
 pub fn Word.has_letter(self) -> Bool { @text.chars.any(c => unicode.is_letter(c)) }
 
 // Unlike `is_number`, this counts signs such as ½.
-pub fn Word.has_numeral(self) -> Bool {
-  @is_number or @text.chars.any(c => unicode.category(c) is :letter_number | :other_number)
+pub fn Word.has_numeral(self) -> Bool { @text.chars.any(is_numeral) }
+
+fn is_numeral(c: Char) -> Bool {
+  unicode.category(c) is :decimal_number | :letter_number | :other_number
 }
 
 // Whether some digits may be a decimal or have a sign, as in "12.5", ".5" or "people -5". Fields
@@ -154,3 +156,39 @@ fn ends_with_mark(gap: Str, is_first: Bool) -> Bool {
 fn is_mark(c: Char) -> Bool {
   c is '-' | '+' | '.' | '\u{2010}'..='\u{2015}' | '\u{2212}' | '\u{ff0b}' | '\u{ff0d}' | '\u{ff0e}'
 }
+
+// Splits a word's gap into what separates it from the word before, and the point and signs that
+// belong to it if it's a number, as in ".5", "-2" or "< 5".
+pub fn Word.split_gap(self) -> (Str, Str) {
+  if unicode.split_prefix_where(@text, is_numeral).0.is_empty() { return (@gap, "") }
+  (before, touching) = unicode.split_suffix_where(@gap, is_sign)
+
+  // A sign that's never a separator may stand apart.
+  (unspaced, _) = unicode.split_suffix_where(before, c => c.is_space())
+  (earlier, apart) = unicode.split_suffix_where(unspaced, is_sign)
+  at = if apart.char_list().first() is some(first) and not is_mark(first) and not is_joiner(first) {
+    earlier.size
+  } else {
+    @gap.size - without_separator(touching, before).size
+  }
+
+  (@gap[..at], @gap[at..])
+}
+
+// A dash or a point is a separator if it touches the word before or ends ":-", and so is a run of
+// one mark.
+fn without_separator(signs: Str, before: Str) -> Str {
+  first = signs.char_list().first() else return signs
+  (run, rest) = unicode.split_prefix_where(signs, c => c == first)
+  is_attached = before.is_empty() or (first == '-' and before.ends_with(":"))
+  is_separating =
+    is_mark(first) and (run.char_count() > 1 or (is_attached and first is not '+' | '\u{ff0b}'))
+  unicode.split_prefix_where(if is_separating { rest } else { signs }, is_joiner).1
+}
+
+fn is_sign(c: Char) -> Bool {
+  is_mark(c) or is_joiner(c) or unicode.category(c) is :math_symbol | :currency_symbol
+}
+
+// These are separators unless they follow a sign, as in "<=" or "+/-".
+fn is_joiner(c: Char) -> Bool { c is '=' | '/' | '|' }

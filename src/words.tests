@@ -1,5 +1,6 @@
 import sim
 import ./checks
+import ./notes
 
 fn texts(text: Str) -> Text { split(text).map(word => word.text).join("|") }
 
@@ -131,3 +132,15 @@ test "every word's start is found, however its characters are normalized" {
 }
 
 test "every word's start is found in any text" (text: Text) { expect_starts_match(text) }
+
+test "a note begins with just its first word's signs, however they're normalized" (
+  drawn: List<u8>,
+) {
+  parts = shifty + ["-", ".", "+", "<", ":", "/", ",", "\u{a0}", "5", "½"]
+  text = "note " + drawn.map(at => parts[at % parts.size]).join("")
+  (said, word_starts) = (split(text), starts(text))
+  for at, start in notes.starts(text, said) {
+    expect split(text[start..word_starts[at]] + "5") is [five]
+      and five.gap == said[at].split_gap().1
+  }
+}
