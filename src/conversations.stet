@@ -24,6 +24,8 @@ pub fn Draft.latest(self) -> Stamp {
 
 // Records another copy of a report, which may have been sent before those that have arrived.
 pub fn Draft.also_sent(take self, stamp: Stamp) -> Draft {
+  claim result.latest() >= stamp and result.latest() >= (old self).latest()
+
   first = if stamp < @stamp { stamp } else { @stamp }
   Draft { ..self, stamp: first, resent: if @latest() < stamp { stamp } else { @latest() } }
 }
@@ -65,6 +67,12 @@ pub fn Choices.once_picked(self, draft: Draft) -> Draft {
 
 // Whether they ask just the same, of any copy of the message.
 pub fn Choices.are_about(self, topic: Topic, drafts: [Draft]) -> Bool {
+  claim if result {
+    @topic == topic and @drafts.size == drafts.size and every at in 0..drafts.size {
+      @drafts[at].values == drafts[at].values and @drafts[at].intent == drafts[at].intent
+    }
+  }
+
   @topic == topic and @drafts.map(meaning_of) == drafts.map(meaning_of)
 }
 

@@ -111,6 +111,11 @@ pub fn Turn.decide(self) -> Decision {
     result is :choose(again) | :late(:choices(again)) and identical(again, open)
   }
 
+  claim @marks_replacement(result)
+  claim if @conversation.focus is :choices(open) and @says_new(open) and result is :save(save) {
+    save.kind == :new and is_after_copies(save.report.stamp, open.drafts[1])
+  }
+
   // This also keeps a resent yes or no from answering the question that it led to.
   if @conversation.focus is :choices(choices) and @is_resent() and not @is_late() {
     original = @original() else return :choose(choices)
@@ -249,6 +254,7 @@ fn Turn.as_correction(self, fix: Fix) -> List<Candidate<Draft>> {
 
 // Goes ahead only if one reading is better than all the others.
 fn Turn.weigh(self, candidates: [Candidate<Draft>]) -> Decision {
+  claim @marks_replacement(result)
   claim if choosing.has_tie(candidates) or choosing.has_doubt(candidates) { result is :choose(_) }
   claim if choosing.best(candidates) is [only]
       and not candidates.any(each => each.is_doubtful and each.meaning == only)
@@ -274,6 +280,8 @@ fn Turn.weigh(self, candidates: [Candidate<Draft>]) -> Decision {
 // Unless it's the same question again, the numbers skip any that could arrive as the answer to the
 // question before, late or resent.
 fn Turn.offer(self, topic: Topic, drafts: [Draft]) -> Decision {
+  claim @marks_replacement(result)
+
   is_replacement = @skips_question(drafts)
   if is_replacement and @conversation.focus is :choices(open) and open.are_about(topic, drafts) {
     is_report = @fix() is none
@@ -494,6 +502,10 @@ fn Turn.settle(self, draft: Draft) -> Decision {
   }
 
   claim @is_sound(result) and @spares_others(result)
+  claim @marks_replacement(result)
+  claim if draft.intent is :new_report | :new_renamed(_) and result is :save(save) {
+    save.kind == :new and if draft.latest() == draft.stamp { save.report.stamp == draft.stamp }
+  }
 
   // A report and a correction take different paths, which are much quicker to prove one at a time.
   claim if @is_valid(draft) { @carries_out(draft, result) } by { cases draft.intent }
@@ -604,6 +616,7 @@ fn Turn.amend(self, number: Int, report: Report, along: [Filed]) -> Decision {
 fn Turn.file(self, draft: Draft, report: Report) -> Decision {
   proved require not reports.is_later(report.stamp, draft.latest())
 
+  claim @marks_replacement(result)
   claim if @is_acceptable(report) { @is_sound(result) and @spares_others(result) }
   claim if result is :save(save) {
     save.report.form == report.form and save.report.values == report.values
@@ -655,9 +668,10 @@ fn Turn.would_displace_another(self, report: Report, stamp: Stamp) -> Bool {
 
 // Saves a new report, but asks first if a change to its shelter's name may have overtaken it.
 fn Turn.add_unless_renamed(self, draft: Draft, report: Report) -> Decision {
+  claim @marks_replacement(result)
   claim if @is_acceptable(report) { @is_sound(result) }
   claim if result is :save(save) {
-    identical(save.report, report)
+    save.kind == :new and identical(save.report, report)
   } else {
     result is :choose(_) and @has_reported_on(report.form)
   }

@@ -104,6 +104,25 @@ pub fn receive(edit state: State, incoming: Incoming, now: Moment, limit: Limit)
     identical(state.reports, old state.reports)
   }
 
+  // Choices that take the place of unanswered ones are marked so, which the claim above goes by.
+  claim if Turn(old state, incoming, now) returns asked
+      and messages.find_posted((old state).messages, incoming) is none
+      and asked.conversation.focus is :choices(open)
+      and asked.is_no_answer()
+      and state.conversations.row(incoming.from)?.focus is some(:choices(next)) {
+    next.is_replacement == true or dialog.is_same_question(next, open)
+  }
+
+  // A report that's said to be new is saved with the time of its latest recorded copy.
+  claim if Turn(old state, incoming, now) returns asked
+      and messages.find_posted((old state).messages, incoming) is none
+      and asked.conversation.focus is :choices(open)
+      and asked.says_new(open)
+      and result.report is some(number) {
+    state.reports.row((incoming.from, number)) is some(saved)
+      and dialog.is_after_copies(saved.stamp, open.drafts[1])
+  }
+
   // A resend doesn't overtake the report that counts, if that's another phone's and says otherwise.
   claim if result.outcome == :repeated
       and result.report is some(number)

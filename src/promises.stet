@@ -200,12 +200,11 @@ pub spec fn Turn.is_yes_or_no(self) -> Bool {
 // Whether the message is the number of the choice at this position, or a word for that number.
 spec fn Turn.stands_for(self, choices: Choices, at: Int) -> Bool {
   has_yes_and_no = choices.topic is :is_resend_of(_) | :is_correction_of(_) | :were_others_wrong(_)
+  replaced_none =
+    choices.is_replacement == false or (choices.is_replacement is none and choices.first == 1)
   (@words is [word] and word.number() == choices.first + at)
-    or (choices.takes_words()
-      and at == 0
-      and @says_yes()
-      and (has_yes_and_no or choices.drafts.size == 1))
-    or (choices.takes_words() and at == 1 and @says_no() and has_yes_and_no)
+    or (replaced_none and at == 0 and @says_yes() and (has_yes_and_no or choices.drafts.size == 1))
+    or (replaced_none and at == 1 and @says_no() and has_yes_and_no)
 }
 
 // Whether the message has to be taken as the open choice at this position.
@@ -231,4 +230,42 @@ pub spec fn Turn.would_be_guess(self, choices: Choices) -> Bool {
     or @is_resent()
     or choices.is_replacement == true
     or (is_list and (choices.drafts.size > 1 or @says_no()))
+}
+
+// Whether any choices that take the place of unanswered ones are marked so, or are those again.
+pub spec fn Turn.marks_replacement(self, decision: Decision) -> Bool {
+  if @conversation.focus is :choices(open)
+      and @is_no_answer()
+      and @focus_after(decision) is :choices(next) {
+    next.is_replacement == true or is_same_question(next, open)
+  }
+}
+
+// Whether the message is neither a number nor a yes or a no, and so can't answer any choices.
+pub spec fn Turn.is_no_answer(self) -> Bool {
+  not (@words is [word] and word.is_number) and not @says_yes() and not @says_no()
+}
+
+// Whether they have the same numbers for the same meanings, and take the same words.
+pub spec fn is_same_question(a: Choices, b: Choices) -> Bool {
+  a.topic == b.topic
+    and a.first == b.first
+    and a.is_replacement == b.is_replacement
+    and a.drafts.size == b.drafts.size
+    and every at in 0..a.drafts.size {
+      a.drafts[at].values == b.drafts[at].values and a.drafts[at].intent == b.drafts[at].intent
+    }
+}
+
+// Whether the message has to be taken as a no to "Is this a resend?".
+pub spec fn Turn.says_new(self, choices: Choices) -> Bool {
+  choices.topic is :is_resend_of(_)
+    and @picks(choices, 1)
+    and choices.drafts[1].intent is :new_report | :new_renamed(_)
+}
+
+// Whether no copy that a draft has recorded was sent later.
+pub spec fn is_after_copies(stamp: Stamp, draft: Draft) -> Bool {
+  not reports.is_later(draft.stamp, stamp)
+    and if draft.resent is some(last) { not reports.is_later(last, stamp) }
 }
