@@ -86,6 +86,12 @@ fn main() {
     ("aid {"abcd".char_list().map(c => "{c} 1 jon ").join("")}{"x ".repeat(130_000)}", "refused"),
     ("aid s1 {"100,".repeat(8)}1{" ".repeat(250_000)}help", "refused"),
     ("aid s1 {"100,".repeat(8)}{"a ".repeat(130_000)}", "refused"),
+    ("aid s1 {"100,".repeat(6)}1 {"+-".repeat(125_000)}5 hurt", "refused"),
+    ("aid s1 {"100,".repeat(6)}1{" ".repeat(250_000)}<5 hurt", "refused"),
+    ("aid s1 note {"-5 ".repeat(85_000)}", "refused"),
+    ("aid s1 1{",00".repeat(7)},000{",".repeat(250_000)}", "asked"),
+    ("aid s1 1{",000".repeat(62_000)}", "refused"),
+    ("aid s1 {"1 ".repeat(16)}2 r{" ".repeat(250_000)}3 {longest_note.first_bytes(3000)}", "asked"),
   ]
 
   for at, (text, outcome) in cases {
@@ -94,11 +100,14 @@ fn main() {
     if receipt.reply.utf16_size() > 160 { panic("reply {at} is too long") }
   }
 
-  // The last is a yes with all the punctuation that a post has room for.
+  // A copy of the report and the yes have all the punctuation that a post has room for.
+  padded = "aid s3 {",".repeat(260_000)}5"
   for (text, outcome) in [
     ("aid s2 5", "saved"),
-    ("aid s3 5", "asked"),
+    (padded, "asked"),
+    (padded, "asked"),
     ("y ".repeat(130_000), "asked"),
+    (padded, "asked"),
     ("{"!".repeat(130_000)}yes{".".repeat(130_000)}", "corrected"),
   ] {
     receipt = api.post_json<Receipt>("/messages", json.encode(Posted { from: "020", text }))
