@@ -1,6 +1,8 @@
 # Notes
 
 ## Open questions
+- **Should a copy of an incomplete report yield to another phone's count?** If `SH Rampur` is left unanswered, a colleague reports, and `SH Rampur` is sent again and then completed, the colleague's count stands, and the sender is told. The ticket's rule for a report that's sent again makes no exception for a question about a field, and rule 8 agrees.
+- **Does a no to "Was that the wrong shelter?" say that a report is new?** It's taken to say only that the earlier report was right, so it doesn't let a copy displace another phone's count.
 - **Is `150,50,000` in lakhs?** It could as well be 150 and 50,000, and is usually written `1,50,50,000`. So it may still be read as two numbers.
 - **Should `6,000 children` be asked about where only the people may be 6000?** On such a form it's still read as 6 people and 0 children, since a number is judged by the field that it begins in. The ticket asks only that lakhs be read as `150,000` is.
 - **Is a report with the note `.5 m` a resend of one with `5 m`?** Two notes are the same if their words are, and the ticket doesn't change that. So it is, and the first wording stays. A `FIX` with the note's label replaces it.
@@ -74,7 +76,7 @@
 - A resend gets that later time whenever no different count from another phone is in its way. So it hides one that was sent before it but arrives after it, and a later `FIX` of another phone's report that had the same values. That phone is told that a newer report counts.
 - If a report would displace another phone's that has different values, and any of the sender's for that shelter says the same or once did, they're asked whether it's a resend, and shown nothing of the other. Yes changes nothing, and no saves it as a new report.
 - A report that's sent again while a question about it is open, even one about a field, takes the time of the latest copy that was sent, in whatever order they arrive. But it keeps the first copy's time if the count that stands is another phone's, is different and was sent between the two, unless its sender says that it's new. Only a no to "Is this a resend?" says that.
-- A copy has the same words as the report, or gets the same choices. It begins the report's questions again, unless it repeats the message before.
+- A copy has the same words as the report, or gets the same choices. If some of the report's questions have been answered, it's asked them again.
 - Two reports have the same numbers if every number that both give is the same and one of those is above 0, whatever their choices say. If a report has the same numbers as the sender's last for another shelter, they're asked whether that named the wrong shelter. Different numbers under another name are a second shelter's.
 - On yes, the earlier report becomes what the new message says, and takes its time. That's a whole report and speaks for every field, so an optional one that it leaves out is emptied. But the note is kept unless the new message has one, and a copy of that message is then asked about as a resend.
 - If a report comes late, and one of the sender's for another shelter has ever had its shelter or the same numbers, they're asked which shelter it's for, after any other question about it.
