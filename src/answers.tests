@@ -169,6 +169,14 @@ test "whatever question is left unanswered, only its numbers answer the choices 
   expect desk.post(Incoming { via: "modem", from: "017", text: last }).report is not none
 }
 
+test "a question whose note differs only in a sign still replaces the one before" {
+  var desk = Desk.taking_notes()
+  _ = desk.send("sh b2 120 30 5 m of water")
+  question = desk.send("sh b2 120 30 .5 m of water")
+  expect desk.send("yes") == question and desk.send("1") == question
+  expect desk.send("2").starts_with("OK") and desk.note() == ".5 m of water"
+}
+
 test "a question that follows an answer takes a word, even if an earlier one was skipped" {
   var desk = desk_with_reports()
   _ = desk.send("sh b4 9 1 3 injured")

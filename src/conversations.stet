@@ -76,7 +76,9 @@ pub fn Choices.are_about(self, topic: Topic, drafts: [Draft]) -> Bool {
   @topic == topic and @drafts.map(meaning_of) == drafts.map(meaning_of)
 }
 
-fn meaning_of(draft: Draft) -> (Text, Values, Intent) { (draft.form, draft.values, draft.intent) }
+fn meaning_of(draft: Draft) -> (Text, Values, Wording?, Intent) {
+  (draft.form, draft.values, draft.note, draft.intent)
+}
 
 // The last three are questions about a report, whose two drafts are for yes and for no.
 pub type Topic =
