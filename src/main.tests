@@ -1059,3 +1059,125 @@ test "half a meter is offered and saved as half a meter, without the note's labe
     expect outcome("A", "1") == "saved" and listed(notes()) == ["Rampur: .5 m of water"]
   })
 }
+
+// Has README.md's form, and the shelters Rampur, Rajpur and Hatia in that order.
+fn with_readme_form(scene: fn()) {
+  with_server(() => {
+    form = note_form().replace(`{"name": "yes"}`, `{"name": "yes", "aliases": ["y"]}`)
+    expect coordinator().put("/forms/shelter", form).status() == 201
+    for (code, name) in [("B3", "Rampur"), ("B4", "Rajpur"), ("H1", "Hatia")] {
+      body = json.object().put("name", name).finish()
+      expect coordinator().put("/shelters/{code}", body).status() == 201
+    }
+
+    scene()
+  })
+}
+
+// Returns the reply to a message that was sent some time ago.
+fn sent_ago(age: Duration, from: Str, text: Str) -> Text {
+  send_dated(from, text, "{Clock.now() - age}").text_at("reply")
+}
+
+fn people_today() -> Int {
+  coordinator().get("/forms/shelter/totals?since={Clock.now() - 24h}").int_at("numbers.people")
+}
+
+fn expect_asked(texts: [Str]) {
+  for text in texts { expect outcome("A", text) == "asked" }
+}
+
+fn expect_saved(text: Str, counts: Bool) {
+  receipt = send("A", text)
+  expect receipt.text_at("outcome") == "saved"
+  expect receipt.text_at("reply").contains("a newer report counts") != counts
+}
+
+test "a keyword that was left unanswered a month ago doesn't hold back today's figures" {
+  with_readme_form(() => {
+    _ = sent_ago(30 * 24h, "A", "SH")
+    _ = sent_ago(48h, "B", "SH Rampur 0 0")
+    expect_asked(["SH", "Rampur", "800"])
+    if each(false, true) {
+      kill()
+      start([])
+    }
+
+    expect_saved("200", counts: true)
+    expect people() == 800 and people_today() == 800
+  })
+}
+
+test "today's figures are today's, even if they answer an old question" {
+  with_readme_form(() => {
+    _ = sent_ago(72h, "A", "SH Rampur")
+    _ = sent_ago(48h, "B", "SH Rampur 100 10")
+    if each(false, true) { expect_asked(["SH Rampur"]) }
+    last = each("200", "FIX people 800 children 200")
+    if last == "200" { expect_asked(["800"]) }
+    expect_saved(last, counts: true)
+    expect people() == 800 and people_today() == 800
+  })
+}
+
+test "a figure is today's even if an abandoned report had the same one" {
+  with_readme_form(() => {
+    for text in ["SH", "Hatia", "90"] { _ = sent_ago(72h, "A", text) }
+    _ = sent_ago(48h, "B", "SH Rampur 100 10")
+    expect_asked(["SH", "Rampur", "90"])
+    expect_saved("20", counts: true)
+    expect people() == 90 and people_today() == 90
+    expect coordinator().get("/forms/shelter/reports").json_at("shelters.2.report") == "null"
+  })
+}
+
+test "neither a note nor the number of a choice is a figure" {
+  with_readme_form(() => {
+    question = sent_ago(72h, "A", "SH Rakpur note need boat")
+    expect question.ends_with("1) Rampur (B3)\n2) Rajpur (B4)")
+    _ = sent_ago(48h, "B", "SH Rampur 100 10")
+    expect send("A", "SH Rakpur note need boat").text_at("reply") == question
+    expect_asked(["1", "800"])
+    expect_saved("200", counts: true)
+    expect people() == 800 and people_today() == 800 and listed(notes()) == ["Rampur: need boat"]
+  })
+}
+
+test "a report has the time of its first figure, and not of its last" {
+  with_readme_form(() => {
+    _ = sent_ago(72h, "A", "SH Rampur")
+    figured_at = "{Clock.now() - 60h}"
+    _ = send_dated("A", "800", figured_at)
+    is_overtaken = each(false, true)
+    if is_overtaken { _ = sent_ago(48h, "B", "SH Rampur 500 50") }
+
+    expect_saved("200", counts: not is_overtaken)
+    expect people() == (if is_overtaken { 500 } else { 800 }) and people_today() == 0
+    sent_at = coordinator().get("/forms/shelter/reports").text_at("shelters.0.report.sent_at")
+    expect is_overtaken or sent_at == figured_at
+  })
+}
+
+test "a report that has a figure, even a wrong one, still yields to another phone's count" {
+  with_readme_form(() => {
+    (text, answer) = each(("SH Rampur 120", "30"), ("SH Rampur 6000 30", "600"))
+    _ = sent_ago(72h, "A", text)
+    _ = sent_ago(48h, "B", "SH Rampur 500 50")
+    if each(false, true) { expect_asked([text]) }
+    expect_saved(answer, counts: false)
+    expect people() == 500
+  })
+}
+
+test "today's figures are asked about if they match a saved report and would displace a count" {
+  with_readme_form(() => {
+    _ = sent_ago(72h, "A", "SH Rampur 300 30")
+    _ = sent_ago(60h, "A", "SH Rampur")
+    _ = sent_ago(48h, "B", "SH Rampur 500 50")
+    expect_asked(["300"])
+    expect send("A", "30").text_at("reply").starts_with("Is this a resend of #1")
+
+    (answer, expected, totals) = each(("yes", "repeated", (500, 0)), ("no", "saved", (300, 300)))
+    expect outcome("A", answer) == expected and (people(), people_today()) == totals
+  })
+}
