@@ -25,6 +25,7 @@
 15. If the last label before my unlabeled note could belong to either of two values, and both ways are complete, I'm asked.
 16. My yes or no never answers a numbered question that replaced one I hadn't answered.
 17. A report that I say is new counts over every report sent before my latest copy of it.
+18. My new report is never dated before the first message that gave it a figure.
 
 ## Reading a message
 - Every word has to be a keyword, a label, a value, a unit or part of the note. One stray word refuses the message.
@@ -70,13 +71,14 @@
 - A phone whose reports, on any form, are now for more than one shelter has to give the report's number after `FIX`. Without it the `FIX` is refused, and the reply asks for it. A `FIX` still answers an open question about a field.
 - A `FIX` without a number, sent while numbered choices are open, changes nothing and gets the choices again, from any phone.
 - From any other phone, `FIX` without a number is for the report that the last message was about. After a message that wasn't understood or came late, it needs the number. It doesn't after a `FIX` that came on time and had a number before its fields. Nor does a phone with only one report, after a refused `FIX` or a late answer.
-- A `FIX` keeps its report's time, so it doesn't displace a newer report. It can't empty a field.
+- A `FIX` of a saved report keeps its time, even if it gives it its first figure, so it doesn't displace a newer report. It can't empty a field.
 - Correcting the shelter makes the report before it count again. If the sender has other reports there, they're asked whether to move those too.
 - A report that matches the sender's last for that shelter is the same report, with a later time. If it matches one as it was before any of its last 100 corrections, the sender is asked whether it's a resend.
 - A resend gets that later time whenever no different count from another phone is in its way. So it hides one that was sent before it but arrives after it, and a later `FIX` of another phone's report that had the same values. That phone is told that a newer report counts.
 - If a report would displace another phone's that has different values, and any of the sender's for that shelter says the same or once did, they're asked whether it's a resend, and shown nothing of the other. Yes changes nothing, and no saves it as a new report.
-- A report that's sent again while a question about it is open, even one about a field, takes the time of the latest copy that was sent, in whatever order they arrive. But it keeps the first copy's time if the count that stands is another phone's, is different and was sent between the two, unless its sender says that it's new. Only a no to "Is this a resend?" says that.
-- A copy has the same words as the report, or gets the same choices. If some of the report's questions have been answered, it's asked them again.
+- A report takes its time from the first message that gives it a figure, and further answers leave that alone. A figure is a field's number or option, even one that's later put right. A keyword, a shelter, a note and the number of a choice aren't figures. A report that never gets one takes its time from the message that began it.
+- A report that's sent again while a question about it is open, even one about a field, takes the time of the latest copy that was sent, in whatever order they arrive. But it keeps its first time if the count that stands is another phone's, is different and was sent between the two, unless its sender says that it's new. Only a no to "Is this a resend?" says that.
+- A copy has the same words as the report, or gets the same choices. If some of the report's questions have been answered, it's asked them again. So a copy that has no figure drops any that its answers gave, and the next one is its first.
 - Two reports have the same numbers if every number that both give is the same and one of those is above 0, whatever their choices say. If a report has the same numbers as the sender's last for another shelter, they're asked whether that named the wrong shelter. Different numbers under another name are a second shelter's.
 - On yes, the earlier report becomes what the new message says, and takes its time. That's a whole report and speaks for every field, so an optional one that it leaves out is emptied. But the note is kept unless the new message has one, and a copy of that message is then asked about as a resend.
 - If a report comes late, and one of the sender's for another shelter has ever had its shelter or the same numbers, they're asked which shelter it's for, after any other question about it.

@@ -16,10 +16,21 @@ pub data Draft {
   may_be_renamed: Bool = false,  // It came late, and its sender hasn't confirmed the shelter since.
   note: Wording? = none,  // unless it has none, or leaves a saved report's as it is
   resent: Stamp? = none,  // of its latest copy, if it has several. `stamp` is then its first's.
+  first_figure: Stamp? = none,  // of the message that gave a report one, if that was recorded
+}
+
+// A report is dated either `earliest` or `latest`, and so never before its first figure.
+pub fn Draft.earliest(self) -> Stamp {
+  if @first_figure is some(stamp) and @stamp < stamp { stamp } else { @stamp }
 }
 
 pub fn Draft.latest(self) -> Stamp {
-  if @resent is some(stamp) and @stamp < stamp { stamp } else { @stamp }
+  if @resent is some(stamp) and @earliest() < stamp { stamp } else { @earliest() }
+}
+
+// Whether a figure would be its first, and so date it. A correction already has its time.
+pub fn Draft.awaits_figure(self) -> Bool {
+  @intent is not (:correction(_) | :move(_, _)) and not values.has_figure(@values)
 }
 
 // Records another copy of a report, which may have been sent before those that have arrived.
@@ -30,8 +41,12 @@ pub fn Draft.also_sent(take self, stamp: Stamp) -> Draft {
   Draft { ..self, stamp: first, resent: if @latest() < stamp { stamp } else { @latest() } }
 }
 
+// Only a copy that has a figure goes back to the other's first. One that has none begins again.
 pub fn Draft.as_copy_of(take self, other: Draft) -> Draft {
-  @also_sent(other.stamp).also_sent(other.latest())
+  copied = @also_sent(other.stamp).also_sent(other.resent else other.stamp)
+  if @awaits_figure() or other.awaits_figure() { return copied }
+  first_figure = if other.earliest() < @earliest() { other.earliest() } else { @earliest() }
+  Draft { ..copied.also_sent(other.latest()), first_figure }
 }
 
 pub type Intent =

@@ -285,7 +285,10 @@ fn Turn.offer(self, topic: Topic, drafts: [Draft]) -> Decision {
   is_replacement = @skips_question(drafts)
   if is_replacement and @conversation.focus is :choices(open) and open.are_about(topic, drafts) {
     is_report = @fix() is none
-    again = drafts.map(draft => if is_report { draft.as_copy_of(open.drafts[0]) } else { draft })
+    again = List.filled_by(drafts.size, at => {
+      if is_report { drafts[at].as_copy_of(open.drafts[at]) } else { drafts[at] }
+    })
+
     return :choose(Choices { ..open, drafts: again })
   }
 
@@ -303,7 +306,9 @@ fn Turn.skips_question(self, drafts: [Draft]) -> Bool {
     // An answer changes the open draft, where a report or a FIX with a number begins another.
     :draft(open) => @is_late()
       or @fix()?.has_number == true
-      or drafts.any(draft => draft == open or draft.latest() != open.latest())
+      or drafts.any(
+        draft => draft == open or draft.stamp != open.stamp or draft.resent != open.resent
+      )
   }
 }
 
@@ -408,9 +413,11 @@ fn Turn.as_report(self) -> List<Candidate<Draft>> {
 
   // A keyword that could also be the answer mustn't end the question, so it's taken as neither.
   if @position_by_word() is not none { return [] }
-  var blank = Draft { form: keyword, values: Values(), stamp: @stamp, may_be_renamed: @is_late() }
-  if @original() is some(original) { blank = blank.as_copy_of(original) }
-  @fill(blank, @words[1..], form.fields.map(field => "{field.name}"), :once_shelter_is_named)
+  blank = Draft { form: keyword, values: Values(), stamp: @stamp, may_be_renamed: @is_late() }
+  in_order = form.fields.map(field => "{field.name}")
+  found = @fill(blank, @words[1..], in_order, :once_shelter_is_named)
+  original = @original() else return found
+  found.map(each => Candidate { ..each, meaning: each.meaning.as_copy_of(original) })
 }
 
 // Returns each way that the words `said`, which end the message, could add to `draft`.
@@ -478,6 +485,7 @@ fn Turn.with_reading(self, draft: Draft, reading: Reading, starts: [Int]) -> Dra
     filled.values[note.field] = notes.value(@words[first..])
   }
 
+  if draft.awaits_figure() and not filled.awaits_figure() { filled.first_figure = @stamp }
   filled
 }
 
@@ -553,8 +561,8 @@ fn Turn.settle(self, draft: Draft) -> Decision {
 // A report takes the time of its latest copy, unless only that would displace another's count.
 fn Turn.dated(self, report: Report, draft: Draft) -> Report {
   is_held_back = @would_displace_another(report, draft.latest())
-    and not @would_displace_another(report, draft.stamp)
-  Report { ..report, stamp: if is_held_back { draft.stamp } else { draft.latest() } }
+    and not @would_displace_another(report, draft.earliest())
+  Report { ..report, stamp: if is_held_back { draft.earliest() } else { draft.latest() } }
 }
 
 fn Turn.noted(self, text: Wording) -> Note {
@@ -645,7 +653,7 @@ fn Turn.file(self, draft: Draft, report: Report) -> Decision {
     some(:same_but_for_shelter(number)) => {
       // If they arrived out of order, it's the saved report that may correct this one.
       saved = @state.report(@from, number)
-      if draft.stamp < saved.stamp { return @ask_if_resent(draft, number) }
+      if draft.earliest() < saved.stamp { return @ask_if_resent(draft, number) }
       yes = Draft {
         ..draft,
         values: values.keeping_note(draft.values, saved.values),

@@ -20,6 +20,11 @@ pub fn shelter_in(values: Values) -> Text? {
   none
 }
 
+// A figure is a field's number or option, whether or not the field allows it.
+pub fn has_figure(values: Values) -> Bool {
+  values.any((_, value) => value is :number(_) | :too_large | :option(_))
+}
+
 pub fn has_note(values: Values) -> Bool { values.any((_, value) => value is :note(_)) }
 
 pub fn without_note(values: Values) -> Values {
