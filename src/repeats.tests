@@ -534,3 +534,13 @@ test "a question that follows a report's first figure takes a word" {
   expect desk.send(each("p -120 c 30", "fix p -120 c 30")).contains("\n1) ")
   expect desk.send("yes").starts_with("OK #1")
 }
+
+test "a copy in other words is recorded each time that it's sent" {
+  var desk = Desk()
+  _ = desk.send("sh b3 300 30")
+  _ = desk.send("sh b3 500 50", from: "018")
+  for text in ["sh b3", "300", "30", "sh b3 300 30"] { _ = desk.send(text) }
+  _ = desk.send("sh b3 600 50", from: "018")
+  expect desk.send("sh b3 300 30").starts_with("Is this a resend")
+  expect desk.send("no").starts_with("OK #2") and desk.counted() == "B3 300 30 -"
+}
