@@ -544,3 +544,41 @@ test "a copy in other words is recorded each time that it's sent" {
   expect desk.send("sh b3 300 30").starts_with("Is this a resend")
   expect desk.send("no").starts_with("OK #2") and desk.counted() == "B3 300 30 -"
 }
+
+test "whatever its wording, every report that gets the same choices is a copy" (
+  doubt: Doubt,
+  copies: List<(Bool, Minutes)>,
+) {
+  // A question about a field has no choices.
+  if doubt == :incomplete { return }
+  var desk = Desk()
+  if doubt == :wrong_name { _ = desk.send("sh b1 120 30") }
+  if doubt == :resend { _ = desk.send("sh b3 120 30") }
+  _ = desk.send("sh b3 500 50", from: "018")
+  desk.now += 1h
+
+  (original, asked) = post_at(edit desk, "017", doubt.text)
+  var stamps: List<Stamp> = [original]
+  for (is_reworded, delay) in copies {
+    text = doubt.text.replace("sh ", if is_reworded { "shelter " } else { "sh " })
+    (stamp, receipt) = post_at(edit desk, "017", text, delay)
+    expect receipt.reply == asked.reply
+    stamps.push(stamp)
+  }
+
+  var number: Int? = none
+  for text in doubt.answers.words() { number = post_at(edit desk, "017", text).1.report }
+  expect desk.state.report("017", number else panic("the report is saved")).stamp == stamps.max()
+}
+
+test "an answer that begins with a keyword is no copy of its report if it's resent" {
+  var desk = Desk()
+  desk.state.forms.put("p", forms.define("p", [], desk.state.form("shelter").fields, []))
+  _ = desk.send("sh c 30")
+  stamp = Stamp { sent_at: desk.now, message: 1 }
+  question = desk.send("p 120 rakpur")
+  expect desk.send("p 120 rakpur") == question
+  drafts = desk.choices("017")?.drafts else panic("the name is asked about")
+  expect drafts.filter(draft => draft.form == "shelter").all(draft => draft.latest() == stamp)
+  expect drafts.any(draft => draft.form == "shelter")
+}
