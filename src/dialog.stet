@@ -118,7 +118,8 @@ pub fn Turn.decide(self) -> Decision {
 
   // This also keeps a resent yes or no from answering the question that it led to.
   if @conversation.focus is :choices(choices) and @is_resent() and not @is_late() {
-    original = @original() else return :choose(choices)
+    original = @open_report() else return :choose(choices)
+    if not @has_words_of(original) and not @restates(choices) { return :choose(choices) }
     drafts = choices.drafts.map(draft => if draft.stamp == original.stamp {
       draft.also_sent(@stamp)
     } else {
@@ -384,8 +385,8 @@ fn Turn.gist_of(self, said: [Word]) -> Text {
   words.join(said, keeps_all_marks: takes_note)
 }
 
-// Returns the report that the open question is about, if the message is a copy of it.
-fn Turn.original(self) -> Draft? {
+// Returns the report that the open question is about, if the message could be a copy of it.
+fn Turn.open_report(self) -> Draft? {
   if @named_form() is none or @fix() is not none { return none }
   draft = match @conversation.focus {
     :nothing | :report(_) => return none
@@ -399,8 +400,20 @@ fn Turn.original(self) -> Draft? {
     return none
   }
 
+  draft
+}
+
+fn Turn.has_words_of(self, draft: Draft) -> Bool {
   first = @state.messages.get(draft.stamp.message) else panic("a message is never removed")
-  if @gist_of(words.split(first.incoming.text)) == @gist() { draft } else { none }
+  @gist_of(words.split(first.incoming.text)) == @gist()
+}
+
+// Whether the message can be read as a report that says what one of the choices does.
+fn Turn.restates(self, choices: Choices) -> Bool {
+  found = @as_report() catch Unreadable(_) { return false }
+  found.any(each => choices.drafts.any(draft => {
+    draft.form == each.meaning.form and draft.values == each.meaning.values
+  }))
 }
 
 // Returns the form whose keyword the message begins with.
@@ -416,7 +429,8 @@ fn Turn.as_report(self) -> List<Candidate<Draft>> {
   blank = Draft { form: keyword, values: Values(), stamp: @stamp, may_be_renamed: @is_late() }
   in_order = form.fields.map(field => "{field.name}")
   found = @fill(blank, @words[1..], in_order, :once_shelter_is_named)
-  original = @original() else return found
+  original = @open_report() else return found
+  if not @has_words_of(original) { return found }
   found.map(each => Candidate { ..each, meaning: each.meaning.as_copy_of(original) })
 }
 
