@@ -218,9 +218,10 @@ pub spec fn Turn.picks(self, choices: Choices, at: Int) -> Bool {
 }
 
 // Whether it's what comes of going ahead with the choice at this position, however that was picked.
+// Picking it may change its time, and nothing else.
 pub spec fn Turn.settles(self, choices: Choices, at: Int, decision: Decision) -> Bool {
-  0 <= at < choices.drafts.size
-    and identical(@settle(choices.once_picked(choices.drafts[at])), decision)
+  choices.drafts.get(at) is some(choice)
+    and identical(@settle(Draft { ..choice, stamp: choices.once_picked(choice).stamp }), decision)
 }
 
 // Whether a yes or a no may have been meant for another question, or doesn't say which reading.
