@@ -44,7 +44,8 @@ pub fn Draft.also_sent(take self, stamp: Stamp) -> Draft {
 // Only a copy that has a figure goes back to the other's first. One that has none begins again.
 pub fn Draft.as_copy_of(take self, other: Draft) -> Draft {
   copied = @also_sent(other.stamp).also_sent(other.resent else other.stamp)
-  if @awaits_figure() or other.awaits_figure() { return copied }
+  if @awaits_figure() { return copied }
+  if other.awaits_figure() { return Draft { ..copied, first_figure: @earliest() } }
   first_figure = if other.earliest() < @earliest() { other.earliest() } else { @earliest() }
   Draft { ..copied.also_sent(other.latest()), first_figure }
 }

@@ -116,6 +116,10 @@ pub fn Turn.decide(self) -> Decision {
     save.kind == :new and is_after_copies(save.report.stamp, open.drafts[1])
   }
 
+  claim every floor: Stamp {
+    if @has_no_figure_before(floor) { @dates_none_before(result, floor) }
+  }
+
   // This also keeps a resent yes or no from answering the question that it led to.
   if @conversation.focus is :choices(choices) and @is_resent() and not @is_late() {
     original = @open_report() else return :choose(choices)
@@ -196,6 +200,12 @@ pub fn Turn.candidates(self) -> List<Candidate<Draft>> {
     }
   }
 
+  claim every floor: Stamp {
+    if succeeds and @has_no_figure_before(floor) {
+      every each in result { is_not_before(each.meaning, floor) }
+    }
+  }
+
   // A late report can still take its place in time. A late correction or answer was about something
   // that may have changed since.
   if @is_late() { return @as_report() }
@@ -269,6 +279,12 @@ fn Turn.weigh(self, candidates: [Candidate<Draft>]) -> Decision {
     }
   }
 
+  claim every floor: Stamp {
+    if @has_no_figure_before(floor) and candidates.all(each => is_not_before(each.meaning, floor)) {
+      @dates_none_before(result, floor)
+    }
+  }
+
   best = choosing.best(candidates)
   if candidates.any(each => each.is_doubtful and best.has(each.meaning)) {
     return @offer(:doubtful_number, best)
@@ -282,6 +298,17 @@ fn Turn.weigh(self, candidates: [Candidate<Draft>]) -> Decision {
 // question before, late or resent.
 fn Turn.offer(self, topic: Topic, drafts: [Draft]) -> Decision {
   claim @marks_replacement(result)
+  claim every number: Int, name: Text {
+    if drafts.all(draft => @draft_keeps(draft, number, name)) {
+      @decision_keeps(result, number, name)
+    }
+  }
+
+  claim every floor: Stamp {
+    if @has_no_figure_before(floor) and drafts.all(draft => is_not_before(draft, floor)) {
+      @dates_none_before(result, floor)
+    }
+  }
 
   is_replacement = @skips_question(drafts)
   if is_replacement and @conversation.focus is :choices(open) and open.are_about(topic, drafts) {
@@ -365,6 +392,12 @@ fn Turn.follow_up(self) -> Decision? {
 
 // An answer may label any fields, or give the one that was asked for without its label.
 fn Turn.as_answer(self) -> List<Candidate<Draft>> {
+  claim every floor: Stamp {
+    if succeeds and @has_no_figure_before(floor) {
+      every each in result { is_not_before(each.meaning, floor) }
+    }
+  }
+
   :draft(draft) = @conversation.focus else return []
   if @words.is_empty() { return [] }
 
@@ -387,6 +420,10 @@ fn Turn.gist_of(self, said: [Word]) -> Text {
 
 // Returns the report that the open question is about, if the message could be a copy of it.
 fn Turn.open_report(self) -> Draft? {
+  claim every floor: Stamp {
+    if result is some(open) and @has_no_figure_before(floor) { is_not_before(open, floor) }
+  }
+
   if @named_form() is none or @fix() is not none { return none }
   draft = match @conversation.focus {
     :nothing | :report(_) => return none
@@ -422,6 +459,12 @@ fn Turn.named_form(self) -> (Text, Form)? {
 }
 
 fn Turn.as_report(self) -> List<Candidate<Draft>> {
+  claim every floor: Stamp {
+    if succeeds and @has_no_figure_before(floor) {
+      every each in result { is_not_before(each.meaning, floor) }
+    }
+  }
+
   (keyword, form) = @named_form() else return []
 
   // A keyword that could also be the answer mustn't end the question, so it's taken as neither.
@@ -449,6 +492,12 @@ fn Turn.fill(
   claim if succeeds {
     every each in result {
       if each.is_doubtful { @may_doubt(each) }
+    }
+  }
+
+  claim every floor: Stamp {
+    if succeeds and not reports.is_later(floor, @stamp) and is_not_before(draft, floor) {
+      every each in result { is_not_before(each.meaning, floor) }
     }
   }
 
@@ -486,6 +535,12 @@ fn Turn.with_reading(self, draft: Draft, reading: Reading, starts: [Int]) -> Dra
           or reading.note?.field == name
           or result.values.get(name) == draft.values.get(name)
       }
+  }
+
+  claim every floor: Stamp {
+    if succeeds and not reports.is_later(floor, @stamp) and is_not_before(draft, floor) {
+      is_not_before(result, floor)
+    }
   }
 
   var filled = copy draft
@@ -537,6 +592,12 @@ fn Turn.settle(self, draft: Draft) -> Decision {
     }
   }
 
+  claim every floor: Stamp {
+    if @has_no_figure_before(floor) and is_not_before(draft, floor) {
+      @dates_none_before(result, floor)
+    }
+  }
+
   form = @state.form(draft.form)
   kept = form.own_values(draft.values)
   if form.problem(kept) is some(problem) {
@@ -553,6 +614,8 @@ fn Turn.settle(self, draft: Draft) -> Decision {
   prove every field in form.fields {
     report.values.get(field.name) == draft.values.get(field.name)
   }
+
+  prove if gives_figure(report.values) { gives_figure(draft.values) }
 
   match draft.intent {
     :report => @file(draft, report)
@@ -646,6 +709,15 @@ fn Turn.file(self, draft: Draft, report: Report) -> Decision {
     result is :choose(_) and @has_reported_on(report.form)
   }
 
+  claim every floor: Stamp {
+    if @has_no_figure_before(floor)
+        and is_not_before(draft, floor)
+        and report_is_not_before(report, floor)
+        and (gives_figure(draft.values) or not gives_figure(report.values)) {
+      @dates_none_before(result, floor)
+    }
+  }
+
   own = reports.sent_by(@state.reports, @from, report.form)
   if @would_displace_another(report, draft.latest())
       and repeats.said_before(report, own) is some(number) {
@@ -696,6 +768,14 @@ fn Turn.add_unless_renamed(self, draft: Draft, report: Report) -> Decision {
     save.kind == :new and identical(save.report, report)
   } else {
     result is :choose(_) and @has_reported_on(report.form)
+  }
+
+  claim every floor: Stamp {
+    if @has_no_figure_before(floor)
+        and is_not_before(draft, floor)
+        and report_is_not_before(report, floor) {
+      @dates_none_before(result, floor)
+    }
   }
 
   if not draft.may_be_renamed { return @add(report) }

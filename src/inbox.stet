@@ -10,7 +10,7 @@ import ./replies { Notice, Writer }
 import ./state { State }
 import ./values { Value }
 import ./words
-import ./reports
+import ./reports { Stamp }
 
 pub data Receipt { message: Int, outcome: Outcome, report: Int?, reply: Text }
 pub Receipt is Json { writes_null = true }
@@ -121,6 +121,23 @@ pub fn receive(edit state: State, incoming: Incoming, now: Moment, limit: Limit)
       and result.report is some(number) {
     state.reports.row((incoming.from, number)) is some(saved)
       and dialog.is_after_copies(saved.stamp, open.drafts[1])
+  }
+
+  // A new report that has a figure is dated no earlier than this message, unless an open question
+  // already had a figure that's older. That goes for the question that it leaves open too, and so
+  // for a report that takes any number of messages.
+  claim if Turn(old state, incoming, now) returns asked
+      and messages.find_posted((old state).messages, incoming) is none {
+    every floor: Stamp {
+      if asked.has_no_figure_before(floor) {
+        state.conversations.row(incoming.from) is some(next)
+          and dialog.focus_is_not_before(next.focus, floor)
+          and if result.outcome == :saved and result.report is some(number) {
+            state.reports.row((incoming.from, number)) is some(saved)
+              and dialog.report_is_not_before(saved, floor)
+          }
+      }
+    }
   }
 
   // A resend doesn't overtake the report that counts, if that's another phone's and says otherwise.

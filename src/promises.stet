@@ -270,3 +270,43 @@ pub spec fn is_after_copies(stamp: Stamp, draft: Draft) -> Bool {
   not reports.is_later(draft.stamp, stamp)
     and if draft.resent is some(last) { not reports.is_later(last, stamp) }
 }
+
+spec fn gives_figure(given: Values) -> Bool {
+  any _, value in given { value is not (:shelter(_) | :note(_)) }
+}
+
+// Whether a draft that has a figure, or corrects a report, can't be dated before `floor`.
+spec fn is_not_before(draft: Draft, floor: Stamp) -> Bool {
+  if gives_figure(draft.values) or draft.intent is :correction(_) | :move(_, _) {
+    not reports.is_later(floor, draft.stamp)
+      or (draft.first_figure is some(first) and not reports.is_later(floor, first))
+  }
+}
+
+// The same for whatever a phone's next message may go on with.
+pub spec fn focus_is_not_before(focus: Focus, floor: Stamp) -> Bool {
+  match focus {
+    :nothing | :report(_) => true
+    :draft(draft) => is_not_before(draft, floor)
+    :choices(choices) => every draft in choices.drafts { is_not_before(draft, floor) }
+  }
+}
+
+// Whether neither the message nor a figure that's waiting for an answer is from before `floor`. A
+// FIX of a saved report is left out, since it has that report's time.
+pub spec fn Turn.has_no_figure_before(self, floor: Stamp) -> Bool {
+  not reports.is_later(floor, @stamp)
+    and focus_is_not_before(@conversation.focus, floor)
+    and @fix()?.focus is not some(:report(_))
+}
+
+pub spec fn report_is_not_before(report: Report, floor: Stamp) -> Bool {
+  if gives_figure(report.values) { not reports.is_later(floor, report.stamp) }
+}
+
+spec fn Turn.dates_none_before(self, decision: Decision, floor: Stamp) -> Bool {
+  focus_is_not_before(@focus_after(decision), floor)
+    and if decision is :save(save) and save.kind == :new {
+      report_is_not_before(save.report, floor)
+    }
+}

@@ -19,6 +19,8 @@ pub fn likeness(report: Report, own: [Filed]) -> Likeness? {
     }
   }
 
+  claim if result is some(:same_but_for_shelter(_)) { values.has_figure(report.values) }
+
   var seen = Set<Text>(), latest = Set<Int>()
   for filed in own {
     if seen.add(filed.report.shelter) { latest.add(filed.number) }
