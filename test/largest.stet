@@ -100,7 +100,7 @@ fn main() {
     if receipt.reply.utf16_size() > 160 { panic("reply {at} is too long") }
   }
 
-  // A copy of the report and the yes have all the punctuation that a post has room for.
+  // The report's copies, in two wordings, and the yes have all the punctuation that fits a post.
   padded = "aid s3 {",".repeat(260_000)}5"
   for (text, outcome) in [
     ("aid s2 5", "saved"),
@@ -108,6 +108,8 @@ fn main() {
     (padded, "asked"),
     ("y ".repeat(130_000), "asked"),
     (padded, "asked"),
+    (padded.replace("s3", "at s3 a"), "asked"),
+    (padded.replace("s3", "at s3 a"), "asked"),
     ("{"!".repeat(130_000)}yes{".".repeat(130_000)}", "corrected"),
   ] {
     receipt = api.post_json<Receipt>("/messages", json.encode(Posted { from: "020", text }))
