@@ -1,11 +1,7 @@
 # Notes
 
 ## Open questions
-- **Should a copy of an incomplete report yield to another phone's count?** If `SH Rampur` is left unanswered, a colleague reports, and `SH Rampur` is sent again and then completed, the colleague's count stands, and the sender is told. The ticket's rule for a report that's sent again makes no exception for a question about a field, and rule 8 agrees.
-- **Does a no to "Was that the wrong shelter?" say that a report is new?** It's taken to say only that the earlier report was right, so it doesn't let a copy displace another phone's count.
-- **Is `150,50,000` in lakhs?** It could as well be 150 and 50,000, and is usually written `1,50,50,000`. So it may still be read as two numbers.
-- **Should `6,000 children` be asked about where only the people may be 6000?** On such a form it's still read as 6 people and 0 children, since a number is judged by the field that it begins in. The ticket asks only that lakhs be read as `150,000` is.
-- **Is a report with the note `.5 m` a resend of one with `5 m`?** Two notes are the same if their words are, and the ticket doesn't change that. So it is, and the first wording stays. A `FIX` with the note's label replaces it.
+- **Does rule 18 have to hold for figures that an older release took in an answer?** It didn't record which message gave them. So a report that's still being asked about at the upgrade, and already has a figure, is dated by the message that began it. One that has no figure yet follows the rule.
 
 ## Rules that must always hold
 1. My shelter's occupants are counted once, however often my report is resent or corrected.
@@ -37,7 +33,7 @@
 - A further word counts as part of a name only if it leaves fewer typos.
 - A terse reading, which has no unit, no note and no label after its value, beats any other. After that the one with fewer words in its note is better, then one with fewer typos, and then one that passes the ranges and checks. Being complete doesn't make a reading better.
 - `1,200` is read both as one number and as two, if the field allows 1200. But `6,200` may be two numbers where 6200 is too large.
-- A number that's too large for the field that it begins in, is grouped in lakhs or thousands, and has a 0 right after its last comma is read only as one, and asked about. That goes for `6,000`, `120,030`, `1,50,000` and `100,00,000`, and up to 18 digits. Other groups, such as `500,12,000`, may be several numbers.
+- A number that's too large for the field that it begins in, is grouped in lakhs or thousands, and has a 0 right after its last comma is read only as one, and asked about. That goes for `6,000`, `120,030`, `1,50,000` and `100,00,000`, and up to 18 digits. Other groups, such as `500,12,000` and `150,50,000`, may be several numbers.
 - What looks like a decimal or a signed number, as in `12.5`, `.5` or `people -5`, has to be confirmed, unless it's in a labeled note. In `people-5` and `people:-5`, the dash is a separator.
 - A message that begins with `FIX` is always a correction, even if that's also a label or a name.
 - A message with hundreds of readings, or whose choices don't all fit in a reply, is refused as unclear.
