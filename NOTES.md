@@ -1,8 +1,5 @@
 # Notes
 
-## Open questions
-- **Does rule 18 have to hold for figures that an older release took in an answer?** It didn't record which message gave them. So a report that's still being asked about at the upgrade, and already has a figure, is dated by the message that began it. One that has no figure yet follows the rule.
-
 ## Rules that must always hold
 1. My shelter's occupants are counted once, however often my report is resent or corrected.
 2. If my message has two equally good readings, I'm asked, and neither is saved.
