@@ -1,5 +1,5 @@
-// Compares the service with a plain list of reports, which follows "Questions and corrections" in
-// NOTES.md. Here phones share shelters, and may answer either way.
+// Compares the service with a plain list of reports, which follows the rules about corrections and
+// resends in NOTES.md. Here phones share shelters, and may answer either way.
 import ./desks { Desk }
 import ./inbox { Receipt }
 import ./messages { Incoming, Outcome }
