@@ -3,40 +3,21 @@ import json
 import tasks
 import server/access_test { Customer }
 import server/request_search
-import server/scenarios { Reply, TestClient, anonymous, as_user, kill, start, wait }
+import server/scenarios { anonymous, start, wait }
 import server/two_worlds
+import ./scenes {
+  Definition, Field, Option, Post, ago, children_field, coordinator, define, define_samples,
+  gateway, gateway_token, listed, listed_for, note_field, notes, outcome, people, people_field,
+  people_today, place_field, plain_form, readme_form, restart, send, values_at, water_field,
+  with_samples, with_server,
+}
 
 with scenarios
-
-const coordinator_token = "coordinator-test-token"
-const gateway_token = "gateway-test-token"
-
-fn with_server(scene: fn()) {
-  tokens: List<Text> = [
-    "COORDINATOR_TOKENS=rina:{coordinator_token}",
-    "GATEWAY_TOKENS=modem:{gateway_token}",
-  ]
-
-  scenarios.run(main, settings: tokens, scene)
-}
-
-fn gateway() -> TestClient {
-  as_user("modem").with_header("authorization", "Bearer {gateway_token}")
-}
-
-fn coordinator() -> TestClient {
-  as_user("rina").with_header("authorization", "Bearer {coordinator_token}")
-}
-
-fn send(from: Str, text: Str) -> Reply {
-  gateway().post("/messages", json.object().put("from", from).put("text", text).finish())
-}
 
 test "messages are numbered as they arrive, and outlast a crash" {
   with_server(() => {
     expect send("017", "hello").int_at("message") == 1
-    kill()
-    start([])
+    restart()
     expect send("017", "again").int_at("message") == 2
   })
 }
@@ -65,8 +46,7 @@ test "only a coordinator can read the messages, which are exactly as they were s
 }
 
 test "a message that was cut inside an emoji is still read and kept" {
-  with_server(() => {
-    define_samples()
+  with_samples(plain_form, () => {
     body = `{"from":"017","text":"sh b1 100 10 \ud83c"}`
     expect gateway().post("/messages", body).status() == 200 and people() == 100
     expect coordinator().get("/messages").text_at("messages.0.text") == "sh b1 100 10 \u{fffd}"
@@ -96,31 +76,17 @@ test "only a coordinator can add or rename a shelter" {
   })
 }
 
-const shelter_form = """
-  \{
-    "aliases": ["SH", "আশ্রয়"],
-    "fields": [
-      \{"name": "place", "type": "shelter", "aliases": ["স্থান"]},
-      \{"name": "people", "type": "number", "aliases": ["p", "লোক"], "max": 5000},
-      \{"name": "children", "type": "number", "aliases": ["c", "শিশু"], "max": 5000},
-      \{"name": "water", "type": "choice", "required": false,
-        "options": [\{"name": "yes"}, \{"name": "no"}]}
-    ],
-    "checks": ["children <= people"]
-  }
-  """
-
 test "only a coordinator can define a form, and its keywords are its own" {
   with_server(() => {
-    expect coordinator().put("/forms/SHELTER", shelter_form).status() == 201
-    expect coordinator().put("/forms/shelter", shelter_form).status() == 200
+    expect define("SHELTER", plain_form).status() == 201
+    expect define("shelter", plain_form).status() == 200
     expect coordinator().get("/forms").text_at("forms.0.fields.1.name") == "people"
     expect coordinator().get("/forms").text_at("forms.0.checks.0") == "children <= people"
 
-    expect coordinator().put("/forms/other", shelter_form).text_at("error") == "keyword_taken"
-    expect coordinator().put("/forms/form2", shelter_form).text_at("field") == "keyword"
+    expect define("other", plain_form).text_at("error") == "keyword_taken"
+    expect define("form2", plain_form).text_at("field") == "keyword"
     expect coordinator().put("/forms/other", `{"fields":[]}`).text_at("field") == "fields"
-    expect gateway().put("/forms/shelter", shelter_form).status() == 403
+    expect gateway().put("/forms/shelter", json.encode(plain_form)).status() == 403
     expect gateway().get("/forms").status() == 403
   })
 }
@@ -143,17 +109,8 @@ test "a field is required unless it says otherwise or is a note, and only its li
   })
 }
 
-fn define_samples() {
-  expect coordinator().put("/forms/shelter", shelter_form).status() == 201
-  for (code, name) in [("B1", "Char Kukri"), ("B3", "Rampur"), ("B4", "Rajpur")] {
-    expect coordinator().put("/shelters/{code}", json.object().put("name", name).finish()).status()
-      == 201
-  }
-}
-
 test "a reply fits the length that's configured" {
-  with_server(() => {
-    define_samples()
+  with_samples(plain_form, () => {
     expect send("017", "hello").text_at("outcome") == "refused"
     text = "sh {"z".repeat(30)}"
     expect send("017", text).text_at("reply").contains("zzz")
@@ -165,33 +122,27 @@ test "a reply fits the length that's configured" {
 }
 
 test "a reply has up to 160 units by default" {
-  with_server(() => {
-    define_samples()
-
+  with_samples(plain_form, () => {
     // The reply that quotes the word has 59 more.
     expect send("017", "sh {"z".repeat(101)}").text_at("reply").size == 160
     expect send("017", "sh {"z".repeat(102)}").text_at("reply").contains("unknown shelter")
   })
 }
 
-fn people() -> Int {
-  coordinator().get("/forms/shelter/totals").int_at("numbers.people")
-}
-
 test "the totals count each shelter's last report" {
-  with_server(() => {
-    define_samples()
+  with_samples(plain_form, () => {
     _ = send("017", "sh char kukri 100 10 no")
     _ = send("017", "sh rampur 50 5 no")
     _ = send("018", "sh b1 120 30 yes")
     expect coordinator().get("/forms/SH/totals").body
-      == `{"shelters":3,"shelters_reporting":2,"numbers":{"people":170,"children":35},"choices":{"water":{"yes":1,"no":1}}}`
+      == `{"shelters":4,"shelters_reporting":2,"numbers":{"people":170,"children":35},"choices":{"water":{"yes":1,"no":1}}}`
 
-    listed = coordinator().get("/forms/shelter/reports")
-    expect listed.text_at("shelters.0.report.from") == "018"
-    expect listed.json_at("shelters.0.report.values")
-      == `{"place":"B1","people":120,"children":30,"water":"yes"}`
-    expect listed.json_at("shelters.2") == `{"code":"B4","name":"Rajpur","report":null}`
+    expect listed_for("B1", "report.from") == `"018"`
+    expect values_at("B1") == `{"place":"B1","people":120,"children":30,"water":"yes"}`
+
+    // The list is in the order of the codes, and has the shelters that haven't reported.
+    expect coordinator().get("/forms/shelter/reports").json_at("shelters.2")
+      == `{"code":"B4","name":"Rajpur","report":null}`
 
     path = each("totals", "reports", "notes")
     expect gateway().get("/forms/shelter/{path}").status() == 403
@@ -200,41 +151,40 @@ test "the totals count each shelter's last report" {
 }
 
 test "an earlier storm's reports can be left out" {
-  with_server(() => {
-    define_samples()
+  with_samples(plain_form, () => {
     _ = send("017", "sh b1 100 10")
     wait(48h)
     _ = send("018", "sh b3 50 5")
     since = "since=2027-03-02T00:00:00Z"
     expect coordinator().get("/forms/shelter/totals?{since}").int_at("numbers.people") == 50
-    expect coordinator().get("/forms/shelter/reports?{since}").json_at("shelters.0.report")
-      == "null"
+    expect listed_for("B1", "report", query: "?{since}") == "null"
     expect people() == 150
   })
 }
 
 test "a form that has reports can't lose what they say" {
-  with_server(() => {
-    define_samples()
-    changed = each(shelter_form.replace("water", "food"), shelter_form.replace("yes", "ok"))
-    expect coordinator().put("/forms/shelter", changed).status() == 200
-    expect coordinator().put("/forms/shelter", shelter_form).status() == 200
+  with_samples(plain_form, () => {
+    changed = plain_form.replacing(
+      "water",
+      each(
+        Field { ..water_field, name: "food" },
+        Field { ..water_field, options: [Option { name: "ok" }, Option { name: "no" }] },
+      ),
+    )
+    expect define("shelter", changed).status() == 200
+    expect define("shelter", plain_form).status() == 200
     _ = send("017", "sh b1 100 10")
-    expect coordinator().put("/forms/shelter", changed).text_at("error") == "form_in_use"
-    expect coordinator().put("/forms/shelter", shelter_form.replace("5000", "9000")).status() == 200
+    expect define("shelter", changed).text_at("error") == "form_in_use"
+
+    raised = plain_form.fields.map(field => Field { ..field, max: field.max.map(_ => 9000) })
+    expect define("shelter", Definition { ..plain_form, fields: raised }).status() == 200
   })
 }
 
-fn send_with_id(id: Int, from: Str, text: Str) -> Reply {
-  body = json.object().put("id", "m{id}").put("from", from).put("text", text).put("network", "gp")
-  gateway().post("/messages", body.finish())
-}
-
 test "whatever fails, an acknowledged message is kept, and a retry isn't counted again" {
-  with_server(() => {
-    define_samples()
+  with_samples(plain_form, () => {
     texts = ["sh b1 100 10", "sh b3 50 5"]
-    replies = simulate(() => tasks.map_index(2, i => send_with_id(i, "01{i}", texts[i])))
+    replies = simulate(() => tasks.map_index(2, i => send("01{i}", texts[i], id: "m{i}")))
 
     log = coordinator().get("/messages")
     for i, reply in replies {
@@ -242,7 +192,7 @@ test "whatever fails, an acknowledged message is kept, and a retry isn't counted
     }
 
     for i, text in texts {
-      expect send_with_id(i, "01{i}", text).text_at("reply").starts_with("OK #1")
+      expect send("01{i}", text, id: "m{i}").text_at("reply").starts_with("OK #1")
     }
 
     expect coordinator().get("/messages").int_at("messages.size") == 2 and people() == 150
@@ -250,12 +200,11 @@ test "whatever fails, an acknowledged message is kept, and a retry isn't counted
 }
 
 test "a report, its resend, a retry and a colleague's report may all arrive at once" {
-  with_server(() => {
-    define_samples()
+  with_samples(plain_form, () => {
     posts = [(1, "017"), (1, "017"), (2, "017"), (3, "018")]
     replies = simulate(
       only: [],
-      () => tasks.map_index(4, i => send_with_id(posts[i].0, posts[i].1, "sh b1 100 10")),
+      () => tasks.map_index(4, i => send(posts[i].1, "sh b1 100 10", id: "m{posts[i].0}")),
     )
     expect replies[0].body == replies[1].body
     expect replies[1..].count(reply => reply.text_at("outcome") == "repeated") == 1
@@ -264,23 +213,17 @@ test "a report, its resend, a retry and a colleague's report may all arrive at o
 }
 
 test "a question outlasts a crash, and the gateway's time is the report's" {
-  with_server(() => {
-    define_samples()
-    asked = gateway().post(
-      "/messages",
-      `{"from":"017","text":"sh rakpur 9 1","sent_at":"2027-03-01T12:00:00+06:00"}`,
-    )
+  with_samples(plain_form, () => {
+    asked = send("017", "sh rakpur 9 1", sent_at: "2027-03-01T12:00:00+06:00")
     expect asked.text_at("outcome") == "asked"
-    kill()
-    start([])
+    restart()
     expect send("017", "2").int_at("report") == 1
-    expect coordinator().get("/forms/shelter/reports").text_at("shelters.2.report.sent_at")
-      == "2027-03-01T06:00:00.000Z"
+    expect listed_for("B4", "report.sent_at") == `"2027-03-01T06:00:00.000Z"`
   })
 }
 
 fn set_up(_name: Str) -> Customer {
-  _ = coordinator().put("/forms/shelter", note_form())
+  _ = define("shelter", readme_form)
   _ = coordinator().put("/shelters/B1", `{"name":"Char Kukri"}`)
   for text in ["sh b1 120", "30", "fix people 130", "fix note need rice"] { _ = send("017", text) }
   Customer { people: [coordinator(), gateway()] }
@@ -291,8 +234,7 @@ test "no sequence of requests breaks a rule or gets a 500" (seed: request_search
 }
 
 test "a coordinator can list the messages that weren't understood" {
-  with_server(() => {
-    define_samples()
+  with_samples(plain_form, () => {
     for text in ["roof gone send help", "sh b1 100 10"] { _ = send("017", text) }
     log = coordinator().get("/messages?outcome=refused{each("", "&from=017")}")
     expect log.int_at("messages.size") == 1
@@ -319,10 +261,6 @@ test "the log says who posted a message, whatever the post says" {
   })
 }
 
-fn phone_in(text: Str) -> Reply {
-  coordinator().post("/messages", json.object().put("from", "019").put("text", text).finish())
-}
-
 // A gateway speaks for every phone, and gets that phone's replies. So it only posts for another.
 test "neither a stranger nor another phone can tell what a message said" {
   set_time_limit(120s)
@@ -330,12 +268,12 @@ test "neither a stranger nor another phone can tell what a message said" {
   two_worlds.run(
     with_server,
     worlds => {
-      define_samples()
+      define_samples(plain_form)
       _ = worlds.secretly_either(
         owner: coordinator(),
         outsiders: [gateway(), anonymous()],
-        () => phone_in("sh b1 100 10"),
-        () => phone_in(other),
+        () => Post { from: "019", text: "sh b1 100 10" }.by(coordinator()),
+        () => Post { from: "019", text: other }.by(coordinator()),
       )
 
       wait(1m)
@@ -347,38 +285,18 @@ test "neither a stranger nor another phone can tell what a message said" {
   )
 }
 
-fn with_three_shelters(scene: fn()) {
-  with_server(() => {
-    expect coordinator().put("/forms/shelter", shelter_form).status() == 201
-    for (code, body) in [
-      ("H", `{"name":"Hatia"}`),
-      ("K", `{"name":"Kukri"}`),
-      ("R", `{"name":"Rampur","aliases":["রামপুর"]}`),
-    ] {
-      expect coordinator().put("/shelters/{code}", body).status() == 201
-    }
-
-    scene()
-  })
-}
-
-fn outcome(from: Str, text: Str) -> Text { send(from, text).text_at("outcome") }
-
 test "a report that's sent again with the right shelter and one more choice is counted once" {
-  with_three_shelters(() => {
+  with_samples(plain_form, () => {
     _ = send("A", "SH Hatia 200 30")
     expect outcome("A", "SH Kukri 200 30 yes") == "asked" and people() == 200
     expect send("A", "1").int_at("report") == 1 and people() == 200
-
-    listed = coordinator().get("/forms/shelter/reports")
-    expect listed.json_at("shelters.0") == `{"code":"H","name":"Hatia","report":null}`
-    expect listed.json_at("shelters.1.report.values")
-      == `{"place":"K","people":200,"children":30,"water":"yes"}`
+    expect listed_for("H1", "name") == `"Hatia"` and listed_for("H1", "report") == "null"
+    expect values_at("B1") == `{"place":"B1","people":200,"children":30,"water":"yes"}`
   })
 }
 
 test "two shelters may have the same numbers, and empty ones aren't asked about" {
-  with_three_shelters(() => {
+  with_samples(plain_form, () => {
     _ = send("A", "SH Hatia 200 30 yes")
     expect outcome("A", "SH Kukri 200 30 no") == "asked"
     expect outcome("A", "2") == "saved" and people() == 400
@@ -387,13 +305,13 @@ test "two shelters may have the same numbers, and empty ones aren't asked about"
 }
 
 test "a resend doesn't wipe out a colleague's newer count, unless it's said to be a new one" {
-  with_three_shelters(() => {
+  with_samples(plain_form, () => {
     _ = send("A", "SH Rampur 300 30")
     _ = send("B", "SH Rampur 500 50")
     asked = send("A", "SH Rampur 300 30")
     expect asked.text_at("outcome") == "asked" and people() == 500
     expect asked.text_at("reply")
-      == "Is this a resend of #1, which is now SHELTER Rampur (R), people 300, children 30? Reply 1 for yes, 2 for no."
+      == "Is this a resend of #1, which is now SHELTER Rampur (B3), people 300, children 30? Reply 1 for yes, 2 for no."
 
     (answer, expected, reply, total) = each(
       ("1", "repeated", "Already have #1, but a newer report counts:", 500),
@@ -405,23 +323,17 @@ test "a resend doesn't wipe out a colleague's newer count, unless it's said to b
   })
 }
 
-fn send_dated(from: Str, text: Str, sent_at: Str) -> Reply {
-  body = json.object().put("from", from).put("text", text).put("sent_at", sent_at)
-  gateway().post("/messages", body.finish())
-}
-
 test "a resend that was sent before a colleague's count needs no question" {
-  with_three_shelters(() => {
-    _ = send_dated("A", "SH Rampur 300 30", "{Clock.now() - 30m}")
-    _ = send_dated("B", "SH Rampur 500 50", "{Clock.now() - 10m}")
-    expect send_dated("A", "SH Rampur 300 30", "{Clock.now() - 20m}").text_at("outcome")
-      == "repeated"
+  with_samples(plain_form, () => {
+    _ = send("A", "SH Rampur 300 30", sent_at: ago(30m))
+    _ = send("B", "SH Rampur 500 50", sent_at: ago(10m))
+    expect send("A", "SH Rampur 300 30", sent_at: ago(20m)).text_at("outcome") == "repeated"
     expect people() == 500
   })
 }
 
 test "a resent FIX doesn't change the next shelter's report" {
-  with_three_shelters(() => {
+  with_samples(plain_form, () => {
     _ = send("A", "SH Hatia 200 30")
     expect outcome("A", "FIX people 210") == "corrected"
     _ = send("A", "SH Kukri 80 10")
@@ -438,19 +350,18 @@ test "a resent FIX doesn't change the next shelter's report" {
 }
 
 test "a post with a bad sent_at is kept, and leaves the conversation as it was" {
-  with_three_shelters(() => {
+  with_samples(plain_form, () => {
     expect outcome("A", "SH Rampur 120") == "asked"
     post = `{"from":"A","text":"SH Hatia 5 1","id":"m2"`
     refused = gateway().post("/messages", post + `,"sent_at":"2027-01-07 08:00"}`)
     expect refused.status() == 400 and refused.text_at("field") == "sent_at"
 
-    kill()
-    start([])
+    restart()
     log = coordinator().get("/messages?outcome=refused")
     expect log.int_at("messages.size") == 1 and log.text_at("messages.0.text") == "SH Hatia 5 1"
     expect log.text_at("messages.0.bad_field") == "sent_at" and log.text_at("messages.0.id") == "m2"
 
-    expect send("A", "30").text_at("reply") == "OK #1 SHELTER Rampur (R), people 120, children 30"
+    expect send("A", "30").text_at("reply") == "OK #1 SHELTER Rampur (B3), people 120, children 30"
     expect gateway().post("/messages", post + `}`).text_at("outcome") == "saved" and people() == 125
   })
 }
@@ -480,7 +391,7 @@ const times: List<(Text, Bool)> = [
 ]
 
 test "every post's text is kept, whatever its id and sent_at, and a bad one changes nothing else" {
-  with_three_shelters(() => {
+  with_samples(plain_form, () => {
     expect outcome("A", "SH Rampur 120") == "asked"
     var logged = 1
     for (id, is_good_id) in ids {
@@ -527,8 +438,7 @@ test "bad posts and good ones may arrive at once, and a 400 means that the text 
   with_server(() => {
     replies = simulate(() => tasks.map_index(4, i => {
       id = if i % 2 == 0 { "" } else { "m{i}" }
-      body = json.object().put("id", id).put("from", "A").put("text", "text {i}")
-      gateway().post("/messages", body.finish())
+      send("A", "text {i}", id)
     }))
 
     log = coordinator().get("/messages")
@@ -550,80 +460,55 @@ test "a post isn't kept without a token, JSON, a phone and a text" {
 }
 
 test "a modem whose clock has been reset doesn't freeze the count" {
-  with_three_shelters(() => {
+  with_samples(plain_form, () => {
     _ = send("A", "SH Rampur 120 30")
-    _ = send_dated("A", "SH Rampur 480 90", "2000-01-01T00:00:07Z")
+    _ = send("A", "SH Rampur 480 90", sent_at: "2000-01-01T00:00:07Z")
     recent = coordinator().get("/forms/shelter/totals?since={Clock.now() - 1h}")
     expect people() == 480 and recent.int_at("numbers.people") == 480
     expect coordinator().get("/messages").text_at("messages.0.sent_at")
       == "2000-01-01T00:00:07.000Z"
 
-    fixed = send_dated("A", "FIX people 490", "2000-01-01T00:01:07Z")
+    fixed = send("A", "FIX people 490", sent_at: "2000-01-01T00:01:07Z")
     expect fixed.text_at("outcome") == "corrected"
-    _ = send_dated("B", "SH Rampur 10 1", "{Clock.now() - 364 * 24h}")
+    _ = send("B", "SH Rampur 10 1", sent_at: ago(364 * 24h))
     expect people() == 490
   })
 }
 
 test "a report may end its numbers with the sign that looks like a Bengali full stop" {
-  with_three_shelters(() => {
+  with_samples(plain_form, () => {
     text = "আশ্রয় রামপুর ১২০\u{9f7} ৩০\u{9f7}"
     expect outcome("A", text) == "saved"
-    expect coordinator().get("/forms/shelter/reports").json_at("shelters.2.report.values")
-      == `{"place":"R","people":120,"children":30}`
+    expect values_at("B3") == `{"place":"B3","people":120,"children":30}`
     expect coordinator().get("/messages").text_at("messages.0.text") == text
   })
 }
 
-fn note_form() -> Text {
-  shelter_form
-    .replace(`"max": 5000`, `"max": 5000, "units": ["jon", "জন"]`)
-    .replace(`"no"}]}`, `"no"}]}, {"name": "note", "type": "note", "aliases": ["মন্তব্য"]}`)
-}
-
-fn with_notes(scene: fn()) {
-  with_three_shelters(() => {
-    expect coordinator().put("/forms/shelter", note_form()).status() == 200
-    scene()
-  })
-}
-
-fn notes(query: Str = "") -> Reply { coordinator().get("/forms/shelter/notes{query}") }
-
-// Shows each entry's shelter and note.
-fn listed(page: Reply) -> List<Text> {
-  List.filled_by(
-    page.int_at("notes.size"),
-    at => "{page.text_at("notes.{at}.name")}: {page.text_at("notes.{at}.note")}",
-  )
-}
-
 test "a note is listed as it was first written, even once a newer report counts" {
-  with_notes(() => {
+  with_samples(readme_form, () => {
     expect outcome("A", "SH Rampur 120 30 Need medicine, URGENT!") == "saved"
     noted_at = coordinator().get("/messages").text_at("messages.0.received_at")
-    entry = `{"code":"R","name":"Rampur","from":"A","number":1,"note":"Need medicine, URGENT!",`
+    entry = `{"code":"B3","name":"Rampur","from":"A","number":1,"note":"Need medicine, URGENT!",`
       + `"counts":true,"noted_at":"`
       + noted_at
       + `"}`
     wait(1m)
     expect outcome("A", "sh rampur 120 30 need medicine urgent") == "repeated"
     expect notes().body == `{"notes":[` + entry + `],"next":null}`
-    expect coordinator().get("/forms/shelter/reports").json_at("shelters.2.report.values")
-      == `{"place":"R","people":120,"children":30,"note":"Need medicine, URGENT!"}`
+    expect values_at("B3")
+      == `{"place":"B3","people":120,"children":30,"note":"Need medicine, URGENT!"}`
     expect not coordinator().get("/forms/shelter/totals").body.contains("note")
 
     _ = send("B", "SH Rampur 150 40")
     for _ in 0..2 {
       expect people() == 150 and notes().json_at("notes") == "[{entry.replace("true", "false")}]"
-      kill()
-      start([])
+      restart()
     }
   })
 }
 
 test "a note moves up the list when it or its shelter is changed" {
-  with_notes(() => {
+  with_samples(readme_form, () => {
     _ = send("A", "SH Hatia 200 30 need medicine")
     _ = send("B", "SH Rampur 10 1 roof leaks")
     expect outcome("A", "SH Kukri 200 30") == "asked" and outcome("A", "1") == "corrected"
@@ -640,15 +525,14 @@ test "a note moves up the list when it or its shelter is changed" {
 }
 
 test "the notes are paged by when they arrived, and each form has its own" {
-  with_notes(() => {
+  with_samples(readme_form, () => {
     for keyword in ["a", "z"] {
-      expect coordinator().put("/forms/{keyword}", note_form().replace(`"SH", "আশ্রয়"`, "")).status()
-        == 201
+      expect define(keyword, Definition { ..readme_form, aliases: [] }).status() == 201
       expect outcome("C", "{keyword} Hatia 5 1 other") == "saved"
     }
 
     for at, note in ["one", "two", "three", "four"] {
-      _ = send_dated("{9 - at}", "SH Hatia 5 1 {note}", "{Clock.now() - 1h * at}")
+      _ = send("{9 - at}", "SH Hatia 5 1 {note}", sent_at: ago(1h * at))
       wait(1s)
     }
 
@@ -662,9 +546,9 @@ test "the notes are paged by when they arrived, and each form has its own" {
 }
 
 test "whatever fails while notes arrive at once, an acknowledged one is listed, and only once" {
-  with_notes(() => {
+  with_samples(readme_form, () => {
     texts = ["SH Rampur 100 10 Need rice!", "SH Rampur 50 5 note ৩ injured"]
-    replies = simulate(() => tasks.map_index(4, i => send_with_id(i, "01{i % 2}", texts[i % 2])))
+    replies = simulate(() => tasks.map_index(4, i => send("01{i % 2}", texts[i % 2], id: "m{i}")))
     for i, reply in replies {
       note = ["Rampur: Need rice!", "Rampur: ৩ injured"][i % 2]
       if reply.end is :status(200) { expect listed(notes()).count(each => each == note) == 1 }
@@ -672,20 +556,14 @@ test "whatever fails while notes arrive at once, an acknowledged one is listed, 
   })
 }
 
-// Returns the values that count for one of the three shelters.
-fn values_at(code: Str) -> Text {
-  at = "HKR".find_bytes(code) else panic("it's one of the three")
-  coordinator().get("/forms/shelter/reports").json_at("shelters.{at}.report.values")
-}
-
 test "reports in ordinary words are saved, but a FIX needs its label first" {
-  with_notes(() => {
+  with_samples(readme_form, () => {
     expect outcome("A", "SH Rampur 120 people, 30 children, no water") == "saved"
-    expect values_at("R") == `{"place":"R","people":120,"children":30,"water":"no"}`
+    expect values_at("B3") == `{"place":"B3","people":120,"children":30,"water":"no"}`
     expect outcome("B", "আশ্রয় রামপুর ১৪০ জন লোক ৩৫ জন শিশু") == "saved"
-    expect values_at("R") == `{"place":"R","people":140,"children":35}`
+    expect values_at("B3") == `{"place":"B3","people":140,"children":35}`
     expect outcome("C", "SH Hatia 9c 50p") == "saved"
-    expect values_at("H") == `{"place":"H","children":9,"people":50}`
+    expect values_at("H1") == `{"place":"H1","children":9,"people":50}`
     expect listed(notes()).is_empty() and people() == 190
 
     expect outcome("C", "FIX 60 people") == "refused"
@@ -694,27 +572,27 @@ test "reports in ordinary words are saved, but a FIX needs its label first" {
 }
 
 test "no medicine isn't saved as no water without a question" {
-  with_notes(() => {
+  with_samples(readme_form, () => {
     asked = send("A", "SH Rampur 120 30 no medicine")
     expect asked.text_at("outcome") == "asked" and people() == 0 and listed(notes()).is_empty()
     expect asked.text_at("reply")
       .ends_with("\n1) water no, note medicine\n2) water -, note no medicine")
     expect outcome("A", "2") == "saved"
-    expect values_at("R") == `{"place":"R","people":120,"children":30,"note":"no medicine"}`
+    expect values_at("B3") == `{"place":"B3","people":120,"children":30,"note":"no medicine"}`
 
     expect outcome("B", "SH Hatia 50 5 yes, roof leaks") == "saved"
-    expect values_at("H")
-      == `{"place":"H","people":50,"children":5,"water":"yes","note":"roof leaks"}`
+    expect values_at("H1")
+      == `{"place":"H1","people":50,"children":5,"water":"yes","note":"roof leaks"}`
   })
 }
 
 test "a number goes into a note only after its label or a confirmation" {
-  with_notes(() => {
+  with_samples(readme_form, () => {
     expect outcome("A", "SH Rampur 120 30 3 injured") == "asked" and outcome("A", "1") == "saved"
-    expect values_at("R") == `{"place":"R","people":120,"children":30,"note":"3 injured"}`
+    expect values_at("B3") == `{"place":"B3","people":120,"children":30,"note":"3 injured"}`
     expect outcome("B", "SH Hatia 50 5 note ৩ injured, water 2.5 m") == "saved"
-    expect values_at("H")
-      == `{"place":"H","people":50,"children":5,"note":"৩ injured, water 2.5 m"}`
+    expect values_at("H1")
+      == `{"place":"H1","people":50,"children":5,"note":"৩ injured, water 2.5 m"}`
     for text in ["SH Kukri 80 chidlren 10", "SH Kukri 80 10 5", "SH p80 c10 Kukri School"] {
       expect outcome("C", text) == "refused"
     }
@@ -724,24 +602,24 @@ test "a number goes into a note only after its label or a confirmation" {
 }
 
 test "a note outlasts a choice and a question" {
-  with_notes(() => {
+  with_samples(readme_form, () => {
     expect send("A", "SH Rampur 1,000 need help")
       .text_at("reply")
       .ends_with("\n1) people 1, children 0\n2) people 1000, children -")
     expect send("A", "2").text_at("reply").contains("Missing children")
     expect outcome("A", "200 children") == "saved"
-    expect values_at("R") == `{"place":"R","people":1000,"note":"need help","children":200}`
+    expect values_at("B3") == `{"place":"B3","people":1000,"note":"need help","children":200}`
   })
 }
 
 test "a long note is saved whole at the shortest reply length, and too long a one is only logged" {
-  with_notes(() => {
+  with_samples(readme_form, () => {
     start(["REPLY_LENGTH=70"])
     long = List.filled(50, "need rice").join(" ")
     saved = send("A", "SH Rampur 120 30 {long}")
     expect saved.text_at("outcome") == "saved" and listed(notes()) == ["Rampur: {long}"]
     expect saved.text_at("reply")
-      == "OK #1 SHELTER Rampur (R), people 120, children 30: need rice need..."
+      == "OK #1 SHELTER Rampur (B3), people 120, children 30: need rice need..."
 
     asked = send("B", "SH Hatia 50 5 no {long}")
     expect asked.text_at("outcome") == "asked"
@@ -757,41 +635,45 @@ test "a long note is saved whole at the shortest reply length, and too long a on
 
 test "a definition that breaks the rules about units or the note gets a 400" {
   with_server(() => {
-    (good, bad) = each(
-      (`{"name": "note",`, `{"name": "other", "type": "note"}, {"name": "note",`),
-      (`"type": "note"`, `"type": "note", "required": true`),
-      (`"type": "choice"`, `"type": "choice", "units": ["litre"]`),
-      (`"jon"`, `"p"`),
-      (`"jon"`, `"two words"`),
-      (`"jon"`, `"a","b","d","e","f","g","h","i","j","k"`),
+    eleven_units = "abdefghijk".char_list().map(c => "{c}") + ["জন"]
+    bad = each(
+      Definition {
+        ..readme_form,
+        fields: readme_form.fields + [Field { name: "other", kind: "note" }],
+      },
+      readme_form.replacing("note", Field { ..note_field, required: true }),
+      readme_form.replacing("water", Field { ..water_field, units: ["litre"] }),
+      readme_form.replacing("people", Field { ..people_field, units: ["p"] }),
+      readme_form.replacing("people", Field { ..people_field, units: ["two words"] }),
+      readme_form.replacing("people", Field { ..people_field, units: eleven_units }),
     )
-    expect coordinator().put("/forms/shelter", note_form().replace(good, bad)).status() == 400
-    expect coordinator().put("/forms/shelter", note_form()).status() == 201
+    expect define("shelter", bad).status() == 400
+    expect define("shelter", readme_form).status() == 201
   })
 }
 
 test "a form that has reports may gain units and a note, but can't lose the note" {
-  with_three_shelters(() => {
+  with_samples(plain_form, () => {
     expect outcome("A", "SH Rampur 120 people 30 children") == "saved"
     expect outcome("B", "SH Hatia 50 5 need rice") == "refused" and listed(notes()).is_empty()
-    expect coordinator().put("/forms/shelter", note_form()).status() == 200
+    expect define("shelter", readme_form).status() == 200
     expect outcome("B", "SH Hatia 50 5 need rice") == "saved" and people() == 170
     expect gateway().get("/forms/shelter/notes").status() == 403
-    expect coordinator().put("/forms/shelter", shelter_form).text_at("error") == "form_in_use"
+    expect define("shelter", plain_form).text_at("error") == "form_in_use"
   })
 }
 
 test "yes says that a report named the wrong shelter" {
-  with_notes(() => {
+  with_samples(readme_form, () => {
     _ = send("A", "SH Hatia 200 30 need rice")
     expect outcome("A", "SH Kukri 200 30") == "asked" and outcome("A", "Yes.") == "corrected"
     expect people() == 200 and listed(notes()) == ["Kukri: need rice"]
-    expect values_at("K") == `{"place":"K","people":200,"children":30,"note":"need rice"}`
+    expect values_at("B1") == `{"place":"B1","people":200,"children":30,"note":"need rice"}`
   })
 }
 
 test "a question in Bengali is answered with a word, at the shortest reply length" {
-  with_notes(() => {
+  with_samples(readme_form, () => {
     start(["REPLY_LENGTH=70"])
     _ = send("A", "আশ্রয় Hatia ২০০ ৩০")
     expect outcome("A", "আশ্রয় রামপুর ২০০ ৩০") == "asked"
@@ -805,19 +687,18 @@ test "a question in Bengali is answered with a word, at the shortest reply lengt
 }
 
 test "a word says whether a report is a resend, even after a restart" {
-  with_notes(() => {
+  with_samples(readme_form, () => {
     _ = send("A", "SH Rampur 300 30")
     _ = send("B", "SH Rampur 500 50")
     expect outcome("A", "SH Rampur 300 30") == "asked"
-    kill()
-    start([])
+    restart()
     (answer, expected, total) = each(("y", "repeated", 500), ("N", "saved", 300))
     expect outcome("A", answer) == expected and people() == total
   })
 }
 
 test "a word says whether the sender's other reports move too" {
-  with_notes(() => {
+  with_samples(readme_form, () => {
     for text in ["SH Hatia 100 10", "SH Hatia 200 30"] { _ = send("A", text) }
     expect outcome("A", "FIX place Kukri") == "asked"
     (answer, total) = each(("জি", 200), ("no", 300))
@@ -826,7 +707,7 @@ test "a word says whether the sender's other reports move too" {
 }
 
 test "what isn't just a yes or a no gets the question again, and the number still works" {
-  with_notes(() => {
+  with_samples(readme_form, () => {
     for text in ["SH Hatia 200 30", "SH Kukri 200 30"] { _ = send("A", text) }
     for text in ["yes no", "no water", "yse"] {
       expect outcome("A", text) == "asked" and people() == 200
@@ -837,59 +718,49 @@ test "what isn't just a yes or a no gets the question again, and the number stil
 }
 
 test "when a field is asked about, a yes or a no has to be one of its options" {
-  with_three_shelters(() => {
-    form = note_form().replace(`"required": false`, `"required": true`)
-    expect coordinator().put("/forms/shelter", form).status() == 200
+  with_samples(plain_form, () => {
+    form = readme_form.replacing("water", Field { ..water_field, required: true })
+    expect define("shelter", form).status() == 200
     expect send("A", "SH Rampur 120 30").text_at("reply").contains("Missing water")
     expect outcome("A", "না") == "asked" and outcome("A", "no") == "saved"
-    expect values_at("R") == `{"place":"R","people":120,"children":30,"water":"no"}`
+    expect values_at("B3") == `{"place":"B3","people":120,"children":30,"water":"no"}`
   })
 }
 
 test "a yes takes the only choice, and a no is no answer there" {
-  with_notes(() => {
+  with_samples(readme_form, () => {
     expect outcome("A", "SH Rampur 120 30 3 injured") == "asked"
     expect outcome("A", "no") == "asked" and people() == 0
     expect outcome("A", "YES") == "saved"
-    expect values_at("R") == `{"place":"R","people":120,"children":30,"note":"3 injured"}`
+    expect values_at("B3") == `{"place":"B3","people":120,"children":30,"note":"3 injured"}`
   })
 }
 
 test "neither word picks from two readings, or means anything without a question" {
-  with_notes(() => {
+  with_samples(readme_form, () => {
     expect send("A", "SH Rampur 120 30 no medicine").text_at("reply").contains("\n2) ")
     for text in ["no", "yes"] { expect outcome("A", text) == "asked" and people() == 0 }
     expect outcome("B", "yes") == "refused" and outcome("A", "2") == "saved"
-    expect values_at("R") == `{"place":"R","people":120,"children":30,"note":"no medicine"}`
+    expect values_at("B3") == `{"place":"B3","people":120,"children":30,"note":"no medicine"}`
   })
 }
 
-// Each of these forms is `fields` after the shelter.
-fn define_form(keyword: Str, fields: [Text]) {
-  body = `{"fields":[{"name":"place","type":"shelter"},` + fields.join(",") + `]}`
-  expect coordinator().put("/forms/{keyword}", body).status() == 201
+// Defines a form that has `fields` after the shelter.
+fn define_form(keyword: Str, fields: [Field]) {
+  expect define(keyword, Definition { fields: [place_field] + fields }).status() == 201
 }
 
-fn number_field(name: Str, is_required: Bool = false) -> Text {
-  json.object().put("name", name).put("type", "number").put("required", is_required).finish()
+fn number_field(name: Str, required: Bool = false) -> Field {
+  Field { name, kind: "number", required }
 }
-
-const note_field = `{"name":"note","type":"note"}`
 
 fn with_harm_and_aid(scene: fn()) {
-  with_notes(() => {
-    people = number_field("people", is_required: true)
-    define_form("harm", [people, number_field("injured"), number_field("dead"), note_field])
-    food =
-      `{"name":"food","type":"choice","required":false,"options":[{"name":"yes"},{"name":"no"}]}`
-    define_form("aid", [people, food, food.replace("food", "water"), note_field])
+  with_samples(readme_form, () => {
+    count = number_field("people", required: true)
+    define_form("harm", [count, number_field("injured"), number_field("dead"), note_field])
+    define_form("aid", [count, Field { ..water_field, name: "food" }, water_field, note_field])
     scene()
   })
-}
-
-// Returns the report that counts for Rampur on one form.
-fn rampur_on(keyword: Str, part: Str = "report.values") -> Text {
-  coordinator().get("/forms/{keyword}/reports").json_at("shelters.2.{part}")
 }
 
 test "a label before a note is asked about if it could belong to the value on either side" {
@@ -903,9 +774,9 @@ test "a label before a note is asked about if it could belong to the value on ei
       (aid, "2", `"water":"yes","note":"no medicine"}`),
     )
     (keyword, _) = text.cut(' ')
-    expect outcome("A", text) == "asked" and rampur_on(keyword, "report") == "null"
+    expect outcome("A", text) == "asked" and listed_for("B3", "report", keyword) == "null"
     expect outcome("A", answer) == "saved"
-    expect rampur_on(keyword) == `{"place":"R","people":120,` + saved
+    expect values_at("B3", keyword) == `{"place":"B3","people":120,` + saved
   })
 }
 
@@ -917,40 +788,40 @@ test "a label before a note needs no question if only one way is complete" {
       ("harm Rampur 120 people, 2 dead, 3 injured, need food", `"dead":2,"injured":3`),
     )
     expect outcome("A", text) == "saved"
-    expect rampur_on("harm") == `{"place":"R","people":120,` + saved + `,"note":"need food"}`
+    expect values_at("B3", "harm") == `{"place":"B3","people":120,` + saved + `,"note":"need food"}`
   })
 }
 
 test "no medicine isn't saved as no water when it follows the shelter's name either" {
-  with_notes(() => {
+  with_samples(readme_form, () => {
     expect outcome("A", "SH p120 c30 Rampur no medicine") == "asked" and people() == 0
     (answer, saved) = each(("1", `"water":"no","note":"medicine"}`), ("2", `"note":"no medicine"}`))
     expect outcome("A", answer) == "saved"
-    expect values_at("R") == `{"people":120,"children":30,"place":"R",` + saved
+    expect values_at("B3") == `{"people":120,"children":30,"place":"B3",` + saved
   })
 }
 
 test "letters that touch a number begin a note only once that's confirmed" {
-  with_notes(() => {
+  with_samples(readme_form, () => {
     (text, saved) = each(
       ("SH Rampur 120 3o", `"people":120,"children":3,"note":"o"}`),
       ("SH Rampur 1200 1k", `"people":1200,"children":1,"note":"k"}`),
     )
     expect outcome("A", text) == "asked" and people() == 0
-    expect outcome("A", "1") == "saved" and values_at("R") == `{"place":"R",` + saved
+    expect outcome("A", "1") == "saved" and values_at("B3") == `{"place":"B3",` + saved
   })
 }
 
 test "a label, a unit or a comma between a number and a note needs no question" {
-  with_notes(() => {
+  with_samples(readme_form, () => {
     children = each("30c ", "30jon ", "30,", "children 30 ")
     expect outcome("A", "SH Rampur 120 {children}need rice") == "saved"
-    expect values_at("R") == `{"place":"R","people":120,"children":30,"note":"need rice"}`
+    expect values_at("B3") == `{"place":"B3","people":120,"children":30,"note":"need rice"}`
   })
 }
 
 test "a yes that's meant for the injured doesn't move another shelter's people" {
-  with_notes(() => {
+  with_samples(readme_form, () => {
     expect outcome("A", "SH Hatia 200 30") == "saved"
     expect outcome("A", "SH Rampur 50 5 3 injured") == "asked"
     question = send("A", "SH Kukri 200 30").text_at("reply")
@@ -958,27 +829,26 @@ test "a yes that's meant for the injured doesn't move another shelter's people" 
 
     again = send("A", "yes")
     expect again.text_at("outcome") == "asked" and again.text_at("reply") == question
-    expect values_at("H") == `{"place":"H","people":200,"children":30}`
+    expect values_at("H1") == `{"place":"H1","people":200,"children":30}`
     expect outcome("A", "3") == "saved" and people() == 400
   })
 }
 
 test "a no that's meant for the question before doesn't displace another phone's count" {
-  with_notes(() => {
+  with_samples(readme_form, () => {
     _ = send("A", "SH Rampur 300 30")
     _ = send("B", "SH Rampur 500 50")
     _ = send("A", "SH Hatia 200 30")
     expect outcome("A", "SH Kukri 200 30") == "asked"
     expect send("A", "SH Rampur 300 30").text_at("reply").ends_with("Reply 3 for yes, 4 for no.")
-    kill()
-    start([])
+    restart()
     expect outcome("A", "no") == "asked" and people() == 700
     expect outcome("A", "3") == "repeated" and people() == 700
   })
 }
 
 test "a report that's sent again and called new counts over another phone's from in between" {
-  with_notes(() => {
+  with_samples(readme_form, () => {
     _ = send("A", "SH Rampur 300 30")
     _ = send("B", "SH Rampur 500 50")
     question = send("A", "SH Rampur 300 30").text_at("reply")
@@ -992,29 +862,24 @@ test "a report that's sent again and called new counts over another phone's from
 }
 
 test "a report that's sent again is in today's totals, unless another phone's count is in the way" {
-  with_notes(() => {
-    expect coordinator().put("/shelters/R2", `{"name":"Rajpur"}`).status() == 201
-    question = send_dated("A", "SH Rakpur 120 30", "{Clock.now() - 72h}").text_at("reply")
-    expect question.ends_with("1) Rampur (R)\n2) Rajpur (R2)")
+  with_samples(readme_form, () => {
+    question = send("A", "SH Rakpur 120 30", sent_at: ago(72h)).text_at("reply")
+    expect question.ends_with("1) Rampur (B3)\n2) Rajpur (B4)")
     is_in_the_way = each(false, true)
-    if is_in_the_way {
-      _ = send_dated("B", "SH Rampur 500 50", "{Clock.now() - 48h}")
-    }
+    if is_in_the_way { _ = send("B", "SH Rampur 500 50", sent_at: ago(48h)) }
 
-    expect send_dated("A", "SH Rakpur 120 30", "{Clock.now() - 5m}").text_at("reply") == question
+    expect send("A", "SH Rakpur 120 30", sent_at: ago(5m)).text_at("reply") == question
 
     answered = send("A", "1")
     expect answered.text_at("outcome") == "saved"
     expect answered.text_at("reply").contains("a newer report counts") == is_in_the_way
-    today = coordinator().get("/forms/shelter/totals?since={Clock.now() - 24h}")
-    expect (today.int_at("numbers.people"), people())
-      == if is_in_the_way { (0, 500) } else { (120, 120) }
+    expect (people_today(), people()) == if is_in_the_way { (0, 500) } else { (120, 120) }
   })
 }
 
 test "a number in lakhs that's too large is asked about as one number" {
-  with_notes(() => {
-    cash: List<Text> = [number_field("taka", is_required: true), number_field("families")]
+  with_samples(readme_form, () => {
+    cash: List<Field> = [number_field("taka", required: true), number_field("families")]
     define_form("cash", cash)
     define_form("relief", cash + [number_field("tents")])
     for text in [
@@ -1027,16 +892,16 @@ test "a number in lakhs that's too large is asked about as one number" {
     ] {
       asked = send("A", text)
       expect asked.text_at("outcome") == "asked" and asked.text_at("reply").contains("Wrong taka")
-      expect rampur_on(text.cut(' ').0, "report") == "null"
+      expect listed_for("B3", "report", text.cut(' ').0) == "null"
     }
 
     expect outcome("A", "relief Rampur 900,50,20") == "saved"
-    expect rampur_on("relief") == `{"place":"R","taka":900,"families":50,"tents":20}`
+    expect values_at("B3", "relief") == `{"place":"B3","taka":900,"families":50,"tents":20}`
   })
 }
 
 test "a note keeps the point or the sign of the number that it begins with" {
-  with_notes(() => {
+  with_samples(readme_form, () => {
     (ending, note) = each(
       ("note .5 m of water", ".5 m of water"),
       ("note:.5 m of water", ".5 m of water"),
@@ -1052,35 +917,12 @@ test "a note keeps the point or the sign of the number that it begins with" {
 }
 
 test "half a meter is offered and saved as half a meter, without the note's label" {
-  with_notes(() => {
+  with_samples(readme_form, () => {
     asked = send("A", "SH Rampur 120 30 .5 m of water")
     expect asked.text_at("outcome") == "asked"
     expect asked.text_at("reply").ends_with("children 30, note .5 m of water")
     expect outcome("A", "1") == "saved" and listed(notes()) == ["Rampur: .5 m of water"]
   })
-}
-
-// Has README.md's form, and the shelters Rampur, Rajpur and Hatia in that order.
-fn with_readme_form(scene: fn()) {
-  with_server(() => {
-    form = note_form().replace(`{"name": "yes"}`, `{"name": "yes", "aliases": ["y"]}`)
-    expect coordinator().put("/forms/shelter", form).status() == 201
-    for (code, name) in [("B3", "Rampur"), ("B4", "Rajpur"), ("H1", "Hatia")] {
-      body = json.object().put("name", name).finish()
-      expect coordinator().put("/shelters/{code}", body).status() == 201
-    }
-
-    scene()
-  })
-}
-
-// Returns the reply to a message that was sent some time ago.
-fn sent_ago(age: Duration, from: Str, text: Str) -> Text {
-  send_dated(from, text, "{Clock.now() - age}").text_at("reply")
-}
-
-fn people_today() -> Int {
-  coordinator().get("/forms/shelter/totals?since={Clock.now() - 24h}").int_at("numbers.people")
 }
 
 fn expect_asked(texts: [Str]) {
@@ -1094,14 +936,11 @@ fn expect_saved(text: Str, counts: Bool) {
 }
 
 test "a keyword that was left unanswered a month ago doesn't hold back today's figures" {
-  with_readme_form(() => {
-    _ = sent_ago(30 * 24h, "A", "SH")
-    _ = sent_ago(48h, "B", "SH Rampur 0 0")
+  with_samples(readme_form, () => {
+    _ = send("A", "SH", sent_at: ago(30 * 24h))
+    _ = send("B", "SH Rampur 0 0", sent_at: ago(48h))
     expect_asked(["SH", "Rampur", "800"])
-    if each(false, true) {
-      kill()
-      start([])
-    }
+    if each(false, true) { restart() }
 
     expect_saved("200", counts: true)
     expect people() == 800 and people_today() == 800
@@ -1109,9 +948,9 @@ test "a keyword that was left unanswered a month ago doesn't hold back today's f
 }
 
 test "today's figures are today's, even if they answer an old question" {
-  with_readme_form(() => {
-    _ = sent_ago(72h, "A", "SH Rampur")
-    _ = sent_ago(48h, "B", "SH Rampur 100 10")
+  with_samples(readme_form, () => {
+    _ = send("A", "SH Rampur", sent_at: ago(72h))
+    _ = send("B", "SH Rampur 100 10", sent_at: ago(48h))
     if each(false, true) { expect_asked(["SH Rampur"]) }
     last = each("200", "FIX people 800 children 200")
     if last == "200" { expect_asked(["800"]) }
@@ -1121,21 +960,21 @@ test "today's figures are today's, even if they answer an old question" {
 }
 
 test "a figure is today's even if an abandoned report had the same one" {
-  with_readme_form(() => {
-    for text in ["SH", "Hatia", "90"] { _ = sent_ago(72h, "A", text) }
-    _ = sent_ago(48h, "B", "SH Rampur 100 10")
+  with_samples(readme_form, () => {
+    for text in ["SH", "Hatia", "90"] { _ = send("A", text, sent_at: ago(72h)) }
+    _ = send("B", "SH Rampur 100 10", sent_at: ago(48h))
     expect_asked(["SH", "Rampur", "90"])
     expect_saved("20", counts: true)
     expect people() == 90 and people_today() == 90
-    expect coordinator().get("/forms/shelter/reports").json_at("shelters.2.report") == "null"
+    expect listed_for("H1", "report") == "null"
   })
 }
 
 test "neither a note nor the number of a choice is a figure" {
-  with_readme_form(() => {
-    question = sent_ago(72h, "A", "SH Rakpur note need boat")
+  with_samples(readme_form, () => {
+    question = send("A", "SH Rakpur note need boat", sent_at: ago(72h)).text_at("reply")
     expect question.ends_with("1) Rampur (B3)\n2) Rajpur (B4)")
-    _ = sent_ago(48h, "B", "SH Rampur 100 10")
+    _ = send("B", "SH Rampur 100 10", sent_at: ago(48h))
     expect send("A", "SH Rakpur note need boat").text_at("reply") == question
     expect_asked(["1", "800"])
     expect_saved("200", counts: true)
@@ -1144,25 +983,24 @@ test "neither a note nor the number of a choice is a figure" {
 }
 
 test "a report has the time of its first figure, and not of its last" {
-  with_readme_form(() => {
-    _ = sent_ago(72h, "A", "SH Rampur")
-    figured_at = "{Clock.now() - 60h}"
-    _ = send_dated("A", "800", figured_at)
+  with_samples(readme_form, () => {
+    _ = send("A", "SH Rampur", sent_at: ago(72h))
+    figured_at = ago(60h)
+    _ = send("A", "800", sent_at: figured_at)
     is_overtaken = each(false, true)
-    if is_overtaken { _ = sent_ago(48h, "B", "SH Rampur 500 50") }
+    if is_overtaken { _ = send("B", "SH Rampur 500 50", sent_at: ago(48h)) }
 
     expect_saved("200", counts: not is_overtaken)
     expect people() == (if is_overtaken { 500 } else { 800 }) and people_today() == 0
-    sent_at = coordinator().get("/forms/shelter/reports").text_at("shelters.0.report.sent_at")
-    expect is_overtaken or sent_at == figured_at
+    expect is_overtaken or listed_for("B3", "report.sent_at") == json.encode(figured_at)
   })
 }
 
 test "a report that has a figure, even a wrong one, still yields to another phone's count" {
-  with_readme_form(() => {
+  with_samples(readme_form, () => {
     (text, answer) = each(("SH Rampur 120", "30"), ("SH Rampur 6000 30", "600"))
-    _ = sent_ago(72h, "A", text)
-    _ = sent_ago(48h, "B", "SH Rampur 500 50")
+    _ = send("A", text, sent_at: ago(72h))
+    _ = send("B", "SH Rampur 500 50", sent_at: ago(48h))
     if each(false, true) { expect_asked([text]) }
     expect_saved(answer, counts: false)
     expect people() == 500
@@ -1170,10 +1008,10 @@ test "a report that has a figure, even a wrong one, still yields to another phon
 }
 
 test "today's figures are asked about if they match a saved report and would displace a count" {
-  with_readme_form(() => {
-    _ = sent_ago(72h, "A", "SH Rampur 300 30")
-    _ = sent_ago(60h, "A", "SH Rampur")
-    _ = sent_ago(48h, "B", "SH Rampur 500 50")
+  with_samples(readme_form, () => {
+    _ = send("A", "SH Rampur 300 30", sent_at: ago(72h))
+    _ = send("A", "SH Rampur", sent_at: ago(60h))
+    _ = send("B", "SH Rampur 500 50", sent_at: ago(48h))
     expect_asked(["300"])
     expect send("A", "30").text_at("reply").starts_with("Is this a resend of #1")
 
