@@ -16,31 +16,31 @@ pub fn coordinator() -> TestClient {
 }
 
 // A form as a coordinator sends it. It isn't the server's own type, so it can also be a wrong one.
-pub data Definition { aliases: List<Text> = [], fields: List<Field>, checks: List<Text> = [] }
-pub Definition is Json { omits_defaults = true }
+pub data FormJson { aliases: List<Text> = [], fields: List<FieldJson>, checks: List<Text> = [] }
+pub FormJson is Json { omits_defaults = true }
 
-pub data Field {
+pub data FieldJson {
   name: Text,
   kind: Text,
   aliases: List<Text> = [],
   required: Bool? = none,
   max: Int? = none,
   units: List<Text> = [],
-  options: List<Option> = [],
+  options: List<OptionJson> = [],
 }
 
-pub Field is Json {
+pub FieldJson is Json {
   kind as "type"
   omits_defaults = true
 }
 
-pub data Option { name: Text, aliases: List<Text> = [] }
-pub Option is Json { omits_defaults = true }
+pub data OptionJson { name: Text, aliases: List<Text> = [] }
+pub OptionJson is Json { omits_defaults = true }
 
-pub const place_field = Field { name: "place", kind: "shelter", aliases: ["স্থান"] }
-pub const note_field = Field { name: "note", kind: "note", aliases: ["মন্তব্য"] }
+pub const place_field = FieldJson { name: "place", kind: "shelter", aliases: ["স্থান"] }
+pub const note_field = FieldJson { name: "note", kind: "note", aliases: ["মন্তব্য"] }
 
-pub const people_field = Field {
+pub const people_field = FieldJson {
   name: "people",
   kind: "number",
   aliases: ["p", "লোক"],
@@ -48,35 +48,35 @@ pub const people_field = Field {
   units: ["jon", "জন"],
 }
 
-pub const children_field = Field { ..people_field, name: "children", aliases: ["c", "শিশু"] }
+pub const children_field = FieldJson { ..people_field, name: "children", aliases: ["c", "শিশু"] }
 
-pub const water_field = Field {
+pub const water_field = FieldJson {
   name: "water",
   kind: "choice",
   required: false,
-  options: [Option { name: "yes", aliases: ["y"] }, Option { name: "no" }],
+  options: [OptionJson { name: "yes", aliases: ["y"] }, OptionJson { name: "no" }],
 }
 
-pub const readme_form = Definition {
+pub const readme_form = FormJson {
   aliases: ["SH", "আশ্রয়"],
   fields: [place_field, people_field, children_field, water_field, note_field],
   checks: ["children <= people"],
 }
 
 // README.md's form without its units and its note.
-pub const plain_form = Definition {
+pub const plain_form = FormJson {
   ..readme_form,
   fields: readme_form.fields
     .filter(field => field.kind != "note")
-    .map(field => Field { ..field, units: [] }),
+    .map(field => FieldJson { ..field, units: [] }),
 }
 
 // Puts `field` in the place of the one that has this name.
-pub fn Definition.replacing(self, name: Str, field: Field) -> Definition {
-  Definition { ..self, fields: @fields.map(each => if each.name == name { field } else { each }) }
+pub fn FormJson.replacing(self, name: Str, field: FieldJson) -> FormJson {
+  FormJson { ..self, fields: @fields.map(each => if each.name == name { field } else { each }) }
 }
 
-pub fn define(keyword: Str, form: Definition) -> Reply {
+pub fn put_form(keyword: Str, form: FormJson) -> Reply {
   coordinator().put("/forms/{keyword}", json.encode(form))
 }
 
@@ -91,8 +91,8 @@ pub fn with_server(scene: fn()) {
 }
 
 // Defines `form` under the keyword "shelter", and four shelters.
-pub fn define_samples(form: Definition) {
-  expect define("shelter", form).status() == 201
+pub fn define_samples(form: FormJson) {
+  expect put_form("shelter", form).status() == 201
   for (code, body) in [
     ("B1", `{"name":"Kukri","aliases":["Char Kukri"]}`),
     ("B3", `{"name":"Rampur","aliases":["রামপুর"]}`),
@@ -103,7 +103,7 @@ pub fn define_samples(form: Definition) {
   }
 }
 
-pub fn with_samples(form: Definition, scene: fn()) {
+pub fn with_samples(form: FormJson, scene: fn()) {
   with_server(() => {
     define_samples(form)
     scene()
