@@ -42,7 +42,7 @@ test "after another message, only its time shows that a yes is a copy of the fir
   question = desk.send("yes")
   sent_at = desk.now
   expect desk.send("huh") == question
-  expect desk.send_dated("yes", sent_at).starts_with("A message came late")
+  expect desk.send("yes", sent_at: sent_at).starts_with("A message came late")
   expect desk.counted() == "B1 200 30 -" and desk.send("yes").starts_with("Fixed #2")
 }
 
@@ -57,7 +57,7 @@ test "a resent no about water doesn't say that a report is new" {
   var desk = Desk()
   fields =
     desk.state.form("shelter").fields.map(field => forms.Field { ..field, is_required: true })
-  desk.state.forms.put("shelter", forms.define("shelter", ["sh"], fields, []))
+  desk.redefine(fields)
   _ = desk.send("sh b1 300 30 no")
   _ = desk.send("sh b1 500 50 no", from: "018")
   expect desk.send("sh b1 300 30").contains("Missing water")
@@ -76,7 +76,7 @@ test "a word that has saved a report confirms it again if it's resent" {
 
 test "a word that comes late isn't used, and its question stays open" {
   var desk = desk_with_two_questions()
-  expect desk.send_dated("no", desk.now - 30s).starts_with("A message came late")
+  expect desk.send("no", sent_at: desk.now - 30s).starts_with("A message came late")
   expect desk.counted() == "B1 200 30 -" and desk.send("no").starts_with("OK #3")
 }
 
@@ -103,30 +103,26 @@ test "only its number confirms a draft that its form came to accept while it was
   var desk = Desk()
   form = desk.state.form("shelter")
   expect desk.send("sh b1 10 20").contains("Need children <= people")
-  desk.state.forms.put("shelter", forms.define("shelter", ["sh"], form.fields, []))
+  desk.redefine(form.fields)
 
   question = desk.send("জি")
   for word in ["জি", "হ্যাঁ"] { expect desk.send(word) == question and desk.counted() == "" }
   expect desk.send("1").starts_with("জমা হয়েছে #১") and desk.counted() == "B1 10 20 -"
 }
 
-fn add_form_called_n(edit desk: Desk) {
-  desk.state.forms.put("n", forms.define("n", [], desk.state.form("shelter").fields, []))
-}
-
 test "a word that could answer or begin a report does neither, and gets the question again" {
   var desk = Desk()
-  add_form_called_n(edit desk)
+  desk.add_form("n")
   _ = desk.send("sh b1 200 30")
   question = desk.send("sh b2 200 30")
-  expect desk.send_dated("n", desk.now - 30s).starts_with("A message came late")
+  expect desk.send("n", sent_at: desk.now - 30s).starts_with("A message came late")
   expect desk.send("n") == question and desk.counted() == "B1 200 30 -"
   expect desk.send(each("2", "no")).starts_with("OK #2 SHELTER")
 }
 
 test "a keyword that's no answer still begins a report" {
   var desk = Desk()
-  add_form_called_n(edit desk)
+  desk.add_form("n")
   _ = desk.send("sh b1 200 30")
   (before, text) =
     each(("", "n"), ("sh b2 12.5", "n"), ("sh rakpur 9 1", "n"), ("sh b2 200 30", "n b3"))
@@ -188,7 +184,7 @@ test "a question that follows an answer takes a word, even if an earlier one was
 
 test "a question takes a word after an answer that begins with a keyword" {
   var desk = desk_with_reports()
-  desk.state.forms.put("c", forms.define("c", [], desk.state.form("shelter").fields, []))
+  desk.add_form("c")
   _ = desk.send("sh b2 200")
   expect desk.send("c 30").contains("Was that the wrong shelter?")
   expect desk.send("no").starts_with("OK #4")
@@ -198,7 +194,7 @@ test "a question about a field takes a word, whatever it replaced" {
   var desk = Desk()
   fields =
     desk.state.form("shelter").fields.map(field => forms.Field { ..field, is_required: true })
-  desk.state.forms.put("shelter", forms.define("shelter", ["sh"], fields, []))
+  desk.redefine(fields)
   _ = desk.send(each("sh b1 12.5 no", "sh b1 12"))
   expect desk.send("sh b2 9 1").contains("Missing water") and desk.send("yes").starts_with("OK #1")
 }

@@ -1,9 +1,11 @@
 // Whole exchanges with volunteers, without the server around them.
 import sim
-import ./desks { Desk }
+import ./desks { Desk, menu }
 import ./forms { Field, Label, Option }
 import ./plain_reader { Noted, Sent, WithNote }
-import ./samples { confusing_form, confusing_phrases, confusing_shelters, show, with_note }
+import ./samples {
+  confusing_form, confusing_phrases, confusing_shelters, many_numbers_form, show, with_note,
+}
 import ./shelters { Shelter }
 import ./totals
 import ./values { Value, Values }
@@ -105,8 +107,6 @@ test "a question is for one phone, and its next report ends it" {
   expect desk.send("30").starts_with("Not saved. Begin") and desk.counted() == ""
 }
 
-const menu = "Not saved yet. Reply with the number of what you meant:"
-
 test "a name that's as close to two shelters is asked about" {
   var desk = Desk()
   expect desk.send("sh rakpur 120 30") == "{menu}\n1) Rampur (B3)\n2) Rajpur (B4)"
@@ -156,7 +156,7 @@ test "whatever a field's limit, a round number with a comma is saved whole or no
     Field { name: "people", kind: :number, max: each(500, 5000, 99_999) },
     Field { name: "children", kind: :number, is_required: false },
   ]
-  desk.state.forms.put("shelter", forms.define("shelter", ["sh"], fields, []))
+  desk.redefine(fields)
 
   people = thousands * 1000 + rest
   written = each(people.with_commas(), "{people.with_commas()} 7")
@@ -189,7 +189,7 @@ test "a round number that's too large is asked about whole, in lakhs or in thous
     Field { name: "place", kind: :shelter },
     Field { name: "taka", kind: :number, max },
   ]
-  desk.state.forms.put("shelter", forms.define("shelter", ["sh"], fields + others, []))
+  desk.redefine(fields + others)
 
   // Each of these has one digit fewer, down to a number that the field allows.
   var lead = Int(thousands)
@@ -197,7 +197,7 @@ test "a round number that's too large is asked about whole, in lakhs or in thous
     written = grouped("{lead * 1000 + rest}", sim.one_of([2, 3]))
     for text in [written, "taka {written}", "{written} taka", "{written} 7"] {
       expect desk.send("sh b1 {text}").contains("Wrong taka") and desk.counted() == ""
-      expect meanings(desk) is [only] and only.size == if text.ends_with(" 7") { 3 } else { 2 }
+      expect desk.meanings() is [only] and only.size == if text.ends_with(" 7") { 3 } else { 2 }
     }
 
     lead /= 10
@@ -218,7 +218,7 @@ test "a report means the same after a question about its words with other separa
 
   text = "sh {shelter} 1{each(gaps)}200"
   expect desk.send(text).starts_with(menu) == fresh.send(text).starts_with(menu)
-  expect meanings(desk) == meanings(fresh)
+  expect desk.meanings() == fresh.meanings()
 }
 
 test "an answer of -5 or .5 isn't quietly read as 5" {
@@ -307,7 +307,7 @@ test "after a refused FIX, a phone with several reports for one shelter has to g
   _ = desk.send("sh b1 100 10")
   _ = desk.send("sh b1 50 5")
   _ = if each(false, true) {
-    desk.send_dated("fix p 110", desk.now - 30s)
+    desk.send("fix p 110", sent_at: desk.now - 30s)
   } else {
     desk.send("fix 1")
   }
@@ -335,7 +335,7 @@ test "a correction that came late doesn't go to another report when it's tried a
   var desk = Desk()
   _ = desk.send("sh b1 100 10")
   _ = desk.send("sh b2 130 10")
-  expect desk.send_dated("fix place b2", desk.now - 30s).contains("the report's number")
+  expect desk.send("fix place b2", sent_at: desk.now - 30s).contains("the report's number")
   expect desk.send("fix place b2").starts_with("Not changed")
   expect desk.send("fix 1 place b2").starts_with("Fixed #1") and desk.counted() == "B2 130 10 -"
 }
@@ -344,7 +344,7 @@ test "the sender of a late answer isn't told to send it again, to another questi
   var desk = Desk()
   _ = desk.send("sh b1 120")
   _ = desk.send("sh b2 50")
-  expect desk.send_dated("30", desk.now - 30s).contains("send the whole report")
+  expect desk.send("30", sent_at: desk.now - 30s).contains("send the whole report")
   expect desk.send("5").starts_with("OK") and desk.counted() == "B2 50 5 -"
 }
 
@@ -370,7 +370,7 @@ test "after any refusal, a FIX without a number changes the report that was mean
 
   // A FIX may also be overtaken by a report that leaves a question open.
   if is_late and text.starts_with("fix") and each(false, true) { _ = desk.send("sh b4 people 40") }
-  _ = if is_late { desk.send_dated(text, desk.now - 30s) } else { desk.send(text) }
+  _ = if is_late { desk.send(text, sent_at: desk.now - 30s) } else { desk.send(text) }
   for next in ["fix people 77", "1"] { _ = desk.send(next) }
 
   for report in desk.state.reports.all().values() {
@@ -382,7 +382,7 @@ test "after any refusal, a FIX without a number changes the report that was mean
 
 test "a phone with several shelters is asked for the number, whatever was wrong with its FIX" {
   var desk = Desk()
-  add_second_form(edit desk, "sick")
+  desk.add_form("sick")
   _ = desk.send("sh b1 100 10")
   _ = desk.send(each("sh b2 50 5", "sick b2 50 5"))
   reports = desk.state.reports.all().to_list()
@@ -395,7 +395,7 @@ test "a phone with several shelters is asked for the number, whatever was wrong 
 
 test "a phone keeps the short FIX while its reports are for one shelter, on any form" {
   var desk = Desk()
-  add_second_form(edit desk, "sick")
+  desk.add_form("sick")
   _ = desk.send("sh b3 9 1", from: "018")
   _ = desk.send("sh b1 100 10")
   _ = desk.send("sick b2 50 5")
@@ -551,7 +551,7 @@ test "however one shelter's report is resent or corrected, its people are counte
 test "a report that comes late doesn't displace a newer one" {
   var desk = Desk()
   _ = desk.send("sh b1 150 10")
-  expect desk.send_dated("sh b1 100 10", desk.now - 1h)
+  expect desk.send("sh b1 100 10", sent_at: desk.now - 1h)
     .starts_with("OK #2, but a newer report counts")
   expect desk.send("fix p 160").starts_with("Not changed") and desk.counted() == "B1 150 10 -"
   expect desk.send("fix 1 p 160").starts_with("Fixed #1 ") and desk.counted() == "B1 160 10 -"
@@ -561,14 +561,14 @@ test "a correction that comes late changes nothing" {
   var desk = Desk()
   _ = desk.send("sh b1 100 10")
   _ = desk.send("fix p 130")
-  expect desk.send_dated("fix p 120", desk.now - 30s).starts_with("A message came late")
+  expect desk.send("fix p 120", sent_at: desk.now - 30s).starts_with("A message came late")
   expect desk.send("fix c 1").starts_with("Fixed") and desk.counted() == "B1 130 1 -"
 }
 
 test "a report that comes after its own correction is asked about" {
   var desk = Desk()
   _ = desk.send("sh b2 100 10")
-  expect desk.send_dated("sh b1 100 10", desk.now - 1m).starts_with("Is this a resend of #1")
+  expect desk.send("sh b1 100 10", sent_at: desk.now - 1m).starts_with("Is this a resend of #1")
   expect desk.send("1").starts_with("Already have") and desk.counted() == "B2 100 10 -"
 }
 
@@ -576,7 +576,7 @@ test "a report that a correction of its shelter overtook is asked about" {
   var desk = Desk()
   _ = desk.send("sh b1 100 10")
   _ = desk.send("fix place b2")
-  expect desk.send_dated("sh b1 120 10", desk.now - 30s)
+  expect desk.send("sh b1 120 10", sent_at: desk.now - 30s)
     == "{menu}\n1) Monpura (B2)\n2) Char Kukri (B1)"
   expect desk.counted() == "B2 100 10 -"
 
@@ -590,7 +590,7 @@ test "a late report is still asked which shelter it's for after another question
   _ = desk.send("fix p 110")
   _ = desk.send("fix place b2")
   (text, answer) = each(("sh b3 120", "10"), ("sh rakpur 120 10", "1"), ("sh b3 100 10", "2"))
-  _ = desk.send_dated(text, desk.now - 30s)
+  _ = desk.send(text, sent_at: desk.now - 30s)
   expect desk.send(answer).contains(") Monpura (B2)\n") and desk.counted() == "B2 110 10 -"
 }
 
@@ -599,34 +599,34 @@ test "a second copy of a late report doesn't undo what has been put right since"
   _ = desk.send("sh b1 100 10")
   _ = desk.send("fix place b2")
   sent_at = desk.now - 30s
-  _ = desk.send_dated("sh b1 120 10", sent_at)
+  _ = desk.send("sh b1 120 10", sent_at: sent_at)
   _ = desk.send("1")
   _ = desk.send(each("hello", "fix 2 p 125"))
-  expect desk.send_dated("sh b1 120 10", sent_at).starts_with("Is this a resend of #2")
+  expect desk.send("sh b1 120 10", sent_at: sent_at).starts_with("Is this a resend of #2")
 }
 
 test "a second copy of a renamed report is known even if the first was said to be no resend" {
   var desk = Desk()
   for text in ["sh b1 100 10", "fix p 120", "fix place b2", "fix place b1"] { _ = desk.send(text) }
   sent_at = desk.now - 30s
-  expect desk.send_dated("sh b2 100 10", sent_at).contains("1) Char Kukri (B1)")
+  expect desk.send("sh b2 100 10", sent_at: sent_at).contains("1) Char Kukri (B1)")
   expect desk.send("1").starts_with("Is this a resend of #1")
     and desk.send("4").starts_with("OK #2")
-  expect desk.send_dated("sh b2 100 10", sent_at).starts_with("Is this a resend of #2")
+  expect desk.send("sh b2 100 10", sent_at: sent_at).starts_with("Is this a resend of #2")
 }
 
 test "a late report is asked about if another shelter's once had its numbers" {
   var desk = Desk()
   _ = desk.send("sh b2 100 10")
   _ = desk.send(each("fix p 130", "sh b2 130 10"))
-  expect desk.send_dated("sh b1 100 10", desk.now - 1h).starts_with(menu)
+  expect desk.send("sh b1 100 10", sent_at: desk.now - 1h).starts_with(menu)
   expect desk.counted() == "B2 130 10 -"
-  expect desk.send_dated("sh b3 50 5", desk.now - 1h).starts_with("OK")
+  expect desk.send("sh b3 50 5", sent_at: desk.now - 1h).starts_with("OK")
 }
 
 test "a wrong clock doesn't keep later reports from counting" {
   var desk = Desk()
-  _ = desk.send_dated("sh b1 100 10", desk.now + 9000h)
+  _ = desk.send("sh b1 100 10", sent_at: desk.now + 9000h)
   _ = desk.send("sh b1 120 10", from: "018")
   expect desk.counted() == "B1 120 10 -"
   desk.now -= 1h
@@ -639,7 +639,7 @@ test "a time is believed for 365 days, and no longer" {
   _ = desk.send("sh b1 100 10", from: "018")
   arrival = desk.now + 1m
   (age, counted) = each((8760h, "B1 100 10 -"), (8760h + 1ms, "B1 120 10 -"))
-  _ = desk.send_dated("sh b1 120 10", arrival - age)
+  _ = desk.send("sh b1 120 10", sent_at: arrival - age)
   expect desk.counted() == counted
 }
 
@@ -660,14 +660,14 @@ test "a late report's question can be answered as the one before was" {
   var desk = Desk()
   _ = desk.send("sh rakpur 9 1")
   _ = desk.send("1")
-  expect desk.send_dated("sh hatiya 2 1", desk.now - 1h).starts_with(menu)
+  expect desk.send("sh hatiya 2 1", sent_at: desk.now - 1h).starts_with(menu)
   expect desk.send("1").starts_with("OK #2")
 }
 
 test "a late copy of a report that has been asked about gets the same choices" {
   var desk = Desk()
   question = desk.send("sh rakpur 9 1")
-  expect desk.send_dated("sh rakpur 9 1", desk.now - 1h) == question
+  expect desk.send("sh rakpur 9 1", sent_at: desk.now - 1h) == question
   expect desk.send("4") == question and desk.counted() == ""
   expect desk.send("2").starts_with("OK #1") and desk.counted() == "B4 9 1 -"
 }
@@ -747,7 +747,7 @@ test "options that don't all fit are shown as far as they do" {
     Field { name: "place", kind: :shelter },
     Field { name: "transport", kind: :choice, options },
   ]
-  desk.state.forms.put("shelter", forms.define("shelter", ["sh"], fields, []))
+  desk.redefine(fields)
   expect desk.send("sh b1") == "Not saved. Reply: transport (boat/cart/helicopter/rickshaw/...)"
 }
 
@@ -766,7 +766,7 @@ test "at the lowest limit, a question about a check still says what to reply" {
       "Not saved: the numbers don't agree. Send it again.",
     ),
   )
-  desk.state.forms.put("shelter", forms.define("shelter", ["sh"], fields, [check]))
+  desk.redefine(fields, [check])
   expect desk.send("sh b1 10 11") == reply
   expect desk.send(each("people 30", "sh b1 30 11")).starts_with("OK")
 }
@@ -786,7 +786,7 @@ test "a draft doesn't keep a field that its form has since lost" {
 fn raise_limits(edit desk: Desk) {
   fields = desk.state.form("shelter").fields
     .map(field => if field.kind == :number { Field { ..field, max: 9000 } } else { field })
-  desk.state.forms.put("shelter", forms.define("shelter", ["sh"], fields, []))
+  desk.redefine(fields)
 }
 
 test "an answer is for the field that was asked about, even if the form has changed since" {
@@ -818,7 +818,7 @@ fn define_numbers(edit desk: Desk, setups: [Setup; 3], is_reversed: Bool) {
 
   if is_reversed { fields.reverse() }
   fields.push(Field { name: "place", kind: :shelter })
-  desk.state.forms.put("shelter", forms.define("shelter", ["sh"], fields, []))
+  desk.redefine(fields)
 }
 
 test "however a form is redefined, an answer goes to the field that the reply asked for, or to none" (
@@ -834,7 +834,7 @@ test "however a form is redefined, an answer goes to the field that the reply as
   define_numbers(edit desk, after, is_reversed)
 
   receipt = desk.post(Incoming { via: "modem", from: "017", text: "7" })
-  [meaning] = meanings(desk) else panic("it has one meaning")
+  [meaning] = desk.meanings() else panic("it has one meaning")
   answered = meaning.filter((_, value) => value == :number(7)).keys()
   if desk.state.form("shelter").field(asked) is none {
     expect answered.is_empty() and receipt.outcome == :asked
@@ -891,30 +891,23 @@ test "whatever is sent, only sound reports are saved, and a saved one is confirm
 }
 
 test "a message with too many readings of one kind isn't taken for the other kind" {
-  var desk = Desk(), fields: List<Field> = [Field { name: "place", kind: :shelter }]
-  for letter in "abcdefghijklmnopqrs".chars {
-    fields.push(Field { name: "{letter}", kind: :number, max: 999_999_999 })
-  }
+  var desk = Desk()
 
   // As a report it has hundreds of readings, and as an answer it's the name of one shelter.
   text = "many monpura " + "100,".repeat(30)
-  desk.state.forms.put("many", forms.define("many", [], fields, []))
+  desk.state.forms.put("many", many_numbers_form())
   desk.state.shelters.put("M1", Shelter("M1", text, []))
   _ = desk.send("sh p 120 c 30")
   expect desk.send(text).starts_with("Not saved: unclear") and desk.counted() == ""
 }
 
 test "an answer with too many readings isn't taken for a report" {
-  var desk = Desk(), fields: List<Field> = [Field { name: "place", kind: :shelter }]
-  var text = "sh"
-  for letter in "abcdefghij".chars {
-    fields.push(Field { name: "{letter}", kind: :number, max: 999_999_999 })
-    text += " {letter} 1"
-  }
+  var desk = Desk(), text = "sh"
+  for letter in "abcdefghij".chars { text += " {letter} 1" }
 
   // As a report it's for the shelter below. As an answer it begins with any of 50 called Sh.
-  desk.state.forms.put("many", forms.define("many", [], fields, []))
-  desk.state.forms.put("shelter", forms.define("shelter", ["sh"], fields[..1], []))
+  desk.state.forms.put("many", many_numbers_form(10))
+  desk.redefine([Field { name: "place", kind: :shelter }])
   desk.state.shelters.put("M1", Shelter("M1", text[3..], []))
   for n in 1..=50 { desk.state.shelters.put("S{n}", Shelter("S{n}", "Sh", [])) }
   _ = desk.send("many")
@@ -929,13 +922,9 @@ test "a terse answer beats a wordy report" {
 }
 
 test "too many wordy readings as a report hold up a wordy answer, but not a terse one" {
-  var desk = Desk(), fields: List<Field> = [Field { name: "place", kind: :shelter }]
-  for letter in "abcdefghijklmnopqrs".chars {
-    fields.push(Field { name: "{letter}", kind: :number, max: 999_999_999 })
-  }
-
+  var desk = Desk()
   text = "many monpura 1 a " + "100,".repeat(30)
-  desk.state.forms.put("many", forms.define("many", [], fields, []))
+  desk.state.forms.put("many", many_numbers_form())
   desk.state.shelters.put("M1", Shelter("M1", text, []))
   _ = desk.send("sh p 120 c 30")
   (rest, reply) = each(("", "OK #1"), (" no water", "Not saved: unclear"))
@@ -955,7 +944,7 @@ test "a late message doesn't hide that an answer was resent" {
   var desk = Desk()
   _ = desk.send("sh b2")
   _ = desk.send("20")
-  _ = desk.send_dated("huh", desk.now - 1h)
+  _ = desk.send("huh", sent_at: desk.now - 1h)
   expect desk.send("20").contains("Missing children")
 }
 
@@ -989,13 +978,9 @@ test "a form that has become stricter asks about a correction, but lets older re
   expect desk.send("1").starts_with("Fixed #2") and desk.counted() == "B2 125 30 no"
 }
 
-fn add_second_form(edit desk: Desk, keyword: Label) {
-  desk.state.forms.put(keyword, forms.define(keyword, [], desk.state.form("shelter").fields, []))
-}
-
 test "reports on different forms have nothing to do with each other" {
   var desk = Desk()
-  add_second_form(edit desk, "sick")
+  desk.add_form("sick")
   _ = desk.send("sh b1 120 30")
   expect desk.send("sick b1 120 30").starts_with("OK #2 SICK")
   expect desk.send("fix place b2 p 5").starts_with("Fixed #2") and desk.counted() == "B1 120 30 -"
@@ -1003,7 +988,7 @@ test "reports on different forms have nothing to do with each other" {
 
 test "choices on different forms say which is which" {
   var desk = Desk()
-  add_second_form(edit desk, "place")
+  desk.add_form("place")
   _ = desk.send("sh p 120 c 30")
   expect desk.send("place b2")
     == "{menu}\n1) PLACE Monpura (B2)\n2) SHELTER Monpura (B2), people 120, children 30"
@@ -1038,19 +1023,9 @@ fn amount_of(given: Values, name: Str) -> Int? {
   if given.get(name) is some(:number(amount)) { amount } else { none }
 }
 
-// Returns what the service has taken the last message to mean.
-fn meanings(desk: Desk) -> List<Values> {
-  match desk.state.conversations.get("017")?.focus else :nothing {
-    :nothing => []
-    :report(number) => [desk.state.report("017", number).values]
-    :draft(draft) => [draft.values]
-    :choices(choices) => choices.drafts.map(draft => draft.values)
-  }
-}
-
 fn understood(desk: Desk, receipt: Receipt) -> Set<Text> {
   if receipt.outcome == :refused { return Set() }
-  Set.of(meanings(desk).map(each => show(desk.state.form("shelter"), each)))
+  Set.of(desk.meanings().map(each => show(desk.state.form("shelter"), each)))
 }
 
 test "a report or a correction is saved only with its one best reading, and a tie offers them all" {
@@ -1149,7 +1124,7 @@ fn expect_plain_note(
     best.filter(noted => not noted.is_labeled and said[noted.start..].any(word => word.is_number))
   if strays.count(noted => not noted.values.has("people")) == best.size {
     // An answer that isn't understood gets its question again.
-    expect if sent == :answer { meanings(desk) == [given] } else { receipt.outcome == :refused }
+    expect if sent == :answer { desk.meanings() == [given] } else { receipt.outcome == :refused }
     return :refused
   }
 
@@ -1189,7 +1164,7 @@ test "a message that may have a note is saved only with its one best reading, or
     ("sh at p1 p 2", "fix 1", "", [], :fix),
   )
   _ = start.send(before)
-  given = meanings(start).first() else Values()
+  given = start.meanings().first() else Values()
 
   var outcomes = Set<Text>()
   for first in wordy_pieces {

@@ -1,5 +1,5 @@
 // Whole exchanges with volunteers, on a form that has a note.
-import ./desks { Desk }
+import ./desks { Desk, menu }
 import ./forms { Field, Option }
 import ./messages { Incoming }
 import ./samples { sample_form, show, with_note }
@@ -79,8 +79,6 @@ test "a note that begins with a letter keeps no sign" {
   _ = desk.send("sh b2 120 30 note {each(signs)}rice")
   expect desk.note() == "rice"
 }
-
-const menu = "Not saved yet. Reply with the number of what you meant:"
 
 test "a report's note may go without its label, after any value but the shelter" {
   var desk = Desk.taking_notes()

@@ -1,8 +1,8 @@
 import sim
 import ./plain_reader { Sent }
 import ./samples {
-  confusing_form, confusing_phrases, confusing_pieces, confusing_shelters, sample_form,
-  sample_shelters, show,
+  confusing_form, confusing_phrases, confusing_pieces, confusing_shelters, many_numbers_form,
+  sample_form, sample_shelters, show,
 }
 
 fn read_as(form: Form, text: Str) -> Text {
@@ -121,12 +121,7 @@ test "digits and commas have just the readings that the plain reader finds" {
 }
 
 test "a search with too many readings gives up" {
-  var fields: List<Field> = [Field { name: "place", kind: :shelter }]
-  for letter in "abcdefghijklmnopqrs".chars {
-    fields.push(Field { name: "{letter}", kind: :number, max: 999_999_999 })
-  }
-
-  form = forms.define("many", [], fields, [])
+  form = many_numbers_form()
   expect read_as(form, "monpura " + "100,".repeat(30)) fails Unreadable.too_many_readings
 }
 

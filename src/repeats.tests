@@ -188,7 +188,7 @@ fn desk_for_figures() -> Desk {
   place = Field { name: "place", kind: :shelter }
   numbers = ["men", "women"].map(name => Field { name, kind: :number, is_required: false })
   water = desk.state.form("shelter").fields[3]
-  desk.state.forms.put("shelter", forms.define("shelter", ["sh"], [place] + numbers + [water], []))
+  desk.redefine([place] + numbers + [water])
   desk
 }
 
@@ -222,7 +222,7 @@ test "the same people aren't counted twice if the report with the wrong name com
   if each(false, true) { _ = desk.send("sh b2 men 7 women 7") }
   counted = desk.counted()
 
-  reply = desk.send_dated("sh b1{wrong.text()}", desk.now - 1h)
+  reply = desk.send("sh b1{wrong.text()}", sent_at: desk.now - 1h)
   expect reply.starts_with("OK") != may_be_same_people(wrong, right)
   if desk.choices("017") is not none {
     _ = desk.send("1")
@@ -358,7 +358,7 @@ test "a report in other words that gets the same question is a copy too" {
   var desk = Desk()
   question = desk.send("sh rakpur 120 30")
   latest = desk.now
-  expect desk.send_dated("shelter c30 p120 rakpur", latest - 72h) == question
+  expect desk.send("shelter c30 p120 rakpur", sent_at: latest - 72h) == question
   expect desk.send("1").starts_with("OK #1") and desk.state.report("017", 1).stamp.sent_at == latest
 }
 
@@ -436,7 +436,7 @@ fn desk_without_required_figures() -> Desk {
   fields = desk.state.form("shelter").fields
     .map(field => { Field { ..field, is_required: field.kind == :shelter } })
 
-  desk.state.forms.put("shelter", forms.define("shelter", ["sh"], fields, []))
+  desk.redefine(fields)
   desk
 }
 
@@ -511,7 +511,7 @@ test "an answer is the latest copy of a late report that gets the same choices" 
 test "a report that began late, but got its figures since, may correct a shelter's name" {
   var desk = Desk()
   _ = desk.send("sh b1 120 30")
-  _ = desk.send_dated("sh b2", desk.now - 1h)
+  _ = desk.send("sh b2", sent_at: desk.now - 1h)
   (answered, asked) = post_at(edit desk, "017", "p 120 c 30")
   expect asked.reply.contains("Was that the wrong shelter?")
   expect desk.send("yes").starts_with("Fixed #1") and desk.state.report("017", 1).stamp == answered
@@ -573,7 +573,7 @@ test "whatever its wording, every report that gets the same choices is a copy" (
 
 test "an answer that begins with a keyword is no copy of its report if it's resent" {
   var desk = Desk()
-  desk.state.forms.put("p", forms.define("p", [], desk.state.form("shelter").fields, []))
+  desk.add_form("p")
   _ = desk.send("sh c 30")
   stamp = Stamp { sent_at: desk.now, message: 1 }
   question = desk.send("p 120 rakpur")

@@ -37,6 +37,14 @@ pub fn with_note(form: Form, at: Int = 4) -> Form {
   forms.define("shelter", form.aliases, fields, form.checks.map(check => check.text()))
 }
 
+// Has a shelter and then `count` numbers, named from a on, that allow any amount. So digits with
+// commas between them have a great many readings.
+pub fn many_numbers_form(count: Int = 19) -> Form {
+  numbers = "abcdefghijklmnopqrs"[..count].char_list()
+    .map(letter => Field { name: "{letter}", kind: :number, max: 999_999_999 })
+  forms.define("many", [], [Field { name: "place", kind: :shelter }] + numbers, [])
+}
+
 // Shows values in the order of the form's fields, with a - for each that's left out.
 pub fn show(form: Form, values: Values) -> Text {
   shown = form.fields.map(field => match values.get(field.name) {
