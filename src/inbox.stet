@@ -9,7 +9,6 @@ import ./messages { Incoming, Message, Outcome }
 import ./replies { Notice, Writer }
 import ./state { State }
 import ./values { Value }
-import ./words
 import ./reports { Stamp }
 
 pub data Receipt { message: Int, outcome: Outcome, report: Int?, reply: Text }
