@@ -3,7 +3,7 @@ import json
 import server/scenarios { wait }
 import ../scenes {
   ago, coordinator, listed, listed_for, notes, outcome, people, people_today, plain_form,
-  readme_form, restart, send, with_samples,
+  readme_form, restart, send, values_at, with_samples,
 }
 
 with scenarios
@@ -156,5 +156,32 @@ test "today's figures are asked about if they match a saved report and would dis
 
     (answer, expected, totals) = each(("yes", "repeated", (500, 0)), ("no", "saved", (300, 300)))
     expect outcome("A", answer) == expected and (people(), people_today()) == totals
+  })
+}
+
+test "an old report that gets its figures today is today's, even between restarts" {
+  with_samples(readme_form, () => {
+    _ = send("A", "SH Rakpur note need boat", sent_at: ago(72h))
+    _ = send("A", "1", sent_at: ago(71h))
+    restart()
+    _ = send("B", "SH Rampur 100 10", sent_at: ago(48h))
+    expect_asked(["১,২০০ জন"])
+    restart()
+    expect send("A", "300").text_at("reply")
+      == "জমা হয়েছে #১ আশ্রয় রামপুর (B3), লোক ১২০০, শিশু ৩০০, মন্তব্য need boat"
+    expect people() == 1200 and people_today() == 1200
+  })
+}
+
+test "a copy that gets the same choices makes an old report today's, even after a restart" {
+  with_samples(readme_form, () => {
+    text = "SH Rampur 120 30 no medicine"
+    question = send("A", text, sent_at: ago(72h)).text_at("reply")
+    expect question.ends_with("\n1) water no, note medicine\n2) water -, note no medicine")
+    expect send("A", text).text_at("reply") == question
+    restart()
+    expect_saved("2", counts: true)
+    expect values_at("B3") == `{"place":"B3","people":120,"children":30,"note":"no medicine"}`
+    expect people() == 120 and people_today() == 120
   })
 }

@@ -1,8 +1,8 @@
 // Answering the server with a yes or a no.
 import server/scenarios { start }
 import ../scenes {
-  FieldJson, listed, notes, outcome, people, plain_form, put_form, readme_form, restart, send,
-  values_at, water_field, with_samples,
+  FieldJson, ago, listed, notes, outcome, people, people_today, plain_form, put_form, readme_form,
+  restart, send, values_at, water_field, with_samples,
 }
 
 with scenarios
@@ -113,5 +113,33 @@ test "a no that's meant for the question before doesn't displace another phone's
     restart()
     expect outcome("A", "no") == "asked" and people() == 700
     expect outcome("A", "3") == "repeated" and people() == 700
+  })
+}
+
+test "a yes in Bengali says that an old report was resent, and leaves it out of today's totals" {
+  with_samples(readme_form, () => {
+    text = "আশ্রয় রামপুর ১২০ ৩০"
+    _ = send("A", text, sent_at: ago(72h))
+    _ = send("B", "SH Rampur 500 50", sent_at: ago(48h))
+    asked = send("A", text)
+    expect asked.text_at("outcome") == "asked"
+    expect asked.text_at("reply")
+      == "#১ এখন: আশ্রয় রামপুর (B3), লোক ১২০, শিশু ৩০। এটাই কি আবার পাঠিয়েছেন? হ্যাঁ হলে ১, না হলে ২ লিখুন।"
+
+    answered = send("A", "জি")
+    expect answered.text_at("outcome") == "repeated"
+    expect answered.text_at("reply")
+      == "আগেই জমা আছে #১, তবে আরও নতুন রিপোর্ট গণ্য হবে: আশ্রয় রামপুর (B3), লোক ১২০, শিশু ৩০"
+    expect people() == 500 and people_today() == 0
+  })
+}
+
+test "a no leaves the sender's other reports where they are, at the shortest reply length" {
+  with_samples(readme_form, () => {
+    start(["REPLY_LENGTH=70"])
+    for text in ["SH Rampur 100 10", "SH Rampur 120 30"] { _ = send("A", text) }
+    expect send("A", "FIX 2 place Rajpur").text_at("reply")
+      == "Move your other B3 reports too? Reply 1 for yes, 2 for no."
+    expect outcome("A", "no") == "corrected" and people() == 220
   })
 }
