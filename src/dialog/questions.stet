@@ -1,0 +1,116 @@
+// Offers choices, and works out which of them an answer picks.
+part of dialog
+
+// Goes ahead only if one reading is better than all the others.
+fn Turn.weigh(self, candidates: [Candidate<Draft>]) -> Decision {
+  claim @marks_replacement(result)
+  claim if choosing.has_tie(candidates) or choosing.has_doubt(candidates) { result is :choose(_) }
+  claim if choosing.best(candidates) is [only]
+      and not candidates.any(each => each.is_doubtful and each.meaning == only)
+      and @is_valid(only) {
+    @carries_out(only, result)
+  }
+
+  claim every number: Int, name: Text {
+    if @omits(number, name) and candidates.all(each => @draft_keeps(each.meaning, number, name)) {
+      @decision_keeps(result, number, name)
+    }
+  }
+
+  claim every floor: Stamp {
+    if @has_no_figure_before(floor) and candidates.all(each => is_not_before(each.meaning, floor)) {
+      @dates_none_before(result, floor)
+    }
+  }
+
+  best = choosing.best(candidates)
+  if candidates.any(each => each.is_doubtful and best.has(each.meaning)) {
+    return @offer(:doubtful_number, best)
+  }
+
+  if best.size > 1 { return @offer(:reading, best) }
+  @settle(best[0])
+}
+
+// For a message that has no readings. It may pick a choice, and otherwise gets the open question
+// again, or the confirmation of an answer that has been resent.
+fn Turn.follow_up(self) -> Decision? {
+  match @conversation.focus {
+    :nothing => none
+    :report(number) => if @is_resent() { @repeat(number) } else { none }
+    :draft(draft) => match @settle(draft) {
+      :mend(open, problem) => :mend(open, problem)
+      // Its form has come to accept it, but this message may have been meant to change it.
+      else => @offer(:reading, [draft])
+    }
+    :choices(choices) => if @picked(choices) is some(draft) {
+      @settle(choices.once_picked(draft))
+    } else {
+      :choose(choices)
+    }
+  }
+}
+
+// Unless it's the same question again, the numbers skip any that could arrive as the answer to the
+// question before, late or resent.
+fn Turn.offer(self, topic: Topic, drafts: [Draft]) -> Decision {
+  claim @marks_replacement(result)
+  claim every number: Int, name: Text {
+    if drafts.all(draft => @draft_keeps(draft, number, name)) {
+      @decision_keeps(result, number, name)
+    }
+  }
+
+  claim every floor: Stamp {
+    if @has_no_figure_before(floor) and drafts.all(draft => is_not_before(draft, floor)) {
+      @dates_none_before(result, floor)
+    }
+  }
+
+  is_replacement = @skips_question(drafts)
+  if is_replacement and @conversation.focus is :choices(open) and open.are_about(topic, drafts) {
+    is_report = @fix() is none
+    again = List.filled_by(drafts.size, at => {
+      if is_report { drafts[at].as_copy_of(open.drafts[at]) } else { drafts[at] }
+    })
+
+    return :choose(Choices { ..open, drafts: again })
+  }
+
+  var first = if @conversation.focus is :choices(open) { open.first + open.drafts.size } else { 1 }
+  if @lone_number() is some(number) and first <= number < first + drafts.size { first = number + 1 }
+  :choose(Choices { topic, first, drafts: copy drafts, is_replacement })
+}
+
+// Whether a question is open, and the message that has led to `drafts` is no answer to it.
+fn Turn.skips_question(self, drafts: [Draft]) -> Bool {
+  match @conversation.focus {
+    :nothing | :report(_) => false
+    :choices(open) => @picked(open) is none
+
+    // An answer changes the open draft, where a report or a FIX with a number begins another.
+    :draft(open) => @is_late()
+      or @fix()?.has_number == true
+      or drafts.any(
+        draft => draft == open or draft.stamp != open.stamp or draft.resent != open.resent
+      )
+  }
+}
+
+fn Turn.picked(self, choices: Choices) -> read Draft? {
+  if @lone_number() is some(number) { return choices.drafts.get(number - choices.first) }
+
+  // A word that's also a keyword may have been meant to begin a report.
+  if @named_form() is not none or not choices.takes_words() { return none }
+  choices.drafts.get(try @position_by_word())
+}
+
+// Returns the position of the open choice that the message stands for, if it's a yes or a no.
+fn Turn.position_by_word(self) -> Int? {
+  :choices(choices) = @conversation.focus else return none
+  (try answers.of(@words)).position_in(choices)
+}
+
+fn Turn.lone_number(self) -> Int? {
+  if @words is [word] { word.number() } else { none }
+}

@@ -1,0 +1,240 @@
+// Decides how a draft is saved: as a new report, a resend or a correction, or after a question.
+part of dialog
+
+// Saves a draft whose meaning is clear, unless something is wrong with it.
+fn Turn.settle(self, draft: Draft) -> Decision {
+  claim if result is :save(_) {
+    @state.forms.row(draft.form) is some(form) and form.accepts(form.own_values(draft.values))
+  }
+
+  claim @is_sound(result) and @spares_others(result)
+  claim @marks_replacement(result)
+  claim if draft.intent is :new_report | :new_renamed(_) and result is :save(save) {
+    save.kind == :new and if draft.latest() == draft.stamp { save.report.stamp == draft.stamp }
+  }
+
+  // A report and a correction take different paths, which are much quicker to prove one at a time.
+  claim if @is_valid(draft) { @carries_out(draft, result) } by { cases draft.intent }
+  claim every number: Int, name: Text {
+    if @omits(number, name) and @draft_keeps(draft, number, name) {
+      @decision_keeps(result, number, name)
+    }
+  }
+
+  claim every floor: Stamp {
+    if @has_no_figure_before(floor) and is_not_before(draft, floor) {
+      @dates_none_before(result, floor)
+    }
+  }
+
+  form = @state.form(draft.form)
+  kept = form.own_values(draft.values)
+  if form.problem(kept) is some(problem) {
+    return :mend(Draft { ..draft, asked: problem.field() }, problem)
+  }
+
+  shelter = values.shelter_in(kept) else panic("every form requires a shelter")
+  note = if values.has_note(kept) { draft.note.map(text => @noted(text)) } else { none }
+  report =
+    @dated(Report { form: draft.form, shelter, values: kept, stamp: draft.stamp, note }, draft)
+
+  // `shelter` is the first that was found, and the form leaves no room for a second.
+  prove @is_acceptable(report) by { form.names_one_shelter(report.values, shelter) }
+  prove every field in form.fields {
+    report.values.get(field.name) == draft.values.get(field.name)
+  }
+
+  prove if gives_figure(report.values) { gives_figure(draft.values) }
+
+  match draft.intent {
+    :report => @file(draft, report)
+    :renamed(written) => @file(draft, report.renamed_from(written))
+    :new_renamed(written) => @add(report.renamed_from(written))
+    :new_report => @add_unless_renamed(draft, report)
+    :resend(number) => @repeat(number)
+    :correction(number) => {
+      // Moving a report uncovers the one before it. If that's the sender's too, it may be right, or
+      // be the same people under the same wrong name.
+      if @left_behind(number, shelter).is_empty() { return @amend(number, report, along: []) }
+      topic = Topic.were_others_wrong(@state.report(@from, number).shelter)
+      @ask(topic, draft, yes: :move(number, true), no: :move(number, false))
+    }
+    :move(number, takes_others) =>
+      @amend(number, report, along: if takes_others { @left_behind(number, shelter) } else { [] })
+  }
+}
+
+// A report takes the time of its latest copy, unless only that would displace another's count.
+fn Turn.dated(self, report: Report, draft: Draft) -> Report {
+  is_held_back = @would_displace_another(report, draft.latest())
+    and not @would_displace_another(report, draft.earliest())
+  Report { ..report, stamp: if is_held_back { draft.earliest() } else { draft.latest() } }
+}
+
+// Whether, at this time, it would count in place of another phone's report that has different
+// values.
+fn Turn.would_displace_another(self, report: Report, stamp: Stamp) -> Bool {
+  reports.current(@state.reports, report.form, report.shelter) is some(counted)
+    and counted.from != @from
+    and counted.report.values != report.values
+    and counted.report.stamp < stamp
+}
+
+// Saves a report, but asks first if that could count the same people twice, undo a correction or
+// put an old count in the place of another phone's.
+fn Turn.file(self, draft: Draft, report: Report) -> Decision {
+  proved require not reports.is_later(report.stamp, draft.latest())
+
+  claim @marks_replacement(result)
+  claim if @is_acceptable(report) { @is_sound(result) and @spares_others(result) }
+  claim if result is :save(save) {
+    save.report.form == report.form and save.report.values == report.values
+  } else {
+    result is :choose(_) and @has_reported_on(report.form)
+  }
+
+  claim every floor: Stamp {
+    if @has_no_figure_before(floor)
+        and is_not_before(draft, floor)
+        and report_is_not_before(report, floor)
+        and (gives_figure(draft.values) or not gives_figure(report.values)) {
+      @dates_none_before(result, floor)
+    }
+  }
+
+  own = reports.sent_by(@state.reports, @from, report.form)
+  if @would_displace_another(report, draft.latest())
+      and repeats.said_before(report, own) is some(number) {
+    return @ask_if_resent(draft, number)
+  }
+
+  match repeats.likeness(report, own) {
+    none => @add_unless_renamed(draft, report)
+    some(:same(number)) => {
+      saved = @state.report(@from, number)
+      prove if @is_acceptable(report) and saved.names_its_shelter() {
+        saved.shelter == report.shelter
+      }
+
+      stamp = if saved.stamp < report.stamp { report.stamp } else { saved.stamp }
+      :save(Save { kind: :resend, number, report: Report { ..saved, stamp } })
+    }
+    some(:as_before_correction(number)) => @ask_if_resent(draft, number)
+    some(:same_but_for_shelter(number)) => {
+      // If they arrived out of order, it's the saved report that may correct this one.
+      saved = @state.report(@from, number)
+      if draft.earliest() < saved.stamp { return @ask_if_resent(draft, number) }
+      yes = Draft {
+        ..draft,
+        values: values.keeping_note(draft.values, saved.values),
+        intent: :correction(number),
+      }
+
+      @offer(:is_correction_of(number), [yes, Draft { ..draft, intent: draft.intent.as_new() }])
+    }
+  }
+}
+
+// Saves a new report, but asks first if a change to its shelter's name may have overtaken it.
+fn Turn.add_unless_renamed(self, draft: Draft, report: Report) -> Decision {
+  claim @marks_replacement(result)
+  claim if @is_acceptable(report) { @is_sound(result) }
+  claim if result is :save(save) {
+    save.kind == :new and identical(save.report, report)
+  } else {
+    result is :choose(_) and @has_reported_on(report.form)
+  }
+
+  claim every floor: Stamp {
+    if @has_no_figure_before(floor)
+        and is_not_before(draft, floor)
+        and report_is_not_before(report, floor) {
+      @dates_none_before(result, floor)
+    }
+  }
+
+  if not draft.may_be_renamed { return @add(report) }
+  own = reports.sent_by(@state.reports, @from, report.form)
+  shelter = repeats.other_name(report, own) else return @add(report)
+  as_written = Draft { ..draft, intent: :new_report, may_be_renamed: false }
+  renamed = Draft {
+    ..as_written,
+    values: values.with_shelter(draft.values, shelter),
+    intent: :renamed(report.shelter),
+  }
+
+  @offer(:reading, [renamed, as_written])
+}
+
+fn Turn.ask_if_resent(self, draft: Draft, number: Int) -> Decision {
+  @ask(:is_resend_of(number), draft, yes: :resend(number), no: draft.intent.as_new())
+}
+
+fn Turn.ask(self, topic: Topic, draft: Draft, yes: Intent, no: Intent) -> Decision {
+  @offer(topic, [Draft { ..draft, intent: yes }, Draft { ..draft, intent: no }])
+}
+
+fn Turn.add(self, report: Report) -> Decision {
+  number = @state.reports.count_under(@from) + 1
+  if @state.reports.has((@from, number)) { panic("a phone's reports are numbered without gaps") }
+  :save(Save { kind: :new, number, report })
+}
+
+// Confirms a report again, as it stands.
+fn Turn.repeat(self, number: Int) -> Decision {
+  :save(Save { kind: :resend, number, report: @state.report(@from, number) })
+}
+
+// Returns the sender's other reports for the shelter that this one would leave.
+fn Turn.left_behind(self, number: Int, new_shelter: Str) -> List<Filed> {
+  claim @are_own(result)
+
+  saved = @state.report(@from, number)
+  if saved.shelter == new_shelter { return [] }
+  own = reports.sent_by(@state.reports, @from, saved.form)
+  own.filter(filed => filed.number != number and filed.report.shelter == saved.shelter)
+}
+
+fn Turn.amend(self, number: Int, report: Report, along: [Filed]) -> Decision {
+  require @state.report(@from, number).form == report.form
+  proved require @is_acceptable(report) and @are_own(along)
+
+  claim @is_sound(result)
+  claim result is :save(save)
+    and save.number == number
+    and save.report.form == report.form
+    and identical(save.report.values, report.values)
+
+  saved = @state.report(@from, number)
+  var corrected = @corrected(saved, report.shelter, report.values, report.note?.text)
+
+  // A whole report that's been given the saved one's note would come without it if it were resent.
+  is_whole = report.stamp != saved.stamp
+  if is_whole and report.note is none and saved.note is not none {
+    corrected = corrected.remembering(values.without_note(report.values))
+  }
+
+  moved = along.map(filed => {
+    there = values.with_shelter(filed.report.values, report.shelter)
+    (filed.number, @corrected(filed.report, report.shelter, there, wording: none))
+  })
+
+  :save(Save {
+    kind: :correction,
+    number,
+    report: Report { ..corrected, stamp: report.stamp },
+    moved,
+  })
+}
+
+// A report keeps its note unless it's given another.
+fn Turn.corrected(self, saved: Report, shelter: Str, values: Values, wording: Wording?) -> Report {
+  corrected = saved.corrected(shelter, values)
+  text = (wording else saved.note?.text) else return corrected
+  if saved.note?.text == text and saved.shelter == shelter { return corrected }
+  Report { ..corrected, note: @noted(text) }
+}
+
+fn Turn.noted(self, text: Wording) -> Note {
+  Note { text, noted_at: @now, message: @stamp.message }
+}
