@@ -10,6 +10,7 @@ pub data Candidate<T> {
   typos: Int,
   is_broken: Bool,
   is_doubtful: Bool = false,  // It has a number that the sender has to confirm, but is no worse.
+  is_answer: Bool = false,    // It answers the open question, and is no better for that.
 }
 
 // Spelling comes before the checks, so that a mistake in the numbers never moves a report to

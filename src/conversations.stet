@@ -72,6 +72,11 @@ pub data Choices {
   is_replacement: Bool? = none,  // of a question that hadn't been answered
 }
 
+// Makes the choices as they'd be offered if no question were open.
+pub fn Choices.new(topic: Topic, drafts: [Draft]) -> Choices {
+  Choices { topic, first: 1, drafts: copy drafts, is_replacement: false }
+}
+
 // A yes or a no doesn't show which question it's for. Choices that an older release saved don't say
 // whether they replaced any, and only their numbers show that they may have.
 pub fn Choices.takes_words(self) -> Bool { not (@is_replacement else (@first > 1)) }

@@ -89,7 +89,13 @@ fn Turn.as_answer(self) -> List<Candidate<Draft>> {
   // The same words again may be the answer to the question before, resent.
   asked: List<Text> = if draft.asked is some(name) and not @is_resent() { [name] } else { [] }
   has_shelter = values.shelter_in(draft.values) is not none
-  @fill(draft, @words, asked, if has_shelter { :anywhere } else { :once_shelter_is_named })
+  found = @fill(draft, @words, asked, if has_shelter { :anywhere } else { :once_shelter_is_named })
+  marked_as_answers(found)
+}
+
+fn marked_as_answers(take found: List<Candidate<Draft>>) -> List<Candidate<Draft>> {
+  for edit each in found { each.is_answer = true }
+  found
 }
 
 // What a FIX is meant to correct, and its labeled values.
@@ -114,16 +120,15 @@ fn Turn.needs_number(self) -> Bool { reports.has_several_shelters(@state.reports
 
 fn Turn.as_correction(self, fix: Fix) -> List<Candidate<Draft>> {
   if fix.changes.is_empty() { return [] }
-  draft = match fix.focus {
-    :nothing | :choices(_) => return []
-    :draft(open) => open
+  match fix.focus {
+    :nothing | :choices(_) => []
+    :draft(open) => marked_as_answers(@fill(open, fix.changes, [], labels_after: :nowhere))
     :report(number) => {
       Report { form, values, stamp, .. } = @state.report(@from, number)
-      Draft { form, values, stamp, intent: :correction(number) }
+      saved = Draft { form, values, stamp, intent: :correction(number) }
+      @fill(saved, fix.changes, [], labels_after: :nowhere)
     }
   }
-
-  @fill(draft, fix.changes, unlabeled: [], labels_after: :nowhere)
 }
 
 // Returns each way that the words `said`, which end the message, could add to `draft`.

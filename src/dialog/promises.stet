@@ -221,7 +221,10 @@ pub spec fn Turn.picks(self, choices: Choices, at: Int) -> Bool {
 // Picking it may change its time, and nothing else.
 pub spec fn Turn.settles(self, choices: Choices, at: Int, decision: Decision) -> Bool {
   choices.drafts.get(at) is some(choice)
-    and identical(@settle(Draft { ..choice, stamp: choices.once_picked(choice).stamp }), decision)
+    and identical(
+      @go_ahead(Draft { ..choice, stamp: choices.once_picked(choice).stamp }, is_answer: true),
+      decision,
+    )
 }
 
 // Whether a yes or a no may have been meant for another question, or doesn't say which reading.

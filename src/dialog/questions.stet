@@ -3,7 +3,7 @@ part of dialog
 
 // Goes ahead only if one reading is better than all the others.
 fn Turn.weigh(self, candidates: [Candidate<Draft>]) -> Decision {
-  claim @marks_replacement(result)
+  claim if not candidates.any(each => each.is_answer) { @marks_replacement(result) }
   claim if choosing.has_tie(candidates) or choosing.has_doubt(candidates) { result is :choose(_) }
   claim if choosing.best(candidates) is [only]
       and not candidates.any(each => each.is_doubtful and each.meaning == only)
@@ -24,12 +24,19 @@ fn Turn.weigh(self, candidates: [Candidate<Draft>]) -> Decision {
   }
 
   best = choosing.best(candidates)
+  is_answer = candidates.all(each => each.is_answer or not best.has(each.meaning))
   if candidates.any(each => each.is_doubtful and best.has(each.meaning)) {
-    return @offer(:doubtful_number, best)
+    return @offer(Choices(:doubtful_number, best), is_answer)
   }
 
-  if best.size > 1 { return @offer(:reading, best) }
-  @settle(best[0])
+  if best.size > 1 { return @offer(Choices(:reading, best), is_answer) }
+  @go_ahead(best[0], is_answer)
+}
+
+// Settles a draft whose meaning is clear, and offers any choices that this leads to.
+fn Turn.go_ahead(self, draft: Draft, is_answer: Bool) -> Decision {
+  decision = @settle(draft)
+  if decision is :choose(choices) { @offer(choices, is_answer) } else { decision }
 }
 
 // For a message that has no readings. It may pick a choice, and otherwise gets the open question
@@ -41,33 +48,32 @@ fn Turn.follow_up(self) -> Decision? {
     :draft(draft) => match @settle(draft) {
       :mend(open, problem) => :mend(open, problem)
       // Its form has come to accept it, but this message may have been meant to change it.
-      else => @offer(:reading, [draft])
+      else => @offer(Choices(:reading, [draft]), is_answer: false)
     }
     :choices(choices) => if @picked(choices) is some(draft) {
-      @settle(choices.once_picked(draft))
+      @go_ahead(choices.once_picked(draft), is_answer: true)
     } else {
       :choose(choices)
     }
   }
 }
 
-// Unless it's the same question again, the numbers skip any that could arrive as the answer to the
-// question before, late or resent.
-fn Turn.offer(self, topic: Topic, drafts: [Draft]) -> Decision {
-  claim @marks_replacement(result)
+// Fits new choices to the conversation. Unless it's the same question again, their numbers skip any
+// that could arrive as the answer to the question before, late or resent.
+fn Turn.offer(self, choices: Choices, is_answer: Bool) -> Decision {
+  claim if not is_answer { @marks_replacement(result) }
   claim every number: Int, name: Text {
-    if drafts.all(draft => @draft_keeps(draft, number, name)) {
-      @decision_keeps(result, number, name)
-    }
+    if @focus_keeps(:choices(choices), number, name) { @decision_keeps(result, number, name) }
   }
 
   claim every floor: Stamp {
-    if @has_no_figure_before(floor) and drafts.all(draft => is_not_before(draft, floor)) {
+    if @has_no_figure_before(floor) and focus_is_not_before(:choices(choices), floor) {
       @dates_none_before(result, floor)
     }
   }
 
-  is_replacement = @skips_question(drafts)
+  Choices { topic, drafts, .. } = choices
+  is_replacement = @skips_question(drafts, is_answer)
   if is_replacement and @conversation.focus is :choices(open) and open.are_about(topic, drafts) {
     is_report = @fix() is none
     again = List.filled_by(drafts.size, at => {
@@ -79,21 +85,15 @@ fn Turn.offer(self, topic: Topic, drafts: [Draft]) -> Decision {
 
   var first = if @conversation.focus is :choices(open) { open.first + open.drafts.size } else { 1 }
   if @lone_number() is some(number) and first <= number < first + drafts.size { first = number + 1 }
-  :choose(Choices { topic, first, drafts: copy drafts, is_replacement })
+  :choose(Choices { ..choices, first, is_replacement })
 }
 
-// Whether a question is open, and the message that has led to `drafts` is no answer to it.
-fn Turn.skips_question(self, drafts: [Draft]) -> Bool {
+// Whether offering `drafts` leaves an open question unanswered.
+fn Turn.skips_question(self, drafts: [Draft], is_answer: Bool) -> Bool {
   match @conversation.focus {
     :nothing | :report(_) => false
-    :choices(open) => @picked(open) is none
-
-    // An answer changes the open draft, where a report or a FIX with a number begins another.
-    :draft(open) => @is_late()
-      or @fix()?.has_number == true
-      or drafts.any(
-        draft => draft == open or draft.stamp != open.stamp or draft.resent != open.resent
-      )
+    :choices(_) => not is_answer
+    :draft(open) => not is_answer or drafts.has(open)  // An answer has to change something.
   }
 }
 

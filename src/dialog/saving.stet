@@ -1,14 +1,14 @@
 // Decides how a draft is saved: as a new report, a resend or a correction, or after a question.
 part of dialog
 
-// Saves a draft whose meaning is clear, unless something is wrong with it.
+// Saves a draft whose meaning is clear, unless something is wrong with it or has to be asked first.
+// Any choices have yet to go through `Turn.offer`.
 fn Turn.settle(self, draft: Draft) -> Decision {
   claim if result is :save(_) {
     @state.forms.row(draft.form) is some(form) and form.accepts(form.own_values(draft.values))
   }
 
   claim @is_sound(result) and @spares_others(result)
-  claim @marks_replacement(result)
   claim if draft.intent is :new_report | :new_renamed(_) and result is :save(save) {
     save.kind == :new and if draft.latest() == draft.stamp { save.report.stamp == draft.stamp }
   }
@@ -57,7 +57,7 @@ fn Turn.settle(self, draft: Draft) -> Decision {
       // be the same people under the same wrong name.
       if @left_behind(number, shelter).is_empty() { return @amend(number, report, along: []) }
       topic = Topic.were_others_wrong(@state.report(@from, number).shelter)
-      @ask(topic, draft, yes: :move(number, true), no: :move(number, false))
+      ask(topic, draft, yes: :move(number, true), no: :move(number, false))
     }
     :move(number, takes_others) =>
       @amend(number, report, along: if takes_others { @left_behind(number, shelter) } else { [] })
@@ -85,7 +85,6 @@ fn Turn.would_displace_another(self, report: Report, stamp: Stamp) -> Bool {
 fn Turn.file(self, draft: Draft, report: Report) -> Decision {
   proved require not reports.is_later(report.stamp, draft.latest())
 
-  claim @marks_replacement(result)
   claim if @is_acceptable(report) { @is_sound(result) and @spares_others(result) }
   claim if result is :save(save) {
     save.report.form == report.form and save.report.values == report.values
@@ -105,7 +104,7 @@ fn Turn.file(self, draft: Draft, report: Report) -> Decision {
   own = reports.sent_by(@state.reports, @from, report.form)
   if @would_displace_another(report, draft.latest())
       and repeats.said_before(report, own) is some(number) {
-    return @ask_if_resent(draft, number)
+    return ask_if_resent(draft, number)
   }
 
   match repeats.likeness(report, own) {
@@ -119,25 +118,25 @@ fn Turn.file(self, draft: Draft, report: Report) -> Decision {
       stamp = if saved.stamp < report.stamp { report.stamp } else { saved.stamp }
       :save(Save { kind: :resend, number, report: Report { ..saved, stamp } })
     }
-    some(:as_before_correction(number)) => @ask_if_resent(draft, number)
+    some(:as_before_correction(number)) => ask_if_resent(draft, number)
     some(:same_but_for_shelter(number)) => {
       // If they arrived out of order, it's the saved report that may correct this one.
       saved = @state.report(@from, number)
-      if draft.earliest() < saved.stamp { return @ask_if_resent(draft, number) }
+      if draft.earliest() < saved.stamp { return ask_if_resent(draft, number) }
       yes = Draft {
         ..draft,
         values: values.keeping_note(draft.values, saved.values),
         intent: :correction(number),
       }
 
-      @offer(:is_correction_of(number), [yes, Draft { ..draft, intent: draft.intent.as_new() }])
+      no = Draft { ..draft, intent: draft.intent.as_new() }
+      :choose(Choices(:is_correction_of(number), [yes, no]))
     }
   }
 }
 
 // Saves a new report, but asks first if a change to its shelter's name may have overtaken it.
 fn Turn.add_unless_renamed(self, draft: Draft, report: Report) -> Decision {
-  claim @marks_replacement(result)
   claim if @is_acceptable(report) { @is_sound(result) }
   claim if result is :save(save) {
     save.kind == :new and identical(save.report, report)
@@ -163,15 +162,15 @@ fn Turn.add_unless_renamed(self, draft: Draft, report: Report) -> Decision {
     intent: :renamed(report.shelter),
   }
 
-  @offer(:reading, [renamed, as_written])
+  :choose(Choices(:reading, [renamed, as_written]))
 }
 
-fn Turn.ask_if_resent(self, draft: Draft, number: Int) -> Decision {
-  @ask(:is_resend_of(number), draft, yes: :resend(number), no: draft.intent.as_new())
+fn ask_if_resent(draft: Draft, number: Int) -> Decision {
+  ask(:is_resend_of(number), draft, yes: :resend(number), no: draft.intent.as_new())
 }
 
-fn Turn.ask(self, topic: Topic, draft: Draft, yes: Intent, no: Intent) -> Decision {
-  @offer(topic, [Draft { ..draft, intent: yes }, Draft { ..draft, intent: no }])
+fn ask(topic: Topic, draft: Draft, yes: Intent, no: Intent) -> Decision {
+  :choose(Choices(topic, [Draft { ..draft, intent: yes }, Draft { ..draft, intent: no }]))
 }
 
 fn Turn.add(self, report: Report) -> Decision {
