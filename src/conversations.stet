@@ -1,53 +1,34 @@
 // What's remembered about each phone from one message to the next.
+part older_drafts
+
 import server/store
 import ./language { Language }
 import ./notes { Wording }
-import ./reports { Stamp }
+import ./reports { Reports, Stamp }
+import ./timing { Sendings, Timing }
 import ./values { Values }
 
 // A report or a correction that isn't saved yet. A correction has all of its report's values, with
-// the changes made, and its report's stamp.
+// the changes made.
 pub data Draft {
   form: Text,
   values: Values,
-  stamp: Stamp,
+  timing: Timing,
   intent: Intent = :report,
   asked: Text? = none,  // the field that the last question was about, since its form may change
   may_be_renamed: Bool = false,  // It came late, and its sender hasn't confirmed the shelter since.
   note: Wording? = none,  // unless it has none, or leaves a saved report's as it is
-  resent: Stamp? = none,  // of its latest copy, if it has several. `stamp` is then its first's.
-  first_figure: Stamp? = none,  // of the message that gave a report one, if that was recorded
 }
 
-// A report is dated either `earliest` or `latest`, and so never before its first figure.
-pub fn Draft.earliest(self) -> Stamp {
-  if @first_figure is some(stamp) and @stamp < stamp { stamp } else { @stamp }
-}
-
-pub fn Draft.latest(self) -> Stamp {
-  if @resent is some(stamp) and @earliest() < stamp { stamp } else { @earliest() }
-}
-
-// Whether a figure would be its first, and so date it. A correction already has its time.
-pub fn Draft.awaits_figure(self) -> Bool {
-  @intent is not (:correction(_) | :move(_, _)) and not values.has_figure(@values)
-}
-
-// Records another copy of a report, which may have been sent before those that have arrived.
-pub fn Draft.also_sent(take self, stamp: Stamp) -> Draft {
-  claim result.latest() >= stamp and result.latest() >= (old self).latest()
-
-  first = if stamp < @stamp { stamp } else { @stamp }
-  Draft { ..self, stamp: first, resent: if @latest() < stamp { stamp } else { @latest() } }
-}
-
-// Only a copy that has a figure goes back to the other's first. One that has none begins again.
+// A copy that has no figure begins again, and drops any that the other's answers gave.
 pub fn Draft.as_copy_of(take self, other: Draft) -> Draft {
-  copied = @also_sent(other.stamp).also_sent(other.resent else other.stamp)
-  if @awaits_figure() { return copied }
-  if other.awaits_figure() { return Draft { ..copied, first_figure: @earliest() } }
-  first_figure = if other.earliest() < @earliest() { other.earliest() } else { @earliest() }
-  Draft { ..copied.also_sent(other.latest()), first_figure }
+  timing = if values.has_figure(@values) and values.has_figure(other.values) {
+    @timing.with_figure_of(other.timing)
+  } else {
+    @timing.with_copies_of(other.timing)
+  }
+
+  Draft { ..self, timing }
 }
 
 pub type Intent =
@@ -83,7 +64,11 @@ pub fn Choices.takes_words(self) -> Bool { not (@is_replacement else (@first > 1
 
 // A report that's said to be new is as new as its latest copy, whatever has been reported since.
 pub fn Choices.once_picked(self, draft: Draft) -> Draft {
-  if @topic is :is_resend_of(_) { Draft { ..draft, stamp: draft.latest() } } else { draft }
+  if @topic is :is_resend_of(_) {
+    Draft { ..draft, timing: draft.timing.begun_anew() }
+  } else {
+    draft
+  }
 }
 
 // Whether they ask just the same, of any copy of the message.
@@ -124,3 +109,10 @@ pub data Conversation {
 }
 
 pub type Conversations = store.Table<Text, Conversation>  // by phone
+
+// Returns the conversation with a phone, as this release would have saved it.
+pub fn with_phone(all: Conversations, reports: Reports, from: Str) -> Conversation {
+  var conversation = all.get(from) else Conversation {}
+  conversation.focus = (take conversation.focus).with_fixes_marked(reports, from)
+  conversation
+}

@@ -13,6 +13,7 @@ import ./readings { LabelsAfter, Reading, Unreadable }
 import ./repeats
 import ./reports { Filed, Report, Stamp }
 import ./state { State }
+import ./timing { Timing }
 import ./values { Values }
 import ./words { Word }
 
@@ -55,7 +56,7 @@ pub fn Turn.new(state: State, incoming: Incoming, now: Moment) -> Turn {
     result.stamp.sent_at == if now - 365 * 24h <= given <= now { given } else { now }
   }
 
-  conversation = state.conversations.get(incoming.from) else Conversation {}
+  conversation = conversations.with_phone(state.conversations, state.reports, incoming.from)
   sent_at = time_sent(incoming, conversation, now)
   stamp = Stamp { sent_at, message: state.messages.size() + 1 }
   Incoming { from, text, .. } = incoming
@@ -141,11 +142,13 @@ pub fn Turn.decide(self) -> Decision {
   if @conversation.focus is :choices(choices) and @is_resent() and not @is_late() {
     original = @open_report() else return :choose(choices)
     if not @has_words_of(original) and not @restates(choices) { return :choose(choices) }
-    drafts = choices.drafts.map(draft => if draft.stamp == original.stamp {
-      draft.also_sent(@stamp)
-    } else {
-      draft
-    })
+    drafts = choices.drafts.map(
+      draft => if draft.timing.first_copy() == original.timing.first_copy() {
+        Draft { ..draft, timing: draft.timing.with_copies_of(Timing.begun(@stamp)) }
+      } else {
+        draft
+      }
+    )
 
     return :choose(Choices { ..choices, drafts })
   }

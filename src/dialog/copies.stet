@@ -14,17 +14,12 @@ fn Turn.open_report(self) -> Draft? {
     :choices(open) => try open.drafts.first()
   }
 
-  // A FIX has the stamp of the report that it corrects, and is no copy of that.
-  if draft.intent is :correction(number) | :move(number, _)
-      and @state.report(@from, number).stamp == draft.stamp {
-    return none
-  }
-
-  draft
+  if draft.timing is :of_fix(_) { none } else { draft }
 }
 
 fn Turn.has_words_of(self, draft: Draft) -> Bool {
-  first = @state.messages.get(draft.stamp.message) else panic("a message is never removed")
+  stamp = draft.timing.first_copy() else return false
+  first = @state.messages.get(stamp.message) else panic("a message is never removed")
   @gist_of(words.split(first.incoming.text)) == @gist()
 }
 

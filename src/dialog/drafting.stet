@@ -67,7 +67,13 @@ fn Turn.as_report(self) -> List<Candidate<Draft>> {
 
   // A keyword that could also be the answer mustn't end the question, so it's taken as neither.
   if @position_by_word() is not none { return [] }
-  blank = Draft { form: keyword, values: Values(), stamp: @stamp, may_be_renamed: @is_late() }
+  blank = Draft {
+    form: keyword,
+    values: Values(),
+    timing: Timing.begun(@stamp),
+    may_be_renamed: @is_late(),
+  }
+
   in_order = form.fields.map(field => "{field.name}")
   found = @fill(blank, @words[1..], in_order, :once_shelter_is_named)
   original = @open_report() else return found
@@ -125,7 +131,7 @@ fn Turn.as_correction(self, fix: Fix) -> List<Candidate<Draft>> {
     :draft(open) => marked_as_answers(@fill(open, fix.changes, [], labels_after: :nowhere))
     :report(number) => {
       Report { form, values, stamp, .. } = @state.report(@from, number)
-      saved = Draft { form, values, stamp, intent: :correction(number) }
+      saved = Draft { form, values, timing: :of_fix(stamp), intent: :correction(number) }
       @fill(saved, fix.changes, [], labels_after: :nowhere)
     }
   }
@@ -208,7 +214,10 @@ fn Turn.with_reading(self, draft: Draft, reading: Reading, starts: [Int]) -> Dra
     filled.values[note.field] = notes.value(@words[first..])
   }
 
-  if draft.awaits_figure() and not filled.awaits_figure() { filled.first_figure = @stamp }
+  if values.has_figure(filled.values) and not values.has_figure(draft.values) {
+    filled.timing = draft.timing.with_first_figure(@stamp)
+  }
+
   filled
 }
 

@@ -222,7 +222,7 @@ pub spec fn Turn.picks(self, choices: Choices, at: Int) -> Bool {
 pub spec fn Turn.settles(self, choices: Choices, at: Int, decision: Decision) -> Bool {
   choices.drafts.get(at) is some(choice)
     and identical(
-      @go_ahead(Draft { ..choice, stamp: choices.once_picked(choice).stamp }, is_answer: true),
+      @go_ahead(Draft { ..choice, timing: choices.once_picked(choice).timing }, is_answer: true),
       decision,
     )
 }
@@ -270,19 +270,24 @@ pub spec fn Turn.says_new(self, choices: Choices) -> Bool {
 
 // Whether no copy that a draft has recorded was sent later.
 pub spec fn is_after_copies(stamp: Stamp, draft: Draft) -> Bool {
-  not reports.is_later(draft.stamp, stamp)
-    and if draft.resent is some(last) { not reports.is_later(last, stamp) }
+  match draft.timing {
+    :of_report(sent) =>
+      not reports.is_later(sent.first_copy, stamp) and not reports.is_later(sent.last_copy, stamp)
+    :of_fix(saved) => not reports.is_later(saved, stamp)
+  }
 }
 
 spec fn gives_figure(given: Values) -> Bool {
   any _, value in given { value is not (:shelter(_) | :note(_)) }
 }
 
-// Whether a draft that has a figure, or corrects a report, can't be dated before `floor`.
+// Whether a draft that has a figure, or is a FIX, can't be dated before `floor`.
 spec fn is_not_before(draft: Draft, floor: Stamp) -> Bool {
-  if gives_figure(draft.values) or draft.intent is :correction(_) | :move(_, _) {
-    not reports.is_later(floor, draft.stamp)
-      or (draft.first_figure is some(first) and not reports.is_later(floor, first))
+  match draft.timing {
+    :of_report(sent) => if gives_figure(draft.values) {
+      not reports.is_later(floor, sent.first_figure else sent.first_copy)
+    }
+    :of_fix(saved) => not reports.is_later(floor, saved)
   }
 }
 

@@ -75,11 +75,7 @@ fn Turn.offer(self, choices: Choices, is_answer: Bool) -> Decision {
   Choices { topic, drafts, .. } = choices
   is_replacement = @skips_question(drafts, is_answer)
   if is_replacement and @conversation.focus is :choices(open) and open.are_about(topic, drafts) {
-    is_report = @fix() is none
-    again = List.filled_by(drafts.size, at => {
-      if is_report { drafts[at].as_copy_of(open.drafts[at]) } else { drafts[at] }
-    })
-
+    again = List.filled_by(drafts.size, at => drafts[at].as_copy_of(open.drafts[at]))
     return :choose(Choices { ..open, drafts: again })
   }
 

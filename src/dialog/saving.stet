@@ -10,7 +10,10 @@ fn Turn.settle(self, draft: Draft) -> Decision {
 
   claim @is_sound(result) and @spares_others(result)
   claim if draft.intent is :new_report | :new_renamed(_) and result is :save(save) {
-    save.kind == :new and if draft.latest() == draft.stamp { save.report.stamp == draft.stamp }
+    save.kind == :new
+      and if draft.timing.first_time() == draft.timing.last_time() {
+        save.report.stamp == draft.timing.last_time()
+      }
   }
 
   // A report and a correction take different paths, which are much quicker to prove one at a time.
@@ -35,8 +38,8 @@ fn Turn.settle(self, draft: Draft) -> Decision {
 
   shelter = values.shelter_in(kept) else panic("every form requires a shelter")
   note = if values.has_note(kept) { draft.note.map(text => @noted(text)) } else { none }
-  report =
-    @dated(Report { form: draft.form, shelter, values: kept, stamp: draft.stamp, note }, draft)
+  stamp = draft.timing.date(@rival_count(draft.form, shelter, kept))
+  report = Report { form: draft.form, shelter, values: kept, stamp, note }
 
   // `shelter` is the first that was found, and the form leaves no room for a second.
   prove @is_acceptable(report) by { form.names_one_shelter(report.values, shelter) }
@@ -55,35 +58,33 @@ fn Turn.settle(self, draft: Draft) -> Decision {
     :correction(number) => {
       // Moving a report uncovers the one before it. If that's the sender's too, it may be right, or
       // be the same people under the same wrong name.
-      if @left_behind(number, shelter).is_empty() { return @amend(number, report, along: []) }
+      if @left_behind(number, shelter).is_empty() {
+        return @amend(number, draft, report, along: [])
+      }
+
       topic = Topic.were_others_wrong(@state.report(@from, number).shelter)
       ask(topic, draft, yes: :move(number, true), no: :move(number, false))
     }
-    :move(number, takes_others) =>
-      @amend(number, report, along: if takes_others { @left_behind(number, shelter) } else { [] })
+    :move(number, takes_others) => @amend(
+      number,
+      draft,
+      report,
+      along: if takes_others { @left_behind(number, shelter) } else { [] },
+    )
   }
 }
 
-// A report takes the time of its latest copy, unless only that would displace another's count.
-fn Turn.dated(self, report: Report, draft: Draft) -> Report {
-  is_held_back = @would_displace_another(report, draft.latest())
-    and not @would_displace_another(report, draft.earliest())
-  Report { ..report, stamp: if is_held_back { draft.earliest() } else { draft.latest() } }
-}
-
-// Whether, at this time, it would count in place of another phone's report that has different
-// values.
-fn Turn.would_displace_another(self, report: Report, stamp: Stamp) -> Bool {
-  reports.current(@state.reports, report.form, report.shelter) is some(counted)
-    and counted.from != @from
-    and counted.report.values != report.values
-    and counted.report.stamp < stamp
+// Returns the time of the report that counts for a shelter, if that's another phone's and has other
+// values than these.
+fn Turn.rival_count(self, form: Str, shelter: Str, said: Values) -> Stamp? {
+  counted = try reports.current(@state.reports, form, shelter)
+  if counted.from != @from and counted.report.values != said { counted.report.stamp } else { none }
 }
 
 // Saves a report, but asks first if that could count the same people twice, undo a correction or
 // put an old count in the place of another phone's.
 fn Turn.file(self, draft: Draft, report: Report) -> Decision {
-  proved require not reports.is_later(report.stamp, draft.latest())
+  proved require not reports.is_later(report.stamp, draft.timing.last_time())
 
   claim if @is_acceptable(report) { @is_sound(result) and @spares_others(result) }
   claim if result is :save(save) {
@@ -102,7 +103,8 @@ fn Turn.file(self, draft: Draft, report: Report) -> Decision {
   }
 
   own = reports.sent_by(@state.reports, @from, report.form)
-  if @would_displace_another(report, draft.latest())
+  if @rival_count(report.form, report.shelter, report.values) is some(rival)
+      and rival < draft.timing.last_time()
       and repeats.said_before(report, own) is some(number) {
     return ask_if_resent(draft, number)
   }
@@ -115,14 +117,14 @@ fn Turn.file(self, draft: Draft, report: Report) -> Decision {
         saved.shelter == report.shelter
       }
 
-      stamp = if saved.stamp < report.stamp { report.stamp } else { saved.stamp }
-      :save(Save { kind: :resend, number, report: Report { ..saved, stamp } })
+      resent = Report { ..saved, stamp: max(saved.stamp, report.stamp) }
+      :save(Save { kind: :resend, number, report: resent })
     }
     some(:as_before_correction(number)) => ask_if_resent(draft, number)
     some(:same_but_for_shelter(number)) => {
       // If they arrived out of order, it's the saved report that may correct this one.
       saved = @state.report(@from, number)
-      if draft.earliest() < saved.stamp { return ask_if_resent(draft, number) }
+      if draft.timing.first_time() < saved.stamp { return ask_if_resent(draft, number) }
       yes = Draft {
         ..draft,
         values: values.keeping_note(draft.values, saved.values),
@@ -194,7 +196,7 @@ fn Turn.left_behind(self, number: Int, new_shelter: Str) -> List<Filed> {
   own.filter(filed => filed.number != number and filed.report.shelter == saved.shelter)
 }
 
-fn Turn.amend(self, number: Int, report: Report, along: [Filed]) -> Decision {
+fn Turn.amend(self, number: Int, draft: Draft, report: Report, along: [Filed]) -> Decision {
   require @state.report(@from, number).form == report.form
   proved require @is_acceptable(report) and @are_own(along)
 
@@ -208,7 +210,7 @@ fn Turn.amend(self, number: Int, report: Report, along: [Filed]) -> Decision {
   var corrected = @corrected(saved, report.shelter, report.values, report.note?.text)
 
   // A whole report that's been given the saved one's note would come without it if it were resent.
-  is_whole = report.stamp != saved.stamp
+  is_whole = draft.timing is :of_report(_)
   if is_whole and report.note is none and saved.note is not none {
     corrected = corrected.remembering(values.without_note(report.values))
   }

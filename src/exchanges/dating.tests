@@ -139,7 +139,9 @@ test "an answer that begins with a keyword is no copy of its report if it's rese
   question = desk.send("p 120 rakpur")
   expect desk.send("p 120 rakpur") == question
   drafts = desk.choices("017")?.drafts else panic("the name is asked about")
-  expect drafts.filter(draft => draft.form == "shelter").all(draft => draft.latest() == stamp)
+  expect drafts
+    .filter(draft => draft.form == "shelter")
+    .all(draft => draft.timing.last_time() == stamp)
   expect drafts.any(draft => draft.form == "shelter")
 }
 
@@ -160,7 +162,8 @@ test "a resend that ends a question about a FIX has its own time" {
   _ = desk.send("fix place b2")
   expect desk.send("fix p 6000").contains("Wrong people")
   expect desk.send("sh b1 120 30").starts_with("Is this a resend")
-  expect desk.choices("017")?.drafts.all(draft => draft.stamp.sent_at == desk.now) == true
+  expect desk.choices("017")?.drafts.all(draft => draft.timing.first_copy()?.sent_at == desk.now)
+    == true
 }
 
 // What a message may add to a report, apart from its shelter.
