@@ -103,7 +103,7 @@ pub type Focus =
 
 pub data Conversation {
   focus: Focus = :nothing,
-  last_words: Text = "",  // of the last message, to recognize a resent answer
+  last_words: Text = "",  // of the last message, to recognize one that repeats it
   last_sent_at: Moment? = none,
   language: Language = :english,  // of the last message that had letters
 }

@@ -81,7 +81,9 @@ pub fn Turn.is_late(self) -> Bool {
   @conversation.last_sent_at is some(last) and @stamp.sent_at < last
 }
 
-fn Turn.is_resent(self) -> Bool { @gist() == @conversation.last_words }
+// Whether it has the same words as the phone's message before, which the network may have sent
+// twice.
+fn Turn.repeats_last(self) -> Bool { @gist() == @conversation.last_words }
 
 // Writes out the message so as to compare it with the next. Where a note may go without its label,
 // a comma before any word, or a space after a number, can change how it's read.
@@ -138,19 +140,9 @@ pub fn Turn.decide(self) -> Decision {
     if @has_no_figure_before(floor) { @dates_none_before(result, floor) }
   }
 
-  // This also keeps a resent yes or no from answering the question that it led to.
-  if @conversation.focus is :choices(choices) and @is_resent() and not @is_late() {
-    original = @open_report() else return :choose(choices)
-    if not @has_words_of(original) and not @restates(choices) { return :choose(choices) }
-    drafts = choices.drafts.map(
-      draft => if draft.timing.first_copy() == original.timing.first_copy() {
-        Draft { ..draft, timing: draft.timing.with_copies_of(Timing.begun(@stamp)) }
-      } else {
-        draft
-      }
-    )
-
-    return :choose(Choices { ..choices, drafts })
+  // This keeps a repeated yes or no from answering the question that it led to.
+  if @conversation.focus is :choices(open) and @repeats_last() and not @is_late() {
+    return :choose(@choices_for_repeat(open))
   }
 
   candidates = @candidates() catch Unreadable(why) {

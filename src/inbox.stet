@@ -94,7 +94,7 @@ pub fn receive(edit state: State, incoming: Incoming, now: Moment, limit: Limit)
     }
   }
 
-  // A yes or a no changes no report if it's late or resent, if its question replaced one that
+  // A yes or a no changes no report if it's late or repeated, if its question replaced one that
   // hadn't been answered, or if it doesn't say which reading.
   claim if Turn(old state, incoming, now) returns asked
       and asked.conversation.focus is :choices(open)

@@ -75,10 +75,7 @@ fn Turn.as_report(self) -> List<Candidate<Draft>> {
   }
 
   in_order = form.fields.map(field => "{field.name}")
-  found = @fill(blank, @words[1..], in_order, :once_shelter_is_named)
-  original = @open_report() else return found
-  if not @has_words_of(original) { return found }
-  found.map(each => Candidate { ..each, meaning: each.meaning.as_copy_of(original) })
+  @copies_by_words(@fill(blank, @words[1..], in_order, :once_shelter_is_named))
 }
 
 // An answer may label any fields, or give the one that was asked for without its label.
@@ -92,8 +89,8 @@ fn Turn.as_answer(self) -> List<Candidate<Draft>> {
   :draft(draft) = @conversation.focus else return []
   if @words.is_empty() { return [] }
 
-  // The same words again may be the answer to the question before, resent.
-  asked: List<Text> = if draft.asked is some(name) and not @is_resent() { [name] } else { [] }
+  // The same words again may be the answer to the question before, sent twice.
+  asked: List<Text> = if draft.asked is some(name) and not @repeats_last() { [name] } else { [] }
   has_shelter = values.shelter_in(draft.values) is not none
   found = @fill(draft, @words, asked, if has_shelter { :anywhere } else { :once_shelter_is_named })
   marked_as_answers(found)
@@ -121,7 +118,7 @@ fn Turn.fix(self) -> Fix? {
   if is_unknown { Fix { ..fix, focus: :nothing } } else { fix }
 }
 
-// A FIX may be resent after the next report, or overtake its own, and its text doesn't show that.
+// A FIX may come again after the next report, or overtake its own, and its text doesn't show that.
 fn Turn.needs_number(self) -> Bool { reports.has_several_shelters(@state.reports, @from) }
 
 fn Turn.as_correction(self, fix: Fix) -> List<Candidate<Draft>> {

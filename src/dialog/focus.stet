@@ -25,7 +25,8 @@ fn Turn.focus_after_long_note(self) -> Focus {
   if @named_form() is none { @conversation.focus } else { :nothing }
 }
 
-// A question stays open, unless the late message is a FIX, which would answer it if it were resent.
+// A question stays open, unless the late message is a FIX, which would answer it if it were sent
+// again.
 fn Turn.focus_after_late(self) -> Focus {
   if @conversation.focus is :draft(_) and @fix() is not none { return :nothing }
   @unless_in_doubt(@conversation.focus)

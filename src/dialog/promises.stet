@@ -36,7 +36,9 @@ spec fn Turn.is_acceptable(self, report: Report) -> Bool {
 }
 
 // Whether it's the same as the message that has just been given choices, and so gets them again.
-spec fn Turn.repeats_question(self) -> Bool { @conversation.focus is :choices(_) and @is_resent() }
+spec fn Turn.repeats_question(self) -> Bool {
+  @conversation.focus is :choices(_) and @repeats_last()
+}
 
 // Whether a reading's number may be doubted. Unless the message has a note, that takes something in
 // its words that looks like a decimal or a signed number, however the reading is marked.
@@ -214,7 +216,7 @@ pub spec fn Turn.picks(self, choices: Choices, at: Int) -> Bool {
     and @fix() is none
     and @named_form() is none
     and not @is_late()
-    and not @is_resent()
+    and not @repeats_last()
 }
 
 // Whether it's what comes of going ahead with the choice at this position, however that was picked.
@@ -231,7 +233,7 @@ pub spec fn Turn.settles(self, choices: Choices, at: Int, decision: Decision) ->
 pub spec fn Turn.would_be_guess(self, choices: Choices) -> Bool {
   is_list = choices.topic is :reading | :doubtful_number
   @is_late()
-    or @is_resent()
+    or @repeats_last()
     or choices.is_replacement == true
     or (is_list and (choices.drafts.size > 1 or @says_no()))
 }

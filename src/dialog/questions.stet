@@ -40,11 +40,11 @@ fn Turn.go_ahead(self, draft: Draft, is_answer: Bool) -> Decision {
 }
 
 // For a message that has no readings. It may pick a choice, and otherwise gets the open question
-// again, or the confirmation of an answer that has been resent.
+// again, or the confirmation of an answer that's repeated.
 fn Turn.follow_up(self) -> Decision? {
   match @conversation.focus {
     :nothing => none
-    :report(number) => if @is_resent() { @repeat(number) } else { none }
+    :report(number) => if @repeats_last() { @confirm_again(number) } else { none }
     :draft(draft) => match @settle(draft) {
       :mend(open, problem) => :mend(open, problem)
       // Its form has come to accept it, but this message may have been meant to change it.
@@ -59,7 +59,7 @@ fn Turn.follow_up(self) -> Decision? {
 }
 
 // Fits new choices to the conversation. Unless it's the same question again, their numbers skip any
-// that could arrive as the answer to the question before, late or resent.
+// that could arrive as the answer to the question before, late or repeated.
 fn Turn.offer(self, choices: Choices, is_answer: Bool) -> Decision {
   claim if not is_answer { @marks_replacement(result) }
   claim every number: Int, name: Text {
@@ -72,15 +72,14 @@ fn Turn.offer(self, choices: Choices, is_answer: Bool) -> Decision {
     }
   }
 
-  Choices { topic, drafts, .. } = choices
-  is_replacement = @skips_question(drafts, is_answer)
-  if is_replacement and @conversation.focus is :choices(open) and open.are_about(topic, drafts) {
-    again = List.filled_by(drafts.size, at => drafts[at].as_copy_of(open.drafts[at]))
-    return :choose(Choices { ..open, drafts: again })
-  }
+  is_replacement = @skips_question(choices.drafts, is_answer)
+  if is_replacement and @copies_by_choices(choices) is some(again) { return :choose(again) }
 
   var first = if @conversation.focus is :choices(open) { open.first + open.drafts.size } else { 1 }
-  if @lone_number() is some(number) and first <= number < first + drafts.size { first = number + 1 }
+  if @lone_number() is some(number) and first <= number < first + choices.drafts.size {
+    first = number + 1
+  }
+
   :choose(Choices { ..choices, first, is_replacement })
 }
 

@@ -1,4 +1,5 @@
-// Decides how a draft is saved: as a new report, a resend or a correction, or after a question.
+// Decides how a draft is saved: as a new report, as a correction, or as a resend, which is a saved
+// report that has come again.
 part of dialog
 
 // Saves a draft whose meaning is clear, unless something is wrong with it or has to be asked first.
@@ -54,7 +55,7 @@ fn Turn.settle(self, draft: Draft) -> Decision {
     :renamed(written) => @file(draft, report.renamed_from(written))
     :new_renamed(written) => @add(report.renamed_from(written))
     :new_report => @add_unless_renamed(draft, report)
-    :resend(number) => @repeat(number)
+    :resend(number) => @confirm_again(number)
     :correction(number) => {
       // Moving a report uncovers the one before it. If that's the sender's too, it may be right, or
       // be the same people under the same wrong name.
@@ -182,7 +183,7 @@ fn Turn.add(self, report: Report) -> Decision {
 }
 
 // Confirms a report again, as it stands.
-fn Turn.repeat(self, number: Int) -> Decision {
+fn Turn.confirm_again(self, number: Int) -> Decision {
   :save(Save { kind: :resend, number, report: @state.report(@from, number) })
 }
 
