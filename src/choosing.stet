@@ -3,24 +3,25 @@
 // `is_broken` is true if a value is out of range or fails a check. Leaving out a field doesn't
 // count against a reading, or "Hatiya 2 50" would be filed under Hatiya whenever a number was
 // forgotten.
+pub data Rank { is_wordy: Bool = false, note_words: Int = 0, typos: Int, is_broken: Bool }
+
+// Only its rank makes it better or worse than another.
 pub data Candidate<T> {
   meaning: T,
-  is_wordy: Bool = false,
-  note_words: Int = 0,
-  typos: Int,
-  is_broken: Bool,
-  is_doubtful: Bool = false,  // It has a number that the sender has to confirm, but is no worse.
-  is_answer: Bool = false,    // It answers the open question, and is no better for that.
+  rank: Rank,
+  is_doubtful: Bool = false,  // It has a number that the sender has to confirm.
+  is_answer: Bool = false,    // It answers the open question.
 }
 
 // Spelling comes before the checks, so that a mistake in the numbers never moves a report to
 // another shelter.
-fn Candidate.is_better_than(self, other: Candidate<T>) -> Bool {
+fn Rank.is_better_than(self, other: Rank) -> Bool {
   (@is_wordy, @note_words, @typos, @is_broken)
     < (other.is_wordy, other.note_words, other.typos, other.is_broken)
 }
 
-pub spec fn beats<T>(a: Candidate<T>, b: Candidate<T>) -> Bool {
+pub spec fn beats<T>(one: Candidate<T>, other: Candidate<T>) -> Bool {
+  (a, b) = (one.rank, other.rank)
   if a.is_wordy != b.is_wordy { return b.is_wordy }
   if a.note_words != b.note_words { return a.note_words < b.note_words }
   if a.typos != b.typos { a.typos < b.typos } else { b.is_broken and not a.is_broken }
@@ -57,7 +58,7 @@ pub fn best<T: Equal + Copy + Owned>(candidates: [Candidate<T>]) -> List<T> {
 
   var meanings = List<T>()
   for candidate in candidates {
-    is_beaten = candidates.any(other => other.is_better_than(candidate))
+    is_beaten = candidates.any(other => other.rank.is_better_than(candidate.rank))
     if not is_beaten and not meanings.has(candidate.meaning) { meanings.push(candidate.meaning) }
   }
 

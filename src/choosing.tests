@@ -1,5 +1,5 @@
 fn reading(meaning: Int, typos: Int, is_broken: Bool = false) -> Candidate<Int> {
-  Candidate { meaning, typos, is_broken }
+  Candidate { meaning, rank: Rank { typos, is_broken } }
 }
 
 test "fewer typos win, and then a reading that passes the checks" {
@@ -19,11 +19,12 @@ test "the order of the readings decides nothing" (candidates: List<Candidate<Boo
 }
 
 test "a terse reading wins, however many typos it has" {
-  wordy = Candidate { ..reading(1, 0), is_wordy: true }
+  wordy = Candidate { meaning: 1, rank: Rank { is_wordy: true, typos: 0, is_broken: false } }
   expect best([wordy, reading(2, 2, is_broken: true)]) == [2]
 }
 
 test "fewer words in the note win, however many typos that takes" {
-  longer = Candidate { ..reading(1, 0), note_words: 2 }
-  expect best([longer, Candidate { ..reading(2, 2, is_broken: true), note_words: 1 }]) == [2]
+  longer = Candidate { meaning: 1, rank: Rank { note_words: 2, typos: 0, is_broken: false } }
+  shorter = Candidate { meaning: 2, rank: Rank { note_words: 1, typos: 2, is_broken: true } }
+  expect best([longer, shorter]) == [2]
 }

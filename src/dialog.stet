@@ -8,7 +8,7 @@ import ./conversations { Choices, Conversation, Draft, Focus, Intent, Topic }
 import ./forms { Form, Problem }
 import ./messages { Incoming }
 import ./notes { Note, Wording }
-import ./ranking
+import ./ranking { Shortlist }
 import ./readings { LabelsAfter, Reading, Unreadable }
 import ./repeats
 import ./reports { Filed, Report, Stamp }

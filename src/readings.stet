@@ -17,19 +17,33 @@ pub data Reading {
 // The position of a label among the words, and which side of its value it's on.
 pub data Placed { at: Int, is_after: Bool }
 
-// The last words of a message, read as the note that's named `field`.
-pub data Tail { field: Text, word_count: Int, is_labeled: Bool, takes: Loose? = none }
+// The last words of a message, read as the note that's named `field`. `loose` is a value straight
+// before it that may have been meant as its beginning, as "no" may in "no medicine".
+pub data Tail { field: Text, word_count: Int, is_labeled: Bool, loose: Loose? = none }
   where word_count >= 1
 
-// An optional value without a label, and the number of words from its first to the last of all. If
-// a note takes it, the field is left out. But the reading is ranked as if it weren't, so that it
-// ties with the one that keeps the value.
-pub data Loose { field: Text, word_count: Int }
-
-// Includes the words of a value that it takes.
-pub fn Tail.size(self) -> Int { @takes?.word_count else @word_count }
+// An optional value without a label, and how many words a note that began with it would have.
+pub data Loose { field: Text, note_words: Int }
 
 pub fn Reading.note_words(self) -> Int { @note?.word_count else 0 }
+
+// Returns the reading whose note begins with the loose value instead, if there is one.
+pub fn Reading.with_loose_in_note(self) -> Reading? {
+  claim if result is some(other) { other.is_within(self) }
+
+  note = try @note
+  loose = try note.loose
+  var other = Reading { ..self, note: Tail { ..note, word_count: loose.note_words, loose: none } }
+  other.values.retain((name, _) => name != loose.field)
+  other
+}
+
+// Whether it gives no field that `other` doesn't, and has a note just if that does, labeled alike.
+pub spec fn Reading.is_within(self, other: Reading) -> Bool {
+  (every name, _ in @values { other.values.has(name) })
+    and @note?.field == other.note?.field
+    and @note?.is_labeled == other.note?.is_labeled
+}
 
 pub fn Reading.laid_over(self, earlier: Values) -> Values {
   var all = copy earlier
@@ -195,11 +209,12 @@ fn Search.try_note(edit self, field: Field, at: Int, so_far: Reading, ending: En
   if not @unlabeled.has(field.name) or ending is :no_shelter | :shelter { return }
   has_letter = @last_lettered is some(last) and at <= last
   if not has_letter or @form.is_unit(rest[0].text) { return }
-  note = Tail { field: field.name, word_count: rest.size, is_labeled: false }
-  @found.push(Reading { ..so_far, note })
-  if ending is :loose(takes) and unicode.trim(rest[0].split_gap().0).is_empty() {
-    @found.push(Reading { ..so_far, note: Tail { ..note, takes } })
+  var note = Tail { field: field.name, word_count: rest.size, is_labeled: false }
+  if ending is :loose(loose) and unicode.trim(rest[0].split_gap().0).is_empty() {
+    note.loose = loose
   }
+
+  @found.push(Reading { ..so_far, note })
 }
 
 type LabelPlace = before | after | left_out
@@ -233,7 +248,7 @@ fn Search.try_field(
   next: Ending = match ending {
     :no_shelter => if field.kind == :shelter { :shelter } else { :no_shelter }
     :shelter | :value | :loose(_) => if label == :left_out and not field.is_required {
-      :loose(Loose { field: field.name, word_count: @words.size - at })
+      :loose(Loose { field: field.name, note_words: @words.size - at })
     } else {
       :value
     }

@@ -52,7 +52,7 @@ pub fn Turn.candidates(self) -> List<Candidate<Draft>> {
 
   // A wordy reading is no rival to a terse one.
   all = as_report + as_answer
-  if obstacle is some(why) and all.all(each => each.is_wordy) { fail why }
+  if obstacle is some(why) and all.all(each => each.rank.is_wordy) { fail why }
   all
 }
 
@@ -160,15 +160,13 @@ fn Turn.fill(
 
   form = @state.form(draft.form)
   all = readings.find(form, @state.shelters, said, unlabeled, labels_after)
-  found = ranking.contenders(form, draft.values, all)
-  note_words = found[0].note_words  // They're all marked with as many.
+  Shortlist { note_words, candidates: found } = ranking.shortlist(form, draft.values, all)
   has_doubt = words.has_doubtful_number(@words, note_words)
   starts = if note_words > 0 { notes.starts(@text, @words) } else { [] }
-  candidates = found.map(each => {
-    Candidate { meaning: reading, is_wordy, typos, is_broken, .. } = each
-    filled = @with_reading(draft, reading, starts)
-    is_doubtful = has_doubt or @has_stray_number(reading) or @has_stray_letters(reading)
-    Candidate { meaning: filled, is_wordy, note_words, typos, is_broken, is_doubtful }
+  candidates = found.map(each => Candidate {
+    meaning: @with_reading(draft, each.meaning, starts),
+    rank: each.rank,
+    is_doubtful: has_doubt or @has_stray_number(each.meaning) or @has_stray_letters(each.meaning),
   })
 
   // Such a number is probably the missing field's, after a misspelled label.
@@ -200,13 +198,9 @@ fn Turn.with_reading(self, draft: Draft, reading: Reading, starts: [Int]) -> Dra
     }
   }
 
-  var filled = copy draft
-  for name, value in reading.values {
-    if reading.note?.takes?.field != name { filled.values[name] = value }
-  }
-
+  var filled = Draft { ..draft, values: reading.laid_over(draft.values) }
   if reading.note is some(note) {
-    first = @words.size - note.size()
+    first = @words.size - note.word_count
     filled.note = notes.wording(@text, starts[first]) else fail Unreadable.long_note
     filled.values[note.field] = notes.value(@words[first..])
   }
@@ -222,12 +216,12 @@ fn Turn.with_reading(self, draft: Draft, reading: Reading, starts: [Int]) -> Dra
 fn Turn.has_stray_number(self, reading: Reading) -> Bool {
   reading.note is some(note)
     and not note.is_labeled
-    and @words.last_items(note.size()).any(word => word.has_numeral())
+    and @words.last_items(note.word_count).any(word => word.has_numeral())
 }
 
 // Whether a reading begins a note that has no label with what may be the rest of a number.
 fn Turn.has_stray_letters(self, reading: Reading) -> Bool {
   reading.note is some(note)
     and not note.is_labeled
-    and words.touches_number(@words, @words.size - note.size())
+    and words.touches_number(@words, @words.size - note.word_count)
 }

@@ -43,7 +43,7 @@ spec fn Turn.repeats_question(self) -> Bool {
 // Whether a reading's number may be doubted. Unless the message has a note, that takes something in
 // its words that looks like a decimal or a signed number, however the reading is marked.
 spec fn Turn.may_doubt(self, reading: Candidate<Draft>) -> Bool {
-  has_note = reading.note_words > 0 and reading.meaning.note is not none
+  has_note = reading.rank.note_words > 0 and reading.meaning.note is not none
   reading.is_doubtful and (has_note or words.has_doubtful_number(@words))
 }
 
