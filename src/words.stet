@@ -1,6 +1,7 @@
 // Splits a message into words and numbers, and removes the differences that don't change its
 // meaning: case, the script of its digits, invisible characters and the choice of separators.
 import unicode
+import ./signs
 
 // A run of letters in lower case, or a run of digits written as 0 to 9.
 pub data Word {
@@ -130,7 +131,7 @@ fn is_numeral(c: Char) -> Bool {
 pub fn has_doubtful_number(words: [Word], note_words: Int = 0) -> Bool {
   for at, word in words[..words.size - note_words] {
     if not word.is_number { continue }
-    if ends_with_mark(word.gap, is_first: at == 0) { return true }
+    if signs.doubts_field(word.gap, is_first: at == 0) { return true }
 
     // More points beside it show that they're separators.
     is_fraction = word.gap is "." | "\u{ff0e}" and at > 0 and words[at - 1].is_number
@@ -142,53 +143,10 @@ pub fn has_doubtful_number(words: [Word], note_words: Int = 0) -> Bool {
   false
 }
 
-// Whether a gap ends with a sign or a point that belongs to the number after it. One that's alone
-// between two words is a separator, and so are a run of them and the ":-" that follows a label.
-fn ends_with_mark(gap: Str, is_first: Bool) -> Bool {
-  match gap.char_list().last_items(2) {
-    [mark] => is_first and is_mark(mark)
-    [before, mark] => is_mark(mark) and before != mark and not gap.ends_with(":-")
-    else => false
-  }
-}
-
-// Besides -, + and the point, there are dashes, the true minus and full-width forms.
-fn is_mark(c: Char) -> Bool {
-  c is '-' | '+' | '.' | '\u{2010}'..='\u{2015}' | '\u{2212}' | '\u{ff0b}' | '\u{ff0d}' | '\u{ff0e}'
-}
-
-// Splits a word's gap into what separates it from the word before, and the point and signs that
-// belong to it if it's a number, as in ".5", "-2" or "< 5".
+// Splits a word's gap into what separates it from the word before, and the point and signs that a
+// note keeps if it begins with this word. Only a number has any.
 pub fn Word.split_gap(self) -> (Str, Str) {
   if unicode.split_prefix_where(@text, is_numeral).0.is_empty() { return (@gap, "") }
-  (before, touching) = unicode.split_suffix_where(@gap, is_sign)
-
-  // A sign that's never a separator may stand apart.
-  (unspaced, _) = unicode.split_suffix_where(before, c => c.is_space())
-  (earlier, apart) = unicode.split_suffix_where(unspaced, is_sign)
-  at = if apart.char_list().first() is some(first) and not is_mark(first) and not is_joiner(first) {
-    earlier.size
-  } else {
-    @gap.size - without_separator(touching, before).size
-  }
-
-  (@gap[..at], @gap[at..])
+  kept = signs.kept_by_note(@gap)
+  (@gap[..@gap.size - kept.size], kept)
 }
-
-// A dash or a point is a separator if it touches the word before or ends ":-", and so is a run of
-// one mark.
-fn without_separator(signs: Str, before: Str) -> Str {
-  first = signs.char_list().first() else return signs
-  (run, rest) = unicode.split_prefix_where(signs, c => c == first)
-  is_attached = before.is_empty() or (first == '-' and before.ends_with(":"))
-  is_separating =
-    is_mark(first) and (run.char_count() > 1 or (is_attached and first is not '+' | '\u{ff0b}'))
-  unicode.split_prefix_where(if is_separating { rest } else { signs }, is_joiner).1
-}
-
-fn is_sign(c: Char) -> Bool {
-  is_mark(c) or is_joiner(c) or unicode.category(c) is :math_symbol | :currency_symbol
-}
-
-// These are separators unless they follow a sign, as in "<=" or "+/-".
-fn is_joiner(c: Char) -> Bool { c is '=' | '/' | '|' }
