@@ -12,27 +12,6 @@ pub data Note {
   message: Int,      // the number of the message that did so, which breaks a tie
 }
 
-// Returns the byte of a message at which a note would begin, for each of its words. That's before
-// any point or sign of a number.
-pub fn starts(message: Str, said: [Word]) -> List<Int> {
-  var found = List<Int>(), previous = 0
-  for at, start in words.starts(message) {
-    sign_count = said[at].split_gap().1.char_list().count(c => not c.is_space())
-    var signs = List<Int>()
-    if sign_count > 0 {
-      for (offset, c) in unicode.char_indices(message[previous..start]) {
-        is_visible = not c.is_space() and not unicode.is_default_ignorable(c)
-        if is_visible and words.is_separator(c) { signs.push(previous + offset) }
-      }
-    }
-
-    found.push(signs.last_items(sign_count).first() else start)
-    previous = start
-  }
-
-  found
-}
-
 // Returns a message from the byte `start` on, or none if that's too long for a note.
 pub fn wording(message: Str, start: Int) -> Wording? { Wording.of(unicode.trim(message[start..])) }
 

@@ -68,16 +68,24 @@ fn split_as_written(text: Str) -> List<Word> {
   words
 }
 
-// Returns the byte of `text` at which each of `split`'s words begins.
-pub fn starts(text: Str) -> List<Int> {
-  var found = List<Int>(), last: Char = ' ', previous = CharKind.separator
+// Returns, for each of the words that `split` made of `text`, the byte at which a note that began
+// with it would begin. `split` can't tell, since it normalizes the whole text first. Having it keep
+// count would slow every message down, and only one that has a note needs this.
+pub fn note_starts(text: Str, said: [Word]) -> List<Int> {
+  var found = List<Int>(), gap = List<Int>(), last: Char = ' ', previous = CharKind.separator
   for (at, written) in unicode.char_indices(text) {
     if written != '\u{200b}' and unicode.is_default_ignorable(written) { continue }
+    if is_separator(written) { gap.push(at) }
 
     // A mark may join the sign before it, as a slash makes ≠ of =, and then begins no word.
     for c in unicode.nfc("{last}{written}").chars {
       kind = if is_separator(c) { CharKind.separator } else { kind_of(c) }
-      if kind != :separator and kind != previous { found.push(at) }
+      if kind != :separator and kind != previous {
+        (_, kept) = said[found.size].split_gap()
+        found.push(gap.last_items(kept.char_count()).first() else at)
+        gap.clear()
+      }
+
       last = c
       previous = kind
     }

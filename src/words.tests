@@ -1,6 +1,5 @@
 import sim
 import ./checks
-import ./notes
 
 fn texts(text: Str) -> Text { split(text).map(word => word.text).join("|") }
 
@@ -85,6 +84,11 @@ test "U+09F7 is read just as the Bengali full stop is, wherever it stands" (piec
   expect checks.parse("{lookalike} <= 5") == checks.parse("{text} <= 5")
 }
 
+// Returns the byte at which each word begins, by leaving a note no signs to keep.
+fn starts(text: Str) -> List<Int> {
+  note_starts(text, split(text).map(word => Word { ..word, gap: "" }))
+}
+
 test "a word's start is found in the text as it was written" {
   text = " Ünï, ১২০জন\u{9f7}\u{200d}ত্\u{200d}\u{200b}x"
   expect starts(text).map(at => text[at..].char_list()[0]) == ['Ü', '১', 'জ', 'ত', 'x']
@@ -139,7 +143,7 @@ test "a note begins with just its first word's signs, however they're normalized
   parts = shifty + ["-", ".", "+", "<", ":", "/", ",", "\u{a0}", "5", "½"]
   text = "note " + drawn.map(at => parts[at % parts.size]).join("")
   (said, word_starts) = (split(text), starts(text))
-  for at, start in notes.starts(text, said) {
+  for at, start in note_starts(text, said) {
     expect split(text[start..word_starts[at]] + "5") is [five]
       and five.gap == said[at].split_gap().1
   }

@@ -162,7 +162,7 @@ fn Turn.fill(
   all = readings.find(form, @state.shelters, said, unlabeled, labels_after)
   Shortlist { note_words, candidates: found } = ranking.shortlist(form, draft.values, all)
   has_doubt = words.has_doubtful_number(@words, note_words)
-  starts = if note_words > 0 { notes.starts(@text, @words) } else { [] }
+  starts = if note_words > 0 { words.note_starts(@text, @words) } else { [] }
   candidates = found.map(each => Candidate {
     meaning: @with_reading(draft, each.meaning, starts),
     rank: each.rank,
