@@ -114,23 +114,7 @@ spec fn Turn.draft_keeps(self, draft: Draft, number: Int, name: Str) -> Bool {
     and if saved.values.get(name) is some(:note(_)) { draft.note is none }
 }
 
-// Whether `filled` is `draft` but for fields that the words label, or that need no label.
-spec fn adds_only_named(
-  filled: Draft,
-  draft: Draft,
-  form: Form,
-  said: [Word],
-  unlabeled: [Text],
-) -> Bool {
-  filled.form == draft.form and filled.intent == draft.intent and every name: Text {
-    unlabeled.has(name)
-      or form.is_labeled(name, said)
-      or (filled.values.get(name) == draft.values.get(name)
-        and if form.is_note(name) { filled.note == draft.note })
-  }
-}
-
-// The same for whatever a phone's next message may go on with.
+// Whether `draft_keeps` holds of whatever a phone's next message may go on with.
 pub spec fn Turn.focus_keeps(self, focus: Focus, number: Int, name: Str) -> Bool {
   match focus {
     :nothing => true
@@ -152,6 +136,22 @@ spec fn Turn.decision_keeps(self, decision: Decision, number: Int, name: Str) ->
     :choose(choices) => @focus_keeps(:choices(choices), number, name)
     :late(focus) | :bad_correction(focus) | :long_note(focus) => @focus_keeps(focus, number, name)
     :unreadable(_) | :unknown_keyword => true
+  }
+}
+
+// Whether `filled` is `draft` but for fields that the words label, or that need no label.
+spec fn adds_only_named(
+  filled: Draft,
+  draft: Draft,
+  form: Form,
+  said: [Word],
+  unlabeled: [Text],
+) -> Bool {
+  filled.form == draft.form and filled.intent == draft.intent and every name: Text {
+    unlabeled.has(name)
+      or form.is_labeled(name, said)
+      or (filled.values.get(name) == draft.values.get(name)
+        and if form.is_note(name) { filled.note == draft.note })
   }
 }
 
@@ -293,7 +293,7 @@ spec fn is_not_before(draft: Draft, floor: Stamp) -> Bool {
   }
 }
 
-// The same for whatever a phone's next message may go on with.
+// Whether `is_not_before` holds of whatever a phone's next message may go on with.
 pub spec fn focus_is_not_before(focus: Focus, floor: Stamp) -> Bool {
   match focus {
     :nothing | :report(_) => true
