@@ -26,14 +26,32 @@ pub fn shortlist(form: Form, earlier: Values, found: [Reading]) -> Shortlist {
   listed = all.filter(each => each.rank.note_words == note_words)
     + choosing.best(turned).map(rival => tied_with(top, rival))
 
-  // The other kind begins its note with the optional value before it.
-  var candidates = List<Candidate<Reading>>()
-  for each in listed {
-    candidates.push(each)
-    if each.meaning.with_loose_in_note() is some(rival) { candidates.push(tied_with(each, rival)) }
+  prove every each in listed {
+    any reading in found { identical(reading, each.meaning) }
   }
 
-  Shortlist { note_words, candidates }
+  prove every each in listed {
+    each.rank.note_words == note_words and (note_words > 0) == (each.meaning.note is not none)
+  }
+
+  Shortlist { note_words, candidates: with_loose_rivals(listed) }
+}
+
+// The other kind begins its note with the optional value before it.
+fn with_loose_rivals(listed: [Candidate<Reading>]) -> List<Candidate<Reading>> {
+  claim every each in result {
+    any rivaled in listed {
+      each.rank == rivaled.rank and each.meaning.is_within(rivaled.meaning)
+    }
+  }
+
+  var all = List<Candidate<Reading>>()
+  for each in listed {
+    all.push(each)
+    if each.meaning.with_loose_in_note() is some(rival) { all.push(tied_with(each, rival)) }
+  }
+
+  all
 }
 
 // A rival is offered just when the reading that it rivals is, so it shares that one's rank.

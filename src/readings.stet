@@ -41,8 +41,13 @@ pub fn Reading.with_loose_in_note(self) -> Reading? {
 // Whether it gives no field that `other` doesn't, and has a note just if that does, labeled alike.
 pub spec fn Reading.is_within(self, other: Reading) -> Bool {
   (every name, _ in @values { other.values.has(name) })
-    and @note?.field == other.note?.field
-    and @note?.is_labeled == other.note?.is_labeled
+    and if @note is some(note) {
+      other.note is some(theirs)
+        and note.field == theirs.field
+        and note.is_labeled == theirs.is_labeled
+    } else {
+      other.note is none
+    }
 }
 
 pub fn Reading.laid_over(self, earlier: Values) -> Values {

@@ -158,9 +158,14 @@ fn Turn.fill(
     }
   }
 
+  claim if succeeds and has_dated_figure(draft) {
+    every each in result { has_dated_figure(each.meaning) }
+  }
+
   form = @state.form(draft.form)
   all = readings.find(form, @state.shelters, said, unlabeled, labels_after)
   Shortlist { note_words, candidates: found } = ranking.shortlist(form, draft.values, all)
+  prove every each in found { each.meaning.is_named_by(form, said, unlabeled) }
   has_doubt = words.has_doubtful_number(@words, note_words)
   starts = if note_words > 0 { words.note_starts(@text, @words) } else { [] }
   candidates = found.map(each => Candidate {
@@ -197,6 +202,8 @@ fn Turn.with_reading(self, draft: Draft, reading: Reading, starts: [Int]) -> Dra
       is_not_before(result, floor)
     }
   }
+
+  claim if succeeds and has_dated_figure(draft) { has_dated_figure(result) }
 
   var filled = Draft { ..draft, values: reading.laid_over(draft.values) }
   if reading.note is some(note) {

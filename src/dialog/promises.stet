@@ -293,6 +293,13 @@ spec fn is_not_before(draft: Draft, floor: Stamp) -> Bool {
   }
 }
 
+// Whether a report that has a figure has recorded when it got its first.
+spec fn has_dated_figure(draft: Draft) -> Bool {
+  if gives_figure(draft.values) and draft.timing is :of_report(sent) {
+    sent.first_figure is not none
+  }
+}
+
 // Whether `is_not_before` holds of whatever a phone's next message may go on with.
 pub spec fn focus_is_not_before(focus: Focus, floor: Stamp) -> Bool {
   match focus {
