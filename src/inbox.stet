@@ -39,7 +39,8 @@ pub fn receive(edit state: State, incoming: Incoming, now: Moment, limit: Limit)
   claim resend_spares_others(incoming.from, old state, state, result)
 
   // Reading it.
-  claim saves_no_guess(turn, state)
+  claim saves_no_tie(turn, state)
+  claim saves_no_doubtful_number(turn, state)
   claim is_retry or saves_what_is_clear(turn, state, result)
 
   // Answers to choices.

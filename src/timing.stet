@@ -47,6 +47,11 @@ pub fn Timing.with_first_figure(self, stamp: Stamp) -> Timing {
 
 // Adds the copies that `other` has, which may have been sent before its own or after.
 pub fn Timing.with_copies_of(self, other: Timing) -> Timing {
+  claim result.last_time() >= @last_time()
+  claim if self is :of_report(_) and other is :of_report(added) {
+    result.last_time() >= added.last_copy
+  }
+
   (:of_report(own), :of_report(theirs)) = (self, other) else return self
   :of_report(Sendings {
     ..own,

@@ -44,6 +44,8 @@ fn Turn.settle(self, draft: Draft) -> Decision {
 
   // `shelter` is the first that was found, and the form leaves no room for a second.
   prove @is_acceptable(report) by { form.names_one_shelter(report.values, shelter) }
+
+  // The report has all that the draft gives its form's fields.
   prove every field in form.fields {
     report.values.get(field.name) == draft.values.get(field.name)
   }

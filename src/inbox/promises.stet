@@ -63,10 +63,17 @@ spec fn resend_spares_others(from: Str, before: State, after: State, receipt: Re
   }
 }
 
-// A message with two equally good readings saves neither. Nor is one saved before its sender has
-// confirmed a doubtful number, such as one in a note that has no label.
-spec fn saves_no_guess(turn: Turn, after: State) -> Bool {
-  if turn.candidates() returns found and (choosing.has_tie(found) or choosing.has_doubt(found)) {
+// A message with two equally good readings saves neither.
+spec fn saves_no_tie(turn: Turn, after: State) -> Bool {
+  if turn.candidates() returns found and choosing.has_tie(found) {
+    identical(after.reports, turn.state.reports)
+  }
+}
+
+// Nor is one saved before its sender has confirmed a doubtful number, such as one in a note that
+// has no label.
+spec fn saves_no_doubtful_number(turn: Turn, after: State) -> Bool {
+  if turn.candidates() returns found and choosing.has_doubt(found) {
     identical(after.reports, turn.state.reports)
   }
 }
