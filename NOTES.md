@@ -43,7 +43,7 @@
 - If nothing but spaces is between such a note and an optional value without a label, or that value's unit, the sender is asked whether the note begins with the value, as in `SH Rampur 120 30 no medicine`. That's the only way for a note to begin straight after the shelter's name.
 - A confirmation is worded as if there were no note, and then ends with as many of the note's words as fit, and `...` for the rest, if even that fits. A note is only cut at a space, or at a comma, a semicolon or a full stop that follows no digit.
 - Choices show how their notes begin if those differ, or if a number is in doubt, and then as far as the note's first number if they can. They're worded more briefly to make room, and a note's length never keeps them from being shown. Other questions leave the note out.
-- When reports are compared, the note is a value like any other, and two notes are the same if their words are.
+- When reports are compared, the note is a value like any other, and two notes are the same if their words are. So a resend keeps the first wording.
 
 ## Questions
 - A phone has one open question, which doesn't expire. Its next report ends it, even one that comes late. A late `FIX` ends a question about a field, and no other late message does.
